@@ -1,0 +1,18 @@
+// Short ways to write a turnout in a test.
+import ./spans { Span }
+import ./turnout { Person, Qualification, Seat, Turnout }
+
+// A call that's paged at second 0, and closed at second 600.
+pub fn call(seats: [Seat], people: [Person]) -> Turnout {
+  Turnout { paged: 0, last: 600, seats, people }
+}
+
+pub fn seat(vehicle: Str, skills: [Str]) -> Seat {
+  Seat { vehicle, name: "seat", skills: skills.map(skill => "{skill}") }
+}
+
+// Someone who stays once they've arrived, and whose qualifications never run out.
+pub fn person(name: Str, arrives: Int, skills: [Str]) -> Person {
+  qualifications = skills.map(skill => Qualification { skill, valid: Span { from: 0 } })
+  Person { name, present: Span { from: arrives }, qualifications }
+}

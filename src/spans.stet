@@ -1,0 +1,33 @@
+// Stretches of time, counted in whole seconds since 1970.
+
+// The seconds from `from` up to `until`, which isn't one of them. With no `until`, it never ends.
+pub data Span { from: Int, until: Int? = none }
+
+pub fn Span.has(self, second: Int) -> Bool {
+  claim result == (@from <= second and not (@until is some(end) and end <= second))
+
+  @from <= second and (@until is none or @until is some(end) and second < end)
+}
+
+// Returns the first second after `after` at which this span starts or ends, or `limit` if that's
+// sooner.
+pub fn Span.next_change(self, after: Int, limit: Int) -> Int {
+  proved require after < limit
+  claim after < result <= limit and @is_steady(after, result)
+
+  var next = limit
+  if @from > after { next = min(next, @from) }
+  if @until is some(end) and end > after { next = min(next, end) }
+  next
+}
+
+// Whether this span neither starts nor ends strictly between those two seconds.
+pub spec fn Span.is_steady(self, after: Int, before: Int) -> Bool {
+  not (after < @from < before) and not (@until is some(end) and after < end < before)
+}
+
+test "a span has its first second, and not its end" {
+  span = Span { from: 10, until: 20 }
+  expect not span.has(9) and span.has(10) and span.has(19) and not span.has(20)
+  expect Span { from: 10 }.has(1 << 40)
+}

@@ -1,0 +1,136 @@
+// Finds when one call first had a complete crew. Times are whole seconds since 1970.
+part proofs/turnout
+
+import ./seating
+import ./spans { Span }
+
+// All that decides whether a call had a crew, in the seconds from `paged` through `last`.
+pub data Turnout { paged: Int, last: Int, seats: List<Seat>, people: List<Person> }
+
+// `departure` is that of the seat's vehicle.
+pub data Seat { vehicle: Text, name: Text, skills: List<Text>, departure: Departure? = none }
+pub data Departure { at: Int, crew: List<Text> }
+
+pub data Person {
+  name: Text,
+  present: Span,           // When they were at the station for this call.
+  trips: List<Span> = [],  // When they were out on a vehicle, for this call or another.
+  qualifications: List<Qualification> = [],
+}
+
+pub data Qualification { skill: Text, valid: Span }
+
+// `people` has a position in the turnout's people for each of its seats.
+pub data Crew { at: Int, people: List<Int> }
+
+// The rules, in the words of the spec. The code below is proved to follow them.
+
+pub spec fn is_qualified(person: Person, seat: Seat, second: Int) -> Bool {
+  every skill in seat.skills {
+    any held in person.qualifications { held.skill == skill and held.valid.has(second) }
+  }
+}
+
+pub spec fn may_sit(person: Person, seat: Seat, second: Int) -> Bool {
+  if seat.departure is some(left) and left.at <= second {
+    left.crew.has(person.name) and is_qualified(person, seat, left.at)
+  } else {
+    person.present.has(second)
+      and (every trip in person.trips { not trip.has(second) })
+      and is_qualified(person, seat, second)
+  }
+}
+
+pub spec fn Turnout.is_crew(self, second: Int, crew: [Int]) -> Bool {
+  crew.size == @seats.size
+    and (every seat, person in crew {
+      0 <= person < @people.size and may_sit(@people[person], @seats[seat], second)
+    })
+    and every a in 0..crew.size {
+      every b in 0..a { crew[a] != crew[b] }
+    }
+}
+
+pub spec fn Turnout.has_no_crew(self, second: Int) -> Bool {
+  every crew: List<Int> { not @is_crew(second, crew) }
+}
+
+// Returns a crew at the earliest second that had one.
+pub fn Turnout.first_crew(self) -> Crew? {
+  claim if result is some(crew) {
+    @paged <= crew.at <= @last and @is_crew(crew.at, crew.people)
+  }
+
+  claim if result is some(crew) {
+    every second in @paged..crew.at { @has_no_crew(second) }
+  }
+
+  claim if result is none {
+    every second in @paged..=@last { @has_no_crew(second) }
+  }
+
+  var at = @paged
+  while at <= @last {
+    invariant at >= @paged and every second in @paged..at { @has_no_crew(second) }
+
+    if @crew_at(at) is some(people) { return Crew { at, people } }
+    next = @next_change(at, @last + 1)
+    prove every second in at..next { @has_no_crew(second) } by {
+      still_no_crew(self, at, second, next)
+    }
+
+    at = next
+  }
+
+  none
+}
+
+pub fn Turnout.crew_at(self, second: Int) -> List<Int>? {
+  claim if result is some(crew) { @is_crew(second, crew) }
+  claim if result is none { @has_no_crew(second) }
+
+  fits = @seats.map(seat => @people.map(person => person.fits(seat, second)))
+  prove every crew: List<Int> { seating.is_seating(fits, crew) == @is_crew(second, crew) }
+  seating.find(fits, @people.size)
+}
+
+// Returns the first second after `after` at which anything changes, or `limit` if that's sooner.
+pub fn Turnout.next_change(self, after: Int, limit: Int) -> Int {
+  proved require after < limit
+  claim after < result <= limit and @is_steady(after, result)
+
+  var next = limit
+  for seat in @seats {
+    if seat.departure is some(left) and left.at > after { next = min(next, left.at) }
+  }
+
+  for person in @people { next = person.next_change(after, next) }
+  next
+}
+
+fn Person.next_change(self, after: Int, limit: Int) -> Int {
+  proved require after < limit
+  claim after < result <= limit and @is_steady(after, result)
+
+  var next = @present.next_change(after, limit)
+  for trip in @trips { next = trip.next_change(after, next) }
+  for held in @qualifications { next = held.valid.next_change(after, next) }
+  next
+}
+
+fn Person.fits(self, seat: Seat, second: Int) -> Bool {
+  claim result == may_sit(self, seat, second)
+
+  // A vehicle that has left is judged as it left.
+  if seat.departure is some(left) and left.at <= second {
+    return left.crew.has(@name) and @holds_all(seat.skills, left.at)
+  }
+
+  @present.has(second)
+    and not @trips.any(trip => trip.has(second))
+    and @holds_all(seat.skills, second)
+}
+
+fn Person.holds_all(self, skills: [Text], second: Int) -> Bool {
+  skills.all(skill => @qualifications.any(held => held.valid.has(second) and held.skill == skill))
+}
