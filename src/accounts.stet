@@ -1,5 +1,7 @@
-// Logging in and out. Nobody signs up: the first chief comes from the settings.
+// Logging in and out. Nobody signs up: the first chief comes from the settings, and adds the rest.
 import error
+import json { Json }
+import server/account
 import server/http { Anyone, NoLimit, Request, Response, SignedIn }
 import server/members
 import server/verbs { Verbs }
@@ -9,8 +11,11 @@ import ./state { database, Member }
 pub fn add_routes(edit router: http.Router<Text>) {
   router.write("POST /logout", log_out)
 
-  // This hashes a password, so it gets a longer time limit.
-  router.with(members.slow, group => group.write("POST /login", log_in))
+  // These hash a password, so they get a longer time limit.
+  router.with(members.slow, group => {
+    group.write("POST /login", log_in)
+    group.write("POST /password", change_password)
+  })
 }
 
 // Adds the chief that the settings name, unless that was done on an earlier start.
@@ -29,4 +34,18 @@ fn log_in(_: Anyone<NoLimit>, request: Request) -> Response {
 
 fn log_out(caller: SignedIn<Text>, request: Request) -> Response {
   members.log_out(request, caller, database)
+}
+
+data PasswordChange is Json { old_password: account.Password, new_password: account.Password }
+
+// This ends all of the caller's sessions, and the response has a new token.
+fn change_password(caller: SignedIn<Text>, request: Request, change: PasswordChange) -> Response {
+  members.new_password(
+    request,
+    caller,
+    change.old_password,
+    change.new_password,
+    database,
+    (_, member) => member.to_response(),
+  )
 }

@@ -1,4 +1,6 @@
 // These tests run the real server on a simulated network, disk and clock.
+import json
+import tasks
 import server/scenarios { TestClient, anonymous, as_user, kill, start }
 
 fn with_server(scenario: fn()) {
@@ -8,6 +10,12 @@ fn with_server(scenario: fn()) {
 fn log_in(name: Str) -> TestClient {
   as_user(name)
     .with_login(anonymous().post("/login", "name={name}&password={name}+password", :form))
+}
+
+fn add_member(chief: TestClient, name: Str, duties: [Text] = []) -> TestClient {
+  body = json.object().put("name", name).put("password", "{name} password").put("duties", duties)
+  expect chief.post("/members", body.finish()).status() == 201
+  log_in(name)
 }
 
 test "the first chief is added once, and only members see the roster" with scenarios {
@@ -21,5 +29,63 @@ test "the first chief is added once, and only members see the roster" with scena
 
     expect chief.post("/logout", "").status() == 204
     expect chief.get("/members").status() == 401
+  })
+}
+
+test "only a chief adds members and gives them duties" with scenarios {
+  with_server(() => {
+    chief = log_in("chief")
+    ann = add_member(chief, "ann")
+    expect ann.post("/members", `{"name":"bo","password":"bo password"}`).status() == 403
+    expect ann.patch("/members/ann", `{"duties":["chief"]}`).status() == 403
+    expect ann.put("/members/chief/password", `{"password":"now it's mine"}`).status() == 403
+    expect chief.post("/members", `{"name":"ann","password":"a new password"}`).status() == 409
+    expect chief.post("/members", `{"name":"Bo","password":"bo password"}`).status() == 400
+
+    expect chief.patch("/members/ann", `{"duties":["chief"]}`).status() == 200
+    expect ann.post("/members", `{"name":"bo","password":"bo password"}`).status() == 201
+  })
+}
+
+test "a member who has left is shut out until they're taken back" with scenarios {
+  with_server(() => {
+    chief = log_in("chief")
+    ann = add_member(chief, "ann", ["dispatch"])
+    expect chief.patch("/members/ann", `{"active":false}`).text_at("duties.0") == "dispatch"
+    expect ann.get("/members").status() == 401
+    expect anonymous().post("/login", "name=ann&password=ann+password", :form).status() == 403
+
+    expect chief.patch("/members/ann", `{"active":true}`).status() == 200
+    expect log_in("ann").get("/members").status() == 200
+  })
+}
+
+test "the station keeps a chief, even if two dismiss each other at once" with scenarios {
+  with_server(() => {
+    chief = log_in("chief")
+    expect chief.patch("/members/chief", `{"duties":[]}`).status() == 409
+    expect chief.patch("/members/chief", `{"active":false}`).status() == 409
+
+    ann = add_member(chief, "ann", ["chief"])
+    statuses = simulate(only: [], () => tasks.map_index(2, i => {
+      (client, other) = if i == 0 { (chief, "ann") } else { (ann, "chief") }
+      client.patch("/members/{other}", `{"duties":[]}`).status()
+    }))
+
+    expect statuses.sorted() == [200, 403]
+  })
+}
+
+test "a member changes their password, and a chief replaces a forgotten one" with scenarios {
+  with_server(() => {
+    chief = log_in("chief")
+    ann = add_member(chief, "ann")
+    change = `{"old_password":"ann password","new_password":"a secret of my own"}`
+    expect ann.post("/password", change).status() == 200
+    expect anonymous().post("/login", "name=ann&password=ann+password", :form).status() == 401
+
+    expect chief.put("/members/ann/password", `{"password":"ann password"}`).status() == 204
+    expect log_in("ann").get("/members").status() == 200
+    expect chief.put("/members/chief/password", `{"password":"a stolen session"}`).status() == 409
   })
 }

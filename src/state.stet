@@ -8,10 +8,31 @@ pub type Duty = chief | dispatch | training
 pub Duty is Json
 
 // A member's key is their name, which never changes and is never given to anyone else.
-pub data Member { account_id: Text, duties: List<Duty> }
+// Someone who leaves becomes inactive, so that past calls keep their crews.
+pub data Member { account_id: Text, duties: List<Duty>, is_active: Bool = true }
+pub data MemberIndexes { account: store.Index<Text> }
 
-pub type State { pub members: store.Table<Text, Member> = store.Table() }
+pub MemberIndexes is store.Indexes<Text, Member> {
+  fn add_keys(edit self, _name: Text, member: Member) { @account.add_unique(member.account_id) }
+}
+
+pub type State {
+  pub members: store.Table<Text, Member, store.InMemory, MemberIndexes> = store.Table(),
+}
+
 pub State is store.Tables
+
+// Returns the name of the member who has this account.
+pub fn State.name_of(self, account_id: Str) -> Text? {
+  (name, _) = try @members.find(it => it.account, account_id)
+  name
+}
+
+pub fn State.has_duty(self, account_id: Str, duty: Duty) -> Bool {
+  @members.find(it => it.account, account_id) is some((_, member))
+    and member.is_active
+    and member.duties.has(duty)
+}
 
 pub const database = saved_state.Database<State>.new()
 
@@ -28,5 +49,12 @@ pub State is saved_state.Stored {
     })
 
     tx.guard_rule("a name always means the same person", names_stay)
+
+    // A chief who comes from the settings adds their own row.
+    by_chief = members.all_changes(before.members, (_, was, now) => {
+      before.has_duty(tx.user_id, :chief) or (was is none and now?.account_id == tx.user_id)
+    })
+
+    tx.guard_rule("only a chief changes the roster", by_chief)
   }
 }

@@ -1,0 +1,35 @@
+// These tests break each rule in `State.rules` on purpose. The routes never do, so nothing else
+// would notice if a rule were weakened or removed.
+
+// Ann has no duty, and each of the others is named after theirs. An account's id is its name.
+fn station() -> State {
+  var state = State {}
+  state.members.insert("ann", Member { account_id: "ann", duties: [] })
+  for duty in Duty.all {
+    state.members.insert(duty.name, Member { account_id: duty.name, duties: [duty] })
+  }
+
+  state
+}
+
+fn is_allowed(account_id: Str, make_edit: fn(edit State)) -> Bool {
+  before = station()
+  var after = copy before, tx = saved_state.fake_tx(account_id, Moment.epoch())
+  make_edit(edit after)
+  saved_state.run_rules(before, after, edit tx)
+  tx.broken_rule is none
+}
+
+test "a name always means the same person" {
+  expect not is_allowed("chief", state => state.members.remove("ann"))
+  expect not is_allowed("chief", state => state.members.put("ann", Member {
+    account_id: "x",
+    duties: [],
+  }))
+}
+
+test "only a chief changes the roster" {
+  who = each("ann", "chief", "dispatch", "training")
+  promoted = Member { account_id: "ann", duties: [:chief] }
+  expect is_allowed(who, state => state.members.put("ann", promoted)) == (who == "chief")
+}
