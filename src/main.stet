@@ -11,10 +11,12 @@ import server/saved_state
 import ./accounts
 import ./roster
 import ./state { database }
+import ./vehicles
 
 fn add_routes(edit router: http.Router<Text>) {
   accounts.add_routes(edit router)
   roster.add_routes(edit router)
+  vehicles.add_routes(edit router)
   router.health("/healthz", () => true)
 }
 

@@ -89,3 +89,23 @@ test "a member changes their password, and a chief replaces a forgotten one" wit
     expect chief.put("/members/chief/password", `{"password":"a stolen session"}`).status() == 409
   })
 }
+
+const engine = `{"seats":[{"name":"driver","skills":["driver"]},{"name":"crew"}]}`
+
+test "a chief says which seats each vehicle needs" with scenarios {
+  with_server(() => {
+    chief = log_in("chief")
+    ann = add_member(chief, "ann")
+    expect ann.put("/vehicles/engine", engine).status() == 403
+    expect chief.put("/vehicles/engine", engine).status() == 200
+    expect ann.get("/vehicles").text_at("vehicles.0.seats.0.skills.0") == "driver"
+
+    expect chief.put("/vehicles/van", `{"seats":[]}`).status() == 400
+    expect chief.put("/vehicles/van", `{"seats":[{"name":"a"},{"name":"a"}]}`).status() == 400
+    expect chief.put("/vehicles/van", `{"seats":[{"name":"a","skills":["Pump"]}]}`).status() == 400
+
+    expect ann.delete("/vehicles/engine").status() == 403
+    expect chief.delete("/vehicles/engine").status() == 204
+    expect chief.delete("/vehicles/engine").status() == 404
+  })
+}

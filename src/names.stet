@@ -7,5 +7,7 @@ fn is_name(text: Str) -> Bool {
   1 <= text.size <= 32 and text.bytes.all(byte => byte is 'a'..='z' | '0'..='9' | '_' | '-')
 }
 
+pub fn are_different(names: [Name]) -> Bool { Set.of(names).size == names.size }
+
 expect is_name("engine-1") and is_name("breathing_apparatus")
 expect not is_name("") and not is_name("Driver") and not is_name("a b")

@@ -2,6 +2,7 @@
 import json { Json }
 import server/saved_state { Tx }
 import server/store
+import ./names { Name }
 
 // What a member may do besides answering calls. One member may have several duties.
 pub type Duty = chief | dispatch | training
@@ -16,8 +17,21 @@ pub MemberIndexes is store.Indexes<Text, Member> {
   fn add_keys(edit self, _name: Text, member: Member) { @account.add_unique(member.account_id) }
 }
 
+// Whoever takes a seat needs all of its skills. Anyone can take one that has none.
+pub data Seat is Json { name: Name, skills: Skills = [] }
+
+pub type Skills = List<Name>
+  where it.size <= 6 and names.are_different(it), "must be up to 6 different skills"
+
+pub type Seats = List<Seat>
+  where 1 <= it.size <= 10 and names.are_different(it.map(seat => seat.name)),
+    "must be 1 to 10 seats with different names"
+
+pub data Vehicle { seats: Seats }
+
 pub type State {
   pub members: store.Table<Text, Member, store.InMemory, MemberIndexes> = store.Table(),
+  pub vehicles: store.Table<Text, Vehicle> = store.Table(max_rows: 200),
 }
 
 pub State is store.Tables
@@ -42,7 +56,7 @@ pub State is saved_state.Stored {
   // This runs after every change, whichever route made it. If a rule is broken, nothing is saved.
   fn rules(before: State, after: State, edit tx: Tx) {
     // A new table won't compile until it's listed here. Give it a rule, or write `name: _`.
-    State { members } = after
+    State { members, vehicles } = after
 
     names_stay = members.all_changes(before.members, (_, was, now) => {
       was is none or was?.account_id == now?.account_id
@@ -56,5 +70,9 @@ pub State is saved_state.Stored {
     })
 
     tx.guard_rule("only a chief changes the roster", by_chief)
+
+    fleet_by_chief =
+      vehicles.all_changes(before.vehicles, (_, _, _) => before.has_duty(tx.user_id, :chief))
+    tx.guard_rule("only a chief changes the vehicles", fleet_by_chief)
   }
 }

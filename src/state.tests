@@ -33,3 +33,9 @@ test "only a chief changes the roster" {
   promoted = Member { account_id: "ann", duties: [:chief] }
   expect is_allowed(who, state => state.members.put("ann", promoted)) == (who == "chief")
 }
+
+test "only a chief changes the vehicles" {
+  who = each("ann", "chief", "dispatch", "training")
+  engine = Vehicle { seats: [Seat { name: "driver" }] }
+  expect is_allowed(who, state => state.vehicles.put("engine", engine)) == (who == "chief")
+}
