@@ -9,6 +9,7 @@ import server/http
 import server/members
 import server/saved_state
 import ./accounts
+import ./qualifications
 import ./roster
 import ./state { database }
 import ./vehicles
@@ -17,6 +18,7 @@ fn add_routes(edit router: http.Router<Text>) {
   accounts.add_routes(edit router)
   roster.add_routes(edit router)
   vehicles.add_routes(edit router)
+  qualifications.add_routes(edit router)
   router.health("/healthz", () => true)
 }
 

@@ -109,3 +109,21 @@ test "a chief says which seats each vehicle needs" with scenarios {
     expect chief.delete("/vehicles/engine").status() == 404
   })
 }
+
+test "a training officer records and withdraws dated qualifications" with scenarios {
+  with_server(() => {
+    chief = log_in("chief")
+    (ann, tom) = (add_member(chief, "ann"), add_member(chief, "tom", ["training"]))
+    path = "/members/ann/qualifications"
+    one_day = `{"skill":"driver","valid_from":"2027-02-01","valid_through":"2027-02-01"}`
+    expect ann.post(path, one_day).status() == 403
+    expect tom.post("/members/nobody/qualifications", one_day).status() == 404
+    expect tom.post(path, one_day.replace(`02-01"}`, `01-31"}`)).status() == 400
+
+    id = tom.post(path, one_day).text_at("id")
+    expect ann.get(path).text_at("qualifications.0.valid_through") == "2027-02-01"
+    expect ann.delete("{path}/{id}").status() == 403
+    expect tom.delete("{path}/{id}").status() == 204
+    expect ann.get(path).int_at("qualifications.size") == 0
+  })
+}

@@ -1,5 +1,6 @@
 // The stored data, and the rules that every change to it has to pass.
 import json { Json }
+import time { Date }
 import server/saved_state { Tx }
 import server/store
 import ./names { Name }
@@ -29,9 +30,17 @@ pub type Seats = List<Seat>
 
 pub data Vehicle { seats: Seats }
 
+// Both dates are days by the station's clock, and both count. With no last day, it never runs out.
+pub data Qualification { skill: Name, valid_from: Date, valid_through: Date? = none }
+  where not (valid_through is some(last) and last < valid_from),
+    "valid_through can't be before valid_from"
+
+pub Qualification is Json
+
 pub type State {
   pub members: store.Table<Text, Member, store.InMemory, MemberIndexes> = store.Table(),
   pub vehicles: store.Table<Text, Vehicle> = store.Table(max_rows: 200),
+  pub qualifications: store.Table<(Text, Text), Qualification> = store.Table(),  // by member and id
 }
 
 pub State is store.Tables
@@ -56,7 +65,7 @@ pub State is saved_state.Stored {
   // This runs after every change, whichever route made it. If a rule is broken, nothing is saved.
   fn rules(before: State, after: State, edit tx: Tx) {
     // A new table won't compile until it's listed here. Give it a rule, or write `name: _`.
-    State { members, vehicles } = after
+    State { members, vehicles, qualifications } = after
 
     names_stay = members.all_changes(before.members, (_, was, now) => {
       was is none or was?.account_id == now?.account_id
@@ -74,5 +83,11 @@ pub State is saved_state.Stored {
     fleet_by_chief =
       vehicles.all_changes(before.vehicles, (_, _, _) => before.has_duty(tx.user_id, :chief))
     tx.guard_rule("only a chief changes the vehicles", fleet_by_chief)
+
+    by_training = qualifications.all_changes(
+      before.qualifications,
+      (_, _, _) => before.has_duty(tx.user_id, :training),
+    )
+    tx.guard_rule("only a training officer changes qualifications", by_training)
   }
 }

@@ -39,3 +39,10 @@ test "only a chief changes the vehicles" {
   engine = Vehicle { seats: [Seat { name: "driver" }] }
   expect is_allowed(who, state => state.vehicles.put("engine", engine)) == (who == "chief")
 }
+
+test "only a training officer changes qualifications" {
+  who = each("ann", "chief", "dispatch", "training")
+  driver = Qualification { skill: "driver", valid_from: Date { year: 2027, month: 1, day: 1 } }
+  expect is_allowed(who, state => state.qualifications.put(("ann", "1"), driver))
+    == (who == "training")
+}
