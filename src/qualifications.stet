@@ -12,6 +12,8 @@ const max_per_member = 500
 
 pub fn add_routes(edit router: http.Router<Text>) {
   router.read("GET /members/:name/qualifications", list)
+
+  // allow(mass-assignment): the training officer sets every field of a qualification.
   router.write("POST /members/:name/qualifications", add)
   router.write("DELETE /members/:name/qualifications/:id", delete)
 }
