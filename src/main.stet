@@ -9,6 +9,8 @@ import server/http
 import server/members
 import server/saved_state
 import ./accounts
+import ./call_views
+import ./dispatch
 import ./qualifications
 import ./roster
 import ./state { database }
@@ -19,6 +21,8 @@ fn add_routes(edit router: http.Router<Text>) {
   roster.add_routes(edit router)
   vehicles.add_routes(edit router)
   qualifications.add_routes(edit router)
+  dispatch.add_routes(edit router)
+  call_views.add_routes(edit router)
   router.health("/healthz", () => true)
 }
 

@@ -1,7 +1,7 @@
 // These tests run the real server on a simulated network, disk and clock.
 import json
 import tasks
-import server/scenarios { TestClient, anonymous, as_user, kill, start }
+import server/scenarios { Reply, TestClient, anonymous, as_user, kill, start }
 
 fn with_server(scenario: fn()) {
   scenarios.run(main, settings: ["CHIEF_NAME=chief", "CHIEF_PASSWORD=chief password"], scenario)
@@ -125,5 +125,68 @@ test "a training officer records and withdraws dated qualifications" with scenar
     expect ann.delete("{path}/{id}").status() == 403
     expect tom.delete("{path}/{id}").status() == 204
     expect ann.get(path).int_at("qualifications.size") == 0
+  })
+}
+
+// A station with an engine and a van, where Ann and Bo are members with no qualifications yet.
+data Station {
+  chief: TestClient,
+  dispatch: TestClient,
+  training: TestClient,
+  ann: TestClient,
+  bo: TestClient,
+}
+
+fn Station.open() -> Station {
+  chief = log_in("chief")
+  expect chief.put("/vehicles/engine", engine).status() == 200
+  expect chief.put("/vehicles/van", `{"seats":[{"name":"crew"}]}`).status() == 200
+  Station {
+    chief,
+    dispatch: add_member(chief, "dee", ["dispatch"]),
+    training: add_member(chief, "tom", ["training"]),
+    ann: add_member(chief, "ann"),
+    bo: add_member(chief, "bo"),
+  }
+}
+
+// A time, in UTC, on a Wednesday shortly before the tests' clock starts.
+fn on_wednesday(time: Str) -> Text { "2027-02-24T{time}Z" }
+
+fn event_at(time: Str) -> json.Writer { json.object().put("at", on_wednesday(time)) }
+
+// Returns the new call's path.
+fn Station.page(self, time: Str, vehicles: [Text] = ["engine"]) -> Text {
+  "/calls/{@dispatch.post("/calls", event_at(time).put("vehicles", vehicles).finish()).text_at("id")}"
+}
+
+fn Station.close(self, call: Str, time: Str) -> Reply {
+  @dispatch.post("{call}/close", event_at(time).finish())
+}
+
+test "dispatch posts, closes and deletes calls, which are listed newest first" with scenarios {
+  with_server(() => {
+    station = Station.open()
+    Station { dispatch, ann, .. } = station
+    expect ann.post("/calls", `{"vehicles":["engine"]}`).status() == 403
+    expect dispatch.post("/calls", `{"vehicles":["boat"]}`).status() == 400
+    expect dispatch.post("/calls", `{"vehicles":["van","van"]}`).status() == 400
+    expect dispatch.post("/calls", `{"vehicles":["van"],"at":"2072-01-01T00:00:00Z"}`).status()
+      == 400
+
+    (later, earlier) = (station.page("15:00:00"), station.page("14:00:00"))
+    first_page = ann.get("/calls?limit=1")
+    expect later.ends_with(first_page.text_at("calls.0.id"))
+    expect earlier.ends_with(
+      ann.get("/calls?cursor={first_page.text_at("next")}").text_at("calls.0.id")
+    )
+
+    expect station.close(later, "14:59:59").status() == 409
+    expect station.close(later, "15:30:00").status() == 200
+    expect dispatch.post("{later}/close", `{}`).text_at("closed_at") == on_wednesday("15:30:00")
+
+    expect ann.delete(later).status() == 403
+    expect dispatch.delete(later).status() == 204
+    expect ann.get(later).status() == 404
   })
 }

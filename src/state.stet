@@ -3,6 +3,7 @@ import json { Json }
 import time { Date }
 import server/saved_state { Tx }
 import server/store
+import ./calls { Call }
 import ./names { Name }
 
 // What a member may do besides answering calls. One member may have several duties.
@@ -37,10 +38,17 @@ pub data Qualification { skill: Name, valid_from: Date, valid_through: Date? = n
 
 pub Qualification is Json
 
+pub data CallIndexes { paged: store.Index<Int> }
+
+pub CallIndexes is store.Indexes<Text, Call> {
+  fn add_keys(edit self, _id: Text, call: Call) { @paged.add(call.paged) }
+}
+
 pub type State {
   pub members: store.Table<Text, Member, store.InMemory, MemberIndexes> = store.Table(),
   pub vehicles: store.Table<Text, Vehicle> = store.Table(max_rows: 200),
   pub qualifications: store.Table<(Text, Text), Qualification> = store.Table(),  // by member and id
+  pub calls: store.Table<Text, Call, store.InMemory, CallIndexes> = store.Table(),
 }
 
 pub State is store.Tables
@@ -65,7 +73,7 @@ pub State is saved_state.Stored {
   // This runs after every change, whichever route made it. If a rule is broken, nothing is saved.
   fn rules(before: State, after: State, edit tx: Tx) {
     // A new table won't compile until it's listed here. Give it a rule, or write `name: _`.
-    State { members, vehicles, qualifications } = after
+    State { members, vehicles, qualifications, calls } = after
 
     names_stay = members.all_changes(before.members, (_, was, now) => {
       was is none or was?.account_id == now?.account_id
@@ -89,5 +97,15 @@ pub State is saved_state.Stored {
       (_, _, _) => before.has_duty(tx.user_id, :training),
     )
     tx.guard_rule("only a training officer changes qualifications", by_training)
+
+    by_dispatch =
+      calls.all_changes(before.calls, (_, _, _) => before.has_duty(tx.user_id, :dispatch))
+    tx.guard_rule("only dispatch changes calls", by_dispatch)
+
+    in_order = calls.all_changes(
+      before.calls,
+      (_, _, now) => not (now is some(call) and not call.is_in_order()),
+    )
+    tx.guard_rule("a call's events are in order", in_order)
   }
 }

@@ -46,3 +46,17 @@ test "only a training officer changes qualifications" {
   expect is_allowed(who, state => state.qualifications.put(("ann", "1"), driver))
     == (who == "training")
 }
+
+fn new_call() -> Call { Call { description: "", paged: 100, vehicles: [] } }
+
+test "only dispatch changes calls" {
+  who = each("ann", "chief", "dispatch", "training")
+  expect is_allowed(who, state => state.calls.put("1", new_call())) == (who == "dispatch")
+}
+
+test "a call's events are in order" {
+  expect not is_allowed("dispatch", state => state.calls.put("1", Call {
+    ..new_call(),
+    closed: 99,
+  }))
+}

@@ -1,0 +1,35 @@
+// The API's times are RFC 3339 text. They're stored, and reasoned about, as whole seconds since
+// 1970.
+import error
+import time { Timestamp }
+
+// How far ahead of the server's clock a sender's may be.
+const max_clock_error = 60s
+
+// Returns the second of a time that the client sent in `field`. Only what has happened is recorded.
+pub fn past_second(field: Literal, at: Moment, now: Moment) -> Int {
+  if at > now + max_clock_error { fail bad_time(field, "can't be in the future") }
+  if at < Moment.epoch() { fail bad_time(field, "can't be before 1970") }
+  at.seconds()
+}
+
+// Returns the second of an event: the `at` that was sent, or else the one that's already recorded,
+// or else now. So a button that's pressed twice doesn't move the event.
+pub fn event_second(at: Moment?, recorded: Int?, now: Moment) -> Int {
+  if at is some(sent) { past_second("at", sent, now) } else { recorded else now.seconds() }
+}
+
+fn bad_time(field: Literal, reason: Literal) -> error.Error {
+  error.with_field(error.bad_request("{field} {reason}", code: "bad_time"), field)
+}
+
+// A Timestamp is written in UTC, with no fraction of a second.
+pub fn timestamp(second: Int) -> Timestamp { Timestamp.of(Moment.from_seconds(second)) }
+
+test "a time counts from the start of its second, and may be a minute fast" {
+  now = Moment.from_seconds(1_000)
+  expect past_second("at", now + 999ms, now) == 1_000
+  expect past_second("at", now + 60s, now) == 1_060
+  expect past_second("at", now + 61s, now) fails error.Error { status: 400, .. }
+  expect past_second("at", Moment.epoch() - 1ms, now) fails error.Error { status: 400, .. }
+}
