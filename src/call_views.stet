@@ -4,7 +4,7 @@ import json { Json }
 import time { Timestamp }
 import server/http { Request, SignedIn }
 import server/verbs { Verbs }
-import ./calls { Call }
+import ./calls { Call, CallVehicle }
 import ./state { database }
 import ./times { timestamp }
 
@@ -21,7 +21,14 @@ pub data CallView {
   vehicles: List<VehicleView>,
 }
 
-pub data VehicleView { name: Text }
+pub data VehicleView {
+  name: Text,
+  departed_at: Timestamp?,
+  returned_at: Timestamp?,
+  crew: List<Text>?,
+}
+
+pub VehicleView is Json { writes_null = true }
 pub CallView is Json { writes_null = true }
 
 pub fn view(id: Str, call: Call) -> CallView {
@@ -30,7 +37,16 @@ pub fn view(id: Str, call: Call) -> CallView {
     description: call.description,
     paged_at: timestamp(call.paged),
     closed_at: call.closed.map(second => timestamp(second)),
-    vehicles: call.vehicles.map(vehicle => VehicleView { name: vehicle.name }),
+    vehicles: call.vehicles.map(vehicle => view_vehicle(vehicle)),
+  }
+}
+
+fn view_vehicle(vehicle: CallVehicle) -> VehicleView {
+  VehicleView {
+    name: vehicle.name,
+    departed_at: vehicle.trip.map(trip => timestamp(trip.departed)),
+    returned_at: vehicle.trip?.returned.map(second => timestamp(second)),
+    crew: vehicle.trip?.crew,
   }
 }
 

@@ -1,5 +1,5 @@
-// The routes by which dispatch records calls. Posting an event again corrects it. If its time is
-// left out, that means now, or the time that it already has.
+// The routes by which dispatch records calls and departures. Posting an event again corrects it. If
+// its time is left out, that means now, or the time that it already has.
 import error
 import json { Json }
 import server/http { Created, Reply, Request, Response, SignedIn }
@@ -7,15 +7,18 @@ import server/saved_state { Tx }
 import server/verbs { Verbs }
 import ./access
 import ./call_views
-import ./calls { Call, CallVehicle }
+import ./calls { Call, CallVehicle, Trip }
 import ./names { Name }
-import ./state { database, State }
+import ./state { Clash, database, State }
 import ./times
 
 pub fn add_routes(edit router: http.Router<Text>) {
   router.write("POST /calls", add)
   router.write("DELETE /calls/:id", delete)
   router.write("POST /calls/:id/close", close)
+  router.write("POST /calls/:id/departures", depart)
+  router.write("DELETE /calls/:id/departures/:name", delete_departure)
+  router.write("POST /calls/:id/returns", come_back)
 }
 
 type Description = Text where it.size <= 1_000
@@ -59,15 +62,81 @@ fn close(caller: SignedIn<Text>, request: Request, id: Str, closing: Closing) ->
   })
 }
 
+type CrewNames = List<Name>
+  where 1 <= it.size <= 20 and names.are_different(it), "must be 1 to 20 different members"
+
+// A trip that's posted after its crew has been out again needs its `returned_at`.
+data Departure is Json { vehicle: Name, crew: CrewNames, at: Moment?, returned_at: Moment? }
+
+// The crew isn't tested against the seats, since a vehicle may really have left without a full one.
+fn depart(caller: SignedIn<Text>, request: Request, id: Str, sent: Departure) -> Response {
+  database.write(request, caller, (state, tx) => {
+    var call = call_to_edit(state, tx, id)
+    position = position_of(call, sent.vehicle)
+    for name in sent.crew {
+      _ = error.check_field("crew", state.members.get(name), "names an unknown member")
+    }
+
+    recorded = call.vehicles[position].trip
+    call.vehicles[position].trip = Trip {
+      departed: times.event_second(sent.at, recorded?.departed, tx.now),
+      crew: sent.crew.map(name => "{name}"),
+      returned: times.optional_second("returned_at", sent.returned_at, tx.now)
+        else recorded?.returned,
+    }
+
+    save(edit state, id, call)
+  })
+}
+
+fn delete_departure(caller: SignedIn<Text>, request: Request, id: Str, name: Name) -> Response {
+  database.write(request, caller, (state, tx) => {
+    var call = call_to_edit(state, tx, id)
+    position = error.found(
+      call.vehicles.find_where(vehicle => vehicle.name == name and vehicle.trip is not none)
+    )
+    call.vehicles[position].trip = none
+    save(edit state, id, call)
+  })
+}
+
+data Return is Json { vehicle: Name, at: Moment? }
+
+fn come_back(caller: SignedIn<Text>, request: Request, id: Str, sent: Return) -> Response {
+  database.write(request, caller, (state, tx) => {
+    var call = call_to_edit(state, tx, id)
+    position = position_of(call, sent.vehicle)
+    edit trip = call.vehicles[position].trip
+      else fail error.conflict("that vehicle hasn't departed", code: "not_departed")
+    trip.returned = times.event_second(sent.at, trip.returned, tx.now)
+    save(edit state, id, call)
+  })
+}
+
+fn position_of(call: Call, name: Str) -> Int {
+  position = call.vehicles.find_where(vehicle => vehicle.name == name)
+  error.check_field("vehicle", position, "isn't one that this call asked for")
+}
+
 fn call_to_edit(state: State, tx: Tx, id: Str) -> Call {
   access.permit(state, tx.user_id, :dispatch)
   error.found(state.calls.get(id))
 }
 
+data StillOut is Json { error: Text, message: Text, member: Text, call_id: Text }
+
 // Saves an edited call and responds with it, unless the edit makes the records impossible.
 fn save(edit state: State, id: Str, call: Call) -> Response {
   if not call.is_in_order() {
-    fail error.conflict("a call is closed after it's paged", code: "out_of_order")
+    fail error.conflict(
+      "the order is page, departure, and then return and close",
+      code: "out_of_order",
+    )
+  }
+
+  if state.find_clash(id, call) is some(Clash { member, call_id }) {
+    message = "{member} would be on two vehicles at once, so post the earlier one's return first"
+    return http.json(409, json.encode(StillOut { error: "still_out", message, member, call_id }))
   }
 
   state.calls.put(id, call)

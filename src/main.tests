@@ -190,3 +190,68 @@ test "dispatch posts, closes and deletes calls, which are listed newest first" w
     expect ann.get(later).status() == 404
   })
 }
+
+fn Station.depart(self, call: Str, time: Str, crew: [Text], vehicle: Str = "engine") -> Reply {
+  @dispatch.post(
+    "{call}/departures",
+    event_at(time).put("vehicle", vehicle).put("crew", crew).finish(),
+  )
+}
+
+fn Station.come_back(self, call: Str, time: Str, vehicle: Str = "engine") -> Reply {
+  @dispatch.post("{call}/returns", event_at(time).put("vehicle", vehicle).finish())
+}
+
+test "a departure and its return are posted, corrected and withdrawn" with scenarios {
+  with_server(() => {
+    station = Station.open()
+    call = station.page("14:00:00")
+    expect station.ann.post("{call}/departures", `{"vehicle":"engine","crew":["ann"]}`).status()
+      == 403
+    expect station.depart(call, "14:05:00", ["ann"], "van").status() == 400
+    expect station.depart(call, "14:05:00", ["nobody"]).status() == 400
+    expect station.depart(call, "14:05:00", ["ann", "ann"]).status() == 400
+    expect station.depart(call, "13:59:59", ["ann"]).status() == 409
+    expect station.come_back(call, "14:30:00").status() == 409
+
+    expect station.depart(call, "14:05:00", ["ann"]).status() == 200
+    expect station.come_back(call, "14:05:00").status() == 409
+    expect station.close(call, "14:05:00").status() == 409
+    expect station.come_back(call, "14:30:00").status() == 200
+    corrected = station.depart(call, "14:06:00", ["ann", "bo"])
+    expect corrected.text_at("vehicles.0.returned_at") == on_wednesday("14:30:00")
+    expect corrected.int_at("vehicles.0.crew.size") == 2
+
+    expect station.dispatch.delete("{call}/departures/engine").json_at("vehicles.0.crew") == "null"
+    expect station.dispatch.delete("{call}/departures/engine").status() == 404
+  })
+}
+
+test "someone who is out can't depart until their vehicle returns or its call is closed"
+    with scenarios {
+  with_server(() => {
+    station = Station.open()
+    (first, second) = (station.page("14:00:00"), station.page("14:10:00", ["van"]))
+    expect station.depart(first, "14:05:00", ["ann", "bo"]).status() == 200
+    refusal = station.depart(second, "14:30:00", ["bo"], "van")
+    expect refusal.status() == 409 and refusal.text_at("member") == "bo"
+    expect first.ends_with(refusal.text_at("call_id"))
+
+    expect station.close(first, "14:30:00").status() == 200
+    expect station.depart(second, "14:30:00", ["bo"], "van").status() == 200
+    expect station.close(first, "14:30:01").status() == 409
+    expect station.come_back(first, "14:30:01").status() == 409
+  })
+}
+
+test "of two departures that take the same person at once, one is refused" with scenarios {
+  with_server(() => {
+    station = Station.open()
+    paths = [station.page("14:00:00"), station.page("14:01:00")]
+    statuses = simulate(
+      only: [],
+      () => tasks.map_index(2, i => station.depart(paths[i], "14:05:00", ["ann"]).status()),
+    )
+    expect statuses.sorted() == [200, 409]
+  })
+}

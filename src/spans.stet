@@ -9,6 +9,12 @@ pub fn Span.has(self, second: Int) -> Bool {
   @from <= second and (@until is none or @until is some(end) and second < end)
 }
 
+// Whether some second is in both.
+pub fn Span.overlaps(self, other: Span) -> Bool {
+  later_start = max(@from, other.from)
+  @has(later_start) and other.has(later_start)
+}
+
 // Returns the first second after `after` at which this span starts or ends, or `limit` if that's
 // sooner.
 pub fn Span.next_change(self, after: Int, limit: Int) -> Int {

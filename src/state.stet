@@ -5,6 +5,7 @@ import server/saved_state { Tx }
 import server/store
 import ./calls { Call }
 import ./names { Name }
+import ./spans { Span }
 
 // What a member may do besides answering calls. One member may have several duties.
 pub type Duty = chief | dispatch | training
@@ -38,10 +39,19 @@ pub data Qualification { skill: Name, valid_from: Date, valid_through: Date? = n
 
 pub Qualification is Json
 
-pub data CallIndexes { paged: store.Index<Int> }
+// `out` has a key for each person on each trip: their name, when they left and when they were back.
+pub data CallIndexes { paged: store.Index<Int>, out: store.Index<(Text, Int, Int)> }
+
+const not_back = Int.max_value()
 
 pub CallIndexes is store.Indexes<Text, Call> {
-  fn add_keys(edit self, _id: Text, call: Call) { @paged.add(call.paged) }
+  fn add_keys(edit self, _id: Text, call: Call) {
+    @paged.add(call.paged)
+    for trip in call.trips() {
+      back = call.time_out(trip).until else not_back
+      for name in trip.crew { @out.add((name, trip.departed, back)) }
+    }
+  }
 }
 
 pub type State {
@@ -63,6 +73,50 @@ pub fn State.has_duty(self, account_id: Str, duty: Duty) -> Bool {
   @members.find(it => it.account, account_id) is some((_, member))
     and member.is_active
     and member.duties.has(duty)
+}
+
+// Returns when a member was out during `period`, on any call but `except`, with those calls' ids.
+pub fn State.other_trips(self, member: Str, period: Span, except: Str) -> List<(Text, Span)> {
+  var found = List<(Text, Span)>()
+  for row in @calls
+      .all_by(it => it.out)
+      .under(member)
+      .before((member, period.until else not_back))
+      .reversed() {
+    if row.key() == except { continue }
+    (_, departed, back) = row.walk_key()
+
+    // A member's trips never overlap, so all the earlier ones are over too.
+    if back <= period.from { break }
+    found.push(
+      (row.key(), Span { from: departed, until: if back == not_back { none } else { back } })
+    )
+  }
+
+  found
+}
+
+pub data Clash { member: Text, call_id: Text }
+
+// Returns someone whom this call has on a vehicle while they're out on another.
+pub fn State.find_clash(self, id: Str, call: Call) -> Clash? {
+  trips = call.trips()
+  for position, trip in trips {
+    out = call.time_out(trip)
+    for member in trip.crew {
+      if trips[..position].any(
+        other => other.crew.has(member) and call.time_out(other).overlaps(out)
+      ) {
+        return Clash { member, call_id: id }
+      }
+
+      if @other_trips(member, out, except: id).first() is some((call_id, _)) {
+        return Clash { member, call_id }
+      }
+    }
+  }
+
+  none
 }
 
 pub const database = saved_state.Database<State>.new()
@@ -107,5 +161,11 @@ pub State is saved_state.Stored {
       (_, _, now) => not (now is some(call) and not call.is_in_order()),
     )
     tx.guard_rule("a call's events are in order", in_order)
+
+    no_clash = calls.all_changes(
+      before.calls,
+      (id, _, now) => not (now is some(call) and after.find_clash(id, call) is not none),
+    )
+    tx.guard_rule("nobody is on two vehicles at once", no_clash)
   }
 }

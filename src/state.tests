@@ -60,3 +60,34 @@ test "a call's events are in order" {
     closed: 99,
   }))
 }
+
+// A call on which Ann rode a vehicle for each of these times.
+fn call_with_trips(times_out: [Span]) -> Call {
+  vehicles = times_out.map(out => calls.CallVehicle {
+    name: "engine",
+    seats: [Seat { name: "driver" }],
+    trip: calls.Trip { departed: out.from, crew: ["ann"], returned: out.until },
+  })
+
+  Call { ..new_call(), vehicles }
+}
+
+test "nobody is on two vehicles at once" {
+  first = Span { from: 200, until: 300 }
+  (second, is_apart) = each(
+    (Span { from: 100, until: 200 }, true),
+    (Span { from: 300 }, true),
+    (Span { from: 100, until: 201 }, false),
+    (Span { from: 100 }, false),
+    (Span { from: 200, until: 300 }, false),
+    (Span { from: 250, until: 260 }, false),
+    (Span { from: 299 }, false),
+  )
+
+  expect is_apart
+    == is_allowed("dispatch", state => state.calls.put("1", call_with_trips([first, second])))
+  expect is_apart == is_allowed("dispatch", state => {
+    state.calls.put("1", call_with_trips([first]))
+    state.calls.put("2", call_with_trips([second]))
+  })
+}

@@ -13,6 +13,10 @@ pub fn past_second(field: Literal, at: Moment, now: Moment) -> Int {
   at.seconds()
 }
 
+pub fn optional_second(field: Literal, at: Moment?, now: Moment) -> Int? {
+  past_second(field, try at, now)
+}
+
 // Returns the second of an event: the `at` that was sent, or else the one that's already recorded,
 // or else now. So a button that's pressed twice doesn't move the event.
 pub fn event_second(at: Moment?, recorded: Int?, now: Moment) -> Int {
