@@ -8,3 +8,12 @@ pub fn permit(state: State, account_id: Str, duty: Duty) {
     fail error.forbidden("that isn't one of your duties", code: "not_your_duty")
   }
 }
+
+// A member records their own arrival, and dispatch may record anyone's.
+pub fn permit_arrival(state: State, account_id: Str, member: Str) {
+  if own_name(state, account_id) != member { permit(state, account_id, :dispatch) }
+}
+
+pub fn own_name(state: State, account_id: Str) -> Text {
+  state.name_of(account_id) else panic("every account is added along with its member")
+}

@@ -48,6 +48,7 @@ fn delete(caller: SignedIn<Text>, request: Request, id: Str) -> Response {
     access.permit(state, tx.user_id, :dispatch)
     if not state.calls.has(id) { fail error.not_found() }
     state.calls.remove(id)
+    _ = state.arrivals.remove_range(:under(id))
     http.empty(204)
   })
 }

@@ -9,6 +9,7 @@ import server/http
 import server/members
 import server/saved_state
 import ./accounts
+import ./arrivals
 import ./call_views
 import ./dispatch
 import ./qualifications
@@ -22,6 +23,7 @@ fn add_routes(edit router: http.Router<Text>) {
   vehicles.add_routes(edit router)
   qualifications.add_routes(edit router)
   dispatch.add_routes(edit router)
+  arrivals.add_routes(edit router)
   call_views.add_routes(edit router)
   router.health("/healthz", () => true)
 }

@@ -1,7 +1,7 @@
 // These tests run the real server on a simulated network, disk and clock.
 import json
 import tasks
-import server/scenarios { Reply, TestClient, anonymous, as_user, kill, start }
+import server/scenarios { Reply, TestClient, anonymous, as_user, kill, start, wait }
 
 fn with_server(scenario: fn()) {
   scenarios.run(main, settings: ["CHIEF_NAME=chief", "CHIEF_PASSWORD=chief password"], scenario)
@@ -253,5 +253,41 @@ test "of two departures that take the same person at once, one is refused" with 
       () => tasks.map_index(2, i => station.depart(paths[i], "14:05:00", ["ann"]).status()),
     )
     expect statuses.sorted() == [200, 409]
+  })
+}
+
+fn arrive(member: TestClient, call: Str, time: Str) {
+  expect member.post("{call}/arrivals", event_at(time).finish()).status() == 200
+}
+
+test "a member posts their own arrival, and only dispatch posts someone else's" with scenarios {
+  with_server(() => {
+    station = Station.open()
+    Station { dispatch, ann, .. } = station
+    call = station.page("14:00:00")
+    arrive(ann, call, "14:04:00")
+    for_bo = event_at("14:03:00").put("member", "bo").finish()
+    expect ann.post("{call}/arrivals", for_bo).status() == 403
+    expect dispatch.post("{call}/arrivals", for_bo).status() == 200
+    expect dispatch.post("{call}/arrivals", `{"member":"nobody"}`).status() == 400
+    expect ann.post("/calls/none/arrivals", `{}`).status() == 404
+    expect ann.get("{call}/arrivals").text_at("arrivals.0.member") == "bo"
+
+    expect ann.delete("{call}/arrivals/bo").status() == 403
+    expect ann.delete("{call}/arrivals/ann").status() == 204
+    expect ann.get("{call}/arrivals").int_at("arrivals.size") == 1
+    expect dispatch.delete(call).status() == 204
+  })
+}
+
+test "an arrival that's posted twice keeps its first time" with scenarios {
+  with_server(() => {
+    station = Station.open()
+    path = "{station.page("14:00:00")}/arrivals"
+    arrived = station.ann.post(path, `{}`).text_at("at")
+    wait(10m)
+    expect station.ann.post(path, `{}`).text_at("at") == arrived
+    expect station.ann.post(path, json.object().put("left_at", arrived).finish()).status() == 409
+    expect station.ann.post(path, `{"left_at":"2027-03-01T09:09:00Z"}`).text_at("at") == arrived
   })
 }

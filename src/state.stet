@@ -59,6 +59,9 @@ pub type State {
   pub vehicles: store.Table<Text, Vehicle> = store.Table(max_rows: 200),
   pub qualifications: store.Table<(Text, Text), Qualification> = store.Table(),  // by member and id
   pub calls: store.Table<Text, Call, store.InMemory, CallIndexes> = store.Table(),
+
+  // When each member was at the station for each call, by call and member.
+  pub arrivals: store.Table<(Text, Text), Span> = store.Table(),
 }
 
 pub State is store.Tables
@@ -127,7 +130,7 @@ pub State is saved_state.Stored {
   // This runs after every change, whichever route made it. If a rule is broken, nothing is saved.
   fn rules(before: State, after: State, edit tx: Tx) {
     // A new table won't compile until it's listed here. Give it a rule, or write `name: _`.
-    State { members, vehicles, qualifications, calls } = after
+    State { members, vehicles, qualifications, calls, arrivals } = after
 
     names_stay = members.all_changes(before.members, (_, was, now) => {
       was is none or was?.account_id == now?.account_id
@@ -167,5 +170,21 @@ pub State is saved_state.Stored {
       (id, _, now) => not (now is some(call) and after.find_clash(id, call) is not none),
     )
     tx.guard_rule("nobody is on two vehicles at once", no_clash)
+
+    own_arrival = arrivals.all_changes(before.arrivals, ((_, member), _, _) => {
+      before.members.get(member)?.account_id == tx.user_id or before.has_duty(tx.user_id, :dispatch)
+    })
+
+    tx.guard_rule("only dispatch changes someone else's arrival", own_arrival)
+
+    has_call = arrivals.all_changes(
+      before.arrivals,
+      ((id, _), _, now) => now is none or calls.has(id),
+    )
+      and calls.all_changes(
+        before.calls,
+        (id, _, now) => now is not none or arrivals.count_under(id) == 0,
+      )
+    tx.guard_rule("an arrival belongs to a call", has_call)
   }
 }

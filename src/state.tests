@@ -2,6 +2,7 @@
 // would notice if a rule were weakened or removed.
 
 // Ann has no duty, and each of the others is named after theirs. An account's id is its name.
+// Ann has arrived for call 0.
 fn station() -> State {
   var state = State {}
   state.members.insert("ann", Member { account_id: "ann", duties: [] })
@@ -9,6 +10,8 @@ fn station() -> State {
     state.members.insert(duty.name, Member { account_id: duty.name, duties: [duty] })
   }
 
+  state.calls.insert("0", new_call())
+  state.arrivals.insert(("0", "ann"), Span { from: 150 })
   state
 }
 
@@ -90,4 +93,15 @@ test "nobody is on two vehicles at once" {
     state.calls.put("1", call_with_trips([first]))
     state.calls.put("2", call_with_trips([second]))
   })
+}
+
+test "only dispatch changes someone else's arrival" {
+  who = each("ann", "chief", "dispatch", "training")
+  expect is_allowed(who, state => state.arrivals.remove(("0", "ann")))
+    == (who == "ann" or who == "dispatch")
+}
+
+test "an arrival belongs to a call" {
+  expect not is_allowed("ann", state => state.arrivals.put(("1", "ann"), Span { from: 150 }))
+  expect not is_allowed("dispatch", state => state.calls.remove("0"))
 }
