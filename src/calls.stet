@@ -25,3 +25,11 @@ pub fn Call.trips(self) -> List<Trip> { @vehicles.filter_map(vehicle => vehicle.
 pub fn Call.time_out(self, trip: Trip) -> Span {
   Span { from: trip.departed, until: trip.returned else @closed }
 }
+
+// Returns the last second at which a crew was still of use: the one when the last vehicle left, or
+// else the one before the call was closed. Returns none while a vehicle is still wanted.
+pub fn Call.last_second(self) -> Int? {
+  trips = @trips()
+  if trips.size == @vehicles.size { return trips.map(trip => trip.departed).max() }
+  @closed.map(closed => closed - 1)
+}

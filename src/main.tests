@@ -4,7 +4,11 @@ import tasks
 import server/scenarios { Reply, TestClient, anonymous, as_user, kill, start, wait }
 
 fn with_server(scenario: fn()) {
-  scenarios.run(main, settings: ["CHIEF_NAME=chief", "CHIEF_PASSWORD=chief password"], scenario)
+  scenarios.run(
+    main,
+    settings: ["CHIEF_NAME=chief", "CHIEF_PASSWORD=chief password", "TIME_ZONE=Europe/Berlin"],
+    scenario,
+  )
 }
 
 fn log_in(name: Str) -> TestClient {
@@ -150,7 +154,8 @@ fn Station.open() -> Station {
   }
 }
 
-// A time, in UTC, on a Wednesday shortly before the tests' clock starts.
+// A time, in UTC, on a Wednesday shortly before the tests' clock starts. The station's
+// clocks are an hour ahead.
 fn on_wednesday(time: Str) -> Text { "2027-02-24T{time}Z" }
 
 fn event_at(time: Str) -> json.Writer { json.object().put("at", on_wednesday(time)) }
@@ -289,5 +294,104 @@ test "an arrival that's posted twice keeps its first time" with scenarios {
     expect station.ann.post(path, `{}`).text_at("at") == arrived
     expect station.ann.post(path, json.object().put("left_at", arrived).finish()).status() == 409
     expect station.ann.post(path, `{"left_at":"2027-03-01T09:09:00Z"}`).text_at("at") == arrived
+  })
+}
+
+fn Station.qualify(
+  self,
+  name: Str,
+  skill: Str,
+  from: Str = "2027-01-01",
+  through: Str = "2027-12-31",
+) {
+  body = json.object().put("skill", skill).put("valid_from", from).put("valid_through", through)
+  expect @training.post("/members/{name}/qualifications", body.finish()).status() == 201
+}
+
+fn Station.readiness(self, call: Str) -> Reply { @ann.get("{call}/readiness") }
+
+test "a call is ready when the driver arrives, whatever happens to the vehicle later"
+    with scenarios {
+  with_server(() => {
+    station = Station.open()
+    station.qualify("bo", "driver")
+    call = station.page("14:00:00")
+    arrive(station.ann, call, "14:02:00")
+    arrive(station.chief, call, "14:03:00")
+    expect station.readiness(call).text_at("status") == "waiting"
+
+    arrive(station.bo, call, "14:07:31")
+    ready = station.readiness(call)
+    expect ready.text_at("ready_at") == on_wednesday("14:07:31")
+      and ready.int_at("seconds_to_ready") == 451
+    expect ready.json_at("seating.0") == `{"vehicle":"engine","seat":"driver","member":"bo"}`
+
+    expect station.chief.put("/vehicles/engine", `{"seats":[{"name":"crew"}]}`).status() == 200
+    expect station.chief.patch("/members/bo", `{"active":false}`).status() == 200
+    expect station.readiness(call).body == ready.body
+  })
+}
+
+test "a driver who is out on another call counts once they're back" with scenarios {
+  with_server(() => {
+    station = Station.open()
+    station.qualify("bo", "driver")
+    (first, second) = (station.page("13:00:00", ["van"]), station.page("14:00:00"))
+    expect station.depart(first, "13:05:00", ["bo"], "van").status() == 200
+    for member in [station.ann, station.bo] { arrive(member, second, "14:01:00") }
+    expect station.readiness(second).text_at("status") == "waiting"
+
+    expect station.come_back(first, "14:20:00", "van").status() == 200
+    expect station.readiness(second).text_at("ready_at") == on_wednesday("14:20:00")
+    expect station.close(second, "14:20:00").status() == 200
+    expect station.readiness(second).text_at("status") == "never_ready"
+
+    // Bo posted no arrival for the first call, but was plainly there.
+    expect station.readiness(first).text_at("ready_at") == on_wednesday("13:05:00")
+  })
+}
+
+test "a qualification begins and ends at the station's midnight" with scenarios {
+  with_server(() => {
+    station = Station.open()
+    station.qualify("bo", "driver", through: "2027-02-24")
+    call = station.page("22:55:00")
+    arrive(station.bo, call, "22:56:00")
+    arrive(station.ann, call, "22:59:59")
+    expect station.readiness(call).text_at("status") == "ready"
+    arrive(station.ann, call, "23:00:00")
+    expect station.readiness(call).text_at("status") == "waiting"
+
+    station.qualify("ann", "driver", from: "2027-02-25")
+    arrive(station.ann, call, "22:57:00")
+    expect station.bo.delete("{call}/arrivals/bo").status() == 204
+    arrive(station.chief, call, "22:58:00")
+    expect station.readiness(call).text_at("ready_at") == on_wednesday("23:00:00")
+  })
+}
+
+test "two vehicles can't share a person, though each could have left alone" with scenarios {
+  with_server(() => {
+    station = Station.open()
+    station.qualify("bo", "driver")
+    call = station.page("14:00:00", ["engine", "van"])
+    arrive(station.bo, call, "14:01:00")
+    arrive(station.ann, call, "14:02:00")
+    arrive(station.chief, call, "14:09:00")
+    ready = station.readiness(call)
+    expect ready.text_at("ready_at") == on_wednesday("14:09:00")
+    expect ready.text_at("vehicles.0.ready_alone_at") == on_wednesday("14:02:00")
+    expect ready.text_at("vehicles.1.ready_alone_at") == on_wednesday("14:01:00")
+  })
+}
+
+test "closing a call doesn't bring a spare rider back to crew its other vehicle" with scenarios {
+  with_server(() => {
+    station = Station.open()
+    station.qualify("bo", "driver")
+    call = station.page("14:00:00", ["engine", "van"])
+    expect station.depart(call, "14:05:00", ["ann", "bo", "chief"]).status() == 200
+    expect station.close(call, "15:00:00").status() == 200
+    expect station.readiness(call).text_at("status") == "never_ready"
   })
 }

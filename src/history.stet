@@ -1,0 +1,62 @@
+// Gathers, from the stored records, all that decides whether a call had a crew.
+import zone { Zone }
+import ./calls { Call, CallVehicle }
+import ./spans { Span }
+import ./state { Qualification, State }
+import ./turnout { Departure, Person, Seat, Turnout }
+
+// `local` is the station's time zone, which says when each day begins.
+pub fn turnout_of(state: State, id: Str, call: Call, now: Moment, local: Zone) -> Turnout {
+  last = call.last_second() else max(now.seconds(), call.paged)
+  period = Span { from: call.paged, until: last + 1 }
+  seats = call.vehicles.flat_map(vehicle => seats_of(vehicle))
+  skills = Set.of(seats.flat_map(seat => seat.skills))
+
+  var people = List<Person>()
+  for name, present in responders(state, id, call) {
+    qualifications = state.qualifications.all()
+      .under(name)
+      .values()
+      .filter(held => skills.has(held.skill))
+      .map(held => turnout.Qualification { skill: held.skill, valid: validity(held, local) })
+      .filter(held => held.valid.overlaps(period))
+    own_trips = call.trips().filter(trip => trip.crew.has(name)).map(trip => call.time_out(trip))
+    other_trips = state.other_trips(name, period, except: id).map(((_, out)) => out)
+    people.push(Person { name, present, trips: own_trips + other_trips, qualifications })
+  }
+
+  Turnout { paged: call.paged, last, seats, people }
+}
+
+fn seats_of(vehicle: CallVehicle) -> List<Seat> {
+  departure = vehicle.trip.map(trip => Departure { at: trip.departed, crew: trip.crew })
+  vehicle.seats.map(seat => Seat {
+    vehicle: vehicle.name,
+    name: seat.name,
+    skills: seat.skills.map(skill => "{skill}"),
+    departure,
+  })
+}
+
+// Returns when each person was at the station, by name, so that nobody is there twice. Someone who
+// rode a vehicle and posted no arrival is only known to have been there once it left.
+fn responders(state: State, id: Str, call: Call) -> Map<Text, Span> {
+  var stays = Map<Text, Span>()
+  for row in state.arrivals.all().under(id) { stays[row.key().1] = row.value() }
+  for trip in call.trips().sorted_by(trip => trip.departed) {
+    for name in trip.crew {
+      if not stays.has(name) { stays[name] = Span { from: trip.departed } }
+    }
+  }
+
+  stays
+}
+
+fn validity(held: Qualification, local: Zone) -> Span {
+  // The last date that there is has no day after it, so it never runs out either.
+  day_after = held.valid_through?.plus_days(1)
+  Span {
+    from: local.start_of_day(held.valid_from).seconds(),
+    until: day_after.map(day => local.start_of_day(day).seconds()),
+  }
+}
