@@ -325,6 +325,8 @@ test "a call is ready when the driver arrives, whatever happens to the vehicle l
     expect ready.text_at("ready_at") == on_wednesday("14:07:31")
       and ready.int_at("seconds_to_ready") == 451
     expect ready.json_at("seating.0") == `{"vehicle":"engine","seat":"driver","member":"bo"}`
+    expect ready.int_at("held_up.short_of_people_seconds") == 180
+    expect ready.json_at("held_up.missing_skills") == `[{"skill":"driver","seconds":271}]`
 
     expect station.chief.put("/vehicles/engine", `{"seats":[{"name":"crew"}]}`).status() == 200
     expect station.chief.patch("/members/bo", `{"active":false}`).status() == 200

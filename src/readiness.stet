@@ -1,4 +1,4 @@
-// The route that says when one call had a crew.
+// The route that says when one call had a crew, and what it waited for.
 import error
 import json { Json }
 import settings
@@ -8,6 +8,7 @@ import server/http { Request, SignedIn }
 import server/verbs { Verbs }
 import ./calls { Call }
 import ./history
+import ./holdups { HoldupView }
 import ./state { database }
 import ./times { timestamp }
 import ./turnout { Crew, Turnout }
@@ -22,6 +23,7 @@ data Readiness {
   seconds_to_ready: Int?,
   seating: List<SeatView>?,
   vehicles: List<VehicleReadiness>,
+  held_up: HoldupView,
 }
 
 data SeatView { vehicle: Text, seat: Text, member: Text }
@@ -51,6 +53,7 @@ fn view(call: Call, turnout: Turnout) -> Readiness {
     seconds_to_ready: crew.map(found => found.at - call.paged),
     seating: crew.map(found => view_seating(turnout, found)),
     vehicles: call.vehicles.map(vehicle => view_alone(turnout, vehicle.name)),
+    held_up: holdups.find(turnout, crew?.at).view(),
   }
 }
 

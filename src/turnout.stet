@@ -94,6 +94,27 @@ pub fn Turnout.crew_at(self, second: Int) -> List<Int>? {
   seating.find(fits, @people.size)
 }
 
+// When the call stopped waiting: at `ready`, or else when its last vehicle left or its time ran
+// out.
+pub fn Turnout.wait_end(self, ready: Int?) -> Int {
+  have_all_left = @seats.all(seat => seat.departure is some(left) and left.at <= @last)
+  ready else if have_all_left { @last } else { @last + 1 }
+}
+
+// Each skill that some seat needs, once.
+pub fn Turnout.skills(self) -> List<Text> { Set.of(@seats.flat_map(seat => seat.skills)).keys() }
+
+// This turnout as it would be if its seats didn't need the other skills.
+pub fn Turnout.needing_only(self, is_needed: fn(Str) -> Bool) -> Turnout {
+  Turnout {
+    ..self,
+    seats: @seats.map(seat => Seat {
+      ..seat,
+      skills: seat.skills.filter(skill => is_needed(skill)),
+    }),
+  }
+}
+
 // Returns the first second after `after` at which anything changes, or `limit` if that's sooner.
 pub fn Turnout.next_change(self, after: Int, limit: Int) -> Int {
   proved require after < limit

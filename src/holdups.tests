@@ -1,0 +1,28 @@
+import ./samples { call, person, seat }
+import ./turnout { Person }
+
+fn holdup_of(people: [Person]) -> Holdup {
+  turnout = call([seat("engine", ["driver"]), seat("engine", ["officer"])], people)
+  find(turnout, turnout.first_crew()?.at)
+}
+
+test "a wait is for people, then for two skills, and then for one" {
+  holdup = holdup_of([
+    person("ann", 10, []),
+    person("bo", 60, []),
+    person("cy", 100, ["officer"]),
+    person("dee", 400, ["driver"]),
+  ])
+
+  expect holdup.short_of_people == 60 and holdup.short_of_skills == 340
+  expect holdup.by_skill == Map.of_pairs([("driver", 340), ("officer", 40)])
+}
+
+test "both skills are missing if one person has them, until the call is closed" {
+  holdup = holdup_of([person("ann", 0, ["driver", "officer"]), person("bo", 0, [])])
+  expect holdup.by_skill == Map.of_pairs([("driver", 600), ("officer", 600)])
+}
+
+test "a crew that was there at the page waits for nothing" {
+  expect holdup_of([person("ann", -5, ["driver"]), person("bo", 0, ["officer"])]) == Holdup {}
+}
