@@ -2,8 +2,9 @@
 import zone { Zone }
 import ./calls { Call, CallVehicle }
 import ./spans { Span }
-import ./state { Qualification, State }
-import ./turnout { Departure, Person, Seat, Turnout }
+import ./state { State }
+import ./times
+import ./turnout { Departure, Person, Qualification, Seat, Turnout }
 
 // `local` is the station's time zone, which says when each day begins.
 pub fn turnout_of(state: State, id: Str, call: Call, now: Moment, local: Zone) -> Turnout {
@@ -18,7 +19,10 @@ pub fn turnout_of(state: State, id: Str, call: Call, now: Moment, local: Zone) -
       .under(name)
       .values()
       .filter(held => skills.has(held.skill))
-      .map(held => turnout.Qualification { skill: held.skill, valid: validity(held, local) })
+      .map(held => Qualification {
+        skill: held.skill,
+        valid: times.days(held.valid_from, held.valid_through, local),
+      })
       .filter(held => held.valid.overlaps(period))
     own_trips = call.trips().filter(trip => trip.crew.has(name)).map(trip => call.time_out(trip))
     other_trips = state.other_trips(name, period, except: id).map(((_, out)) => out)
@@ -50,13 +54,4 @@ fn responders(state: State, id: Str, call: Call) -> Map<Text, Span> {
   }
 
   stays
-}
-
-fn validity(held: Qualification, local: Zone) -> Span {
-  // The last date that there is has no day after it, so it never runs out either.
-  day_after = held.valid_through?.plus_days(1)
-  Span {
-    from: local.start_of_day(held.valid_from).seconds(),
-    until: day_after.map(day => local.start_of_day(day).seconds()),
-  }
 }

@@ -15,6 +15,7 @@ import ./call_views
 import ./dispatch
 import ./qualifications
 import ./readiness
+import ./reports
 import ./roster
 import ./state { database }
 import ./vehicles
@@ -28,6 +29,7 @@ fn add_routes(edit router: http.Router<Text>) {
   arrivals.add_routes(edit router)
   call_views.add_routes(edit router)
   readiness.add_routes(edit router)
+  reports.add_routes(edit router)
   router.health("/healthz", () => true)
 }
 

@@ -397,3 +397,49 @@ test "closing a call doesn't bring a spare rider back to crew its other vehicle"
     expect station.readiness(call).text_at("status") == "never_ready"
   })
 }
+
+// Three calls in one hour, at which Ann and the chief are there after two minutes. Bo, the only
+// driver, comes to the first after seven minutes and to the second after five. The engine leaves
+// for the third without a driver, after ten. A fourth call is still waiting.
+fn Station.wait_for_drivers(self) {
+  @qualify("bo", "driver")
+  paths = [@page("14:00:00"), @page("14:20:00"), @page("14:40:00"), @page("18:00:00")]
+  for i, time in ["14:02:00", "14:22:00", "14:42:00"] { arrive(@ann, paths[i], time) }
+  for i, time in ["14:01:00", "14:21:00", "14:41:00"] { arrive(@chief, paths[i], time) }
+  arrive(@bo, paths[0], "14:07:00")
+  arrive(@bo, paths[1], "14:25:00")
+  expect @depart(paths[2], "14:50:00", ["chief"]).status() == 200
+}
+
+test "the chief reads readiness by the station's hour of the week" with scenarios {
+  with_server(() => {
+    station = Station.open()
+    station.wait_for_drivers()
+    expect station.dispatch.get("/reports/hours").status() == 403
+
+    report = station.chief.get("/reports/hours")
+    expect report.int_at("calls") == 3 and report.int_at("still_waiting") == 1
+    expect report.int_at("hours.size") == 168
+    hour = "hours.{2 * 24 + 15}"
+    expect report.text_at("{hour}.day") == "wednesday" and report.int_at("{hour}.hour") == 15
+    expect report.int_at("{hour}.calls") == 3 and report.int_at("{hour}.never_ready") == 1
+    expect report.int_at("{hour}.median_seconds_to_ready") == 360
+    expect report.int_at("{hour}.longest_seconds_to_ready") == 420
+    expect report.json_at("{hour}.held_up.missing_skills") == `[{"skill":"driver","seconds":960}]`
+  })
+}
+
+test "a report covers whole days by the station's clock" with scenarios {
+  with_server(() => {
+    station = Station.open()
+    for time in ["22:59:59", "23:00:00", "23:00:01"] {
+      expect station.close(station.page(time), "23:30:00").status() == 200
+    }
+
+    expect station.chief.get("/reports/hours?through=2027-02-24").int_at("calls") == 1
+    expect station.chief.get("/reports/hours?from=2027-02-25&through=2027-02-25").int_at("calls")
+      == 2
+    expect station.chief.get("/reports/hours?through=1900-01-01").int_at("calls") == 0
+    expect station.chief.get("/reports/hours?from=2027-02-25&through=2027-02-24").status() == 400
+  })
+}

@@ -1,7 +1,9 @@
 // The API's times are RFC 3339 text. They're stored, and reasoned about, as whole seconds since
 // 1970.
 import error
-import time { Timestamp }
+import time { Date, Timestamp }
+import zone { Zone }
+import ./spans { Span }
 
 // How far ahead of the server's clock a sender's may be.
 const max_clock_error = 60s
@@ -25,6 +27,16 @@ pub fn event_second(at: Moment?, recorded: Int?, now: Moment) -> Int {
 
 fn bad_time(field: Literal, reason: Literal) -> error.Error {
   error.with_field(error.bad_request("{field} {reason}", code: "bad_time"), field)
+}
+
+// The whole days from `first` through `last`, by the clocks of `local`.
+pub fn days(first: Date, last: Date?, local: Zone) -> Span {
+  // The last date that there is has no day after it, so it never ends either.
+  day_after = last?.plus_days(1)
+  Span {
+    from: local.start_of_day(first).seconds(),
+    until: day_after.map(day => local.start_of_day(day).seconds()),
+  }
 }
 
 // A Timestamp is written in UTC, with no fraction of a second.

@@ -1,15 +1,13 @@
-import time { Date }
 import tzdata
 
 fn date(text: Str) -> Date { Date.parse(text) else panic("that's a date") }
 fn second(text: Str) -> Int { (time.parse(text) else panic("that's a time")).seconds() }
 
 fn valid_in(zone_name: Str, from: Str, through: Str) -> Span {
-  held = Qualification { skill: "driver", valid_from: date(from), valid_through: date(through) }
-  validity(held, tzdata.load(zone_name) else panic("that's a zone"))
+  days(date(from), date(through), tzdata.load(zone_name) else panic("that's a zone"))
 }
 
-test "a qualification lasts from local midnight to local midnight, even as the clocks change" {
+test "a day lasts from local midnight to local midnight, even as the clocks change" {
   expect valid_in("Europe/Berlin", "2026-03-29", "2026-03-29")
     == Span { from: second("2026-03-28T23:00:00Z"), until: second("2026-03-29T22:00:00Z") }
 }

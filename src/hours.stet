@@ -1,0 +1,62 @@
+// Sums up calls by the hour of the week in which they were paged.
+import json { Json }
+import zone { LocalTime }
+import ./holdups { Holdup, HoldupView }
+import ./turnout { Turnout }
+
+pub type Weekday = monday | tuesday | wednesday | thursday | friday | saturday | sunday
+
+type Hour { seconds_to_ready: List<Int> = [], never_ready: Int = 0, holdup: Holdup = Holdup {} }
+
+// The first hour begins at midnight on Monday morning.
+pub type Week { hours: List<Hour> }
+
+pub fn Week.new() -> Week { Week { hours: List.filled(7 * 24, Hour {}) } }
+
+pub fn Week.add(edit self, paged: LocalTime, turnout: Turnout, ready: Int?) {
+  edit hour = @hours[(paged.date.weekday() - 1) * 24 + paged.time.hour]
+  if ready is some(second) {
+    hour.seconds_to_ready.push(second - turnout.paged)
+  } else {
+    hour.never_ready += 1
+  }
+
+  hour.holdup.add(holdups.find(turnout, ready))
+}
+
+// The two times are those of the calls that had a crew, so read them along with `never_ready`.
+pub data HourView {
+  day: Weekday,
+  hour: Int,
+  calls: Int,
+  never_ready: Int,
+  median_seconds_to_ready: Int?,
+  longest_seconds_to_ready: Int?,
+  held_up: HoldupView,
+}
+
+pub HourView is Json { writes_null = true }
+
+pub fn Week.view(self) -> List<HourView> {
+  List.filled_by(@hours.size, position => {
+    hour = @hours[position]
+    HourView {
+      day: Weekday.all[position / 24],
+      hour: position % 24,
+      calls: hour.seconds_to_ready.size + hour.never_ready,
+      never_ready: hour.never_ready,
+      median_seconds_to_ready: median(hour.seconds_to_ready),
+      longest_seconds_to_ready: hour.seconds_to_ready.max(),
+      held_up: hour.holdup.view(),
+    }
+  })
+}
+
+// Half a second is rounded up.
+fn median(seconds: [Int]) -> Int? {
+  if seconds.is_empty() { return none }
+  sorted = seconds.sorted()
+  (sorted[(sorted.size - 1) / 2] + sorted[sorted.size / 2]).ceil_div(2)
+}
+
+expect median([]) is none and median([900, 1, 5]) == 5 and median([4, 900, 1, 7]) == 6

@@ -1,0 +1,68 @@
+// The chief's reports. They're worked out from the records on each request, so a correction shows
+// at once.
+import json { Json }
+import settings
+import time { Date }
+import zone { Zone }
+import server/http { Request, SignedIn }
+import server/verbs { Verbs }
+import ./access
+import ./history
+import ./hours { HourView, Week }
+import ./state { database, State }
+import ./times
+import ./turnout { Turnout }
+
+pub fn add_routes(edit router: http.Router<Text>) { router.read("GET /reports/hours", show_hours) }
+
+const before_any_call = Date { year: 1969, month: 12, day: 31 }
+
+// The calls that were paged on these days, by the station's clock.
+pub data Period is http.Query { from: Date? = none, through: Date? = none }
+  where not (from is some(first) and through is some(last) and last < first),
+    "through can't be before from"
+
+// Calls `visit` with each call of the period whose wait is over, and its ready time if it has one.
+// Returns how many are still waiting.
+fn visit_calls(
+  state: State,
+  period: Period,
+  now: Moment,
+  local: Zone,
+  visit: fn(Turnout, Int?),
+) -> Int {
+  days = times.days(period.from else before_any_call, period.through, local)
+  var still_waiting = 0
+  for row in state.calls.all_by(it => it.paged).from(days.from).before(days.until) {
+    call = row.value()
+    turnout = history.turnout_of(state, row.key(), call, now, local)
+    ready = turnout.first_crew()?.at
+    if ready is none and call.last_second() is none {
+      still_waiting += 1
+    } else {
+      visit(turnout, ready)
+    }
+  }
+
+  still_waiting
+}
+
+pub data HoursReport is Json { calls: Int, still_waiting: Int, hours: List<HourView> }
+
+fn show_hours(caller: SignedIn<Text>, request: Request, period: Period) -> HoursReport {
+  (now, local) = (Clock.now(), settings.Given<Zone>.get())
+  database.read(request, state => {
+    access.permit(state, caller.id, :chief)
+    by_hour(state, period, now, local)
+  })
+}
+
+pub fn by_hour(state: State, period: Period, now: Moment, local: Zone) -> HoursReport {
+  var week = Week.new()
+  still_waiting = visit_calls(state, period, now, local, (turnout, ready) => {
+    week.add(local.to_local(Moment.from_seconds(turnout.paged)), turnout, ready)
+  })
+
+  hours = week.view()
+  HoursReport { calls: hours.sum(hour => hour.calls), still_waiting, hours }
+}
