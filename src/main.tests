@@ -443,3 +443,27 @@ test "a report covers whole days by the station's clock" with scenarios {
     expect station.chief.get("/reports/hours?from=2027-02-25&through=2027-02-24").status() == 400
   })
 }
+
+test "the chief sees which one qualification would have saved the most minutes" with scenarios {
+  with_server(() => {
+    station = Station.open()
+    expect station.chief.get("/reports/training").json_at("best") == "null"
+    station.wait_for_drivers()
+    expect station.training.get("/reports/training").status() == 403
+
+    // Ann and the chief tie, so they're in order of name.
+    report = station.chief.get("/reports/training")
+    expect report.json_at("best")
+      == `{"member":"ann","skill":"driver","minutes_saved":16.0,"seconds_saved":960,"calls_helped":3,"calls_completed":1}`
+    expect report.int_at("qualifications.size") == 2
+      and report.text_at("qualifications.1.member") == "chief"
+
+    expect station.chief.patch("/members/ann", `{"active":false}`).status() == 200
+    expect station.chief.get("/reports/training").text_at("best.member") == "chief"
+
+    // The promised minutes are just what a backdated qualification takes off the waits.
+    station.qualify("chief", "driver")
+    expect station.chief.get("/reports/hours").int_at("hours.63.longest_seconds_to_ready") == 120
+    expect station.chief.get("/reports/training").json_at("best") == "null"
+  })
+}

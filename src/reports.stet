@@ -9,11 +9,15 @@ import server/verbs { Verbs }
 import ./access
 import ./history
 import ./hours { HourView, Week }
+import ./savings
 import ./state { database, State }
 import ./times
 import ./turnout { Turnout }
 
-pub fn add_routes(edit router: http.Router<Text>) { router.read("GET /reports/hours", show_hours) }
+pub fn add_routes(edit router: http.Router<Text>) {
+  router.read("GET /reports/hours", show_hours)
+  router.read("GET /reports/training", show_training)
+}
 
 const before_any_call = Date { year: 1969, month: 12, day: 31 }
 
@@ -65,4 +69,68 @@ pub fn by_hour(state: State, period: Period, now: Moment, local: Zone) -> HoursR
 
   hours = week.view()
   HoursReport { calls: hours.sum(hour => hour.calls), still_waiting, hours }
+}
+
+// `best` is the first of `qualifications`. Each of those is judged by itself, so their savings
+// don't add up.
+pub data TrainingReport {
+  calls: Int,
+  still_waiting: Int,
+  best: Candidate?,
+  qualifications: List<Candidate>,
+}
+
+pub TrainingReport is Json { writes_null = true }
+
+// `calls_completed` counts those of `calls_helped` that never had a crew.
+pub data Candidate {
+  member: Text,
+  skill: Text,
+  minutes_saved: Minutes,
+  seconds_saved: Int,
+  calls_helped: Int,
+  calls_completed: Int,
+}
+
+pub type Minutes = Decimal(1)
+
+type Total { seconds: Int = 0, helped: Int = 0, completed: Int = 0 }
+
+fn show_training(caller: SignedIn<Text>, request: Request, period: Period) -> TrainingReport {
+  (now, local) = (Clock.now(), settings.Given<Zone>.get())
+  database.read(request, state => {
+    access.permit(state, caller.id, :chief)
+    by_qualification(state, period, now, local)
+  })
+}
+
+pub fn by_qualification(state: State, period: Period, now: Moment, local: Zone) -> TrainingReport {
+  var totals = Map<(Text, Text), Total>(), calls = 0
+  still_waiting = visit_calls(state, period, now, local, (turnout, ready) => {
+    calls += 1
+    for saving in savings.find(turnout, ready) {
+      edit total = totals.get_or_insert((saving.member, saving.skill), Total {})
+      total.seconds += saving.seconds
+      total.helped += 1
+      if ready is none { total.completed += 1 }
+    }
+  })
+
+  // Someone who has left can't be trained.
+  totals.retain(((member, _), _) => state.members.get(member)?.is_active == true)
+  ranked = totals
+    .map(((member, skill), total) => candidate(member, skill, total))
+    .sorted_by(it => (-it.seconds_saved, -it.calls_completed, it.member[..], it.skill[..]))
+  TrainingReport { calls, still_waiting, best: ranked.first(), qualifications: ranked }
+}
+
+fn candidate(member: Str, skill: Str, total: Total) -> Candidate {
+  Candidate {
+    member,
+    skill,
+    minutes_saved: Minutes.units((total.seconds + 3) / 6),  // to the nearest tenth
+    seconds_saved: total.seconds,
+    calls_helped: total.helped,
+    calls_completed: total.completed,
+  }
 }
