@@ -48,6 +48,8 @@ fn fill(fits: [List<Bool>], seat: Int, edit seating: List<Int>, edit asked: List
   claim if result { has_moved(old seating, seating, seat, old asked) }
   claim if not result { seating == old seating and has_asked_all(fits[seat], asked) }
   claim if not result { is_dead_end(fits, seating, old asked, asked) }
+  claim terminates
+  decreases asked.count(is_asked => not is_asked)
 
   for person in 0..asked.size {
     invariant has_grown(old asked, asked) and seating == old seating
@@ -60,6 +62,7 @@ fn fill(fits: [List<Bool>], seat: Int, edit seating: List<Int>, edit asked: List
     if asked[person] or not fits[seat][person] { continue }
     asked[person] = true
     if seating.find(person) is some(held) {
+      // allow(deep-input): each level is about a different seat, and a call has at most 60.
       if not fill(fits, held, edit seating, edit asked) { continue }
     }
 
