@@ -1,6 +1,8 @@
 // These tests run the real server on a simulated network, disk and clock.
 import json
 import tasks
+import server/access_test { Customer }
+import server/request_search
 import server/scenarios { Reply, TestClient, anonymous, as_user, kill, start, wait }
 
 fn with_server(scenario: fn()) {
@@ -466,4 +468,78 @@ test "the chief sees which one qualification would have saved the most minutes" 
     expect station.chief.get("/reports/hours").int_at("hours.63.longest_seconds_to_ready") == 120
     expect station.chief.get("/reports/training").json_at("best") == "null"
   })
+}
+
+// This runs many times, with a crash, a power loss, a full disk or a failed sync at each step.
+test "whatever fails, what was acknowledged is kept, and a retry doesn't post a call twice"
+    with scenarios {
+  set_time_limit(5m)
+  with_server(() => {
+    station = Station.open()
+    call = station.page("14:00:00")
+    pager = station.dispatch.with_header("idempotency-key", "second-call")
+    replies = simulate(() => tasks.map_index(3, i => match i {
+      0 => station.ann.post("{call}/arrivals", event_at("14:02:00").finish())
+      1 => station.depart(call, "14:05:00", ["bo"])
+      else => pager.post("/calls", `{"vehicles":["van"]}`)
+    }))
+
+    if replies[0].end is :status(200) {
+      expect station.bo.get("{call}/arrivals").text_at("arrivals.0.member") == "ann"
+    }
+
+    if replies[1].end is :status(200) {
+      expect station.bo.get(call).text_at("vehicles.0.crew.0") == "bo"
+    }
+
+    if replies[2].end is :status(201) {
+      expect station.bo.get("/calls").contains(replies[2].text_at("id"))
+    }
+
+    expect pager.post("/calls", `{"vehicles":["van"]}`).status() == 201
+    expect station.bo.get("/calls").int_at("calls.size") == 2
+  })
+}
+
+// The next two tests find each route by themselves. This sends the requests that they can't guess.
+fn set_up_people(name: Str) -> Customer {
+  chief = log_in("chief")
+  officer = add_member(chief, "{name}-officer", ["chief", "dispatch", "training"])
+  member = add_member(chief, name)
+  station = Station {
+    chief: officer,
+    dispatch: officer,
+    training: officer,
+    ann: member,
+    bo: member,
+  }
+
+  expect officer.put("/vehicles/{name}-engine", engine).status() == 200
+  expect officer.put("/vehicles/{name}-spare", engine).status() == 200
+  station.qualify(name, "driver")
+  call = station.page("14:00:00", ["{name}-engine", "{name}-spare"])
+  arrive(member, call, "14:02:00")
+  expect station.depart(call, "14:05:00", [name], "{name}-engine").status() == 200
+  expect station.come_back(call, "14:30:00", "{name}-engine").status() == 200
+  expect station.close(call, "14:40:00").status() == 200
+
+  Customer {
+    people: [officer, member],
+    refused: [
+      (member, "GET /reports/*"),
+      (member, "POST PUT PATCH DELETE /members/*"),
+      (member, "PUT DELETE /vehicles/*"),
+      (member, "POST DELETE /calls/* except /calls/:id/arrivals/*"),
+    ],
+  }
+}
+
+test "a stranger sees nothing, and a member with no duty only posts arrivals" with scenarios {
+  set_time_limit(5m)
+  access_test.run(with_server, set_up_people, [:shared("/*")])
+}
+
+test "no sequence of requests breaks a rule or gets a 500" (seed: request_search.Seed)
+    with scenarios {
+  request_search.run(with_server, seed, set_up_people)
 }
