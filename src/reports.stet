@@ -15,8 +15,11 @@ import ./times
 import ./turnout { Turnout }
 
 pub fn add_routes(edit router: http.Router<Text>) {
-  router.read("GET /reports/hours", show_hours)
-  router.read("GET /reports/training", show_training)
+  // These replay every call, so they get longer, and give way to a call that's being posted.
+  router.with(http.Options { time_limit: 120s, priority: :low }, group => {
+    group.read("GET /reports/hours", show_hours)
+    group.read("GET /reports/training", show_training)
+  })
 }
 
 const before_any_call = Date { year: 1969, month: 12, day: 31 }

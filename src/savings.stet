@@ -1,7 +1,8 @@
 // Replays a call with one more qualification for one person, to see how much sooner it would have
 // had a crew. Everyone arrives and departs just as they did.
+import ./seating
 import ./spans { Span }
-import ./turnout { Qualification, Turnout }
+import ./turnout { Person, Qualification, Turnout }
 
 pub data Saving { member: Text, skill: Text, seconds: Int }
 
@@ -13,29 +14,51 @@ pub fn find(turnout: Turnout, ready: Int?) -> List<Saving> {
     0 <= saving.seconds <= turnout.wait_end(ready) - turnout.paged
   }
 
-  end = turnout.wait_end(ready)
-  var replay = copy turnout, found = List<Saving>()
-  if ready is some(second) { replay.last = second - 1 }
-  for skill in turnout.skills() {
-    // Teaching a skill to one person can't do better than not needing it at all. That rules out
-    // most skills, and most of the wait for the others.
-    replay.paged = turnout.paged
-    soonest = replay.needing_only(other => other != skill).first_crew() else continue
-    replay.paged = soonest.at
+  (end, limit) = (turnout.wait_end(ready), ready else turnout.last + 1)
+  var found = List<Saving>(), credited = Set<(Int, Text)>(), at = turnout.paged
+  while at < limit {
+    for skill in turnout.skills() {
+      // Teaching a skill to one person can't do better than not needing it at all.
+      if turnout.needing_only(other => other != skill).crew_at(at) is none { continue }
 
-    for position, person in turnout.people {
-      replay.people[position].qualifications.push(Qualification {
-        skill,
-        valid: Span { from: Int.min_value() },
-      })
-
-      if replay.first_crew() is some(crew) {
-        found.push(Saving { member: person.name, skill, seconds: end - crew.at })
+      fits = turnout.fits_at(at)
+      for position, person in turnout.people {
+        if credited.has((position, skill)) { continue }
+        if completes_crew(turnout, fits, position, trained(person, skill), at) {
+          credited.add((position, skill))
+          found.push(Saving { member: person.name, skill, seconds: end - at })
+        }
       }
-
-      _ = replay.people[position].qualifications.pop()
     }
+
+    at = turnout.next_change(at, limit)
   }
 
   found
+}
+
+fn trained(person: Person, skill: Str) -> Person {
+  extra = Qualification { skill, valid: Span { from: Int.min_value() } }
+  Person { ..person, qualifications: person.qualifications + [extra] }
+}
+
+// Whether there's a crew at a second that had none, with `person` in place of the one at
+// `position`. Only that person's part of `fits` is worked out again.
+fn completes_crew(
+  turnout: Turnout,
+  fits: [List<Bool>],
+  position: Int,
+  person: Person,
+  second: Int,
+) -> Bool {
+  proved require every row in fits { row.size == turnout.people.size }
+
+  gained = List
+    .filled_by(fits.size, seat => seat)
+    .filter(seat => not fits[seat][position] and person.fits(turnout.seats[seat], second))
+  if gained.is_empty() { return false }
+
+  var with_person = copy fits
+  for seat in gained { with_person[seat][position] = true }
+  seating.find(with_person, turnout.people.size) is not none
 }

@@ -89,9 +89,14 @@ pub fn Turnout.crew_at(self, second: Int) -> List<Int>? {
   claim if result is some(crew) { @is_crew(second, crew) }
   claim if result is none { @has_no_crew(second) }
 
-  fits = @seats.map(seat => @people.map(person => person.fits(seat, second)))
+  fits = @fits_at(second)
   prove every crew: List<Int> { seating.is_seating(fits, crew) == @is_crew(second, crew) }
   seating.find(fits, @people.size)
+}
+
+// Says for each seat, and each person, whether they could take it.
+pub fn Turnout.fits_at(self, second: Int) -> List<List<Bool>> {
+  @seats.map(seat => @people.map(person => person.fits(seat, second)))
 }
 
 // When the call stopped waiting: at `ready`, or else when its last vehicle left or its time ran
@@ -139,7 +144,7 @@ fn Person.next_change(self, after: Int, limit: Int) -> Int {
   next
 }
 
-fn Person.fits(self, seat: Seat, second: Int) -> Bool {
+pub fn Person.fits(self, seat: Seat, second: Int) -> Bool {
   claim result == may_sit(self, seat, second)
 
   // A vehicle that has left is judged as it left.
