@@ -69,6 +69,23 @@ pub fn Turnout.first_crew(self) -> Crew? {
     every second in @paged..=@last { @has_no_crew(second) }
   }
 
+  // Whatever the rules say, a call isn't ready with too few people, or a skill that nobody has.
+  claim if result is not none { @seats.size <= @people.size } by {
+    if result is some(crew) {
+      pigeonhole_in_range(crew.people, person => person, 0, @people.size)
+    }
+  }
+
+  claim if result is not none {
+    every seat in @seats {
+      every skill in seat.skills {
+        any person in @people {
+          any held in person.qualifications { held.skill == skill }
+        }
+      }
+    }
+  }
+
   var at = @paged
   while at <= @last {
     invariant at >= @paged and every second in @paged..at { @has_no_crew(second) }
