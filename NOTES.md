@@ -25,3 +25,28 @@ SPEC.md leaves these open. Each has the answer that the program gives today.
 6. Only dispatch records calls and departures, only the training officer records qualifications,
    and a member records nobody's arrival but their own.
 7. What the service has acknowledged survives a crash.
+
+## Other rules
+- An arrival is for one call. It lasts until `left_at`, and one from before the page counts from the page.
+- Someone who rode a vehicle and posted no arrival counts as arriving when it left.
+- A crew is out from the second that it departs up to the second that it returns. If no return is
+  posted, it's out until the call is closed, however long that is.
+- Anything that would put someone on two vehicles at once gets 409 `still_out`, with their name and
+  the other call. A departure with too few people, or the wrong ones, is accepted.
+- A return and a close come at least a second after the departure. Nothing is ready at the second of the close.
+- A time may be up to a minute ahead of the server's clock, and not before 1970. Fractions of a second are dropped.
+- A call keeps its page time and its vehicles, with the seats that they had when it was posted. To
+  change those, delete it and post it again. Whether the vehicle itself was free isn't judged.
+- Qualifications are read as they stand now, so backdating or withdrawing one changes past calls.
+- A second of waiting is short of people if there'd be no crew even with no skills needed, and
+  otherwise short of skills. A skill is then missing if too few have it, or if there'd be a crew
+  without it. So one second can count for several skills, or rarely for none.
+- Reports go by the local hour and day of the page. They leave out, and count as `still_waiting`, a call
+  that has no crew yet, isn't closed, and has a vehicle that hasn't left.
+- An hour's median and longest times are of the calls that had a crew. The others are its `never_ready`.
+- A saving supposes that the person always had the skill, and that everyone came and went as they did.
+  Ties go to the most calls completed, and then by name. Inactive members aren't suggested.
+- A chief has only the duties that they're given, and only another chief can relieve them.
+- An inactive member can't sign in. Their records stay, and their name is never reused.
+- Limits: 2,000 members, 500 qualifications each, 200 vehicles, 10 seats a vehicle and 6 skills a seat;
+  6 vehicles, 100 arrivals and 1,000 bytes of description a call; 20 people on a vehicle.

@@ -1,3 +1,92 @@
 # When a Crew Was Ready
 
-An HTTP service that finds when each fire call first had a complete, qualified crew.
+An HTTP service for one fire station. It finds the first second at which each call had a complete,
+qualified crew, shows which skills held calls up at each hour of the week, and says which one more
+qualification would have saved the most minutes. NOTES.md has its rules and open questions.
+
+## Running it
+
+    stet build
+    TIME_ZONE=Europe/Berlin CHIEF_NAME=chief CHIEF_PASSWORD='a long password' tmp/main
+
+`TIME_ZONE` is the station's, and says when days and hours begin. The other two add the first chief.
+It listens on `HOST` and `PORT` (127.0.0.1:8080), and keeps its data in `DATA` (data/).
+
+In this example the chief does every job. Two people come quickly, and the driver after nine minutes.
+
+    field() { python3 -c "import json, sys; print(json.load(sys.stdin)['$1'])"; }
+    api() { curl -s -X "$1" "127.0.0.1:8080$2" -H "Authorization: Bearer $TOKEN" ${3:+--json} ${3:+"$3"}; echo; }
+    TOKEN=$(curl -s 127.0.0.1:8080/login --json '{"name":"chief","password":"a long password"}' | field token)
+
+    api PATCH /members/chief '{"duties":["chief","dispatch","training"]}'
+    api POST /members '{"name":"ann","password":"first password"}'
+    api POST /members '{"name":"bo","password":"first password"}'
+    api POST /members/bo/qualifications '{"skill":"driver","valid_from":"2026-01-01"}'
+    api POST /members/chief/qualifications '{"skill":"officer","valid_from":"2026-01-01"}'
+    api PUT /vehicles/engine '{"seats":[{"name":"driver","skills":["driver"]},{"name":"officer","skills":["officer"]}]}'
+
+    CALL=$(api POST /calls '{"vehicles":["engine"],"at":"2027-01-05T14:00:00+01:00"}' | field id)
+    api POST /calls/$CALL/arrivals '{"at":"2027-01-05T14:02:00+01:00"}'
+    api POST /calls/$CALL/arrivals '{"member":"ann","at":"2027-01-05T14:03:00+01:00"}'
+    api POST /calls/$CALL/arrivals '{"member":"bo","at":"2027-01-05T14:09:00+01:00"}'
+    api POST /calls/$CALL/departures '{"vehicle":"engine","crew":["bo","chief"],"at":"2027-01-05T14:10:00+01:00"}'
+    api POST /calls/$CALL/close '{"at":"2027-01-05T15:00:00+01:00"}'
+
+    api GET /calls/$CALL/readiness    # ready after 540 seconds, 360 of them for want of a driver
+    api GET /reports/training         # teaching ann to drive would have saved 6 minutes
+
+## Routes
+Bodies are JSON, and `?` marks a field that may be left out. Members, vehicles, seats and skills have
+names of 1 to 32 lower-case letters, digits, `_` or `-`. Times are RFC 3339, and come back in UTC.
+Posting an arrival, departure, return or close again corrects it. An `at` that's left out means now,
+or the time that's already recorded.
+
+| Route | Who | Body, or what it shows |
+|-|-|-|
+| `POST /login` | anyone | `name`, `password`. Returns a bearer `token` |
+| `POST /logout` | member | |
+| `POST /password` | member | `old_password`, `new_password`. Returns a new `token` |
+| `GET /members`, `GET /vehicles` | member | |
+| `POST /members` | chief | `name`, `password`, `duties?` of `chief`, `dispatch` and `training` |
+| `PATCH /members/:name` | chief | `duties?`, `active?` |
+| `PUT /members/:name/password` | chief | `password`. So a chief can sign in as anyone |
+| `PUT /vehicles/:name` | chief | `seats`, each with a `name` and the `skills?` that it needs |
+| `DELETE /vehicles/:name` | chief | |
+| `GET /members/:name/qualifications` | member | |
+| `POST /members/:name/qualifications` | training | `skill`, `valid_from`, `valid_through?`. Both dates count |
+| `DELETE /members/:name/qualifications/:id` | training | |
+| `POST /calls` | dispatch | `vehicles`, `at?`, `description?` |
+| `POST /calls/:id/arrivals` | member | `at?`, `left_at?` for going home again, and from dispatch `member?` |
+| `POST /calls/:id/departures` | dispatch | `vehicle`, `crew`, `at?`, `returned_at?` |
+| `POST /calls/:id/returns` | dispatch | `vehicle`, `at?` |
+| `POST /calls/:id/close` | dispatch | `at?` |
+| `DELETE /calls/:id`, `…/departures/:name`, `…/arrivals/:name` | whoever may post it | |
+| `GET /calls` | member | Newest first. Takes `limit`, and the last page's `next` as `cursor` |
+| `GET /calls/:id`, `GET /calls/:id/arrivals` | member | What was recorded |
+| `GET /calls/:id/readiness` | member | `status` (`ready`, `waiting` or `never_ready`), `ready_at`, a `seating`, and what it was `held_up` by |
+| `GET /reports/hours` | chief | For each of the 168 hours: its calls, how long they took, and the missing skills, worst first |
+| `GET /reports/training` | chief | The `best` person and skill to train, and all the others that would have helped |
+| `GET /healthz` | anyone | |
+
+Both reports take the dates `from` and `through`, and cover every call without them. Over 3,000 calls,
+each takes about half a second.
+
+## What's proved, and what's tested
+**Proved,** given a call's seats and when each person was present, out and qualified:
+- The seating that's found has a different person in every seat, each with all of its skills at that
+  second, at the station and not out. For a vehicle that has already left, each was on its crew and
+  had the skills when it left.
+- No earlier second since the page had any valid seating. If none is found, no second of the wait had one.
+- No qualification is said to save a call more time than it waited.
+
+**Only tested,** against a model that tries every seating at every second:
+- Gathering those facts from the records, which includes finding the other calls that someone was
+  out on, turning dates into seconds, and when a wait ends.
+- The missing skills, the hourly counts, and the exact minutes that a qualification saves.
+
+Examples test the medians, the replies, and who may read what. Simulated crashes and disk faults
+test that what was acknowledged is kept. test/run.stet runs the built server with 3,000 calls, and
+with the largest call allowed.
+
+**Checked on every change,** which is otherwise not saved: that the caller has the duty for it, that
+a call's events are in order, and that nobody is on two vehicles at once.
