@@ -25,8 +25,8 @@ pub fn event_second(at: Moment?, recorded: Int?, now: Moment) -> Int {
   if at is some(sent) { past_second("at", sent, now) } else { recorded else now.seconds() }
 }
 
-fn bad_time(field: Literal, reason: Literal) -> error.Error {
-  error.with_field(error.bad_request("{field} {reason}", code: "bad_time"), field)
+fn bad_time(field: Literal, reason: error.Sentence) -> error.Error {
+  error.with_field(error.bad_request(reason, code: "bad_time"), field)
 }
 
 // The whole days from `first` through `last`, by the clocks of `local`.
