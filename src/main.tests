@@ -543,3 +543,31 @@ test "no sequence of requests breaks a rule or gets a 500" (seed: request_search
     with scenarios {
   request_search.run(with_server, seed, set_up_people)
 }
+
+test "a limit refuses one more member, arrival or qualification, but not a correction"
+    with scenarios {
+  set_time_limit(5m)
+  with_server(() => {
+    station = Station.open()
+    call = station.page("14:00:00")
+    for i in 5..=2_000 {
+      added = station.chief.post(
+        "/members",
+        json.object().put("name", "m{i}").put("password", "a long password").finish(),
+      )
+      expect (added.status() == 201) == (i < 2_000)
+    }
+
+    for i in 100..=200 {
+      arrival =
+        station.dispatch.post("{call}/arrivals", json.object().put("member", "m{i}").finish())
+      expect arrival.status() == if i < 200 { 200 } else { 409 }
+    }
+
+    expect station.dispatch.post("{call}/arrivals", `{"member":"m100"}`).status() == 200
+
+    for _ in 0..500 { station.qualify("ann", "driver") }
+    one_more = `{"skill":"pump","valid_from":"2027-01-01"}`
+    expect station.training.post("/members/ann/qualifications", one_more).status() == 409
+  })
+}
