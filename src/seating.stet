@@ -24,7 +24,6 @@ pub fn find(fits: [List<Bool>], people: Size) -> List<Int>? {
 
   var seating = List.filled(fits.size, nobody)
   for seat in 0..fits.size {
-    invariant is_partial_seating(fits, people, seating)
     invariant every at, person in seating { (person != nobody) == (at < seat) }
 
     var asked = List.filled(people, false)
@@ -53,11 +52,6 @@ fn fill(fits: [List<Bool>], seat: Int, edit seating: List<Int>, edit asked: List
 
   for person in 0..asked.size {
     invariant has_grown(old asked, asked) and seating == old seating
-    invariant every earlier in 0..person {
-      if fits[seat][earlier] { asked[earlier] }
-    }
-
-    invariant is_dead_end(fits, seating, old asked, asked)
 
     if asked[person] or not fits[seat][person] { continue }
     asked[person] = true

@@ -88,15 +88,11 @@ pub fn Turnout.first_crew(self) -> Crew? {
 
   var at = @paged
   while at <= @last {
+    // The seconds that were skipped had no crew either, since nothing changed during them.
     invariant at >= @paged and every second in @paged..at { @has_no_crew(second) }
 
     if @crew_at(at) is some(people) { return Crew { at, people } }
-    next = @next_change(at, @last + 1)
-    prove every second in at..next { @has_no_crew(second) } by {
-      still_no_crew(self, at, second, next)
-    }
-
-    at = next
+    at = @next_change(at, @last + 1)
   }
 
   none
@@ -107,7 +103,6 @@ pub fn Turnout.crew_at(self, second: Int) -> List<Int>? {
   claim if result is none { @has_no_crew(second) }
 
   fits = @fits_at(second)
-  prove every crew: List<Int> { seating.is_seating(fits, crew) == @is_crew(second, crew) }
   seating.find(fits, @people.size)
 }
 

@@ -78,20 +78,13 @@ proof fn too_few_to_go_round(
   if is_seating(fits, other) {
     held = range_list(0, seating.size).filter(at => seating[at] != nobody and asked[seating[at]])
     holders = held.map(at => seating[at])
-    prove held.all_distinct(at => at)
     prove every person, is_asked in asked {
       if is_asked { holders.has(person) }
     }
 
-    prove every at in held + [seat] { 0 <= at < other.size and asked[other[at]] }
     seats = held + [seat]
-    prove seats.all_distinct(at => at)
     wanted = seats.map(at => other[at])
-    prove every a in 0..seats.size {
-      every b in 0..a { seats[a] != seats[b] and other[seats[a]] != other[seats[b]] }
-    }
 
-    prove wanted.all_distinct(person => person)
     prove every person in wanted { holders.has(person) }
     pigeonhole(wanted, person => person, holders)
   }

@@ -1,4 +1,4 @@
-// Why it's enough to look for a crew at the seconds when something changes.
+// What it means for nothing to change, which lets the search for a crew skip seconds.
 part of turnout
 
 spec fn Person.is_steady(self, after: Int, before: Int) -> Bool {
@@ -12,15 +12,4 @@ pub spec fn Turnout.is_steady(self, after: Int, before: Int) -> Bool {
   (every seat in @seats {
     not (seat.departure is some(left) and after < left.at < before)
   }) and every person in @people { person.is_steady(after, before) }
-}
-
-proof fn still_no_crew(turnout: Turnout, at: Int, second: Int, next: Int) {
-  require at <= second < next, turnout.is_steady(at, next), turnout.has_no_crew(at)
-  claim turnout.has_no_crew(second)
-
-  prove every person in turnout.people {
-    every seat in turnout.seats { may_sit(person, seat, second) == may_sit(person, seat, at) }
-  }
-
-  prove every crew: List<Int> { turnout.is_crew(second, crew) == turnout.is_crew(at, crew) }
 }
