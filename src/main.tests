@@ -541,6 +541,7 @@ test "a stranger sees nothing, and a member with no duty only posts arrivals" wi
 
 test "no sequence of requests breaks a rule or gets a 500" (seed: request_search.Seed)
     with scenarios {
+  set_time_limit(5m)
   request_search.run(with_server, seed, set_up_people)
 }
 
