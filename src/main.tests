@@ -384,8 +384,31 @@ test "two vehicles can't share a person, though each could have left alone" with
     arrive(station.chief, call, "14:09:00")
     ready = station.readiness(call)
     expect ready.text_at("ready_at") == on_wednesday("14:09:00")
+    expect ready.json_at("seating.0") == `{"vehicle":"engine","seat":"driver","member":"bo"}`
+    others = [ready.text_at("seating.1.member"), ready.text_at("seating.2.member")]
+    expect ready.int_at("seating.size") == 3 and others.sorted() == ["ann", "chief"]
     expect ready.text_at("vehicles.0.ready_alone_at") == on_wednesday("14:02:00")
     expect ready.text_at("vehicles.1.ready_alone_at") == on_wednesday("14:01:00")
+  })
+}
+
+test "a vehicle isn't ready alone with people who have left on another" with scenarios {
+  with_server(() => {
+    station = Station.open()
+    station.qualify("bo", "driver")
+    call = station.page("14:00:00", ["engine", "van"])
+    arrive(station.bo, call, "14:01:00")
+    expect station.depart(call, "14:02:00", ["bo"], "van").status() == 200
+    for member in [station.ann, station.chief] { arrive(member, call, "14:03:00") }
+    expect station.readiness(call).json_at("vehicles")
+      == `[{"name":"engine","ready_alone_at":null},{"name":"van","ready_alone_at":"2027-02-24T14:01:00Z"}]`
+
+    expect station.come_back(call, "14:20:00", "van").status() == 200
+    expect station.readiness(call).text_at("vehicles.0.ready_alone_at") == on_wednesday("14:20:00")
+
+    // An engine that has left without its driver isn't made ready by his return.
+    expect station.depart(call, "14:10:00", ["ann", "chief"]).status() == 200
+    expect station.readiness(call).json_at("vehicles.0.ready_alone_at") == "null"
   })
 }
 

@@ -52,23 +52,39 @@ fn Incident.has_come(self, person: Str, second: Int) -> Bool {
   @rides().any(ride => ride.riders.has(person) and ride.left <= second)
 }
 
-// Whether there's a crew at this second, if the seats only needed the skills in `needed`.
-pub fn World.has_crew(self, call: Incident, second: Int, needed: [Text] = skills) -> Bool {
+// Whether this person may take a seat of `truck` that needs the skills in `wanted`.
+pub fn World.may_ride(
+  self,
+  call: Incident,
+  truck: Truck,
+  wanted: [Text],
+  person: Str,
+  second: Int,
+) -> Bool {
+  if truck.ride is some(ride) and ride.left <= second {
+    return ride.riders.has(person) and @is_licensed(person, wanted, ride.left)
+  }
+
+  call.has_come(person, second)
+    and @vehicles_carrying(person, second) == 0
+    and @is_licensed(person, wanted, second)
+}
+
+fn World.can_fill(self, call: Incident, trucks: [Truck], second: Int, needed: [Text]) -> Bool {
   var choices = List<List<Text>>()
-  for truck in call.trucks {
+  for truck in trucks {
     for seat in truck.seats {
       wanted = seat.filter(skill => needed.has(skill))
-      choices.push(people.filter(person => if truck.ride is some(ride) and ride.left <= second {
-        ride.riders.has(person) and @is_licensed(person, wanted, ride.left)
-      } else {
-        call.has_come(person, second)
-          and @vehicles_carrying(person, second) == 0
-          and @is_licensed(person, wanted, second)
-      }))
+      choices.push(people.filter(person => @may_ride(call, truck, wanted, person, second)))
     }
   }
 
   can_choose(choices, [])
+}
+
+// Whether there's a crew at this second, if the seats only needed the skills in `needed`.
+pub fn World.has_crew(self, call: Incident, second: Int, needed: [Text] = skills) -> Bool {
+  @can_fill(call, call.trucks, second, needed)
 }
 
 fn can_choose(choices: [List<Text>], chosen: List<Text>) -> Bool {
@@ -90,6 +106,17 @@ pub fn World.wait(self, call: Incident) -> Wait? {
     if call.closed == second { return Wait { end: second, has_crew: false } }
     if @has_crew(call, second) { return Wait { end: second, has_crew: true } }
     if call.has_left(second) { return Wait { end: second, has_crew: false } }
+  }
+
+  none
+}
+
+// Returns when one of a call's trucks first had a crew, if no other needed anyone.
+pub fn World.ready_alone(self, call: Incident, truck: Truck) -> Int? {
+  for second in call.paged..=now {
+    if call.closed == second { return none }
+    if @can_fill(call, [copy truck], second, skills) { return second }
+    if call.has_left(second) { return none }
   }
 
   none

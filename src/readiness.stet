@@ -9,7 +9,7 @@ import server/verbs { Verbs }
 import ./calls { Call }
 import ./history
 import ./holdups { HoldupView }
-import ./state { database }
+import ./state { database, State }
 import ./times { timestamp }
 import ./turnout { Crew, Turnout }
 
@@ -33,13 +33,11 @@ VehicleReadiness is Json { writes_null = true }
 
 fn show(_: SignedIn<Text>, request: Request, id: Str) -> Readiness {
   (now, local) = (Clock.now(), settings.Given<Zone>.get())
-  database.read(request, state => {
-    call = error.found(state.calls.get(id))
-    view(call, history.turnout_of(state, id, call, now, local))
-  })
+  database.read(request, state => view(state, id, error.found(state.calls.get(id)), now, local))
 }
 
-fn view(call: Call, turnout: Turnout) -> Readiness {
+fn view(state: State, id: Str, call: Call, now: Moment, local: Zone) -> Readiness {
+  turnout = history.turnout_of(state, id, call, now, local)
   crew = turnout.first_crew()
   Readiness {
     status: if crew is not none {

@@ -1,100 +1,6 @@
 // Compares all the way from the stored records to the reports with the model in model.tests.
-import random
-import tzdata
-import ./calls { Call, CallVehicle, Trip }
 import ./model { Incident, License, World }
-import ./names { Name }
-import ./spans { Span }
-import ./state { Member, Qualification, Seat }
-
-// The model's midnight is the one between a Sunday and a Monday in Berlin.
-const sunday = Date { year: 2027, month: 1, day: 3 }
-
-fn berlin() -> Zone { tzdata.load("Europe/Berlin") else panic("that's a zone") }
-
-fn real(second: Int) -> Int {
-  (sunday.start_of_day() + 23h).seconds() - model.midnight + second
-}
-
-fn real_day(day: Int) -> Date { sunday.plus_days(day) else panic("that's a date") }
-fn real_now() -> Moment { Moment.from_seconds(real(model.now)) }
-fn name(text: Str) -> Name { Name.of(text) else panic("that's a name") }
-
-fn stored_call(incident: Incident) -> Call {
-  vehicles = incident.trucks.map(truck => CallVehicle {
-    name: "truck",
-    seats: List.filled_by(truck.seats.size, i => Seat {
-      name: name("{i}"),
-      skills: truck.seats[i].map(skill => name(skill)),
-    }),
-    trip: truck.ride.map(ride => Trip {
-      departed: real(ride.left),
-      crew: ride.riders,
-      returned: ride.back.map(at => real(at)),
-    }),
-  })
-
-  Call {
-    description: "",
-    paged: real(incident.paged),
-    vehicles,
-    closed: incident.closed.map(at => real(at)),
-  }
-}
-
-// Returns the same random station twice: as the model has it, and as it's stored.
-fn random_station(seed: u64) -> (World, State) {
-  var rng = random.new(seed), state = State {}
-  var world = World { calls: [], licenses: model.random_licenses(edit rng) }
-  for person in model.people {
-    state.members.insert(person, Member { account_id: person, duties: [] })
-  }
-
-  for i, license in world.licenses {
-    held = Qualification {
-      skill: name(license.skill),
-      valid_from: real_day(license.first_day),
-      valid_through: real_day(license.last_day),
-    }
-
-    state.qualifications.insert((license.person, "{i}"), held)
-  }
-
-  for _ in 0..5 {
-    (id, incident) = ("{world.calls.size}", model.random_incident(edit rng))
-    world.calls.push(incident)
-    call = stored_call(incident)
-    expect call.is_in_order() and (state.find_clash(id, call) is none) == world.is_possible()
-    if not world.is_possible() {
-      _ = world.calls.pop()
-      continue
-    }
-
-    state.calls.insert(id, call)
-    for visit in incident.visits {
-      state.arrivals.insert((id, visit.person), Span {
-        from: real(visit.came),
-        until: visit.went.map(at => real(at)),
-      })
-    }
-  }
-
-  (world, state)
-}
-
-test "each ready time is the model's" (seed: u64) {
-  (world, state) = random_station(seed)
-  for i, incident in world.calls {
-    turnout = history.turnout_of(state, "{i}", stored_call(incident), real_now(), berlin())
-    expected = if world.wait(incident) is some(wait) and wait.has_crew {
-      some(real(wait.end))
-    } else {
-      none
-    }
-
-    expect turnout.first_crew()?.at == expected
-  }
-}
+import ./stations { berlin, random_station, real_now }
 
 fn is_missing(world: World, incident: Incident, second: Int, skill: Str) -> Bool {
   not world.has_crew(incident, second, [skill])
