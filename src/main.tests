@@ -493,6 +493,32 @@ test "the chief sees which one qualification would have saved the most minutes" 
   })
 }
 
+test "of two qualifications that save as long, the one that completes a crew is best"
+    with scenarios {
+  with_server(() => {
+    station = Station.open()
+    station.qualify("bo", "driver")
+
+    // Ann or the chief could have driven 99 seconds before Bo came.
+    slow = station.page("14:00:00")
+    for member in [station.ann, station.chief] { arrive(member, slow, "14:01:00") }
+    arrive(station.bo, slow, "14:02:39")
+
+    // The next day, Dee or Tom could have driven for the last 99 seconds of a call with no crew.
+    missed = station.page("23:00:00")
+    for member in [station.training, station.dispatch] { arrive(member, missed, "23:01:00") }
+    expect station.close(missed, "23:02:39").status() == 200
+
+    report = station.chief.get("/reports/training")
+    expect List.filled_by(4, i => report.text_at("qualifications.{i}.member"))
+      == ["dee", "tom", "ann", "chief"]
+    expect report.json_at("best")
+      == `{"member":"dee","skill":"driver","minutes_saved":1.7,"seconds_saved":99,"calls_helped":1,"calls_completed":1}`
+    expect station.chief.get("/reports/training?through=2027-02-24").text_at("best.member") == "ann"
+    expect station.chief.get("/reports/training?from=2027-02-25").int_at("qualifications.size") == 2
+  })
+}
+
 // This runs many times, with a crash, a power loss, a full disk or a failed sync at each step.
 test "whatever fails, what was acknowledged is kept, and a retry doesn't post a call twice"
     with scenarios {

@@ -121,17 +121,36 @@ pub fn by_qualification(state: State, period: Period, now: Moment, local: Zone) 
 
   // Someone who has left can't be trained.
   totals.retain(((member, _), _) => state.members.get(member)?.is_active == true)
-  ranked = totals
-    .map(((member, skill), total) => candidate(member, skill, total))
-    .sorted_by(it => (-it.seconds_saved, -it.calls_completed, it.member[..], it.skill[..]))
+  ranked = rank(totals.map(((member, skill), total) => candidate(member, skill, total)))
   TrainingReport { calls, still_waiting, best: ranked.first(), qualifications: ranked }
 }
 
+fn rank(candidates: [Candidate]) -> List<Candidate> {
+  // None is lost or repeated, and none comes after one that it outranks.
+  claim is_permutation(result, candidates)
+  claim every later in 0..result.size {
+    every earlier in 0..later { not outranks(result[later], result[earlier]) }
+  }
+
+  candidates.sorted_by(it => (-it.seconds_saved, -it.calls_completed, it.member[..], it.skill[..]))
+}
+
+spec fn outranks(a: Candidate, b: Candidate) -> Bool {
+  if a.seconds_saved != b.seconds_saved { return a.seconds_saved > b.seconds_saved }
+  if a.calls_completed != b.calls_completed { return a.calls_completed > b.calls_completed }
+  if a.member != b.member { a.member < b.member } else { a.skill < b.skill }
+}
+
 fn candidate(member: Str, skill: Str, total: Total) -> Candidate {
+  // The minutes are the seconds to the nearest tenth of a minute, and a half is rounded up.
+  claim if result.seconds_saved >= 0 {
+    -3 < 6 * result.minutes_saved.units - result.seconds_saved <= 3
+  }
+
   Candidate {
     member,
     skill,
-    minutes_saved: Minutes.units((total.seconds + 3) / 6),  // to the nearest tenth
+    minutes_saved: Minutes.units((total.seconds + 3) / 6),
     seconds_saved: total.seconds,
     calls_helped: total.helped,
     calls_completed: total.completed,

@@ -40,33 +40,68 @@ test "each hour's calls and holdups are the model's" (seed: u64) {
   }
 }
 
-test "each qualification saves what it does in the model, and the best comes first" (seed: u64) {
-  (world, state) = random_station(seed)
-  report = by_qualification(state, Period {}, real_now(), berlin())
-  for person in model.people {
-    for skill in model.skills {
-      trained = World {
-        ..world,
-        licenses: world.licenses + [License { person, skill, first_day: 0, last_day: 1 }],
-      }
-
-      var seconds = 0, helped = 0, completed = 0
-      for incident in world.calls {
-        before = world.wait(incident) else continue
-        after = trained.wait(incident) else panic("a qualification can't prolong a wait")
-        seconds += before.end - after.end
-        if after != before { helped += 1 }
-        if after.has_crew != before.has_crew { completed += 1 }
-      }
-
-      found = report.qualifications.filter(it => it.member == person and it.skill == skill)
-      expect found.size == min(helped, 1) and seconds <= (report.best?.seconds_saved else 0)
-      for it in found {
-        expect (it.seconds_saved, it.calls_helped, it.calls_completed)
-          == (seconds, helped, completed)
-      }
-    }
+// Returns none if the qualification helps no call.
+fn model_candidate(world: World, person: Str, skill: Str) -> Candidate? {
+  trained = World {
+    ..world,
+    licenses: world.licenses + [License { person, skill, first_day: 0, last_day: 1 }],
   }
+
+  var seconds = 0, helped = 0, completed = 0
+  for incident in world.calls {
+    before = world.wait(incident) else continue
+    after = trained.wait(incident) else panic("a qualification can't prolong a wait")
+    seconds += before.end - after.end
+    if after != before { helped += 1 }
+    if after.has_crew != before.has_crew { completed += 1 }
+  }
+
+  if helped == 0 { return none }
+  Candidate {
+    member: person,
+    skill,
+    minutes_saved: Minutes.units(10 * seconds).div(60, :half_up),
+    seconds_saved: seconds,
+    calls_helped: helped,
+    calls_completed: completed,
+  }
+}
+
+test "each qualification saves what it does in the model, and they're ranked by that" (seed: u64) {
+  (world, state) = random_station(seed)
+
+  // The model lists names in order, and sorting keeps the order of those that tie.
+  expected = model.people
+    .flat_map(person => model.skills.filter_map(skill => model_candidate(world, person, skill)))
+    .sorted_by(it => -it.calls_completed)
+    .sorted_by(it => -it.seconds_saved)
+  report = by_qualification(state, Period {}, real_now(), berlin())
+  expect report.qualifications == expected and report.best == expected.first()
+  expect report.still_waiting == world.calls.count(incident => world.wait(incident) is none)
+  expect report.calls + report.still_waiting == world.calls.size
+}
+
+fn saving(member: Str, skill: Str, seconds: Int, helped: Int = 1, completed: Int = 0) -> Candidate {
+  candidate(member, skill, Total { seconds, helped, completed })
+}
+
+test "minutes are rounded to the nearest tenth, and a half goes up" {
+  (seconds, minutes) =
+    each((0, "0.0"), (2, "0.0"), (3, "0.1"), (8, "0.1"), (9, "0.2"), (56, "0.9"), (57, "1.0"))
+  expect json.encode(saving("ann", "driver", seconds).minutes_saved) == minutes
+}
+
+test "the rank goes by exact seconds, then calls completed, then member and then skill" {
+  in_order: List<Candidate> = [
+    saving("dee", "pump", 601),
+    saving("cy", "pump", 600, helped: 2, completed: 2),
+    saving("ann", "pump", 600, helped: 2, completed: 1),
+    saving("bo", "driver", 600, helped: 1, completed: 1),
+    saving("bo", "pump", 600, helped: 9, completed: 1),
+    saving("ann", "driver", 0, helped: 5, completed: 5),
+  ]
+
+  expect rank(in_order.reversed()) == in_order and rank(in_order) == in_order
 }
 
 test "the random stations often have a saving, so those tests aren't idle" {
