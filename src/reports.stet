@@ -31,7 +31,7 @@ pub data Period is http.Query { from: Date? = none, through: Date? = none }
 
 // Calls `visit` with each call of the period whose wait is over, and its ready time if it has one.
 // Returns how many are still waiting.
-fn visit_calls(
+inline fn visit_calls(
   state: State,
   period: Period,
   now: Moment,

@@ -1,64 +1,208 @@
 // Replays a call with one more qualification for one person, to see how much sooner it would have
 // had a crew. Everyone arrives and departs just as they did.
+part proofs/savings
+
 import ./seating
 import ./spans { Span }
-import ./turnout { Person, Qualification, Turnout }
+import ./turnout { Person, Qualification, Seat, Turnout, may_sit }
 
 pub data Saving { member: Text, skill: Text, seconds: Int }
+
+// The rules for a crew, as they'd be if `member` had always had the skill `taught`.
+
+spec fn would_qualify(person: Person, taught: Str, seat: Seat, second: Int) -> Bool {
+  every skill in seat.skills {
+    skill == taught
+      or any held in person.qualifications { held.skill == skill and held.valid.has(second) }
+  }
+}
+
+spec fn could_sit(person: Person, member: Str, taught: Str, seat: Seat, second: Int) -> Bool {
+  if person.name != member {
+    may_sit(person, seat, second)
+  } else if seat.departure is some(left) and left.at <= second {
+    left.crew.has(person.name) and would_qualify(person, taught, seat, left.at)
+  } else {
+    person.present.has(second)
+      and (every trip in person.trips { not trip.has(second) })
+      and would_qualify(person, taught, seat, second)
+  }
+}
+
+spec fn would_be_crew(
+  turnout: Turnout,
+  member: Str,
+  taught: Str,
+  second: Int,
+  crew: [Int],
+) -> Bool {
+  crew.size == turnout.seats.size
+    and (every seat, person in crew {
+      0 <= person < turnout.people.size
+        and could_sit(turnout.people[person], member, taught, turnout.seats[seat], second)
+    })
+    and every a in 0..crew.size {
+      every b in 0..a { crew[a] != crew[b] }
+    }
+}
+
+pub spec fn would_have_crew(turnout: Turnout, member: Str, taught: Str, second: Int) -> Bool {
+  any crew: List<Int> { would_be_crew(turnout, member, taught, second, crew) }
+}
+
+pub spec fn would_be_ready_at(turnout: Turnout, member: Str, taught: Str, first: Int) -> Bool {
+  first >= turnout.paged
+    and would_have_crew(turnout, member, taught, first)
+    and every second in turnout.paged..first {
+      not would_have_crew(turnout, member, taught, second)
+    }
+}
+
+pub spec fn is_listed(savings: [Saving], member: Str, skill: Str) -> Bool {
+  any saving in savings { saving.member == member and saving.skill == skill }
+}
+
+pub spec fn has_no_repeats(savings: [Saving]) -> Bool {
+  every a in 0..savings.size {
+    every b in 0..a {
+      savings[a].member != savings[b].member or savings[a].skill != savings[b].skill
+    }
+  }
+}
 
 // Returns each qualification that would have given the call a crew sooner than `ready`, or given it
 // one at all. One that only completes the crew as the last vehicle leaves saves 0 seconds.
 pub fn find(turnout: Turnout, ready: Int?) -> List<Saving> {
+  proved require turnout.lists_everyone_once() and turnout.is_ready_time(ready)
+
+  // Each saving is exact: the call would have been ready that long before its wait ended.
+  claim every saving in result {
+    first = turnout.waited_until(ready) - saving.seconds
+    first < turnout.crewless_until(ready)
+      and would_be_ready_at(turnout, saving.member, saving.skill, first)
+  }
+
+  // No qualification that would have helped is left out, and none is counted twice.
+  claim misses_none(turnout, result, turnout.crewless_until(ready))
+  claim has_no_repeats(result)
+
   // No qualification is said to save more time than the call waited.
   claim every saving in result {
-    0 <= saving.seconds <= turnout.wait_end(ready) - turnout.paged
+    0 <= saving.seconds <= turnout.waited_until(ready) - turnout.paged
   }
 
   (end, limit) = (turnout.wait_end(ready), ready else turnout.last + 1)
-  var found = List<Saving>(), credited = Set<(Int, Text)>(), at = turnout.paged
+  var found = List<Saving>(), credited = Set<(Text, Text)>(), at = turnout.paged
   while at < limit {
-    for skill in turnout.skills() {
+    invariant at >= turnout.paged and are_exact(turnout, found, credited, end, limit)
+    invariant misses_none(turnout, found, at)
+
+    skills = turnout.skills()
+    for done, skill in skills {
+      invariant are_exact(turnout, found, credited, end, limit)
+      invariant misses_none(turnout, found, at)
+      invariant every i in 0..done { has_all_pupils(turnout, found, skills[i], at) }
+
       // Teaching a skill to one person can't do better than not needing it at all.
-      if turnout.needing_only(other => other != skill).crew_at(at) is none { continue }
+      if not has_crew_without(turnout, skill, at) { continue }
 
       fits = turnout.fits_at(at)
       for position, person in turnout.people {
-        if credited.has((position, skill)) { continue }
-        if completes_crew(turnout, fits, position, trained(person, skill), at) {
-          credited.add((position, skill))
+        invariant are_exact(turnout, found, credited, end, limit)
+        invariant misses_none(turnout, found, at)
+        invariant every i in 0..done { has_all_pupils(turnout, found, skills[i], at) }
+        invariant every i in 0..position {
+          if would_have_crew(turnout, turnout.people[i].name, skill, at) {
+            is_listed(found, turnout.people[i].name, skill)
+          }
+        }
+
+        if credited.has((person.name, skill)) { continue }
+        if completes_crew(turnout, fits, position, skill, at) {
+          credited.add((person.name, skill))
           found.push(Saving { member: person.name, skill, seconds: end - at })
         }
       }
     }
 
-    at = turnout.next_change(at, limit)
+    next = turnout.next_change(at, limit)
+    proof nothing_is_skipped(turnout, found, at, next)
+    at = next
   }
 
   found
 }
 
+pub spec fn misses_none(turnout: Turnout, savings: [Saving], until: Int) -> Bool {
+  every member: Text {
+    every skill: Text {
+      every second in turnout.paged..until {
+        if would_have_crew(turnout, member, skill, second) { is_listed(savings, member, skill) }
+      }
+    }
+  }
+}
+
+fn has_crew_without(turnout: Turnout, skill: Str, second: Int) -> Bool {
+  claim if not result {
+    every member: Text { not would_have_crew(turnout, member, skill, second) }
+  }
+
+  turnout.needing_only(other => other != skill).crew_at(second) is not none
+}
+
 fn trained(person: Person, skill: Str) -> Person {
+  claim every seat: Seat {
+    every second: Int {
+      may_sit(result, seat, second) == could_sit(person, person.name, skill, seat, second)
+    }
+  }
+
   extra = Qualification { skill, valid: Span { from: Int.min_value() } }
   Person { ..person, qualifications: person.qualifications + [extra] }
 }
 
-// Whether there's a crew at a second that had none, with `person` in place of the one at
-// `position`. Only that person's part of `fits` is worked out again.
+// Whether there's a crew at a second that had none, if the person at `position` had `skill`. Only
+// that person's part of `fits` is worked out again.
 fn completes_crew(
   turnout: Turnout,
   fits: [List<Bool>],
   position: Int,
-  person: Person,
+  skill: Str,
   second: Int,
 ) -> Bool {
-  proved require every row in fits { row.size == turnout.people.size }
+  proved require turnout.lists_everyone_once() and 0 <= position < turnout.people.size
+  proved require turnout.is_grid(fits, second) and turnout.has_no_crew(second)
+  claim result == would_have_crew(turnout, turnout.people[position].name, skill, second)
 
+  person = trained(turnout.people[position], skill)
   gained = List
     .filled_by(fits.size, seat => seat)
     .filter(seat => not fits[seat][position] and person.fits(turnout.seats[seat], second))
-  if gained.is_empty() { return false }
+  spec member = turnout.people[position].name
+  if gained.is_empty() {
+    prove every crew: List<Int> {
+      if would_be_crew(turnout, member, skill, second, crew) { turnout.is_crew(second, crew) }
+    }
+
+    return false
+  }
 
   var with_person = copy fits
-  for seat in gained { with_person[seat][position] = true }
+  for done, seat in gained {
+    invariant with_person.size == fits.size and every at, row in with_person {
+      row.size == turnout.people.size and every other, is_fit in row {
+        is_fit == (fits[at][other] or (other == position and gained[..done].has(at)))
+      }
+    }
+
+    with_person[seat][position] = true
+  }
+
+  prove is_grid_if_taught(turnout, member, skill, second, with_person)
+  prove every crew: List<Int> {
+    seating.is_seating(with_person, crew) == would_be_crew(turnout, member, skill, second, crew)
+  }
+
   seating.find(with_person, turnout.people.size) is not none
 }

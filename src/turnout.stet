@@ -55,8 +55,35 @@ pub spec fn Turnout.has_no_crew(self, second: Int) -> Bool {
   every crew: List<Int> { not @is_crew(second, crew) }
 }
 
+// Whether `ready` is the earliest second that had a crew, or none if no second had one.
+pub spec fn Turnout.is_ready_time(self, ready: Int?) -> Bool {
+  (if ready is some(first) { @paged <= first <= @last and not @has_no_crew(first) })
+    and every second in @paged..@crewless_until(ready) { @has_no_crew(second) }
+}
+
+pub spec fn Turnout.crewless_until(self, ready: Int?) -> Int { ready else @last + 1 }
+
+// When the call stopped waiting: at `ready`, or else when its last vehicle left or its time ran
+// out.
+pub spec fn Turnout.waited_until(self, ready: Int?) -> Int {
+  if ready is some(first) { return first }
+  is_still_here = any seat in @seats { not (seat.departure is some(left) and left.at <= @last) }
+  if is_still_here { @last + 1 } else { @last }
+}
+
+pub spec fn Turnout.lists_everyone_once(self) -> Bool {
+  every a in 0..@people.size {
+    every b in 0..a { @people[a].name != @people[b].name }
+  }
+}
+
+pub spec fn Turnout.needs(self, skill: Str) -> Bool {
+  any seat in @seats { seat.skills.has(skill) }
+}
+
 // Returns a crew at the earliest second that had one.
 pub fn Turnout.first_crew(self) -> Crew? {
+  claim @is_ready_time(result?.at)
   claim if result is some(crew) {
     @paged <= crew.at <= @last and @is_crew(crew.at, crew.people)
   }
@@ -106,20 +133,33 @@ pub fn Turnout.crew_at(self, second: Int) -> List<Int>? {
   seating.find(fits, @people.size)
 }
 
+pub spec fn Turnout.is_grid(self, fits: [List<Bool>], second: Int) -> Bool {
+  fits.size == @seats.size and every seat, row in fits {
+    row.size == @people.size
+      and every person, is_fit in row { is_fit == may_sit(@people[person], @seats[seat], second) }
+  }
+}
+
 // Says for each seat, and each person, whether they could take it.
 pub fn Turnout.fits_at(self, second: Int) -> List<List<Bool>> {
+  claim @is_grid(result, second)
+
   @seats.map(seat => @people.map(person => person.fits(seat, second)))
 }
 
-// When the call stopped waiting: at `ready`, or else when its last vehicle left or its time ran
-// out.
 pub fn Turnout.wait_end(self, ready: Int?) -> Int {
+  claim result == @waited_until(ready)
+
   have_all_left = @seats.all(seat => seat.departure is some(left) and left.at <= @last)
   ready else if have_all_left { @last } else { @last + 1 }
 }
 
 // Each skill that some seat needs, once.
-pub fn Turnout.skills(self) -> List<Text> { Set.of(@seats.flat_map(seat => seat.skills)).keys() }
+pub fn Turnout.skills(self) -> List<Text> {
+  claim every skill: Text { result.has(skill) == @needs(skill) }
+
+  Set.of(@seats.flat_map(seat => seat.skills)).keys()
+}
 
 // This turnout as it would be if its seats didn't need the other skills.
 pub fn Turnout.needing_only(self, is_needed: fn(Str) -> Bool) -> Turnout {

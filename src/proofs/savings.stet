@@ -1,0 +1,52 @@
+// Why the search in savings.stet finds each saving exactly.
+part of savings
+
+// Each saving that has been found is right and is there once, and `credited` lists just those.
+spec fn are_exact(
+  turnout: Turnout,
+  found: [Saving],
+  credited: Set<(Text, Text)>,
+  end: Int,
+  limit: Int,
+) -> Bool {
+  has_no_repeats(found)
+    and (every saving in found {
+      end - saving.seconds < limit
+        and would_be_ready_at(turnout, saving.member, saving.skill, end - saving.seconds)
+        and credited.has((saving.member, saving.skill))
+    })
+    and every (member, skill) in credited { is_listed(found, member, skill) }
+}
+
+spec fn has_all_pupils(turnout: Turnout, found: [Saving], skill: Str, second: Int) -> Bool {
+  every person in turnout.people {
+    if would_have_crew(turnout, person.name, skill, second) { is_listed(found, person.name, skill) }
+  }
+}
+
+// A skill that no seat needs is no help, and nor is teaching someone who didn't come. And until the
+// next change, the same qualifications help.
+proof fn nothing_is_skipped(turnout: Turnout, found: [Saving], at: Int, next: Int) {
+  require turnout.has_no_crew(at)
+    and turnout.is_steady(at, next)
+    and misses_none(turnout, found, at)
+  require every skill: Text {
+    if turnout.needs(skill) { has_all_pupils(turnout, found, skill, at) }
+  }
+
+  claim misses_none(turnout, found, next)
+}
+
+spec fn is_grid_if_taught(
+  turnout: Turnout,
+  member: Str,
+  skill: Str,
+  second: Int,
+  fits: [List<Bool>],
+) -> Bool {
+  fits.size == turnout.seats.size and every seat, row in fits {
+    row.size == turnout.people.size and every person, is_fit in row {
+      is_fit == could_sit(turnout.people[person], member, skill, turnout.seats[seat], second)
+    }
+  }
+}
