@@ -8,7 +8,41 @@ pub data Call { description: Text, paged: Int, vehicles: List<CallVehicle>, clos
 pub data CallVehicle { name: Text, seats: Seats, trip: Trip? = none }
 pub data Trip { departed: Int, crew: List<Text>, returned: Int? = none }
 
+// What a call's records mean, in the words of NOTES.md. The code below is proved to agree.
+
+pub spec fn Call.is_closed(self, second: Int) -> Bool {
+  @closed is some(closed) and closed <= second
+}
+
+pub spec fn Call.have_all_left(self, second: Int) -> Bool {
+  every vehicle in @vehicles { vehicle.trip is some(trip) and trip.departed <= second }
+}
+
+// A crew is of use until the call is closed, and still is in the second that the last vehicle
+// leaves.
+pub spec fn Call.wants_crew(self, second: Int) -> Bool {
+  not @is_closed(second) and not @have_all_left(second - 1)
+}
+
+// Whether the call has neither been closed nor sent all of its vehicles.
+pub spec fn Call.is_open(self) -> Bool {
+  @closed is none and any vehicle in @vehicles { vehicle.trip is none }
+}
+
+// A call asks for a vehicle, and its events go: page, departure, and then return and close.
+pub spec fn Call.is_possible(self) -> Bool {
+  @vehicles.size > 0 and not @is_closed(@paged - 1) and every vehicle in @vehicles {
+    if vehicle.trip is some(trip) {
+      @paged <= trip.departed
+        and not @is_closed(trip.departed)
+        and if trip.returned is some(returned) { trip.departed < returned }
+    }
+  }
+}
+
 pub fn Call.is_in_order(self) -> Bool {
+  claim if @vehicles.size > 0 { result == @is_possible() }
+
   if @closed is some(closed) and closed < @paged { return false }
   @trips().all(trip => @is_trip_in_order(trip))
 }
@@ -29,6 +63,11 @@ pub fn Call.time_out(self, trip: Trip) -> Span {
 // Returns the last second at which a crew was still of use: the one when the last vehicle left, or
 // else the one before the call was closed. Returns none while a vehicle is still wanted.
 pub fn Call.last_second(self) -> Int? {
+  claim if @is_possible() { (result is none) == @is_open() }
+  claim if @is_possible() and result is some(last) {
+    every second: Int { @wants_crew(second) == (second <= last) }
+  }
+
   trips = @trips()
   if trips.size == @vehicles.size { return trips.map(trip => trip.departed).max() }
   @closed.map(closed => closed - 1)
