@@ -29,6 +29,18 @@ pub spec fn Call.is_open(self) -> Bool {
   @closed is none and any vehicle in @vehicles { vehicle.trip is none }
 }
 
+// A crew is out until its vehicle returns. If no return is posted, that's when the call is closed.
+pub spec fn Call.is_away(self, trip: Trip, second: Int) -> Bool {
+  trip.departed <= second
+    and if trip.returned is some(returned) { second < returned } else { not @is_closed(second) }
+}
+
+pub spec fn Call.has_out(self, member: Str, second: Int) -> Bool {
+  any vehicle in @vehicles {
+    vehicle.trip is some(trip) and trip.crew.has(member) and @is_away(trip, second)
+  }
+}
+
 // A call asks for a vehicle, and its events go: page, departure, and then return and close.
 pub spec fn Call.is_possible(self) -> Bool {
   @vehicles.size > 0 and not @is_closed(@paged - 1) and every vehicle in @vehicles {
@@ -55,9 +67,29 @@ fn Call.is_trip_in_order(self, trip: Trip) -> Bool {
 
 pub fn Call.trips(self) -> List<Trip> { @vehicles.filter_map(vehicle => vehicle.trip) }
 
-// A crew is out until its vehicle returns. If no return is posted, that's when the call is closed.
 pub fn Call.time_out(self, trip: Trip) -> Span {
+  claim every second: Int { result.has(second) == @is_away(trip, second) }
+
   Span { from: trip.departed, until: trip.returned else @closed }
+}
+
+// From the first departure until the last crew was back. Returns none if no vehicle has left.
+pub fn Call.time_away(self) -> Span? {
+  claim every vehicle in @vehicles {
+    every second: Int {
+      if vehicle.trip is some(trip) and @is_away(trip, second) {
+        result is some(away) and away.has(second)
+      }
+    }
+  }
+
+  var away: Span? = none
+  for vehicle in @vehicles {
+    out = @time_out(vehicle.trip else continue)
+    away = out.joined(away else out)
+  }
+
+  away
 }
 
 // Returns the last second at which a crew was still of use: the one when the last vehicle left, or

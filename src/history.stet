@@ -2,6 +2,7 @@
 part proofs/history
 
 import zone { Zone }
+import ./absences
 import ./calls { Call, CallVehicle }
 import ./spans { Span }
 import ./state { State }
@@ -62,21 +63,18 @@ pub fn turnout_of(state: State, id: Str, call: Call, now: Moment, local: Zone) -
   period = Span { from: call.paged, until: last + 1 }
   seats = seats_of(call)
   skills = Set.of(seats.flat_map(seat => seat.skills))
+  stays = responders(state, id, call)
+  trips = absences.find(state, Set.of(stays.keys()), period)
 
-  people = responders(state, id, call).map((name, present) => Person {
+  people = stays.map((name, present) => Person {
     name,
     present,
-    trips: trips_of(state, id, call, name, period),
+    trips: trips.filter_map(trip => if trip.member == name { trip.out } else { none }),
     qualifications: qualifications_of(state, name, skills, period, local),
   })
 
   proof seats_leave_with_vehicles(call, seats, last)
   Turnout { paged: call.paged, last, seats, people }
-}
-
-fn trips_of(state: State, id: Str, call: Call, name: Str, period: Span) -> List<Span> {
-  own_trips = call.trips().filter(trip => trip.crew.has(name)).map(trip => call.time_out(trip))
-  own_trips + state.other_trips(name, period, except: id).map(((_, out)) => out)
 }
 
 // Leaves out those that no seat needs, and those that weren't valid at any time in `period`.

@@ -11,8 +11,16 @@ pub fn Span.has(self, second: Int) -> Bool {
 
 // Whether some second is in both.
 pub fn Span.overlaps(self, other: Span) -> Bool {
+  claim result == any second: Int { @has(second) and other.has(second) }
+
   later_start = max(@from, other.from)
   @has(later_start) and other.has(later_start)
+}
+
+// Both spans, and any seconds between them.
+pub fn Span.joined(self, other: Span) -> Span {
+  until = if @until is some(a) and other.until is some(b) { some(max(a, b)) } else { none }
+  Span { from: min(@from, other.from), until }
 }
 
 // Returns the first second after `after` at which this span starts or ends, or `limit` if that's

@@ -3,6 +3,7 @@ import json { Json }
 import time { Date }
 import server/saved_state { Tx }
 import server/store
+import ./absences
 import ./calls { Call }
 import ./names { Name }
 import ./spans { Span }
@@ -39,18 +40,13 @@ pub data Qualification { skill: Name, valid_from: Date, valid_through: Date? = n
 
 pub Qualification is Json
 
-// `out` has a key for each person on each trip: their name, when they left and when they were back.
-pub data CallIndexes { paged: store.Index<Int>, out: store.Index<(Text, Int, Int)> }
-
-const not_back = Int.max_value()
+// absences.stet explains `away`.
+pub data CallIndexes { paged: store.Index<Int>, away: store.Index<(Int, Int)> }
 
 pub CallIndexes is store.Indexes<Text, Call> {
   fn add_keys(edit self, _id: Text, call: Call) {
     @paged.add(call.paged)
-    for trip in call.trips() {
-      back = call.time_out(trip).until else not_back
-      for name in trip.crew { @out.add((name, trip.departed, back)) }
-    }
+    if call.time_away() is some(away) { @away.add((absences.length_group(away), away.from)) }
   }
 }
 
@@ -78,27 +74,6 @@ pub fn State.has_duty(self, account_id: Str, duty: Duty) -> Bool {
     and member.duties.has(duty)
 }
 
-// Returns when a member was out during `period`, on any call but `except`, with those calls' ids.
-pub fn State.other_trips(self, member: Str, period: Span, except: Str) -> List<(Text, Span)> {
-  var found = List<(Text, Span)>()
-  for row in @calls
-      .all_by(it => it.out)
-      .under(member)
-      .before((member, period.until else not_back))
-      .reversed() {
-    if row.key() == except { continue }
-    (_, departed, back) = row.walk_key()
-
-    // A member's trips never overlap, so all the earlier ones are over too.
-    if back <= period.from { break }
-    found.push(
-      (row.key(), Span { from: departed, until: if back == not_back { none } else { back } })
-    )
-  }
-
-  found
-}
-
 pub data Clash { member: Text, call_id: Text }
 
 // Returns someone whom this call has on a vehicle while they're out on another.
@@ -106,6 +81,7 @@ pub fn State.find_clash(self, id: Str, call: Call) -> Clash? {
   trips = call.trips()
   for position, trip in trips {
     out = call.time_out(trip)
+    elsewhere = absences.find(self, Set.of(trip.crew), out).filter(other => other.call_id != id)
     for member in trip.crew {
       if trips[..position].any(
         other => other.crew.has(member) and call.time_out(other).overlaps(out)
@@ -113,8 +89,9 @@ pub fn State.find_clash(self, id: Str, call: Call) -> Clash? {
         return Clash { member, call_id: id }
       }
 
-      if @other_trips(member, out, except: id).first() is some((call_id, _)) {
-        return Clash { member, call_id }
+      if elsewhere.filter(other => other.member == member).max_by(other => other.out.from)
+          is some(latest) {
+        return Clash { member, call_id: latest.call_id }
       }
     }
   }
