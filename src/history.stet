@@ -2,17 +2,33 @@
 part proofs/history
 
 import zone { Zone }
-import ./absences
-import ./calls { Call, CallVehicle }
+import ./absences { Absence }
+import ./calls { Call, CallVehicle, Trip }
 import ./spans { Span }
 import ./state { State }
 import ./times
-import ./turnout { Departure, Person, Qualification, Seat, Turnout }
+import ./turnout { Departure, Person, Qualification, Seat, Turnout, may_sit }
 
 pub spec fn is_judged(call: Call, now: Moment, second: Int) -> Bool {
   call.paged <= second
     and call.wants_crew(second)
     and if call.is_open() { second <= max(now.seconds(), call.paged) }
+}
+
+// Someone who rode a vehicle and posted no arrival is only known to have been there once it left.
+pub spec fn is_at_station(state: State, id: Str, call: Call, member: Str, second: Int) -> Bool {
+  if state.arrivals.row((id, member)) is some(stay) { return stay.has(second) }
+  any vehicle in call.vehicles {
+    vehicle.trip is some(trip) and trip.crew.has(member) and trip.departed <= second
+  }
+}
+
+pub spec fn has_skill(state: State, local: Zone, member: Str, skill: Str, second: Int) -> Bool {
+  any key: Text {
+    state.qualifications.row((member, key)) is some(held)
+      and held.skill == skill
+      and times.days(held.valid_from, held.valid_through, local).has(second)
+  }
 }
 
 // Whether `seats` has each seat of each of the call's vehicles, and no others.
@@ -39,10 +55,53 @@ spec fn is_seat(seat: Seat, vehicle: CallVehicle, wanted: state.Seat) -> Bool {
     and seat.departure?.crew == vehicle.trip?.crew
 }
 
+pub spec fn may_take(
+  state: State,
+  id: Str,
+  call: Call,
+  local: Zone,
+  member: Str,
+  seat: Seat,
+  second: Int,
+) -> Bool {
+  if seat.departure is some(left) and left.at <= second {
+    left.crew.has(member)
+      and every skill in seat.skills { has_skill(state, local, member, skill, left.at) }
+  } else {
+    is_at_station(state, id, call, member, second)
+      and not state.is_out(member, second)
+      and every skill in seat.skills { has_skill(state, local, member, skill, second) }
+  }
+}
+
+// Whether the turnout lets just the same people take each seat as the records do.
+pub spec fn is_true_to_records(
+  turnout: Turnout,
+  state: State,
+  id: Str,
+  call: Call,
+  local: Zone,
+) -> Bool {
+  every seat in turnout.seats {
+    every second in turnout.paged..=turnout.last {
+      (every person in turnout.people {
+        may_sit(person, seat, second) == may_take(state, id, call, local, person.name, seat, second)
+      })
+        and every member: Text {
+          if may_take(state, id, call, local, member, seat, second) {
+            any person in turnout.people { person.name == member }
+          }
+        }
+    }
+  }
+}
+
 // `local` is the station's time zone, which says when each day begins.
 pub fn turnout_of(state: State, id: Str, call: Call, now: Moment, local: Zone) -> Turnout {
   claim result.lists_everyone_once()
   claim result.paged == call.paged and are_seats_of(call, result.seats)
+
+  claim if call.is_possible() { is_true_to_records(result, state, id, call, local) }
 
   // The seconds that are judged are those in which a crew was of use, so far.
   claim if call.is_possible() {
@@ -66,15 +125,44 @@ pub fn turnout_of(state: State, id: Str, call: Call, now: Moment, local: Zone) -
   stays = responders(state, id, call)
   trips = absences.find(state, Set.of(stays.keys()), period)
 
+  // This says what the trips mean, apart from which call each was on.
+  prove every name, _ in stays {
+    every second: Int {
+      if period.has(second) {
+        state.is_out(name, second)
+          == any trip in trips { trip.member == name and trip.out.has(second) }
+      }
+    }
+  }
+
   people = stays.map((name, present) => Person {
     name,
     present,
-    trips: trips.filter_map(trip => if trip.member == name { trip.out } else { none }),
+    trips: times_out(trips, name),
     qualifications: qualifications_of(state, name, skills, period, local),
   })
 
+  prove every person in people { is_record_of(person, state, id, call, local, skills, period) }
+  prove every name, _ in stays {
+    any person in people { person.name == name }
+  }
+
   proof seats_leave_with_vehicles(call, seats, last)
-  Turnout { paged: call.paged, last, seats, people }
+  turnout = Turnout { paged: call.paged, last, seats, people }
+  prove if call.is_possible() { is_true_to_records(turnout, state, id, call, local) } by {
+    true_people_sit_truly(turnout, state, id, call, local, skills, period)
+  }
+
+  turnout
+}
+
+fn times_out(trips: [Absence], member: Str) -> List<Span> {
+  claim every second: Int {
+    (any out in result { out.has(second) })
+      == any trip in trips { trip.member == member and trip.out.has(second) }
+  }
+
+  trips.filter_map(trip => if trip.member == member { trip.out } else { none })
 }
 
 // Leaves out those that no seat needs, and those that weren't valid at any time in `period`.
@@ -85,15 +173,42 @@ fn qualifications_of(
   period: Span,
   local: Zone,
 ) -> List<Qualification> {
-  state.qualifications.all()
-    .under(name)
-    .values()
-    .filter(held => skills.has(held.skill))
-    .map(held => Qualification {
-      skill: held.skill,
-      valid: times.days(held.valid_from, held.valid_through, local),
-    })
-    .filter(held => held.valid.overlaps(period))
+  claim every skill in skills {
+    every second: Int {
+      if period.has(second) {
+        has_skill(state, local, name, skill, second)
+          == any held in result { held.skill == skill and held.valid.has(second) }
+      }
+    }
+  }
+
+  var found = List<Qualification>()
+  for row in state.qualifications.all().under(name) {
+    invariant every kept in found {
+      every second: Int {
+        if kept.valid.has(second) { has_skill(state, local, name, kept.skill, second) }
+      }
+    }
+
+    invariant every key: Text {
+      if state.qualifications.row((name, key)) is some(held)
+          and not _rest.rows_left().has((name, key))
+          and skills.has(held.skill) {
+        valid = times.days(held.valid_from, held.valid_through, local)
+        if valid.overlaps(period) {
+          any kept in found { kept.skill == held.skill and kept.valid == valid }
+        }
+      }
+    }
+
+    held = row.value()
+    prove state.qualifications.row((name, row.key().1)) == held
+    if not skills.has(held.skill) { continue }
+    valid = times.days(held.valid_from, held.valid_through, local)
+    if valid.overlaps(period) { found.push(Qualification { skill: held.skill, valid }) }
+  }
+
+  found
 }
 
 pub fn seats_of(call: Call) -> List<Seat> {
@@ -118,10 +233,37 @@ fn seats_on(vehicle: CallVehicle) -> List<Seat> {
 // Returns when each person was at the station, by name, so that nobody is there twice. Someone who
 // rode a vehicle and posted no arrival is only known to have been there once it left.
 fn responders(state: State, id: Str, call: Call) -> Map<Text, Span> {
+  claim every member: Text {
+    every second: Int {
+      is_at_station(state, id, call, member, second)
+        == (result.get(member) is some(stay) and stay.has(second))
+    }
+  }
+
+  claim every vehicle in call.vehicles {
+    if vehicle.trip is some(trip) {
+      every member in trip.crew { result.has(member) }
+    }
+  }
+
   var stays = Map<Text, Span>()
-  for row in state.arrivals.all().under(id) { stays[row.key().1] = row.value() }
-  for trip in call.trips().sorted_by(trip => trip.departed) {
-    for name in trip.crew {
+  for row in state.arrivals.all().under(id) {
+    invariant every member: Text {
+      stays.get(member)
+        == if _rest.rows_left().has((id, member)) { none } else { state.arrivals.row((id, member)) }
+    }
+
+    stays[row.key().1] = row.value()
+  }
+
+  trips = call.trips().sorted_by(trip => trip.departed)
+  for done, trip in trips {
+    invariant are_stays(state, id, trips[..done], stays) and has_riders(trips[..done], stays)
+
+    for position, name in trip.crew {
+      invariant are_stays(state, id, trips[..done + 1], stays) and has_riders(trips[..done], stays)
+      invariant every i in 0..position { stays.has(trip.crew[i]) }
+
       if not stays.has(name) { stays[name] = Span { from: trip.departed } }
     }
   }

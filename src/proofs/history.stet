@@ -11,3 +11,85 @@ proof fn seats_leave_with_vehicles(call: Call, seats: [Seat], second: Int) {
     any seat in seats { is_seat(seat, vehicle, vehicle.seats[0]) }
   }
 }
+
+// Each posted arrival is kept. Anyone else is there from the first of these trips that they were
+// on.
+spec fn are_stays(state: State, id: Str, trips: [Trip], stays: Map<Text, Span>) -> Bool {
+  every member: Text {
+    if state.arrivals.row((id, member)) is some(stay) {
+      stays.get(member) == stay
+    } else if stays.get(member) is some(stay) {
+      stay.until is none
+        and (any trip in trips { trip.crew.has(member) and trip.departed == stay.from })
+        and every trip in trips {
+          if trip.crew.has(member) { stay.from <= trip.departed }
+        }
+    }
+  }
+}
+
+spec fn has_riders(trips: [Trip], stays: Map<Text, Span>) -> Bool {
+  every trip in trips {
+    every member in trip.crew { stays.has(member) }
+  }
+}
+
+// Whether, throughout `period`, this person is present, out and qualified just as the records say.
+spec fn is_record_of(
+  person: Person,
+  state: State,
+  id: Str,
+  call: Call,
+  local: Zone,
+  skills: Set<Text>,
+  period: Span,
+) -> Bool {
+  every second: Int {
+    if period.has(second) {
+      person.present.has(second) == is_at_station(state, id, call, person.name, second)
+        and (any trip in person.trips { trip.has(second) }) == state.is_out(person.name, second)
+        and every skill in skills {
+          has_skill(state, local, person.name, skill, second)
+            == any held in person.qualifications { held.skill == skill and held.valid.has(second) }
+        }
+    }
+  }
+}
+
+proof fn true_people_sit_truly(
+  turnout: Turnout,
+  state: State,
+  id: Str,
+  call: Call,
+  local: Zone,
+  skills: Set<Text>,
+  period: Span,
+) {
+  require call.is_possible() and are_seats_of(call, turnout.seats) and turnout.paged == call.paged
+  require period.from == turnout.paged and period.until is some(end) and end == turnout.last + 1
+  require every seat in turnout.seats {
+    every skill in seat.skills { skills.has(skill) }
+  }
+
+  require every person in turnout.people {
+    is_record_of(person, state, id, call, local, skills, period)
+  }
+
+  require every member: Text {
+    every second: Int {
+      if is_at_station(state, id, call, member, second) {
+        any person in turnout.people { person.name == member }
+      }
+    }
+  }
+
+  require every vehicle in call.vehicles {
+    if vehicle.trip is some(trip) {
+      every member in trip.crew {
+        any person in turnout.people { person.name == member }
+      }
+    }
+  }
+
+  claim is_true_to_records(turnout, state, id, call, local)
+}
