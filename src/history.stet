@@ -4,32 +4,11 @@ part proofs/history
 import zone { Zone }
 import ./absences { Absence }
 import ./calls { Call, CallVehicle, Trip }
+import ./records { Records, has_skill, is_at_station, is_out }
 import ./spans { Span }
 import ./state { State }
 import ./times
 import ./turnout { Departure, Person, Qualification, Seat, Turnout, may_sit }
-
-pub spec fn is_judged(call: Call, now: Moment, second: Int) -> Bool {
-  call.paged <= second
-    and call.wants_crew(second)
-    and if call.is_open() { second <= max(now.seconds(), call.paged) }
-}
-
-// Someone who rode a vehicle and posted no arrival is only known to have been there once it left.
-pub spec fn is_at_station(state: State, id: Str, call: Call, member: Str, second: Int) -> Bool {
-  if state.arrivals.row((id, member)) is some(stay) { return stay.has(second) }
-  any vehicle in call.vehicles {
-    vehicle.trip is some(trip) and trip.crew.has(member) and trip.departed <= second
-  }
-}
-
-pub spec fn has_skill(state: State, local: Zone, member: Str, skill: Str, second: Int) -> Bool {
-  any key: Text {
-    state.qualifications.row((member, key)) is some(held)
-      and held.skill == skill
-      and times.days(held.valid_from, held.valid_through, local).has(second)
-  }
-}
 
 // Whether `seats` has each seat of each of the call's vehicles, and no others.
 pub spec fn are_seats_of(call: Call, seats: [Seat]) -> Bool {
@@ -55,60 +34,36 @@ spec fn is_seat(seat: Seat, vehicle: CallVehicle, wanted: state.Seat) -> Bool {
     and seat.departure?.crew == vehicle.trip?.crew
 }
 
-pub spec fn may_take(
-  state: State,
-  id: Str,
-  call: Call,
-  local: Zone,
-  member: Str,
-  seat: Seat,
-  second: Int,
-) -> Bool {
-  if seat.departure is some(left) and left.at <= second {
-    left.crew.has(member)
-      and every skill in seat.skills { has_skill(state, local, member, skill, left.at) }
-  } else {
-    is_at_station(state, id, call, member, second)
-      and not state.is_out(member, second)
-      and every skill in seat.skills { has_skill(state, local, member, skill, second) }
-  }
+// Whether the turnout judges the same seconds as the records do, and lets just the same people take
+// each seat in them.
+pub spec fn is_true_to(records: Records, turnout: Turnout) -> Bool {
+  (every second: Int {
+    (turnout.paged <= second <= turnout.last) == records.is_judged(second)
+  })
+    and every seat in turnout.seats {
+      every second in turnout.paged..=turnout.last {
+        has_same_takers(records, turnout.people, seat, second)
+      }
+    }
 }
 
-// Whether the turnout lets just the same people take each seat as the records do.
-pub spec fn is_true_to_records(
-  turnout: Turnout,
-  state: State,
-  id: Str,
-  call: Call,
-  local: Zone,
-) -> Bool {
-  every seat in turnout.seats {
-    every second in turnout.paged..=turnout.last {
-      (every person in turnout.people {
-        may_sit(person, seat, second) == may_take(state, id, call, local, person.name, seat, second)
-      })
-        and every member: Text {
-          if may_take(state, id, call, local, member, seat, second) {
-            any person in turnout.people { person.name == member }
-          }
-        }
+pub spec fn has_same_takers(records: Records, people: [Person], seat: Seat, second: Int) -> Bool {
+  (every person in people {
+    may_sit(person, seat, second) == records.may_take(person.name, seat, second)
+  })
+    and every member: Text {
+      if records.may_take(member, seat, second) {
+        any person in people { person.name == member }
+      }
     }
-  }
 }
 
 // `local` is the station's time zone, which says when each day begins.
 pub fn turnout_of(state: State, id: Str, call: Call, now: Moment, local: Zone) -> Turnout {
+  spec records = Records { state, id, call, now, local }
   claim result.lists_everyone_once()
-  claim result.paged == call.paged and are_seats_of(call, result.seats)
-
-  claim if call.is_possible() { is_true_to_records(result, state, id, call, local) }
-
-  // The seconds that are judged are those in which a crew was of use, so far.
-  claim if call.is_possible() {
-    every second: Int {
-      (call.paged <= second <= result.last) == is_judged(call, now, second)
-    }
-  }
+  claim result.paged == call.paged and result.seats == seats_of(call)
+  claim if call.is_possible() { is_true_to(records, result) }
 
   // A call that has no crew waits until it's closed, or its last vehicle leaves.
   claim if call.is_possible() and not call.is_open() {
@@ -129,7 +84,7 @@ pub fn turnout_of(state: State, id: Str, call: Call, now: Moment, local: Zone) -
   prove every name, _ in stays {
     every second: Int {
       if period.has(second) {
-        state.is_out(name, second)
+        is_out(state, name, second)
           == any trip in trips { trip.member == name and trip.out.has(second) }
       }
     }
@@ -142,15 +97,15 @@ pub fn turnout_of(state: State, id: Str, call: Call, now: Moment, local: Zone) -
     qualifications: qualifications_of(state, name, skills, period, local),
   })
 
-  prove every person in people { is_record_of(person, state, id, call, local, skills, period) }
+  prove every person in people { is_record_of(person, records, skills, period) }
   prove every name, _ in stays {
     any person in people { person.name == name }
   }
 
   proof seats_leave_with_vehicles(call, seats, last)
   turnout = Turnout { paged: call.paged, last, seats, people }
-  prove if call.is_possible() { is_true_to_records(turnout, state, id, call, local) } by {
-    true_people_sit_truly(turnout, state, id, call, local, skills, period)
+  prove if call.is_possible() { is_true_to(records, turnout) } by {
+    same_facts_give_same_takers(records, turnout, skills, period)
   }
 
   turnout

@@ -1,4 +1,6 @@
 // The route that says when one call had a crew, and what it waited for.
+part proofs/readiness
+
 import error
 import json { Json }
 import settings
@@ -9,6 +11,7 @@ import server/verbs { Verbs }
 import ./calls { Call }
 import ./history
 import ./holdups { HoldupView }
+import ./records { Records }
 import ./state { database, State }
 import ./times { timestamp }
 import ./turnout { Crew, Turnout }
@@ -36,9 +39,61 @@ fn show(_: SignedIn<Text>, request: Request, id: Str) -> Readiness {
   database.read(request, state => view(state, id, error.found(state.calls.get(id)), now, local))
 }
 
+spec fn is_shown(second: Int?, shown: Timestamp?) -> Bool {
+  if second is some(at) {
+    shown is some(time) and times.stands_for(time, at)
+  } else {
+    shown is none
+  }
+}
+
+// `call.is_possible()` is a rule of the store, so it's true of every call that's been saved.
 fn view(state: State, id: Str, call: Call, now: Moment, local: Zone) -> Readiness {
+  spec records = Records { state, id, call, now, local }
+  spec seats = history.seats_of(call)
+
+  // The ready time is the earliest, and a call has none only if it has had no crew.
+  claim if call.is_possible() {
+    any ready: Int? {
+      records.is_ready_time(seats, ready)
+        and is_shown(ready, result.ready_at)
+        and result.seconds_to_ready == ready.map(second => second - call.paged)
+    }
+  }
+
+  claim (result.status == :ready) == (result.ready_at is not none)
+  claim if call.is_possible() {
+    (result.status == :waiting) == (result.ready_at is none and call.is_open())
+  }
+
+  // The members who are shown in the seats were a valid crew at that time.
+  claim (result.seating is none) == (result.ready_at is none)
+  claim if call.is_possible() and result.seating is some(shown) {
+    result.seconds_to_ready is some(wait)
+      and records.is_crew(seats, call.paged + wait, shown.map(it => it.member))
+      and every i, it in shown { it.vehicle == seats[i].vehicle and it.seat == seats[i].name }
+  }
+
+  // Whatever the rules say, nobody is shown twice.
+  claim if result.seating is some(shown) {
+    every a in 0..shown.size {
+      every b in 0..a { shown[a].member != shown[b].member }
+    }
+  }
+
+  claim result.vehicles.size == call.vehicles.size
+  claim if call.is_possible() {
+    every i, shown in result.vehicles {
+      is_time_alone(records, seats, call.vehicles[i].name, shown)
+    }
+  }
+
   turnout = history.turnout_of(state, id, call, now, local)
   crew = turnout.first_crew()
+  prove if call.is_possible() { records.is_ready_time(seats, crew?.at) } by {
+    ready_times_agree(records, turnout, crew?.at)
+  }
+
   Readiness {
     status: if crew is not none {
       :ready
@@ -56,14 +111,48 @@ fn view(state: State, id: Str, call: Call, now: Moment, local: Zone) -> Readines
 }
 
 fn view_seating(turnout: Turnout, crew: Crew) -> List<SeatView> {
+  claim result.size == crew.people.size
+  claim if turnout.is_crew(crew.at, crew.people) {
+    every i, shown in result {
+      shown.vehicle == turnout.seats[i].vehicle
+        and shown.seat == turnout.seats[i].name
+        and shown.member == turnout.people[crew.people[i]].name
+    }
+  }
+
   List.filled_by(crew.people.size, position => {
     (seat, person) = (turnout.seats[position], turnout.people[crew.people[position]])
     SeatView { vehicle: seat.vehicle, seat: seat.name, member: person.name }
   })
 }
 
+// Whether `shown` has the earliest time at which one vehicle's own seats could have been filled.
+spec fn is_time_alone(
+  records: Records,
+  seats: [turnout.Seat],
+  name: Str,
+  shown: VehicleReadiness,
+) -> Bool {
+  shown.name == name and any ready: Int? {
+    records.is_ready_time(seats.filter(seat => seat.vehicle == name), ready)
+      and is_shown(ready, shown.ready_alone_at)
+  }
+}
+
 // When one vehicle could have left, if it had the first pick of those present.
 fn view_alone(turnout: Turnout, name: Str) -> VehicleReadiness {
+  proved require turnout.lists_everyone_once()
+  claim every records: Records {
+    if history.is_true_to(records, turnout) { is_time_alone(records, turnout.seats, name, result) }
+  }
+
   alone = Turnout { ..turnout, seats: turnout.seats.filter(seat => seat.vehicle == name) }
-  VehicleReadiness { name, ready_alone_at: alone.first_crew().map(crew => timestamp(crew.at)) }
+  ready = alone.first_crew()?.at
+  prove every records: Records {
+    if history.is_true_to(records, turnout) { records.is_ready_time(alone.seats, ready) }
+  } by {
+    ready_times_agree(records, alone, ready)
+  }
+
+  VehicleReadiness { name, ready_alone_at: ready.map(second => timestamp(second)) }
 }

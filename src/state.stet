@@ -74,12 +74,6 @@ pub fn State.has_duty(self, account_id: Str, duty: Duty) -> Bool {
     and member.duties.has(duty)
 }
 
-pub spec fn State.is_out(self, member: Str, second: Int) -> Bool {
-  any id: Text {
-    @calls.row(id) is some(call) and call.has_out(member, second)
-  }
-}
-
 pub data Clash { member: Text, call_id: Text }
 
 // Returns someone whom this call has on a vehicle while they're out on another.

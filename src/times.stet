@@ -40,7 +40,18 @@ pub fn days(first: Date, last: Date?, local: Zone) -> Span {
 }
 
 // A Timestamp is written in UTC, with no fraction of a second.
-pub fn timestamp(second: Int) -> Timestamp { Timestamp.of(Moment.from_seconds(second)) }
+pub fn timestamp(second: Int) -> Timestamp {
+  claim stands_for(result, second)
+
+  Timestamp.of(Moment.from_seconds(second))
+}
+
+const start_of_year_10000 = 253_402_300_800
+
+// RFC 3339 can't write a later year than 9999, and the API takes no time before 1970.
+pub spec fn stands_for(shown: Timestamp, second: Int) -> Bool {
+  if 0 <= second < start_of_year_10000 { shown.to_parts().0 == second and shown.to_parts().1 == 0 }
+}
 
 test "a time counts from the start of its second, and may be a minute fast" {
   now = Moment.from_seconds(1_000)

@@ -1,0 +1,76 @@
+// The rules of SPEC.md and NOTES.md, said of the stored records. None of this runs. It's what
+// history.stet and readiness.stet are proved to agree with, so read it as the meaning of their
+// claims.
+import zone { Zone }
+import ./calls { Call }
+import ./state { State }
+import ./times
+import ./turnout { Seat }
+
+// Someone who rode a vehicle and posted no arrival is only known to have been there once it left.
+pub spec fn is_at_station(state: State, id: Str, call: Call, member: Str, second: Int) -> Bool {
+  if state.arrivals.row((id, member)) is some(stay) { return stay.has(second) }
+  any vehicle in call.vehicles {
+    vehicle.trip is some(trip) and trip.crew.has(member) and trip.departed <= second
+  }
+}
+
+pub spec fn is_out(state: State, member: Str, second: Int) -> Bool {
+  any id: Text {
+    state.calls.row(id) is some(call) and call.has_out(member, second)
+  }
+}
+
+pub spec fn has_skill(state: State, local: Zone, member: Str, skill: Str, second: Int) -> Bool {
+  any key: Text {
+    state.qualifications.row((member, key)) is some(held)
+      and held.skill == skill
+      and times.days(held.valid_from, held.valid_through, local).has(second)
+  }
+}
+
+// One call, as it's judged at `now` by a station whose time zone is `local`.
+pub data Records { state: State, id: Text, call: Call, now: Moment, local: Zone }
+
+// Whether a crew was of use at that second. An open call is judged up to now.
+pub spec fn Records.is_judged(self, second: Int) -> Bool {
+  @call.paged <= second
+    and @call.wants_crew(second)
+    and if @call.is_open() { second <= max(@now.seconds(), @call.paged) }
+}
+
+// A vehicle that has left is judged as it left.
+pub spec fn Records.may_take(self, member: Str, seat: Seat, second: Int) -> Bool {
+  if seat.departure is some(left) and left.at <= second {
+    left.crew.has(member)
+      and every skill in seat.skills { has_skill(@state, @local, member, skill, left.at) }
+  } else {
+    is_at_station(@state, @id, @call, member, second)
+      and not is_out(@state, member, second)
+      and every skill in seat.skills { has_skill(@state, @local, member, skill, second) }
+  }
+}
+
+// Whether these members could have taken these seats, one each, at that second.
+pub spec fn Records.is_crew(self, seats: [Seat], second: Int, members: [Text]) -> Bool {
+  members.size == seats.size
+    and (every i, member in members { @may_take(member, seats[i], second) })
+    and every a in 0..members.size {
+      every b in 0..a { members[a] != members[b] }
+    }
+}
+
+pub spec fn Records.has_crew(self, seats: [Seat], second: Int) -> Bool {
+  any members: List<Text> { @is_crew(seats, second, members) }
+}
+
+// Whether `ready` is the first second at which these seats could have been filled, or none if there
+// has been no such second.
+pub spec fn Records.is_ready_time(self, seats: [Seat], ready: Int?) -> Bool {
+  (if ready is some(first) { @is_judged(first) and @has_crew(seats, first) })
+    and every second: Int {
+      if @is_judged(second) and not (ready is some(first) and first <= second) {
+        not @has_crew(seats, second)
+      }
+    }
+}
