@@ -8,8 +8,9 @@ import server/verbs { Verbs }
 import ./access
 import ./call_views
 import ./calls { Call, CallVehicle, Trip }
+import ./clashes { Clash }
 import ./names { Name }
-import ./state { Clash, database, State }
+import ./state { database, State }
 import ./times
 
 pub fn add_routes(edit router: http.Router<Text>) {
@@ -135,7 +136,7 @@ fn save(edit state: State, id: Str, call: Call) -> Response {
     )
   }
 
-  if state.find_clash(id, call) is some(Clash { member, call_id }) {
+  if clashes.find(state, id, call) is some(Clash { member, call_id }) {
     message = "{member} would be on two vehicles at once, so post the earlier one's return first"
     return http.json(409, json.encode(StillOut { error: "still_out", message, member, call_id }))
   }

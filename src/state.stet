@@ -5,6 +5,7 @@ import server/saved_state { Tx }
 import server/store
 import ./absences
 import ./calls { Call }
+import ./clashes
 import ./names { Name }
 import ./spans { Span }
 
@@ -69,34 +70,19 @@ pub fn State.name_of(self, account_id: Str) -> Text? {
 }
 
 pub fn State.has_duty(self, account_id: Str, duty: Duty) -> Bool {
-  @members.find(it => it.account, account_id) is some((_, member))
-    and member.is_active
-    and member.duties.has(duty)
-}
-
-pub data Clash { member: Text, call_id: Text }
-
-// Returns someone whom this call has on a vehicle while they're out on another.
-pub fn State.find_clash(self, id: Str, call: Call) -> Clash? {
-  trips = call.trips()
-  for position, trip in trips {
-    out = call.time_out(trip)
-    elsewhere = absences.find(self, Set.of(trip.crew), out).filter(other => other.call_id != id)
-    for member in trip.crew {
-      if trips[..position].any(
-        other => other.crew.has(member) and call.time_out(other).overlaps(out)
-      ) {
-        return Clash { member, call_id: id }
-      }
-
-      if elsewhere.filter(other => other.member == member).max_by(other => other.out.from)
-          is some(latest) {
-        return Clash { member, call_id: latest.call_id }
-      }
+  // The routes and the rules both call this, so only a claim would notice a mistake in it.
+  claim if result {
+    any name: Text {
+      @members.row(name) is some(member)
+        and member.account_id == account_id
+        and member.is_active
+        and member.duties.has(duty)
     }
   }
 
-  none
+  @members.find(it => it.account, account_id) is some((_, member))
+    and member.is_active
+    and member.duties.has(duty)
 }
 
 pub const database = saved_state.Database<State>.new()
@@ -113,46 +99,58 @@ pub State is saved_state.Stored {
       was is none or was?.account_id == now?.account_id
     })
 
-    tx.guard_rule("a name always means the same person", names_stay)
+    kept_names_stay = tx.keeps_rule("a name always means the same person", names_stay)
+    proved require kept_names_stay
 
     // A chief who comes from the settings adds their own row.
     by_chief = members.all_changes(before.members, (_, was, now) => {
       before.has_duty(tx.user_id, :chief) or (was is none and now?.account_id == tx.user_id)
     })
 
-    tx.guard_rule("only a chief changes the roster", by_chief)
+    kept_by_chief = tx.keeps_rule("only a chief changes the roster", by_chief)
+    proved require kept_by_chief
 
     fleet_by_chief =
       vehicles.all_changes(before.vehicles, (_, _, _) => before.has_duty(tx.user_id, :chief))
-    tx.guard_rule("only a chief changes the vehicles", fleet_by_chief)
+    kept_fleet_by_chief = tx.keeps_rule("only a chief changes the vehicles", fleet_by_chief)
+    proved require kept_fleet_by_chief
 
     by_training = qualifications.all_changes(
       before.qualifications,
       (_, _, _) => before.has_duty(tx.user_id, :training),
     )
-    tx.guard_rule("only a training officer changes qualifications", by_training)
+    kept_by_training = tx.keeps_rule("only a training officer changes qualifications", by_training)
+    proved require kept_by_training
 
     by_dispatch =
       calls.all_changes(before.calls, (_, _, _) => before.has_duty(tx.user_id, :dispatch))
-    tx.guard_rule("only dispatch changes calls", by_dispatch)
+    kept_by_dispatch = tx.keeps_rule("only dispatch changes calls", by_dispatch)
+    proved require kept_by_dispatch
 
     in_order = calls.all_changes(
       before.calls,
       (_, _, now) => not (now is some(call) and not call.is_in_order()),
     )
-    tx.guard_rule("a call's events are in order", in_order)
+    kept_in_order = tx.keeps_rule("a call's events are in order", in_order)
+    proved require kept_in_order
+
+    has_vehicle = calls.all_new_values(before.calls, call => call.vehicles.size, count => count > 0)
+    kept_has_vehicle = tx.keeps_rule("a call asks for a vehicle", has_vehicle)
+    proved require kept_has_vehicle
 
     no_clash = calls.all_changes(
       before.calls,
-      (id, _, now) => not (now is some(call) and after.find_clash(id, call) is not none),
+      (id, _, now) => not (now is some(call) and clashes.find(after, id, call) is not none),
     )
-    tx.guard_rule("nobody is on two vehicles at once", no_clash)
+    kept_no_clash = tx.keeps_rule("nobody is on two vehicles at once", no_clash)
+    proved require kept_no_clash
 
     own_arrival = arrivals.all_changes(before.arrivals, ((_, member), _, _) => {
       before.members.get(member)?.account_id == tx.user_id or before.has_duty(tx.user_id, :dispatch)
     })
 
-    tx.guard_rule("only dispatch changes someone else's arrival", own_arrival)
+    kept_own_arrival = tx.keeps_rule("only dispatch changes someone else's arrival", own_arrival)
+    proved require kept_own_arrival
 
     has_call = arrivals.all_changes(
       before.arrivals,
@@ -162,6 +160,7 @@ pub State is saved_state.Stored {
         before.calls,
         (id, _, now) => now is not none or arrivals.count_under(id) == 0,
       )
-    tx.guard_rule("an arrival belongs to a call", has_call)
+    kept_has_call = tx.keeps_rule("an arrival belongs to a call", has_call)
+    proved require kept_has_call
   }
 }

@@ -37,6 +37,13 @@ test "only a chief changes the roster" {
   expect is_allowed(who, state => state.members.put("ann", promoted)) == (who == "chief")
 }
 
+test "a duty lapses while its holder is inactive" {
+  var state = station()
+  expect state.has_duty("dispatch", :dispatch) and not state.has_duty("stranger", :dispatch)
+  expect state.members.update("dispatch", member => { member.is_active = false })
+  expect not state.has_duty("dispatch", :dispatch)
+}
+
 test "only a chief changes the vehicles" {
   who = each("ann", "chief", "dispatch", "training")
   engine = Vehicle { seats: [Seat { name: "driver" }] }
@@ -50,7 +57,10 @@ test "only a training officer changes qualifications" {
     == (who == "training")
 }
 
-fn new_call() -> Call { Call { description: "", paged: 100, vehicles: [] } }
+fn new_call() -> Call {
+  engine = calls.CallVehicle { name: "engine", seats: [Seat { name: "driver" }] }
+  Call { description: "", paged: 100, vehicles: [engine] }
+}
 
 test "only dispatch changes calls" {
   who = each("ann", "chief", "dispatch", "training")
@@ -62,6 +72,11 @@ test "a call's events are in order" {
     ..new_call(),
     closed: 99,
   }))
+}
+
+test "a call asks for a vehicle" {
+  empty = Call { ..new_call(), vehicles: [] }
+  expect not is_allowed("dispatch", state => state.calls.put(each("0", "1"), empty))
 }
 
 // A call on which Ann rode a vehicle for each of these times.
@@ -93,6 +108,16 @@ test "nobody is on two vehicles at once" {
     state.calls.put("1", call_with_trips([first]))
     state.calls.put("2", call_with_trips([second]))
   })
+}
+
+test "a clash names the last call that the member was out on, or else the call itself" {
+  var state = station()
+  state.calls.put("a", call_with_trips([Span { from: 400, until: 100_000 }]))
+  state.calls.put("b", call_with_trips([Span { from: 200, until: 300 }]))
+  expect clashes.find(state, "c", call_with_trips([Span { from: 100 }]))?.call_id == "a"
+
+  twice = call_with_trips([Span { from: 100, until: 150 }, Span { from: 149, until: 160 }])
+  expect clashes.find(state, "c", twice) == clashes.Clash { member: "ann", call_id: "c" }
 }
 
 test "only dispatch changes someone else's arrival" {

@@ -4,6 +4,7 @@ import time { Date }
 import tzdata
 import zone { Zone }
 import ./calls { Call, CallVehicle, Trip }
+import ./clashes
 import ./model { Incident, Truck, World }
 import ./names { Name }
 import ./spans { Span }
@@ -69,7 +70,7 @@ pub fn random_station(seed: u64) -> (World, State) {
     (id, incident) = ("{world.calls.size}", model.random_incident(edit rng))
     world.calls.push(incident)
     call = stored_call(incident)
-    expect call.is_in_order() and (state.find_clash(id, call) is none) == world.is_possible()
+    expect call.is_in_order() and (clashes.find(state, id, call) is none) == world.is_possible()
     if not world.is_possible() {
       _ = world.calls.pop()
       continue
