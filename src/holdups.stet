@@ -36,9 +36,20 @@ pub fn Holdup.view(self) -> HoldupView {
 
 // `ready` is the turnout's ready time, if it has one.
 pub fn find(turnout: Turnout, ready: Int?) -> Holdup {
+  // Each second of the wait is counted once.
+  claim result.short_of_people >= 0 and result.short_of_skills >= 0
+  claim result.short_of_people + result.short_of_skills
+    == max(turnout.waited_until(ready) - turnout.paged, 0)
+
+  // No skill is blamed that no seat needs.
+  claim every skill, _ in result.by_skill { turnout.needs(skill) }
+
   end = turnout.wait_end(ready)
   var holdup = Holdup {}, at = turnout.paged
   while at < end {
+    invariant holdup.short_of_people + holdup.short_of_skills == at - turnout.paged
+    invariant at == turnout.paged or turnout.paged < at <= end
+
     next = turnout.next_change(at, end)
     if has_crew(turnout, at, _ => false) {
       holdup.short_of_skills += next - at

@@ -26,3 +26,10 @@ test "both skills are missing if one person has them, until the call is closed" 
 test "a crew that was there at the page waits for nothing" {
   expect holdup_of([person("ann", -5, ["driver"]), person("bo", 0, ["officer"])]) == Holdup {}
 }
+
+test "the skill that was missing for longest is shown first, and ties go by name" {
+  by_skill: Map<Text, Int> =
+    Map.of_pairs([("pump", 40), ("mask", 40), ("driver", 5), ("officer", 90)])
+  expect Holdup { by_skill }.view().missing_skills.map(it => it.skill)
+    == ["officer", "mask", "pump", "driver"]
+}

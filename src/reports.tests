@@ -7,6 +7,12 @@ fn is_missing(world: World, incident: Incident, second: Int, skill: Str) -> Bool
     or world.has_crew(incident, second, model.skills.filter(other => other != skill))
 }
 
+// Drops the shortest and the longest until one or two are left.
+fn middle_of(seconds: [Int]) -> Int? {
+  if seconds.size > 2 { return middle_of(seconds.sorted()[1..seconds.size - 1]) }
+  ((try seconds.first()) + (try seconds.last()) + 1) / 2
+}
+
 test "each hour's calls and holdups are the model's" (seed: u64) {
   (world, state) = random_station(seed)
   report = by_hour(state, Period {}, real_now(), berlin())
@@ -34,6 +40,7 @@ test "each hour's calls and holdups are the model's" (seed: u64) {
     hour = report.hours[if is_sunday { 167 } else { 0 }]
     expect hour.calls == ready.size + never_ready and hour.never_ready == never_ready
     expect hour.longest_seconds_to_ready == ready.max()
+    expect hour.median_seconds_to_ready == middle_of(ready)
     expect hour.held_up.short_of_people_seconds == people
       and hour.held_up.short_of_skills_seconds == skills
     expect Map.of(hour.held_up.missing_skills, it => (it.skill, it.seconds)) == missing
