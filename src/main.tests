@@ -3,7 +3,9 @@ import json
 import tasks
 import server/access_test { Customer }
 import server/request_search
-import server/scenarios { Reply, TestClient, anonymous, as_user, kill, start, wait }
+import server/scenarios { Reply, TestClient, anonymous, as_user, kill, power_loss, start, wait }
+import ./model { Incident }
+import ./stations
 
 fn with_server(scenario: fn()) {
   scenarios.run(
@@ -516,6 +518,116 @@ test "of two qualifications that save as long, the one that completes a crew is 
       == `{"member":"dee","skill":"driver","minutes_saved":1.7,"seconds_saved":99,"calls_helped":1,"calls_completed":1}`
     expect station.chief.get("/reports/training?through=2027-02-24").text_at("best.member") == "ann"
     expect station.chief.get("/reports/training?from=2027-02-25").int_at("qualifications.size") == 2
+  })
+}
+
+fn model_time(second: Int) -> Moment { Moment.from_seconds(stations.real(second)) }
+
+// Posts one of the model's calls through the routes, and returns its path.
+fn Station.post_incident(self, incident: Incident) -> Text {
+  trucks = List.filled_by(incident.trucks.size, t => "truck{t}")
+  for t, truck in incident.trucks {
+    seats = List.filled_by(
+      truck.seats.size,
+      s => json.object().put("name", "seat{s}").put("skills", truck.seats[s]).finish(),
+    )
+    expect @chief.put("/vehicles/truck{t}", "\{\"seats\":[{seats.join(",")}]}").status() == 200
+  }
+
+  page = json.object().put("at", model_time(incident.paged)).put("vehicles", trucks)
+  call = "/calls/{@dispatch.post("/calls", page.finish()).text_at("id")}"
+  if incident.closed is some(closed) {
+    expect @dispatch.post("{call}/close", json.object().put("at", model_time(closed)).finish())
+        .status()
+      == 200
+  }
+
+  for visit in incident.visits {
+    var body = json.object().put("member", visit.person).put("at", model_time(visit.came))
+    if visit.went is some(went) { body = body.put("left_at", model_time(went)) }
+    expect @dispatch.post("{call}/arrivals", body.finish()).status() == 200
+  }
+
+  for t, truck in incident.trucks {
+    ride = truck.ride else continue
+    var body = json.object()
+      .put("vehicle", trucks[t])
+      .put("crew", ride.riders)
+      .put("at", model_time(ride.left))
+    if ride.back is some(back) { body = body.put("returned_at", model_time(back)) }
+    expect @dispatch.post("{call}/departures", body.finish()).status() == 200
+  }
+
+  call
+}
+
+// The proofs begin at the stored records, so this checks that the routes store what was sent.
+test "a station that's posted through the routes has the model's ready times, after a power loss" (
+  seed: u64,
+) with scenarios {
+  set_time_limit(2m)
+  (world, _) = stations.random_station(seed)
+  with_server(() => {
+    station = Station.open()
+    _ = add_member(station.chief, "cy")
+    for license in world.licenses {
+      (from, through) = (stations.real_day(license.first_day), stations.real_day(license.last_day))
+      station.qualify(license.person, license.skill, "{from}", "{through}")
+    }
+
+    paths = world.calls.map(incident => station.post_incident(incident))
+    power_loss()
+    start([])
+
+    for i, incident in world.calls {
+      // The server's clock is weeks past the model's, so a call that's waiting may since have a
+      // crew.
+      ended = world.wait(incident) else continue
+      shown = station.readiness(paths[i])
+      expect shown.text_at("status") == if ended.has_crew { "ready" } else { "never_ready" }
+      if ended.has_crew {
+        expect shown.int_at("seconds_to_ready") == ended.end - incident.paged
+      }
+    }
+  })
+}
+
+test "a correction or a withdrawal changes just its own record, and outlasts a power loss"
+    with scenarios {
+  with_server(() => {
+    station = Station.open()
+    Station { dispatch, training, ann, bo, .. } = station
+    (call, other, mistake) =
+      (station.page("14:00:00"), station.page("15:00:00"), station.page("16:00:00"))
+    for path in [call, other, mistake] { arrive(ann, path, "14:01:00") }
+    for path in [call, other] { arrive(bo, path, "14:02:00") }
+    station.qualify("ann", "pump")
+    station.qualify("bo", "driver")
+    expect station.readiness(call).text_at("status") == "ready"
+
+    held = "/members/bo/qualifications"
+    expect training.delete("{held}/{ann.get(held).text_at("qualifications.0.id")}").status() == 204
+    expect ann.post("{call}/arrivals", `{"left_at":"2027-02-24T14:30:00Z"}`).status() == 200
+    arrive(ann, call, "14:01:30")
+    expect bo.delete("{other}/arrivals/bo").status() == 204
+    expect dispatch.delete(mistake).status() == 204
+    expect station.depart(call, "14:05:00", ["bo"]).status() == 200
+    expect station.come_back(call, "14:40:00").status() == 200
+    expect dispatch.post("{call}/departures", `{"vehicle":"engine","crew":["chief"]}`).status()
+      == 200
+    expect dispatch.post("{call}/returns", `{"vehicle":"engine"}`).status() == 200
+    power_loss()
+    start([])
+
+    expect station.readiness(call).text_at("status") == "never_ready"
+    expect ann.get("/members/ann/qualifications").text_at("qualifications.0.skill") == "pump"
+    expect ann.get("{call}/arrivals").json_at("arrivals.0")
+      == `{"member":"ann","at":"2027-02-24T14:01:30Z","left_at":"2027-02-24T14:30:00Z"}`
+    expect ann.get("{call}/arrivals").int_at("arrivals.size") == 2
+    expect ann.get("{other}/arrivals").int_at("arrivals.size") == 1
+    expect ann.get(mistake).status() == 404
+    expect ann.get(call).json_at("vehicles.0")
+      == `{"name":"engine","departed_at":"2027-02-24T14:05:00Z","returned_at":"2027-02-24T14:40:00Z","crew":["chief"]}`
   })
 }
 

@@ -19,7 +19,7 @@ pub fn real(second: Int) -> Int {
   (sunday.start_of_day() + 23h).seconds() - model.midnight + second
 }
 
-fn real_day(day: Int) -> Date { sunday.plus_days(day) else panic("that's a date") }
+pub fn real_day(day: Int) -> Date { sunday.plus_days(day) else panic("that's a date") }
 pub fn real_now() -> Moment { Moment.from_seconds(real(model.now)) }
 fn name(text: Str) -> Name { Name.of(text) else panic("that's a name") }
 
