@@ -1,6 +1,7 @@
 // These tests run the real server on a simulated network, disk and clock.
 import json
 import tasks
+import time
 import server/access_test { Customer }
 import server/request_search
 import server/scenarios { Reply, TestClient, anonymous, as_user, kill, power_loss, start, wait }
@@ -197,6 +198,20 @@ test "dispatch posts, closes and deletes calls, which are listed newest first" w
     expect ann.delete(later).status() == 403
     expect dispatch.delete(later).status() == 204
     expect ann.get(later).status() == 404
+  })
+}
+
+test "a call is shown as it was posted, and one with no time is paged now" with scenarios {
+  with_server(() => {
+    station = Station.open()
+    sent = `{"vehicles":["van"],"at":"2027-02-24T15:00:00.9+01:00","description":"Barn fire"}`
+    shown = station.ann.get("/calls/{station.dispatch.post("/calls", sent).text_at("id")}")
+    expect shown.text_at("paged_at") == on_wednesday("14:00:00")
+    expect shown.text_at("description") == "Barn fire" and shown.json_at("closed_at") == "null"
+
+    asked = Clock.now().seconds()
+    paged = time.parse(station.dispatch.post("/calls", `{"vehicles":["van"]}`).text_at("paged_at"))
+    expect paged is some(at) and asked <= at.seconds() <= Clock.now().seconds()
   })
 }
 
@@ -731,5 +746,16 @@ test "a limit refuses one more member, arrival or qualification, but not a corre
     for _ in 0..500 { station.qualify("ann", "driver") }
     one_more = `{"skill":"pump","valid_from":"2027-01-01"}`
     expect station.training.post("/members/ann/qualifications", one_more).status() == 409
+  })
+}
+
+test "a station has up to 200 vehicles, and can still change one of them" with scenarios {
+  set_time_limit(2m)
+  with_server(() => {
+    chief = log_in("chief")
+    for i in 0..200 { expect chief.put("/vehicles/v{i}", engine).status() == 200 }
+    expect chief.put("/vehicles/one-more", engine).status() == 507
+    expect chief.put("/vehicles/v0", `{"seats":[{"name":"crew"}]}`).status() == 200
+    expect chief.get("/vehicles").int_at("vehicles.size") == 200
   })
 }
