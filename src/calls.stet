@@ -35,6 +35,10 @@ pub spec fn Call.is_away(self, trip: Trip, second: Int) -> Bool {
     and if trip.returned is some(returned) { second < returned } else { not @is_closed(second) }
 }
 
+pub spec fn Call.has_rider(self, member: Str) -> Bool {
+  any vehicle in @vehicles { vehicle.trip is some(trip) and trip.crew.has(member) }
+}
+
 pub spec fn Call.has_out(self, member: Str, second: Int) -> Bool {
   any vehicle in @vehicles {
     vehicle.trip is some(trip) and trip.crew.has(member) and @is_away(trip, second)

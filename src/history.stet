@@ -34,6 +34,33 @@ spec fn is_seat(seat: Seat, vehicle: CallVehicle, wanted: state.Seat) -> Bool {
     and seat.departure?.crew == vehicle.trip?.crew
 }
 
+// Whether, in each of the turnout's seconds, this person is present, out and qualified just as the
+// records say.
+pub spec fn is_record_of(records: Records, turnout: Turnout, person: Person) -> Bool {
+  Records { state, id, call, local, .. } = records
+  every second in turnout.paged..=turnout.last {
+    person.present.has(second) == is_at_station(state, id, call, person.name, second)
+      and (any trip in person.trips { trip.has(second) }) == is_out(state, person.name, second)
+      and every skill: Text {
+        if turnout.needs(skill) {
+          has_skill(state, local, person.name, skill, second)
+            == any held in person.qualifications { held.skill == skill and held.valid.has(second) }
+        }
+      }
+  }
+}
+
+pub spec fn lists_all_who_came(records: Records, people: [Person]) -> Bool {
+  every member: Text {
+    every second: Int {
+      if is_at_station(records.state, records.id, records.call, member, second)
+          or records.call.has_rider(member) {
+        any person in people { person.name == member }
+      }
+    }
+  }
+}
+
 // Whether the turnout judges the same seconds as the records do, and lets just the same people take
 // each seat in them.
 pub spec fn is_true_to(records: Records, turnout: Turnout) -> Bool {
@@ -61,7 +88,8 @@ pub spec fn has_same_takers(records: Records, people: [Person], seat: Seat, seco
 // `local` is the station's time zone, which says when each day begins.
 pub fn turnout_of(state: State, id: Str, call: Call, now: Moment, local: Zone) -> Turnout {
   spec records = Records { state, id, call, now, local }
-  claim result.lists_everyone_once()
+  claim result.lists_everyone_once() and lists_all_who_came(records, result.people)
+  claim every person in result.people { is_record_of(records, result, person) }
   claim result.paged == call.paged and result.seats == seats_of(call)
   claim if call.is_possible() { is_true_to(records, result) }
 
@@ -97,15 +125,19 @@ pub fn turnout_of(state: State, id: Str, call: Call, now: Moment, local: Zone) -
     qualifications: qualifications_of(state, name, skills, period, local),
   })
 
-  prove every person in people { is_record_of(person, records, skills, period) }
   prove every name, _ in stays {
     any person in people { person.name == name }
   }
 
   proof seats_leave_with_vehicles(call, seats, last)
   turnout = Turnout { paged: call.paged, last, seats, people }
+  prove every skill: Text {
+    if turnout.needs(skill) { skills.has(skill) }
+  }
+
+  prove every person in turnout.people { is_record_of(records, turnout, person) }
   prove if call.is_possible() { is_true_to(records, turnout) } by {
-    same_facts_give_same_takers(records, turnout, skills, period)
+    same_facts_give_same_takers(records, turnout)
   }
 
   turnout

@@ -34,55 +34,10 @@ spec fn has_riders(trips: [Trip], stays: Map<Text, Span>) -> Bool {
   }
 }
 
-// Whether, throughout `period`, this person is present, out and qualified just as the records say.
-spec fn is_record_of(person: Person, records: Records, skills: Set<Text>, period: Span) -> Bool {
-  every second: Int {
-    if period.has(second) {
-      person.present.has(second)
-          == is_at_station(records.state, records.id, records.call, person.name, second)
-        and (any trip in person.trips { trip.has(second) })
-          == is_out(records.state, person.name, second)
-        and every skill in skills {
-          has_skill(records.state, records.local, person.name, skill, second)
-            == any held in person.qualifications { held.skill == skill and held.valid.has(second) }
-        }
-    }
-  }
-}
-
-spec fn is_listed(people: [Person], member: Str) -> Bool {
-  any person in people { person.name == member }
-}
-
-proof fn same_facts_give_same_takers(
-  records: Records,
-  turnout: Turnout,
-  skills: Set<Text>,
-  period: Span,
-) {
+proof fn same_facts_give_same_takers(records: Records, turnout: Turnout) {
   require records.call.is_possible() and are_seats_of(records.call, turnout.seats)
-  require period.from == turnout.paged == records.call.paged
-    and period.until is some(end)
-    and end == turnout.last + 1
-  require every seat in turnout.seats {
-    every skill in seat.skills { skills.has(skill) }
-  }
-
-  require every person in turnout.people { is_record_of(person, records, skills, period) }
-  require every member: Text {
-    every second: Int {
-      if is_at_station(records.state, records.id, records.call, member, second) {
-        is_listed(turnout.people, member)
-      }
-    }
-  }
-
-  require every vehicle in records.call.vehicles {
-    if vehicle.trip is some(trip) {
-      every member in trip.crew { is_listed(turnout.people, member) }
-    }
-  }
-
+  require turnout.paged == records.call.paged and lists_all_who_came(records, turnout.people)
+  require every person in turnout.people { is_record_of(records, turnout, person) }
   claim every seat in turnout.seats {
     every second in turnout.paged..=turnout.last {
       has_same_takers(records, turnout.people, seat, second)
