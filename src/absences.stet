@@ -65,7 +65,6 @@ pub fn find(state: State, members: Set<Text>, period: Span) -> List<Absence> {
 
   var found = List<Absence>()
   for group in 0..group_limits.size + 1 {
-    invariant are_real(state, found) and every absence in found { absence.out.overlaps(period) }
     invariant every id: Text {
       if state.calls.row(id) is some(call)
           and call.time_away() is some(away)
@@ -120,10 +119,6 @@ fn find_on_call(id: Str, call: Call, members: Set<Text>, period: Span) -> List<A
 
   var found = List<Absence>()
   for done, vehicle in call.vehicles {
-    invariant every i in 0..done {
-      lists_vehicle(found, id, call, call.vehicles[i], members, period)
-    }
-
     trip = vehicle.trip else continue
     out = call.time_out(trip)
     if not out.overlaps(period) { continue }

@@ -129,6 +129,14 @@ pub fn turnout_of(state: State, id: Str, call: Call, now: Moment, local: Zone) -
     any person in people { person.name == name }
   }
 
+  // One fact at a time, which keeps the proof quick.
+  prove every person in people { stays.get(person.name) == person.present }
+  prove every person in people {
+    every second in call.paged..=last {
+      (any trip in person.trips { trip.has(second) }) == is_out(state, person.name, second)
+    }
+  }
+
   proof seats_leave_with_vehicles(call, seats, last)
   turnout = Turnout { paged: call.paged, last, seats, people }
   prove every skill: Text {

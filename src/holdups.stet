@@ -48,7 +48,6 @@ pub fn find(turnout: Turnout, ready: Int?) -> Holdup {
   var holdup = Holdup {}, at = turnout.paged
   while at < end {
     invariant holdup.short_of_people + holdup.short_of_skills == at - turnout.paged
-    invariant at == turnout.paged or turnout.paged < at <= end
 
     next = turnout.next_change(at, end)
     if has_crew(turnout, at, _ => false) {
