@@ -45,8 +45,10 @@ SPEC.md leaves these open. Each has the answer that the program gives today.
   that has no crew yet, isn't closed, and has a vehicle that hasn't left.
 - An hour's median and longest times are of the calls that had a crew. The others are its `never_ready`.
 - A saving supposes that the person always had the skill, and that everyone came and went as they did.
-  Ties go to the most calls completed, and then by name. Inactive members aren't suggested.
+  The rank goes by exact seconds. Ties go to the most calls completed, and then by the member's name and
+  the skill's. Minutes are rounded to the nearest tenth, and a half goes up. Inactive members aren't suggested.
 - A chief has only the duties that they're given, and only another chief can relieve them.
 - An inactive member can't sign in. Their records stay, and their name is never reused.
 - Limits: 2,000 members, 500 qualifications each, 200 vehicles, 10 seats a vehicle and 6 skills a seat;
-  6 vehicles, 100 arrivals and 1,000 bytes of description a call; 20 people on a vehicle.
+  1 to 6 vehicles, 100 arrivals and 1,000 bytes of description a call; 20 people on a vehicle.
+  A 201st vehicle gets 507, where one arrival or qualification too many gets 409.

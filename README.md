@@ -72,21 +72,45 @@ Both reports take the dates `from` and `through`, and cover every call without t
 each takes about half a second.
 
 ## What's proved, and what's tested
-**Proved,** given a call's seats and when each person was present, out and qualified:
-- The seating that's found has a different person in every seat, each with all of its skills at that
-  second, at the station and not out. For a vehicle that has already left, each was on its crew and
-  had the skills when it left.
-- No earlier second since the page had any valid seating. If none is found, no second of the wait had one.
-- No qualification is said to save a call more time than it waited.
+The proofs are about calls that return, and take the store's word for what its tables and indexes hold.
+
+**Proved of a call's readiness,** from the stored records to the reply's fields. src/records.stet has
+the rules that these are measured by.
+- The seating names a different member for every seat. At the ready time each had all of the seat's
+  skills, was at the station, and wasn't out on any call. For a vehicle that had already left, each
+  was on its crew and had the skills when it left.
+- No earlier second since the page had any valid seating. A call with no ready time has had none, up
+  to its last departure, its close or now. It's shown as `waiting` only if it's still open.
+- Each vehicle's `ready_alone_at` is the earliest such second for its own seats, or null if there's none.
+
+**Proved of each call's savings and holdups:**
+- They start from just what the records say: everyone who came is listed once, with when they were
+  present, out and qualified. A wait with no crew ends at the last departure or the close.
+- Each saving is exact. With that qualification, the call would first have had a crew just that many
+  seconds before its wait ended. None that would have helped is left out or counted twice.
+- Each second of a wait counts once, as short of either people or skills. No skill is blamed that no
+  seat needs.
+
+**Proved of the training report:** it's ranked by seconds saved, then calls completed, then name, and
+its minutes are its seconds to the nearest tenth of a minute.
+
+**Proved for every route,** and also checked on each change before it's saved:
+- Only an active member with the duty changes calls, qualifications, vehicles or the roster, except
+  that an account may add its own row to the roster, as the first chief's does. Only dispatch changes
+  someone else's arrival.
+- A call asks for a vehicle, its events are in order, and it puts nobody on two vehicles at once. The
+  check for that refuses no other call.
+- A name always means the same person, and an arrival belongs to a call.
 
 **Only tested,** against a model that tries every seating at every second:
-- Gathering those facts from the records, which includes finding the other calls that someone was
-  out on, turning dates into seconds, and when a wait ends.
-- The missing skills, the hourly counts, and the exact minutes that a qualification saves.
+- Adding each call's savings and holdups into the reports, the medians, and which saving is shown as `best`.
+- Whether a second was short of people or of skills, and which skills were missing.
+- That the routes store the times, crews and dates that were sent.
 
-Examples test the medians, the replies, and who may read what. Simulated crashes and disk faults
-test that what was acknowledged is kept. test/run.stet runs the built server with 3,000 calls, and
-with the largest call allowed.
+**Only tested,** by examples:
+- Turning a qualification's dates into seconds by the station's clock. The proofs take that as given.
+- Which days a report covers, which hour a call is in, and leaving out inactive members.
+- Signing in, who may read what, the limits, and writing replies as JSON.
 
-**Checked on every change,** which is otherwise not saved: that the caller has the duty for it, that
-a call's events are in order, and that nobody is on two vehicles at once.
+Simulated crashes and disk faults test that what was acknowledged is kept. test/run.stet runs the
+built server with 3,000 calls, and with the largest call allowed.
