@@ -137,6 +137,10 @@ pub fn turnout_of(state: State, id: Str, call: Call, now: Moment, local: Zone) -
     }
   }
 
+  prove every person in people {
+    are_held_by(state, person.name, skills, period, local, person.qualifications)
+  }
+
   proof seats_leave_with_vehicles(call, seats, last)
   turnout = Turnout { paged: call.paged, last, seats, people }
   prove every skill: Text {
@@ -168,14 +172,7 @@ fn qualifications_of(
   period: Span,
   local: Zone,
 ) -> List<Qualification> {
-  claim every skill in skills {
-    every second: Int {
-      if period.has(second) {
-        has_skill(state, local, name, skill, second)
-          == any held in result { held.skill == skill and held.valid.has(second) }
-      }
-    }
-  }
+  claim are_held_by(state, name, skills, period, local, result)
 
   var found = List<Qualification>()
   for row in state.qualifications.all().under(name) {

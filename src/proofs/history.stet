@@ -40,3 +40,23 @@ proof fn same_facts_give_same_takers(records: Records, turnout: Turnout) {
     }
   }
 }
+
+// Whether `found` gives this member each of these skills just when the records do, within `period`.
+spec fn are_held_by(
+  state: State,
+  name: Str,
+  skills: Set<Text>,
+  period: Span,
+  local: Zone,
+  found: [Qualification],
+) -> Bool {
+  opaque
+  every skill in skills {
+    every second: Int {
+      if period.has(second) {
+        has_skill(state, local, name, skill, second)
+          == any held in found { held.skill == skill and held.valid.has(second) }
+      }
+    }
+  }
+}
