@@ -92,7 +92,7 @@ the rules that these are measured by.
   seat needs.
 
 **Proved of the training report:** it's ranked by seconds saved, then calls completed, then name, and
-its minutes are its seconds to the nearest tenth of a minute.
+`best` is the first. Its minutes are its seconds to the nearest tenth of a minute.
 
 **Proved for every route,** and also checked on each change before it's saved:
 - Only an active member with the duty changes calls, qualifications, vehicles or the roster, except
@@ -103,9 +103,9 @@ its minutes are its seconds to the nearest tenth of a minute.
 - A name always means the same person, and an arrival belongs to a call.
 
 **Only tested,** against a model that tries every seating at every second:
-- Adding each call's savings and holdups into the reports, the medians, and which saving is shown as `best`.
+- Adding each call's savings and holdups into the reports, and the medians.
 - Whether a second was short of people or of skills, and which skills were missing.
-- That the routes store the times, crews and dates that were sent.
+- That the routes store the times, crews and dates that were sent, and show the call that was asked for.
 
 **Only tested,** by examples:
 - Turning a qualification's dates into seconds by the station's clock. The proofs take that as given.

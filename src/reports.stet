@@ -108,6 +108,9 @@ fn show_training(caller: SignedIn<Text>, request: Request, period: Period) -> Tr
 }
 
 pub fn by_qualification(state: State, period: Period, now: Moment, local: Zone) -> TrainingReport {
+  claim is_ranked(result.qualifications) and result.best == result.qualifications.first()
+  claim every it in result.qualifications { is_rounded(it) }
+
   var totals = Map<(Text, Text), Total>(), calls = 0
   still_waiting = visit_calls(state, period, now, local, (turnout, ready) => {
     calls += 1
@@ -126,13 +129,15 @@ pub fn by_qualification(state: State, period: Period, now: Moment, local: Zone) 
 }
 
 fn rank(candidates: [Candidate]) -> List<Candidate> {
-  // None is lost or repeated, and none comes after one that it outranks.
-  claim is_permutation(result, candidates)
-  claim every later in 0..result.size {
-    every earlier in 0..later { not outranks(result[later], result[earlier]) }
-  }
+  claim is_permutation(result, candidates) and is_ranked(result)
 
   candidates.sorted_by(it => (-it.seconds_saved, -it.calls_completed, it.member[..], it.skill[..]))
+}
+
+pub spec fn is_ranked(candidates: [Candidate]) -> Bool {
+  every later in 0..candidates.size {
+    every earlier in 0..later { not outranks(candidates[later], candidates[earlier]) }
+  }
 }
 
 spec fn outranks(a: Candidate, b: Candidate) -> Bool {
@@ -141,11 +146,13 @@ spec fn outranks(a: Candidate, b: Candidate) -> Bool {
   if a.member != b.member { a.member < b.member } else { a.skill < b.skill }
 }
 
+// Whether the minutes are the seconds to the nearest tenth of a minute, with a half rounded up.
+pub spec fn is_rounded(it: Candidate) -> Bool {
+  if it.seconds_saved >= 0 { -3 < 6 * it.minutes_saved.units - it.seconds_saved <= 3 }
+}
+
 fn candidate(member: Str, skill: Str, total: Total) -> Candidate {
-  // The minutes are the seconds to the nearest tenth of a minute, and a half is rounded up.
-  claim if result.seconds_saved >= 0 {
-    -3 < 6 * result.minutes_saved.units - result.seconds_saved <= 3
-  }
+  claim is_rounded(result)
 
   Candidate {
     member,
