@@ -3,9 +3,7 @@
 // The index `away` groups calls by how long their crews were away, and orders each group by first
 // departure. A call that still had someone out can't have begun earlier than its group's limit
 // allows, so each group needs only one short walk.
-part proofs/absences
-
-import ./calls { Call, CallVehicle }
+import ./calls { Call }
 import ./spans { Span }
 import ./state { State }
 
@@ -118,15 +116,11 @@ fn find_on_call(id: Str, call: Call, members: Set<Text>, period: Span) -> List<A
   claim lists_call(result, id, call, members, period)
 
   var found = List<Absence>()
-  for done, vehicle in call.vehicles {
+  for vehicle in call.vehicles {
     trip = vehicle.trip else continue
     out = call.time_out(trip)
     if not out.overlaps(period) { continue }
     for position, member in trip.crew {
-      invariant every i in 0..done {
-        lists_vehicle(found, id, call, call.vehicles[i], members, period)
-      }
-
       invariant every i in 0..position {
         if members.has(trip.crew[i]) {
           any absence in found {

@@ -1,4 +1,4 @@
-import ./calls { Trip }
+import ./calls { CallVehicle, Trip }
 import ./state { Seat }
 
 fn call_with(trips: [Trip], closed: Int? = none) -> Call {
