@@ -391,6 +391,25 @@ test "a qualification begins and ends at the station's midnight" with scenarios 
   })
 }
 
+test "a call that nobody closed isn't made ready by a qualification from weeks later"
+    with scenarios {
+  with_server(() => {
+    station = Station.open()
+    call = station.page("14:00:00")
+    for member in [station.ann, station.bo] { arrive(member, call, "14:02:00") }
+
+    wait(21 * 24h)
+    station.qualify("ann", "driver", from: "2027-03-20")
+    expect station.readiness(call).json_at("ready_at") == "null"
+    expect station.chief.get("/reports/training").json_at("best") == "null"
+
+    // Closing it now doesn't turn those weeks into a wait for a driver, either.
+    expect station.dispatch.post("{call}/close", `{}`).status() == 200
+    expect station.readiness(call).text_at("status") == "never_ready"
+    expect station.chief.get("/reports/training").int_at("best.seconds_saved") == 86_400 - 120
+  })
+}
+
 test "two vehicles can't share a person, though each could have left alone" with scenarios {
   with_server(() => {
     station = Station.open()
