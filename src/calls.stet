@@ -24,6 +24,13 @@ pub spec fn Call.wants_crew(self, second: Int) -> Bool {
   not @is_closed(second) and not @have_all_left(second - 1)
 }
 
+// Whether a whole day has gone by since the page, and since each departure.
+pub spec fn Call.has_lapsed(self, second: Int) -> Bool {
+  second - @paged >= 86_400 and every vehicle in @vehicles {
+    if vehicle.trip is some(trip) { second - trip.departed >= 86_400 }
+  }
+}
+
 // Whether the call has neither been closed nor sent all of its vehicles.
 pub spec fn Call.is_open(self) -> Bool {
   @closed is none and any vehicle in @vehicles { vehicle.trip is none }

@@ -93,6 +93,9 @@ pub fn turnout_of(state: State, id: Str, call: Call, now: Moment, local: Zone) -
   claim result.paged == call.paged and result.seats == seats_of(call)
   claim if call.is_possible() { is_true_to(records, result) }
 
+  // Whenever it's closed, and whenever it's read, nothing from days after a call counts for it.
+  claim not call.has_lapsed(result.last)
+
   // A call that has no crew waits until it's closed, or its last vehicle leaves.
   claim if call.is_possible() and not call.is_open() {
     every second: Int {

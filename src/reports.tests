@@ -1,5 +1,6 @@
 // Compares all the way from the stored records to the reports with the model in model.tests.
 import ./model { Incident, License, World }
+import ./state { Qualification }
 import ./stations { berlin, random_station, real_now }
 
 fn is_missing(world: World, incident: Incident, second: Int, skill: Str) -> Bool {
@@ -86,6 +87,24 @@ test "each qualification saves what it does in the model, and they're ranked by 
   expect report.qualifications == expected and report.best == expected.first()
   expect report.still_waiting == world.calls.count(incident => world.wait(incident) is none)
   expect report.calls + report.still_waiting == world.calls.size
+}
+
+test "what members learn days later changes no report, whether or not its calls were closed" (
+  seed: u64,
+) {
+  (_, state) = random_station(seed)
+  var later = copy state
+  for person in model.people {
+    for skill in model.skills {
+      learned = Qualification { skill: stations.name(skill), valid_from: stations.real_day(3) }
+      later.qualifications.insert((person, skill), learned)
+    }
+  }
+
+  now = real_now() + 365 * 24h
+  expect by_hour(later, Period {}, now, berlin()) == by_hour(state, Period {}, now, berlin())
+  expect by_qualification(later, Period {}, now, berlin())
+    == by_qualification(state, Period {}, now, berlin())
 }
 
 fn saving(member: Str, skill: Str, seconds: Int, helped: Int = 1, completed: Int = 0) -> Candidate {

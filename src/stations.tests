@@ -21,7 +21,7 @@ pub fn real(second: Int) -> Int {
 
 pub fn real_day(day: Int) -> Date { sunday.plus_days(day) else panic("that's a date") }
 pub fn real_now() -> Moment { Moment.from_seconds(real(model.now)) }
-fn name(text: Str) -> Name { Name.of(text) else panic("that's a name") }
+pub fn name(text: Str) -> Name { Name.of(text) else panic("that's a name") }
 
 fn stored_vehicle(position: Int, truck: Truck) -> CallVehicle {
   CallVehicle {
