@@ -9,9 +9,12 @@ SPEC.md leaves these open. Each has the answer that the program gives today.
   can fill its seats, with what they held at that second.
 - **Which is "that day" if a wait crosses midnight?** The day of the second being judged, by the
   station's clock. A qualification that runs out at midnight doesn't count at 00:02.
+- **How long can a call wait for a crew?** It lapses 24 hours after its page or its latest
+  departure, and nothing after that counts for it. If it's open and had no crew, it's still shown as
+  `waiting`, and left out of the reports, until dispatch closes it.
 - **How many minutes does a qualification save on a call that never had a crew?** Those from when
-  it would have had one until its last vehicle left, or else until it was closed. So closing such a
-  call late makes the saving look larger.
+  it would have had one until its last vehicle left, or else until it was closed or lapsed. So a call
+  that's closed late, with no `at`, can add 1,440 minutes and decide the ranking by itself.
 - **Can one person count for two calls that are waiting at the same time?** Yes, if they posted an
   arrival for both, until they leave on either. Each call is judged by itself.
 
@@ -20,7 +23,7 @@ SPEC.md leaves these open. Each has the answer that the program gives today.
 2. Nobody is counted for a waiting vehicle unless they're at the station, and not out on a call.
 3. Nobody is counted for a seat without each of its qualifications, valid that day.
 4. The ready time is the earliest second at which any valid seating existed. A call is only said to
-   have had no crew if there never was one.
+   have had no crew if there was none before it ended or lapsed.
 5. The minutes that a qualification would have saved are what the calls would really have gained.
 6. Only dispatch records calls and departures, only the training officer records qualifications,
    and a member records nobody's arrival but their own.

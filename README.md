@@ -80,12 +80,13 @@ the rules that these are measured by.
   skills, was at the station, and wasn't out on any call. For a vehicle that had already left, each
   was on its crew and had the skills when it left.
 - No earlier second since the page had any valid seating. A call with no ready time has had none, up
-  to its last departure, its close or now. It's shown as `waiting` only if it's still open.
+  to its last departure, its close, its lapse or now. It's shown as `waiting` only if it's still open.
+- A call lapses 24 hours after its page or its latest departure. Nothing later counts for it.
 - Each vehicle's `ready_alone_at` is the earliest such second for its own seats, or null if there's none.
 
 **Proved of each call's savings and holdups:**
 - They start from just what the records say: everyone who came is listed once, with when they were
-  present, out and qualified. A wait with no crew ends at the last departure or the close.
+  present, out and qualified. A wait with no crew ends at the last departure, the close or the lapse.
 - Each saving is exact. With that qualification, the call would first have had a crew just that many
   seconds before its wait ended. None that would have helped is left out or counted twice.
 - Each second of a wait counts once, as short of either people or skills. No skill is blamed that no

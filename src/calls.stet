@@ -115,3 +115,18 @@ pub fn Call.last_second(self) -> Int? {
   if trips.size == @vehicles.size { return trips.map(trip => trip.departed).max() }
   @closed.map(closed => closed - 1)
 }
+
+// Nobody waits at the station for longer than this, though dispatch may forget to close the call.
+const longest_wait = 24h
+
+// Returns the first second at which the call has lapsed.
+pub fn Call.lapses_at(self) -> Int {
+  claim every second: Int { @has_lapsed(second) == (second >= result) }
+
+  var latest = @paged
+  for vehicle in @vehicles {
+    if vehicle.trip is some(trip) { latest = max(latest, trip.departed) }
+  }
+
+  latest + longest_wait.seconds()
+}

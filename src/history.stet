@@ -96,15 +96,16 @@ pub fn turnout_of(state: State, id: Str, call: Call, now: Moment, local: Zone) -
   // Whenever it's closed, and whenever it's read, nothing from days after a call counts for it.
   claim not call.has_lapsed(result.last)
 
-  // A call that has no crew waits until it's closed, or its last vehicle leaves.
+  // A call that has no crew waits until it's closed, its last vehicle leaves, or it lapses.
   claim if call.is_possible() and not call.is_open() {
     every second: Int {
       (second >= result.waited_until(none))
-        == (call.is_closed(second) or call.have_all_left(second))
+        == (call.is_closed(second) or call.have_all_left(second) or call.has_lapsed(second))
     }
   }
 
-  last = call.last_second() else max(now.seconds(), call.paged)
+  wanted_through = call.last_second() else max(now.seconds(), call.paged)
+  last = min(wanted_through, call.lapses_at() - 1)
   period = Span { from: call.paged, until: last + 1 }
   seats = seats_of(call)
   skills = Set.of(seats.flat_map(seat => seat.skills))

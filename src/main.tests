@@ -410,6 +410,31 @@ test "a call that nobody closed isn't made ready by a qualification from weeks l
   })
 }
 
+fn Station.status_if_bo_comes(self, call: Str, at: Str) -> Text {
+  expect @bo.post("{call}/arrivals", json.object().put("at", at).finish()).status() == 200
+  @readiness(call).text_at("status")
+}
+
+test "a call is judged for a day after its page, or after its latest departure" with scenarios {
+  with_server(() => {
+    station = Station.open()
+    station.qualify("bo", "driver")
+    call = station.page("14:00:00", ["engine", "van"])
+    for member in [station.ann, station.chief] { arrive(member, call, "14:02:00") }
+    expect station.status_if_bo_comes(call, "2027-02-25T13:59:59Z") == "ready"
+    expect station.status_if_bo_comes(call, "2027-02-25T14:00:00Z") == "waiting"
+
+    expect station.depart(call, "20:00:00", ["chief"], "van").status() == 200
+    expect station.status_if_bo_comes(call, "2027-02-25T19:59:59Z") == "ready"
+    expect station.status_if_bo_comes(call, "2027-02-25T20:00:00Z") == "waiting"
+
+    // However late the last vehicle leaves, the call is judged until then.
+    late = `{"vehicle":"engine","crew":["bo","ann"],"at":"2027-02-28T12:00:00Z"}`
+    expect station.dispatch.post("{call}/departures", late).status() == 200
+    expect station.readiness(call).text_at("ready_at") == "2027-02-25T20:00:00Z"
+  })
+}
+
 test "two vehicles can't share a person, though each could have left alone" with scenarios {
   with_server(() => {
     station = Station.open()

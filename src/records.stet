@@ -32,10 +32,11 @@ pub spec fn has_skill(state: State, local: Zone, member: Str, skill: Str, second
 // One call, as it's judged at `now` by a station whose time zone is `local`.
 pub data Records { state: State, id: Text, call: Call, now: Moment, local: Zone }
 
-// Whether a crew was of use at that second. An open call is judged up to now.
+// Whether a crew was of use at that second. An open call is judged up to now, unless it lapsed.
 pub spec fn Records.is_judged(self, second: Int) -> Bool {
   @call.paged <= second
     and @call.wants_crew(second)
+    and not @call.has_lapsed(second)
     and if @call.is_open() { second <= max(@now.seconds(), @call.paged) }
 }
 
