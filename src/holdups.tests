@@ -23,6 +23,25 @@ test "both skills are missing if one person has them, until the call is closed" 
   expect holdup.by_skill == Map.of_pairs([("driver", 600), ("officer", 600)])
 }
 
+test "all four skills are missing if two people hold two each" {
+  seats = ["driver", "officer", "pump", "medic"].map(skill => seat("engine", [skill, "mask"]))
+  turnout = call(seats, [
+    person("ann", 0, ["driver", "officer", "mask"]),
+    person("bo", 0, ["pump", "medic", "mask"]),
+    person("cy", 0, ["mask"]),
+    person("dee", 0, ["mask"]),
+  ])
+
+  expect find(turnout, none).by_skill
+    == Map.of_pairs([("driver", 600), ("officer", 600), ("pump", 600), ("medic", 600)])
+}
+
+test "a seat's three skills are missing if three people have one each" {
+  people = ["driver", "pump", "mask"].map(skill => person(skill, 0, [skill]))
+  expect find(call([seat("engine", ["driver", "pump", "mask"])], people), none).by_skill
+    == Map.of_pairs([("driver", 600), ("pump", 600), ("mask", 600)])
+}
+
 test "a crew that was there at the page waits for nothing" {
   expect holdup_of([person("ann", -5, ["driver"]), person("bo", 0, ["officer"])]) == Holdup {}
 }
