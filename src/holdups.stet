@@ -36,6 +36,8 @@ pub fn Holdup.view(self) -> HoldupView {
 
 // `ready` is the turnout's ready time, if it has one.
 pub fn find(turnout: Turnout, ready: Int?) -> Holdup {
+  proved require turnout.is_ready_time(ready)
+
   // Each second of the wait is counted once.
   claim result.short_of_people >= 0 and result.short_of_skills >= 0
   claim result.short_of_people + result.short_of_skills
@@ -43,6 +45,9 @@ pub fn find(turnout: Turnout, ready: Int?) -> Holdup {
 
   // No skill is blamed that no seat needs.
   claim every skill, _ in result.by_skill { turnout.needs(skill) }
+
+  // The time that was short of skills is all put down to some skill.
+  claim result.by_skill.values().sum() >= result.short_of_skills
 
   end = turnout.wait_end(ready)
   var holdup = Holdup {}, at = turnout.paged

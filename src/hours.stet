@@ -14,6 +14,8 @@ pub type Week { hours: List<Hour> }
 pub fn Week.new() -> Week { Week { hours: List.filled(7 * 24, Hour {}) } }
 
 pub fn Week.add(edit self, paged: LocalTime, turnout: Turnout, ready: Int?) {
+  proved require turnout.is_ready_time(ready)
+
   edit hour = @hours[(paged.date.weekday() - 1) * 24 + paged.time.hour]
   if ready is some(second) {
     hour.seconds_to_ready.push(second - turnout.paged)
