@@ -43,7 +43,8 @@ SPEC.md leaves these open. Each has the answer that the program gives today.
 - Qualifications are read as they stand now, so backdating or withdrawing one changes past calls.
 - A second of waiting is short of people if there'd be no crew even with no skills needed, and
   otherwise short of skills. A skill is then missing if too few have it, or if there'd be a crew
-  without it. So one second can count for several skills, or rarely for none.
+  without it. If that names none, the skills are asked for one at a time, in the seats' order and then
+  in reverse, and any that can't be added is missing. So a second counts for one skill or several.
 - Reports go by the local hour and day of the page. They leave out, and count as `still_waiting`, a call
   that has no crew yet, isn't closed, and has a vehicle that hasn't left.
 - An hour's median and longest times are of the calls that had a crew. The others are its `never_ready`.

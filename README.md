@@ -89,8 +89,8 @@ the rules that these are measured by.
   present, out and qualified. A wait with no crew ends at the last departure, the close or the lapse.
 - Each saving is exact. With that qualification, the call would first have had a crew just that many
   seconds before its wait ended. None that would have helped is left out or counted twice.
-- Each second of a wait counts once, as short of either people or skills. No skill is blamed that no
-  seat needs.
+- Each second of a wait counts once, as short of either people or skills. The missing skills' seconds
+  add up to at least the time short of skills, and no skill is blamed that no seat needs.
 
 **Proved of the training report:** it's ranked by seconds saved, then calls completed, then name, and
 `best` is the first. Its minutes are its seconds to the nearest tenth of a minute.

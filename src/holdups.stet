@@ -53,12 +53,16 @@ pub fn find(turnout: Turnout, ready: Int?) -> Holdup {
   var holdup = Holdup {}, at = turnout.paged
   while at < end {
     invariant holdup.short_of_people + holdup.short_of_skills == at - turnout.paged
+    invariant holdup.by_skill.values().sum() >= holdup.short_of_skills
 
     next = turnout.next_change(at, end)
     if has_crew(turnout, at, _ => false) {
       holdup.short_of_skills += next - at
-      for skill in turnout.skills() {
-        if is_missing(turnout, at, skill) { holdup.by_skill.get_or_insert(skill, 0) += next - at }
+      for done, skill in missing_skills(turnout, at) {
+        invariant holdup.by_skill.values().sum()
+          >= holdup.short_of_skills - if done == 0 { next - at } else { 0 }
+
+        holdup.by_skill.get_or_insert(skill, 0) += next - at
       }
     } else {
       holdup.short_of_people += next - at
@@ -70,6 +74,45 @@ pub fn find(turnout: Turnout, ready: Int?) -> Holdup {
   holdup
 }
 
+// The skills to blame for a second that had enough people, and no crew.
+fn missing_skills(turnout: Turnout, second: Int) -> List<Text> {
+  proved require turnout.has_no_crew(second) and has_crew(turnout, second, _ => false)
+  claim not result.is_empty() and every skill in result { turnout.needs(skill) }
+
+  skills = turnout.skills()
+  missing = skills.filter(skill => is_missing(turnout, second, skill))
+  if not missing.is_empty() { return missing }
+
+  // No one skill is the cause, so they conflict. Going both ways finds both sides of a conflict.
+  forward = unmet_in_turn(turnout, second, skills)
+  prove not forward.is_empty() and skills.has(forward[0])
+  backward = unmet_in_turn(turnout, second, skills.reversed())
+  skills.filter(skill => forward.has(skill) or backward.has(skill))
+}
+
+// Asks for one more of `skills` at a time, and returns those that would have left no crew. They
+// aren't asked for again.
+fn unmet_in_turn(turnout: Turnout, second: Int, skills: [Text]) -> List<Text> {
+  proved require has_crew(turnout, second, _ => false)
+  claim every skill in result { skills.has(skill) }
+  claim if result.is_empty() { has_crew(turnout, second, skill => skills.has(skill)) }
+
+  var met = List<Text>(), unmet = List<Text>()
+  for done, skill in skills {
+    invariant every it in unmet { skills.has(it) }
+    invariant if unmet.is_empty() { met == skills[..done] }
+    invariant has_crew(turnout, second, other => met.has(other))
+
+    if has_crew(turnout, second, other => other == skill or met.has(other)) {
+      met.push(skill)
+    } else {
+      unmet.push(skill)
+    }
+  }
+
+  unmet
+}
+
 // A skill is missing if too few have it, even when no other skill is asked for. It's also missing
 // if there'd be a crew without it, as when the only driver is the only officer too.
 fn is_missing(turnout: Turnout, second: Int, skill: Str) -> Bool {
@@ -78,5 +121,19 @@ fn is_missing(turnout: Turnout, second: Int, skill: Str) -> Bool {
 }
 
 fn has_crew(turnout: Turnout, second: Int, is_needed: fn(Str) -> Bool) -> Bool {
-  turnout.needing_only(is_needed).crew_at(second) is not none
+  spec needs_all = every seat in turnout.seats {
+    every skill in seat.skills { is_needed(skill) }
+  }
+
+  claim if result and needs_all { not turnout.has_no_crew(second) }
+
+  relaxed = turnout.needing_only(is_needed)
+  crew = relaxed.crew_at(second) else return false
+  prove if needs_all { turnout.is_crew(second, crew) } by {
+    prove every i, seat in turnout.seats {
+      every skill in seat.skills { relaxed.seats[i].skills.has(skill) }
+    }
+  }
+
+  true
 }

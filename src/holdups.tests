@@ -1,3 +1,4 @@
+import random
 import ./samples { call, person, seat }
 import ./turnout { Person }
 
@@ -40,6 +41,28 @@ test "a seat's three skills are missing if three people have one each" {
   people = ["driver", "pump", "mask"].map(skill => person(skill, 0, [skill]))
   expect find(call([seat("engine", ["driver", "pump", "mask"])], people), none).by_skill
     == Map.of_pairs([("driver", 600), ("pump", 600), ("mask", 600)])
+}
+
+// A skill is a cause if there's a crew for some choice of the skills, and none once it's added.
+test "a wait for skills always names one, and each that it names is a cause" (seed: u64) {
+  skills: List<Str> = ["driver", "officer", "pump", "medic", "mask"]
+  var choices: List<List<Str>> = [[]], rng = random.new(seed)
+  for skill in skills { choices += choices.map(choice => choice + [skill]) }
+
+  for _ in 0..20 {
+    seats = List.filled_by(3, _ => seat("engine", skills.filter(_ => rng.below(2) == 0)))
+    people = List.filled_by(4, i => person("p{i}", 0, skills.filter(_ => rng.below(2) == 0)))
+    turnout = call(seats, people)
+    ready = turnout.first_crew()?.at
+    named = find(turnout, ready).by_skill.keys()
+    expect named.is_empty() == (ready is not none)
+    for skill in named {
+      expect choices.any(choice => {
+        has_crew(turnout, 0, other => choice.has(other))
+          and not has_crew(turnout, 0, other => choice.has(other) or other == skill)
+      })
+    }
+  }
 }
 
 test "a crew that was there at the page waits for nothing" {

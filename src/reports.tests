@@ -8,6 +8,34 @@ fn is_missing(world: World, incident: Incident, second: Int, skill: Str) -> Bool
     or world.has_crew(incident, second, model.skills.filter(other => other != skill))
 }
 
+// Those of `wanted` that can't be had along with `granted` and the earlier ones that can.
+fn refused(
+  world: World,
+  call: Incident,
+  second: Int,
+  granted: [Text],
+  wanted: [Text],
+) -> Set<Text> {
+  if wanted.is_empty() { return Set() }
+  more = granted + wanted[..1]
+  if world.has_crew(call, second, more) { return refused(world, call, second, more, wanted[1..]) }
+  Set.of(wanted[..1]).union(refused(world, call, second, granted, wanted[1..]))
+}
+
+fn blamed(world: World, incident: Incident, second: Int) -> List<Text> {
+  causes = model.skills.filter(skill => is_missing(world, incident, second, skill))
+  if not causes.is_empty() { return causes }
+
+  var wanted = List<Text>()
+  for truck in incident.trucks {
+    for skill in truck.seats.flat_map(seat => seat) { wanted.push_unique(skill) }
+  }
+
+  refused(world, incident, second, [], wanted)
+    .union(refused(world, incident, second, [], wanted.reversed()))
+    .keys()
+}
+
 // Drops the shortest and the longest until one or two are left.
 fn middle_of(seconds: [Int]) -> Int? {
   if seconds.size > 2 { return middle_of(seconds.sorted()[1..seconds.size - 1]) }
@@ -32,9 +60,7 @@ test "each hour's calls and holdups are the model's" (seed: u64) {
         }
 
         skills += 1
-        for skill in model.skills {
-          if is_missing(world, incident, second, skill) { missing.increment(skill) }
-        }
+        for skill in blamed(world, incident, second) { missing.increment(skill) }
       }
     }
 
