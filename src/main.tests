@@ -798,7 +798,7 @@ test "a station has up to 200 vehicles, and can still change one of them" with s
   with_server(() => {
     chief = log_in("chief")
     for i in 0..200 { expect chief.put("/vehicles/v{i}", engine).status() == 200 }
-    expect chief.put("/vehicles/one-more", engine).status() == 507
+    expect chief.put("/vehicles/one-more", engine).status() == 409
     expect chief.put("/vehicles/v0", `{"seats":[{"name":"crew"}]}`).status() == 200
     expect chief.get("/vehicles").int_at("vehicles.size") == 200
   })
