@@ -765,6 +765,11 @@ test "no sequence of requests breaks a rule or gets a 500" (seed: request_search
   request_search.run(with_server, seed, set_up_people)
 }
 
+// Every limit is refused in the same way, and not as a fault of the server's.
+fn is_too_many(reply: Reply) -> Bool {
+  reply.status() == 409 and reply.text_at("error") == "too_many"
+}
+
 test "a limit refuses one more member, arrival or qualification, but not a correction"
     with scenarios {
   set_time_limit(5m)
@@ -776,20 +781,20 @@ test "a limit refuses one more member, arrival or qualification, but not a corre
         "/members",
         json.object().put("name", "m{i}").put("password", "a long password").finish(),
       )
-      expect (added.status() == 201) == (i < 2_000)
+      expect if i < 2_000 { added.status() == 201 } else { is_too_many(added) }
     }
 
     for i in 100..=200 {
       arrival =
         station.dispatch.post("{call}/arrivals", json.object().put("member", "m{i}").finish())
-      expect arrival.status() == if i < 200 { 200 } else { 409 }
+      expect if i < 200 { arrival.status() == 200 } else { is_too_many(arrival) }
     }
 
     expect station.dispatch.post("{call}/arrivals", `{"member":"m100"}`).status() == 200
 
     for _ in 0..500 { station.qualify("ann", "driver") }
     one_more = `{"skill":"pump","valid_from":"2027-01-01"}`
-    expect station.training.post("/members/ann/qualifications", one_more).status() == 409
+    expect is_too_many(station.training.post("/members/ann/qualifications", one_more))
   })
 }
 
@@ -798,7 +803,7 @@ test "a station has up to 200 vehicles, and can still change one of them" with s
   with_server(() => {
     chief = log_in("chief")
     for i in 0..200 { expect chief.put("/vehicles/v{i}", engine).status() == 200 }
-    expect chief.put("/vehicles/one-more", engine).status() == 409
+    expect is_too_many(chief.put("/vehicles/one-more", engine))
     expect chief.put("/vehicles/v0", `{"seats":[{"name":"crew"}]}`).status() == 200
     expect chief.get("/vehicles").int_at("vehicles.size") == 200
   })
