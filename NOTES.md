@@ -55,4 +55,4 @@ SPEC.md leaves these open. Each has the answer that the program gives today.
 - An inactive member can't sign in. Their records stay, and their name is never reused.
 - Limits: 2,000 members, 500 qualifications each, 200 vehicles, 10 seats a vehicle and 6 skills a seat;
   1 to 6 vehicles, 100 arrivals and 1,000 bytes of description a call; 20 people on a vehicle.
-  A 201st vehicle gets 507, where one arrival or qualification too many gets 409.
+  One member, qualification, vehicle or arrival too many gets 409 `too_many`.

@@ -16,7 +16,7 @@ import ./dispatch
 import ./qualifications
 import ./readiness
 import ./reports
-import ./roster
+import ./roster { max_members }
 import ./state { database }
 import ./vehicles
 
@@ -57,7 +57,7 @@ fn main() {
   // Check the settings first, since opening the data may upgrade it, and that can't be undone.
   http_config.validate(host)
   with saved_state.Store =
-        database.open(saved_state.Options { members: members.Options { max_members: 2_000 } }),
+        database.open(saved_state.Options { members: members.Options { max_members } }),
       settings.Given = settings.give(local) {
     accounts.add_first_chief()
     cores.each(config.core_count(port), _ => {

@@ -8,6 +8,8 @@ import ./access
 import ./names { Name }
 import ./state { database, Duty, Member }
 
+pub const max_members = 2_000
+
 pub fn add_routes(edit router: http.Router<Text>) {
   router.read("GET /members", list)
   router.write("PATCH /members/:name", change)
@@ -36,6 +38,10 @@ fn add(caller: SignedIn<Text>, request: Request, new: NewMember) -> Response {
   password = hash_for_chief(caller, new.password)
   database.write(request, caller, (state, tx) => {
     access.permit(state, tx.user_id, :chief)
+    if state.members.size() >= max_members {
+      fail error.conflict("the station has too many members", code: "too_many")
+    }
+
     account = members.add_account(edit tx, new.name, password, database)
     member = Member { account_id: account.id, duties: without_repeats(new.duties) }
     state.members.insert(new.name, member)

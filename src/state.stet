@@ -51,9 +51,11 @@ pub CallIndexes is store.Indexes<Text, Call> {
   }
 }
 
+pub const max_vehicles = 200
+
 pub type State {
   pub members: store.Table<Text, Member, store.InMemory, MemberIndexes> = store.Table(),
-  pub vehicles: store.Table<Text, Vehicle> = store.Table(max_rows: 200),
+  pub vehicles: store.Table<Text, Vehicle> = store.Table(max_rows: max_vehicles),
   pub qualifications: store.Table<(Text, Text), Qualification> = store.Table(),  // by member and id
   pub calls: store.Table<Text, Call, store.InMemory, CallIndexes> = store.Table(),
 

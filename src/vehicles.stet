@@ -6,7 +6,7 @@ import server/http { Request, Response, SignedIn }
 import server/verbs { Verbs }
 import ./access
 import ./names { Name }
-import ./state { database, Seats, Vehicle }
+import ./state { database, max_vehicles, Seats, Vehicle }
 
 pub fn add_routes(edit router: http.Router<Text>) {
   router.read("GET /vehicles", list)
@@ -29,6 +29,10 @@ data NewVehicle is Json { seats: Seats }
 fn save(caller: SignedIn<Text>, request: Request, name: Name, new: NewVehicle) -> Response {
   database.write(request, caller, (state, tx) => {
     access.permit(state, tx.user_id, :chief)
+    if not state.vehicles.has(name) and state.vehicles.size() >= max_vehicles {
+      fail error.conflict("the station has too many vehicles", code: "too_many")
+    }
+
     state.vehicles.put(name, Vehicle { seats: new.seats })
     http.json_of(200, VehicleView { name, seats: new.seats })
   })
