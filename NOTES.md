@@ -4,7 +4,8 @@
 SPEC.md leaves these open. Each has the answer that the program gives today.
 
 - **What is a complete crew when a call asks for several vehicles?** Every seat of all of them, at
-  once. Each vehicle also gets the time at which it could have left by itself.
+  once. Each vehicle also gets the time at which it could have left by itself. A vehicle that turns
+  out not to be needed can't be stood down, so its call may count as having no crew until it's closed.
 - **What if one of those vehicles has already left?** It's judged as it left: only its real crew
   can fill its seats, with what they held at that second.
 - **Which is "that day" if a wait crosses midnight?** The day of the second being judged, by the
@@ -16,7 +17,12 @@ SPEC.md leaves these open. Each has the answer that the program gives today.
   it would have had one until its last vehicle left, or else until it was closed or lapsed. So a call
   that's closed late, with no `at`, can add 1,440 minutes and decide the ranking by itself.
 - **Can one person count for two calls that are waiting at the same time?** Yes, if they posted an
-  arrival for both, until they leave on either. Each call is judged by itself.
+  arrival for both, until they leave on either. Each call is judged by itself. Someone who's at
+  the station for one call doesn't count for another until they post an arrival for it too.
+- **Can someone go home and come back for the same call?** Only one stay is kept. Posting again keeps
+  the `left_at`, so they aren't counted as back. They have to delete the arrival and post a new one.
+- **Should the training report suggest a skill that the member has learned since?** It does, since it
+  would have helped those calls. Pass `from` to leave out the calls before their training.
 
 ## What must always hold
 1. Nobody fills two seats of a crew.
@@ -37,6 +43,7 @@ SPEC.md leaves these open. Each has the answer that the program gives today.
 - Anything that would put someone on two vehicles at once gets 409 `still_out`, with their name and
   the other call. A departure with too few people, or the wrong ones, is accepted.
 - A return and a close come at least a second after the departure. Nothing is ready at the second of the close.
+- A close or a return can be moved, but not withdrawn by itself, so a closed call can't be reopened.
 - A time may be up to a minute ahead of the server's clock, and not before 1970. Fractions of a second are dropped.
 - A call keeps its page time and its vehicles, with the seats that they had when it was posted. To
   change those, delete it and post it again. Whether the vehicle itself was free isn't judged.

@@ -69,7 +69,8 @@ or the time that's already recorded.
 | `GET /healthz` | anyone | |
 
 Both reports take the dates `from` and `through`, and cover every call without them. Over 3,000 calls,
-each takes about half a second.
+each takes under half a second. A call with 60 seats, 100 people and 60 different skills takes a few
+seconds by itself. With the 360 skills that the limits allow, its readiness can time out with 504.
 
 ## What's proved, and what's tested
 The proofs are about calls that return, and take the store's word for what its tables and indexes hold.
@@ -104,14 +105,14 @@ the rules that these are measured by.
 - A name always means the same person, and an arrival belongs to a call.
 
 **Only tested,** against a model that tries every seating at every second:
-- Adding each call's savings and holdups into the reports, and the medians.
+- Adding each call's savings and holdups into the reports, showing its holdups, and the medians.
 - Whether a second was short of people or of skills, and which skills were missing.
 - That the routes store the times, crews and dates that were sent, and show the call that was asked for.
 
 **Only tested,** by examples:
 - Turning a qualification's dates into seconds by the station's clock. The proofs take that as given.
 - Which days a report covers, which hour a call is in, and leaving out inactive members.
-- Signing in, who may read what, the limits, and writing replies as JSON.
+- Signing in, who may replace a password, who may read what, the limits, and writing replies as JSON.
 
 Simulated crashes and disk faults test that what was acknowledged is kept. test/run.stet runs the
-built server with 3,000 calls, and with the largest call allowed.
+built server with 3,000 calls, and with a call that has the most seats and people allowed.

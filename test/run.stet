@@ -1,5 +1,5 @@
-// Tries the built server with real sockets and files: years of calls, the largest call that the
-// limits allow, and a kill. Tests of behavior, races and failures are in src/main.tests.
+// Tries the built server with real sockets and files: years of calls, a call with the most seats
+// and people allowed, and a kill. Tests of behavior, races and failures are in src/main.tests.
 //
 // This runs in an empty folder, with the program's path in PROGRAM and its address in URL.
 import exec
