@@ -3,22 +3,11 @@
 ## Open questions
 SPEC.md leaves these open. Each has the answer that the program gives today.
 
-- **What is a complete crew when a call asks for several vehicles?** Every seat of all of them, at
-  once. Each vehicle also gets the time at which it could have left by itself. A vehicle that turns
-  out not to be needed can't be stood down, so its call may count as having no crew until it's closed.
-- **What if one of those vehicles has already left?** It's judged as it left: only its real crew
-  can fill its seats, with what they held at that second.
-- **Which is "that day" if a wait crosses midnight?** The day of the second being judged, by the
-  station's clock. A qualification that runs out at midnight doesn't count at 00:02.
-- **How long can a call wait for a crew?** It lapses 24 hours after its page or its latest
-  departure, and nothing after that counts for it. If it's open and had no crew, it's still shown as
-  `waiting`, and left out of the reports, until dispatch closes it.
+- **What becomes of a call that lapses with no crew?** If it's open, it's still shown as `waiting`,
+  and left out of the reports, until dispatch closes it.
 - **How many minutes does a qualification save on a call that never had a crew?** Those from when
   it would have had one until its last vehicle left, or else until it was closed or lapsed. So a call
   that's closed late, with no `at`, can add 1,440 minutes and decide the ranking by itself.
-- **Can one person count for two calls that are waiting at the same time?** Yes, if they posted an
-  arrival for both, until they leave on either. Each call is judged by itself. Someone who's at
-  the station for one call doesn't count for another until they post an arrival for it too.
 - **Can someone go home and come back for the same call?** Only one stay is kept. Posting again keeps
   the `left_at`, so they aren't counted as back. They have to delete the arrival and post a new one.
 - **Should the training report suggest a skill that the member has learned since?** It does, since it
@@ -36,6 +25,15 @@ SPEC.md leaves these open. Each has the answer that the program gives today.
 7. What the service has acknowledged survives a crash.
 
 ## Other rules
+- A complete crew fills every seat of all the call's vehicles at once. Each vehicle also gets the time
+  at which it could have left by itself. One that turns out not to be needed can't be stood down.
+- A vehicle that has left is judged as it left: only its real crew can fill its seats, with what they
+  held at that second.
+- "That day" is the day of the second being judged, by the station's clock. A qualification that runs
+  out at midnight doesn't count at 00:02.
+- A call lapses 24 hours after its page or its latest departure, and nothing after that counts for it.
+- Each call is judged by itself. Someone counts for each call that they posted an arrival for, and no
+  other, so they may count for two that are waiting until they leave on either.
 - An arrival is for one call. It lasts until `left_at`, and one from before the page counts from the page.
 - Someone who rode a vehicle and posted no arrival counts as arriving when it left.
 - A crew is out from the second that it departs up to the second that it returns. If no return is
