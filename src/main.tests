@@ -406,7 +406,7 @@ test "a call that nobody closed isn't made ready by a qualification from weeks l
     // Closing it now doesn't turn those weeks into a wait for a driver, either.
     expect station.dispatch.post("{call}/close", `{}`).status() == 200
     expect station.readiness(call).text_at("status") == "never_ready"
-    expect station.chief.get("/reports/training").int_at("best.seconds_saved") == 86_400 - 120
+    expect station.chief.get("/reports/training").int_at("best.seconds_saved") == 1_800 - 120
   })
 }
 
@@ -577,6 +577,85 @@ test "of two qualifications that save as long, the one that completes a crew is 
       == `{"member":"dee","skill":"driver","minutes_saved":1.7,"seconds_saved":99,"calls_helped":1,"calls_completed":1}`
     expect station.chief.get("/reports/training?through=2027-02-24").text_at("best.member") == "ann"
     expect station.chief.get("/reports/training?from=2027-02-25").int_at("qualifications.size") == 2
+  })
+}
+
+fn Station.held_up(self, call: Str) -> (Int, Int) {
+  shown = @readiness(call)
+  (shown.int_at("held_up.short_of_people_seconds"), shown.int_at("held_up.short_of_skills_seconds"))
+}
+
+// The training report's rows, in order, each as "member skill seconds".
+fn Station.savings(self, query: Str = "") -> List<Text> {
+  report = @chief.get("/reports/training{query}")
+  List.filled_by(report.int_at("qualifications.size"), i => {
+    row = "qualifications.{i}"
+    (member, skill) = (report.text_at("{row}.member"), report.text_at("{row}.skill"))
+    "{member} {skill} {report.int_at("{row}.seconds_saved")}"
+  })
+}
+
+// Pages a call at 14:00, to which Ann comes at 14:02 and Cy at 14:03. Bo, the only driver, hasn't
+// come. Returns its path.
+fn Station.page_without_driver(self, vehicles: [Text] = ["engine"]) -> Text {
+  @qualify("bo", "driver")
+  call = @page("14:00:00", vehicles)
+  arrive(@ann, call, "14:02:00")
+  arrive(add_member(@chief, "cy"), call, "14:03:00")
+  call
+}
+
+test "a call with no crew counts for 30 minutes, however late it's closed" with scenarios {
+  with_server(() => {
+    station = Station.open()
+    call = station.page_without_driver()
+    expect station.dispatch.post("{call}/close", `{}`).status() == 200
+    expect station.savings() == ["ann driver 1620", "cy driver 1620"]
+    expect station.held_up(call) == (180, 1_620)
+
+    expect station.close(call, "14:20:00").status() == 200
+    expect station.savings() == ["ann driver 1020", "cy driver 1020"]
+    expect station.held_up(call) == (180, 1_020)
+  })
+}
+
+test "a call that gets a crew after 30 minutes counts its whole wait" with scenarios {
+  with_server(() => {
+    station = Station.open()
+    call = station.page_without_driver()
+    arrive(station.bo, call, "14:45:00")
+    expect station.readiness(call).text_at("ready_at") == on_wednesday("14:45:00")
+    expect station.held_up(call) == (180, 2_520)
+    expect station.savings() == ["ann driver 2520", "cy driver 2520"]
+  })
+}
+
+test "a qualification that only completes a crew after 30 minutes isn't counted" with scenarios {
+  with_server(() => {
+    station = Station.open()
+    call = station.page("14:00:00")
+    arrive(station.ann, call, "14:02:00")
+    arrive(station.chief, call, "14:30:00")
+    expect station.close(call, "17:00:00").status() == 200
+    expect station.readiness(call).text_at("status") == "never_ready"
+    expect station.held_up(call) == (1_800, 0)
+    expect station.chief.get("/reports/training").json_at("best") == "null"
+
+    arrive(station.chief, call, "14:29:59")
+    expect station.savings() == ["ann driver 1", "chief driver 1"]
+  })
+}
+
+test "the 30 minutes begin again when a vehicle leaves" with scenarios {
+  with_server(() => {
+    station = Station.open()
+    call = station.page_without_driver(["engine", "van"])
+    arrive(station.dispatch, call, "14:04:00")
+    expect station.depart(call, "14:10:00", ["dee"], "van").status() == 200
+    expect station.close(call, "17:00:00").status() == 200
+    expect station.readiness(call).text_at("status") == "never_ready"
+    expect station.held_up(call) == (240, 2_160)
+    expect station.savings() == ["ann driver 2160", "cy driver 2160", "dee driver 2160"]
   })
 }
 
