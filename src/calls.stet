@@ -24,12 +24,18 @@ pub spec fn Call.wants_crew(self, second: Int) -> Bool {
   not @is_closed(second) and not @have_all_left(second - 1)
 }
 
-// Whether a whole day has gone by since the page, and since each departure.
-pub spec fn Call.has_lapsed(self, second: Int) -> Bool {
-  second - @paged >= 86_400 and every vehicle in @vehicles {
-    if vehicle.trip is some(trip) { second - trip.departed >= 86_400 }
+// Whether that many seconds have gone by since the page, and since each departure.
+spec fn Call.is_quiet_for(self, length: Int, second: Int) -> Bool {
+  second - @paged >= length and every vehicle in @vehicles {
+    if vehicle.trip is some(trip) { second - trip.departed >= length }
   }
 }
+
+// After a day, no crew is looked for.
+pub spec fn Call.has_lapsed(self, second: Int) -> Bool { @is_quiet_for(86_400, second) }
+
+// After 30 minutes, no more time counts for a call that has no crew.
+pub spec fn Call.is_cut_off(self, second: Int) -> Bool { @is_quiet_for(1_800, second) }
 
 // Whether the call has neither been closed nor sent all of its vehicles.
 pub spec fn Call.is_open(self) -> Bool {

@@ -96,6 +96,10 @@ pub fn turnout_of(state: State, id: Str, call: Call, now: Moment, local: Zone) -
   // Whenever it's closed, and whenever it's read, nothing from days after a call counts for it.
   claim not call.has_lapsed(result.last)
 
+  // If it has no crew, then nor does anything from after its 30 minutes. Each holdup and saving is
+  // proved to lie within this wait.
+  claim not call.is_cut_off(result.waited_until(none) - 1)
+
   // A call that has no crew waits until it's closed, its last vehicle leaves, or it lapses.
   claim if call.is_possible() and not call.is_open() {
     every second: Int {

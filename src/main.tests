@@ -5,7 +5,7 @@ import time
 import server/access_test { Customer }
 import server/request_search
 import server/scenarios { Reply, TestClient, anonymous, as_user, kill, power_loss, start, wait }
-import ./model { Incident }
+import ./model { Incident, World }
 import ./stations
 
 fn with_server(scenario: fn()) {
@@ -659,10 +659,10 @@ test "the 30 minutes begin again when a vehicle leaves" with scenarios {
   })
 }
 
-fn model_time(second: Int) -> Moment { Moment.from_seconds(stations.real(second)) }
+fn model_time(world: World, tick: Int) -> Moment { Moment.from_seconds(stations.real(world, tick)) }
 
 // Posts one of the model's calls through the routes, and returns its path.
-fn Station.post_incident(self, incident: Incident) -> Text {
+fn Station.post_incident(self, world: World, incident: Incident) -> Text {
   trucks = List.filled_by(incident.trucks.size, t => "truck{t}")
   for t, truck in incident.trucks {
     seats = List.filled_by(
@@ -672,17 +672,18 @@ fn Station.post_incident(self, incident: Incident) -> Text {
     expect @chief.put("/vehicles/truck{t}", "\{\"seats\":[{seats.join(",")}]}").status() == 200
   }
 
-  page = json.object().put("at", model_time(incident.paged)).put("vehicles", trucks)
+  page = json.object().put("at", model_time(world, incident.paged)).put("vehicles", trucks)
   call = "/calls/{@dispatch.post("/calls", page.finish()).text_at("id")}"
   if incident.closed is some(closed) {
-    expect @dispatch.post("{call}/close", json.object().put("at", model_time(closed)).finish())
-        .status()
-      == 200
+    expect @dispatch.post(
+      "{call}/close",
+      json.object().put("at", model_time(world, closed)).finish(),
+    ).status() == 200
   }
 
   for visit in incident.visits {
-    var body = json.object().put("member", visit.person).put("at", model_time(visit.came))
-    if visit.went is some(went) { body = body.put("left_at", model_time(went)) }
+    var body = json.object().put("member", visit.person).put("at", model_time(world, visit.came))
+    if visit.went is some(went) { body = body.put("left_at", model_time(world, went)) }
     expect @dispatch.post("{call}/arrivals", body.finish()).status() == 200
   }
 
@@ -691,8 +692,8 @@ fn Station.post_incident(self, incident: Incident) -> Text {
     var body = json.object()
       .put("vehicle", trucks[t])
       .put("crew", ride.riders)
-      .put("at", model_time(ride.left))
-    if ride.back is some(back) { body = body.put("returned_at", model_time(back)) }
+      .put("at", model_time(world, ride.left))
+    if ride.back is some(back) { body = body.put("returned_at", model_time(world, back)) }
     expect @dispatch.post("{call}/departures", body.finish()).status() == 200
   }
 
@@ -713,7 +714,7 @@ test "a station that's posted through the routes has the model's ready times, af
       station.qualify(license.person, license.skill, "{from}", "{through}")
     }
 
-    paths = world.calls.map(incident => station.post_incident(incident))
+    paths = world.calls.map(incident => station.post_incident(world, incident))
     power_loss()
     start([])
 
@@ -724,7 +725,7 @@ test "a station that's posted through the routes has the model's ready times, af
       shown = station.readiness(paths[i])
       expect shown.text_at("status") == if ended.has_crew { "ready" } else { "never_ready" }
       if ended.has_crew {
-        expect shown.int_at("seconds_to_ready") == ended.end - incident.paged
+        expect shown.int_at("seconds_to_ready") == (ended.end - incident.paged) * world.pace
       }
     }
   })

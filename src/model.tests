@@ -1,42 +1,41 @@
 // A slow, plain model of a small station, written from SPEC.md and NOTES.md. It tries every seating
-// at every second, and uses nothing of the real code.
+// at every tick, and uses nothing of the real code.
 import random { Rng }
 
-// Everything happens in a few seconds around a midnight, between day 0 and day 1.
+// Everything happens in a few ticks around a midnight, between day 0 and day 1.
 pub const midnight = 10
 pub const now = 24
 pub const people: List<Text> = ["ann", "bo", "cy", "dee"]
 pub const skills: List<Text> = ["driver", "officer", "pump"]
 
-pub data World { calls: List<Incident>, licenses: List<License> }
+// `pace` is how many seconds a tick lasts. Nothing changes between ticks.
+pub data World { pace: Int, calls: List<Incident>, licenses: List<License> }
 pub data License { person: Text, skill: Text, first_day: Int, last_day: Int }
 pub data Incident { paged: Int, closed: Int?, trucks: List<Truck>, visits: List<Visit> }
 pub data Truck { seats: List<List<Text>>, ride: Ride? = none }
 pub data Ride { left: Int, back: Int?, riders: List<Text> }
 pub data Visit { person: Text, came: Int, went: Int? }
 
-fn is_before(second: Int, end: Int?) -> Bool { second < (end else 1_000) }
+fn is_before(tick: Int, end: Int?) -> Bool { tick < (end else 1_000) }
 
 fn Incident.rides(self) -> List<Ride> { @trucks.filter_map(truck => truck.ride) }
 
-fn World.vehicles_carrying(self, person: Str, second: Int) -> Int {
+fn World.vehicles_carrying(self, person: Str, tick: Int) -> Int {
   @calls.sum(call => call.rides().count(ride => {
-    ride.riders.has(person)
-      and ride.left <= second
-      and is_before(second, ride.back else call.closed)
+    ride.riders.has(person) and ride.left <= tick and is_before(tick, ride.back else call.closed)
   }))
 }
 
 pub fn World.is_possible(self) -> Bool {
   people.all(
     person => List
-      .filled_by(2 * now, second => @vehicles_carrying(person, second))
+      .filled_by(2 * now, tick => @vehicles_carrying(person, tick))
       .all(count => count <= 1)
   )
 }
 
-fn World.is_licensed(self, person: Str, needed: [Text], second: Int) -> Bool {
-  day = if second < midnight { 0 } else { 1 }
+fn World.is_licensed(self, person: Str, needed: [Text], tick: Int) -> Bool {
+  day = if tick < midnight { 0 } else { 1 }
   needed.all(
     skill => @licenses.any(
       it => it.person == person and it.skill == skill and it.first_day <= day <= it.last_day
@@ -44,12 +43,12 @@ fn World.is_licensed(self, person: Str, needed: [Text], second: Int) -> Bool {
   )
 }
 
-fn Incident.has_come(self, person: Str, second: Int) -> Bool {
+fn Incident.has_come(self, person: Str, tick: Int) -> Bool {
   if @visits.first_where(visit => visit.person == person) is some(visit) {
-    return visit.came <= second and is_before(second, visit.went)
+    return visit.came <= tick and is_before(tick, visit.went)
   }
 
-  @rides().any(ride => ride.riders.has(person) and ride.left <= second)
+  @rides().any(ride => ride.riders.has(person) and ride.left <= tick)
 }
 
 // Whether this person may take a seat of `truck` that needs the skills in `wanted`.
@@ -59,32 +58,32 @@ pub fn World.may_ride(
   truck: Truck,
   wanted: [Text],
   person: Str,
-  second: Int,
+  tick: Int,
 ) -> Bool {
-  if truck.ride is some(ride) and ride.left <= second {
+  if truck.ride is some(ride) and ride.left <= tick {
     return ride.riders.has(person) and @is_licensed(person, wanted, ride.left)
   }
 
-  call.has_come(person, second)
-    and @vehicles_carrying(person, second) == 0
-    and @is_licensed(person, wanted, second)
+  call.has_come(person, tick)
+    and @vehicles_carrying(person, tick) == 0
+    and @is_licensed(person, wanted, tick)
 }
 
-fn World.can_fill(self, call: Incident, trucks: [Truck], second: Int, needed: [Text]) -> Bool {
+fn World.can_fill(self, call: Incident, trucks: [Truck], tick: Int, needed: [Text]) -> Bool {
   var choices = List<List<Text>>()
   for truck in trucks {
     for seat in truck.seats {
       wanted = seat.filter(skill => needed.has(skill))
-      choices.push(people.filter(person => @may_ride(call, truck, wanted, person, second)))
+      choices.push(people.filter(person => @may_ride(call, truck, wanted, person, tick)))
     }
   }
 
   can_choose(choices, [])
 }
 
-// Whether there's a crew at this second, if the seats only needed the skills in `needed`.
-pub fn World.has_crew(self, call: Incident, second: Int, needed: [Text] = skills) -> Bool {
-  @can_fill(call, call.trucks, second, needed)
+// Whether there's a crew at this tick, if the seats only needed the skills in `needed`.
+pub fn World.has_crew(self, call: Incident, tick: Int, needed: [Text] = skills) -> Bool {
+  @can_fill(call, call.trucks, tick, needed)
 }
 
 fn can_choose(choices: [List<Text>], chosen: List<Text>) -> Bool {
@@ -94,18 +93,24 @@ fn can_choose(choices: [List<Text>], chosen: List<Text>) -> Bool {
     )
 }
 
-pub fn Incident.has_left(self, second: Int) -> Bool {
-  @trucks.all(truck => truck.ride is some(ride) and ride.left <= second)
+pub fn Incident.has_left(self, tick: Int) -> Bool {
+  @trucks.all(truck => truck.ride is some(ride) and ride.left <= tick)
+}
+
+// The tick that's this long after the page or the latest departure.
+pub fn World.quiet_for(self, call: Incident, time: Duration) -> Int {
+  (call.rides().map(ride => ride.left).max() else call.paged) + time.seconds() / @pace
 }
 
 pub data Wait { end: Int, has_crew: Bool }
 
 // Returns none if the call is still waiting.
 pub fn World.wait(self, call: Incident) -> Wait? {
-  for second in call.paged..=now {
-    if call.closed == second { return Wait { end: second, has_crew: false } }
-    if @has_crew(call, second) { return Wait { end: second, has_crew: true } }
-    if call.has_left(second) { return Wait { end: second, has_crew: false } }
+  for tick in call.paged..=now {
+    no_crew = Wait { end: min(tick, @quiet_for(call, 30m)), has_crew: false }
+    if call.closed == tick { return no_crew }
+    if @has_crew(call, tick) { return Wait { end: tick, has_crew: true } }
+    if call.has_left(tick) { return no_crew }
   }
 
   none
@@ -113,16 +118,21 @@ pub fn World.wait(self, call: Incident) -> Wait? {
 
 // Returns when one of a call's trucks first had a crew, if no other needed anyone.
 pub fn World.ready_alone(self, call: Incident, truck: Truck) -> Int? {
-  for second in call.paged..=now {
-    if call.closed == second { return none }
-    if @can_fill(call, [copy truck], second, skills) { return second }
-    if call.has_left(second) { return none }
+  for tick in call.paged..=now {
+    if call.closed == tick { return none }
+    if @can_fill(call, [copy truck], tick, skills) { return tick }
+    if call.has_left(tick) { return none }
   }
 
   none
 }
 
-pub fn random_licenses(edit rng: Rng) -> List<License> {
+// It has no calls yet.
+pub fn random_world(edit rng: Rng) -> World {
+  World { pace: [1, 300, 1_800][rng.below(3)], calls: [], licenses: random_licenses(edit rng) }
+}
+
+fn random_licenses(edit rng: Rng) -> List<License> {
   List.filled_by(rng.below(12), _ => {
     first_day = rng.below(3) - 1
     License {

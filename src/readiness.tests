@@ -8,23 +8,25 @@ fn for_each_call(seed: u64, check: fn(World, Incident, Readiness)) {
     (world, state) = random_station(seed +% u64(offset))
     for i, incident in world.calls {
       call = state.calls.get("{i}") else panic("each call is stored")
-      check(world, incident, view(state, "{i}", call, real_now(), berlin()))
+      check(world, incident, view(state, "{i}", call, real_now(world), berlin()))
     }
   }
 }
 
-fn shown_time(second: Int?) -> Timestamp? { Timestamp.of(Moment.from_seconds(real(try second))) }
+fn shown_time(world: World, tick: Int?) -> Timestamp? {
+  Timestamp.of(Moment.from_seconds(real(world, try tick)))
+}
 
-fn ready_second(world: World, incident: Incident) -> Int? {
+fn ready_tick(world: World, incident: Incident) -> Int? {
   wait = try world.wait(incident)
   if wait.has_crew { wait.end } else { none }
 }
 
 test "each status and ready time is the model's" (seed: u64) {
   for_each_call(seed, (world, incident, shown) => {
-    ready = ready_second(world, incident)
-    expect shown.ready_at == shown_time(ready)
-    expect shown.seconds_to_ready == ready.map(second => second - incident.paged)
+    ready = ready_tick(world, incident)
+    expect shown.ready_at == shown_time(world, ready)
+    expect shown.seconds_to_ready == ready.map(tick => (tick - incident.paged) * world.pace)
     expect (shown.status == :ready) == (ready is not none)
     expect (shown.status == :waiting) == (world.wait(incident) is none)
   })
@@ -32,16 +34,16 @@ test "each status and ready time is the model's" (seed: u64) {
 
 test "each seat is shown with a different person, who may take it in the model" (seed: u64) {
   for_each_call(seed, (world, incident, shown) => {
-    ready = ready_second(world, incident)
+    ready = ready_tick(world, incident)
     expect (shown.seating is none) == (ready is none)
-    (second, seating) = (ready else return, shown.seating else return)
+    (tick, seating) = (ready else return, shown.seating else return)
 
     var riders = List<Text>()
     for t, truck in incident.trucks {
       for s, skills in truck.seats {
         seat = seating[riders.size]
         expect seat.vehicle == "truck{t}" and seat.seat == "seat{s}"
-        expect world.may_ride(incident, truck, skills, seat.member, second)
+        expect world.may_ride(incident, truck, skills, seat.member, tick)
         expect not riders.has(seat.member)
         riders.push(seat.member)
       }
@@ -56,7 +58,8 @@ test "each vehicle is ready alone when it is in the model" (seed: u64) {
     expect shown.vehicles.size == incident.trucks.size
     for t, truck in incident.trucks {
       expect shown.vehicles[t].name == "truck{t}"
-      expect shown.vehicles[t].ready_alone_at == shown_time(world.ready_alone(incident, truck))
+      expect shown.vehicles[t].ready_alone_at
+        == shown_time(world, world.ready_alone(incident, truck))
     }
   })
 }

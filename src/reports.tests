@@ -3,27 +3,21 @@ import ./model { Incident, License, World }
 import ./state { Qualification }
 import ./stations { berlin, random_station, real_now }
 
-fn is_missing(world: World, incident: Incident, second: Int, skill: Str) -> Bool {
-  not world.has_crew(incident, second, [skill])
-    or world.has_crew(incident, second, model.skills.filter(other => other != skill))
+fn is_missing(world: World, incident: Incident, tick: Int, skill: Str) -> Bool {
+  not world.has_crew(incident, tick, [skill])
+    or world.has_crew(incident, tick, model.skills.filter(other => other != skill))
 }
 
 // Those of `wanted` that can't be had along with `granted` and the earlier ones that can.
-fn refused(
-  world: World,
-  call: Incident,
-  second: Int,
-  granted: [Text],
-  wanted: [Text],
-) -> Set<Text> {
+fn refused(world: World, call: Incident, tick: Int, granted: [Text], wanted: [Text]) -> Set<Text> {
   if wanted.is_empty() { return Set() }
   more = granted + wanted[..1]
-  if world.has_crew(call, second, more) { return refused(world, call, second, more, wanted[1..]) }
-  Set.of(wanted[..1]).union(refused(world, call, second, granted, wanted[1..]))
+  if world.has_crew(call, tick, more) { return refused(world, call, tick, more, wanted[1..]) }
+  Set.of(wanted[..1]).union(refused(world, call, tick, granted, wanted[1..]))
 }
 
-fn blamed(world: World, incident: Incident, second: Int) -> List<Text> {
-  causes = model.skills.filter(skill => is_missing(world, incident, second, skill))
+fn blamed(world: World, incident: Incident, tick: Int) -> List<Text> {
+  causes = model.skills.filter(skill => is_missing(world, incident, tick, skill))
   if not causes.is_empty() { return causes }
 
   var wanted = List<Text>()
@@ -31,8 +25,8 @@ fn blamed(world: World, incident: Incident, second: Int) -> List<Text> {
     for skill in truck.seats.flat_map(seat => seat) { wanted.push_unique(skill) }
   }
 
-  refused(world, incident, second, [], wanted)
-    .union(refused(world, incident, second, [], wanted.reversed()))
+  refused(world, incident, tick, [], wanted)
+    .union(refused(world, incident, tick, [], wanted.reversed()))
     .keys()
 }
 
@@ -42,29 +36,34 @@ fn middle_of(seconds: [Int]) -> Int? {
   ((try seconds.first()) + (try seconds.last()) + 1) / 2
 }
 
+// The model's midnight begins a week.
+fn hour_of_week(world: World, tick: Int) -> Int {
+  ((tick - model.midnight) * world.pace).floor_div(3_600).floor_mod(168)
+}
+
 test "each hour's calls and holdups are the model's" (seed: u64) {
   (world, state) = random_station(seed)
-  report = by_hour(state, Period {}, real_now(), berlin())
+  report = by_hour(state, Period {}, real_now(world), berlin())
   expect report.still_waiting == world.calls.count(incident => world.wait(incident) is none)
   expect report.calls + report.still_waiting == world.calls.size
 
-  for is_sunday in [true, false] {
+  for position, hour in report.hours {
     var ready = List<Int>(), never_ready = 0, people = 0, skills = 0, missing = Map<Text, Int>()
-    for incident in world.calls.filter(it => (it.paged < model.midnight) == is_sunday) {
+    for incident in world.calls.filter(it => hour_of_week(world, it.paged) == position) {
       wait = world.wait(incident) else continue
-      if wait.has_crew { ready.push(wait.end - incident.paged) } else { never_ready += 1 }
-      for second in incident.paged..wait.end {
-        if not world.has_crew(incident, second, []) {
-          people += 1
+      length = (wait.end - incident.paged) * world.pace
+      if wait.has_crew { ready.push(length) } else { never_ready += 1 }
+      for tick in incident.paged..wait.end {
+        if not world.has_crew(incident, tick, []) {
+          people += world.pace
           continue
         }
 
-        skills += 1
-        for skill in blamed(world, incident, second) { missing.increment(skill) }
+        skills += world.pace
+        for skill in blamed(world, incident, tick) { missing.get_or_insert(skill, 0) += world.pace }
       }
     }
 
-    hour = report.hours[if is_sunday { 167 } else { 0 }]
     expect hour.calls == ready.size + never_ready and hour.never_ready == never_ready
     expect hour.longest_seconds_to_ready == ready.max()
     expect hour.median_seconds_to_ready == middle_of(ready)
@@ -85,7 +84,8 @@ fn model_candidate(world: World, person: Str, skill: Str) -> Candidate? {
   for incident in world.calls {
     before = world.wait(incident) else continue
     after = trained.wait(incident) else panic("a qualification can't prolong a wait")
-    seconds += before.end - after.end
+    if not before.has_crew and after.end >= world.quiet_for(incident, 30m) { continue }
+    seconds += (before.end - after.end) * world.pace
     if after != before { helped += 1 }
     if after.has_crew != before.has_crew { completed += 1 }
   }
@@ -109,7 +109,7 @@ test "each qualification saves what it does in the model, and they're ranked by 
     .flat_map(person => model.skills.filter_map(skill => model_candidate(world, person, skill)))
     .sorted_by(it => -it.calls_completed)
     .sorted_by(it => -it.seconds_saved)
-  report = by_qualification(state, Period {}, real_now(), berlin())
+  report = by_qualification(state, Period {}, real_now(world), berlin())
   expect report.qualifications == expected and report.best == expected.first()
   expect report.still_waiting == world.calls.count(incident => world.wait(incident) is none)
   expect report.calls + report.still_waiting == world.calls.size
@@ -118,7 +118,7 @@ test "each qualification saves what it does in the model, and they're ranked by 
 test "what members learn days later changes no report, whether or not its calls were closed" (
   seed: u64,
 ) {
-  (_, state) = random_station(seed)
+  (world, state) = random_station(seed)
   var later = copy state
   for person in model.people {
     for skill in model.skills {
@@ -127,7 +127,7 @@ test "what members learn days later changes no report, whether or not its calls 
     }
   }
 
-  now = real_now() + 365 * 24h
+  now = real_now(world) + 365 * 24h
   expect by_hour(later, Period {}, now, berlin()) == by_hour(state, Period {}, now, berlin())
   expect by_qualification(later, Period {}, now, berlin())
     == by_qualification(state, Period {}, now, berlin())
@@ -157,8 +157,9 @@ test "the rank goes by exact seconds, then calls completed, then member and then
 }
 
 test "the random stations often have a saving, so those tests aren't idle" {
-  stations = List.filled_by(100, seed => random_station(u64(seed)).1)
+  stations = List.filled_by(100, seed => random_station(u64(seed)))
   expect stations.count(
-    state => by_qualification(state, Period {}, real_now(), berlin()).best is not none
+    ((world, state)) => by_qualification(state, Period {}, real_now(world), berlin()).best
+      is not none
   ) >= 30
 }

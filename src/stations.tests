@@ -15,15 +15,15 @@ const sunday = Date { year: 2027, month: 1, day: 3 }
 
 pub fn berlin() -> Zone { tzdata.load("Europe/Berlin") else panic("that's a zone") }
 
-pub fn real(second: Int) -> Int {
-  (sunday.start_of_day() + 23h).seconds() - model.midnight + second
+pub fn real(world: World, tick: Int) -> Int {
+  (sunday.start_of_day() + 23h).seconds() + (tick - model.midnight) * world.pace
 }
 
 pub fn real_day(day: Int) -> Date { sunday.plus_days(day) else panic("that's a date") }
-pub fn real_now() -> Moment { Moment.from_seconds(real(model.now)) }
+pub fn real_now(world: World) -> Moment { Moment.from_seconds(real(world, model.now)) }
 pub fn name(text: Str) -> Name { Name.of(text) else panic("that's a name") }
 
-fn stored_vehicle(position: Int, truck: Truck) -> CallVehicle {
+fn stored_vehicle(world: World, position: Int, truck: Truck) -> CallVehicle {
   CallVehicle {
     name: "truck{position}",
     seats: List.filled_by(truck.seats.size, i => Seat {
@@ -31,19 +31,22 @@ fn stored_vehicle(position: Int, truck: Truck) -> CallVehicle {
       skills: truck.seats[i].map(skill => name(skill)),
     }),
     trip: truck.ride.map(ride => Trip {
-      departed: real(ride.left),
+      departed: real(world, ride.left),
       crew: ride.riders,
-      returned: ride.back.map(at => real(at)),
+      returned: ride.back.map(at => real(world, at)),
     }),
   }
 }
 
-fn stored_call(incident: Incident) -> Call {
+fn stored_call(world: World, incident: Incident) -> Call {
   Call {
     description: "",
-    paged: real(incident.paged),
-    vehicles: List.filled_by(incident.trucks.size, i => stored_vehicle(i, incident.trucks[i])),
-    closed: incident.closed.map(at => real(at)),
+    paged: real(world, incident.paged),
+    vehicles: List.filled_by(
+      incident.trucks.size,
+      i => stored_vehicle(world, i, incident.trucks[i]),
+    ),
+    closed: incident.closed.map(at => real(world, at)),
   }
 }
 
@@ -51,7 +54,7 @@ fn stored_call(incident: Incident) -> Call {
 // its position in the model.
 pub fn random_station(seed: u64) -> (World, State) {
   var rng = random.new(seed), state = State {}
-  var world = World { calls: [], licenses: model.random_licenses(edit rng) }
+  var world = model.random_world(edit rng)
   for person in model.people {
     state.members.insert(person, Member { account_id: person, duties: [] })
   }
@@ -69,7 +72,7 @@ pub fn random_station(seed: u64) -> (World, State) {
   for _ in 0..5 {
     (id, incident) = ("{world.calls.size}", model.random_incident(edit rng))
     world.calls.push(incident)
-    call = stored_call(incident)
+    call = stored_call(world, incident)
     expect call.is_in_order() and (clashes.find(state, id, call) is none) == world.is_possible()
     if not world.is_possible() {
       _ = world.calls.pop()
@@ -79,8 +82,8 @@ pub fn random_station(seed: u64) -> (World, State) {
     state.calls.insert(id, call)
     for visit in incident.visits {
       state.arrivals.insert((id, visit.person), Span {
-        from: real(visit.came),
-        until: visit.went.map(at => real(at)),
+        from: real(world, visit.came),
+        until: visit.went.map(at => real(world, at)),
       })
     }
   }
