@@ -5,9 +5,6 @@ SPEC.md leaves these open. Each has the answer that the program gives today.
 
 - **What becomes of a call that lapses with no crew?** If it's open, it's still shown as `waiting`,
   and left out of the reports, until dispatch closes it.
-- **How many minutes does a qualification save on a call that never had a crew?** Those from when
-  it would have had one until its last vehicle left, or else until it was closed or lapsed. So a call
-  that's closed late, with no `at`, can add 1,440 minutes and decide the ranking by itself.
 - **Can someone go home and come back for the same call?** Only one stay is kept. Posting again keeps
   the `left_at`, so they aren't counted as back. They have to delete the arrival and post a new one.
 - **Should the training report suggest a skill that the member has learned since?** It does, since it
@@ -20,9 +17,11 @@ SPEC.md leaves these open. Each has the answer that the program gives today.
 4. The ready time is the earliest second at which any valid seating existed. A call is only said to
    have had no crew if there was none before it ended or lapsed.
 5. The minutes that a qualification would have saved are what the calls would really have gained.
-6. Only dispatch records calls and departures, only the training officer records qualifications,
+6. However late a call with no crew is closed, or if it never is, it adds no time beyond 30 minutes
+   after its page or latest departure.
+7. Only dispatch records calls and departures, only the training officer records qualifications,
    and a member records nobody's arrival but their own.
-7. What the service has acknowledged survives a crash.
+8. What the service has acknowledged survives a crash.
 
 ## Other rules
 - A complete crew fills every seat of all the call's vehicles at once. Each vehicle also gets the time
@@ -32,6 +31,10 @@ SPEC.md leaves these open. Each has the answer that the program gives today.
 - "That day" is the day of the second being judged, by the station's clock. A qualification that runs
   out at midnight doesn't count at 00:02.
 - A call lapses 24 hours after its page or its latest departure, and nothing after that counts for it.
+- A call with no crew waits until it's closed or its last vehicle leaves, and for at most 30 minutes
+  after its page or its latest departure. Its holdups and savings stop there, and a qualification that
+  would only have given it a crew from the end of those minutes on isn't counted for it. A call that
+  gets a crew before it lapses counts its whole wait.
 - Each call is judged by itself. Someone counts for each call that they posted an arrival for, and no
   other, so they may count for two that are waiting until they leave on either.
 - An arrival is for one call. It lasts until `left_at`, and one from before the page counts from the page.

@@ -87,9 +87,10 @@ the rules that these are measured by.
 
 **Proved of each call's savings and holdups:**
 - They start from just what the records say: everyone who came is listed once, with when they were
-  present, out and qualified. A wait with no crew ends at the last departure, the close or the lapse.
+  present, out and qualified. A wait with no crew ends at the last departure or the close, and at the
+  latest 30 minutes after the page or the latest departure.
 - Each saving is exact. With that qualification, the call would first have had a crew just that many
-  seconds before its wait ended. None that would have helped is left out or counted twice.
+  seconds before its wait ended. None that would have helped in that time is left out or counted twice.
 - Each second of a wait counts once, as short of either people or skills. The missing skills' seconds
   add up to at least the time short of skills, and no skill is blamed that no seat needs.
 

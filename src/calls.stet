@@ -125,14 +125,29 @@ pub fn Call.last_second(self) -> Int? {
 // Nobody waits at the station for longer than this, though dispatch may forget to close the call.
 const longest_wait = 24h
 
+// A call with no crew counts as waiting for no longer than this.
+const longest_failed_wait = 30m
+
 // Returns the first second at which the call has lapsed.
 pub fn Call.lapses_at(self) -> Int {
   claim every second: Int { @has_lapsed(second) == (second >= result) }
 
+  @quiet_since() + longest_wait.seconds()
+}
+
+// Returns the first second that doesn't count for the call, if it has no crew.
+pub fn Call.cutoff(self) -> Int {
+  claim every second: Int { @is_cut_off(second) == (second >= result) }
+
+  @quiet_since() + longest_failed_wait.seconds()
+}
+
+// The page, or else the latest departure.
+fn Call.quiet_since(self) -> Int {
   var latest = @paged
   for vehicle in @vehicles {
     if vehicle.trip is some(trip) { latest = max(latest, trip.departed) }
   }
 
-  latest + longest_wait.seconds()
+  latest
 }

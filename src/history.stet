@@ -99,12 +99,13 @@ pub fn turnout_of(state: State, id: Str, call: Call, now: Moment, local: Zone) -
   // If it has no crew, then nor does anything from after its 30 minutes. Each holdup and saving is
   // proved to lie within this wait.
   claim not call.is_cut_off(result.waited_until(none) - 1)
+  claim every second: Int { (second >= result.cutoff) == call.is_cut_off(second) }
 
-  // A call that has no crew waits until it's closed, its last vehicle leaves, or it lapses.
+  // A call that has no crew waits until it's closed, its last vehicle leaves, or it's cut off.
   claim if call.is_possible() and not call.is_open() {
     every second: Int {
       (second >= result.waited_until(none))
-        == (call.is_closed(second) or call.have_all_left(second) or call.has_lapsed(second))
+        == (call.is_closed(second) or call.have_all_left(second) or call.is_cut_off(second))
     }
   }
 
@@ -150,7 +151,7 @@ pub fn turnout_of(state: State, id: Str, call: Call, now: Moment, local: Zone) -
   }
 
   proof seats_leave_with_vehicles(call, seats, last)
-  turnout = Turnout { paged: call.paged, last, seats, people }
+  turnout = Turnout { paged: call.paged, last, cutoff: call.cutoff(), seats, people }
   prove every skill: Text {
     if turnout.needs(skill) { skills.has(skill) }
   }

@@ -4,7 +4,7 @@ import ./turnout { Person, Qualification, Seat, Turnout }
 
 // A call that's paged at second 0, and closed at second 600.
 pub fn call(seats: [Seat], people: [Person]) -> Turnout {
-  Turnout { paged: 0, last: 599, seats, people }
+  Turnout { paged: 0, last: 599, cutoff: 1_800, seats, people }
 }
 
 pub fn seat(vehicle: Str, skills: [Str]) -> Seat {

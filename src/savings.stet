@@ -71,19 +71,20 @@ pub spec fn has_no_repeats(savings: [Saving]) -> Bool {
 }
 
 // Returns each qualification that would have given the call a crew sooner than `ready`, or given it
-// one at all. One that only completes the crew as the last vehicle leaves saves 0 seconds.
+// one at all before its cutoff. One that only completes the crew as the last vehicle leaves saves 0
+// seconds.
 pub fn find(turnout: Turnout, ready: Int?) -> List<Saving> {
   proved require turnout.lists_everyone_once() and turnout.is_ready_time(ready)
 
   // Each saving is exact: the call would have been ready that long before its wait ended.
   claim every saving in result {
     first = turnout.waited_until(ready) - saving.seconds
-    first < turnout.crewless_until(ready)
+    first < turnout.helped_until(ready)
       and would_be_ready_at(turnout, saving.member, saving.skill, first)
   }
 
   // No qualification that would have helped is left out, and none is counted twice.
-  claim misses_none(turnout, result, turnout.crewless_until(ready))
+  claim misses_none(turnout, result, turnout.helped_until(ready))
   claim has_no_repeats(result)
 
   // No qualification is said to save more time than the call waited.
@@ -91,7 +92,7 @@ pub fn find(turnout: Turnout, ready: Int?) -> List<Saving> {
     0 <= saving.seconds <= turnout.waited_until(ready) - turnout.paged
   }
 
-  (end, limit) = (turnout.wait_end(ready), ready else turnout.last + 1)
+  (end, limit) = (turnout.wait_end(ready), ready else min(turnout.last + 1, turnout.cutoff))
   var found = List<Saving>(), credited = Set<(Text, Text)>(), at = turnout.paged
   while at < limit {
     invariant at >= turnout.paged and are_exact(turnout, found, credited, end, limit)

@@ -4,8 +4,9 @@ part proofs/turnout
 import ./seating
 import ./spans { Span }
 
-// All that decides whether a call had a crew, in the seconds from `paged` through `last`.
-pub data Turnout { paged: Int, last: Int, seats: List<Seat>, people: List<Person> }
+// All that decides whether a call had a crew, in the seconds from `paged` through `last`. If it
+// had none, the seconds from `cutoff` on don't count toward its holdups or its savings.
+pub data Turnout { paged: Int, last: Int, cutoff: Int, seats: List<Seat>, people: List<Person> }
 
 // `departure` is that of the seat's vehicle.
 pub data Seat { vehicle: Text, name: Text, skills: List<Text>, departure: Departure? = none }
@@ -63,12 +64,15 @@ pub spec fn Turnout.is_ready_time(self, ready: Int?) -> Bool {
 
 pub spec fn Turnout.crewless_until(self, ready: Int?) -> Int { ready else @last + 1 }
 
+// A qualification counts for the call only if it would have given it a crew before this second.
+pub spec fn Turnout.helped_until(self, ready: Int?) -> Int { ready else min(@last + 1, @cutoff) }
+
 // When the call stopped waiting: at `ready`, or else when its last vehicle left or its time ran
 // out.
 pub spec fn Turnout.waited_until(self, ready: Int?) -> Int {
   if ready is some(first) { return first }
   is_still_here = any seat in @seats { not (seat.departure is some(left) and left.at <= @last) }
-  if is_still_here { @last + 1 } else { @last }
+  min(if is_still_here { @last + 1 } else { @last }, @cutoff)
 }
 
 pub spec fn Turnout.lists_everyone_once(self) -> Bool {
@@ -151,7 +155,7 @@ pub fn Turnout.wait_end(self, ready: Int?) -> Int {
   claim result == @waited_until(ready)
 
   have_all_left = @seats.all(seat => seat.departure is some(left) and left.at <= @last)
-  ready else if have_all_left { @last } else { @last + 1 }
+  ready else min(if have_all_left { @last } else { @last + 1 }, @cutoff)
 }
 
 // Each skill that some seat needs, once.
