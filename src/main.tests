@@ -619,6 +619,37 @@ test "a call with no crew counts for 30 minutes, however late it's closed" with 
   })
 }
 
+test "a call that nobody closes has failed once it lapses, and counts in both reports"
+    with scenarios {
+  with_server(() => {
+    station = Station.open()
+    call = station.page_without_driver()
+    shown = station.readiness(call)
+    expect shown.text_at("status") == "never_ready" and station.held_up(call) == (180, 1_620)
+    expect shown.json_at("held_up.missing_skills") == `[{"skill":"driver","seconds":1620}]`
+
+    (hours, training) =
+      (station.chief.get("/reports/hours"), station.chief.get("/reports/training"))
+    for report in [hours, training] {
+      expect report.int_at("calls") == 1 and report.int_at("still_waiting") == 0
+    }
+
+    expect hours.int_at("hours.63.never_ready") == 1
+    expect station.savings() == ["ann driver 1620", "cy driver 1620"]
+    for i in 0..2 {
+      expect training.int_at("qualifications.{i}.calls_completed") == 1
+    }
+
+    // Dispatch can still close it, which changes none of that, and correct it.
+    expect station.dispatch.post("{call}/close", `{}`).status() == 200
+    expect station.readiness(call).body == shown.body
+    expect station.chief.get("/reports/hours").body == hours.body
+    expect station.chief.get("/reports/training").body == training.body
+    expect station.depart(call, "14:09:00", ["ann", "bo"]).status() == 200
+    expect station.readiness(call).text_at("ready_at") == on_wednesday("14:09:00")
+  })
+}
+
 test "a call that gets a crew after 30 minutes counts its whole wait" with scenarios {
   with_server(() => {
     station = Station.open()
@@ -636,6 +667,10 @@ test "a qualification that only completes a crew after 30 minutes isn't counted"
     call = station.page("14:00:00")
     arrive(station.ann, call, "14:02:00")
     arrive(station.chief, call, "14:30:00")
+    expect station.readiness(call).text_at("status") == "never_ready"
+    expect station.held_up(call) == (1_800, 0)
+    expect station.chief.get("/reports/training").json_at("best") == "null"
+
     expect station.close(call, "17:00:00").status() == 200
     expect station.readiness(call).text_at("status") == "never_ready"
     expect station.held_up(call) == (1_800, 0)
