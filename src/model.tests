@@ -4,12 +4,12 @@ import random { Rng }
 
 // Everything happens in a few ticks around a midnight, between day 0 and day 1.
 pub const midnight = 10
-pub const now = 24
+const last_close = 24
 pub const people: List<Text> = ["ann", "bo", "cy", "dee"]
 pub const skills: List<Text> = ["driver", "officer", "pump"]
 
-// `pace` is how many seconds a tick lasts. Nothing changes between ticks.
-pub data World { pace: Int, calls: List<Incident>, licenses: List<License> }
+// `pace` is how many seconds a tick lasts. Nothing changes between ticks. It's read at `now`.
+pub data World { pace: Int, now: Int, calls: List<Incident>, licenses: List<License> }
 pub data License { person: Text, skill: Text, first_day: Int, last_day: Int }
 pub data Incident { paged: Int, closed: Int?, trucks: List<Truck>, visits: List<Visit> }
 pub data Truck { seats: List<List<Text>>, ride: Ride? = none }
@@ -29,13 +29,13 @@ fn World.vehicles_carrying(self, person: Str, tick: Int) -> Int {
 pub fn World.is_possible(self) -> Bool {
   people.all(
     person => List
-      .filled_by(2 * now, tick => @vehicles_carrying(person, tick))
+      .filled_by(2 * last_close, tick => @vehicles_carrying(person, tick))
       .all(count => count <= 1)
   )
 }
 
 fn World.is_licensed(self, person: Str, needed: [Text], tick: Int) -> Bool {
-  day = if tick < midnight { 0 } else { 1 }
+  day = 1 + ((tick - midnight) * @pace).floor_div(86_400)
   needed.all(
     skill => @licenses.any(
       it => it.person == person and it.skill == skill and it.first_day <= day <= it.last_day
@@ -106,9 +106,9 @@ pub data Wait { end: Int, has_crew: Bool }
 
 // Returns none if the call is still waiting.
 pub fn World.wait(self, call: Incident) -> Wait? {
-  for tick in call.paged..=now {
+  for tick in call.paged..=@now {
     no_crew = Wait { end: min(tick, @quiet_for(call, 30m)), has_crew: false }
-    if call.closed == tick { return no_crew }
+    if call.closed == tick or tick == @quiet_for(call, 24h) { return no_crew }
     if @has_crew(call, tick) { return Wait { end: tick, has_crew: true } }
     if call.has_left(tick) { return no_crew }
   }
@@ -118,8 +118,8 @@ pub fn World.wait(self, call: Incident) -> Wait? {
 
 // Returns when one of a call's trucks first had a crew, if no other needed anyone.
 pub fn World.ready_alone(self, call: Incident, truck: Truck) -> Int? {
-  for tick in call.paged..=now {
-    if call.closed == tick { return none }
+  for tick in call.paged..=@now {
+    if call.closed == tick or tick == @quiet_for(call, 24h) { return none }
     if @can_fill(call, [copy truck], tick, skills) { return tick }
     if call.has_left(tick) { return none }
   }
@@ -127,9 +127,11 @@ pub fn World.ready_alone(self, call: Incident, truck: Truck) -> Int? {
   none
 }
 
-// It has no calls yet.
+// It has no calls yet. At the slowest pace, it may be read before or after they lapse.
 pub fn random_world(edit rng: Rng) -> World {
-  World { pace: [1, 300, 1_800][rng.below(3)], calls: [], licenses: random_licenses(edit rng) }
+  pace = [1, 300, 1_800][rng.below(3)]
+  now = if pace == 1_800 { 44 + rng.below(28) } else { last_close }
+  World { pace, now, calls: [], licenses: random_licenses(edit rng) }
 }
 
 fn random_licenses(edit rng: Rng) -> List<License> {
@@ -151,7 +153,7 @@ pub fn random_incident(edit rng: Rng) -> Incident {
   earliest_close =
     trucks.filter_map(truck => truck.ride).map(ride => ride.left + 1).max() else paged
   closed = if rng.below(3) > 0 {
-    some(earliest_close + rng.below(now + 1 - earliest_close))
+    some(earliest_close + rng.below(last_close + 1 - earliest_close))
   } else {
     none
   }

@@ -66,6 +66,9 @@ fn view(state: State, id: Str, call: Call, now: Moment, local: Zone) -> Readines
     (result.status == :waiting) == (result.ready_at is none and call.is_open())
   }
 
+  // A call that nobody closes isn't shown as waiting for ever.
+  claim if call.has_lapsed(now.seconds()) { result.status != :waiting }
+
   // However late a call with no crew is closed, or if it never is, it isn't held up for long.
   spec held_up_for = result.held_up.short_of_people_seconds + result.held_up.short_of_skills_seconds
   claim if result.ready_at is none { not call.is_cut_off(call.paged + held_up_for - 1) }

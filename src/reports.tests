@@ -77,7 +77,7 @@ test "each hour's calls and holdups are the model's" (seed: u64) {
 fn model_candidate(world: World, person: Str, skill: Str) -> Candidate? {
   trained = World {
     ..world,
-    licenses: world.licenses + [License { person, skill, first_day: 0, last_day: 1 }],
+    licenses: world.licenses + [License { person, skill, first_day: 0, last_day: 2 }],
   }
 
   var seconds = 0, helped = 0, completed = 0
@@ -131,6 +131,24 @@ test "what members learn days later changes no report, whether or not its calls 
   expect by_hour(later, Period {}, now, berlin()) == by_hour(state, Period {}, now, berlin())
   expect by_qualification(later, Period {}, now, berlin())
     == by_qualification(state, Period {}, now, berlin())
+}
+
+test "days later, every call is in both reports, and closing the open ones changes neither" (
+  seed: u64,
+) {
+  (world, state) = random_station(seed)
+  now = real_now(world) + 72h
+  var closed = copy state
+  for id in state.calls.all().keys() {
+    expect closed.calls.update(id, call => { call.closed = call.closed else now.seconds() })
+  }
+
+  hours = by_hour(state, Period {}, now, berlin())
+  training = by_qualification(state, Period {}, now, berlin())
+  expect hours.calls == world.calls.size and hours.still_waiting == 0
+  expect training.calls == world.calls.size and training.still_waiting == 0
+  expect hours == by_hour(closed, Period {}, now, berlin())
+  expect training == by_qualification(closed, Period {}, now, berlin())
 }
 
 fn saving(member: Str, skill: Str, seconds: Int, helped: Int = 1, completed: Int = 0) -> Candidate {

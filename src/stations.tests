@@ -20,7 +20,7 @@ pub fn real(world: World, tick: Int) -> Int {
 }
 
 pub fn real_day(day: Int) -> Date { sunday.plus_days(day) else panic("that's a date") }
-pub fn real_now(world: World) -> Moment { Moment.from_seconds(real(world, model.now)) }
+pub fn real_now(world: World) -> Moment { Moment.from_seconds(real(world, world.now)) }
 pub fn name(text: Str) -> Name { Name.of(text) else panic("that's a name") }
 
 fn stored_vehicle(world: World, position: Int, truck: Truck) -> CallVehicle {
