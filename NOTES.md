@@ -3,8 +3,6 @@
 ## Open questions
 SPEC.md leaves these open. Each has the answer that the program gives today.
 
-- **What becomes of a call that lapses with no crew?** If it's open, it's still shown as `waiting`,
-  and left out of the reports, until dispatch closes it.
 - **Can someone go home and come back for the same call?** Only one stay is kept. Posting again keeps
   the `left_at`, so they aren't counted as back. They have to delete the arrival and post a new one.
 - **Should the training report suggest a skill that the member has learned since?** It does, since it
@@ -31,6 +29,7 @@ SPEC.md leaves these open. Each has the answer that the program gives today.
 - "That day" is the day of the second being judged, by the station's clock. A qualification that runs
   out at midnight doesn't count at 00:02.
 - A call lapses 24 hours after its page or its latest departure, and nothing after that counts for it.
+  If it had no crew, it's then `never_ready`. Dispatch can still close and correct it.
 - A call with no crew waits until it's closed or its last vehicle leaves, and for at most 30 minutes
   after its page or its latest departure. Its holdups and savings stop there, and a qualification that
   would only have given it a crew from the end of those minutes on isn't counted for it. A call that
@@ -54,7 +53,7 @@ SPEC.md leaves these open. Each has the answer that the program gives today.
   without it. If that names none, the skills are asked for one at a time, in the seats' order and then
   in reverse, and any that can't be added is missing. So a second counts for one skill or several.
 - Reports go by the local hour and day of the page. They leave out, and count as `still_waiting`, a call
-  that has no crew yet, isn't closed, and has a vehicle that hasn't left.
+  that has no crew yet, isn't closed, hasn't lapsed, and has a vehicle that hasn't left.
 - An hour's median and longest times are of the calls that had a crew. The others are its `never_ready`.
 - A saving supposes that the person always had the skill, and that everyone came and went as they did.
   The rank goes by exact seconds. Ties go to the most calls completed, and then by the member's name and

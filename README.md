@@ -81,7 +81,8 @@ the rules that these are measured by.
   skills, was at the station, and wasn't out on any call. For a vehicle that had already left, each
   was on its crew and had the skills when it left.
 - No earlier second since the page had any valid seating. A call with no ready time has had none, up
-  to its last departure, its close, its lapse or now. It's shown as `waiting` only if it's still open.
+  to its last departure, its close, its lapse or now. It's shown as `waiting` while it's open and
+  hasn't lapsed, and otherwise as `never_ready`.
 - A call lapses 24 hours after its page or its latest departure. Nothing later counts for it.
 - Each vehicle's `ready_alone_at` is the earliest such second for its own seats, or null if there's none.
 

@@ -135,6 +135,13 @@ pub fn Call.lapses_at(self) -> Int {
   @quiet_since() + longest_wait.seconds()
 }
 
+// Whether a crew is still looked for at `now`, if the call has had none.
+pub fn Call.may_get_crew(self, now: Moment) -> Bool {
+  claim if @is_possible() { result == (@is_open() and not @has_lapsed(now.seconds())) }
+
+  @last_second() is none and now.seconds() < @lapses_at()
+}
+
 // Returns the first second that doesn't count for the call, if it has no crew.
 pub fn Call.cutoff(self) -> Int {
   claim every second: Int { @is_cut_off(second) == (second >= result) }

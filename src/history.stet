@@ -102,7 +102,7 @@ pub fn turnout_of(state: State, id: Str, call: Call, now: Moment, local: Zone) -
   claim every second: Int { (second >= result.cutoff) == call.is_cut_off(second) }
 
   // A call that has no crew waits until it's closed, its last vehicle leaves, or it's cut off.
-  claim if call.is_possible() and not call.is_open() {
+  claim if call.is_possible() and (not call.is_open() or call.has_lapsed(now.seconds())) {
     every second: Int {
       (second >= result.waited_until(none))
         == (call.is_closed(second) or call.have_all_left(second) or call.is_cut_off(second))

@@ -4,7 +4,9 @@ import tasks
 import time
 import server/access_test { Customer }
 import server/request_search
-import server/scenarios { Reply, TestClient, anonymous, as_user, kill, power_loss, start, wait }
+import server/scenarios {
+  Reply, TestClient, anonymous, as_user, kill, move_clock, power_loss, start, wait,
+}
 import ./model { Incident, World }
 import ./stations
 
@@ -164,6 +166,17 @@ fn Station.open() -> Station {
 fn on_wednesday(time: Str) -> Text { "2027-02-24T{time}Z" }
 
 fn event_at(time: Str) -> json.Writer { json.object().put("at", on_wednesday(time)) }
+
+// This moves the server's clock and not the test's, so a test can only call it once.
+fn set_clock(to: Str) {
+  move_clock((time.parse(to) else panic("that's a time")) - Clock.now())
+}
+
+// Opens the station late on that Wednesday, when none of the day's calls has lapsed.
+fn Station.open_on_wednesday() -> Station {
+  set_clock(on_wednesday("23:30:00"))
+  Station.open()
+}
 
 // Returns the new call's path.
 fn Station.page(self, time: Str, vehicles: [Text] = ["engine"]) -> Text {
@@ -332,7 +345,7 @@ fn Station.readiness(self, call: Str) -> Reply { @ann.get("{call}/readiness") }
 test "a call is ready when the driver arrives, whatever happens to the vehicle later"
     with scenarios {
   with_server(() => {
-    station = Station.open()
+    station = Station.open_on_wednesday()
     station.qualify("bo", "driver")
     call = station.page("14:00:00")
     arrive(station.ann, call, "14:02:00")
@@ -355,7 +368,7 @@ test "a call is ready when the driver arrives, whatever happens to the vehicle l
 
 test "a driver who is out on another call counts once they're back" with scenarios {
   with_server(() => {
-    station = Station.open()
+    station = Station.open_on_wednesday()
     station.qualify("bo", "driver")
     (first, second) = (station.page("13:00:00", ["van"]), station.page("14:00:00"))
     expect station.depart(first, "13:05:00", ["bo"], "van").status() == 200
@@ -374,7 +387,7 @@ test "a driver who is out on another call counts once they're back" with scenari
 
 test "a qualification begins and ends at the station's midnight" with scenarios {
   with_server(() => {
-    station = Station.open()
+    station = Station.open_on_wednesday()
     station.qualify("bo", "driver", through: "2027-02-24")
     call = station.page("22:55:00")
     arrive(station.bo, call, "22:56:00")
@@ -401,7 +414,7 @@ test "a call that nobody closed isn't made ready by a qualification from weeks l
     wait(21 * 24h)
     station.qualify("ann", "driver", from: "2027-03-20")
     expect station.readiness(call).json_at("ready_at") == "null"
-    expect station.chief.get("/reports/training").json_at("best") == "null"
+    expect station.savings() == ["ann driver 1680", "bo driver 1680"]
 
     // Closing it now doesn't turn those weeks into a wait for a driver, either.
     expect station.dispatch.post("{call}/close", `{}`).status() == 200
@@ -422,11 +435,11 @@ test "a call is judged for a day after its page, or after its latest departure" 
     call = station.page("14:00:00", ["engine", "van"])
     for member in [station.ann, station.chief] { arrive(member, call, "14:02:00") }
     expect station.status_if_bo_comes(call, "2027-02-25T13:59:59Z") == "ready"
-    expect station.status_if_bo_comes(call, "2027-02-25T14:00:00Z") == "waiting"
+    expect station.status_if_bo_comes(call, "2027-02-25T14:00:00Z") == "never_ready"
 
     expect station.depart(call, "20:00:00", ["chief"], "van").status() == 200
     expect station.status_if_bo_comes(call, "2027-02-25T19:59:59Z") == "ready"
-    expect station.status_if_bo_comes(call, "2027-02-25T20:00:00Z") == "waiting"
+    expect station.status_if_bo_comes(call, "2027-02-25T20:00:00Z") == "never_ready"
 
     // However late the last vehicle leaves, the call is judged until then.
     late = `{"vehicle":"engine","crew":["bo","ann"],"at":"2027-02-28T12:00:00Z"}`
@@ -499,7 +512,7 @@ fn Station.wait_for_drivers(self) {
 
 test "the chief reads readiness by the station's hour of the week" with scenarios {
   with_server(() => {
-    station = Station.open()
+    station = Station.open_on_wednesday()
     station.wait_for_drivers()
     expect station.dispatch.get("/reports/hours").status() == 403
 
@@ -647,6 +660,22 @@ test "a call that nobody closes has failed once it lapses, and counts in both re
     expect station.chief.get("/reports/training").body == training.body
     expect station.depart(call, "14:09:00", ["ann", "bo"]).status() == 200
     expect station.readiness(call).text_at("ready_at") == on_wednesday("14:09:00")
+  })
+}
+
+test "an open call is waiting until it lapses, though its holdup stops after 30 minutes"
+    with scenarios {
+  with_server(() => {
+    station = Station.open()
+    call = station.page_without_driver()
+    set_clock("2027-02-25T13:59:59Z")
+    expect station.readiness(call).text_at("status") == "waiting"
+    expect station.held_up(call) == (180, 1_620)
+    expect station.chief.get("/reports/training").int_at("still_waiting") == 1
+
+    wait(1s)
+    expect station.readiness(call).text_at("status") == "never_ready"
+    expect station.chief.get("/reports/training").int_at("still_waiting") == 0
   })
 }
 

@@ -63,7 +63,8 @@ fn view(state: State, id: Str, call: Call, now: Moment, local: Zone) -> Readines
 
   claim (result.status == :ready) == (result.ready_at is not none)
   claim if call.is_possible() {
-    (result.status == :waiting) == (result.ready_at is none and call.is_open())
+    (result.status == :waiting)
+      == (result.ready_at is none and call.is_open() and not call.has_lapsed(now.seconds()))
   }
 
   // A call that nobody closes isn't shown as waiting for ever.
@@ -104,7 +105,7 @@ fn view(state: State, id: Str, call: Call, now: Moment, local: Zone) -> Readines
   Readiness {
     status: if crew is not none {
       :ready
-    } else if call.last_second() is none {
+    } else if call.may_get_crew(now) {
       :waiting
     } else {
       :never_ready

@@ -44,7 +44,7 @@ inline fn visit_calls(
     call = row.value()
     turnout = history.turnout_of(state, row.key(), call, now, local)
     ready = turnout.first_crew()?.at
-    if ready is none and call.last_second() is none {
+    if ready is none and call.may_get_crew(now) {
       still_waiting += 1
     } else {
       visit(turnout, ready)
