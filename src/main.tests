@@ -723,6 +723,85 @@ test "the 30 minutes begin again when a vehicle leaves" with scenarios {
   })
 }
 
+fn stay(member: TestClient, call: Str, from: Str, until: Str) -> Reply {
+  member.post("{call}/arrivals", event_at(from).put("left_at", on_wednesday(until)).finish())
+}
+
+// The member in each row of the call's arrivals.
+fn Station.arrivals(self, call: Str) -> List<Text> {
+  shown = @ann.get("{call}/arrivals")
+  List.filled_by(shown.int_at("arrivals.size"), i => shown.text_at("arrivals.{i}.member"))
+}
+
+test "someone who goes home and comes back counts again, and not in between" with scenarios {
+  with_server(() => {
+    station = Station.open()
+    station.qualify("bo", "driver")
+    call = station.page("14:00:00")
+    expect stay(station.bo, call, "14:01:00", "14:03:00").status() == 200
+    arrive(station.ann, call, "14:05:00")
+
+    back = station.bo.post("{call}/arrivals", event_at("14:08:00").finish())
+    expect back.status() == 200
+    expect back.body == `{"member":"bo","at":"2027-02-24T14:08:00Z","left_at":null}`
+    expect station.readiness(call).text_at("ready_at") == on_wednesday("14:08:00")
+    expect station.held_up(call) == (480, 0)
+    expect station.arrivals(call) == ["bo", "ann", "bo"]
+  })
+}
+
+test "a member has up to five stays, which are in order and are deleted together" with scenarios {
+  with_server(() => {
+    station = Station.open()
+    Station { ann, bo, .. } = station
+    station.qualify("bo", "driver")
+    call = station.page("14:00:00")
+    expect stay(bo, call, "14:01:00", "14:03:00").status() == 200
+    arrive(ann, call, "14:02:00")
+    for _ in 0..2 {
+      expect stay(bo, call, "14:08:00", "14:20:00").status() == 200
+    }
+
+    expect station.arrivals(call) == ["bo", "ann", "bo"]
+    expect station.readiness(call).text_at("ready_at") == on_wednesday("14:02:00")
+
+    too_early = bo.post("{call}/arrivals", event_at("14:02:30").finish())
+    expect too_early.status() == 409 and too_early.text_at("error") == "out_of_order"
+
+    for hour in 15..18 {
+      expect stay(bo, call, "{hour}:00:00", "{hour}:10:00").status() == 200
+    }
+
+    expect is_too_many(stay(bo, call, "18:00:00", "18:10:00"))
+    expect stay(bo, call, "17:05:00", "17:20:00").status() == 200
+
+    expect bo.delete("{call}/arrivals/bo").status() == 204
+    expect station.arrivals(call) == ["ann"]
+  })
+}
+
+test "someone who has gone home is back as soon as they post again" with scenarios {
+  with_server(() => {
+    station = Station.open()
+    station.qualify("bo", "driver")
+    call = station.page("14:00:00")
+    expect stay(station.bo, call, "14:01:00", "14:03:00").status() == 200
+    arrive(station.ann, call, "14:05:00")
+    set_clock(on_wednesday("14:10:00"))
+    expect station.readiness(call).text_at("status") == "waiting"
+
+    back = station.bo.post("{call}/arrivals", `{}`)
+    expect back.text_at("at") == on_wednesday("14:10:00") and back.json_at("left_at") == "null"
+    ready = station.readiness(call)
+    expect ready.text_at("ready_at") == on_wednesday("14:10:00")
+
+    wait(5m)
+    expect station.bo.post("{call}/arrivals", `{}`).body == back.body
+    expect station.readiness(call).body == ready.body
+    expect station.arrivals(call) == ["bo", "ann", "bo"]
+  })
+}
+
 fn model_time(world: World, tick: Int) -> Moment { Moment.from_seconds(stations.real(world, tick)) }
 
 // Posts one of the model's calls through the routes, and returns its path.
