@@ -1,5 +1,7 @@
 // These tests run the real server on a simulated network, disk and clock.
+import arrays
 import json
+import random
 import tasks
 import time
 import server/access_test { Customer }
@@ -7,7 +9,7 @@ import server/request_search
 import server/scenarios {
   Reply, TestClient, anonymous, as_user, kill, move_clock, power_loss, start, wait,
 }
-import ./model { Incident, World }
+import ./model { Incident, Visit, World }
 import ./stations
 
 fn with_server(scenario: fn()) {
@@ -799,6 +801,57 @@ test "someone who has gone home is back as soon as they post again" with scenari
     expect station.bo.post("{call}/arrivals", `{}`).body == back.body
     expect station.readiness(call).body == ready.body
     expect station.arrivals(call) == ["bo", "ann", "bo"]
+  })
+}
+
+fn timestamp_json(second: Int?) -> Text {
+  json.encode(time.Timestamp.of(Moment.from_seconds(second else return "null")))
+}
+
+// The visit's times are seconds since `zero`.
+fn visit_json(visit: Visit, zero: Int) -> Text {
+  (at, left_at) =
+    (timestamp_json(zero + visit.came), timestamp_json(visit.went.map(it => zero + it)))
+  "\{\"member\":\"{visit.person}\",\"at\":{at},\"left_at\":{left_at}}"
+}
+
+test "whatever arrivals are posted, each reply and the list of stays are the model's" (seed: u64)
+    with scenarios {
+  set_time_limit(2m)
+  with_server(() => {
+    station = Station.open()
+    path = "{station.page("14:00:00")}/arrivals"
+    var rng = random.new(seed), visits = List<Visit>()
+    zero = Clock.now().seconds()
+    for now in 1..60 {
+      wait(Moment.from_seconds(zero + now) - Clock.now())
+      person = ["ann", "bo"][rng.below(2)]
+      [at, left_at] = arrays.map([-4, -2], soonest => {
+        if rng.below(2) == 0 { some(now + soonest + rng.below(7)) } else { none }
+      })
+
+      var body = json.object().put("member", person)
+      if at is some(it) { body = body.put("at", Moment.from_seconds(zero + it)) }
+      if left_at is some(it) { body = body.put("left_at", Moment.from_seconds(zero + it)) }
+      reply = station.dispatch.post(path, body.finish())
+
+      own = model.after_post(
+        visits.filter(it => it.person == person),
+        person,
+        at,
+        left_at,
+        now,
+      ) catch refusal {
+        expect reply.status() == 409 and reply.text_at("error") == refusal.name
+        continue
+      }
+
+      expect reply.status() == 200 and reply.body == visit_json(own[own.size - 1], zero)
+      visits =
+        (visits.filter(it => it.person != person) + own).sorted_by(it => (it.came, it.person[..]))
+      expect station.ann.get(path).json_at("arrivals")
+        == "[{visits.map(visit => visit_json(visit, zero)).join(",")}]"
+    }
   })
 }
 

@@ -44,8 +44,9 @@ fn World.is_licensed(self, person: Str, needed: [Text], tick: Int) -> Bool {
 }
 
 fn Incident.has_come(self, person: Str, tick: Int) -> Bool {
-  if @visits.first_where(visit => visit.person == person) is some(visit) {
-    return visit.came <= tick and is_before(tick, visit.went)
+  own = @visits.filter(visit => visit.person == person)
+  if not own.is_empty() {
+    return own.any(visit => visit.came <= tick and is_before(tick, visit.went))
   }
 
   @rides().any(ride => ride.riders.has(person) and ride.left <= tick)
@@ -127,6 +128,33 @@ pub fn World.ready_alone(self, call: Incident, truck: Truck) -> Int? {
   none
 }
 
+pub type Refusal = out_of_order | too_many
+
+// Returns one person's visits to a call after they've posted an arrival at `now`.
+pub fn after_post(visits: [Visit], person: Str, at: Int?, left_at: Int?, now: Int) -> List<Visit> {
+  is_new = match (visits.last()?.went, at, left_at) {
+    (some(went), some(came), _) => came >= went
+    (some(went), none, none) => now >= went
+    else => visits.is_empty()
+  }
+
+  var after = copy visits
+  if is_new { after.push(Visit { person, came: now, went: none }) }
+  if after.size > 5 { fail Refusal.too_many }
+  edit latest = after[after.size - 1]
+  if at is some(came) { latest.came = came }
+  if left_at is some(went) { latest.went = went }
+
+  for i, visit in after {
+    if not is_before(visit.came, visit.went)
+        or after[..i].any(it => is_before(visit.came, it.went)) {
+      fail Refusal.out_of_order
+    }
+  }
+
+  after
+}
+
 // It has no calls yet. At the slowest pace, it may be read before or after they lapse.
 pub fn random_world(edit rng: Rng) -> World {
   pace = [1, 300, 1_800][rng.below(3)]
@@ -158,13 +186,20 @@ pub fn random_incident(edit rng: Rng) -> Incident {
     none
   }
 
-  visits = people.filter_map(person => {
-    if rng.below(6) == 0 { return none }
-    came = paged - 1 + rng.below(8)
-    Visit { person, came, went: sometimes_later(edit rng, came, 4) }
-  })
-
+  visits = people.flat_map(person => random_visits(edit rng, person, paged))
   Incident { paged, closed, trucks, visits }
+}
+
+// They're in order, and one may begin just as the one before it ends.
+fn random_visits(edit rng: Rng, person: Str, paged: Int) -> List<Visit> {
+  if rng.below(6) == 0 { return [] }
+  var visits = List<Visit>(), came = paged - 1 + rng.below(8)
+  loop {
+    went = sometimes_later(edit rng, came, 2)
+    visits.push(Visit { person, came, went })
+    if visits.size == 5 or rng.below(4) == 0 { return visits }
+    came = (went else return visits) + rng.below(4)
+  }
 }
 
 fn random_truck(edit rng: Rng, paged: Int) -> Truck {

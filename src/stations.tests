@@ -81,7 +81,7 @@ pub fn random_station(seed: u64) -> (World, State) {
 
     state.calls.insert(id, call)
     for visit in incident.visits {
-      state.arrivals.insert((id, visit.person), Span {
+      state.arrivals.put((id, visit.person), Span {
         from: real(world, visit.came),
         until: visit.went.map(at => real(world, at)),
       })
