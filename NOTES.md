@@ -3,14 +3,13 @@
 ## Open questions
 SPEC.md leaves these open. Each has the answer that the program gives today.
 
-- **Can someone go home and come back for the same call?** Only one stay is kept. Posting again keeps
-  the `left_at`, so they aren't counted as back. They have to delete the arrival and post a new one.
 - **Should the training report suggest a skill that the member has learned since?** It does, since it
   would have helped those calls. Pass `from` to leave out the calls before their training.
 
 ## What must always hold
 1. Nobody fills two seats of a crew.
-2. Nobody is counted for a waiting vehicle unless they're at the station, and not out on a call.
+2. Nobody is counted for a waiting vehicle unless they're at the station, and not out on a call. A
+   member counts during each of their stays, and never between them.
 3. Nobody is counted for a seat without each of its qualifications, valid that day.
 4. The ready time is the earliest second at which any valid seating existed. A call is only said to
    have had no crew if there was none before it ended or lapsed.
@@ -36,7 +35,11 @@ SPEC.md leaves these open. Each has the answer that the program gives today.
   gets a crew before it lapses counts its whole wait.
 - Each call is judged by itself. Someone counts for each call that they posted an arrival for, and no
   other, so they may count for two that are waiting until they leave on either.
-- An arrival is for one call. It lasts until `left_at`, and one from before the page counts from the page.
+- An arrival is one stay for one call. It lasts until `left_at`, and one from before the page counts
+  from the page.
+- If a member's latest stay has a `left_at`, a post whose `at` is at or after it begins a new stay. Once
+  that `left_at` has come, a post with neither time begins one now. Any other post corrects their latest
+  stay, and gets 409 `out_of_order` if that would begin before their previous one ended.
 - Someone who rode a vehicle and posted no arrival counts as arriving when it left.
 - A crew is out from the second that it departs up to the second that it returns. If no return is
   posted, it's out until the call is closed, however long that is.
@@ -61,5 +64,6 @@ SPEC.md leaves these open. Each has the answer that the program gives today.
 - A chief has only the duties that they're given, and only another chief can relieve them.
 - An inactive member can't sign in. Their records stay, and their name is never reused.
 - Limits: 2,000 members, 500 qualifications each, 200 vehicles, 10 seats a vehicle and 6 skills a seat;
-  1 to 6 vehicles, 100 arrivals and 1,000 bytes of description a call; 20 people on a vehicle.
-  One member, qualification, vehicle or arrival too many gets 409 `too_many`.
+  1 to 6 vehicles, 100 arrivals and 1,000 bytes of description a call; 20 people on a vehicle. A member
+  has up to 5 stays for a call, and each is one of its arrivals.
+  One member, qualification, vehicle, arrival or stay too many gets 409 `too_many`.

@@ -11,6 +11,7 @@ qualification would have saved the most minutes. NOTES.md has its rules and open
 
 `TIME_ZONE` is the station's, and says when days and hours begin. The other two add the first chief.
 It listens on `HOST` and `PORT` (127.0.0.1:8080), and keeps its data in `DATA` (data/).
+Back that up before replacing a build that kept one stay for each member, which can't read it afterward.
 
 In this example the chief does every job. Two people come quickly, and the driver after nine minutes.
 
@@ -39,7 +40,8 @@ In this example the chief does every job. Two people come quickly, and the drive
 Bodies are JSON, and `?` marks a field that may be left out. Members, vehicles, seats and skills have
 names of 1 to 32 lower-case letters, digits, `_` or `-`. Times are RFC 3339, and come back in UTC.
 Posting an arrival, departure, return or close again corrects it. An `at` that's left out means now,
-or the time that's already recorded.
+or the time that's already recorded. But an arrival that's posted after the member has gone home begins
+another stay, and they can have up to five for a call.
 
 | Route | Who | Body, or what it shows |
 |-|-|-|
@@ -56,13 +58,13 @@ or the time that's already recorded.
 | `POST /members/:name/qualifications` | training | `skill`, `valid_from`, `valid_through?`. Both dates count |
 | `DELETE /members/:name/qualifications/:id` | training | |
 | `POST /calls` | dispatch | `vehicles`, `at?`, `description?` |
-| `POST /calls/:id/arrivals` | member | `at?`, `left_at?` for going home again, and from dispatch `member?` |
+| `POST /calls/:id/arrivals` | member | `at?`, `left_at?` for going home again, and from dispatch `member?`. Returns the stay that it began or corrected |
 | `POST /calls/:id/departures` | dispatch | `vehicle`, `crew`, `at?`, `returned_at?` |
 | `POST /calls/:id/returns` | dispatch | `vehicle`, `at?` |
 | `POST /calls/:id/close` | dispatch | `at?` |
-| `DELETE /calls/:id`, `…/departures/:name`, `…/arrivals/:name` | whoever may post it | |
+| `DELETE /calls/:id`, `…/departures/:name`, `…/arrivals/:name` | whoever may post it | Deleting an arrival removes all of the member's stays |
 | `GET /calls` | member | Newest first. Takes `limit`, and the last page's `next` as `cursor` |
-| `GET /calls/:id`, `GET /calls/:id/arrivals` | member | What was recorded |
+| `GET /calls/:id`, `GET /calls/:id/arrivals` | member | What was recorded. The arrivals have a row for each stay, in order of `at` |
 | `GET /calls/:id/readiness` | member | `status` (`ready`, `waiting` or `never_ready`), `ready_at`, a `seating`, and what it was `held_up` by |
 | `GET /reports/hours` | chief | For each of the 168 hours: its calls, how long they took, and the missing skills, worst first |
 | `GET /reports/training` | chief | The `best` person and skill to train, and all the others that would have helped |
@@ -78,8 +80,8 @@ The proofs are about calls that return, and take the store's word for what its t
 **Proved of a call's readiness,** from the stored records to the reply's fields. src/records.stet has
 the rules that these are measured by.
 - The seating names a different member for every seat. At the ready time each had all of the seat's
-  skills, was at the station, and wasn't out on any call. For a vehicle that had already left, each
-  was on its crew and had the skills when it left.
+  skills, was at the station in one of their stays, and wasn't out on any call. For a vehicle that had
+  already left, each was on its crew and had the skills when it left.
 - No earlier second since the page had any valid seating. A call with no ready time has had none, up
   to its last departure, its close, its lapse or now. It's shown as `waiting` while it's open and
   hasn't lapsed, and otherwise as `never_ready`.
@@ -109,6 +111,7 @@ the rules that these are measured by.
 **Only tested,** against a model that tries every seating at every second:
 - Adding each call's savings and holdups into the reports, showing its holdups, and the medians.
 - Whether a second was short of people or of skills, and which skills were missing.
+- Whether a post begins a stay or corrects one. That stays don't overlap is checked on every change.
 - That the routes store the times, crews and dates that were sent, and show the call that was asked for.
 
 **Only tested,** by examples:

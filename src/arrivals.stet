@@ -7,9 +7,10 @@ import server/verbs { Verbs }
 import ./access
 import ./names { Name }
 import ./spans { Span }
-import ./state { database }
+import ./state { are_in_order, database, max_stays, State, Stays }
 import ./times { timestamp }
 
+// Each stay counts as an arrival.
 const max_per_call = 100
 
 pub fn add_routes(edit router: http.Router<Text>) {
@@ -33,14 +34,27 @@ fn view(member: Str, stay: Span) -> ArrivalView {
 fn list(_: SignedIn<Text>, request: Request, id: Str) -> Arrivals {
   database.read(request, state => {
     if not state.calls.has(id) { fail error.not_found() }
-    rows = state.arrivals.all().under(id).to_list().sorted_by(((_, stay)) => stay.from)
-    Arrivals { arrivals: rows.map((((_, member), stay)) => view(member, stay)) }
+    rows = all_stays(state, id).sorted_by(((_, stay)) => stay.from)
+    Arrivals { arrivals: rows.map(((member, stay)) => view(member, stay)) }
   })
 }
 
-// `member` is the caller if it's left out. `left_at` is for someone who went home again. Posting
-// again corrects the times that are sent, and keeps the others.
+// Each stay for this call, with its member.
+fn all_stays(state: State, id: Str) -> List<(Text, Span)> {
+  rows = state.arrivals.all().under(id).to_list()
+  rows.flat_map((((_, member), stays)) => stays.spans.map(stay => (copy member, stay)))
+}
+
+// `member` is the caller if it's left out. `left_at` is for someone who went home again. A post
+// that doesn't begin a stay corrects the latest one's times that are sent, and keeps the others.
 data Arrival is Json { member: Name?, at: Moment?, left_at: Moment? }
+
+// Whether this is the member's first post, or says that they're back after their latest stay.
+fn Arrival.begins_stay(self, stays: [Span], now: Moment) -> Bool {
+  latest = stays.last() else return true
+  left = latest.until else return false
+  if @at is some(at) { at.seconds() >= left } else { @left_at is none and now.seconds() >= left }
+}
 
 fn arrive(caller: SignedIn<Text>, request: Request, id: Str, sent: Arrival) -> Response {
   database.write(request, caller, (state, tx) => {
@@ -49,8 +63,13 @@ fn arrive(caller: SignedIn<Text>, request: Request, id: Str, sent: Arrival) -> R
     if not state.calls.has(id) { fail error.not_found() }
     _ = error.check_field("member", state.members.get(member), "is unknown")
 
-    recorded = state.arrivals.get((id, member))
-    if recorded is none and state.arrivals.count_under(id) >= max_per_call {
+    var stays = state.arrivals.get((id, member))?.spans else []
+    recorded = if sent.begins_stay(stays, tx.now) { none } else { stays.pop() }
+    if stays.size >= max_stays {
+      fail error.conflict("that member has too many stays for this call", code: "too_many")
+    }
+
+    if recorded is none and all_stays(state, id).size >= max_per_call {
       fail error.conflict("that call has too many arrivals", code: "too_many")
     }
 
@@ -63,7 +82,12 @@ fn arrive(caller: SignedIn<Text>, request: Request, id: Str, sent: Arrival) -> R
       fail error.conflict("a member leaves after they arrive", code: "out_of_order")
     }
 
-    state.arrivals.put((id, member), stay)
+    stays.push(stay)
+    if not are_in_order(stays) {
+      fail error.conflict("a stay can't begin before the previous one ended", code: "out_of_order")
+    }
+
+    state.arrivals.put((id, member), Stays { spans: stays })
     http.json_of(200, view(member, stay))
   })
 }

@@ -39,7 +39,8 @@ spec fn is_seat(seat: Seat, vehicle: CallVehicle, wanted: state.Seat) -> Bool {
 pub spec fn is_record_of(records: Records, turnout: Turnout, person: Person) -> Bool {
   Records { state, id, call, local, .. } = records
   every second in turnout.paged..=turnout.last {
-    person.present.has(second) == is_at_station(state, id, call, person.name, second)
+    (any stay in person.stays { stay.has(second) })
+        == is_at_station(state, id, call, person.name, second)
       and (any trip in person.trips { trip.has(second) }) == is_out(state, person.name, second)
       and every skill: Text {
         if turnout.needs(skill) {
@@ -129,7 +130,7 @@ pub fn turnout_of(state: State, id: Str, call: Call, now: Moment, local: Zone) -
 
   people = stays.map((name, present) => Person {
     name,
-    present,
+    stays: present,
     trips: times_out(trips, name),
     qualifications: qualifications_of(state, name, skills, period, local),
   })
@@ -139,7 +140,7 @@ pub fn turnout_of(state: State, id: Str, call: Call, now: Moment, local: Zone) -
   }
 
   // One fact at a time, which keeps the proof quick.
-  prove every person in people { stays.get(person.name) == person.present }
+  prove every person in people { stays.get(person.name) == person.stays }
   prove every person in people {
     every second in call.paged..=last {
       (any trip in person.trips { trip.has(second) }) == is_out(state, person.name, second)
@@ -233,11 +234,11 @@ fn seats_on(vehicle: CallVehicle) -> List<Seat> {
 
 // Returns when each person was at the station, by name, so that nobody is there twice. Someone who
 // rode a vehicle and posted no arrival is only known to have been there once it left.
-fn responders(state: State, id: Str, call: Call) -> Map<Text, Span> {
+fn responders(state: State, id: Str, call: Call) -> Map<Text, List<Span>> {
   claim every member: Text {
     every second: Int {
       is_at_station(state, id, call, member, second)
-        == (result.get(member) is some(stay) and stay.has(second))
+        == (result.get(member) is some(own) and any stay in own { stay.has(second) })
     }
   }
 
@@ -247,14 +248,18 @@ fn responders(state: State, id: Str, call: Call) -> Map<Text, Span> {
     }
   }
 
-  var stays = Map<Text, Span>()
+  var stays = Map<Text, List<Span>>()
   for row in state.arrivals.all().under(id) {
     invariant every member: Text {
       stays.get(member)
-        == if _rest.rows_left().has((id, member)) { none } else { state.arrivals.row((id, member)) }
+        == if _rest.rows_left().has((id, member)) {
+          none
+        } else {
+          state.arrivals.row((id, member))?.spans
+        }
     }
 
-    stays[row.key().1] = row.value()
+    stays[row.key().1] = row.value().spans
   }
 
   trips = call.trips().sorted_by(trip => trip.departed)
@@ -265,7 +270,7 @@ fn responders(state: State, id: Str, call: Call) -> Map<Text, Span> {
       invariant are_stays(state, id, trips[..done + 1], stays) and has_riders(trips[..done], stays)
       invariant every i in 0..position { stays.has(trip.crew[i]) }
 
-      if not stays.has(name) { stays[name] = Span { from: trip.departed } }
+      if not stays.has(name) { stays[name] = [Span { from: trip.departed }] }
     }
   }
 

@@ -804,6 +804,20 @@ test "someone who has gone home is back as soon as they post again" with scenari
   })
 }
 
+test "a return that the member and dispatch post at once is one stay" with scenarios {
+  with_server(() => {
+    station = Station.open()
+    call = station.page("14:00:00")
+    expect stay(station.bo, call, "14:01:00", "14:03:00").status() == 200
+    statuses = simulate(only: [], () => tasks.map_index(2, i => {
+      client = if i == 0 { station.bo } else { station.dispatch }
+      client.post("{call}/arrivals", `{"member":"bo"}`).status()
+    }))
+
+    expect statuses == [200, 200] and station.arrivals(call) == ["bo", "bo"]
+  })
+}
+
 fn timestamp_json(second: Int?) -> Text {
   json.encode(time.Timestamp.of(Moment.from_seconds(second else return "null")))
 }
@@ -824,7 +838,7 @@ test "whatever arrivals are posted, each reply and the list of stays are the mod
     var rng = random.new(seed), visits = List<Visit>()
     zero = Clock.now().seconds()
     for now in 1..60 {
-      wait(Moment.from_seconds(zero + now) - Clock.now())
+      wait(Moment.from_seconds(zero + now) + 500ms - Clock.now())
       person = ["ann", "bo"][rng.below(2)]
       [at, left_at] = arrays.map([-4, -2], soonest => {
         if rng.below(2) == 0 { some(now + soonest + rng.below(7)) } else { none }
@@ -1067,6 +1081,14 @@ test "a limit refuses one more member, arrival or qualification, but not a corre
     }
 
     expect station.dispatch.post("{call}/arrivals", `{"member":"m100"}`).status() == 200
+
+    // A second stay takes one of the call's arrivals too.
+    whole_stay = event_at("14:01:00").put("left_at", on_wednesday("14:02:00")).put("member", "m100")
+    expect station.dispatch.post("{call}/arrivals", whole_stay.finish()).status() == 200
+    expect is_too_many(station.dispatch.post("{call}/arrivals", `{"member":"m100"}`))
+    expect station.dispatch.delete("{call}/arrivals/m101").status() == 204
+    expect station.dispatch.post("{call}/arrivals", `{"member":"m100"}`).status() == 200
+    expect is_too_many(station.dispatch.post("{call}/arrivals", `{"member":"m101"}`))
 
     for _ in 0..500 { station.qualify("ann", "driver") }
     one_more = `{"skill":"pump","valid_from":"2027-01-01"}`

@@ -9,7 +9,10 @@ import ./turnout { Seat }
 
 // Someone who rode a vehicle and posted no arrival is only known to have been there once it left.
 pub spec fn is_at_station(state: State, id: Str, call: Call, member: Str, second: Int) -> Bool {
-  if state.arrivals.row((id, member)) is some(stay) { return stay.has(second) }
+  if state.arrivals.row((id, member)) is some(stays) {
+    return any stay in stays.spans { stay.has(second) }
+  }
+
   any vehicle in call.vehicles {
     vehicle.trip is some(trip) and trip.crew.has(member) and trip.departed <= second
   }

@@ -14,5 +14,5 @@ pub fn seat(vehicle: Str, skills: [Str]) -> Seat {
 // Someone who stays once they've arrived, and whose qualifications never run out.
 pub fn person(name: Str, arrives: Int, skills: [Str]) -> Person {
   qualifications = skills.map(skill => Qualification { skill, valid: Span { from: 0 } })
-  Person { name, present: Span { from: arrives }, qualifications }
+  Person { name, stays: [Span { from: arrives }], qualifications }
 }

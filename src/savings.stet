@@ -23,7 +23,7 @@ spec fn could_sit(person: Person, member: Str, taught: Str, seat: Seat, second: 
   } else if seat.departure is some(left) and left.at <= second {
     left.crew.has(person.name) and would_qualify(person, taught, seat, left.at)
   } else {
-    person.present.has(second)
+    (any stay in person.stays { stay.has(second) })
       and (every trip in person.trips { not trip.has(second) })
       and would_qualify(person, taught, seat, second)
   }

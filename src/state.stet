@@ -41,6 +41,26 @@ pub data Qualification { skill: Name, valid_from: Date, valid_through: Date? = n
 
 pub Qualification is Json
 
+pub const max_stays = 5
+
+// When one member was at the station for one call, from their first stay to their latest.
+pub data Stays { spans: List<Span> } where 1 <= spans.size <= max_stays and are_in_order(spans)
+
+// Before version 2, a row was a member's only stay.
+pub Stays is store.Row {
+  version = 2
+  fn upgrade(take old: Span) -> Stays { Stays { spans: [old] } }
+}
+
+// Whether each has ended by the time that the next begins.
+pub fn are_in_order(stays: [Span]) -> Bool {
+  for i in 1..stays.size {
+    if not (stays[i - 1].until is some(left) and left <= stays[i].from) { return false }
+  }
+
+  true
+}
+
 // absences.stet explains `away`.
 pub data CallIndexes { paged: store.Index<Int>, away: store.Index<(Int, Int)> }
 
@@ -60,7 +80,7 @@ pub type State {
   pub calls: store.Table<Text, Call, store.InMemory, CallIndexes> = store.Table(),
 
   // When each member was at the station for each call, by call and member.
-  pub arrivals: store.Table<(Text, Text), Span> = store.Table(),
+  pub arrivals: store.Table<(Text, Text), Stays> = store.Table(),
 }
 
 pub State is store.Tables

@@ -11,7 +11,7 @@ fn station() -> State {
   }
 
   state.calls.insert("0", new_call())
-  state.arrivals.insert(("0", "ann"), Span { from: 150 })
+  state.arrivals.insert(("0", "ann"), Stays { spans: [Span { from: 150 }] })
   state
 }
 
@@ -127,6 +127,9 @@ test "only dispatch changes someone else's arrival" {
 }
 
 test "an arrival belongs to a call" {
-  expect not is_allowed("ann", state => state.arrivals.put(("1", "ann"), Span { from: 150 }))
+  expect not is_allowed("ann", state => state.arrivals.put(("1", "ann"), Stays {
+    spans: [Span { from: 150 }],
+  }))
+
   expect not is_allowed("dispatch", state => state.calls.remove("0"))
 }

@@ -8,7 +8,7 @@ import ./clashes
 import ./model { Incident, Truck, World }
 import ./names { Name }
 import ./spans { Span }
-import ./state { Member, Qualification, Seat, State }
+import ./state { Member, Qualification, Seat, State, Stays }
 
 // The model's midnight is the one between a Sunday and a Monday in Berlin.
 const sunday = Date { year: 2027, month: 1, day: 3 }
@@ -80,11 +80,13 @@ pub fn random_station(seed: u64) -> (World, State) {
     }
 
     state.calls.insert(id, call)
-    for visit in incident.visits {
-      state.arrivals.put((id, visit.person), Span {
+    for person, visits in incident.visits.group_by(visit => visit.person) {
+      spans = visits.map(visit => Span {
         from: real(world, visit.came),
         until: visit.went.map(at => real(world, at)),
       })
+
+      state.arrivals.insert((id, person), Stays { spans })
     }
   }
 

@@ -14,7 +14,7 @@ pub data Departure { at: Int, crew: List<Text> }
 
 pub data Person {
   name: Text,
-  present: Span,           // When they were at the station for this call.
+  stays: List<Span>,       // When they were at the station for this call.
   trips: List<Span> = [],  // When they were out on a vehicle, for this call or another.
   qualifications: List<Qualification> = [],
 }
@@ -36,7 +36,7 @@ pub spec fn may_sit(person: Person, seat: Seat, second: Int) -> Bool {
   if seat.departure is some(left) and left.at <= second {
     left.crew.has(person.name) and is_qualified(person, seat, left.at)
   } else {
-    person.present.has(second)
+    (any stay in person.stays { stay.has(second) })
       and (every trip in person.trips { not trip.has(second) })
       and is_qualified(person, seat, second)
   }
@@ -194,7 +194,8 @@ fn Person.next_change(self, after: Int, limit: Int) -> Int {
   proved require after < limit
   claim after < result <= limit and @is_steady(after, result)
 
-  var next = @present.next_change(after, limit)
+  var next = limit
+  for stay in @stays { next = stay.next_change(after, next) }
   for trip in @trips { next = trip.next_change(after, next) }
   for held in @qualifications { next = held.valid.next_change(after, next) }
   next
@@ -208,7 +209,7 @@ pub fn Person.fits(self, seat: Seat, second: Int) -> Bool {
     return left.crew.has(@name) and @holds_all(seat.skills, left.at)
   }
 
-  @present.has(second)
+  @stays.any(stay => stay.has(second))
     and not @trips.any(trip => trip.has(second))
     and @holds_all(seat.skills, second)
 }

@@ -23,7 +23,7 @@ test "someone who is out counts from the second that they're back" {
 }
 
 test "a crew that lasted for one second is found" {
-  ann = Person { name: "ann", present: Span { from: 10, until: 51 } }
+  ann = Person { name: "ann", stays: [Span { from: 10, until: 51 }] }
   seats = [seat("engine", []), seat("engine", [])]
   expect ready_at(call(seats, [ann, person("bo", 50, [])])) == 50
   expect ready_at(call(seats, [ann, person("bo", 51, [])])) is none

@@ -10,12 +10,13 @@ proof fn seats_leave_with_vehicles(call: Call, seats: [Seat], second: Int) {
 
 // Each posted arrival is kept. Anyone else is there from the first of these trips that they were
 // on.
-spec fn are_stays(state: State, id: Str, trips: [Trip], stays: Map<Text, Span>) -> Bool {
+spec fn are_stays(state: State, id: Str, trips: [Trip], stays: Map<Text, List<Span>>) -> Bool {
   every member: Text {
-    if state.arrivals.row((id, member)) is some(stay) {
-      stays.get(member) == stay
-    } else if stays.get(member) is some(stay) {
-      stay.until is none
+    if state.arrivals.row((id, member)) is some(posted) {
+      stays.get(member) == posted.spans
+    } else if stays.get(member) is some(own) {
+      own is [stay]
+        and stay.until is none
         and (any trip in trips { trip.crew.has(member) and trip.departed == stay.from })
         and every trip in trips {
           if trip.crew.has(member) { stay.from <= trip.departed }
@@ -24,7 +25,7 @@ spec fn are_stays(state: State, id: Str, trips: [Trip], stays: Map<Text, Span>) 
   }
 }
 
-spec fn has_riders(trips: [Trip], stays: Map<Text, Span>) -> Bool {
+spec fn has_riders(trips: [Trip], stays: Map<Text, List<Span>>) -> Bool {
   every trip in trips {
     every member in trip.crew { stays.has(member) }
   }

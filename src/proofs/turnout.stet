@@ -2,7 +2,7 @@
 part of turnout
 
 spec fn Person.is_steady(self, after: Int, before: Int) -> Bool {
-  @present.is_steady(after, before)
+  (every stay in @stays { stay.is_steady(after, before) })
     and (every trip in @trips { trip.is_steady(after, before) })
     and every held in @qualifications { held.valid.is_steady(after, before) }
 }
