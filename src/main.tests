@@ -725,6 +725,36 @@ test "the 30 minutes begin again when a vehicle leaves" with scenarios {
   })
 }
 
+test "the training report leaves out someone who has learned the skill since" with scenarios {
+  with_server(() => {
+    station = Station.open()
+    arrive(station.bo, station.page_without_driver(), "14:09:00")
+    station.qualify("ann", "driver", from: "2027-02-26", through: "2027-02-28")
+    expect station.savings() == ["ann driver 360", "cy driver 360"]
+
+    no_end = `{"skill":"driver","valid_from":"2027-02-26"}`
+    expect station.training.post("/members/ann/qualifications", no_end).status() == 201
+    expect station.savings() == ["cy driver 360"]
+    expect station.savings("?through=2027-02-24") == ["cy driver 360"]
+    expect station.chief.get("/reports/training").text_at("best.member") == "cy"
+  })
+}
+
+test "a skill is suggested until the station's midnight at which it begins, and again once it ends"
+    with scenarios {
+  with_server(() => {
+    station = Station.open()
+    arrive(station.bo, station.page_without_driver(), "14:09:00")
+    station.qualify("ann", "driver", from: "2027-02-26", through: "2027-02-28")
+    station.qualify("cy", "driver", from: "2027-03-01", through: "9999-12-31")
+    station.qualify("cy", "pump", from: "0001-01-01", through: "9999-12-31")
+    set_clock("2027-02-28T22:59:59Z")
+    expect station.savings() == ["cy driver 360"]
+    wait(1s)
+    expect station.savings() == ["ann driver 360"]
+  })
+}
+
 fn stay(member: TestClient, call: Str, from: Str, until: Str) -> Reply {
   member.post("{call}/arrivals", event_at(from).put("left_at", on_wednesday(until)).finish())
 }
