@@ -34,7 +34,7 @@ pub fn World.is_possible(self) -> Bool {
   )
 }
 
-fn World.is_licensed(self, person: Str, needed: [Text], tick: Int) -> Bool {
+pub fn World.is_licensed(self, person: Str, needed: [Text], tick: Int) -> Bool {
   day = 1 + ((tick - midnight) * @pace).floor_div(86_400)
   needed.all(
     skill => @licenses.any(

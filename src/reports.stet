@@ -9,6 +9,7 @@ import server/verbs { Verbs }
 import ./access
 import ./history
 import ./hours { HourView, Week }
+import ./records { has_skill }
 import ./savings
 import ./state { database, State }
 import ./times
@@ -110,6 +111,11 @@ fn show_training(caller: SignedIn<Text>, request: Request, period: Period) -> Tr
 pub fn by_qualification(state: State, period: Period, now: Moment, local: Zone) -> TrainingReport {
   claim is_ranked(result.qualifications) and result.best == result.qualifications.first()
   claim every it in result.qualifications { is_rounded(it) }
+
+  // The chief is never told to teach someone a skill that they hold.
+  claim every it in result.qualifications {
+    not has_skill(state, local, it.member, it.skill, now.seconds())
+  }
 
   var totals = Map<(Text, Text), Total>(), calls = 0
   still_waiting = visit_calls(state, period, now, local, (turnout, ready) => {

@@ -1,4 +1,5 @@
 // Compares all the way from the stored records to the reports with the model in model.tests.
+import random
 import ./model { Incident, License, World }
 import ./state { Qualification }
 import ./stations { berlin, random_station, real_now }
@@ -73,8 +74,9 @@ test "each hour's calls and holdups are the model's" (seed: u64) {
   }
 }
 
-// Returns none if the qualification helps no call.
+// Returns none if the qualification helps no call, or is held today.
 fn model_candidate(world: World, person: Str, skill: Str) -> Candidate? {
+  if world.is_licensed(person, [skill], world.now) { return none }
   trained = World {
     ..world,
     licenses: world.licenses + [License { person, skill, first_day: 0, last_day: 2 }],
@@ -131,6 +133,33 @@ test "what members learn days later changes no report, whether or not its calls 
   expect by_hour(later, Period {}, now, berlin()) == by_hour(state, Period {}, now, berlin())
   expect by_qualification(later, Period {}, now, berlin())
     == by_qualification(state, Period {}, now, berlin())
+}
+
+test "a later qualification takes just its own row off the report, on just the days that it's valid" (
+  seed: u64,
+) {
+  (world, state) = random_station(seed)
+  var later = copy state, rng = random.new(seed +% 1), held = Set<(Text, Text)>()
+  today = 4 + rng.below(3)
+  for i in 0..10 {
+    (person, skill) = (model.people[rng.below(4)], model.skills[rng.below(3)])
+    first = 4 + rng.below(3)
+    last = first + rng.below(2)
+    later.qualifications.insert((person, "later{i}"), Qualification {
+      skill: stations.name(skill),
+      valid_from: stations.real_day(first),
+      valid_through: stations.real_day(last),
+    })
+
+    if first <= today <= last { held.add((person, skill)) }
+  }
+
+  midnight = berlin().start_of_day(stations.real_day(today))
+  for now in [midnight, midnight + 24h - 1s] {
+    expected = by_qualification(state, Period {}, now, berlin()).qualifications
+      .filter(it => not held.has((it.member, it.skill)))
+    expect by_qualification(later, Period {}, now, berlin()).qualifications == expected
+  }
 }
 
 test "days later, every call is in both reports, and closing the open ones changes neither" (
