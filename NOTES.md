@@ -3,8 +3,6 @@
 ## Open questions
 SPEC.md leaves these open. Each has the answer that the program gives today.
 
-- **Should the training report suggest a skill that the member has learned since?** It does, since it
-  would have helped those calls. Pass `from` to leave out the calls before their training.
 
 ## What must always hold
 1. Nobody fills two seats of a crew.
@@ -13,7 +11,8 @@ SPEC.md leaves these open. Each has the answer that the program gives today.
 3. Nobody is counted for a seat without each of its qualifications, valid that day.
 4. The ready time is the earliest second at which any valid seating existed. A call is only said to
    have had no crew if there was none before it ended or lapsed.
-5. The minutes that a qualification would have saved are what the calls would really have gained.
+5. The minutes that a qualification would have saved are what the calls would really have gained,
+   and it's never one that the member holds today.
 6. However late a call with no crew is closed, or if it never is, it adds no time beyond 30 minutes
    after its page or latest departure.
 7. Only dispatch records calls and departures, only the training officer records qualifications,
@@ -61,6 +60,8 @@ SPEC.md leaves these open. Each has the answer that the program gives today.
 - A saving supposes that the person always had the skill, and that everyone came and went as they did.
   The rank goes by exact seconds. Ties go to the most calls completed, and then by the member's name and
   the skill's. Minutes are rounded to the nearest tenth, and a half goes up. Inactive members aren't suggested.
+- The training report leaves out each skill that the member holds today, by the station's clock, whatever
+  days it covers. One that has run out, or hasn't begun, is still suggested.
 - A chief has only the duties that they're given, and only another chief can relieve them.
 - An inactive member can't sign in. Their records stay, and their name is never reused.
 - Limits: 2,000 members, 500 qualifications each, 200 vehicles, 10 seats a vehicle and 6 skills a seat;

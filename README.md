@@ -67,7 +67,7 @@ another stay, and they can have up to five for a call.
 | `GET /calls/:id`, `GET /calls/:id/arrivals` | member | What was recorded. The arrivals have a row for each stay, in order of `at` |
 | `GET /calls/:id/readiness` | member | `status` (`ready`, `waiting` or `never_ready`), `ready_at`, a `seating`, and what it was `held_up` by |
 | `GET /reports/hours` | chief | For each of the 168 hours: its calls, how long they took, and the missing skills, worst first |
-| `GET /reports/training` | chief | The `best` person and skill to train, and all the others that would have helped |
+| `GET /reports/training` | chief | The `best` person and skill to train, and all the others that would have helped, apart from those held today |
 | `GET /healthz` | anyone | |
 
 Both reports take the dates `from` and `through`, and cover every call without them. Over 3,000 calls,
@@ -98,7 +98,8 @@ the rules that these are measured by.
   add up to at least the time short of skills, and no skill is blamed that no seat needs.
 
 **Proved of the training report:** it's ranked by seconds saved, then calls completed, then name, and
-`best` is the first. Its minutes are its seconds to the nearest tenth of a minute.
+`best` is the first. Its minutes are its seconds to the nearest tenth of a minute. It never suggests a
+skill that the member holds today. That it keeps all the other rows is only tested.
 
 **Proved for every route,** and also checked on each change before it's saved:
 - Only an active member with the duty changes calls, qualifications, vehicles or the roster, except

@@ -416,7 +416,7 @@ test "a call that nobody closed isn't made ready by a qualification from weeks l
     wait(21 * 24h)
     station.qualify("ann", "driver", from: "2027-03-20")
     expect station.readiness(call).json_at("ready_at") == "null"
-    expect station.savings() == ["ann driver 1680", "bo driver 1680"]
+    expect station.savings() == ["bo driver 1680"]
 
     // Closing it now doesn't turn those weeks into a wait for a driver, either.
     expect station.dispatch.post("{call}/close", `{}`).status() == 200

@@ -117,21 +117,42 @@ pub fn by_qualification(state: State, period: Period, now: Moment, local: Zone) 
     not has_skill(state, local, it.member, it.skill, now.seconds())
   }
 
-  var totals = Map<(Text, Text), Total>(), calls = 0
+  var totals = Map<Text, Map<Text, Total>>(), calls = 0  // by member and then skill
   still_waiting = visit_calls(state, period, now, local, (turnout, ready) => {
     calls += 1
     for saving in savings.find(turnout, ready) {
-      edit total = totals.get_or_insert((saving.member, saving.skill), Total {})
+      edit total = totals.get_or_insert(saving.member, Map()).get_or_insert(saving.skill, Total {})
       total.seconds += saving.seconds
       total.helped += 1
       if ready is none { total.completed += 1 }
     }
   })
 
-  // Someone who has left can't be trained.
-  totals.retain(((member, _), _) => state.members.get(member)?.is_active == true)
-  ranked = rank(totals.map(((member, skill), total) => candidate(member, skill, total)))
+  var candidates = List<Candidate>()
+  for member, own in totals { candidates.append(teachable(state, member, own, now, local)) }
+  ranked = rank(candidates)
   TrainingReport { calls, still_waiting, best: ranked.first(), qualifications: ranked }
+}
+
+// Someone who has left can't be trained, and nobody needs a skill that they hold today.
+fn teachable(
+  state: State,
+  member: Str,
+  totals: Map<Text, Total>,
+  now: Moment,
+  local: Zone,
+) -> List<Candidate> {
+  claim every it in result {
+    is_rounded(it) and not has_skill(state, local, it.member, it.skill, now.seconds())
+  }
+
+  if state.members.get(member)?.is_active != true { return [] }
+  held = history.skills_held(state, member, Set.of(totals.keys()), now.seconds(), local)
+  totals.filter_map((skill, total) => if held.has(skill) {
+    none
+  } else {
+    candidate(member, skill, total)
+  })
 }
 
 fn rank(candidates: [Candidate]) -> List<Candidate> {

@@ -117,14 +117,19 @@ test "each qualification saves what it does in the model, and they're ranked by 
   expect report.calls + report.still_waiting == world.calls.size
 }
 
-test "what members learn days later changes no report, whether or not its calls were closed" (
+test "what members learn days later and then lose changes no report, whether or not its calls were closed" (
   seed: u64,
 ) {
   (world, state) = random_station(seed)
   var later = copy state
   for person in model.people {
     for skill in model.skills {
-      learned = Qualification { skill: stations.name(skill), valid_from: stations.real_day(3) }
+      learned = Qualification {
+        skill: stations.name(skill),
+        valid_from: stations.real_day(3),
+        valid_through: stations.real_day(300),
+      }
+
       later.qualifications.insert((person, skill), learned)
     }
   }
