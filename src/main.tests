@@ -1136,3 +1136,29 @@ test "a station has up to 200 vehicles, and can still change one of them" with s
     expect chief.get("/vehicles").int_at("vehicles.size") == 200
   })
 }
+
+// Its ten seats need 60 different skills between them.
+fn odd_vehicle() -> Text {
+  seats = List.filled_by(10, seat => {
+    skills = List.filled_by(6, i => "skill{6 * seat + i}")
+    json.object().put("name", "seat{seat}").put("skills", skills).finish()
+  })
+
+  "\{\"seats\":[{seats.join(",")}]}"
+}
+
+test "a call's vehicles need up to 60 different skills" with scenarios {
+  with_server(() => {
+    Station { chief, dispatch, .. } = Station.open()
+    for name in ["odd", "twin"] {
+      expect chief.put("/vehicles/{name}", odd_vehicle()).status() == 200
+    }
+
+    expect dispatch.post("/calls", `{"vehicles":["odd"]}`).status() == 201
+    expect is_too_many(dispatch.post("/calls", `{"vehicles":["odd","engine"]}`))
+    expect dispatch.get("/calls").int_at("calls.size") == 1
+
+    // A skill counts once, however many seats need it.
+    expect dispatch.post("/calls", `{"vehicles":["odd","twin","van"]}`).status() == 201
+  })
+}
