@@ -82,6 +82,13 @@ fn Call.is_trip_in_order(self, trip: Trip) -> Bool {
     and not (@closed is some(closed) and closed <= trip.departed)
 }
 
+// The time that it takes to judge a call grows steeply with the different skills that it needs.
+pub const max_skills = 60
+
+pub fn Call.skill_count(self) -> Int {
+  Set.of(@vehicles.flat_map(vehicle => vehicle.seats.flat_map(seat => seat.skills))).size
+}
+
 pub fn Call.trips(self) -> List<Trip> { @vehicles.filter_map(vehicle => vehicle.trip) }
 
 pub fn Call.time_out(self, trip: Trip) -> Span {

@@ -4,7 +4,7 @@ import time { Date }
 import server/saved_state { Tx }
 import server/store
 import ./absences
-import ./calls { Call }
+import ./calls { Call, max_skills }
 import ./clashes
 import ./names { Name }
 import ./spans { Span }
@@ -159,6 +159,14 @@ pub State is saved_state.Stored {
     has_vehicle = calls.all_new_values(before.calls, call => call.vehicles.size, count => count > 0)
     kept_has_vehicle = tx.keeps_rule("a call asks for a vehicle", has_vehicle)
     proved require kept_has_vehicle
+
+    // A call from before this limit may be over it, and can still be corrected.
+    few_skills = calls.all_changes(before.calls, (_, was, now) => {
+      not (was is none and now is some(call) and call.skill_count() > max_skills)
+    })
+
+    kept_few_skills = tx.keeps_rule("a new call doesn't need too many skills", few_skills)
+    proved require kept_few_skills
 
     no_clash = calls.all_changes(
       before.calls,

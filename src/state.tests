@@ -1,5 +1,6 @@
 // These tests break each rule in `State.rules` on purpose. The routes never do, so nothing else
 // would notice if a rule were weakened or removed.
+import ./stations
 
 // Ann has no duty, and each of the others is named after theirs. An account's id is its name.
 // Ann has arrived for call 0.
@@ -16,7 +17,10 @@ fn station() -> State {
 }
 
 fn is_allowed(account_id: Str, make_edit: fn(edit State)) -> Bool {
-  before = station()
+  is_allowed_on(station(), account_id, make_edit)
+}
+
+fn is_allowed_on(before: State, account_id: Str, make_edit: fn(edit State)) -> Bool {
   var after = copy before, tx = saved_state.fake_tx(account_id, Moment.epoch())
   make_edit(edit after)
   saved_state.run_rules(before, after, edit tx)
@@ -77,6 +81,28 @@ test "a call's events are in order" {
 test "a call asks for a vehicle" {
   empty = Call { ..new_call(), vehicles: [] }
   expect not is_allowed("dispatch", state => state.calls.put(each("0", "1"), empty))
+}
+
+// Each skill is needed twice, on two vehicles of its own.
+fn call_needing(skills: Int) -> Call {
+  vehicles = List.filled_by(2 * skills, i => calls.CallVehicle {
+    name: "v{i}",
+    seats: [Seat { name: "crew", skills: [stations.name("skill{i / 2}")] }],
+  })
+
+  Call { ..new_call(), vehicles }
+}
+
+test "a new call needs up to 60 skills, and a stored one that needs more can still be closed" {
+  skills = each(1, 60, 61, 360)
+  expect is_allowed("dispatch", state => state.calls.put("1", call_needing(skills)))
+    == (skills <= 60)
+
+  var before = station()
+  before.calls.put("1", call_needing(skills))
+  expect is_allowed_on(before, "dispatch", state => {
+    state.calls.put("1", Call { ..call_needing(skills), closed: 200 })
+  })
 }
 
 // A call on which Ann rode a vehicle for each of these times.
