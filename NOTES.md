@@ -66,5 +66,6 @@ SPEC.md leaves these open. Each has the answer that the program gives today.
 - An inactive member can't sign in. Their records stay, and their name is never reused.
 - Limits: 2,000 members, 500 qualifications each, 200 vehicles, 10 seats a vehicle and 6 skills a seat;
   1 to 6 vehicles, 100 arrivals and 1,000 bytes of description a call; 20 people on a vehicle. A member
-  has up to 5 stays for a call, and each is one of its arrivals.
-  One member, qualification, vehicle, arrival or stay too many gets 409 `too_many`.
+  has up to 5 stays for a call, and each is one of its arrivals. One member, qualification, vehicle,
+  arrival or stay too many gets 409 `too_many`.
+- A stored call from before the limit of 60 different skills stays, and can still be closed and corrected.

@@ -71,8 +71,9 @@ another stay, and they can have up to five for a call.
 | `GET /healthz` | anyone | |
 
 Both reports take the dates `from` and `through`, and cover every call without them. Over 3,000 calls,
-each takes under half a second. A call with 60 seats, 100 people and 60 different skills takes a few
-seconds by itself. With the 360 skills that the limits allow, its readiness can time out with 504.
+each takes under half a second. A new call's vehicles may need up to 60 different skills between them,
+and one that needs more gets 409 `too_many`. A call with that many, 60 seats and 100 people takes a few
+seconds by itself.
 
 ## What's proved, and what's tested
 The proofs are about calls that return, and take the store's word for what its tables and indexes hold.
@@ -107,6 +108,7 @@ skill that the member holds today. That it keeps all the other rows is only test
   someone else's arrival.
 - A call asks for a vehicle, its events are in order, and it puts nobody on two vehicles at once. The
   check for that refuses no other call.
+- A new call needs at most 60 different skills. Counting them is only tested.
 - A name always means the same person, and an arrival belongs to a call.
 
 **Only tested,** against a model that tries every seating at every second:
@@ -121,4 +123,4 @@ skill that the member holds today. That it keeps all the other rows is only test
 - Signing in, who may replace a password, who may read what, the limits, and writing replies as JSON.
 
 Simulated crashes and disk faults test that what was acknowledged is kept. test/run.stet runs the
-built server with 3,000 calls, and with a call that has the most seats and people allowed.
+built server with 3,000 calls, and with a call that has the most seats, people and skills allowed.

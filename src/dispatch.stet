@@ -7,7 +7,7 @@ import server/saved_state { Tx }
 import server/verbs { Verbs }
 import ./access
 import ./call_views
-import ./calls { Call, CallVehicle, Trip }
+import ./calls { Call, CallVehicle, max_skills, Trip }
 import ./clashes { Clash }
 import ./names { Name }
 import ./state { database, State }
@@ -39,6 +39,10 @@ fn add(caller: SignedIn<Text>, request: Request, new: NewCall) -> Response {
 
     paged = times.event_second(new.at, none, tx.now)
     (id, call) = (tx.new_id(), Call { description: new.description, paged, vehicles })
+    if call.skill_count() > max_skills {
+      fail error.conflict("those vehicles need too many different skills", code: "too_many")
+    }
+
     state.calls.insert(id, call)
     Created(call_views.view(id, call)).respond()
   })

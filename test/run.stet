@@ -1,5 +1,6 @@
-// Tries the built server with real sockets and files: years of calls, a call with the most seats
-// and people allowed, and a kill. Tests of behavior, races and failures are in src/main.tests.
+// Tries the built server with real sockets and files: years of calls, a call with the most seats,
+// people and skills allowed, and a kill. Tests of behavior, races and failures are in
+// src/main.tests.
 //
 // This runs in an empty folder, with the program's path in PROGRAM and its address in URL.
 import exec
@@ -116,16 +117,16 @@ fn try_years_of_calls(api: web.Client) {
   }
 }
 
-// 100 people come for 60 seats, each of which needs six skills, one of them its own. 59 people can
-// take any seat, and the 60th who can is the last to arrive. So any one of 60 skills, for any of
-// the 40 between them, would have helped.
+// 100 people come for 60 seats, each of which needs five common skills and one of 55 special ones.
+// 59 people can take any seat, and the 60th who can is the last to arrive. So any one of those 55
+// skills, for any of the 40 between them, would have helped.
 fn try_largest_call(api: web.Client) -> Text {
-  (common, special) = (List.filled_by(5, i => "common{i}"), List.filled_by(60, i => "special{i}"))
+  (common, special) = (List.filled_by(5, i => "common{i}"), List.filled_by(55, i => "special{i}"))
   (vehicles, members) = (List.filled_by(6, i => "v{i}"), List.filled_by(100, i => "p{i}"))
   for v, vehicle in vehicles {
     add_vehicle(api, vehicle, List.filled_by(10, i => Seat {
       name: "seat{i}",
-      skills: common + [copy special[10 * v + i]],
+      skills: common + [copy special[(10 * v + i) % 55]],
     }))
   }
 
@@ -138,7 +139,7 @@ fn try_largest_call(api: web.Client) -> Text {
   if readiness.at("seconds_to_ready").int() != 100 { panic("wrong ready time") }
   day = time.date(first_page + 5h * past_calls + 48h)
   report = timed_get(api, "training, over the largest call", "/reports/training?from={day}")
-  if report.at("qualifications").items().count() != 60 * 40 { panic("savings are missing") }
+  if report.at("qualifications").items().count() != 55 * 40 { panic("savings are missing") }
   id
 }
 
