@@ -3,6 +3,12 @@
 ## Open questions
 SPEC.md leaves these open. Each has the answer that the program gives today.
 
+- **Should a departure that's posted days late count as a wait of days?** It does, since the 30 minutes
+  run from the latest departure. One that's posted four days late with no `at` adds those four days, and
+  can decide the training report, until dispatch corrects its time.
+- **Should someone who never posts `left_at` still be at the station that night?** They are, until the call
+  lapses. So if Ann came at 14:02 and is a driver from the next day, a call that's still open is ready at
+  midnight, and its whole ten hours count. Closing it at its real time corrects that.
 
 ## What must always hold
 1. Nobody fills two seats of a crew.

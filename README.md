@@ -40,8 +40,8 @@ In this example the chief does every job. Two people come quickly, and the drive
 Bodies are JSON, and `?` marks a field that may be left out. Members, vehicles, seats and skills have
 names of 1 to 32 lower-case letters, digits, `_` or `-`. Times are RFC 3339, and come back in UTC.
 Posting an arrival, departure, return or close again corrects it. An `at` that's left out means now,
-or the time that's already recorded. But an arrival that's posted after the member has gone home begins
-another stay, and they can have up to five for a call.
+or the time that's already recorded. A member who has gone home can post that they're back, which begins
+another stay. They can have up to five for a call, and NOTES.md says which posts begin one.
 
 | Route | Who | Body, or what it shows |
 |-|-|-|
@@ -72,8 +72,8 @@ another stay, and they can have up to five for a call.
 
 Both reports take the dates `from` and `through`, and cover every call without them. Over 3,000 calls,
 each takes under half a second. A new call's vehicles may need up to 60 different skills between them,
-and one that needs more gets 409 `too_many`. A call with that many, 60 seats and 100 people takes a few
-seconds by itself.
+and one that needs more gets 409 `too_many`. A call with that many, 60 seats and 100 people took 2 to 7
+seconds by itself in our trials.
 
 ## What's proved, and what's tested
 The proofs are about calls that return, and take the store's word for what its tables and indexes hold.
@@ -111,7 +111,7 @@ skill that the member holds today. That it keeps all the other rows is only test
 - A new call needs at most 60 different skills. Counting them is only tested.
 - A name always means the same person, and an arrival belongs to a call.
 
-**Only tested,** against a model that tries every seating at every second:
+**Only tested,** against a model that tries every seating at every tick of its clock:
 - Adding each call's savings and holdups into the reports, showing its holdups, and the medians.
 - Whether a second was short of people or of skills, and which skills were missing.
 - Whether a post begins a stay or corrects one. That stays don't overlap is checked on every change.
