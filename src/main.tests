@@ -1,5 +1,4 @@
 // These tests run the real server on a simulated network, disk and clock.
-import arrays
 import json
 import random
 import tasks
@@ -859,6 +858,10 @@ fn visit_json(visit: Visit, zero: Int) -> Text {
   "\{\"member\":\"{visit.person}\",\"at\":{at},\"left_at\":{left_at}}"
 }
 
+fn maybe_near(edit rng: random.Rng, second: Int) -> Int? {
+  if rng.below(2) == 0 { second - 3 + rng.below(7) } else { none }
+}
+
 test "whatever arrivals are posted, each reply and the list of stays are the model's" (seed: u64)
     with scenarios {
   set_time_limit(2m)
@@ -870,9 +873,7 @@ test "whatever arrivals are posted, each reply and the list of stays are the mod
     for now in 1..60 {
       wait(Moment.from_seconds(zero + now) + 500ms - Clock.now())
       person = ["ann", "bo"][rng.below(2)]
-      [at, left_at] = arrays.map([-4, -2], soonest => {
-        if rng.below(2) == 0 { some(now + soonest + rng.below(7)) } else { none }
-      })
+      (at, left_at) = (maybe_near(edit rng, now - 1), maybe_near(edit rng, now + 1))
 
       var body = json.object().put("member", person)
       if at is some(it) { body = body.put("at", Moment.from_seconds(zero + it)) }
