@@ -3,12 +3,10 @@
 ## Open questions
 SPEC.md leaves these open. Each has the answer that the program gives today.
 
-- **Should a departure that's posted days late count as a wait of days?** It does, since the 30 minutes
-  run from the latest departure. One that's posted four days late with no `at` adds those four days, and
-  can decide the training report, until dispatch corrects its time.
-- **Should someone who never posts `left_at` still be at the station that night?** They are, until the call
-  lapses. So if Ann came at 14:02 and is a driver from the next day, a call that's still open is ready at
-  midnight, and its whole ten hours count. Closing it at its real time corrects that.
+- **Should a stand-down that comes hours late count as a wait of hours?** It does, if it's what completes the
+  crew. Say that the engine leaves with a full crew at 14:04, and the ladder is stood down at 20:00. The call
+  is then ready at 20:00, and its six hours count in the medians, holdups and savings. With no stand-down
+  it would count for 34 minutes.
 
 ## What must always hold
 1. Nobody fills two seats of a crew.
@@ -21,27 +19,43 @@ SPEC.md leaves these open. Each has the answer that the program gives today.
    and it's never one that the member holds today.
 6. However late a call with no crew is closed, or if it never is, it adds no time beyond 30 minutes
    after its page or latest departure.
-7. Only dispatch records calls and departures, only the training officer records qualifications,
-   and a member records nobody's arrival but their own.
+7. Only dispatch records calls, departures and stand-downs, only the training officer records
+   qualifications, and a member records nobody's arrival but their own.
 8. What the service has acknowledged survives a crash.
+9. A stand-down never makes a call ready before its own second, and no call is ready with nobody seated.
+10. Each call in the turnout report counts once in `total` and once in one other group. No stand-down
+    after its deadline changes whether it was met, missed or excused.
+11. `calls_rescued` is exact, and no other qualification that could be suggested would have rescued more.
 
 ## Other rules
-- A complete crew fills every seat of all the call's vehicles at once. Each vehicle also gets the time
-  at which it could have left by itself. One that turns out not to be needed can't be stood down.
+- A complete crew fills every seat that's still needed at once, and there must be at least one. Each
+  vehicle also gets the time at which it could have left by itself.
+- A vehicle that's stood down has its seats needed before that second, and not from it on. The ready time,
+  `seating`, `ready_alone_at`, holdups and savings all follow that.
+- A stand-down falls between the page and the close, both included. Any post that would break that gets
+  409 `out_of_order`.
+- Standing down a vehicle with a recorded departure gets 409 `departed`, and the reverse gets 409
+  `stood_down`, whatever time is given or left out.
+- A vehicle's new departure or stand-down that's posted more than an hour after the page, in whole seconds,
+  must give `at`, or gets 400 `bad_time`. Corrections needn't.
 - A vehicle that has left is judged as it left: only its real crew can fill its seats, with what they
   held at that second.
 - "That day" is the day of the second being judged, by the station's clock. A qualification that runs
   out at midnight doesn't count at 00:02.
 - A call lapses 24 hours after its page or its latest departure, and nothing after that counts for it.
-  If it had no crew, it's then `never_ready`. Dispatch can still close and correct it.
-- A call with no crew waits until it's closed or its last vehicle leaves, and for at most 30 minutes
-  after its page or its latest departure. Its holdups and savings stop there, and a qualification that
-  would only have given it a crew from the end of those minutes on isn't counted for it. A call that
-  gets a crew before it lapses counts its whole wait.
+  If it was still waiting, it's then `never_ready`. Dispatch can still close and correct it.
+- A call stops waiting once it's closed, or each vehicle has left or been stood down. A crew in the second
+  of that last departure or stand-down still counts.
+- A call with no crew waits for at most 30 minutes after its page or its latest departure. Its holdups and
+  savings stop there, and a qualification that would only have given it a crew from the end of those
+  minutes on isn't counted for it. A call that gets a crew before it lapses counts its whole wait.
+- A stand-down doesn't extend the 30 minutes or the 24 hours.
+- A call that had no crew, and whose vehicles were all stood down before it lapsed, is `stood_down`. Its
+  holdups and savings count as for any call with no crew.
 - Each call is judged by itself. Someone counts for each call that they posted an arrival for, and no
   other, so they may count for two that are waiting until they leave on either.
-- An arrival is one stay for one call. It lasts until `left_at`, and one from before the page counts
-  from the page.
+- An arrival is one stay for one call. It lasts until `left_at`, or with none until the call ends or
+  lapses, even past midnight. One from before the page counts from the page.
 - If a member's latest stay has a `left_at`, a post whose `at` is at or after it begins a new stay. Once
   that `left_at` has come, a post with neither time begins one now. Any other post corrects their latest
   stay, and gets 409 `out_of_order` if that would begin before their previous one ended.
@@ -58,11 +72,23 @@ SPEC.md leaves these open. Each has the answer that the program gives today.
 - Qualifications are read as they stand now, so backdating or withdrawing one changes past calls.
 - A second of waiting is short of people if there'd be no crew even with no skills needed, and
   otherwise short of skills. A skill is then missing if too few have it, or if there'd be a crew
-  without it. If that names none, the skills are asked for one at a time, in the seats' order and then
-  in reverse, and any that can't be added is missing. So a second counts for one skill or several.
+  without it. If that names none, the skills are asked for one at a time, in the order of the seats
+  still needed and then in reverse, and any that can't be added is missing. So a second counts for one
+  skill or several.
 - Reports go by the local hour and day of the page. They leave out, and count as `still_waiting`, a call
-  that has no crew yet, isn't closed, hasn't lapsed, and has a vehicle that hasn't left.
-- An hour's median and longest times are of the calls that had a crew. The others are its `never_ready`.
+  that has no crew yet, isn't closed, hasn't lapsed, and has a vehicle that has neither left nor been stood down.
+- An hour's median and longest times are of the calls that had a crew. The others are its `stood_down`
+  and its `never_ready`.
+- In the turnout report, a call's deadline is its page plus `target`. It's `met` if it was ready at or before
+  then, otherwise `excused` if all its vehicles were stood down at or before then, and otherwise `missed`,
+  even if it was closed by then.
+- That report's `weekday_days` are Monday to Friday from 06:00:00 to 17:59:59, `weekday_nights` are the rest
+  of those days, and `weekends` are Saturday and Sunday. A group's median and holdups are over all its calls.
+- `percent_met` is of the met and missed together, to the nearest tenth with a half going up, or null if
+  there are none.
+- A group's `best` is the qualification that would have turned the most of its missed calls into met ones,
+  or null if none would have turned any. Ties go by the member's name and then the skill's. It leaves out
+  inactive members and skills held today, as the training report does.
 - A saving supposes that the person always had the skill, and that everyone came and went as they did.
   The rank goes by exact seconds. Ties go to the most calls completed, and then by the member's name and
   the skill's. Minutes are rounded to the nearest tenth, and a half goes up. Inactive members aren't suggested.
