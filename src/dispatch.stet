@@ -85,7 +85,7 @@ fn depart(caller: SignedIn<Text>, request: Request, id: Str, sent: Departure) ->
 
     recorded = call.vehicles[position].trip
     call.vehicles[position].trip = Trip {
-      departed: times.event_second(sent.at, recorded?.departed, tx.now),
+      departed: times.prompt_second(sent.at, recorded?.departed, call.paged, tx.now),
       crew: sent.crew.map(name => "{name}"),
       returned: times.optional_second("returned_at", sent.returned_at, tx.now)
         else recorded?.returned,

@@ -265,6 +265,41 @@ test "a departure and its return are posted, corrected and withdrawn" with scena
   })
 }
 
+fn is_refused(reply: Reply, status: Int, code: Str) -> Bool {
+  reply.status() == status and reply.text_at("error") == code
+}
+
+const untimed_departure = `{"vehicle":"engine","crew":["bo","ann"]}`
+
+test "a departure that's posted days late needs its time, but a correction doesn't" with scenarios {
+  with_server(() => {
+    station = Station.open()
+    call = station.page("14:00:00")
+    expect is_refused(
+      station.dispatch.post("{call}/departures", untimed_departure),
+      400,
+      "bad_time",
+    )
+    expect station.ann.get(call).json_at("vehicles.0.departed_at") == "null"
+
+    expect station.depart(call, "14:04:00", ["bo", "ann"]).status() == 200
+    corrected = station.dispatch.post("{call}/departures", untimed_departure)
+    expect corrected.text_at("vehicles.0.departed_at") == on_wednesday("14:04:00")
+  })
+}
+
+test "a departure needs no time until an hour after the page has gone by" with scenarios {
+  with_server(() => {
+    station = Station.open()
+    (too_old, call) = (station.page("13:59:59"), station.page("14:00:00"))
+    set_clock(on_wednesday("15:00:00"))
+    refusal = station.dispatch.post("{too_old}/departures", untimed_departure)
+    expect is_refused(refusal, 400, "bad_time")
+    departed = station.dispatch.post("{call}/departures", untimed_departure)
+    expect departed.text_at("vehicles.0.departed_at") == on_wednesday("15:00:00")
+  })
+}
+
 test "someone who is out can't depart until their vehicle returns or its call is closed"
     with scenarios {
   with_server(() => {

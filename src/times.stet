@@ -25,6 +25,21 @@ pub fn event_second(at: Moment?, recorded: Int?, now: Moment) -> Int {
   if at is some(sent) { past_second("at", sent, now) } else { recorded else now.seconds() }
 }
 
+// Later than this after the page, the time of a post says little about when its event happened.
+const longest_delay = 1h
+
+// The same for a vehicle's departure or stand-down, which has to have an `at` if it's new and late.
+pub fn prompt_second(at: Moment?, recorded: Int?, paged: Int, now: Moment) -> Int {
+  // An event that's given no time is never put more than an hour after the page.
+  claim if succeeds and at is none and recorded is none { result - paged <= 3_600 }
+
+  if at is none and recorded is none and now.seconds() > paged + longest_delay.seconds() {
+    fail bad_time("at", "is needed more than an hour after the page")
+  }
+
+  event_second(at, recorded, now)
+}
+
 fn bad_time(field: Literal, reason: error.Sentence) -> error.Error {
   error.with_field(error.bad_request(reason, code: "bad_time"), field)
 }
@@ -59,4 +74,12 @@ test "a time counts from the start of its second, and may be a minute fast" {
   expect past_second("at", now + 60s, now) == 1_060
   expect past_second("at", now + 61s, now) fails error.Error { status: 400, .. }
   expect past_second("at", Moment.epoch() - 1ms, now) fails error.Error { status: 400, .. }
+}
+
+test "a new event is taken to be now through the last second of the hour after its page" {
+  now = Moment.from_seconds(4_600) + 999ms
+  expect prompt_second(none, none, 1_000, now) == 4_600
+  expect prompt_second(none, none, 999, now) fails error.Error { status: 400, .. }
+  expect prompt_second(now, none, 999, now) == 4_600
+  expect prompt_second(none, 1_200, 999, now) == 1_200
 }
