@@ -26,6 +26,7 @@ pub data VehicleView {
   departed_at: Timestamp?,
   returned_at: Timestamp?,
   crew: List<Text>?,
+  stood_down_at: Timestamp?,
 }
 
 pub VehicleView is Json { writes_null = true }
@@ -47,6 +48,7 @@ fn view_vehicle(vehicle: CallVehicle) -> VehicleView {
     departed_at: vehicle.trip.map(trip => timestamp(trip.departed)),
     returned_at: vehicle.trip?.returned.map(second => timestamp(second)),
     crew: vehicle.trip?.crew,
+    stood_down_at: vehicle.stood_down.map(second => timestamp(second)),
   }
 }
 

@@ -5,7 +5,9 @@ import ./state { Seats }
 pub data Call { description: Text, paged: Int, vehicles: List<CallVehicle>, closed: Int? = none }
 
 // `seats` are those that the vehicle had when the call was recorded.
-pub data CallVehicle { name: Text, seats: Seats, trip: Trip? = none }
+pub data CallVehicle { name: Text, seats: Seats, trip: Trip? = none, stood_down: Int? = none }
+  where trip is none or stood_down is none
+
 pub data Trip { departed: Int, crew: List<Text>, returned: Int? = none }
 
 // What a call's records mean, in the words of NOTES.md. The code below is proved to agree.
@@ -58,13 +60,16 @@ pub spec fn Call.has_out(self, member: Str, second: Int) -> Bool {
   }
 }
 
-// A call asks for a vehicle, and its events go: page, departure, and then return and close.
+// A call asks for a vehicle, and its events go: page, departure, and then return and close. A
+// stand-down falls between the page and the close, both included.
 pub spec fn Call.is_possible(self) -> Bool {
   @vehicles.size > 0 and not @is_closed(@paged - 1) and every vehicle in @vehicles {
     if vehicle.trip is some(trip) {
       @paged <= trip.departed
         and not @is_closed(trip.departed)
         and if trip.returned is some(returned) { trip.departed < returned }
+    } else if vehicle.stood_down is some(at) {
+      @paged <= at and not @is_closed(at - 1)
     }
   }
 }
@@ -74,6 +79,7 @@ pub fn Call.is_in_order(self) -> Bool {
 
   if @closed is some(closed) and closed < @paged { return false }
   @trips().all(trip => @is_trip_in_order(trip))
+    and @stand_downs().all(at => @paged <= at <= (@closed else at))
 }
 
 fn Call.is_trip_in_order(self, trip: Trip) -> Bool {
@@ -90,6 +96,8 @@ pub fn Call.skill_count(self) -> Int {
 }
 
 pub fn Call.trips(self) -> List<Trip> { @vehicles.filter_map(vehicle => vehicle.trip) }
+
+fn Call.stand_downs(self) -> List<Int> { @vehicles.filter_map(vehicle => vehicle.stood_down) }
 
 pub fn Call.time_out(self, trip: Trip) -> Span {
   claim every second: Int { result.has(second) == @is_away(trip, second) }

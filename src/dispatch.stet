@@ -1,5 +1,5 @@
-// The routes by which dispatch records calls and departures. Posting an event again corrects it. If
-// its time is left out, that means now, or the time that it already has.
+// The routes by which dispatch records calls, departures and stand-downs. Posting an event again
+// corrects it. If its time is left out, that means now, or the time that it already has.
 import error
 import json { Json }
 import server/http { Created, Reply, Request, Response, SignedIn }
@@ -20,6 +20,8 @@ pub fn add_routes(edit router: http.Router<Text>) {
   router.write("POST /calls/:id/departures", depart)
   router.write("DELETE /calls/:id/departures/:name", delete_departure)
   router.write("POST /calls/:id/returns", come_back)
+  router.write("POST /calls/:id/stand-downs", stand_down)
+  router.write("DELETE /calls/:id/stand-downs/:name", delete_stand_down)
 }
 
 type Description = Text where it.size <= 1_000
@@ -83,6 +85,10 @@ fn depart(caller: SignedIn<Text>, request: Request, id: Str, sent: Departure) ->
       _ = error.check_field("crew", state.members.get(name), "names an unknown member")
     }
 
+    if call.vehicles[position].stood_down is not none {
+      fail error.conflict("that vehicle has been stood down", code: "stood_down")
+    }
+
     recorded = call.vehicles[position].trip
     call.vehicles[position].trip = Trip {
       departed: times.prompt_second(sent.at, recorded?.departed, call.paged, tx.now),
@@ -119,6 +125,33 @@ fn come_back(caller: SignedIn<Text>, request: Request, id: Str, sent: Return) ->
   })
 }
 
+data StandDown is Json { vehicle: Name, at: Moment? }
+
+fn stand_down(caller: SignedIn<Text>, request: Request, id: Str, sent: StandDown) -> Response {
+  database.write(request, caller, (state, tx) => {
+    var call = call_to_edit(state, tx, id)
+    position = position_of(call, sent.vehicle)
+    if call.vehicles[position].trip is not none {
+      fail error.conflict("that vehicle has departed", code: "departed")
+    }
+
+    recorded = call.vehicles[position].stood_down
+    call.vehicles[position].stood_down = times.prompt_second(sent.at, recorded, call.paged, tx.now)
+    save(edit state, id, call)
+  })
+}
+
+fn delete_stand_down(caller: SignedIn<Text>, request: Request, id: Str, name: Name) -> Response {
+  database.write(request, caller, (state, tx) => {
+    var call = call_to_edit(state, tx, id)
+    position = error.found(
+      call.vehicles.find_where(vehicle => vehicle.name == name and vehicle.stood_down is not none)
+    )
+    call.vehicles[position].stood_down = none
+    save(edit state, id, call)
+  })
+}
+
 fn position_of(call: Call, name: Str) -> Int {
   position = call.vehicles.find_where(vehicle => vehicle.name == name)
   error.check_field("vehicle", position, "isn't one that this call asked for")
@@ -135,7 +168,7 @@ data StillOut is Json { error: Text, message: Text, member: Text, call_id: Text 
 fn save(edit state: State, id: Str, call: Call) -> Response {
   if not call.is_in_order() {
     fail error.conflict(
-      "the order is page, departure, and then return and close",
+      "the order is page, departure or stand-down, and then return and close",
       code: "out_of_order",
     )
   }

@@ -329,6 +329,80 @@ test "of two departures that take the same person at once, one is refused" with 
   })
 }
 
+fn Station.stand_down(self, call: Str, time: Str, vehicle: Str = "engine") -> Reply {
+  @dispatch.post("{call}/stand-downs", event_at(time).put("vehicle", vehicle).finish())
+}
+
+// Pages the engine at 14:00, and a ladder whose one seat needs `ladder`. Returns the call's path.
+fn Station.page_with_ladder(self) -> Text {
+  ladder = `{"seats":[{"name":"operator","skills":["ladder"]}]}`
+  expect @chief.put("/vehicles/ladder", ladder).status() == 200
+  @page("14:00:00", ["engine", "ladder"])
+}
+
+test "dispatch stands down a vehicle that hasn't left, between the page and the close"
+    with scenarios {
+  with_server(() => {
+    station = Station.open()
+    Station { dispatch, ann, .. } = station
+    call = station.page_with_ladder()
+    expect station.depart(call, "14:04:00", ["bo", "ann"]).status() == 200
+    expect is_refused(station.stand_down(call, "14:03:00"), 409, "departed")
+    expect is_refused(station.stand_down(call, "13:59:59", "ladder"), 409, "out_of_order")
+    expect station.stand_down(call, "14:20:00", "ladder").status() == 200
+    expect is_refused(station.depart(call, "14:10:00", ["chief"], "ladder"), 409, "stood_down")
+    expect is_refused(station.close(call, "14:19:59"), 409, "out_of_order")
+    expect station.close(call, "14:20:00").status() == 200
+    expect is_refused(station.stand_down(call, "14:20:01", "ladder"), 409, "out_of_order")
+
+    expect ann.post("{call}/stand-downs", `{"vehicle":"ladder"}`).status() == 403
+    expect ann.delete("{call}/stand-downs/ladder").status() == 403
+    expect dispatch.delete("{call}/stand-downs/engine").status() == 404
+    expect station.stand_down(call, "14:10:00", "van").status() == 400
+    power_loss()
+    start([])
+
+    expect ann.get(call).json_at("vehicles.0.stood_down_at") == "null"
+    expect ann.get(call).text_at("vehicles.1.stood_down_at") == on_wednesday("14:20:00")
+    expect dispatch.delete("{call}/stand-downs/ladder").json_at("vehicles.1.stood_down_at")
+      == "null"
+    expect station.depart(call, "14:10:00", ["chief"], "ladder").status() == 200
+  })
+}
+
+test "a stand-down that's posted days late needs its time, but a correction doesn't"
+    with scenarios {
+  with_server(() => {
+    station = Station.open()
+    call = station.page_with_ladder()
+    (path, untimed) = ("{call}/stand-downs", `{"vehicle":"ladder"}`)
+    expect is_refused(station.dispatch.post(path, untimed), 400, "bad_time")
+    expect station.ann.get(call).json_at("vehicles.1.stood_down_at") == "null"
+
+    for time in ["14:06:00", "14:00:00"] {
+      expect station.stand_down(call, time, "ladder").status() == 200
+      expect station.dispatch.post(path, untimed).text_at("vehicles.1.stood_down_at")
+        == on_wednesday(time)
+    }
+  })
+}
+
+test "of a departure and a stand-down for one vehicle at once, one is refused" with scenarios {
+  with_server(() => {
+    station = Station.open()
+    call = station.page("14:00:00")
+    statuses = simulate(only: [], () => tasks.map_index(2, i => match i {
+      0 => station.depart(call, "14:05:00", ["ann"]).status()
+      else => station.stand_down(call, "14:05:00").status()
+    }))
+
+    expect statuses.sorted() == [200, 409]
+    shown = station.ann.get(call)
+    expect (shown.json_at("vehicles.0.departed_at") == "null") == (statuses[0] == 409)
+    expect (shown.json_at("vehicles.0.stood_down_at") == "null") == (statuses[1] == 409)
+  })
+}
+
 fn arrive(member: TestClient, call: Str, time: Str) {
   expect member.post("{call}/arrivals", event_at(time).finish()).status() == 200
 }
@@ -1042,7 +1116,7 @@ test "a correction or a withdrawal changes just its own record, and outlasts a p
     expect ann.get("{other}/arrivals").int_at("arrivals.size") == 1
     expect ann.get(mistake).status() == 404
     expect ann.get(call).json_at("vehicles.0")
-      == `{"name":"engine","departed_at":"2027-02-24T14:05:00Z","returned_at":"2027-02-24T14:40:00Z","crew":["chief"]}`
+      == `{"name":"engine","departed_at":"2027-02-24T14:05:00Z","returned_at":"2027-02-24T14:40:00Z","crew":["chief"],"stood_down_at":null}`
   })
 }
 
@@ -1052,12 +1126,13 @@ test "whatever fails, what was acknowledged is kept, and a retry doesn't post a 
   set_time_limit(5m)
   with_server(() => {
     station = Station.open()
-    call = station.page("14:00:00")
+    call = station.page("14:00:00", ["engine", "van"])
     pager = station.dispatch.with_header("idempotency-key", "second-call")
-    replies = simulate(() => tasks.map_index(3, i => match i {
+    replies = simulate(() => tasks.map_index(4, i => match i {
       0 => station.ann.post("{call}/arrivals", event_at("14:02:00").finish())
       1 => station.depart(call, "14:05:00", ["bo"])
-      else => pager.post("/calls", `{"vehicles":["van"]}`)
+      2 => pager.post("/calls", `{"vehicles":["van"]}`)
+      else => station.stand_down(call, "14:06:00", "van")
     }))
 
     if replies[0].end is :status(200) {
@@ -1070,6 +1145,10 @@ test "whatever fails, what was acknowledged is kept, and a retry doesn't post a 
 
     if replies[2].end is :status(201) {
       expect station.bo.get("/calls").contains(replies[2].text_at("id"))
+    }
+
+    if replies[3].end is :status(200) {
+      expect station.bo.get(call).text_at("vehicles.1.stood_down_at") == on_wednesday("14:06:00")
     }
 
     expect pager.post("/calls", `{"vehicles":["van"]}`).status() == 201
@@ -1097,6 +1176,7 @@ fn set_up_people(name: Str) -> Customer {
   arrive(member, call, "14:02:00")
   expect station.depart(call, "14:05:00", [name], "{name}-engine").status() == 200
   expect station.come_back(call, "14:30:00", "{name}-engine").status() == 200
+  expect station.stand_down(call, "14:06:00", "{name}-spare").status() == 200
   expect station.close(call, "14:40:00").status() == 200
 
   Customer {

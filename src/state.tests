@@ -78,6 +78,13 @@ test "a call's events are in order" {
   }))
 }
 
+test "a stand-down falls between the page and the close, both included" {
+  (at, is_in_order) = each((99, false), (100, true), (200, true), (201, false))
+  var call = Call { ..new_call(), closed: 200 }
+  call.vehicles[0].stood_down = at
+  expect is_allowed("dispatch", state => state.calls.put("1", call)) == is_in_order
+}
+
 test "a call asks for a vehicle" {
   empty = Call { ..new_call(), vehicles: [] }
   expect not is_allowed("dispatch", state => state.calls.put(each("0", "1"), empty))
