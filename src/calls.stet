@@ -16,14 +16,21 @@ pub spec fn Call.is_closed(self, second: Int) -> Bool {
   @closed is some(closed) and closed <= second
 }
 
-pub spec fn Call.have_all_left(self, second: Int) -> Bool {
-  every vehicle in @vehicles { vehicle.trip is some(trip) and trip.departed <= second }
+pub spec fn CallVehicle.is_stood_down(self, second: Int) -> Bool {
+  @stood_down is some(at) and at <= second
 }
 
-// A crew is of use until the call is closed, and still is in the second that the last vehicle
-// leaves.
+// A vehicle is settled once it has left or been stood down.
+pub spec fn Call.are_all_settled(self, second: Int) -> Bool {
+  every vehicle in @vehicles {
+    (vehicle.trip is some(trip) and trip.departed <= second) or vehicle.is_stood_down(second)
+  }
+}
+
+// A crew is of use until the call is closed, and still is in the second that the last vehicle is
+// settled.
 pub spec fn Call.wants_crew(self, second: Int) -> Bool {
-  not @is_closed(second) and not @have_all_left(second - 1)
+  not @is_closed(second) and not @are_all_settled(second - 1)
 }
 
 // Whether that many seconds have gone by since the page, and since each departure.
@@ -39,9 +46,10 @@ pub spec fn Call.has_lapsed(self, second: Int) -> Bool { @is_quiet_for(86_400, s
 // After 30 minutes, no more time counts for a call that has no crew.
 pub spec fn Call.is_cut_off(self, second: Int) -> Bool { @is_quiet_for(1_800, second) }
 
-// Whether the call has neither been closed nor sent all of its vehicles.
+// Whether the call has neither been closed nor settled all of its vehicles.
 pub spec fn Call.is_open(self) -> Bool {
-  @closed is none and any vehicle in @vehicles { vehicle.trip is none }
+  @closed is none
+    and any vehicle in @vehicles { vehicle.trip is none and vehicle.stood_down is none }
 }
 
 // A crew is out until its vehicle returns. If no return is posted, that's when the call is closed.
@@ -124,16 +132,17 @@ pub fn Call.time_away(self) -> Span? {
   away
 }
 
-// Returns the last second at which a crew was still of use: the one when the last vehicle left, or
-// else the one before the call was closed. Returns none while a vehicle is still wanted.
+// Returns the last second at which a crew was still of use: the one when the last vehicle was
+// settled, or the one before the call was closed if that's sooner. Returns none while a vehicle is
+// still wanted.
 pub fn Call.last_second(self) -> Int? {
   claim if @is_possible() { (result is none) == @is_open() }
   claim if @is_possible() and result is some(last) {
     every second: Int { @wants_crew(second) == (second <= last) }
   }
 
-  trips = @trips()
-  if trips.size == @vehicles.size { return trips.map(trip => trip.departed).max() }
+  settled = @vehicles.filter_map(vehicle => vehicle.trip?.departed else vehicle.stood_down)
+  if settled.size == @vehicles.size and settled.max() != @closed { return settled.max() }
   @closed.map(closed => closed - 1)
 }
 

@@ -32,6 +32,7 @@ spec fn is_seat(seat: Seat, vehicle: CallVehicle, wanted: state.Seat) -> Bool {
     and (every i, skill in seat.skills { skill == wanted.skills[i] })
     and seat.departure?.at == vehicle.trip?.departed
     and seat.departure?.crew == vehicle.trip?.crew
+    and seat.stood_down == vehicle.stood_down
 }
 
 // Whether, in each of the turnout's seconds, this person is present, out and qualified just as the
@@ -102,11 +103,11 @@ pub fn turnout_of(state: State, id: Str, call: Call, now: Moment, local: Zone) -
   claim not call.is_cut_off(result.waited_until(none) - 1)
   claim every second: Int { (second >= result.cutoff) == call.is_cut_off(second) }
 
-  // A call that has no crew waits until it's closed, its last vehicle leaves, or it's cut off.
+  // A call that has no crew waits until it's closed, its last vehicle is settled, or it's cut off.
   claim if call.is_possible() and (not call.is_open() or call.has_lapsed(now.seconds())) {
     every second: Int {
       (second >= result.waited_until(none))
-        == (call.is_closed(second) or call.have_all_left(second) or call.is_cut_off(second))
+        == (call.is_closed(second) or call.are_all_settled(second) or call.is_cut_off(second))
     }
   }
 
@@ -151,7 +152,7 @@ pub fn turnout_of(state: State, id: Str, call: Call, now: Moment, local: Zone) -
     are_held_by(state, person.name, skills, period, local, person.qualifications)
   }
 
-  proof seats_leave_with_vehicles(call, seats, last)
+  proof seats_settle_with_vehicles(call, seats, last)
   turnout = Turnout { paged: call.paged, last, cutoff: call.cutoff(), seats, people }
   prove every skill: Text {
     if turnout.needs(skill) { skills.has(skill) }
@@ -248,6 +249,7 @@ fn seats_on(vehicle: CallVehicle) -> List<Seat> {
     name: seat.name,
     skills: seat.skills.map(skill => "{skill}"),
     departure,
+    stood_down: vehicle.stood_down,
   })
 }
 

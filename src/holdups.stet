@@ -79,7 +79,7 @@ fn missing_skills(turnout: Turnout, second: Int) -> List<Text> {
   proved require turnout.has_no_crew(second) and has_crew(turnout, second, _ => false)
   claim not result.is_empty() and every skill in result { turnout.needs(skill) }
 
-  skills = turnout.skills()
+  skills = turnout.skills_at(second)
   missing = skills.filter(skill => is_missing(turnout, second, skill))
   if not missing.is_empty() { return missing }
 

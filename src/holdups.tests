@@ -1,6 +1,6 @@
 import random
 import ./samples { call, person, seat }
-import ./turnout { Person }
+import ./turnout { Person, Seat }
 
 fn holdup_of(people: [Person]) -> Holdup {
   turnout = call([seat("engine", ["driver"]), seat("engine", ["officer"])], people)
@@ -41,6 +41,22 @@ test "a seat's three skills are missing if three people have one each" {
   people = ["driver", "pump", "mask"].map(skill => person(skill, 0, [skill]))
   expect find(call([seat("engine", ["driver", "pump", "mask"])], people), none).by_skill
     == Map.of_pairs([("driver", 600), ("pump", 600), ("mask", 600)])
+}
+
+test "a seat that's stood down has no say in which skills are missing" {
+  skills: List<Str> = ["driver", "pump", "mask", "medic"]
+  seats = [seat("engine", skills)]
+  people = [
+    person("ann", 0, ["driver"]),
+    person("bo", 0, ["pump"]),
+    person("cy", 0, ["mask", "medic"]),
+  ]
+  ladder = Seat { ..seat("ladder", skills.reversed() + ["ladder"]), stood_down: 0 }
+  spare = Seat { ..seat("spare", [skills[each(0..4)]]), stood_down: 0 }
+  for unneeded in [ladder, spare] {
+    expect find(call([copy unneeded, copy seats[0]], people), none)
+      == find(call(seats, people), none)
+  }
 }
 
 // A skill is a cause if there's a crew for some choice of the skills, and none once it's added.

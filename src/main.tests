@@ -863,6 +863,90 @@ test "a skill is suggested until the station's midnight at which it begins, and 
   })
 }
 
+// Bo, the only driver, comes at 14:01, Ann at 14:02 and Cy at 14:03. The engine leaves with Bo and
+// Ann at 14:04, and the ladder is stood down at 14:06. Returns the call's path.
+fn Station.stand_ladder_down(self) -> Text {
+  @qualify("bo", "driver")
+  call = @page_with_ladder()
+  arrive(@bo, call, "14:01:00")
+  arrive(@ann, call, "14:02:00")
+  arrive(add_member(@chief, "cy"), call, "14:03:00")
+  expect @depart(call, "14:04:00", ["bo", "ann"]).status() == 200
+  expect @stand_down(call, "14:06:00", "ladder").status() == 200
+  call
+}
+
+test "a call is ready once the vehicle that it couldn't crew is stood down" with scenarios {
+  with_server(() => {
+    station = Station.open()
+    call = station.stand_ladder_down()
+    ready = station.readiness(call)
+    expect ready.text_at("ready_at") == on_wednesday("14:06:00")
+    expect ready.json_at("seating")
+      == `[{"vehicle":"engine","seat":"driver","member":"bo"},{"vehicle":"engine","seat":"crew","member":"ann"}]`
+    expect ready.text_at("vehicles.0.ready_alone_at") == on_wednesday("14:02:00")
+    expect ready.json_at("vehicles.1.ready_alone_at") == "null"
+    expect station.held_up(call) == (180, 180)
+    expect ready.json_at("held_up.missing_skills") == `[{"skill":"ladder","seconds":180}]`
+    expect station.savings() == ["ann ladder 180", "cy ladder 180"]
+
+    expect station.dispatch.delete("{call}/stand-downs/ladder").status() == 200
+    expect station.readiness(call).text_at("status") == "never_ready"
+    expect station.held_up(call) == (180, 1_860)
+  })
+}
+
+test "a vehicle's seats are needed before the second of its stand-down, and not from it on"
+    with scenarios {
+  with_server(() => {
+    station = Station.open()
+    call = station.stand_ladder_down()
+    station.qualify("cy", "ladder")
+    before = station.readiness(call)
+    expect before.text_at("ready_at") == on_wednesday("14:03:00")
+    expect before.int_at("seating.size") == 3
+    expect before.text_at("vehicles.1.ready_alone_at") == on_wednesday("14:03:00")
+
+    expect station.stand_down(call, "14:03:00", "ladder").status() == 200
+    after = station.readiness(call)
+    expect after.text_at("ready_at") == on_wednesday("14:03:00")
+    expect after.int_at("seating.size") == 2
+    expect after.json_at("vehicles.1.ready_alone_at") == "null"
+
+    expect station.stand_down(call, "14:00:00", "ladder").status() == 200
+    expect station.readiness(call).text_at("ready_at") == on_wednesday("14:02:00")
+  })
+}
+
+// Ann and Cy, who can't drive, leave on the engine at 14:04, and the ladder is stood down at 14:06.
+// Returns the call's path.
+fn Station.leave_without_driver(self) -> Text {
+  call = @page_with_ladder()
+  arrive(@ann, call, "14:02:00")
+  arrive(add_member(@chief, "cy"), call, "14:03:00")
+  expect @depart(call, "14:04:00", ["ann", "cy"]).status() == 200
+  expect @stand_down(call, "14:06:00", "ladder").status() == 200
+  call
+}
+
+test "a call stops waiting once each vehicle has left or been stood down" with scenarios {
+  with_server(() => {
+    station = Station.open()
+    call = station.leave_without_driver()
+    set_clock(on_wednesday("14:07:00"))
+    expect station.readiness(call).text_at("status") == "never_ready"
+    expect station.held_up(call) == (360, 0)
+    expect station.savings() == ["ann driver 0", "cy driver 0"]
+
+    // A crew counts in the second of the last stand-down, unless that's also the close's.
+    station.qualify("ann", "driver")
+    expect station.readiness(call).text_at("ready_at") == on_wednesday("14:06:00")
+    expect station.close(call, "14:06:00").status() == 200
+    expect station.readiness(call).text_at("status") == "never_ready"
+    expect station.held_up(call) == (360, 0)
+  })
+}
+
 fn stay(member: TestClient, call: Str, from: Str, until: Str) -> Reply {
   member.post("{call}/arrivals", event_at(from).put("left_at", on_wednesday(until)).finish())
 }
@@ -1038,6 +1122,11 @@ fn Station.post_incident(self, world: World, incident: Incident) -> Text {
   }
 
   for t, truck in incident.trucks {
+    if truck.stood_down is some(at) {
+      body = json.object().put("vehicle", trucks[t]).put("at", model_time(world, at))
+      expect @dispatch.post("{call}/stand-downs", body.finish()).status() == 200
+    }
+
     ride = truck.ride else continue
     var body = json.object()
       .put("vehicle", trucks[t])

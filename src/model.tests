@@ -12,11 +12,13 @@ pub const skills: List<Text> = ["driver", "officer", "pump"]
 pub data World { pace: Int, now: Int, calls: List<Incident>, licenses: List<License> }
 pub data License { person: Text, skill: Text, first_day: Int, last_day: Int }
 pub data Incident { paged: Int, closed: Int?, trucks: List<Truck>, visits: List<Visit> }
-pub data Truck { seats: List<List<Text>>, ride: Ride? = none }
+pub data Truck { seats: List<List<Text>>, ride: Ride? = none, stood_down: Int? = none }
 pub data Ride { left: Int, back: Int?, riders: List<Text> }
 pub data Visit { person: Text, came: Int, went: Int? }
 
 fn is_before(tick: Int, end: Int?) -> Bool { tick < (end else 1_000) }
+
+pub fn Truck.is_needed(self, tick: Int) -> Bool { is_before(tick, @stood_down) }
 
 fn Incident.rides(self) -> List<Ride> { @trucks.filter_map(truck => truck.ride) }
 
@@ -72,14 +74,14 @@ pub fn World.may_ride(
 
 fn World.can_fill(self, call: Incident, trucks: [Truck], tick: Int, needed: [Text]) -> Bool {
   var choices = List<List<Text>>()
-  for truck in trucks {
+  for truck in trucks.filter(it => it.is_needed(tick)) {
     for seat in truck.seats {
       wanted = seat.filter(skill => needed.has(skill))
       choices.push(people.filter(person => @may_ride(call, truck, wanted, person, tick)))
     }
   }
 
-  can_choose(choices, [])
+  not choices.is_empty() and can_choose(choices, [])
 }
 
 // Whether there's a crew at this tick, if the seats only needed the skills in `needed`.
@@ -94,8 +96,10 @@ fn can_choose(choices: [List<Text>], chosen: List<Text>) -> Bool {
     )
 }
 
-pub fn Incident.has_left(self, tick: Int) -> Bool {
-  @trucks.all(truck => truck.ride is some(ride) and ride.left <= tick)
+fn Incident.is_settled(self, tick: Int) -> Bool {
+  @trucks.all(
+    truck => not truck.is_needed(tick) or (truck.ride is some(ride) and ride.left <= tick)
+  )
 }
 
 // The tick that's this long after the page or the latest departure.
@@ -111,7 +115,7 @@ pub fn World.wait(self, call: Incident) -> Wait? {
     no_crew = Wait { end: min(tick, @quiet_for(call, 30m)), has_crew: false }
     if call.closed == tick or tick == @quiet_for(call, 24h) { return no_crew }
     if @has_crew(call, tick) { return Wait { end: tick, has_crew: true } }
-    if call.has_left(tick) { return no_crew }
+    if call.is_settled(tick) { return no_crew }
   }
 
   none
@@ -122,7 +126,7 @@ pub fn World.ready_alone(self, call: Incident, truck: Truck) -> Int? {
   for tick in call.paged..=@now {
     if call.closed == tick or tick == @quiet_for(call, 24h) { return none }
     if @can_fill(call, [copy truck], tick, skills) { return tick }
-    if call.has_left(tick) { return none }
+    if call.is_settled(tick) { return none }
   }
 
   none
@@ -175,15 +179,22 @@ fn random_licenses(edit rng: Rng) -> List<License> {
 }
 
 // Its riders may be out on another vehicle, which makes it impossible.
-pub fn random_incident(edit rng: Rng) -> Incident {
+pub fn random_incident(edit rng: Rng, now: Int) -> Incident {
   paged = rng.below(12)
-  trucks = List.filled_by(1 + rng.below(2), _ => random_truck(edit rng, paged))
+  var trucks = List.filled_by(1 + rng.below(2), _ => random_truck(edit rng, paged))
   earliest_close =
     trucks.filter_map(truck => truck.ride).map(ride => ride.left + 1).max() else paged
   closed = if rng.below(3) > 0 {
     some(earliest_close + rng.below(last_close + 1 - earliest_close))
   } else {
     none
+  }
+
+  // A stand-down usually comes soon, but may be as late as the close, or after the call has lapsed.
+  latest = closed else now
+  for edit truck in trucks {
+    if truck.ride is not none or rng.below(2) == 0 { continue }
+    truck.stood_down = if rng.below(4) == 0 { latest } else { min(paged + rng.below(10), latest) }
   }
 
   visits = people.flat_map(person => random_visits(edit rng, person, paged))

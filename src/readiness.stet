@@ -14,7 +14,7 @@ import ./holdups { HoldupView }
 import ./records { Records }
 import ./state { database, State }
 import ./times { timestamp }
-import ./turnout { Crew, Turnout }
+import ./turnout { Crew, Turnout, still_needed }
 
 pub fn add_routes(edit router: http.Router<Text>) { router.read("GET /calls/:id/readiness", show) }
 
@@ -79,7 +79,19 @@ fn view(state: State, id: Str, call: Call, now: Moment, local: Zone) -> Readines
   claim if call.is_possible() and result.seating is some(shown) {
     result.seconds_to_ready is some(wait)
       and records.is_crew(seats, call.paged + wait, shown.map(it => it.member))
-      and every i, it in shown { it.vehicle == seats[i].vehicle and it.seat == seats[i].name }
+      and every i, it in shown {
+        seat = still_needed(seats, call.paged + wait)[i]
+        it.vehicle == seat.vehicle and it.seat == seat.name
+      }
+  }
+
+  // No call is ready with nobody seated, or without a vehicle that was only stood down later.
+  claim if result.seating is some(shown) and result.seconds_to_ready is some(wait) {
+    shown.size > 0 and every vehicle in call.vehicles {
+      vehicle.is_stood_down(call.paged + wait) or every wanted in vehicle.seats {
+        any it in shown { it.vehicle == vehicle.name and it.seat == wanted.name }
+      }
+    }
   }
 
   // Whatever the rules say, nobody is shown twice.
@@ -122,14 +134,16 @@ fn view_seating(turnout: Turnout, crew: Crew) -> List<SeatView> {
   claim result.size == crew.people.size
   claim if turnout.is_crew(crew.at, crew.people) {
     every i, shown in result {
-      shown.vehicle == turnout.seats[i].vehicle
-        and shown.seat == turnout.seats[i].name
+      seat = still_needed(turnout.seats, crew.at)[i]
+      shown.vehicle == seat.vehicle
+        and shown.seat == seat.name
         and shown.member == turnout.people[crew.people[i]].name
     }
   }
 
+  seats = turnout.seats_at(crew.at)
   List.filled_by(crew.people.size, position => {
-    (seat, person) = (turnout.seats[position], turnout.people[crew.people[position]])
+    (seat, person) = (seats[position], turnout.people[crew.people[position]])
     SeatView { vehicle: seat.vehicle, seat: seat.name, member: person.name }
   })
 }

@@ -40,6 +40,7 @@ test "each seat is shown with a different person, who may take it in the model" 
 
     var riders = List<Text>()
     for t, truck in incident.trucks {
+      if not truck.is_needed(tick) { continue }
       for s, skills in truck.seats {
         seat = seating[riders.size]
         expect seat.vehicle == "truck{t}" and seat.seat == "seat{s}"
@@ -65,10 +66,15 @@ test "each vehicle is ready alone when it is in the model" (seed: u64) {
 }
 
 test "the random stations have the rarer kinds of call, so those tests aren't idle" {
-  var large_crews = 0, only_alone = 0, alone_after_another_left = 0
+  var large_crews = 0, only_alone = 0, alone_after_another_left = 0, ready_by_stand_down = 0
   for seed in 0..30 {
     for_each_call(u64(10 * seed), (world, incident, shown) => {
       if (shown.seating?.size else 0) >= 3 { large_crews += 1 }
+      if ready_tick(world, incident) is some(tick)
+          and incident.trucks.any(truck => truck.stood_down == tick) {
+        ready_by_stand_down += 1
+      }
+
       for truck in incident.trucks {
         alone = world.ready_alone(incident, truck) else continue
         if shown.ready_at is none { only_alone += 1 }
@@ -80,4 +86,5 @@ test "the random stations have the rarer kinds of call, so those tests aren't id
   }
 
   expect large_crews >= 10 and only_alone >= 10 and alone_after_another_left >= 10
+  expect ready_by_stand_down >= 10
 }

@@ -5,7 +5,7 @@ import zone { Zone }
 import ./calls { Call }
 import ./state { State }
 import ./times
-import ./turnout { Seat }
+import ./turnout { Seat, still_needed }
 
 // Someone who rode a vehicle and posted no arrival is only known to have been there once it left.
 pub spec fn is_at_station(state: State, id: Str, call: Call, member: Str, second: Int) -> Bool {
@@ -55,10 +55,13 @@ pub spec fn Records.may_take(self, member: Str, seat: Seat, second: Int) -> Bool
   }
 }
 
-// Whether these members could have taken these seats, one each, at that second.
+// Whether these members could have taken those of the seats that were still needed at that second,
+// one each. There has to be at least one.
 pub spec fn Records.is_crew(self, seats: [Seat], second: Int, members: [Text]) -> Bool {
-  members.size == seats.size
-    and (every i, member in members { @may_take(member, seats[i], second) })
+  needed = still_needed(seats, second)
+  members.size == needed.size
+    and members.size > 0
+    and (every i, member in members { @may_take(member, needed[i], second) })
     and every a in 0..members.size {
       every b in 0..a { members[a] != members[b] }
     }

@@ -22,7 +22,7 @@ fn blamed(world: World, incident: Incident, tick: Int) -> List<Text> {
   if not causes.is_empty() { return causes }
 
   var wanted = List<Text>()
-  for truck in incident.trucks {
+  for truck in incident.trucks.filter(it => it.is_needed(tick)) {
     for skill in truck.seats.flat_map(seat => seat) { wanted.push_unique(skill) }
   }
 

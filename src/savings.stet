@@ -4,7 +4,7 @@ part proofs/savings
 
 import ./seating
 import ./spans { Span }
-import ./turnout { Person, Qualification, Seat, Turnout, may_sit }
+import ./turnout { Person, Qualification, Seat, Turnout, may_sit, still_needed }
 
 pub data Saving { member: Text, skill: Text, seconds: Int }
 
@@ -36,10 +36,12 @@ spec fn would_be_crew(
   second: Int,
   crew: [Int],
 ) -> Bool {
-  crew.size == turnout.seats.size
+  needed = still_needed(turnout.seats, second)
+  crew.size == needed.size
+    and crew.size > 0
     and (every seat, person in crew {
       0 <= person < turnout.people.size
-        and could_sit(turnout.people[person], member, taught, turnout.seats[seat], second)
+        and could_sit(turnout.people[person], member, taught, needed[seat], second)
     })
     and every a in 0..crew.size {
       every b in 0..a { crew[a] != crew[b] }
@@ -71,8 +73,8 @@ pub spec fn has_no_repeats(savings: [Saving]) -> Bool {
 }
 
 // Returns each qualification that would have given the call a crew sooner than `ready`, or given it
-// one at all before its cutoff. One that only completes the crew as the last vehicle leaves saves 0
-// seconds.
+// one at all before its cutoff. One that only completes the crew as the last vehicle leaves or is
+// stood down saves 0 seconds.
 pub fn find(turnout: Turnout, ready: Int?) -> List<Saving> {
   proved require turnout.lists_everyone_once() and turnout.is_ready_time(ready)
 
@@ -98,7 +100,7 @@ pub fn find(turnout: Turnout, ready: Int?) -> List<Saving> {
     invariant at >= turnout.paged and are_exact(turnout, found, credited, end, limit)
     invariant misses_none(turnout, found, at)
 
-    skills = turnout.skills()
+    (seats, skills) = (turnout.seats_at(at), turnout.skills_at(at))
     for done, skill in skills {
       invariant are_exact(turnout, found, credited, end, limit)
       invariant misses_none(turnout, found, at)
@@ -119,7 +121,7 @@ pub fn find(turnout: Turnout, ready: Int?) -> List<Saving> {
         }
 
         if credited.has((person.name, skill)) { continue }
-        if completes_crew(turnout, fits, position, skill, at) {
+        if completes_crew(turnout, seats, fits, position, skill, at) {
           credited.add((person.name, skill))
           found.push(Saving { member: person.name, skill, seconds: end - at })
         }
@@ -167,19 +169,21 @@ fn trained(person: Person, skill: Str) -> Person {
 // that person's part of `fits` is worked out again.
 fn completes_crew(
   turnout: Turnout,
+  seats: [Seat],
   fits: [List<Bool>],
   position: Int,
   skill: Str,
   second: Int,
 ) -> Bool {
   proved require turnout.lists_everyone_once() and 0 <= position < turnout.people.size
+  proved require seats == still_needed(turnout.seats, second)
   proved require turnout.is_grid(fits, second) and turnout.has_no_crew(second)
   claim result == would_have_crew(turnout, turnout.people[position].name, skill, second)
 
   person = trained(turnout.people[position], skill)
   gained = List
     .filled_by(fits.size, seat => seat)
-    .filter(seat => not fits[seat][position] and person.fits(turnout.seats[seat], second))
+    .filter(seat => not fits[seat][position] and person.fits(seats[seat], second))
   spec member = turnout.people[position].name
   if gained.is_empty() {
     prove every crew: List<Int> {

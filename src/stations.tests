@@ -35,6 +35,7 @@ fn stored_vehicle(world: World, position: Int, truck: Truck) -> CallVehicle {
       crew: ride.riders,
       returned: ride.back.map(at => real(world, at)),
     }),
+    stood_down: truck.stood_down.map(at => real(world, at)),
   }
 }
 
@@ -70,7 +71,7 @@ pub fn random_station(seed: u64) -> (World, State) {
   }
 
   for _ in 0..5 {
-    (id, incident) = ("{world.calls.size}", model.random_incident(edit rng))
+    (id, incident) = ("{world.calls.size}", model.random_incident(edit rng, world.now))
     world.calls.push(incident)
     call = stored_call(world, incident)
     expect call.is_in_order() and (clashes.find(state, id, call) is none) == world.is_possible()

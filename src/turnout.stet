@@ -8,8 +8,15 @@ import ./spans { Span }
 // had none, the seconds from `cutoff` on don't count toward its holdups or its savings.
 pub data Turnout { paged: Int, last: Int, cutoff: Int, seats: List<Seat>, people: List<Person> }
 
-// `departure` is that of the seat's vehicle.
-pub data Seat { vehicle: Text, name: Text, skills: List<Text>, departure: Departure? = none }
+// `departure` and `stood_down` are those of the seat's vehicle.
+pub data Seat {
+  vehicle: Text,
+  name: Text,
+  skills: List<Text>,
+  departure: Departure? = none,
+  stood_down: Int? = none,
+}
+
 pub data Departure { at: Int, crew: List<Text> }
 
 pub data Person {
@@ -21,7 +28,7 @@ pub data Person {
 
 pub data Qualification { skill: Text, valid: Span }
 
-// `people` has a position in the turnout's people for each of its seats.
+// `people` has a position in the turnout's people for each seat that's still needed `at` then.
 pub data Crew { at: Int, people: List<Int> }
 
 // The rules, in the words of the spec. The code below is proved to follow them.
@@ -42,10 +49,17 @@ pub spec fn may_sit(person: Person, seat: Seat, second: Int) -> Bool {
   }
 }
 
+// A seat is needed before the second of its vehicle's stand-down, and not from it on.
+pub spec fn still_needed(seats: [Seat], second: Int) -> [Seat] {
+  seats.filter(seat => not (seat.stood_down is some(at) and at <= second))
+}
+
 pub spec fn Turnout.is_crew(self, second: Int, crew: [Int]) -> Bool {
-  crew.size == @seats.size
+  needed = still_needed(@seats, second)
+  crew.size == needed.size
+    and crew.size > 0
     and (every seat, person in crew {
-      0 <= person < @people.size and may_sit(@people[person], @seats[seat], second)
+      0 <= person < @people.size and may_sit(@people[person], needed[seat], second)
     })
     and every a in 0..crew.size {
       every b in 0..a { crew[a] != crew[b] }
@@ -67,11 +81,15 @@ pub spec fn Turnout.crewless_until(self, ready: Int?) -> Int { ready else @last 
 // A qualification counts for the call only if it would have given it a crew before this second.
 pub spec fn Turnout.helped_until(self, ready: Int?) -> Int { ready else min(@last + 1, @cutoff) }
 
-// When the call stopped waiting: at `ready`, or else when its last vehicle left or its time ran
-// out.
+pub spec fn Seat.is_settled(self, second: Int) -> Bool {
+  (@departure is some(left) and left.at <= second) or (@stood_down is some(at) and at <= second)
+}
+
+// When the call stopped waiting: at `ready`, or else when its last vehicle left or was stood down,
+// or its time ran out.
 pub spec fn Turnout.waited_until(self, ready: Int?) -> Int {
   if ready is some(first) { return first }
-  is_still_here = any seat in @seats { not (seat.departure is some(left) and left.at <= @last) }
+  is_still_here = any seat in @seats { not seat.is_settled(@last) }
   min(if is_still_here { @last + 1 } else { @last }, @cutoff)
 }
 
@@ -83,6 +101,10 @@ pub spec fn Turnout.lists_everyone_once(self) -> Bool {
 
 pub spec fn Turnout.needs(self, skill: Str) -> Bool {
   any seat in @seats { seat.skills.has(skill) }
+}
+
+pub spec fn Turnout.needs_at(self, skill: Str, second: Int) -> Bool {
+  any seat in still_needed(@seats, second) { seat.skills.has(skill) }
 }
 
 // Returns a crew at the earliest second that had one.
@@ -100,15 +122,16 @@ pub fn Turnout.first_crew(self) -> Crew? {
     every second in @paged..=@last { @has_no_crew(second) }
   }
 
-  // Whatever the rules say, a call isn't ready with too few people, or a skill that nobody has.
-  claim if result is not none { @seats.size <= @people.size } by {
+  // Whatever the rules say, a call isn't ready with nobody, with too few people, or with a skill
+  // that nobody has.
+  claim if result is some(crew) { 0 < still_needed(@seats, crew.at).size <= @people.size } by {
     if result is some(crew) {
       pigeonhole_in_range(crew.people, person => person, 0, @people.size)
     }
   }
 
-  claim if result is not none {
-    every seat in @seats {
+  claim if result is some(crew) {
+    every seat in still_needed(@seats, crew.at) {
       every skill in seat.skills {
         any person in @people {
           any held in person.qualifications { held.skill == skill }
@@ -134,35 +157,48 @@ pub fn Turnout.crew_at(self, second: Int) -> List<Int>? {
   claim if result is none { @has_no_crew(second) }
 
   fits = @fits_at(second)
+  if fits.is_empty() { return none }
   seating.find(fits, @people.size)
 }
 
+pub fn Turnout.seats_at(self, second: Int) -> List<Seat> {
+  claim result == still_needed(@seats, second)
+
+  @seats.filter(seat => seat.is_needed(second))
+}
+
+fn Seat.is_needed(self, second: Int) -> Bool { second < (@stood_down else return true) }
+
 pub spec fn Turnout.is_grid(self, fits: [List<Bool>], second: Int) -> Bool {
-  fits.size == @seats.size and every seat, row in fits {
+  needed = still_needed(@seats, second)
+  fits.size == needed.size and every seat, row in fits {
     row.size == @people.size
-      and every person, is_fit in row { is_fit == may_sit(@people[person], @seats[seat], second) }
+      and every person, is_fit in row { is_fit == may_sit(@people[person], needed[seat], second) }
   }
 }
 
-// Says for each seat, and each person, whether they could take it.
+// Says for each seat that's still needed, and each person, whether they could take it.
 pub fn Turnout.fits_at(self, second: Int) -> List<List<Bool>> {
   claim @is_grid(result, second)
 
-  @seats.map(seat => @people.map(person => person.fits(seat, second)))
+  @seats_at(second).map(seat => @people.map(person => person.fits(seat, second)))
 }
 
 pub fn Turnout.wait_end(self, ready: Int?) -> Int {
   claim result == @waited_until(ready)
 
-  have_all_left = @seats.all(seat => seat.departure is some(left) and left.at <= @last)
-  ready else min(if have_all_left { @last } else { @last + 1 }, @cutoff)
+  are_all_settled = @seats.all(seat => {
+    not seat.is_needed(@last) or (seat.departure is some(left) and left.at <= @last)
+  })
+
+  ready else min(if are_all_settled { @last } else { @last + 1 }, @cutoff)
 }
 
-// Each skill that some seat needs, once.
-pub fn Turnout.skills(self) -> List<Text> {
-  claim every skill: Text { result.has(skill) == @needs(skill) }
+// Each skill of the seats that are still needed, once, in the seats' order.
+pub fn Turnout.skills_at(self, second: Int) -> List<Text> {
+  claim every skill: Text { result.has(skill) == @needs_at(skill, second) }
 
-  Set.of(@seats.flat_map(seat => seat.skills)).keys()
+  Set.of(@seats_at(second).flat_map(seat => seat.skills)).keys()
 }
 
 // This turnout as it would be if its seats didn't need the other skills.
@@ -184,6 +220,7 @@ pub fn Turnout.next_change(self, after: Int, limit: Int) -> Int {
   var next = limit
   for seat in @seats {
     if seat.departure is some(left) and left.at > after { next = min(next, left.at) }
+    if seat.stood_down is some(at) and at > after { next = min(next, at) }
   }
 
   for person in @people { next = person.next_change(after, next) }

@@ -2,10 +2,9 @@
 part of history
 
 // Every vehicle has a seat, so none can be overlooked by looking only at seats.
-proof fn seats_leave_with_vehicles(call: Call, seats: [Seat], second: Int) {
+proof fn seats_settle_with_vehicles(call: Call, seats: [Seat], second: Int) {
   require are_seats_of(call, seats)
-  claim call.have_all_left(second)
-    == every seat in seats { seat.departure is some(left) and left.at <= second }
+  claim call.are_all_settled(second) == every seat in seats { seat.is_settled(second) }
 }
 
 // Each posted arrival is kept. Anyone else is there from the first of these trips that they were

@@ -31,7 +31,7 @@ proof fn nothing_is_skipped(turnout: Turnout, found: [Saving], at: Int, next: In
     and turnout.is_steady(at, next)
     and misses_none(turnout, found, at)
   require every skill: Text {
-    if turnout.needs(skill) { has_all_pupils(turnout, found, skill, at) }
+    if turnout.needs_at(skill, at) { has_all_pupils(turnout, found, skill, at) }
   }
 
   claim misses_none(turnout, found, next)
@@ -44,9 +44,10 @@ spec fn is_grid_if_taught(
   second: Int,
   fits: [List<Bool>],
 ) -> Bool {
-  fits.size == turnout.seats.size and every seat, row in fits {
+  needed = still_needed(turnout.seats, second)
+  fits.size == needed.size and every seat, row in fits {
     row.size == turnout.people.size and every person, is_fit in row {
-      is_fit == could_sit(turnout.people[person], member, skill, turnout.seats[seat], second)
+      is_fit == could_sit(turnout.people[person], member, skill, needed[seat], second)
     }
   }
 }

@@ -11,5 +11,6 @@ spec fn Person.is_steady(self, after: Int, before: Int) -> Bool {
 pub spec fn Turnout.is_steady(self, after: Int, before: Int) -> Bool {
   (every seat in @seats {
     not (seat.departure is some(left) and after < left.at < before)
+      and not (seat.stood_down is some(at) and after < at < before)
   }) and every person in @people { person.is_steady(after, before) }
 }
