@@ -52,6 +52,10 @@ pub spec fn Call.is_open(self) -> Bool {
     and any vehicle in @vehicles { vehicle.trip is none and vehicle.stood_down is none }
 }
 
+pub spec fn Call.are_all_stood_down(self, second: Int) -> Bool {
+  every vehicle in @vehicles { vehicle.is_stood_down(second) }
+}
+
 // A crew is out until its vehicle returns. If no return is posted, that's when the call is closed.
 pub spec fn Call.is_away(self, trip: Trip, second: Int) -> Bool {
   trip.departed <= second
@@ -164,6 +168,19 @@ pub fn Call.may_get_crew(self, now: Moment) -> Bool {
   claim if @is_possible() { result == (@is_open() and not @has_lapsed(now.seconds())) }
 
   @last_second() is none and now.seconds() < @lapses_at()
+}
+
+pub fn Call.is_stood_down_by(self, second: Int) -> Bool {
+  claim result == @are_all_stood_down(second)
+
+  @vehicles.all(vehicle => vehicle.stood_down is some(at) and at <= second)
+}
+
+// Whether all of its vehicles were stood down before it lapsed.
+pub fn Call.was_stood_down(self) -> Bool {
+  claim result == any second: Int { @are_all_stood_down(second) and not @has_lapsed(second) }
+
+  @is_stood_down_by(@lapses_at() - 1)
 }
 
 // Returns the first second that doesn't count for the call, if it has no crew.

@@ -6,19 +6,26 @@ import ./turnout { Turnout }
 
 pub type Weekday = monday | tuesday | wednesday | thursday | friday | saturday | sunday
 
-type Hour { seconds_to_ready: List<Int> = [], never_ready: Int = 0, holdup: Holdup = Holdup {} }
+type Hour {
+  seconds_to_ready: List<Int> = [],
+  stood_down: Int = 0,
+  never_ready: Int = 0,
+  holdup: Holdup = Holdup {},
+}
 
 // The first hour begins at midnight on Monday morning.
 pub type Week { hours: List<Hour> }
 
 pub fn Week.new() -> Week { Week { hours: List.filled(7 * 24, Hour {}) } }
 
-pub fn Week.add(edit self, paged: LocalTime, turnout: Turnout, ready: Int?) {
+pub fn Week.add(edit self, paged: LocalTime, turnout: Turnout, ready: Int?, was_stood_down: Bool) {
   proved require turnout.is_ready_time(ready)
 
   edit hour = @hours[(paged.date.weekday() - 1) * 24 + paged.time.hour]
   if ready is some(second) {
     hour.seconds_to_ready.push(second - turnout.paged)
+  } else if was_stood_down {
+    hour.stood_down += 1
   } else {
     hour.never_ready += 1
   }
@@ -31,6 +38,7 @@ pub data HourView {
   day: Weekday,
   hour: Int,
   calls: Int,
+  stood_down: Int,
   never_ready: Int,
   median_seconds_to_ready: Int?,
   longest_seconds_to_ready: Int?,
@@ -45,7 +53,8 @@ pub fn Week.view(self) -> List<HourView> {
     HourView {
       day: Weekday.all[position / 24],
       hour: position % 24,
-      calls: hour.seconds_to_ready.size + hour.never_ready,
+      calls: hour.seconds_to_ready.size + hour.stood_down + hour.never_ready,
+      stood_down: hour.stood_down,
       never_ready: hour.never_ready,
       median_seconds_to_ready: median(hour.seconds_to_ready),
       longest_seconds_to_ready: hour.seconds_to_ready.max(),

@@ -9,7 +9,7 @@ test "a call counts in its own hour of the week, and in no other" {
   for day, name in names {
     for hour in 0..24 {
       var week = Week.new()
-      week.add(utc.to_local(monday + 24h * day + 1h * hour), samples.call([], []), 0)
+      week.add(utc.to_local(monday + 24h * day + 1h * hour), samples.call([], []), 0, false)
       expect week.view().filter(it => it.calls > 0).map(it => "{it.day.name} {it.hour}")
         == ["{name} {hour}"]
     }

@@ -947,6 +947,46 @@ test "a call stops waiting once each vehicle has left or been stood down" with s
   })
 }
 
+test "a call whose vehicles are all stood down before it has a crew isn't a failure"
+    with scenarios {
+  with_server(() => {
+    station = Station.open()
+    call = station.page_without_driver()
+    arrive(station.bo, call, "14:05:00")
+    expect station.stand_down(call, "14:05:00").status() == 200
+    shown = station.readiness(call)
+    expect shown.text_at("status") == "stood_down" and station.held_up(call) == (180, 120)
+    expect shown.json_at("ready_at") == "null" and shown.json_at("seating") == "null"
+
+    hours = station.chief.get("/reports/hours")
+    expect hours.int_at("hours.63.calls") == 1 and hours.int_at("hours.63.stood_down") == 1
+    expect hours.int_at("hours.63.never_ready") == 0
+    expect station.savings() == ["ann driver 120", "cy driver 120"]
+    training = station.chief.get("/reports/training")
+    for i in 0..2 {
+      expect training.int_at("qualifications.{i}.calls_completed") == 1
+    }
+  })
+}
+
+test "a stand-down extends neither the 30 minutes nor the 24 hours" with scenarios {
+  with_server(() => {
+    station = Station.open()
+    call = station.page_without_driver()
+    for (at, status) in [
+      (on_wednesday("16:00:00"), "stood_down"),
+      ("2027-02-25T13:59:59Z", "stood_down"),
+      ("2027-02-25T14:00:00Z", "never_ready"),
+    ] {
+      body = json.object().put("vehicle", "engine").put("at", at).finish()
+      expect station.dispatch.post("{call}/stand-downs", body).status() == 200
+      expect station.readiness(call).text_at("status") == status
+      expect station.held_up(call) == (180, 1_620)
+      expect station.chief.get("/reports/hours").int_at("hours.63.{status}") == 1
+    }
+  })
+}
+
 fn stay(member: TestClient, call: Str, from: Str, until: Str) -> Reply {
   member.post("{call}/arrivals", event_at(from).put("left_at", on_wednesday(until)).finish())
 }
@@ -1162,7 +1202,7 @@ test "a station that's posted through the routes has the model's ready times, af
       // crew.
       ended = world.wait(incident) else continue
       shown = station.readiness(paths[i])
-      expect shown.text_at("status") == if ended.has_crew { "ready" } else { "never_ready" }
+      expect shown.text_at("status") == world.status(incident)
       if ended.has_crew {
         expect shown.int_at("seconds_to_ready") == (ended.end - incident.paged) * world.pace
       }

@@ -121,6 +121,18 @@ pub fn World.wait(self, call: Incident) -> Wait? {
   none
 }
 
+// Returns "ready", "waiting", "stood_down" or "never_ready".
+pub fn World.status(self, call: Incident) -> Text {
+  wait = @wait(call) else return "waiting"
+  if wait.has_crew { return "ready" }
+  lapse = @quiet_for(call, 24h)
+  if call.trucks.all(truck => truck.stood_down is some(at) and at < lapse) {
+    "stood_down"
+  } else {
+    "never_ready"
+  }
+}
+
 // Returns when one of a call's trucks first had a crew, if no other needed anyone.
 pub fn World.ready_alone(self, call: Incident, truck: Truck) -> Int? {
   for tick in call.paged..=@now {

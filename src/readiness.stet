@@ -18,7 +18,7 @@ import ./turnout { Crew, Turnout, still_needed }
 
 pub fn add_routes(edit router: http.Router<Text>) { router.read("GET /calls/:id/readiness", show) }
 
-type Status = ready | waiting | never_ready
+type Status = ready | waiting | stood_down | never_ready
 
 data Readiness {
   status: Status,
@@ -65,6 +65,13 @@ fn view(state: State, id: Str, call: Call, now: Moment, local: Zone) -> Readines
   claim if call.is_possible() {
     (result.status == :waiting)
       == (result.ready_at is none and call.is_open() and not call.has_lapsed(now.seconds()))
+  }
+
+  claim if call.is_possible() {
+    (result.status == :stood_down)
+      == (result.ready_at is none and any second: Int {
+        call.are_all_stood_down(second) and not call.has_lapsed(second)
+      })
   }
 
   // A call that nobody closes isn't shown as waiting for ever.
@@ -119,6 +126,8 @@ fn view(state: State, id: Str, call: Call, now: Moment, local: Zone) -> Readines
       :ready
     } else if call.may_get_crew(now) {
       :waiting
+    } else if call.was_stood_down() {
+      :stood_down
     } else {
       :never_ready
     },

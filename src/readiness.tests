@@ -29,6 +29,7 @@ test "each status and ready time is the model's" (seed: u64) {
     expect shown.seconds_to_ready == ready.map(tick => (tick - incident.paged) * world.pace)
     expect (shown.status == :ready) == (ready is not none)
     expect (shown.status == :waiting) == (world.wait(incident) is none)
+    expect shown.status.name == world.status(incident)
   })
 }
 

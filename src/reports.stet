@@ -7,6 +7,7 @@ import zone { Zone }
 import server/http { Request, SignedIn }
 import server/verbs { Verbs }
 import ./access
+import ./calls { Call }
 import ./history
 import ./hours { HourView, Week }
 import ./records { has_skill }
@@ -37,7 +38,7 @@ inline fn visit_calls(
   period: Period,
   now: Moment,
   local: Zone,
-  visit: fn(Turnout, Int?),
+  visit: fn(Call, Turnout, Int?),
 ) -> Int {
   days = times.days(period.from else before_any_call, period.through, local)
   var still_waiting = 0
@@ -48,7 +49,7 @@ inline fn visit_calls(
     if ready is none and call.may_get_crew(now) {
       still_waiting += 1
     } else {
-      visit(turnout, ready)
+      visit(call, turnout, ready)
     }
   }
 
@@ -67,8 +68,8 @@ fn show_hours(caller: SignedIn<Text>, request: Request, period: Period) -> Hours
 
 pub fn by_hour(state: State, period: Period, now: Moment, local: Zone) -> HoursReport {
   var week = Week.new()
-  still_waiting = visit_calls(state, period, now, local, (turnout, ready) => {
-    week.add(local.to_local(Moment.from_seconds(turnout.paged)), turnout, ready)
+  still_waiting = visit_calls(state, period, now, local, (call, turnout, ready) => {
+    week.add(local.to_local(Moment.from_seconds(call.paged)), turnout, ready, call.was_stood_down())
   })
 
   hours = week.view()
@@ -118,7 +119,7 @@ pub fn by_qualification(state: State, period: Period, now: Moment, local: Zone) 
   }
 
   var totals = Map<Text, Map<Text, Total>>(), calls = 0  // by member and then skill
-  still_waiting = visit_calls(state, period, now, local, (turnout, ready) => {
+  still_waiting = visit_calls(state, period, now, local, (_, turnout, ready) => {
     calls += 1
     for saving in savings.find(turnout, ready) {
       edit total = totals.get_or_insert(saving.member, Map()).get_or_insert(saving.skill, Total {})

@@ -49,11 +49,17 @@ test "each hour's calls and holdups are the model's" (seed: u64) {
   expect report.calls + report.still_waiting == world.calls.size
 
   for position, hour in report.hours {
-    var ready = List<Int>(), never_ready = 0, people = 0, skills = 0, missing = Map<Text, Int>()
+    var ready = List<Int>(), stood_down = 0, never_ready = 0
+    var people = 0, skills = 0, missing = Map<Text, Int>()
     for incident in world.calls.filter(it => hour_of_week(world, it.paged) == position) {
       wait = world.wait(incident) else continue
       length = (wait.end - incident.paged) * world.pace
-      if wait.has_crew { ready.push(length) } else { never_ready += 1 }
+      match world.status(incident) {
+        "ready" => ready.push(length)
+        "stood_down" => stood_down += 1
+        else => never_ready += 1
+      }
+
       for tick in incident.paged..wait.end {
         if not world.has_crew(incident, tick, []) {
           people += world.pace
@@ -65,7 +71,8 @@ test "each hour's calls and holdups are the model's" (seed: u64) {
       }
     }
 
-    expect hour.calls == ready.size + never_ready and hour.never_ready == never_ready
+    expect hour.calls == ready.size + stood_down + never_ready
+    expect hour.stood_down == stood_down and hour.never_ready == never_ready
     expect hour.longest_seconds_to_ready == ready.max()
     expect hour.median_seconds_to_ready == middle_of(ready)
     expect hour.held_up.short_of_people_seconds == people
