@@ -64,7 +64,7 @@ pub fn Week.view(self) -> List<HourView> {
 }
 
 // Half a second is rounded up.
-fn median(seconds: [Int]) -> Int? {
+pub fn median(seconds: [Int]) -> Int? {
   if seconds.is_empty() { return none }
   sorted = seconds.sorted()
   (sorted[(sorted.size - 1) / 2] + sorted[sorted.size / 2]).ceil_div(2)

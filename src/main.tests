@@ -987,6 +987,141 @@ test "a stand-down extends neither the 30 minutes nor the 24 hours" with scenari
   })
 }
 
+fn Station.turnout(self, query: Str) -> Reply { @chief.get("/reports/turnout?{query}") }
+
+// How the station's only call did against this target.
+fn Station.outcome(self, target: Int) -> Text {
+  report = @turnout("target={target}")
+  expect report.int_at("target") == target and report.int_at("total.calls") == 1
+  outcomes: List<Text> = ["met", "missed", "excused"]
+  outcomes.filter(outcome => report.int_at("total.{outcome}") != 0).join(" and ")
+}
+
+test "the turnout report is for the chief, and needs a target of 1 to 1,200 whole seconds"
+    with scenarios {
+  with_server(() => {
+    station = Station.open()
+    expect station.ann.get("/reports/turnout?target=300").status() == 403
+    for query in ["", "target=", "target=0", "target=1201", "target=4.5"] {
+      expect station.turnout(query).status() == 400
+    }
+
+    expect station.turnout("target=300&from=2027-02-25&through=2027-02-24").status() == 400
+    for query in ["target=1", "target=1200"] { expect station.turnout(query).status() == 200 }
+  })
+}
+
+test "a call that's ready at its deadline has met it" with scenarios {
+  with_server(() => {
+    station = Station.open()
+    _ = station.stand_ladder_down()
+    expect station.outcome(360) == "met" and station.outcome(359) == "missed"
+  })
+}
+
+test "a call that's stood down by its deadline is excused, and isn't in the percentage"
+    with scenarios {
+  with_server(() => {
+    station = Station.open()
+    call = station.page_without_driver()
+    arrive(station.bo, call, "14:05:00")
+    expect station.stand_down(call, "14:05:00").status() == 200
+    expect station.outcome(300) == "excused" and station.outcome(299) == "missed"
+    expect station.turnout("target=300").json_at("total.percent_met") == "null"
+    expect station.turnout("target=299").json_at("total.percent_met") == "0.0"
+
+    expect station.bo.delete("{call}/arrivals/bo").status() == 204
+    expect station.stand_down(call, "16:00:00").status() == 200
+    expect station.outcome(300) == "missed"
+
+    // A close excuses nothing.
+    expect station.dispatch.delete("{call}/stand-downs/engine").status() == 200
+    expect station.close(call, "14:01:00").status() == 200
+    expect station.outcome(300) == "missed"
+  })
+}
+
+test "a call isn't excused if one of its vehicles left" with scenarios {
+  with_server(() => {
+    station = Station.open()
+    _ = station.leave_without_driver()
+    expect station.outcome(360) == "missed" and station.outcome(359) == "missed"
+  })
+}
+
+test "a call is left out of the turnout report until it stops waiting" with scenarios {
+  with_server(() => {
+    station = Station.open()
+    call = station.page("14:00:00")
+    set_clock(on_wednesday("14:10:00"))
+    report = station.turnout("target=300")
+    expect report.int_at("still_waiting") == 1 and report.int_at("total.calls") == 0
+
+    expect station.dispatch.post("{call}/stand-downs", `{"vehicle":"engine"}`).status() == 200
+    expect station.readiness(call).text_at("status") == "stood_down"
+    expect station.turnout("target=300").int_at("still_waiting") == 0
+    expect station.outcome(300) == "missed" and station.outcome(1_200) == "excused"
+  })
+}
+
+// Posts a call for the engine that's paged at this time of a Berlin winter, and closed 20 minutes
+// later. Each arrival is in seconds after the page. Returns its path.
+fn Station.post_closed_call(self, local_time: Str, arrivals: [(Str, Int)]) -> Text {
+  paged = time.parse("{local_time}+01:00") else panic("that's a time")
+  vehicles: List<Text> = ["engine"]
+  page = json.object().put("at", paged).put("vehicles", vehicles)
+  call = "/calls/{@dispatch.post("/calls", page.finish()).text_at("id")}"
+  for (member, seconds) in arrivals {
+    body = json.object().put("member", member).put("at", paged + 1s * seconds)
+    expect @dispatch.post("{call}/arrivals", body.finish()).status() == 200
+  }
+
+  expect @dispatch.post("{call}/close", json.object().put("at", paged + 20m).finish()).status()
+    == 200
+  call
+}
+
+// Seven calls from a Friday to a Wednesday, five of them at the edge of a part of the week.
+fn Station.post_week(self) {
+  @qualify("bo", "driver")
+  _ = add_member(@chief, "cy")
+  _ = @post_closed_call("2027-01-01T17:59:59", [("ann", 60), ("cy", 120), ("bo", 600)])
+  _ = @post_closed_call("2027-01-01T18:00:00", [("bo", 60), ("ann", 300)])
+  false_alarm = @post_closed_call("2027-01-02T00:00:00", [])
+  stand_down = `{"vehicle":"engine","at":"2027-01-02T00:00:30+01:00"}`
+  expect @dispatch.post("{false_alarm}/stand-downs", stand_down).status() == 200
+  _ = @post_closed_call("2027-01-04T05:59:59", [("bo", 60), ("cy", 121)])
+  _ = @post_closed_call("2027-01-04T06:00:00", [("bo", 60), ("ann", 200)])
+  _ = @post_closed_call("2027-01-05T12:00:00", [("cy", 60), ("ann", 240)])
+  _ = @post_closed_call("2027-01-06T12:00:00", [("bo", 100), ("cy", 180)])
+}
+
+const group_figures: List<Text> = [
+  "calls", "met", "missed", "excused", "percent_met", "median_seconds_to_ready",
+  "held_up.short_of_people_seconds", "held_up.short_of_skills_seconds",
+]
+
+fn figures(report: Reply, group: Str) -> Text {
+  group_figures.map(field => report.json_at("{group}.{field}")).join(" ")
+}
+
+test "the chief reads turnout by weekday days, weekday nights and weekends" with scenarios {
+  with_server(() => {
+    station = Station.open()
+    station.post_week()
+    report = station.turnout("target=300")
+    expect figures(report, "total") == "7 4 2 1 66.7 200 1191 1440"
+    expect figures(report, "weekday_days") == "4 2 2 0 50.0 200 740 1440"
+    expect figures(report, "weekday_nights") == "2 2 0 0 100.0 211 421 0"
+    expect figures(report, "weekends") == "1 0 0 1 null null 30 0"
+
+    earlier = station.turnout("target=300&through=2027-01-05")
+    expect earlier.json_at("total.percent_met") == "60.0"
+    expect earlier.json_at("weekday_days.percent_met") == "33.3"
+    expect station.turnout("target=300&from=2027-01-02").int_at("total.calls") == 5
+  })
+}
+
 fn stay(member: TestClient, call: Str, from: Str, until: Str) -> Reply {
   member.post("{call}/arrivals", event_at(from).put("left_at", on_wednesday(until)).finish())
 }

@@ -133,6 +133,17 @@ pub fn World.status(self, call: Incident) -> Text {
   }
 }
 
+// Returns "met", "excused" or "missed", or none if the call is still waiting.
+pub fn World.outcome(self, call: Incident, target: Int) -> Text? {
+  wait = try @wait(call)
+  if wait.has_crew and (wait.end - call.paged) * @pace <= target { return "met" }
+  if call.trucks.all(it => it.stood_down is some(at) and (at - call.paged) * @pace <= target) {
+    return "excused"
+  }
+
+  "missed"
+}
+
 // Returns when one of a call's trucks first had a crew, if no other needed anyone.
 pub fn World.ready_alone(self, call: Incident, truck: Truck) -> Int? {
   for tick in call.paged..=@now {

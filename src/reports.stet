@@ -13,6 +13,7 @@ import ./hours { HourView, Week }
 import ./records { has_skill }
 import ./savings
 import ./state { database, State }
+import ./targets { Groups, GroupView }
 import ./times
 import ./turnout { Turnout }
 
@@ -21,6 +22,7 @@ pub fn add_routes(edit router: http.Router<Text>) {
   router.with(http.Options { time_limit: 120s, priority: :low }, group => {
     group.read("GET /reports/hours", show_hours)
     group.read("GET /reports/training", show_training)
+    group.read("GET /reports/turnout", show_turnout)
   })
 }
 
@@ -189,5 +191,59 @@ fn candidate(member: Str, skill: Str, total: Total) -> Candidate {
     seconds_saved: total.seconds,
     calls_helped: total.helped,
     calls_completed: total.completed,
+  }
+}
+
+type Target = Int where 1 <= it <= 1_200  // in seconds after the page
+data Goal is http.Query { target: Target }
+
+pub data TurnoutReport is Json {
+  target: Int,
+  still_waiting: Int,
+  total: GroupView,
+  weekday_days: GroupView,
+  weekday_nights: GroupView,
+  weekends: GroupView,
+}
+
+fn show_turnout(
+  caller: SignedIn<Text>,
+  request: Request,
+  period: Period,
+  goal: Goal,
+) -> TurnoutReport {
+  (now, local) = (Clock.now(), settings.Given<Zone>.get())
+  database.read(request, state => {
+    access.permit(state, caller.id, :chief)
+    by_target(state, period, goal.target, now, local)
+  })
+}
+
+fn by_target(
+  state: State,
+  period: Period,
+  target: Target,
+  now: Moment,
+  local: Zone,
+) -> TurnoutReport {
+  spec parts = [result.weekday_days, result.weekday_nights, result.weekends]
+  claim result.total.calls == parts.sum(it => it.calls)
+    and result.total.met == parts.sum(it => it.met)
+  claim result.total.missed == parts.sum(it => it.missed)
+  claim result.total.excused == parts.sum(it => it.excused)
+
+  var groups = Groups.new()
+  still_waiting = visit_calls(state, period, now, local, (call, turnout, ready) => {
+    paged = local.to_local(Moment.from_seconds(call.paged))
+    groups.add(paged, targets.judge(call, turnout, ready, target))
+  })
+
+  TurnoutReport {
+    target,
+    still_waiting,
+    total: groups.total.view(),
+    weekday_days: groups.weekday_days.view(),
+    weekday_nights: groups.weekday_nights.view(),
+    weekends: groups.weekends.view(),
   }
 }

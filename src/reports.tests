@@ -1,5 +1,6 @@
 // Compares all the way from the stored records to the reports with the model in model.tests.
 import random
+import ./holdups { HoldupView }
 import ./model { Incident, License, World }
 import ./state { Qualification }
 import ./stations { berlin, random_station, real_now }
@@ -42,6 +43,33 @@ fn hour_of_week(world: World, tick: Int) -> Int {
   ((tick - model.midnight) * world.pace).floor_div(3_600).floor_mod(168)
 }
 
+// How long each of these calls took, if it had a crew.
+fn seconds_to_ready(world: World, incidents: [Incident]) -> List<Int> {
+  incidents.filter_map(incident => {
+    wait = try world.wait(incident)
+    if wait.has_crew { (wait.end - incident.paged) * world.pace } else { none }
+  })
+}
+
+fn expect_holdups(world: World, incidents: [Incident], shown: HoldupView) {
+  var people = 0, skills = 0, missing = Map<Text, Int>()
+  for incident in incidents {
+    wait = world.wait(incident) else continue
+    for tick in incident.paged..wait.end {
+      if not world.has_crew(incident, tick, []) {
+        people += world.pace
+        continue
+      }
+
+      skills += world.pace
+      for skill in blamed(world, incident, tick) { missing.get_or_insert(skill, 0) += world.pace }
+    }
+  }
+
+  expect shown.short_of_people_seconds == people and shown.short_of_skills_seconds == skills
+  expect Map.of(shown.missing_skills, it => (it.skill, it.seconds)) == missing
+}
+
 test "each hour's calls and holdups are the model's" (seed: u64) {
   (world, state) = random_station(seed)
   report = by_hour(state, Period {}, real_now(world), berlin())
@@ -49,35 +77,88 @@ test "each hour's calls and holdups are the model's" (seed: u64) {
   expect report.calls + report.still_waiting == world.calls.size
 
   for position, hour in report.hours {
-    var ready = List<Int>(), stood_down = 0, never_ready = 0
-    var people = 0, skills = 0, missing = Map<Text, Int>()
-    for incident in world.calls.filter(it => hour_of_week(world, it.paged) == position) {
-      wait = world.wait(incident) else continue
-      length = (wait.end - incident.paged) * world.pace
-      match world.status(incident) {
-        "ready" => ready.push(length)
-        "stood_down" => stood_down += 1
-        else => never_ready += 1
+    incidents = world.calls.filter(it => hour_of_week(world, it.paged) == position)
+    ready = seconds_to_ready(world, incidents)
+    expect hour.stood_down == incidents.count(it => world.status(it) == "stood_down")
+    expect hour.never_ready == incidents.count(it => world.status(it) == "never_ready")
+    expect hour.calls == ready.size + hour.stood_down + hour.never_ready
+    expect hour.longest_seconds_to_ready == ready.max()
+    expect hour.median_seconds_to_ready == middle_of(ready)
+    expect_holdups(world, incidents, hour.held_up)
+  }
+}
+
+// A target that ends on one of the first few ticks after a page, or a second before it.
+fn random_target(world: World, edit rng: random.Rng) -> Target {
+  ticks = 1 + rng.below(if world.pace == 1 { 12 } else { 4 })
+  Target.of(ticks * min(world.pace, 300) - rng.below(2)) else 1
+}
+
+fn expect_group(world: World, incidents: [Incident], target: Int, shown: GroupView) {
+  outcomes = incidents.filter_map(incident => world.outcome(incident, target))
+  (met, missed) = (outcomes.count(it => it == "met"), outcomes.count(it => it == "missed"))
+  expect shown.calls == outcomes.size and shown.met == met and shown.missed == missed
+  expect shown.excused == outcomes.count(it => it == "excused")
+  expect shown.percent_met
+    == if met + missed > 0 {
+      some(targets.Percent.units(1_000 * met).div(met + missed, :half_up))
+    } else {
+      none
+    }
+
+  expect shown.median_seconds_to_ready == middle_of(seconds_to_ready(world, incidents))
+  expect_holdups(world, incidents, shown.held_up)
+}
+
+// The model's calls are all paged late on a Sunday, or in the small hours of the Monday.
+test "each group of the turnout report is the model's" (seed: u64) {
+  (world, state) = random_station(seed)
+  var rng = random.new(seed +% 1)
+  for _ in 0..5 {
+    target = random_target(world, edit rng)
+    report = by_target(state, Period {}, target, real_now(world), berlin())
+    expect report.still_waiting == world.calls.count(incident => world.wait(incident) is none)
+    (sunday, monday) = (
+      world.calls.filter(it => it.paged < model.midnight),
+      world.calls.filter(it => it.paged >= model.midnight),
+    )
+
+    expect_group(world, world.calls, target, report.total)
+    expect_group(world, sunday, target, report.weekends)
+    expect_group(world, monday, target, report.weekday_nights)
+    expect_group(world, [], target, report.weekday_days)
+  }
+}
+
+fn outcomes(state: State, target: Target, now: Moment) -> (Int, Int, Int) {
+  total = by_target(state, Period {}, target, now, berlin()).total
+  (total.met, total.missed, total.excused)
+}
+
+test "posting, moving or withdrawing a stand-down after its deadline changes no call's outcome" (
+  seed: u64,
+) {
+  (world, state) = random_station(seed)
+  var changed = copy state, rng = random.new(seed +% 1)
+  (target, now) = (random_target(world, edit rng), real_now(world) + 72h)
+  for id in state.calls.all().keys() {
+    var call = state.calls.get(id) else panic("each call is stored")
+    deadline = call.paged + target
+    for edit vehicle in call.vehicles {
+      if vehicle.trip is not none or (vehicle.stood_down is some(at) and at <= deadline) {
+        continue
       }
 
-      for tick in incident.paged..wait.end {
-        if not world.has_crew(incident, tick, []) {
-          people += world.pace
-          continue
-        }
-
-        skills += world.pace
-        for skill in blamed(world, incident, tick) { missing.get_or_insert(skill, 0) += world.pace }
+      later = deadline + 1 + world.pace * rng.below(4)
+      vehicle.stood_down = if rng.below(4) > 0 and later <= (call.closed else later) {
+        later
+      } else {
+        none
       }
     }
 
-    expect hour.calls == ready.size + stood_down + never_ready
-    expect hour.stood_down == stood_down and hour.never_ready == never_ready
-    expect hour.longest_seconds_to_ready == ready.max()
-    expect hour.median_seconds_to_ready == middle_of(ready)
-    expect hour.held_up.short_of_people_seconds == people
-      and hour.held_up.short_of_skills_seconds == skills
-    expect Map.of(hour.held_up.missing_skills, it => (it.skill, it.seconds)) == missing
+    changed.calls.put(id, call)
+    expect outcomes(changed, target, now) == outcomes(state, target, now)
   }
 }
 

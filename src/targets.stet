@@ -1,0 +1,121 @@
+// Measures calls against a turnout target, and sums them up by the part of the week in which they
+// were paged.
+import json { Json }
+import zone { LocalTime }
+import ./calls { Call }
+import ./holdups { Holdup, HoldupView }
+import ./hours
+import ./turnout { Turnout }
+
+pub type Outcome = met | missed | excused
+
+// What one call adds to a group.
+pub data Verdict { outcome: Outcome, seconds_to_ready: Int?, holdup: Holdup }
+
+// `ready` is the turnout's ready time, if it has one, and `target` is in seconds after the page.
+pub fn judge(call: Call, turnout: Turnout, ready: Int?, target: Int) -> Verdict {
+  proved require turnout.is_ready_time(ready)
+  spec had_crew = any second in turnout.paged..=turnout.last {
+    second <= turnout.paged + target and not turnout.has_no_crew(second)
+  }
+
+  claim (result.outcome == :met) == had_crew
+  claim (result.outcome == :excused)
+    == (not had_crew and call.are_all_stood_down(turnout.paged + target))
+
+  deadline = turnout.paged + target
+  outcome: Outcome = if ready is some(second) and second <= deadline {
+    :met
+  } else if call.is_stood_down_by(deadline) {
+    :excused
+  } else {
+    :missed
+  }
+
+  Verdict {
+    outcome,
+    seconds_to_ready: ready.map(second => second - turnout.paged),
+    holdup: holdups.find(turnout, ready),
+  }
+}
+
+pub type Group {
+  pub readonly met: Int = 0,
+  pub readonly missed: Int = 0,
+  pub readonly excused: Int = 0,
+  seconds_to_ready: List<Int> = [],
+  holdup: Holdup = Holdup {},
+}
+
+fn Group.add(edit self, verdict: Verdict) {
+  match verdict.outcome {
+    :met => @met += 1
+    :missed => @missed += 1
+    :excused => @excused += 1
+  }
+
+  if verdict.seconds_to_ready is some(seconds) { @seconds_to_ready.push(seconds) }
+  @holdup.add(verdict.holdup)
+}
+
+pub type Groups {
+  pub readonly total: Group = Group {},
+  pub readonly weekday_days: Group = Group {},
+  pub readonly weekday_nights: Group = Group {},
+  pub readonly weekends: Group = Group {},
+}
+  claim @total.met == @weekday_days.met + @weekday_nights.met + @weekends.met
+  claim @total.missed == @weekday_days.missed + @weekday_nights.missed + @weekends.missed
+  claim @total.excused == @weekday_days.excused + @weekday_nights.excused + @weekends.excused
+
+pub fn Groups.new() -> Groups { Groups {} }
+
+const saturday = 6
+
+pub fn Groups.add(edit self, paged: LocalTime, verdict: Verdict) {
+  @total.add(verdict)
+  if paged.date.weekday() >= saturday {
+    @weekends.add(verdict)
+  } else if 6 <= paged.time.hour < 18 {
+    @weekday_days.add(verdict)
+  } else {
+    @weekday_nights.add(verdict)
+  }
+}
+
+pub type Percent = Decimal(1)
+
+pub data GroupView {
+  calls: Int,
+  met: Int,
+  missed: Int,
+  excused: Int,
+  percent_met: Percent?,
+  median_seconds_to_ready: Int?,
+  held_up: HoldupView,
+}
+
+pub GroupView is Json { writes_null = true }
+
+pub fn Group.view(self) -> GroupView {
+  GroupView {
+    calls: @met + @missed + @excused,
+    met: @met,
+    missed: @missed,
+    excused: @excused,
+    percent_met: percent(@met, @met + @missed),
+    median_seconds_to_ready: hours.median(@seconds_to_ready),
+    held_up: @holdup.view(),
+  }
+}
+
+fn percent(share: Int, whole: Int) -> Percent? {
+  // It's to the nearest tenth, and a half goes up.
+  claim (result is none) == (whole == 0)
+  claim if result is some(shown) and 0 <= share <= whole {
+    -whole < 2 * (shown.units * whole - 1_000 * share) <= whole
+  }
+
+  if whole == 0 { return none }
+  Percent.units((2_000 * share + whole) / (2 * whole))
+}
