@@ -175,22 +175,12 @@ fn times_out(trips: [Absence], member: Str) -> List<Span> {
   trips.filter_map(trip => if trip.member == member { trip.out } else { none })
 }
 
-// Returns those of `skills` that the member holds at that second.
-pub fn skills_held(
-  state: State,
-  name: Str,
-  skills: Set<Text>,
-  second: Int,
-  local: Zone,
-) -> List<Text> {
-  claim every skill in skills {
-    result.has(skill) == has_skill(state, local, name, skill, second)
-  }
+pub fn holds(state: State, name: Str, skill: Str, second: Int, local: Zone) -> Bool {
+  claim result == has_skill(state, local, name, skill, second)
 
   period = Span { from: second, until: second + 1 }
-  qualifications_of(state, name, skills, period, local)
-    .filter(held => held.valid.has(second))
-    .map(held => held.skill)
+  qualifications_of(state, name, Set.of(["{skill}"]), period, local)
+    .any(held => held.skill == skill and held.valid.has(second))
 }
 
 // Leaves out those that aren't for one of `skills`, and those that weren't valid at any time in

@@ -1011,11 +1011,20 @@ test "the turnout report is for the chief, and needs a target of 1 to 1,200 whol
   })
 }
 
+fn rescue(member: Str, skill: Str, calls: Int) -> Text {
+  json.object().put("member", member).put("skill", skill).put("calls_rescued", calls).finish()
+}
+
+fn Station.best(self, target: Int, group: Str = "total") -> Text {
+  @turnout("target={target}").json_at("{group}.best")
+}
+
 test "a call that's ready at its deadline has met it" with scenarios {
   with_server(() => {
     station = Station.open()
     _ = station.stand_ladder_down()
     expect station.outcome(360) == "met" and station.outcome(359) == "missed"
+    expect station.best(360) == "null" and station.best(359) == rescue("ann", "ladder", 1)
   })
 }
 
@@ -1029,6 +1038,7 @@ test "a call that's stood down by its deadline is excused, and isn't in the perc
     expect station.outcome(300) == "excused" and station.outcome(299) == "missed"
     expect station.turnout("target=300").json_at("total.percent_met") == "null"
     expect station.turnout("target=299").json_at("total.percent_met") == "0.0"
+    expect station.best(300) == "null" and station.best(299) == rescue("ann", "driver", 1)
 
     expect station.bo.delete("{call}/arrivals/bo").status() == 204
     expect station.stand_down(call, "16:00:00").status() == 200
@@ -1046,6 +1056,7 @@ test "a call isn't excused if one of its vehicles left" with scenarios {
     station = Station.open()
     _ = station.leave_without_driver()
     expect station.outcome(360) == "missed" and station.outcome(359) == "missed"
+    expect station.best(360) == rescue("ann", "driver", 1) and station.best(359) == "null"
   })
 }
 
@@ -1119,6 +1130,28 @@ test "the chief reads turnout by weekday days, weekday nights and weekends" with
     expect earlier.json_at("total.percent_met") == "60.0"
     expect earlier.json_at("weekday_days.percent_met") == "33.3"
     expect station.turnout("target=300&from=2027-01-02").int_at("total.calls") == 5
+  })
+}
+
+test "each group names who could have rescued the most calls, and can still be taught"
+    with scenarios {
+  with_server(() => {
+    station = Station.open()
+    station.post_week()
+    with_misses: List<Str> = ["total", "weekday_days"]
+    for group in with_misses {
+      expect station.best(300, group) == rescue("ann", "driver", 2)
+    }
+
+    expect station.best(300, "weekday_nights") == "null" and station.best(300, "weekends") == "null"
+
+    if each(true, false) {
+      station.qualify("ann", "driver", from: "2027-01-08")
+    } else {
+      expect station.chief.patch("/members/ann", `{"active":false}`).status() == 200
+    }
+
+    for group in with_misses { expect station.best(300, group) == rescue("cy", "driver", 2) }
   })
 }
 

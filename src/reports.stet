@@ -13,7 +13,7 @@ import ./hours { HourView, Week }
 import ./records { has_skill }
 import ./savings
 import ./state { database, State }
-import ./targets { Groups, GroupView }
+import ./targets { Group, Groups, GroupView, Rescue }
 import ./times
 import ./turnout { Turnout }
 
@@ -138,6 +138,19 @@ pub fn by_qualification(state: State, period: Period, now: Moment, local: Zone) 
 }
 
 // Someone who has left can't be trained, and nobody needs a skill that they hold today.
+fn can_learn(state: State, member: Str, skill: Str, now: Moment, local: Zone) -> Bool {
+  claim result == may_suggest(state, member, skill, now, local)
+
+  state.members.get(member)?.is_active == true
+    and not history.holds(state, member, skill, now.seconds(), local)
+}
+
+spec fn may_suggest(state: State, member: Str, skill: Str, now: Moment, local: Zone) -> Bool {
+  state.members.row(member) is some(row)
+    and row.is_active
+    and not has_skill(state, local, member, skill, now.seconds())
+}
+
 fn teachable(
   state: State,
   member: Str,
@@ -149,12 +162,10 @@ fn teachable(
     is_rounded(it) and not has_skill(state, local, it.member, it.skill, now.seconds())
   }
 
-  if state.members.get(member)?.is_active != true { return [] }
-  held = history.skills_held(state, member, Set.of(totals.keys()), now.seconds(), local)
-  totals.filter_map((skill, total) => if held.has(skill) {
-    none
-  } else {
+  totals.filter_map((skill, total) => if can_learn(state, member, skill, now, local) {
     candidate(member, skill, total)
+  } else {
+    none
   })
 }
 
@@ -241,9 +252,39 @@ fn by_target(
   TurnoutReport {
     target,
     still_waiting,
-    total: groups.total.view(),
-    weekday_days: groups.weekday_days.view(),
-    weekday_nights: groups.weekday_nights.view(),
-    weekends: groups.weekends.view(),
+    total: view_group(state, groups.total, now, local),
+    weekday_days: view_group(state, groups.weekday_days, now, local),
+    weekday_nights: view_group(state, groups.weekday_nights, now, local),
+    weekends: view_group(state, groups.weekends, now, local),
   }
+}
+
+fn view_group(state: State, group: Group, now: Moment, local: Zone) -> GroupView {
+  claim if result.best is some(best) {
+    group.rescued.get((best.member, best.skill)) == best.calls_rescued
+      and may_suggest(state, best.member, best.skill, now, local)
+  }
+
+  // No other that could be suggested rescued more, or as many with a name that comes sooner.
+  claim every pair, calls in group.rescued {
+    if may_suggest(state, pair.0, pair.1, now, local) {
+      result.best is some(best) and not beats(pair.0, pair.1, calls, best)
+    }
+  }
+
+  rescues = group.rescued.filter_map((pair, calls_rescued) => {
+    (member, skill) = pair
+    if can_learn(state, member, skill, now, local) {
+      Rescue { member, skill, calls_rescued }
+    } else {
+      none
+    }
+  })
+
+  group.view(rescues.min_by(it => (-it.calls_rescued, it.member[..], it.skill[..])))
+}
+
+spec fn beats(member: Str, skill: Str, calls: Int, other: Rescue) -> Bool {
+  if calls != other.calls_rescued { return calls > other.calls_rescued }
+  if member != other.member { member < other.member } else { skill < other.skill }
 }

@@ -94,6 +94,31 @@ fn random_target(world: World, edit rng: random.Rng) -> Target {
   Target.of(ticks * min(world.pace, 300) - rng.below(2)) else 1
 }
 
+fn taught(world: World, person: Str, skill: Str) -> World {
+  World {
+    ..world,
+    licenses: world.licenses + [License { person, skill, first_day: 0, last_day: 2 }],
+  }
+}
+
+// The model lists names in order, so the first of those that tie is kept.
+fn model_best(world: World, incidents: [Incident], target: Int) -> Rescue? {
+  missed = incidents.filter(incident => world.outcome(incident, target) == "missed")
+  var best: Rescue? = none
+  for member in model.people {
+    for skill in model.skills {
+      if world.is_licensed(member, [skill], world.now) { continue }
+      trained = taught(world, member, skill)
+      calls_rescued = missed.count(incident => trained.outcome(incident, target) == "met")
+      if calls_rescued > (best?.calls_rescued else 0) {
+        best = Rescue { member, skill, calls_rescued }
+      }
+    }
+  }
+
+  best
+}
+
 fn expect_group(world: World, incidents: [Incident], target: Int, shown: GroupView) {
   outcomes = incidents.filter_map(incident => world.outcome(incident, target))
   (met, missed) = (outcomes.count(it => it == "met"), outcomes.count(it => it == "missed"))
@@ -108,6 +133,7 @@ fn expect_group(world: World, incidents: [Incident], target: Int, shown: GroupVi
 
   expect shown.median_seconds_to_ready == middle_of(seconds_to_ready(world, incidents))
   expect_holdups(world, incidents, shown.held_up)
+  expect shown.best == model_best(world, incidents, target)
 }
 
 // The model's calls are all paged late on a Sunday, or in the small hours of the Monday.
@@ -165,11 +191,7 @@ test "posting, moving or withdrawing a stand-down after its deadline changes no 
 // Returns none if the qualification helps no call, or is held today.
 fn model_candidate(world: World, person: Str, skill: Str) -> Candidate? {
   if world.is_licensed(person, [skill], world.now) { return none }
-  trained = World {
-    ..world,
-    licenses: world.licenses + [License { person, skill, first_day: 0, last_day: 2 }],
-  }
-
+  trained = taught(world, person, skill)
   var seconds = 0, helped = 0, completed = 0
   for incident in world.calls {
     before = world.wait(incident) else continue
@@ -302,4 +324,15 @@ test "the random stations often have a saving, so those tests aren't idle" {
     ((world, state)) => by_qualification(state, Period {}, real_now(world), berlin()).best
       is not none
   ) >= 30
+}
+
+test "the random stations have rescued and excused calls, so those tests aren't idle" {
+  totals = List.filled_by(200, seed => {
+    (world, state) = random_station(u64(seed))
+    var rng = random.new(u64(seed))
+    by_target(state, Period {}, random_target(world, edit rng), real_now(world), berlin()).total
+  })
+
+  expect totals.count(it => it.best is not none) >= 20 and totals.count(it => it.excused > 0) >= 20
+  expect totals.any(it => it.best is some(best) and best.calls_rescued > 1)
 }

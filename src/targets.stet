@@ -5,16 +5,29 @@ import zone { LocalTime }
 import ./calls { Call }
 import ./holdups { Holdup, HoldupView }
 import ./hours
+import ./savings { would_have_crew }
 import ./turnout { Turnout }
 
 pub type Outcome = met | missed | excused
 
-// What one call adds to a group.
-pub data Verdict { outcome: Outcome, seconds_to_ready: Int?, holdup: Holdup }
+// What one call adds to a group. `rescuers` has each member and skill that would have turned it
+// from missed into met.
+pub data Verdict {
+  outcome: Outcome,
+  seconds_to_ready: Int?,
+  holdup: Holdup,
+  rescuers: Set<(Text, Text)> = Set(),
+}
+
+pub spec fn would_meet(turnout: Turnout, member: Str, skill: Str, deadline: Int) -> Bool {
+  any second in turnout.paged..=turnout.last {
+    second <= deadline and would_have_crew(turnout, member, skill, second)
+  }
+}
 
 // `ready` is the turnout's ready time, if it has one, and `target` is in seconds after the page.
 pub fn judge(call: Call, turnout: Turnout, ready: Int?, target: Int) -> Verdict {
-  proved require turnout.is_ready_time(ready)
+  proved require turnout.lists_everyone_once() and turnout.is_ready_time(ready)
   spec had_crew = any second in turnout.paged..=turnout.last {
     second <= turnout.paged + target and not turnout.has_no_crew(second)
   }
@@ -22,6 +35,11 @@ pub fn judge(call: Call, turnout: Turnout, ready: Int?, target: Int) -> Verdict 
   claim (result.outcome == :met) == had_crew
   claim (result.outcome == :excused)
     == (not had_crew and call.are_all_stood_down(turnout.paged + target))
+
+  claim every pair: (Text, Text) {
+    result.rescuers.has(pair)
+      == (result.outcome == :missed and would_meet(turnout, pair.0, pair.1, turnout.paged + target))
+  }
 
   deadline = turnout.paged + target
   outcome: Outcome = if ready is some(second) and second <= deadline {
@@ -36,18 +54,41 @@ pub fn judge(call: Call, turnout: Turnout, ready: Int?, target: Int) -> Verdict 
     outcome,
     seconds_to_ready: ready.map(second => second - turnout.paged),
     holdup: holdups.find(turnout, ready),
+    rescuers: if outcome == :missed { find_rescuers(turnout, deadline) } else { Set() },
   }
+}
+
+// These are the savings of the call as it would be if it had ended at its deadline.
+fn find_rescuers(turnout: Turnout, deadline: Int) -> Set<(Text, Text)> {
+  proved require turnout.lists_everyone_once()
+  proved require every second in turnout.paged..=min(turnout.last, deadline) {
+    turnout.has_no_crew(second)
+  }
+
+  claim every pair: (Text, Text) {
+    result.has(pair) == would_meet(turnout, pair.0, pair.1, deadline)
+  }
+
+  ended = Turnout { ..turnout, last: min(turnout.last, deadline), cutoff: deadline + 1 }
+  Set.of(savings.find(ended, none).map(saving => (saving.member, saving.skill)))
 }
 
 pub type Group {
   pub readonly met: Int = 0,
   pub readonly missed: Int = 0,
   pub readonly excused: Int = 0,
+  pub readonly rescued: Map<(Text, Text), Int> = Map(),  // How many calls, by member and skill.
   seconds_to_ready: List<Int> = [],
   holdup: Holdup = Holdup {},
 }
 
 fn Group.add(edit self, verdict: Verdict) {
+  claim every pair: (Text, Text) {
+    before = (old @rescued).get(pair)
+    @rescued.get(pair)
+      == if verdict.rescuers.has(pair) { some((before else 0) + 1) } else { before }
+  }
+
   match verdict.outcome {
     :met => @met += 1
     :missed => @missed += 1
@@ -56,6 +97,7 @@ fn Group.add(edit self, verdict: Verdict) {
 
   if verdict.seconds_to_ready is some(seconds) { @seconds_to_ready.push(seconds) }
   @holdup.add(verdict.holdup)
+  for pair in verdict.rescuers { @rescued.increment(pair) }
 }
 
 pub type Groups {
@@ -93,11 +135,14 @@ pub data GroupView {
   percent_met: Percent?,
   median_seconds_to_ready: Int?,
   held_up: HoldupView,
+  best: Rescue?,
 }
+
+pub data Rescue { member: Text, skill: Text, calls_rescued: Int }
 
 pub GroupView is Json { writes_null = true }
 
-pub fn Group.view(self) -> GroupView {
+pub fn Group.view(self, take best: Rescue?) -> GroupView {
   GroupView {
     calls: @met + @missed + @excused,
     met: @met,
@@ -106,6 +151,7 @@ pub fn Group.view(self) -> GroupView {
     percent_met: percent(@met, @met + @missed),
     median_seconds_to_ready: hours.median(@seconds_to_ready),
     held_up: @holdup.view(),
+    best,
   }
 }
 
