@@ -115,6 +115,16 @@ fn try_years_of_calls(api: web.Client) {
   if best.at("member").text() != "m1" or best.at("seconds_saved").int() != 120 * past_calls {
     panic("wrong saving")
   }
+
+  // Every call misses this target by a second, which is the most work for the report.
+  total = timed_get(api, "turnout, over {past_calls} calls", "/reports/turnout?target=299")
+    .at("total")
+    .tree()
+  if total.at("missed").int() != past_calls { panic("wrong count of missed calls") }
+  if total.at("best").at("member").text() != "m1"
+      or total.at("best").at("calls_rescued").int() != past_calls {
+    panic("wrong rescue")
+  }
 }
 
 // 100 people come for 60 seats, each of which needs five common skills and one of 55 special ones.
@@ -134,12 +144,22 @@ fn try_largest_call(api: web.Client) -> Text {
     add_member(api, members[i], if i < 59 or i == 99 { common + special } else { copy common })
   })
 
-  id = add_call(api, first_page + 5h * past_calls + 48h, vehicles, members, 1s)
+  paged = first_page + 5h * past_calls + 48h
+  id = add_call(api, paged, vehicles, members, 1s)
   readiness = timed_get(api, "readiness of the largest call", "/calls/{id}/readiness")
   if readiness.at("seconds_to_ready").int() != 100 { panic("wrong ready time") }
-  day = time.date(first_page + 5h * past_calls + 48h)
+  day = time.date(paged)
   report = timed_get(api, "training, over the largest call", "/reports/training?from={day}")
   if report.at("qualifications").items().count() != 55 * 40 { panic("savings are missing") }
+  turnout =
+    timed_get(api, "turnout, over the largest call", "/reports/turnout?target=99&from={day}")
+  if turnout.at("total").at("best").at("member").text() != "p59" { panic("wrong rescue") }
+
+  // With one vehicle stood down, the 50th person completes the crew.
+  stand_down = json.object().put("vehicle", "v5").put("at", paged + 10s)
+  _ = send(api, "POST", "/calls/{id}/stand-downs", stand_down)
+  smaller = api.get("/calls/{id}/readiness").json()
+  if smaller.at("seconds_to_ready").int() != 50 { panic("wrong ready time after a stand-down") }
   id
 }
 
