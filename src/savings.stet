@@ -100,7 +100,7 @@ pub fn find(turnout: Turnout, ready: Int?) -> List<Saving> {
     invariant at >= turnout.paged and are_exact(turnout, found, credited, end, limit)
     invariant misses_none(turnout, found, at)
 
-    (seats, skills) = (turnout.seats_at(at), turnout.skills_at(at))
+    skills = turnout.skills_at(at)
     for done, skill in skills {
       invariant are_exact(turnout, found, credited, end, limit)
       invariant misses_none(turnout, found, at)
@@ -109,7 +109,7 @@ pub fn find(turnout: Turnout, ready: Int?) -> List<Saving> {
       // Teaching a skill to one person can't do better than not needing it at all.
       if not has_crew_without(turnout, skill, at) { continue }
 
-      fits = turnout.fits_at(at)
+      (seats, fits) = (turnout.seats_at(at), turnout.fits_at(at))
       for position, person in turnout.people {
         invariant are_exact(turnout, found, credited, end, limit)
         invariant misses_none(turnout, found, at)

@@ -181,7 +181,12 @@ pub spec fn Turnout.is_grid(self, fits: [List<Bool>], second: Int) -> Bool {
 pub fn Turnout.fits_at(self, second: Int) -> List<List<Bool>> {
   claim @is_grid(result, second)
 
-  @seats_at(second).map(seat => @people.map(person => person.fits(seat, second)))
+  // This is the reports' inner loop, so it doesn't copy the seats as `seats_at` would.
+  @seats.filter_map(seat => if seat.is_needed(second) {
+    @people.map(person => person.fits(seat, second))
+  } else {
+    none
+  })
 }
 
 pub fn Turnout.wait_end(self, ready: Int?) -> Int {
@@ -198,7 +203,7 @@ pub fn Turnout.wait_end(self, ready: Int?) -> Int {
 pub fn Turnout.skills_at(self, second: Int) -> List<Text> {
   claim every skill: Text { result.has(skill) == @needs_at(skill, second) }
 
-  Set.of(@seats_at(second).flat_map(seat => seat.skills)).keys()
+  Set.of(@seats.flat_map(seat => if seat.is_needed(second) { seat.skills } else { [] })).keys()
 }
 
 // This turnout as it would be if its seats didn't need the other skills.
