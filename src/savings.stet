@@ -4,7 +4,9 @@ part proofs/savings
 
 import ./seating
 import ./spans { Span }
-import ./turnout { Person, Qualification, Seat, Turnout, may_sit, still_needed }
+import ./turnout {
+  Person, Qualification, Seat, Turnout, may_sit, same_seats_while_steady, still_needed,
+}
 
 pub data Saving { member: Text, skill: Text, seconds: Int }
 
@@ -151,7 +153,14 @@ fn has_crew_without(turnout: Turnout, skill: Str, second: Int) -> Bool {
     every member: Text { not would_have_crew(turnout, member, skill, second) }
   }
 
-  turnout.needing_only(other => other != skill).crew_at(second) is not none
+  relaxed = turnout.needing_only(other => other != skill)
+  prove every member: Text {
+    every crew: List<Int> {
+      if would_be_crew(turnout, member, skill, second, crew) { relaxed.is_crew(second, crew) }
+    }
+  }
+
+  relaxed.crew_at(second) is not none
 }
 
 fn trained(person: Person, skill: Str) -> Person {

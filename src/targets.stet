@@ -70,6 +70,13 @@ fn find_rescuers(turnout: Turnout, deadline: Int) -> Set<(Text, Text)> {
   }
 
   ended = Turnout { ..turnout, last: min(turnout.last, deadline), cutoff: deadline + 1 }
+  prove every pair: (Text, Text) {
+    every second: Int {
+      would_have_crew(turnout, pair.0, pair.1, second)
+        == would_have_crew(ended, pair.0, pair.1, second)
+    }
+  }
+
   Set.of(savings.find(ended, none).map(saving => (saving.member, saving.skill)))
 }
 
@@ -97,7 +104,7 @@ fn Group.add(edit self, verdict: Verdict) {
 
   if verdict.seconds_to_ready is some(seconds) { @seconds_to_ready.push(seconds) }
   @holdup.add(verdict.holdup)
-  for pair in verdict.rescuers { @rescued.increment(pair) }
+  for pair in verdict.rescuers { @rescued.get_or_insert(pair, 0) += 1 }
 }
 
 pub type Groups {
@@ -115,6 +122,9 @@ pub fn Groups.new() -> Groups { Groups {} }
 const saturday = 6
 
 pub fn Groups.add(edit self, paged: LocalTime, verdict: Verdict) {
+  claim @total.met + @total.missed + @total.excused
+    == old @total.met + old @total.missed + old @total.excused + 1
+
   @total.add(verdict)
   if paged.date.weekday() >= saturday {
     @weekends.add(verdict)

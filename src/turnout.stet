@@ -146,7 +146,9 @@ pub fn Turnout.first_crew(self) -> Crew? {
     invariant at >= @paged and every second in @paged..at { @has_no_crew(second) }
 
     if @crew_at(at) is some(people) { return Crew { at, people } }
-    at = @next_change(at, @last + 1)
+    next = @next_change(at, @last + 1)
+    proof same_seats_while_steady(self, at, next)
+    at = next
   }
 
   none
@@ -208,6 +210,11 @@ pub fn Turnout.skills_at(self, second: Int) -> List<Text> {
 
 // This turnout as it would be if its seats didn't need the other skills.
 pub fn Turnout.needing_only(self, is_needed: fn(Str) -> Bool) -> Turnout {
+  claim every second: Int {
+    still_needed(result.seats, second) == still_needed(@seats, second)
+      .map(seat => Seat { ..seat, skills: seat.skills.filter(skill => is_needed(skill)) })
+  }
+
   Turnout {
     ..self,
     seats: @seats.map(seat => Seat {

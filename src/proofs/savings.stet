@@ -35,6 +35,22 @@ proof fn nothing_is_skipped(turnout: Turnout, found: [Saving], at: Int, next: In
   }
 
   claim misses_none(turnout, found, next)
+
+  same_seats_while_steady(turnout, at, next)
+  prove every member: Text {
+    every skill: Text {
+      every second in at..next {
+        every crew: List<Int> {
+          if would_be_crew(turnout, member, skill, second, crew) { is_listed(found, member, skill) }
+        }
+      }
+    }
+  } by {
+    prove would_be_crew(turnout, member, skill, at, crew)
+    prove not turnout.is_crew(at, crew)
+    prove turnout.needs_at(skill, at)
+    prove any person in turnout.people { person.name == member }
+  }
 }
 
 spec fn is_grid_if_taught(

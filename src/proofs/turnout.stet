@@ -14,3 +14,10 @@ pub spec fn Turnout.is_steady(self, after: Int, before: Int) -> Bool {
       and not (seat.stood_down is some(at) and after < at < before)
   }) and every person in @people { person.is_steady(after, before) }
 }
+
+pub proof fn same_seats_while_steady(turnout: Turnout, after: Int, before: Int) {
+  require turnout.is_steady(after, before)
+  claim every second in after..before {
+    still_needed(turnout.seats, second) == still_needed(turnout.seats, after)
+  }
+}
