@@ -1,6 +1,6 @@
 // Says what a call was short of, for each second that it waited.
 import json { Json }
-import ./turnout { Turnout, still_needed }
+import ./turnout { Turnout, same_seats_needing_only, still_needed }
 
 // Each second of a wait is short of either people or skills. One that's short of skills counts
 // toward each skill that was missing, so `by_skill` needn't add up to `short_of_skills`.
@@ -130,6 +130,7 @@ fn has_crew(turnout: Turnout, second: Int, is_needed: fn(Str) -> Bool) -> Bool {
   relaxed = turnout.needing_only(is_needed)
   crew = relaxed.crew_at(second) else return false
   prove if needs_all { turnout.is_crew(second, crew) } by {
+    same_seats_needing_only(turnout, second, is_needed)
     prove every i, seat in still_needed(turnout.seats, second) {
       every skill in seat.skills { still_needed(relaxed.seats, second)[i].skills.has(skill) }
     }

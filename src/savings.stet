@@ -5,7 +5,8 @@ part proofs/savings
 import ./seating
 import ./spans { Span }
 import ./turnout {
-  Person, Qualification, Seat, Turnout, may_sit, same_seats_while_steady, still_needed,
+  Person, Qualification, Seat, Turnout, may_sit, same_seats_needing_only, same_seats_while_steady,
+  still_needed,
 }
 
 pub data Saving { member: Text, skill: Text, seconds: Int }
@@ -154,6 +155,7 @@ fn has_crew_without(turnout: Turnout, skill: Str, second: Int) -> Bool {
   }
 
   relaxed = turnout.needing_only(other => other != skill)
+  proof same_seats_needing_only(turnout, second, other => other != skill)
   prove every member: Text {
     every crew: List<Int> {
       if would_be_crew(turnout, member, skill, second, crew) { relaxed.is_crew(second, crew) }

@@ -210,11 +210,6 @@ pub fn Turnout.skills_at(self, second: Int) -> List<Text> {
 
 // This turnout as it would be if its seats didn't need the other skills.
 pub fn Turnout.needing_only(self, is_needed: fn(Str) -> Bool) -> Turnout {
-  claim every second: Int {
-    still_needed(result.seats, second) == still_needed(@seats, second)
-      .map(seat => Seat { ..seat, skills: seat.skills.filter(skill => is_needed(skill)) })
-  }
-
   Turnout {
     ..self,
     seats: @seats.map(seat => Seat {
