@@ -131,9 +131,6 @@ fn has_crew(turnout: Turnout, second: Int, is_needed: fn(Str) -> Bool) -> Bool {
   crew = relaxed.crew_at(second) else return false
   prove if needs_all { turnout.is_crew(second, crew) } by {
     same_seats_needing_only(turnout, second, is_needed)
-    prove every i, seat in still_needed(turnout.seats, second) {
-      every skill in seat.skills { still_needed(relaxed.seats, second)[i].skills.has(skill) }
-    }
   }
 
   true
