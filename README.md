@@ -2,7 +2,8 @@
 
 An HTTP service for one fire station. It finds the first second at which each call had a complete,
 qualified crew, shows which skills held calls up at each hour of the week, and says which one more
-qualification would have saved the most minutes. NOTES.md has its rules and open questions.
+qualification would have saved the most minutes. It also measures calls against a turnout target.
+NOTES.md has its rules and open questions.
 
 ## Running it
 
@@ -11,7 +12,7 @@ qualification would have saved the most minutes. NOTES.md has its rules and open
 
 `TIME_ZONE` is the station's, and says when days and hours begin. The other two add the first chief.
 It listens on `HOST` and `PORT` (127.0.0.1:8080), and keeps its data in `DATA` (data/).
-Back that up before replacing a build that kept one stay for each member, which can't read it afterward.
+Back that up before replacing a build from before stand-downs, which can't read it afterward.
 
 In this example the chief does every job. Two people come quickly, and the driver after nine minutes.
 
@@ -35,12 +36,14 @@ In this example the chief does every job. Two people come quickly, and the drive
 
     api GET /calls/$CALL/readiness    # ready after 540 seconds, 360 of them for want of a driver
     api GET /reports/training         # teaching ann to drive would have saved 6 minutes
+    api GET '/reports/turnout?target=300'    # missed, and would have been met if ann could drive
 
 ## Routes
 Bodies are JSON, and `?` marks a field that may be left out. Members, vehicles, seats and skills have
 names of 1 to 32 lower-case letters, digits, `_` or `-`. Times are RFC 3339, and come back in UTC.
-Posting an arrival, departure, return or close again corrects it. An `at` that's left out means now,
-or the time that's already recorded. A member who has gone home can post that they're back, which begins
+Posting an arrival, departure, stand-down, return or close again corrects it. An `at` that's left out
+means now, or the time that's already recorded. A new departure or stand-down needs one once an hour has
+passed since the page. A member who has gone home can post that they're back, which begins
 another stay. They can have up to five for a call, and NOTES.md says which posts begin one.
 
 | Route | Who | Body, or what it shows |
@@ -60,17 +63,19 @@ another stay. They can have up to five for a call, and NOTES.md says which posts
 | `POST /calls` | dispatch | `vehicles`, `at?`, `description?` |
 | `POST /calls/:id/arrivals` | member | `at?`, `left_at?` for going home again, and from dispatch `member?`. Returns the stay that it began or corrected |
 | `POST /calls/:id/departures` | dispatch | `vehicle`, `crew`, `at?`, `returned_at?` |
+| `POST /calls/:id/stand-downs` | dispatch | `vehicle`, `at?`. Its seats aren't needed from then on |
 | `POST /calls/:id/returns` | dispatch | `vehicle`, `at?` |
 | `POST /calls/:id/close` | dispatch | `at?` |
-| `DELETE /calls/:id`, `…/departures/:name`, `…/arrivals/:name` | whoever may post it | Deleting an arrival removes all of the member's stays |
+| `DELETE /calls/:id`, `…/departures/:name`, `…/stand-downs/:name`, `…/arrivals/:name` | whoever may post it | Deleting an arrival removes all of the member's stays |
 | `GET /calls` | member | Newest first. Takes `limit`, and the last page's `next` as `cursor` |
 | `GET /calls/:id`, `GET /calls/:id/arrivals` | member | What was recorded. The arrivals have a row for each stay, in order of `at` |
-| `GET /calls/:id/readiness` | member | `status` (`ready`, `waiting` or `never_ready`), `ready_at`, a `seating`, and what it was `held_up` by |
+| `GET /calls/:id/readiness` | member | `status` (`ready`, `waiting`, `stood_down` or `never_ready`), `ready_at`, a `seating`, and what it was `held_up` by |
 | `GET /reports/hours` | chief | For each of the 168 hours: its calls, how long they took, and the missing skills, worst first |
 | `GET /reports/training` | chief | The `best` person and skill to train, and all the others that would have helped, apart from those held today |
+| `GET /reports/turnout` | chief | Needs a `target` of 1 to 1,200 seconds. For the `total`, `weekday_days`, `weekday_nights` and `weekends`: the `calls` that were `met`, `missed` and `excused`, `percent_met`, `median_seconds_to_ready`, `held_up`, and the `best` person and skill with its `calls_rescued` |
 | `GET /healthz` | anyone | |
 
-Both reports take the dates `from` and `through`, and cover every call without them. Over 3,000 calls,
+The reports take the dates `from` and `through`, and cover every call without them. Over 3,000 calls,
 each takes under half a second. A new call's vehicles may need up to 60 different skills between them,
 and one that needs more gets 409 `too_many`. A call with that many, 60 seats and 100 people took 2 to 7
 seconds by itself in our trials.
@@ -80,19 +85,21 @@ The proofs are about calls that return, and take the store's word for what its t
 
 **Proved of a call's readiness,** from the stored records to the reply's fields. src/records.stet has
 the rules that these are measured by.
-- The seating names a different member for every seat. At the ready time each had all of the seat's
-  skills, was at the station in one of their stays, and wasn't out on any call. For a vehicle that had
-  already left, each was on its crew and had the skills when it left.
+- The seating names a different member for every seat that was still needed. At the ready time each had
+  all of the seat's skills, was at the station in one of their stays, and wasn't out on any call. For a
+  vehicle that had already left, each was on its crew and had the skills when it left.
+- The seating is never empty, and leaves out only the vehicles that had been stood down by the ready time.
 - No earlier second since the page had any valid seating. A call with no ready time has had none, up
-  to its last departure, its close, its lapse or now. It's shown as `waiting` while it's open and
-  hasn't lapsed, and otherwise as `never_ready`.
+  to when each vehicle had left or been stood down, its close, its lapse or now. It's shown as `waiting`
+  while it's open and hasn't lapsed, as `stood_down` if all its vehicles were before it lapsed, and
+  otherwise as `never_ready`.
 - A call lapses 24 hours after its page or its latest departure. Nothing later counts for it.
 - Each vehicle's `ready_alone_at` is the earliest such second for its own seats, or null if there's none.
 
 **Proved of each call's savings and holdups:**
 - They start from just what the records say: everyone who came is listed once, with when they were
-  present, out and qualified. A wait with no crew ends at the last departure or the close, and at the
-  latest 30 minutes after the page or the latest departure.
+  present, out and qualified. A wait with no crew ends once each vehicle has left or been stood down, or
+  at the close, and at the latest 30 minutes after the page or the latest departure.
 - Each saving is exact. With that qualification, the call would first have had a crew just that many
   seconds before its wait ended. None that would have helped in that time is left out or counted twice.
 - Each second of a wait counts once, as short of either people or skills. The missing skills' seconds
@@ -102,12 +109,22 @@ the rules that these are measured by.
 `best` is the first. Its minutes are its seconds to the nearest tenth of a minute. It never suggests a
 skill that the member holds today. That it keeps all the other rows is only tested.
 
+**Proved of the turnout report:**
+- A call is met just if it had a crew by its deadline, and otherwise excused just if all its vehicles had
+  been stood down by then. A qualification rescues a missed call just if it would have given it a crew by then.
+- Adding a call counts it once in `total`, and adds one to the count of just the qualifications that rescue
+  it. The other three groups' calls, met, missed and excused add up to `total`'s.
+- Of a group's counts, `best` has the highest among active members and skills that they don't hold today,
+  with ties by name. It's null only if there's no such count.
+- Working out a percentage rounds to the nearest tenth, with a half going up.
+- That each call of the period is added, and each figure is shown in its own field, is only tested.
+
 **Proved for every route,** and also checked on each change before it's saved:
 - Only an active member with the duty changes calls, qualifications, vehicles or the roster, except
   that an account may add its own row to the roster, as the first chief's does. Only dispatch changes
   someone else's arrival.
 - A call asks for a vehicle, its events are in order, and it puts nobody on two vehicles at once. The
-  check for that refuses no other call.
+  check for that refuses no other call. A stand-down falls between the page and the close.
 - A new call needs at most 60 different skills. Counting them is only tested.
 - A name always means the same person, and an arrival belongs to a call.
 
@@ -117,9 +134,15 @@ skill that the member holds today. That it keeps all the other rows is only test
 - Whether a post begins a stay or corrects one. That stays don't overlap is checked on every change.
 - That the routes store the times, crews and dates that were sent, and show the call that was asked for.
 
+**Only tested,** on random stations: no stand-down after a call's deadline changes whether it was met,
+missed or excused.
+
 **Only tested,** by examples:
 - Turning a qualification's dates into seconds by the station's clock. The proofs take that as given.
-- Which days a report covers, which hour a call is in, and leaving out inactive members.
+- Which days a report covers, which hour and group a call is in, and leaving inactive members out of the
+  training report.
+- That a late departure or stand-down needs `at`, and that each refuses the other. That no vehicle has both
+  is checked on every change.
 - Signing in, who may replace a password, who may read what, the limits, and writing replies as JSON.
 
 Simulated crashes and disk faults test that what was acknowledged is kept. test/run.stet runs the
