@@ -3,15 +3,14 @@
 ## Open questions
 SPEC.md leaves these open. Each has the answer that the program gives today.
 
-- **Should a stand-down that comes hours late count as a wait of hours?** It does, if it's what completes the
-  crew. Say that the engine leaves with a full crew at 14:04, and the ladder is stood down at 20:00. The call
-  is then ready at 20:00, and its six hours count in the medians, holdups and savings. With no stand-down
-  it would count for 34 minutes.
+- **Does someone who came back on a vehicle still count once they've posted that they went home?** They don't,
+  by rule 2. Say that Bo is back at 14:10, and posts a stay for the waiting call from 14:13 to 14:15. He counts
+  from 14:10 up to 14:15. A `left_at` at or before the second of the return doesn't end it.
 
 ## What must always hold
 1. Nobody fills two seats of a crew.
 2. Nobody is counted for a waiting vehicle unless they're at the station, and not out on a call. A
-   member counts during each of their stays, and never between them.
+   member counts during each of their stays, and never between them. A return from another call can begin one.
 3. Nobody is counted for a seat without each of its qualifications, valid that day.
 4. The ready time is the earliest second at which any valid seating existed. A call is only said to
    have had no crew if there was none before it ended or lapsed.
@@ -26,6 +25,9 @@ SPEC.md leaves these open. Each has the answer that the program gives today.
 10. Each call in the turnout report counts once in `total` and once in one other group. No stand-down
     after its deadline changes whether it was met, missed or excused.
 11. `calls_rescued` is exact, and no other qualification that could be suggested would have rescued more.
+12. Counting a returning crew never makes a call's ready time later, and changes nothing about the seconds
+    before the return.
+13. The answers depend on the recorded times, and not on which call's records were posted first.
 
 ## Other rules
 - A complete crew fills every seat that's still needed at once, and there must be at least one. Each
@@ -49,17 +51,27 @@ SPEC.md leaves these open. Each has the answer that the program gives today.
 - A call with no crew waits for at most 30 minutes after its page or its latest departure. Its holdups and
   savings stop there, and a qualification that would only have given it a crew from the end of those
   minutes on isn't counted for it. A call that gets a crew before it lapses counts its whole wait.
-- A stand-down doesn't extend the 30 minutes or the 24 hours.
+- A late stand-down that completes a crew counts its whole wait, since dispatch had to give that time and can
+  correct it.
+- Neither a stand-down nor a return from another call extends the 30 minutes or the 24 hours.
 - A call that had no crew, and whose vehicles were all stood down before it lapsed, is `stood_down`. Its
   holdups and savings count as for any call with no crew.
-- Each call is judged by itself. Someone counts for each call that they posted an arrival for, and no
-  other, so they may count for two that are waiting until they leave on either.
+- Each call is judged by itself. Someone counts for each call that they posted an arrival for or came back
+  in time for, so they may count for two that are waiting until they leave on either.
+- When a vehicle has a recorded return, each of its crew counts as arriving in that second for every other call
+  that was paged at or before it, and less than 30 minutes before. A close with no return doesn't do that.
+  A later arrival that they post doesn't undo it. They stay until the next `left_at` that's posted for them
+  on that call, if there is one.
+- Returns are read as they stand now, so correcting one or its crew, or deleting its departure or its call,
+  changes the other calls' readiness and the reports.
+- Only posted arrivals are listed by `GET /calls/:id/arrivals`, and count toward the limits on arrivals and stays.
 - An arrival is one stay for one call. It lasts until `left_at`, or with none until the call ends or
   lapses, even past midnight. One from before the page counts from the page.
 - If a member's latest stay has a `left_at`, a post whose `at` is at or after it begins a new stay. Once
   that `left_at` has come, a post with neither time begins one now. Any other post corrects their latest
   stay, and gets 409 `out_of_order` if that would begin before their previous one ended.
-- Someone who rode a vehicle and posted no arrival counts as arriving when it left.
+- Someone who rode a vehicle and posted no arrival counts as arriving when it left, unless a return had
+  brought them sooner.
 - A crew is out from the second that it departs up to the second that it returns. If no return is
   posted, it's out until the call is closed, however long that is.
 - Anything that would put someone on two vehicles at once gets 409 `still_out`, with their name and
