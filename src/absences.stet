@@ -15,11 +15,18 @@ pub fn length_group(away: Span) -> Int {
   group_limits.find_where(limit => i128(end) - away.from <= limit) else group_limits.size
 }
 
-pub data Absence { member: Text, call_id: Text, out: Span }
+// `returned` is none unless the trip ended with a recorded return.
+pub data Absence { member: Text, call_id: Text, out: Span, returned: Int? }
 
 pub spec fn is_listed(found: [Absence], member: Str, id: Str, second: Int) -> Bool {
   any absence in found {
     absence.member == member and absence.call_id == id and absence.out.has(second)
+  }
+}
+
+pub spec fn has_return(found: [Absence], member: Str, id: Str, second: Int) -> Bool {
+  any absence in found {
+    absence.member == member and absence.call_id == id and absence.returned == second
   }
 }
 
@@ -30,36 +37,36 @@ pub spec fn are_real(state: State, found: [Absence]) -> Bool {
 }
 
 spec fn is_of(call: Call, absence: Absence) -> Bool {
-  every second: Int {
+  (every second: Int {
     if absence.out.has(second) { call.has_out(absence.member, second) }
-  }
+  }) and if absence.returned is some(at) { call.brings_back(absence.member, at) }
 }
 
 pub spec fn lists_call(
   found: [Absence],
   id: Str,
   call: Call,
-  members: Set<Text>,
+  is_wanted: fn(Str) -> Bool,
   period: Span,
 ) -> Bool {
-  every member in members {
+  every member: Text {
     every second: Int {
-      if period.has(second) and call.has_out(member, second) {
-        is_listed(found, member, id, second)
+      if is_wanted(member) and period.has(second) {
+        (if call.has_out(member, second) { is_listed(found, member, id, second) })
+          and if call.brings_back(member, second + 1) { has_return(found, member, id, second + 1) }
       }
     }
   }
 }
 
-// Returns each trip of these members, on any call, that was under way at some time in `period`.
-pub fn find(state: State, members: Set<Text>, period: Span) -> List<Absence> {
+// Returns each trip of the wanted members, on any call, that was under way at some time in
+// `period`.
+pub fn find(state: State, is_wanted: fn(Str) -> Bool, period: Span) -> List<Absence> {
   claim are_real(state, result)
   claim every absence in result { absence.out.overlaps(period) }
   claim every id: Text {
-    if state.calls.row(id) is some(call) { lists_call(result, id, call, members, period) }
+    if state.calls.row(id) is some(call) { lists_call(result, id, call, is_wanted, period) }
   }
-
-  if members.is_empty() { return [] }
 
   var found = List<Absence>()
   for group in 0..group_limits.size + 1 {
@@ -67,24 +74,29 @@ pub fn find(state: State, members: Set<Text>, period: Span) -> List<Absence> {
       if state.calls.row(id) is some(call)
           and call.time_away() is some(away)
           and length_group(away) < group {
-        lists_call(found, id, call, members, period)
+        lists_call(found, id, call, is_wanted, period)
       }
     }
 
-    found.append(find_in_group(state, members, period, group))
+    found.append(find_in_group(state, is_wanted, period, group))
   }
 
   found
 }
 
-fn find_in_group(state: State, members: Set<Text>, period: Span, group: Int) -> List<Absence> {
+fn find_in_group(
+  state: State,
+  is_wanted: fn(Str) -> Bool,
+  period: Span,
+  group: Int,
+) -> List<Absence> {
   claim are_real(state, result)
   claim every absence in result { absence.out.overlaps(period) }
   claim every id: Text {
     if state.calls.row(id) is some(call)
         and call.time_away() is some(away)
         and length_group(away) == group {
-      lists_call(result, id, call, members, period)
+      lists_call(result, id, call, is_wanted, period)
     }
   }
 
@@ -98,22 +110,22 @@ fn find_in_group(state: State, members: Set<Text>, period: Span, group: Int) -> 
           and call.time_away() is some(away)
           and length_group(away) == group
           and earliest <= away.from <= latest {
-        _rest.rows_left().has(id) or lists_call(found, id, call, members, period)
+        _rest.rows_left().has(id) or lists_call(found, id, call, is_wanted, period)
       }
     }
 
-    found.append(row.read(call => find_on_call(row.key(), call, members, period)))
+    found.append(row.read(call => find_on_call(row.key(), call, is_wanted, period)))
   }
 
   found
 }
 
-fn find_on_call(id: Str, call: Call, members: Set<Text>, period: Span) -> List<Absence> {
+fn find_on_call(id: Str, call: Call, is_wanted: fn(Str) -> Bool, period: Span) -> List<Absence> {
   claim every absence in result {
     absence.call_id == id and is_of(call, absence) and absence.out.overlaps(period)
   }
 
-  claim lists_call(result, id, call, members, period)
+  claim lists_call(result, id, call, is_wanted, period)
 
   var found = List<Absence>()
   for vehicle in call.vehicles {
@@ -122,14 +134,19 @@ fn find_on_call(id: Str, call: Call, members: Set<Text>, period: Span) -> List<A
     if not out.overlaps(period) { continue }
     for position, member in trip.crew {
       invariant every i in 0..position {
-        if members.has(trip.crew[i]) {
+        if is_wanted(trip.crew[i]) {
           any absence in found {
-            absence.member == trip.crew[i] and absence.call_id == id and absence.out == out
+            absence.member == trip.crew[i]
+              and absence.call_id == id
+              and absence.out == out
+              and absence.returned == trip.returned
           }
         }
       }
 
-      if members.has(member) { found.push(Absence { member, call_id: id, out }) }
+      if is_wanted(member) {
+        found.push(Absence { member, call_id: id, out, returned: trip.returned })
+      }
     }
   }
 

@@ -8,7 +8,7 @@ fn call_with(trips: [Trip], closed: Int? = none) -> Call {
 }
 
 fn times_out(state: State, member: Str, second: Int) -> List<Span> {
-  find(state, Set.of(["{member}"]), Span { from: second, until: second + 1 }).map(it => it.out)
+  find(state, name => name == member, Span { from: second, until: second + 1 }).map(it => it.out)
 }
 
 test "a trip of any length is found from its first second through its last" {
@@ -36,4 +36,16 @@ test "a crew that never came back is found years later, though the call's other 
 
   expect times_out(state, "ann", 1 << 32) == [Span { from: 200 }]
   expect times_out(state, "bo", 100).size == 1 and times_out(state, "bo", 300).is_empty()
+}
+
+test "a trip has a return only if one was recorded, whenever its call was closed" {
+  (returned, closed) = (each(none, some(200), some(400)), each(none, some(300)))
+  var state = State {}
+  state.calls.insert(
+    "1",
+    call_with([Trip { departed: 100, crew: ["ann", "bo"], returned }], closed),
+  )
+
+  found = find(state, _ => true, Span { from: 150, until: 151 })
+  expect found.map(it => (it.member, it.returned)) == [("ann", returned), ("bo", returned)]
 }

@@ -72,6 +72,16 @@ pub spec fn Call.has_out(self, member: Str, second: Int) -> Bool {
   }
 }
 
+// Whether a recorded return ends one of the member's trips in that second. A close isn't a return.
+pub spec fn Call.brings_back(self, member: Str, second: Int) -> Bool {
+  any vehicle in @vehicles {
+    vehicle.trip is some(trip)
+      and trip.crew.has(member)
+      and trip.departed < second
+      and trip.returned == second
+  }
+}
+
 // A call asks for a vehicle, and its events go: page, departure, and then return and close. A
 // stand-down falls between the page and the close, both included.
 pub spec fn Call.is_possible(self) -> Bool {

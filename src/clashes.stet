@@ -57,7 +57,7 @@ fn find_on_vehicle(state: State, id: Str, call: Call, position: Int) -> Clash? {
 
   trip = try call.vehicles[position].trip
   out = call.time_out(trip)
-  found = absences.find(state, Set.of(trip.crew), out)
+  found = absences.find(state, member => trip.crew.has(member), out)
   for done, member in trip.crew {
     invariant every i in 0..done {
       every second: Int {

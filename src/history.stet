@@ -117,7 +117,7 @@ pub fn turnout_of(state: State, id: Str, call: Call, now: Moment, local: Zone) -
   seats = seats_of(call)
   skills = Set.of(seats.flat_map(seat => seat.skills))
   stays = responders(state, id, call)
-  trips = absences.find(state, Set.of(stays.keys()), period)
+  trips = absences.find(state, name => stays.has(name), period)
 
   // This says what the trips mean, apart from which call each was on.
   prove every name, _ in stays {
