@@ -4,7 +4,8 @@ part proofs/history
 import zone { Zone }
 import ./absences { Absence }
 import ./calls { Call, CallVehicle, Trip }
-import ./records { Records, has_skill, is_at_station, is_out }
+import ./records { Records, has_skill, is_at_station, is_back, is_out, is_responding }
+import ./returns
 import ./spans { Span }
 import ./state { State }
 import ./times
@@ -52,11 +53,14 @@ pub spec fn is_record_of(records: Records, turnout: Turnout, person: Person) -> 
   }
 }
 
-pub spec fn lists_all_who_came(records: Records, people: [Person]) -> Bool {
+// A crew that only came back after the second `last` needn't be listed.
+pub spec fn lists_all_who_came(records: Records, people: [Person], last: Int) -> Bool {
+  Records { state, id, call, .. } = records
   every member: Text {
     every second: Int {
-      if is_at_station(records.state, records.id, records.call, member, second)
-          or records.call.has_rider(member) {
+      if is_responding(state, id, call, member, second)
+          or call.has_rider(member)
+          or (second <= last and is_back(state, id, call, member, second)) {
         any person in people { person.name == member }
       }
     }
@@ -90,7 +94,7 @@ pub spec fn has_same_takers(records: Records, people: [Person], seat: Seat, seco
 // `local` is the station's time zone, which says when each day begins.
 pub fn turnout_of(state: State, id: Str, call: Call, now: Moment, local: Zone) -> Turnout {
   spec records = Records { state, id, call, now, local }
-  claim result.lists_everyone_once() and lists_all_who_came(records, result.people)
+  claim result.lists_everyone_once() and lists_all_who_came(records, result.people, result.last)
   claim every person in result.people { is_record_of(records, result, person) }
   claim result.paged == call.paged and result.seats == seats_of(call)
   claim if call.is_possible() { is_true_to(records, result) }
@@ -116,7 +120,7 @@ pub fn turnout_of(state: State, id: Str, call: Call, now: Moment, local: Zone) -
   period = Span { from: call.paged, until: last + 1 }
   seats = seats_of(call)
   skills = Set.of(seats.flat_map(seat => seat.skills))
-  stays = responders(state, id, call)
+  stays = all_stays(state, id, call, last)
   trips = absences.find(state, name => stays.has(name), period)
 
   // This says what the trips mean, apart from which call each was on.
@@ -243,13 +247,43 @@ fn seats_on(vehicle: CallVehicle) -> List<Seat> {
   })
 }
 
-// Returns when each person was at the station, by name, so that nobody is there twice. Someone who
-// rode a vehicle and posted no arrival is only known to have been there once it left.
+spec fn has_stay(stays: Map<Text, List<Span>>, member: Str, second: Int) -> Bool {
+  stays.get(member) is some(own) and any stay in own { stay.has(second) }
+}
+
+// Returns when each person was at the station, by name, so that nobody is there twice. Those who
+// only came back from another call are last, so they don't change a seating from before that.
+fn all_stays(state: State, id: Str, call: Call, last: Int) -> Map<Text, List<Span>> {
+  claim every member: Text {
+    every second: Int {
+      if second <= last {
+        is_at_station(state, id, call, member, second) == has_stay(result, member, second)
+      }
+    }
+  }
+
+  claim every member: Text {
+    every second: Int {
+      if is_responding(state, id, call, member, second) or call.has_rider(member) {
+        result.has(member)
+      }
+    }
+  }
+
+  var stays = responders(state, id, call)
+  for stay in returns.stays_for(state, id, call, last) {
+    stays.get_or_insert(stay.member, []).push(stay.present)
+  }
+
+  stays
+}
+
+// The stays that the call's own records give. Someone who rode a vehicle and posted no arrival is
+// only known to have been there once it left.
 fn responders(state: State, id: Str, call: Call) -> Map<Text, List<Span>> {
   claim every member: Text {
     every second: Int {
-      is_at_station(state, id, call, member, second)
-        == (result.get(member) is some(own) and any stay in own { stay.has(second) })
+      is_responding(state, id, call, member, second) == has_stay(result, member, second)
     }
   }
 

@@ -1248,6 +1248,150 @@ test "a return that the member and dispatch post at once is one stay" with scena
   })
 }
 
+// Bo is the only driver, and a tanker has the engine's seats.
+fn Station.open_with_tanker() -> Station {
+  station = Station.open()
+  expect station.chief.put("/vehicles/tanker", engine).status() == 200
+  station.qualify("bo", "driver")
+  station
+}
+
+// Pages the engine at 13:30, which leaves with Bo and Ann at 13:34. It's closed at 15:00. Returns
+// the call's path.
+fn Station.send_engine(self, back: Str?) -> Text {
+  call = @page("13:30:00")
+  expect @depart(call, "13:34:00", ["bo", "ann"]).status() == 200
+  if back is some(time) { expect @come_back(call, time).status() == 200 }
+  expect @close(call, "15:00:00").status() == 200
+  call
+}
+
+// Pages the tanker at 14:00, and closes that call at 15:00. Returns its path.
+fn Station.page_tanker(self) -> Text {
+  call = @page("14:00:00", ["tanker"])
+  expect @close(call, "15:00:00").status() == 200
+  call
+}
+
+fn Station.is_ready_at(self, call: Str, time: Str) -> Bool {
+  @readiness(call).json_at("ready_at") == json.quote(on_wednesday(time))
+}
+
+fn Station.is_never_ready(self, call: Str, held_up: (Int, Int)) -> Bool {
+  @readiness(call).text_at("status") == "never_ready" and @held_up(call) == held_up
+}
+
+test "a crew that comes back counts for a waiting call, whichever was posted first" with scenarios {
+  with_server(() => {
+    station = Station.open_with_tanker()
+    is_return_first = each(true, false)
+    if is_return_first { _ = station.send_engine(back: "14:10:00") }
+    call = station.page_tanker()
+    if not is_return_first { _ = station.send_engine(back: "14:10:00") }
+    if each(false, true) {
+      kill()
+      start([])
+    }
+
+    ready = station.readiness(call)
+    expect ready.text_at("ready_at") == on_wednesday("14:10:00")
+    expect ready.text_at("vehicles.0.ready_alone_at") == on_wednesday("14:10:00")
+    expect ready.json_at("seating.0") == `{"vehicle":"tanker","seat":"driver","member":"bo"}`
+    expect ready.json_at("seating.1") == `{"vehicle":"tanker","seat":"crew","member":"ann"}`
+    expect station.held_up(call) == (600, 0) and station.arrivals(call).is_empty()
+
+    expect figures(station.turnout("target=600"), "total") == "2 2 0 0 100.0 420 840 0"
+    expect figures(station.turnout("target=599"), "total") == "2 1 1 0 50.0 420 840 0"
+    expect station.best(599) == "null"
+    expect station.chief.get("/reports/hours").int_at("hours.63.median_seconds_to_ready") == 600
+  })
+}
+
+test "a wait for a driver ends when one comes back, and so do its savings" with scenarios {
+  with_server(() => {
+    station = Station.open_with_tanker()
+    _ = station.send_engine(back: "14:10:00")
+    call = station.page_tanker()
+    arrive(add_member(station.chief, "cy"), call, "14:02:00")
+    arrive(station.dispatch, call, "14:04:00")
+
+    expect station.is_ready_at(call, "14:10:00") and station.held_up(call) == (240, 360)
+    expect station.readiness(call).json_at("held_up.missing_skills")
+      == `[{"skill":"driver","seconds":360}]`
+    expect station.savings() == ["cy driver 360", "dee driver 360"]
+    expect station.best(300) == rescue("cy", "driver", 1)
+  })
+}
+
+test "a return counts from the second of the page, until 30 minutes after it" with scenarios {
+  with_server(() => {
+    station = Station.open_with_tanker()
+    (first, call) = (station.send_engine(back: "14:10:00"), station.page_tanker())
+    for (time, seconds) in [("14:00:00", 0), ("14:29:59", 1_799)] {
+      expect station.come_back(first, time).status() == 200
+      expect station.is_ready_at(call, time)
+      expect station.readiness(call).int_at("seconds_to_ready") == seconds
+    }
+
+    for time in ["13:59:59", "14:30:00"] {
+      expect station.come_back(first, time).status() == 200
+      expect station.is_never_ready(call, (1_800, 0))
+    }
+  })
+}
+
+test "a close isn't a return, and a return that's deleted no longer counts" with scenarios {
+  with_server(() => {
+    station = Station.open_with_tanker()
+    (first, call) = (station.send_engine(back: none), station.page_tanker())
+    expect station.close(first, "14:10:00").status() == 200
+    expect station.is_never_ready(call, (1_800, 0))
+
+    expect station.come_back(first, "14:10:00").status() == 200
+    expect station.is_ready_at(call, "14:10:00")
+
+    (path, status) = each(("{first}/departures/engine", 200), (copy first, 204))
+    expect station.dispatch.delete(path).status() == status
+    expect station.is_never_ready(call, (1_800, 0))
+  })
+}
+
+test "correcting a crew changes who came back" with scenarios {
+  with_server(() => {
+    station = Station.open_with_tanker()
+    _ = add_member(station.chief, "cy")
+    (first, call) = (station.send_engine(back: "14:10:00"), station.page_tanker())
+    expect station.depart(first, "13:34:00", ["ann", "cy"]).status() == 200
+
+    expect station.is_never_ready(call, (600, 1_200))
+    expect station.readiness(call).json_at("held_up.missing_skills")
+      == `[{"skill":"driver","seconds":1200}]`
+    expect station.savings() == ["ann driver 1200", "cy driver 1200"]
+    training = station.chief.get("/reports/training")
+    for i in 0..2 {
+      expect training.int_at("qualifications.{i}.calls_completed") == 2
+    }
+
+    expect station.turnout("target=600").int_at("total.missed") == 2
+    expect station.best(600) == rescue("ann", "driver", 2)
+  })
+}
+
+test "a later arrival doesn't undo a return, and is the only one that's listed" with scenarios {
+  with_server(() => {
+    station = Station.open_with_tanker()
+    _ = station.send_engine(back: "14:10:00")
+    call = station.page_tanker()
+    arrive(station.bo, call, "14:13:00")
+    expect station.is_ready_at(call, "14:10:00")
+    expect station.ann.get("{call}/arrivals").json_at("arrivals")
+      == `[{"member":"bo","at":"2027-02-24T14:13:00Z","left_at":null}]`
+
+    expect station.close(call, "14:10:00").status() == 200
+    expect station.is_never_ready(call, (600, 0))
+  })
+}
+
 fn timestamp_json(second: Int?) -> Text {
   json.encode(time.Timestamp.of(Moment.from_seconds(second else return "null")))
 }

@@ -22,6 +22,10 @@ pub fn Truck.is_needed(self, tick: Int) -> Bool { is_before(tick, @stood_down) }
 
 fn Incident.rides(self) -> List<Ride> { @trucks.filter_map(truck => truck.ride) }
 
+fn Incident.returns_of(self, person: Str, tick: Int) -> Int {
+  @trucks.count(truck => truck.ride is some(ride) and ride.back == tick and ride.riders.has(person))
+}
+
 fn World.vehicles_carrying(self, person: Str, tick: Int) -> Int {
   @calls.sum(call => call.rides().count(ride => {
     ride.riders.has(person) and ride.left <= tick and is_before(tick, ride.back else call.closed)
@@ -54,6 +58,27 @@ fn Incident.has_come(self, person: Str, tick: Int) -> Bool {
   @rides().any(ride => ride.riders.has(person) and ride.left <= tick)
 }
 
+// Whether a vehicle of another call brings this person back at that tick, in time to count.
+pub fn World.comes_back(self, call: Incident, person: Str, tick: Int) -> Bool {
+  call.paged <= tick
+    and (tick - call.paged) * @pace < 1_800
+    and @calls.sum(any_call => any_call.returns_of(person, tick)) > call.returns_of(person, tick)
+}
+
+// Goes through the ticks, in which someone who came back is there until they go home.
+fn World.is_back(self, call: Incident, person: Str, tick: Int) -> Bool {
+  var is_there = false
+  for earlier in call.paged..=tick {
+    if call.visits.any(visit => visit.person == person and visit.went == earlier) {
+      is_there = false
+    }
+
+    if @comes_back(call, person, earlier) { is_there = true }
+  }
+
+  is_there
+}
+
 // Whether this person may take a seat of `truck` that needs the skills in `wanted`.
 pub fn World.may_ride(
   self,
@@ -67,7 +92,7 @@ pub fn World.may_ride(
     return ride.riders.has(person) and @is_licensed(person, wanted, ride.left)
   }
 
-  call.has_come(person, tick)
+  (call.has_come(person, tick) or @is_back(call, person, tick))
     and @vehicles_carrying(person, tick) == 0
     and @is_licensed(person, wanted, tick)
 }

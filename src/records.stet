@@ -7,8 +7,13 @@ import ./state { State }
 import ./times
 import ./turnout { Seat, still_needed }
 
-// Someone who rode a vehicle and posted no arrival is only known to have been there once it left.
 pub spec fn is_at_station(state: State, id: Str, call: Call, member: Str, second: Int) -> Bool {
+  is_responding(state, id, call, member, second) or is_back(state, id, call, member, second)
+}
+
+// What the call's own records say. Someone who rode a vehicle and posted no arrival is only known
+// to have been there once it left.
+pub spec fn is_responding(state: State, id: Str, call: Call, member: Str, second: Int) -> Bool {
   if state.arrivals.row((id, member)) is some(stays) {
     return any stay in stays.spans { stay.has(second) }
   }
@@ -16,6 +21,30 @@ pub spec fn is_at_station(state: State, id: Str, call: Call, member: Str, second
   any vehicle in call.vehicles {
     vehicle.trip is some(trip) and trip.crew.has(member) and trip.departed <= second
   }
+}
+
+// A return counts as an arrival, which lasts until the member is next posted as going home.
+pub spec fn is_back(state: State, id: Str, call: Call, member: Str, second: Int) -> Bool {
+  any at: Int {
+    comes_back(state, id, call, member, at)
+      and at <= second
+      and not goes_home(state, id, member, at, second)
+  }
+}
+
+// Whether another call has the member returning in that second, and less than 30 minutes after this
+// call's page.
+pub spec fn comes_back(state: State, id: Str, call: Call, member: Str, second: Int) -> Bool {
+  0 <= second - call.paged < 1_800 and any other_id: Text {
+    other_id != id
+      and state.calls.row(other_id) is some(other)
+      and other.brings_back(member, second)
+  }
+}
+
+pub spec fn goes_home(state: State, id: Str, member: Str, after: Int, through: Int) -> Bool {
+  state.arrivals.row((id, member)) is some(stays)
+    and any stay in stays.spans { stay.until is some(left) and after < left <= through }
 }
 
 pub spec fn is_out(state: State, member: Str, second: Int) -> Bool {

@@ -32,7 +32,8 @@ spec fn has_riders(trips: [Trip], stays: Map<Text, List<Span>>) -> Bool {
 
 proof fn same_facts_give_same_takers(records: Records, turnout: Turnout) {
   require records.call.is_possible() and are_seats_of(records.call, turnout.seats)
-  require turnout.paged == records.call.paged and lists_all_who_came(records, turnout.people)
+  require turnout.paged == records.call.paged
+    and lists_all_who_came(records, turnout.people, turnout.last)
   require every person in turnout.people { is_record_of(records, turnout, person) }
   claim every seat in turnout.seats {
     every second in turnout.paged..=turnout.last {
