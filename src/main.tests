@@ -1392,6 +1392,64 @@ test "a later arrival doesn't undo a return, and is the only one that's listed" 
   })
 }
 
+test "someone who came back counts until they're next posted as going home" with scenarios {
+  with_server(() => {
+    station = Station.open_with_tanker()
+    first = station.page("13:30:00", ["van"])
+    expect station.depart(first, "13:34:00", ["bo"], "van").status() == 200
+    expect station.come_back(first, "14:10:00", "van").status() == 200
+    call = station.page_tanker()
+    arrive(station.ann, call, "14:20:00")
+
+    (from, until, is_ready) = each(
+      ("14:01:00", "14:03:00", true),
+      ("14:01:00", "14:10:00", true),
+      ("14:01:00", "14:10:01", false),
+      ("14:13:00", "14:20:00", false),
+      ("14:13:00", "14:20:01", true),
+      ("14:25:00", "14:26:00", true),
+    )
+    expect stay(station.bo, call, from, until).status() == 200
+    expect if is_ready {
+      station.is_ready_at(call, "14:20:00")
+    } else {
+      station.is_never_ready(call, (1_800, 0))
+    }
+  })
+}
+
+test "a return extends no wait, and a departure doesn't extend the time for a return"
+    with scenarios {
+  with_server(() => {
+    station = Station.open_with_tanker()
+    first = station.page("13:30:00")
+    expect station.depart(first, "13:34:00", ["ann", "chief"]).status() == 200
+    expect station.come_back(first, "14:29:00").status() == 200
+    call = station.page("14:00:00", ["tanker"])
+    expect station.status_if_bo_comes(call, "2027-02-25T14:00:00Z") == "never_ready"
+    expect station.held_up(call) == (1_740, 60)
+    expect station.status_if_bo_comes(call, "2027-02-25T13:59:59Z") == "ready"
+
+    // This one counts as waiting until 14:35, but it was paged over 30 minutes before the return.
+    earlier = station.page("13:45:00", ["tanker", "van"])
+    expect station.depart(earlier, "14:05:00", ["tom"], "van").status() == 200
+    expect station.is_never_ready(earlier, (3_000, 0))
+  })
+}
+
+test "a return isn't one of a member's five stays" with scenarios {
+  with_server(() => {
+    station = Station.open_with_tanker()
+    _ = station.send_engine(back: "14:10:00")
+    call = station.page_tanker()
+    for minute in 20..25 {
+      expect stay(station.bo, call, "14:{minute}:00", "14:{minute}:30").status() == 200
+    }
+
+    expect is_too_many(stay(station.bo, call, "14:25:00", "14:25:30"))
+  })
+}
+
 fn timestamp_json(second: Int?) -> Text {
   json.encode(time.Timestamp.of(Moment.from_seconds(second else return "null")))
 }
@@ -1653,6 +1711,9 @@ test "a limit refuses one more member, arrival or qualification, but not a corre
   with_server(() => {
     station = Station.open()
     call = station.page("14:00:00")
+
+    // A crew that came back for the call takes none of its arrivals.
+    _ = station.send_engine(back: "14:10:00")
     for i in 5..=2_000 {
       added = station.chief.post(
         "/members",
