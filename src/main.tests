@@ -1450,6 +1450,26 @@ test "a return isn't one of a member's five stays" with scenarios {
   })
 }
 
+test "crews that come back in the same second are seated alike, whichever call is posted first"
+    with scenarios {
+  with_server(() => {
+    station = Station.open()
+    call = station.page("14:00:00", ["van"])
+    riders: List<Text> = each(["ann", "bo"], ["bo", "ann"])
+    paths = riders.map(_ => station.page("13:30:00", ["van"]))
+    for i, path in paths {
+      expect station.depart(path, "13:34:00", riders[i..i + 1], "van").status() == 200
+    }
+
+    statuses = simulate(
+      only: [],
+      () => tasks.map_index(2, i => station.come_back(paths[i], "14:10:00", "van").status()),
+    )
+    expect statuses == [200, 200] and station.is_ready_at(call, "14:10:00")
+    expect station.readiness(call).text_at("seating.0.member") == "ann"
+  })
+}
+
 fn timestamp_json(second: Int?) -> Text {
   json.encode(time.Timestamp.of(Moment.from_seconds(second else return "null")))
 }

@@ -1,4 +1,6 @@
 // Compares all the way from the stored records to a call's readiness with the model in model.tests.
+import random
+import ./calls { CallVehicle, Trip }
 import ./model { Incident, World }
 import ./stations { berlin, random_station, real, real_now }
 
@@ -88,4 +90,113 @@ test "the random stations have the rarer kinds of call, so those tests aren't id
 
   expect large_crews >= 10 and only_alone >= 10 and alone_after_another_left >= 10
   expect ready_by_stand_down >= 10
+}
+
+// The same station, but that each trip of the other calls is ended by a close and not a return. So
+// everyone is out for just as long.
+fn without_returns(state: State, id: Str) -> State {
+  var changed = copy state
+  for (other_id, other) in state.calls.all().to_list() {
+    if other_id == id { continue }
+    changed.calls.remove(other_id)
+    for vehicle in other.vehicles {
+      trip = vehicle.trip else continue
+      changed.calls.insert("{other_id} {vehicle.name}", Call {
+        ..other,
+        vehicles: [CallVehicle { ..vehicle, trip: Trip { ..trip, returned: none } }],
+        closed: trip.returned else other.closed,
+      })
+    }
+  }
+
+  changed
+}
+
+// Calls `check` with each call of ten random stations, and its readiness with and without returns.
+fn compare_returns(seed: u64, check: fn(Readiness, Readiness)) {
+  for offset in 0..10 {
+    (world, state) = random_station(seed +% u64(offset))
+    for (id, call) in state.calls.all().to_list() {
+      check(
+        view(state, id, call, real_now(world), berlin()),
+        view(without_returns(state, id), id, call, real_now(world), berlin()),
+      )
+    }
+  }
+}
+
+test "counting returning crews never makes a call ready later" (seed: u64) {
+  compare_returns(seed, (counted, ignored) => {
+    before = ignored.seconds_to_ready else return
+    expect counted.seconds_to_ready is some(seconds) and seconds <= before
+  })
+}
+
+// The call as it would be if nothing had happened on it from that second on.
+fn closed_by(call: Call, second: Int) -> Call {
+  vehicles = call.vehicles.map(vehicle => CallVehicle {
+    ..vehicle,
+    trip: if vehicle.trip is some(trip) and trip.departed < second { trip } else { none },
+    stood_down: if vehicle.stood_down is some(at) and at < second { at } else { none },
+  })
+
+  Call { ..call, vehicles, closed: min(second, call.closed else second) }
+}
+
+test "up to a call's first return, its whole readiness is as it would be with none" (seed: u64) {
+  for offset in 0..10 {
+    (world, state) = random_station(seed +% u64(offset))
+    for i, incident in world.calls {
+      first = List
+          .filled_by(world.now + 1, tick => tick)
+          .first_where(tick => model.people.any(person => world.comes_back(incident, person, tick)))
+        else continue
+      (id, back) = ("{i}", real(world, first))
+      call = state.calls.get(id) else panic("each call is stored")
+      (now, other) = (real_now(world), without_returns(state, id))
+
+      // The holdups up to then are those of the call if it had been closed then.
+      ended = closed_by(call, back)
+      expect view(state, id, ended, now, berlin()) == view(other, id, ended, now, berlin())
+
+      (counted, ignored) =
+        (view(state, id, call, now, berlin()), view(other, id, call, now, berlin()))
+      if counted.seconds_to_ready is some(seconds) and call.paged + seconds < back {
+        expect counted.seating == ignored.seating and counted.held_up == ignored.held_up
+      }
+    }
+  }
+}
+
+test "no readiness depends on the calls' ids, or the order in which they were stored" (seed: u64) {
+  for offset in 0..10 {
+    (world, state) = random_station(seed +% u64(offset))
+    var shuffled = State { qualifications: copy state.qualifications }
+    var ids = state.calls.all().keys(), rng = random.new(seed)
+    rng.shuffle(edit ids)
+    for i, id in ids {
+      shuffled.calls.insert("{i}", state.calls.get(id) else panic("each call is stored"))
+      for ((_, member), stays) in state.arrivals.all().under(id).to_list() {
+        shuffled.arrivals.insert(("{i}", member), stays)
+      }
+    }
+
+    for i, id in ids {
+      call = state.calls.get(id) else panic("each call is stored")
+      expect view(shuffled, "{i}", call, real_now(world), berlin())
+        == view(state, id, call, real_now(world), berlin())
+    }
+  }
+}
+
+test "the random stations have calls that a return makes ready, so those tests aren't idle" {
+  var sooner = 0, completed = 0
+  for seed in 0..100 {
+    compare_returns(u64(10 * seed), (counted, ignored) => {
+      if counted.ready_at == ignored.ready_at { return }
+      if ignored.ready_at is none { completed += 1 } else { sooner += 1 }
+    })
+  }
+
+  expect sooner >= 10 and completed >= 10
 }
