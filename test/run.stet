@@ -163,6 +163,30 @@ fn try_largest_call(api: web.Client) -> Text {
   id
 }
 
+// The largest call again, but nobody posts an arrival. The same 100 people come back from another
+// call, on five vehicles that are ten seconds apart, and ten more are on the sixth.
+fn try_returning_crews(api: web.Client) {
+  vehicles = List.filled_by(6, i => "v{i}")
+  members = List.filled_by(100, i => "p{i}") + List.filled_by(10, i => "m{i}")
+  paged = first_page + 5h * past_calls + 120h
+  earlier = add_call(api, paged - 48h, vehicles, [], 0s)
+  for v, vehicle in vehicles {
+    trip = json.object()
+      .put("vehicle", vehicle)
+      .put("crew", members[20 * v..].first_items(20))
+      .put("at", paged - 47h)
+      .put("returned_at", paged + 10s * ((v + 1) % 6))
+    _ = send(api, "POST", "/calls/{earlier}/departures", trip)
+  }
+
+  id = add_call(api, paged, vehicles, [], 0s)
+  readiness = timed_get(api, "readiness with 110 people back", "/calls/{id}/readiness")
+  if readiness.at("seconds_to_ready").int() != 50 { panic("wrong ready time after returns") }
+  path: Url = "/reports/turnout?target=49&from={time.date(paged)}"
+  turnout = timed_get(api, "turnout with 110 people back", path)
+  if turnout.at("total").at("best").at("member").text() != "p59" { panic("wrong rescue") }
+}
+
 fn main() {
   url = settings.url("URL") else panic("URL isn't set")
   var api = web.Client { site: web.site(url), timeout: 120s }, server = start()
@@ -173,6 +197,7 @@ fn main() {
 
   try_years_of_calls(api)
   id = try_largest_call(api)
+  try_returning_crews(api)
 
   // The records are really on the disk.
   _ = exec.stop(server, :kill, 0s)
