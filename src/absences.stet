@@ -51,8 +51,8 @@ pub spec fn lists_call(
 ) -> Bool {
   every member: Text {
     every second: Int {
-      if is_wanted(member) and period.has(second) {
-        (if call.has_out(member, second) { is_listed(found, member, id, second) })
+      if is_wanted(member) and period.has(second) and call.has_out(member, second) {
+        is_listed(found, member, id, second)
           and if call.brings_back(member, second + 1) { has_return(found, member, id, second + 1) }
       }
     }

@@ -271,7 +271,16 @@ fn all_stays(state: State, id: Str, call: Call, last: Int) -> Map<Text, List<Spa
   }
 
   var stays = responders(state, id, call)
-  for stay in returns.stays_for(state, id, call, last) {
+  returned = returns.stays_for(state, id, call, last)
+  for done, stay in returned {
+    invariant every member: Text {
+      every second: Int {
+        has_stay(stays, member, second)
+          == (is_responding(state, id, call, member, second)
+            or returns.has_present(returned[..done], member, second))
+      }
+    }
+
     stays.get_or_insert(stay.member, []).push(stay.present)
   }
 
