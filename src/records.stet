@@ -110,3 +110,42 @@ pub spec fn Records.is_ready_time(self, seats: [Seat], ready: Int?) -> Bool {
       }
     }
 }
+
+// Whether `more` is `fewer` with more returns that count, none of them before the second `first`.
+// Everyone is out for just as long in both, as when a return is recorded at its call's close.
+pub spec fn adds_returns(fewer: Records, more: Records, first: Int) -> Bool {
+  Records { state, id, call, .. } = fewer
+  identical(more, Records { ..fewer, state: more.state })
+    and identical(more.state.arrivals, state.arrivals)
+    and identical(more.state.qualifications, state.qualifications)
+    and every member: Text {
+      every second: Int {
+        had = comes_back(state, id, call, member, second)
+        has = comes_back(more.state, id, call, member, second)
+        is_out(more.state, member, second) == is_out(state, member, second)
+          and (had == has or (has and second >= first))
+      }
+    }
+}
+
+pub proof fn returns_only_help(fewer: Records, more: Records, first: Int, seats: [Seat]) {
+  require adds_returns(fewer, more, first)
+
+  // Counting a returning crew changes nothing about who could ride before the return.
+  claim every second: Int {
+    every members: List<Text> {
+      if second < first {
+        more.is_crew(seats, second, members) == fewer.is_crew(seats, second, members)
+      }
+    }
+  }
+
+  // It never makes the ready time later, or takes it away.
+  claim every was: Int {
+    every ready: Int? {
+      if fewer.is_ready_time(seats, was) and more.is_ready_time(seats, ready) {
+        ready is some(second) and second <= was
+      }
+    }
+  }
+}
