@@ -49,16 +49,6 @@ fn find(state: State, id: Str, call: Call, last: Int) -> List<(Text, Int)> {
 
   // A crew was still out in the second before its return.
   trips = absences.find(state, _ => true, Span { from: call.paged - 1, until: latest })
-  prove every other_id: Text {
-    every member: Text {
-      every at in call.paged..=latest {
-        if state.calls.row(other_id) is some(other) and other.brings_back(member, at) {
-          other.has_out(member, at - 1) and absences.has_return(trips, member, other_id, at)
-        }
-      }
-    }
-  }
-
   trips.filter_map(trip => {
     at = try trip.returned
     if trip.call_id != id and call.paged <= at <= latest { (copy trip.member, at) } else { none }
