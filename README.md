@@ -45,6 +45,8 @@ Posting an arrival, departure, stand-down, return or close again corrects it. An
 means now, or the time that's already recorded. A new departure or stand-down needs one once an hour has
 passed since the page. A member who has gone home can post that they're back, which begins
 another stay. They can have up to five for a call, and NOTES.md says which posts begin one.
+A crew whose return is recorded counts as arriving then for each other call that was paged in the last 30
+minutes, with nothing more to post.
 
 | Route | Who | Body, or what it shows |
 |-|-|-|
@@ -68,7 +70,7 @@ another stay. They can have up to five for a call, and NOTES.md says which posts
 | `POST /calls/:id/close` | dispatch | `at?` |
 | `DELETE /calls/:id`, `…/departures/:name`, `…/stand-downs/:name`, `…/arrivals/:name` | whoever may post it | Deleting an arrival removes all of the member's stays |
 | `GET /calls` | member | Newest first. Takes `limit`, and the last page's `next` as `cursor` |
-| `GET /calls/:id`, `GET /calls/:id/arrivals` | member | What was recorded. The arrivals have a row for each stay, in order of `at` |
+| `GET /calls/:id`, `GET /calls/:id/arrivals` | member | What was recorded. The arrivals have a row for each posted stay, in order of `at` |
 | `GET /calls/:id/readiness` | member | `status` (`ready`, `waiting`, `stood_down` or `never_ready`), `ready_at`, a `seating`, and what it was `held_up` by |
 | `GET /reports/hours` | chief | For each of the 168 hours: its calls, how long they took, and the missing skills, worst first |
 | `GET /reports/training` | chief | The `best` person and skill to train, and all the others that would have helped, apart from those held today |
@@ -78,7 +80,8 @@ another stay. They can have up to five for a call, and NOTES.md says which posts
 The reports take the dates `from` and `through`, and cover every call without them. Over 3,000 calls,
 each takes under half a second. A new call's vehicles may need up to 60 different skills between them,
 and one that needs more gets 409 `too_many`. A call with that many, 60 seats and 100 people took 2 to 7
-seconds by itself in our trials.
+seconds by itself in our trials. Crews that come back add to a call's people, with no limit. With 400 more
+it took 20 to 50 seconds. With 1,880 more the reports took 50 to 90, and its readiness got 503 after 30.
 
 ## What's proved, and what's tested
 The proofs are about calls that return, and take the store's word for what its tables and indexes hold.
@@ -88,6 +91,10 @@ the rules that these are measured by.
 - The seating names a different member for every seat that was still needed. At the ready time each had
   all of the seat's skills, was at the station in one of their stays, and wasn't out on any call. For a
   vehicle that had already left, each was on its crew and had the skills when it left.
+- A recorded return on another call begins a stay for each of its crew, just if it's at or after the page
+  and less than 30 minutes after. That stay lasts until they're next posted as going home.
+- If more returns count, and everyone was out for just as long, the ready time is no later, and the same
+  seatings are valid in each second before the first of them.
 - The seating is never empty, and leaves out only the vehicles that had been stood down by the ready time.
 - No earlier second since the page had any valid seating. A call with no ready time has had none, up
   to when each vehicle had left or been stood down, its close, its lapse or now. It's shown as `waiting`
@@ -97,8 +104,8 @@ the rules that these are measured by.
 - Each vehicle's `ready_alone_at` is the earliest such second for its own seats, or null if there's none.
 
 **Proved of each call's savings and holdups:**
-- They start from just what the records say: everyone who came is listed once, with when they were
-  present, out and qualified. A wait with no crew ends once each vehicle has left or been stood down, or
+- They start from just what the records say: everyone who came, or came back in time, is listed once, with
+  when they were present, out and qualified. A wait with no crew ends once each vehicle has left or been stood down, or
   at the close, and at the latest 30 minutes after the page or the latest departure.
 - Each saving is exact. With that qualification, the call would first have had a crew just that many
   seconds before its wait ended. None that would have helped in that time is left out or counted twice.
@@ -134,8 +141,10 @@ skill that the member holds today. That it keeps all the other rows is only test
 - Whether a post begins a stay or corrects one. That stays don't overlap is checked on every change.
 - That the routes store the times, crews and dates that were sent, and show the call that was asked for.
 
-**Only tested,** on random stations: no stand-down after a call's deadline changes whether it was met,
-missed or excused.
+**Only tested,** on random stations:
+- No stand-down after a call's deadline changes whether it was met, missed or excused.
+- A return changes neither the holdups before it, nor which of the valid seatings is shown for an earlier crew.
+- A call's readiness, with its seating, doesn't depend on the order in which the calls were stored.
 
 **Only tested,** by examples:
 - Turning a qualification's dates into seconds by the station's clock. The proofs take that as given.
@@ -143,7 +152,9 @@ missed or excused.
   training report.
 - That a late departure or stand-down needs `at`, and that each refuses the other. That no vehicle has both
   is checked on every change.
+- That a return isn't listed as an arrival, and doesn't count toward the limits on arrivals and stays.
 - Signing in, who may replace a password, who may read what, the limits, and writing replies as JSON.
 
 Simulated crashes and disk faults test that what was acknowledged is kept. test/run.stet runs the
-built server with 3,000 calls, and with a call that has the most seats, people and skills allowed.
+built server with 3,000 calls, and with a call that has the most seats, arrivals and skills allowed, and
+again with 110 people who only came back from another.
