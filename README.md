@@ -77,14 +77,19 @@ minutes, with nothing more to post.
 | `GET /reports/turnout` | chief | Needs a `target` of 1 to 1,200 seconds. For the `total`, `weekday_days`, `weekday_nights` and `weekends`: the `calls` that were `met`, `missed` and `excused`, `percent_met`, `median_seconds_to_ready`, `held_up`, and the `best` person and skill with its `calls_rescued` |
 | `GET /healthz` | anyone | |
 
-The reports take the dates `from` and `through`, and cover every call without them. Over 3,000 calls,
-each takes under half a second. A new call's vehicles may need up to 60 different skills between them,
+The reports take the dates `from` and `through`, and cover every call without them. Over 3,000 calls
+with six seats and ten arrivals, each takes under half a second. With twelve seats and twenty arrivals,
+each takes 3 to 5 seconds.
+
+A new call's vehicles may need up to 60 different skills between them,
 and one that needs more gets 409 `too_many`. A call with that many, 60 seats and 100 people took 2 to 7
 seconds by itself in our trials. Crews that come back add to a call's people, with no limit. With 400 more
-it took 20 to 50 seconds. With 1,880 more the reports took 50 to 90, and its readiness got 503 after 30.
+it took 20 to 50 seconds. With 1,880 more the reports took 50 to 90. A readiness that takes over
+30 seconds gets 503 or 504.
 
 ## What's proved, and what's tested
-The proofs are about calls that return, and take the store's word for what its tables and indexes hold.
+The proofs say that an answer is right, and not that one always comes, or comes in time. They take the
+store's word for what its tables and indexes hold.
 
 **Proved of a call's readiness,** from the stored records to the reply's fields. src/records.stet has
 the rules that these are measured by.
@@ -92,16 +97,20 @@ the rules that these are measured by.
   all of the seat's skills, was at the station in one of their stays, and wasn't out on any call. For a
   vehicle that had already left, each was on its crew and had the skills when it left.
 - A recorded return on another call begins a stay for each of its crew, just if it's at or after the page
-  and less than 30 minutes after. That stay lasts until they're next posted as going home.
-- If more returns count, and everyone was out for just as long, the ready time is no later, and the same
-  seatings are valid in each second before the first of them.
+  and less than 30 minutes after. That stay lasts until their next `left_at` on the waiting call. A `left_at`
+  on the call that they rode doesn't end it.
+- Counting a crew as back never makes the ready time later, or changes who could have ridden before the return.
+  That supposes they were out for just as long. Recording a return that's after its call's close keeps them out
+  for longer, which can delay other calls.
 - The seating is never empty, and leaves out only the vehicles that had been stood down by the ready time.
-- No earlier second since the page had any valid seating. A call with no ready time has had none, up
-  to when each vehicle had left or been stood down, its close, its lapse or now. It's shown as `waiting`
-  while it's open and hasn't lapsed, as `stood_down` if all its vehicles were before it lapsed, and
-  otherwise as `never_ready`.
-- A call lapses 24 hours after its page or its latest departure. Nothing later counts for it.
-- Each vehicle's `ready_alone_at` is the earliest such second for its own seats, or null if there's none.
+- A crew is looked for until the call is closed, it lapses, or each vehicle has left or been stood down. It
+  lapses 24 hours after its page or its latest departure, and nothing later counts for it.
+- No second between the page and the ready time had any valid seating. A call with no ready time has had
+  none in all that time.
+- A call with no ready time is shown as `waiting` while a crew is looked for. Then it's `stood_down` if all
+  its vehicles were stood down before it lapsed, and otherwise `never_ready`.
+- Each vehicle's `ready_alone_at` is the earliest second at which its own seats could have been filled, or
+  null if there's none.
 
 **Proved of each call's savings and holdups:**
 - They start from just what the records say: everyone who came, or came back in time, is listed once, with
@@ -117,14 +126,16 @@ the rules that these are measured by.
 skill that the member holds today. That it keeps all the other rows is only tested.
 
 **Proved of the turnout report:**
-- A call is met just if it had a crew by its deadline, and otherwise excused just if all its vehicles had
-  been stood down by then. A qualification rescues a missed call just if it would have given it a crew by then.
-- Adding a call counts it once in `total`, and adds one to the count of just the qualifications that rescue
-  it. The other three groups' calls, met, missed and excused add up to `total`'s.
-- Of a group's counts, `best` has the highest among active members and skills that they don't hold today,
-  with ties by name. It's null only if there's no such count.
-- Working out a percentage rounds to the nearest tenth, with a half going up.
-- That each call of the period is added, and each figure is shown in its own field, is only tested.
+- A call is met if it had a crew by its deadline, the page plus the target. Otherwise it's excused if all its
+  vehicles had been stood down by then, and missed if not. A qualification rescues a missed call just if it
+  would have given it a crew by then.
+- A call that's added to the report counts once in `total`. In a group, it counts once for each qualification
+  that rescues it, and for no other. The other three groups' calls, met, missed and excused add up to `total`'s.
+- A group's `best` has the most rescues counted, among active members and skills that they don't hold today.
+  Ties go by name. It's null only if none of those has any.
+- A percentage is rounded to the nearest tenth, with a half going up.
+- The rest is only tested: that each call of the period is added, that a met, missed or excused call goes in the
+  count of that name, which counts `percent_met` is made from, and that each figure is shown in its own field.
 
 **Proved for every route,** and also checked on each change before it's saved:
 - Only an active member with the duty changes calls, qualifications, vehicles or the roster, except
