@@ -43,3 +43,49 @@ driver and one other, and only Bo can drive. Times are on 2027-01-05, in UTC.
 7. **The reports are ten times slower for two vehicles than README.md's half a second.** That figure holds for 3,000
    calls with six seats and ten arrivals. With twelve seats, seven skills and twenty arrivals, each report took 3 to 5
    seconds. The build from before the last ticket took about as long.
+
+## 2027-01-09, at 15a6b5c: no bug found
+This looked where the review above didn't, and didn't repeat its random stations.
+
+### What was tried, on the built server
+- Data from three older builds, back to the first release, each with 300 calls. Every record and token survived,
+  and the reports equalled a fresh station's. Going back to an older build either worked or was refused, and lost nothing.
+- Each data file cut short, emptied, changed by a bit and removed. The server had every record or refused to start.
+  Also the data behind a link, and writes that fail for lack of room (all 1,816 acknowledged calls were kept).
+- 1,540 calls around midnights and clock changes, in 553 time zones, against Python's clock: each call's hour and day,
+  and qualifications of one day. All agreed, 14 of them once Python had the program's newer zone data.
+- 10,000 calls over 20 years with yearly renewals, twelve reports at once, and reports on one core amid logins and
+  reads. No request failed, and no post that was made during a report took more than 0.02 seconds.
+- Deleting a call during its arrivals, departure, close and reports, 300 times. Misspelt and repeated fields, other
+  forms of a time, look-alike names, a cursor whose call was deleted, and an `Idempotency-Key` after a 409 or from
+  two members. Replacing an inactive member's password, and `CHIEF_NAME` set to an ordinary member's name.
+
+### For the owner to decide
+None of these breaks a written rule, but each could hurt a user. The station is the one above. Both of its vehicles need a
+driver and one other, and Bo drives. Calls are paged at 14:00 on 2027-01-05.
+
+1. **Posting that you're back from the trip erases your first arrival.** Ann comes at 14:02 and Bo at 14:03. They leave at
+   14:06, and return at 14:40. Bo never went home, so he has no `left_at`, and he posts `at` 14:40. That's taken as a
+   correction, with 200. The call goes from 180 seconds to 360, and from met to missed with `target=300`. Should
+   an `at` that's after the member's own departure begin a stay?
+2. **A vehicle's second trip for a call erases its first.** The tanker leaves at 14:04 with Bo and Ann, who posted no
+   arrivals, and is back at 14:40. Dispatch posts its next run, from 15:00 to 15:40, and gets 200. The first trip is gone,
+   and the call took 3,600 seconds. Should a departure that's after the recorded return be refused?
+3. **A page with the wrong year is counted as a wait of a year.** It's posted as 2026-01-05, and the engine leaves at 14:06
+   on 2027-01-05. That departure is accepted, and undoes the lapse. The call is `ready` after 31,536,360 seconds, nearly all
+   short of people. The page can only be corrected by deleting the call, with its arrivals. Should a departure for a
+   call that had lapsed be refused?
+4. **A member can rewrite a closed call's result.** Dispatch records Bo's arrival at 14:20, Ann's at 14:02, and the close.
+   Bo then moves his to 2020, and the call is ready in 120 seconds. He can delete it too. The API doesn't show that it
+   was changed. Should only dispatch change arrivals once a call is closed?
+5. **An arrival needs no `at`, however late it's posted.** Ann came after two minutes, and the call is still open 20 hours later.
+   An arrival for Bo with no time then makes it `ready` after 72,000 seconds. A departure would get 400.
+6. **A report ignores a misspelt date.** `?to=2020-01-01` and `?form=2028-01-01` get 200 and cover every call, and the reply
+   doesn't say which days it covers. A misspelt field in a body gets 400.
+7. **A vehicle that leaves short makes a full station look short of people.** The call is for both vehicles. Bo takes the engine
+   alone at 14:03. From 14:04 three others and a second driver are there. It's `never_ready`, with 1,920 seconds short of people.
+8. **`/healthz` says `ok` while nothing can be saved.** It did when posts got 507 for lack of room, and when they got 503 because
+   the data folder had been replaced under the running server.
+9. **A very large station's report times out.** With 24 seats and 40 arrivals a call, the reports took 18 to 33 seconds over
+   3,000 calls. Over 15,000, with all three asked for at once, two took 72 and 103, and the turnout report got 504 after 120.
+   With `from` at the start of 2026 it took 9.
