@@ -1470,6 +1470,34 @@ test "crews that come back in the same second are seated alike, whichever call i
   })
 }
 
+// Bo takes the engine alone at 13:34, and is back at 14:10. Cy comes at 14:20 for the tanker, which
+// was paged at 14:00. Returns the paths of the call that Bo rode and of the one that's waiting.
+fn Station.bring_bo_back(self) -> (Text, Text) {
+  (ridden, waiting) = (@page("13:30:00"), @page_tanker())
+  expect @depart(ridden, "13:34:00", ["bo"]).status() == 200
+  expect @come_back(ridden, "14:10:00").status() == 200
+  expect @close(ridden, "15:00:00").status() == 200
+  arrive(add_member(@chief, "cy"), waiting, "14:20:00")
+  (ridden, waiting)
+}
+
+test "going home from the call that they rode ends the stay that someone's return began"
+    with scenarios {
+  with_server(() => {
+    station = Station.open_with_tanker()
+    (ridden, waiting) = station.bring_bo_back()
+    for time in ["14:12:00", "14:10:00", "14:20:00"] {
+      expect stay(station.bo, ridden, "13:32:00", time).status() == 200
+      expect station.is_never_ready(waiting, (1_800, 0))
+    }
+
+    for time in ["14:09:59", "14:20:01"] {
+      expect stay(station.bo, ridden, "13:32:00", time).status() == 200
+      expect station.is_ready_at(waiting, "14:20:00")
+    }
+  })
+}
+
 fn timestamp_json(second: Int?) -> Text {
   json.encode(time.Timestamp.of(Moment.from_seconds(second else return "null")))
 }
