@@ -65,18 +65,25 @@ pub fn World.comes_back(self, call: Incident, person: Str, tick: Int) -> Bool {
     and @calls.sum(any_call => any_call.returns_of(person, tick)) > call.returns_of(person, tick)
 }
 
-// Goes through the ticks, in which someone who came back is there until they go home.
+fn Incident.sends_home(self, person: Str, tick: Int) -> Bool {
+  @visits.any(visit => visit.person == person and visit.went == tick)
+}
+
+// Goes through the ticks for each call that this person may have ridden. Once they're back from it,
+// they're there until they go home from either call.
 fn World.is_back(self, call: Incident, person: Str, tick: Int) -> Bool {
-  var is_there = false
-  for earlier in call.paged..=tick {
-    if call.visits.any(visit => visit.person == person and visit.went == earlier) {
-      is_there = false
+  @calls.any(ridden => {
+    var is_there = false
+    for earlier in call.paged..=tick {
+      if ridden.returns_of(person, earlier) > 0 and @comes_back(call, person, earlier) {
+        is_there = true
+      }
+
+      if call.sends_home(person, earlier) or ridden.sends_home(person, earlier) { is_there = false }
     }
 
-    if @comes_back(call, person, earlier) { is_there = true }
-  }
-
-  is_there
+    is_there
+  })
 }
 
 // Whether this person may take a seat of `truck` that needs the skills in `wanted`.

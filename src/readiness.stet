@@ -11,7 +11,7 @@ import server/verbs { Verbs }
 import ./calls { Call }
 import ./history
 import ./holdups { HoldupView }
-import ./records { Records }
+import ./records { Records, is_responding }
 import ./state { database, State }
 import ./times { timestamp }
 import ./turnout { Crew, Turnout, still_needed }
@@ -44,6 +44,22 @@ spec fn is_shown(second: Int?, shown: Timestamp?) -> Bool {
     shown is some(time) and times.stands_for(time, at)
   } else {
     shown is none
+  }
+}
+
+// Whether each of the member's returns since the page, up to that second, was followed by a
+// `left_at` on the call that they rode or on this one.
+spec fn has_gone_home(state: State, id: Str, call: Call, member: Str, second: Int) -> Bool {
+  every ridden: Text {
+    every back in call.paged..=second {
+      if state.calls.row(ridden) is some(other) and other.brings_back(member, back) {
+        any posted_on: Text {
+          (posted_on == ridden or posted_on == id)
+            and state.arrivals.row((posted_on, member)) is some(stays)
+            and any stay in stays.spans { stay.until is some(left) and back <= left <= second }
+        }
+      }
+    }
   }
 }
 
@@ -97,6 +113,17 @@ fn view(state: State, id: Str, call: Call, now: Moment, local: Zone) -> Readines
     shown.size > 0 and every vehicle in call.vehicles {
       vehicle.is_stood_down(call.paged + wait) or every wanted in vehicle.seats {
         any it in shown { it.vehicle == vehicle.name and it.seat == wanted.name }
+      }
+    }
+  }
+
+  // Someone who has gone home is seated only if this call's own records have them there.
+  claim if call.is_possible()
+      and result.seating is some(shown)
+      and result.seconds_to_ready is some(wait) {
+    every it in shown {
+      if has_gone_home(state, id, call, it.member, call.paged + wait) {
+        is_responding(state, id, call, it.member, call.paged + wait) or call.has_rider(it.member)
       }
     }
   }

@@ -23,28 +23,38 @@ pub spec fn is_responding(state: State, id: Str, call: Call, member: Str, second
   }
 }
 
-// A return counts as an arrival, which lasts until the member is next posted as going home.
+// A return counts as an arrival, which lasts until the member is posted as going home, on this call
+// or on the one that they rode.
 pub spec fn is_back(state: State, id: Str, call: Call, member: Str, second: Int) -> Bool {
-  any at: Int {
-    comes_back(state, id, call, member, at)
-      and at <= second
-      and not goes_home(state, id, member, at, second)
+  any ridden: Text {
+    any at: Int {
+      comes_back(state, id, call, member, ridden, at)
+        and at <= second
+        and not goes_home(state, id, member, at, second)
+        and not goes_home(state, ridden, member, at, second)
+    }
   }
 }
 
-// Whether another call has the member returning in that second, and less than 30 minutes after this
-// call's page.
-pub spec fn comes_back(state: State, id: Str, call: Call, member: Str, second: Int) -> Bool {
-  0 <= second - call.paged < 1_800 and any other_id: Text {
-    other_id != id
-      and state.calls.row(other_id) is some(other)
-      and other.brings_back(member, second)
-  }
+// Whether `ridden` is another call that has the member returning in that second, and less than 30
+// minutes after this call's page.
+pub spec fn comes_back(
+  state: State,
+  id: Str,
+  call: Call,
+  member: Str,
+  ridden: Str,
+  second: Int,
+) -> Bool {
+  0 <= second - call.paged < 1_800
+    and ridden != id
+    and state.calls.row(ridden) is some(other)
+    and other.brings_back(member, second)
 }
 
-pub spec fn goes_home(state: State, id: Str, member: Str, after: Int, through: Int) -> Bool {
+pub spec fn goes_home(state: State, id: Str, member: Str, from: Int, through: Int) -> Bool {
   state.arrivals.row((id, member)) is some(stays)
-    and any stay in stays.spans { stay.until is some(left) and after < left <= through }
+    and any stay in stays.spans { stay.until is some(left) and from <= left <= through }
 }
 
 pub spec fn is_out(state: State, member: Str, second: Int) -> Bool {
@@ -120,10 +130,11 @@ pub spec fn adds_returns(fewer: Records, more: Records, first: Int) -> Bool {
     and identical(more.state.qualifications, state.qualifications)
     and every member: Text {
       every second: Int {
-        had = comes_back(state, id, call, member, second)
-        has = comes_back(more.state, id, call, member, second)
-        is_out(more.state, member, second) == is_out(state, member, second)
-          and (had == has or (has and second >= first))
+        is_out(more.state, member, second) == is_out(state, member, second) and every ridden: Text {
+          had = comes_back(state, id, call, member, ridden, second)
+          has = comes_back(more.state, id, call, member, ridden, second)
+          had == has or (has and second >= first)
+        }
       }
     }
 }

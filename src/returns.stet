@@ -36,10 +36,10 @@ pub fn stays_for(state: State, id: Str, call: Call, last: Int) -> List<Stay> {
 
 // Returns who came back by the second `last`, and when.
 fn find(state: State, id: Str, call: Call, last: Int) -> List<(Text, Int)> {
-  claim every back in result { comes_back(state, id, call, back.0, back.1) }
+  claim every back in result { any ridden: Text { comes_back(state, id, call, back.0, ridden, back.1) } }
   claim every member: Text {
     every at: Int {
-      if at <= last and comes_back(state, id, call, member, at) {
+      if at <= last and any ridden: Text { comes_back(state, id, call, member, ridden, at) } {
         any back in result { back.0 == member and back.1 == at }
       }
     }
