@@ -3,9 +3,10 @@
 ## Open questions
 SPEC.md leaves these open. Each has the answer that the program gives today.
 
-- **Does someone who came back on a vehicle still count once they've posted that they went home?** They don't,
-  by rule 2. Say that Bo is back at 14:10, and posts a stay for the waiting call from 14:13 to 14:15. He counts
-  from 14:10 up to 14:15. A `left_at` at or before the second of the return doesn't end it.
+- **After two trips, should going home from the second end the stay that the first return began?** It doesn't,
+  since each return's stay ends only on its own call or the waiting one. Say that a call is paged at 14:00, and
+  Bo is back from one trip at 14:05 and from another at 14:15. With `left_at` 14:17 on only the second trip's call,
+  he still counts at 14:20. A `left_at` on the waiting call ends both stays.
 
 ## What must always hold
 1. Nobody fills two seats of a crew.
@@ -28,6 +29,8 @@ SPEC.md leaves these open. Each has the answer that the program gives today.
 12. Counting a returning crew never makes a call's ready time later, and changes nothing about the seconds
     before the return.
 13. The answers depend on the recorded times, and not on which call's records were posted first.
+14. A return never seats someone after they're posted as going home, on the call that they came back from or
+    the one that's waiting.
 
 ## Other rules
 - A complete crew fills every seat that's still needed at once, and there must be at least one. Each
@@ -60,8 +63,8 @@ SPEC.md leaves these open. Each has the answer that the program gives today.
   in time for, so they may count for two that are waiting until they leave on either.
 - When a vehicle has a recorded return, each of its crew counts as arriving in that second for every other call
   that was paged at or before it, and less than 30 minutes before. A close with no return doesn't do that.
-  A later arrival that they post doesn't undo it. They stay until the next `left_at` that's posted for them
-  on that call, if there is one.
+  A later arrival that they post doesn't undo it. They stay until their first `left_at` at or after the
+  return, on the waiting call or the one that they came back from.
 - Returns are read as they stand now, so correcting one or its crew, or deleting its departure or its call,
   changes the other calls' readiness and the reports.
 - Only posted arrivals are listed by `GET /calls/:id/arrivals`, and count toward the limits on arrivals and stays.

@@ -97,8 +97,8 @@ the rules that these are measured by.
   all of the seat's skills, was at the station in one of their stays, and wasn't out on any call. For a
   vehicle that had already left, each was on its crew and had the skills when it left.
 - A recorded return on another call begins a stay for each of its crew, just if it's at or after the page
-  and less than 30 minutes after. That stay lasts until their next `left_at` on the waiting call. A `left_at`
-  on the call that they rode doesn't end it.
+  and less than 30 minutes after. That stay lasts until their first `left_at` at or after the return, on the
+  waiting call or the one that they came back from.
 - Counting a crew as back never makes the ready time later, or changes who could have ridden before the return.
   That supposes they were out for just as long. Recording a return that's after its call's close keeps them out
   for longer, which can delay other calls.

@@ -63,7 +63,7 @@ fn arrive(caller: SignedIn<Text>, request: Request, id: Str, sent: Arrival) -> R
     if not state.calls.has(id) { fail error.not_found() }
     _ = error.check_field("member", state.members.get(member), "is unknown")
 
-    var stays = state.arrivals.get((id, member))?.spans else []
+    var stays = state.stays_of(id, member)
     recorded = if sent.begins_stay(stays, tx.now) { none } else { stays.pop() }
     if stays.size >= max_stays {
       fail error.conflict("that member has too many stays for this call", code: "too_many")

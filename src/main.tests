@@ -1403,7 +1403,8 @@ test "someone who came back counts until they're next posted as going home" with
 
     (from, until, is_ready) = each(
       ("14:01:00", "14:03:00", true),
-      ("14:01:00", "14:10:00", true),
+      ("14:01:00", "14:09:59", true),
+      ("14:01:00", "14:10:00", false),
       ("14:01:00", "14:10:01", false),
       ("14:13:00", "14:20:00", false),
       ("14:13:00", "14:20:01", true),
@@ -1495,6 +1496,22 @@ test "going home from the call that they rode ends the stay that someone's retur
       expect stay(station.bo, ridden, "13:32:00", time).status() == 200
       expect station.is_ready_at(waiting, "14:20:00")
     }
+  })
+}
+
+test "each return begins its own stay, which going home from some other call doesn't end"
+    with scenarios {
+  with_server(() => {
+    station = Station.open_with_tanker()
+    (ridden, waiting) = station.bring_bo_back()
+    other = station.page("14:11:00", ["van"])
+    expect stay(station.bo, other, "14:11:00", "14:12:00").status() == 200
+    expect station.is_ready_at(waiting, "14:20:00")
+
+    expect stay(station.bo, ridden, "13:32:00", "14:12:00").status() == 200
+    expect station.depart(other, "14:15:00", ["bo"], "van").status() == 200
+    expect station.come_back(other, "14:25:00", "van").status() == 200
+    expect station.is_ready_at(waiting, "14:25:00")
   })
 }
 

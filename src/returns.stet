@@ -27,20 +27,30 @@ pub fn stays_for(state: State, id: Str, call: Call, last: Int) -> List<Stay> {
   }
 
   find(state, id, call, last)
-    .map(((member, at)) => Stay {
-      member,
-      present: Span { from: at, until: next_leaving(state, id, member, at) },
+    .map(back => Stay {
+      member: back.member,
+      present: Span { from: back.at, until: next_leaving(state, id, back) },
     })
     .sorted_by(stay => stay.member[..])
 }
 
-// Returns who came back by the second `last`, and when.
-fn find(state: State, id: Str, call: Call, last: Int) -> List<(Text, Int)> {
-  claim every back in result { any ridden: Text { comes_back(state, id, call, back.0, ridden, back.1) } }
+// `ridden` is the call that the member came back from.
+data Return { member: Text, ridden: Text, at: Int }
+
+// Returns who came back by the second `last`.
+fn find(state: State, id: Str, call: Call, last: Int) -> List<Return> {
+  claim every back in result {
+    comes_back(state, id, call, back.member, back.ridden, back.at)
+  }
+
   claim every member: Text {
-    every at: Int {
-      if at <= last and any ridden: Text { comes_back(state, id, call, member, ridden, at) } {
-        any back in result { back.0 == member and back.1 == at }
+    every ridden: Text {
+      every at: Int {
+        if at <= last and comes_back(state, id, call, member, ridden, at) {
+          any back in result {
+            back.member == member and back.ridden == ridden and back.at == at
+          }
+        }
       }
     }
   }
@@ -51,16 +61,23 @@ fn find(state: State, id: Str, call: Call, last: Int) -> List<(Text, Int)> {
   trips = absences.find(state, _ => true, Span { from: call.paged - 1, until: latest })
   trips.filter_map(trip => {
     at = try trip.returned
-    if trip.call_id != id and call.paged <= at <= latest { (copy trip.member, at) } else { none }
+    if trip.call_id != id and call.paged <= at <= latest {
+      Return { member: trip.member, ridden: trip.call_id, at }
+    } else {
+      none
+    }
   })
 }
 
-// Returns the first `left_at` after that second that was posted for this member and call.
-fn next_leaving(state: State, id: Str, member: Str, after: Int) -> Int? {
+// Returns the member's first `left_at` at or after the return, on this call or the one that they
+// rode.
+fn next_leaving(state: State, id: Str, back: Return) -> Int? {
   claim every second: Int {
-    goes_home(state, id, member, after, second) == (result is some(left) and left <= second)
+    (result is some(left) and left <= second)
+      == (goes_home(state, id, back.member, back.at, second)
+        or goes_home(state, back.ridden, back.member, back.at, second))
   }
 
-  posted = try state.arrivals.get((id, member))
-  posted.spans.filter_map(stay => stay.until).filter(left => left > after).min()
+  posted = state.stays_of(id, back.member) + state.stays_of(back.ridden, back.member)
+  posted.filter_map(stay => stay.until).filter(left => left >= back.at).min()
 }

@@ -91,6 +91,10 @@ pub fn State.name_of(self, account_id: Str) -> Text? {
   name
 }
 
+pub fn State.stays_of(self, call_id: Str, member: Str) -> List<Span> {
+  @arrivals.get((call_id, member))?.spans else []
+}
+
 pub fn State.has_duty(self, account_id: Str, duty: Duty) -> Bool {
   // The routes and the rules both call this, so only a claim would notice a mistake in it.
   claim if result {
