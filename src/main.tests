@@ -1515,6 +1515,46 @@ test "each return begins its own stay, which going home from some other call doe
   })
 }
 
+fn go_home(member: TestClient, call: Str, time: Str) -> Reply {
+  member.post("{call}/arrivals", json.object().put("left_at", on_wednesday(time)).finish())
+}
+
+// Every call's records and readiness, and the reports.
+fn Station.answers(self) -> List<Text> {
+  listed = @chief.get("/calls")
+  var paths: List<Text> = [
+    "/calls", "/reports/hours", "/reports/training", "/reports/turnout?target=300",
+  ]
+  for i in 0..listed.int_at("calls.size") {
+    call = "/calls/{listed.text_at("calls.{i}.id")}"
+    paths.append(["{call}/arrivals", "{call}/readiness"])
+  }
+
+  paths.map(path => @chief.get(path).body)
+}
+
+// Whether the post gets that refusal, and changes no record and no answer.
+fn Station.refuses(self, status: Int, code: Str, post: fn() -> Reply) -> Bool {
+  before = @answers()
+  is_refused(post(), status, code) and @answers() == before
+}
+
+test "someone who is there by a return or a departure can post just that they went home"
+    with scenarios {
+  with_server(() => {
+    station = Station.open_with_tanker()
+    (ridden, waiting) = station.bring_bo_back()
+    (call, since) = each((copy waiting, "14:10:00"), (copy ridden, "13:34:00"))
+    expect station.refuses(409, "out_of_order", () => go_home(station.dispatch, call, "14:12:00"))
+    expect station.refuses(409, "out_of_order", () => go_home(station.bo, call, since))
+
+    gone = go_home(station.bo, call, "14:12:00")
+    expect gone.status() == 200 and gone.text_at("at") == on_wednesday(since)
+    expect station.ann.get("{call}/arrivals").json_at("arrivals.0") == gone.body
+    expect station.is_never_ready(waiting, (1_800, 0))
+  })
+}
+
 fn timestamp_json(second: Int?) -> Text {
   json.encode(time.Timestamp.of(Moment.from_seconds(second else return "null")))
 }
