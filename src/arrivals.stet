@@ -5,7 +5,9 @@ import time { Timestamp }
 import server/http { Request, Response, SignedIn }
 import server/verbs { Verbs }
 import ./access
+import ./calls { Call }
 import ./names { Name }
+import ./records { has_same_past, is_at_station }
 import ./spans { Span }
 import ./state { are_in_order, database, max_stays, State, Stays }
 import ./times { timestamp }
@@ -60,36 +62,52 @@ fn arrive(caller: SignedIn<Text>, request: Request, id: Str, sent: Arrival) -> R
   database.write(request, caller, (state, tx) => {
     member = if sent.member is some(name) { "{name}" } else { access.own_name(state, tx.user_id) }
     access.permit_arrival(state, tx.user_id, member)
-    if not state.calls.has(id) { fail error.not_found() }
+    call = error.found(state.calls.get(id))
     _ = error.check_field("member", state.members.get(member), "is unknown")
-
-    var stays = state.stays_of(id, member)
-    recorded = if sent.begins_stay(stays, tx.now) { none } else { stays.pop() }
-    if stays.size >= max_stays {
-      fail error.conflict("that member has too many stays for this call", code: "too_many")
-    }
-
-    if recorded is none and all_stays(state, id).size >= max_per_call {
-      fail error.conflict("that call has too many arrivals", code: "too_many")
-    }
-
-    stay = Span {
-      from: times.event_second(sent.at, recorded?.from, tx.now),
-      until: times.optional_second("left_at", sent.left_at, tx.now) else recorded?.until,
-    }
-
-    if stay.until is some(left) and left <= stay.from {
-      fail error.conflict("a member leaves after they arrive", code: "out_of_order")
-    }
-
-    stays.push(stay)
-    if not are_in_order(stays) {
-      fail error.conflict("a stay can't begin before the previous one ended", code: "out_of_order")
-    }
-
-    state.arrivals.put((id, member), Stays { spans: stays })
-    http.json_of(200, view(member, stay))
+    http.json_of(200, view(member, record(edit state, id, call, member, sent, tx.now)))
   })
+}
+
+// Saves the stay that a post begins or corrects, and returns it.
+fn record(edit state: State, id: Str, call: Call, member: Str, sent: Arrival, now: Moment) -> Span {
+  proved require state.calls.row(id) == call
+
+  // A first post with only `left_at` needs its member to have been there until then, and changes
+  // nothing about who was there before then, for any call.
+  claim if succeeds
+      and (old state).arrivals.row((id, member)) is none
+      and sent.at is none
+      and sent.left_at is some(left) {
+    is_at_station(old state, id, call, member, left.seconds() - 1)
+      and has_same_past(old state, state, left.seconds())
+  }
+
+  var stays = state.stays_of(id, member)
+  recorded = if sent.begins_stay(stays, now) { none } else { stays.pop() }
+  if stays.size >= max_stays {
+    fail error.conflict("that member has too many stays for this call", code: "too_many")
+  }
+
+  if recorded is none and all_stays(state, id).size >= max_per_call {
+    fail error.conflict("that call has too many arrivals", code: "too_many")
+  }
+
+  stay = Span {
+    from: times.event_second(sent.at, recorded?.from, now),
+    until: times.optional_second("left_at", sent.left_at, now) else recorded?.until,
+  }
+
+  if stay.until is some(left) and left <= stay.from {
+    fail error.conflict("a member leaves after they arrive", code: "out_of_order")
+  }
+
+  stays.push(stay)
+  if not are_in_order(stays) {
+    fail error.conflict("a stay can't begin before the previous one ended", code: "out_of_order")
+  }
+
+  state.arrivals.put((id, member), Stays { spans: stays })
+  stay
 }
 
 fn delete(caller: SignedIn<Text>, request: Request, id: Str, name: Name) -> Response {

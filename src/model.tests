@@ -187,18 +187,21 @@ pub fn World.ready_alone(self, call: Incident, truck: Truck) -> Int? {
   none
 }
 
-pub type Refusal = out_of_order | too_many
+pub type Refusal = bad_time | out_of_order | too_many
 
-// Returns one person's visits to a call after they've posted an arrival at `now`.
-pub fn after_post(visits: [Visit], person: Str, at: Int?, left_at: Int?, now: Int) -> List<Visit> {
-  is_new = match (visits.last()?.went, at, left_at) {
+fn begins_visit(visits: [Visit], at: Int?, left_at: Int?, now: Int) -> Bool {
+  match (visits.last()?.went, at, left_at) {
     (some(went), some(came), _) => came >= went
     (some(went), none, none) => now >= went
     else => visits.is_empty()
   }
+}
 
+// Returns one person's visits to a call after they've posted an arrival at `now`.
+pub fn after_post(visits: [Visit], person: Str, at: Int?, left_at: Int?, now: Int) -> List<Visit> {
+  if visits.is_empty() and at is none and left_at is not none { fail Refusal.out_of_order }
   var after = copy visits
-  if is_new { after.push(Visit { person, came: now, went: none }) }
+  if begins_visit(visits, at, left_at, now) { after.push(Visit { person, came: now, went: none }) }
   if after.size > 5 { fail Refusal.too_many }
   edit latest = after[after.size - 1]
   if at is some(came) { latest.came = came }
@@ -212,6 +215,43 @@ pub fn after_post(visits: [Visit], person: Str, at: Int?, left_at: Int?, now: In
   }
 
   after
+}
+
+// Whether this person left on the call or came back for it at `tick`, and hadn't gone home before
+// `until`.
+fn World.is_there_from(self, call: Incident, person: Str, tick: Int, until: Int) -> Bool {
+  call.rides().any(ride => ride.left == tick and ride.riders.has(person))
+    or (@comes_back(call, person, tick) and @calls.any(ridden => {
+      ridden.returns_of(person, tick) > 0
+        and not ticks(tick, until).any(later => ridden.sends_home(person, later))
+    }))
+}
+
+fn ticks(from: Int, until: Int) -> List<Int> { List.filled_by(max(until - from, 0), i => from + i) }
+
+fn World.check_past(self, tick: Int?) {
+  if tick is some(sent) and (sent - @now) * @pace > 60 { fail Refusal.bad_time }
+}
+
+// The same, with the rules that look at the rest of the station.
+pub fn World.after_arrival(
+  self,
+  call: Incident,
+  person: Str,
+  at: Int?,
+  left_at: Int?,
+) -> List<Visit> {
+  visits = call.visits.filter(visit => visit.person == person)
+  if visits.size == 5 and begins_visit(visits, at, left_at, @now) { fail Refusal.too_many }
+  @check_past(at)
+  @check_past(left_at)
+  if visits.is_empty() and at is none and left_at is some(went) {
+    came = ticks(call.paged, went).first_where(tick => @is_there_from(call, person, tick, went))
+      else fail Refusal.out_of_order
+    return [Visit { person, came, went }]
+  }
+
+  after_post(visits, person, at, left_at, @now)
 }
 
 // It has no calls yet. At the slowest pace, it may be read before or after they lapse.

@@ -121,6 +121,23 @@ pub spec fn Records.is_ready_time(self, seats: [Seat], ready: Int?) -> Bool {
     }
 }
 
+// Whether both have everyone at the station, out and qualified alike, for every call, in each
+// second before `until`.
+pub spec fn has_same_past(before: State, after: State, until: Int) -> Bool {
+  identical(after.calls, before.calls)
+    and identical(after.qualifications, before.qualifications)
+    and every id: Text {
+      every member: Text {
+        every second: Int {
+          if before.calls.row(id) is some(call) and second < until {
+            is_at_station(after, id, call, member, second)
+              == is_at_station(before, id, call, member, second)
+          }
+        }
+      }
+    }
+}
+
 // Whether `more` is `fewer` with more returns that count, none of them before the second `first`.
 // Everyone is out for just as long in both, as when a return is recorded at its call's close.
 pub spec fn adds_returns(fewer: Records, more: Records, first: Int) -> Bool {

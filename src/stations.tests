@@ -5,7 +5,7 @@ import tzdata
 import zone { Zone }
 import ./calls { Call, CallVehicle, Trip }
 import ./clashes
-import ./model { Incident, Truck, World }
+import ./model { Incident, Truck, Visit, World }
 import ./names { Name }
 import ./spans { Span }
 import ./state { Member, Qualification, Seat, State, Stays }
@@ -20,6 +20,11 @@ pub fn real(world: World, tick: Int) -> Int {
 }
 
 pub fn real_day(day: Int) -> Date { sunday.plus_days(day) else panic("that's a date") }
+
+pub fn real_moment(world: World, tick: Int?) -> Moment? {
+  Moment.from_seconds(real(world, try tick))
+}
+
 pub fn real_now(world: World) -> Moment { Moment.from_seconds(real(world, world.now)) }
 pub fn name(text: Str) -> Name { Name.of(text) else panic("that's a name") }
 
@@ -37,6 +42,13 @@ fn stored_vehicle(world: World, position: Int, truck: Truck) -> CallVehicle {
     }),
     stood_down: truck.stood_down.map(at => real(world, at)),
   }
+}
+
+pub fn stored_stays(world: World, visits: [Visit]) -> List<Span> {
+  visits.map(visit => Span {
+    from: real(world, visit.came),
+    until: visit.went.map(at => real(world, at)),
+  })
 }
 
 fn stored_call(world: World, incident: Incident) -> Call {
@@ -82,12 +94,7 @@ pub fn random_station(seed: u64) -> (World, State) {
 
     state.calls.insert(id, call)
     for person, visits in incident.visits.group_by(visit => visit.person) {
-      spans = visits.map(visit => Span {
-        from: real(world, visit.came),
-        until: visit.went.map(at => real(world, at)),
-      })
-
-      state.arrivals.insert((id, person), Stays { spans })
+      state.arrivals.insert((id, person), Stays { spans: stored_stays(world, visits) })
     }
   }
 

@@ -1,0 +1,66 @@
+// Posts arrivals to random stations, and compares what's stored with the model in model.tests.
+import random { Rng }
+import ./model { World }
+import ./stations { berlin, random_station, real, real_moment, real_now }
+
+// One post for the call at `position` in the world. Its times are ticks.
+data Post { world: World, position: Int, person: Text, at: Int?, left_at: Int? }
+
+fn maybe_tick(edit rng: Rng) -> Int? {
+  if rng.below(2) == 0 { rng.below(28) } else { none }
+}
+
+// Calls `check` with a random post for each call and person of five random stations. Half of those
+// people have posted nothing for that call.
+fn for_each_post(seed: u64, check: fn(State, Post)) {
+  var rng = random.new(seed)
+  for offset in 0..5 {
+    var (world, state) = random_station(seed +% u64(offset))
+    for position in 0..world.calls.size {
+      for person in model.people {
+        if rng.below(2) == 0 {
+          world.calls[position].visits.retain(visit => visit.person != person)
+          state.arrivals.remove(("{position}", person))
+        }
+
+        (at, left_at) = (maybe_tick(edit rng), maybe_tick(edit rng))
+        check(state, Post { world, position, person, at, left_at })
+      }
+    }
+  }
+}
+
+fn Post.send(self, edit state: State) {
+  id = "{@position}"
+  call = state.calls.get(id) else panic("each call is stored")
+  sent = Arrival {
+    member: none,
+    at: real_moment(@world, @at),
+    left_at: real_moment(@world, @left_at),
+  }
+
+  _ = record(edit state, id, call, @person, sent, real_now(@world))
+}
+
+fn Post.is_first_leaving(self, state: State) -> Bool {
+  @at is none and @left_at is not none and not state.arrivals.has(("{@position}", @person))
+}
+
+test "each arrival is stored or refused as it is in the model" (seed: u64) {
+  for_each_post(seed, (state, post) => {
+    Post { world, position, person, at, left_at } = post
+    var after = copy state
+    visits = world.after_arrival(world.calls[position], person, at, left_at) catch refusal {
+      post.send(edit after) catch e {
+        expect e.client_code() == refusal.name
+        expect after.arrivals.all().to_list() == state.arrivals.all().to_list()
+        return
+      }
+
+      panic("that post should have been refused")
+    }
+
+    post.send(edit after)
+    expect after.stays_of("{position}", person) == stations.stored_stays(world, visits)
+  })
+}
