@@ -7,6 +7,9 @@ SPEC.md leaves these open. Each has the answer that the program gives today.
   since each return's stay ends only on its own call or the waiting one. Say that a call is paged at 14:00, and
   Bo is back from one trip at 14:05 and from another at 14:15. With `left_at` 14:17 on only the second trip's call,
   he still counts at 14:20. A `left_at` on the waiting call ends both stays.
+- **Should a stay that was posted with only `left_at` follow the return or departure that it began from?** It
+  doesn't. It's then a posted stay like any other, and lasts until it's corrected or deleted, even if that return
+  is moved or its member is posted as going home sooner on the call that they rode.
 
 ## What must always hold
 1. Nobody fills two seats of a crew.
@@ -31,10 +34,14 @@ SPEC.md leaves these open. Each has the answer that the program gives today.
 13. The answers depend on the recorded times, and not on which call's records were posted first.
 14. A return never seats someone after they're posted as going home, on the call that they came back from or
     the one that's waiting.
+15. A first post with only `left_at` changes nothing about the seconds before that time.
+16. A refused post changes no record and no answer.
 
 ## Other rules
 - A complete crew fills every seat that's still needed at once, and there must be at least one. Each
   vehicle also gets the time at which it could have left by itself.
+- Where several seatings are valid, the one that's shown depends on how each person first came to count: by an
+  arrival, a departure or a return. An arrival at or after their departure or return doesn't change it.
 - A vehicle that's stood down has its seats needed before that second, and not from it on. The ready time,
   `seating`, `ready_alone_at`, holdups and savings all follow that.
 - A stand-down falls between the page and the close, both included. Any post that would break that gets
@@ -73,6 +80,9 @@ SPEC.md leaves these open. Each has the answer that the program gives today.
 - If a member's latest stay has a `left_at`, a post whose `at` is at or after it begins a new stay. Once
   that `left_at` has come, a post with neither time begins one now. Any other post corrects their latest
   stay, and gets 409 `out_of_order` if that would begin before their previous one ended.
+- A member's first post for a call may give only `left_at`, if in the second before it they counted as there by a
+  return or by their departure. It records a stay from the earliest of those that still counted, even if their
+  vehicle's return isn't posted yet or the call is closed. Anyone else gets 409 `out_of_order`.
 - Someone who rode a vehicle and posted no arrival counts as arriving when it left, unless a return had
   brought them sooner.
 - A crew is out from the second that it departs up to the second that it returns. If no return is

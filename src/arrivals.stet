@@ -6,6 +6,7 @@ import server/http { Request, Response, SignedIn }
 import server/verbs { Verbs }
 import ./access
 import ./calls { Call }
+import ./history
 import ./names { Name }
 import ./records { has_same_past, is_at_station }
 import ./spans { Span }
@@ -48,7 +49,8 @@ fn all_stays(state: State, id: Str) -> List<(Text, Span)> {
 }
 
 // `member` is the caller if it's left out. `left_at` is for someone who went home again. A post
-// that doesn't begin a stay corrects the latest one's times that are sent, and keeps the others.
+// that doesn't begin a stay corrects the latest one's times that are sent, and keeps the others. A
+// first post with only `left_at` ends the stay that a return or a departure began.
 data Arrival is Json { member: Name?, at: Moment?, left_at: Moment? }
 
 // Whether this is the member's first post, or says that they're back after their latest stay.
@@ -92,14 +94,16 @@ fn record(edit state: State, id: Str, call: Call, member: Str, sent: Arrival, no
     fail error.conflict("that call has too many arrivals", code: "too_many")
   }
 
-  stay = Span {
+  var stay = Span {
     from: times.event_second(sent.at, recorded?.from, now),
     until: times.optional_second("left_at", sent.left_at, now) else recorded?.until,
   }
 
-  if stay.until is some(left) and left <= stay.from {
-    fail error.conflict("a member leaves after they arrive", code: "out_of_order")
+  if sent.at is none and recorded is none and stay.until is some(left) {
+    stay.from = history.there_since(state, id, call, member, left) else fail left_too_soon()
   }
+
+  if stay.until is some(left) and left <= stay.from { fail left_too_soon() }
 
   stays.push(stay)
   if not are_in_order(stays) {
@@ -108,6 +112,10 @@ fn record(edit state: State, id: Str, call: Call, member: Str, sent: Arrival, no
 
   state.arrivals.put((id, member), Stays { spans: stays })
   stay
+}
+
+fn left_too_soon() -> error.Error {
+  error.conflict("a member leaves after they arrive", code: "out_of_order")
 }
 
 fn delete(caller: SignedIn<Text>, request: Request, id: Str, name: Name) -> Response {

@@ -1,5 +1,6 @@
 // Posts arrivals to random stations, and compares what's stored with the model in model.tests.
 import random { Rng }
+import ./history
 import ./model { World }
 import ./stations { berlin, random_station, real, real_moment, real_now }
 
@@ -62,5 +63,28 @@ test "each arrival is stored or refused as it is in the model" (seed: u64) {
 
     post.send(edit after)
     expect after.stays_of("{position}", person) == stations.stored_stays(world, visits)
+  })
+}
+
+// Who is shown in the seats at each tick before `until`, for each call.
+fn seatings(state: State, world: World, until: Int) -> List<List<Text>?> {
+  state.calls.all().to_list().flat_map(((id, call)) => {
+    turnout = history.turnout_of(state, id, call, real_now(world), berlin())
+    List
+      .filled_by(until, tick => real(world, tick))
+      .filter(second => turnout.paged <= second <= turnout.last)
+      .map(
+        second => turnout.crew_at(second).map(crew => crew.map(i => copy turnout.people[i].name))
+      )
+  })
+}
+
+test "a first post with only left_at changes no seating before that time" (seed: u64) {
+  for_each_post(seed, (state, post) => {
+    if not post.is_first_leaving(state) { return }
+    var after = copy state
+    post.send(edit after) catch _ { return }
+    left = post.left_at else panic("it has one")
+    expect seatings(after, post.world, left) == seatings(state, post.world, left)
   })
 }

@@ -247,12 +247,29 @@ fn seats_on(vehicle: CallVehicle) -> List<Seat> {
   })
 }
 
+// For a member who has posted no arrival, returns the earliest departure or return by which they
+// counted as there up to the second `until`.
+pub fn there_since(state: State, id: Str, call: Call, member: Str, until: Int) -> Int? {
+  proved require state.arrivals.row((id, member)) is none
+  claim (result is not none) == is_at_station(state, id, call, member, until - 1)
+  claim if result is some(from) {
+    from < until and every second: Int {
+      (if from <= second < until { is_at_station(state, id, call, member, second) })
+        and if is_responding(state, id, call, member, second) { from <= second }
+    }
+  }
+
+  departures = call.trips().filter(trip => trip.crew.has(member) and trip.departed < until)
+  returned = returns.stays_for(state, id, call, until - 1)
+    .filter(stay => stay.member == member and stay.present.has(until - 1))
+  (departures.map(trip => trip.departed) + returned.map(stay => stay.present.from)).min()
+}
+
 spec fn has_stay(stays: Map<Text, List<Span>>, member: Str, second: Int) -> Bool {
   stays.get(member) is some(own) and any stay in own { stay.has(second) }
 }
 
-// Returns when each person was at the station, by name, so that nobody is there twice. Those who
-// only came back from another call are last, so they don't change a seating from before that.
+// Returns when each person was at the station, by name, so that nobody is there twice.
 fn all_stays(state: State, id: Str, call: Call, last: Int) -> Map<Text, List<Span>> {
   claim every member: Text {
     every second: Int {
@@ -284,7 +301,31 @@ fn all_stays(state: State, id: Str, call: Call, last: Int) -> Map<Text, List<Spa
     stays.get_or_insert(stay.member, []).push(stay.present)
   }
 
-  stays
+  in_seating_order(stays, call, returned)
+}
+
+// The order of the people decides which of the valid seatings is shown. It goes by how each first
+// came to count, so that neither a return nor going home changes a seating from before it. Those
+// who first came by posting an arrival are first, then the other riders, and then the rest.
+fn in_seating_order(
+  stays: Map<Text, List<Span>>,
+  call: Call,
+  returned: [returns.Stay],
+) -> Map<Text, List<Span>> {
+  claim every member: Text { result.get(member) == stays.get(member) }
+
+  trips = call.trips().sorted_by(trip => trip.departed)
+  riders = trips.flat_map(trip => trip.crew)
+  var ranked = List<(Int, Text, List<Span>)>()
+  for name, own in stays {
+    came_by_posting = not trips.any(trip => trip.departed <= own[0].from and trip.crew.has(name))
+      and not returned.any(stay => stay.present.from <= own[0].from and stay.member == name)
+    rank = if came_by_posting { -1 } else { riders.find(name) else riders.size }
+    ranked.push((rank, name, own))
+  }
+
+  ranked.sort_by(((rank, name, _)) => (rank, name[..]))
+  Map.of(ranked, ((_, name, own)) => (copy name, copy own))
 }
 
 // The stays that the call's own records give. Someone who rode a vehicle and posted no arrival is

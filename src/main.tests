@@ -1555,6 +1555,48 @@ test "someone who is there by a return or a departure can post just that they we
   })
 }
 
+test "going home doesn't change who is shown in a seat before then" with scenarios {
+  with_server(() => {
+    station = Station.open_with_tanker()
+    _ = station.send_engine(back: "14:10:00")
+    call = station.page("14:00:00", ["van"])
+    before = station.readiness(call)
+    expect before.text_at("seating.0.member") == "ann"
+    expect go_home(station.bo, call, "14:12:00").status() == 200
+    expect station.readiness(call).body == before.body
+  })
+}
+
+test "a return in the second of someone's arrival doesn't change a seating from before it"
+    with scenarios {
+  with_server(() => {
+    station = Station.open()
+    (first, second) = (station.page("13:00:00", ["van"]), station.page("13:30:00", ["van"]))
+    call = station.page("14:00:00", ["van"])
+    expect station.depart(first, "13:05:00", ["ann", "bo"], "van").status() == 200
+    expect station.come_back(first, "14:02:00", "van").status() == 200
+    expect station.depart(second, "14:06:00", ["bo"], "van").status() == 200
+    expect station.close(second, "14:10:00").status() == 200
+    arrive(station.bo, call, "14:10:00")
+
+    before = station.readiness(call)
+    expect station.come_back(second, "14:10:00", "van").status() == 200
+    expect station.readiness(call).body == before.body
+  })
+}
+
+test "nobody else can post just that they went home, even if their clock is fast" with scenarios {
+  with_server(() => {
+    station = Station.open_with_tanker()
+    (ridden, waiting) = station.bring_bo_back()
+    expect go_home(station.bo, ridden, "14:12:00").status() == 200
+    set_clock(on_wednesday("14:40:00"))
+    expect station.refuses(409, "out_of_order", () => go_home(station.ann, waiting, "14:40:50"))
+    expect station.refuses(409, "out_of_order", () => go_home(station.bo, waiting, "14:12:01"))
+    expect go_home(station.bo, waiting, "14:12:00").text_at("at") == on_wednesday("14:10:00")
+  })
+}
+
 fn timestamp_json(second: Int?) -> Text {
   json.encode(time.Timestamp.of(Moment.from_seconds(second else return "null")))
 }
