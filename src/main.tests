@@ -403,8 +403,12 @@ test "of a departure and a stand-down for one vehicle at once, one is refused" w
   })
 }
 
+fn post_arrival(member: TestClient, call: Str, time: Str) -> Reply {
+  member.post("{call}/arrivals", event_at(time).finish())
+}
+
 fn arrive(member: TestClient, call: Str, time: Str) {
-  expect member.post("{call}/arrivals", event_at(time).finish()).status() == 200
+  expect post_arrival(member, call, time).status() == 200
 }
 
 test "a member posts their own arrival, and only dispatch posts someone else's" with scenarios {
@@ -1594,6 +1598,56 @@ test "nobody else can post just that they went home, even if their clock is fast
     expect station.refuses(409, "out_of_order", () => go_home(station.ann, waiting, "14:40:50"))
     expect station.refuses(409, "out_of_order", () => go_home(station.bo, waiting, "14:12:01"))
     expect go_home(station.bo, waiting, "14:12:00").text_at("at") == on_wednesday("14:10:00")
+  })
+}
+
+// The engine is paged at 14:00, and Ann comes at 14:02 and Bo at 14:03. They're out from 14:06 to
+// 14:40. Returns the call's path.
+fn Station.turn_out_engine(self) -> Text {
+  call = @page("14:00:00")
+  arrive(@ann, call, "14:02:00")
+  arrive(@bo, call, "14:03:00")
+  expect @depart(call, "14:06:00", ["bo", "ann"]).status() == 200
+  expect @come_back(call, "14:40:00").status() == 200
+  call
+}
+
+fn Station.seconds_to_ready(self, call: Str) -> Int { @readiness(call).int_at("seconds_to_ready") }
+
+test "saying that you're back from the trip doesn't erase your first arrival" with scenarios {
+  with_server(() => {
+    station = Station.open_with_tanker()
+    call = station.turn_out_engine()
+    for time in ["14:40:00", "14:06:01"] {
+      expect station.refuses(409, "out_of_order", () => post_arrival(station.bo, call, time))
+    }
+
+    expect post_arrival(station.bo, call, "14:40:00").text_at("message").contains("delete")
+    expect station.seconds_to_ready(call) == 180 and station.outcome(300) == "met"
+
+    if each(true, false) {
+      arrive(station.bo, call, "14:06:00")
+      expect station.seconds_to_ready(call) == 360
+      expect station.refuses(409, "out_of_order", () => post_arrival(station.bo, call, "14:06:01"))
+    } else {
+      expect go_home(station.bo, call, "14:41:00").status() == 200
+      arrive(station.bo, call, "14:50:00")
+      expect station.arrivals(call) == ["ann", "bo", "bo"] and station.seconds_to_ready(call) == 180
+    }
+  })
+}
+
+test "an arrival can't be moved past a departure on another call, but can be deleted"
+    with scenarios {
+  with_server(() => {
+    station = Station.open_with_tanker()
+    _ = station.turn_out_engine()
+    other = station.page("14:01:00", ["tanker"])
+    arrive(station.bo, other, "14:03:00")
+    expect station.refuses(409, "out_of_order", () => post_arrival(station.bo, other, "14:40:00"))
+
+    expect station.bo.delete("{other}/arrivals/bo").status() == 204
+    arrive(station.bo, other, "14:40:00")
   })
 }
 
