@@ -24,6 +24,10 @@ pub spec fn is_listed(found: [Absence], member: Str, id: Str, second: Int) -> Bo
   }
 }
 
+pub spec fn has_departure(found: [Absence], member: Str, second: Int) -> Bool {
+  any absence in found { absence.member == member and absence.out.from == second }
+}
+
 pub spec fn has_return(found: [Absence], member: Str, id: Str, second: Int) -> Bool {
   any absence in found {
     absence.member == member and absence.call_id == id and absence.returned == second
@@ -39,7 +43,9 @@ pub spec fn are_real(state: State, found: [Absence]) -> Bool {
 spec fn is_of(call: Call, absence: Absence) -> Bool {
   (every second: Int {
     if absence.out.has(second) { call.has_out(absence.member, second) }
-  }) and if absence.returned is some(at) { call.brings_back(absence.member, at) }
+  })
+    and call.takes_out(absence.member, absence.out.from)
+    and if absence.returned is some(at) { call.brings_back(absence.member, at) }
 }
 
 pub spec fn lists_call(
@@ -53,6 +59,7 @@ pub spec fn lists_call(
     every second: Int {
       if is_wanted(member) and period.has(second) and call.has_out(member, second) {
         is_listed(found, member, id, second)
+          and (if call.takes_out(member, second) { has_departure(found, member, second) })
           and if call.brings_back(member, second + 1) { has_return(found, member, id, second + 1) }
       }
     }
@@ -82,6 +89,19 @@ pub fn find(state: State, is_wanted: fn(Str) -> Bool, period: Span) -> List<Abse
   }
 
   found
+}
+
+// Whether the member left on a vehicle, for any call, at or after `from` and before `until`.
+pub fn departs_between(state: State, member: Str, from: Int, until: Int) -> Bool {
+  claim result == any id: Text {
+    any second in from..until {
+      state.calls.row(id) is some(call) and call.takes_out(member, second)
+    }
+  }
+
+  from < until
+    and find(state, name => name == member, Span { from, until })
+      .any(trip => trip.member == member and trip.out.from >= from)
 }
 
 fn find_in_group(

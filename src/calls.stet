@@ -72,6 +72,16 @@ pub spec fn Call.has_out(self, member: Str, second: Int) -> Bool {
   }
 }
 
+// Whether one of the member's trips begins in that second.
+pub spec fn Call.takes_out(self, member: Str, second: Int) -> Bool {
+  any vehicle in @vehicles {
+    vehicle.trip is some(trip)
+      and trip.crew.has(member)
+      and trip.departed == second
+      and @is_away(trip, second)
+  }
+}
+
 // Whether a recorded return ends one of the member's trips in that second. A close isn't a return.
 pub spec fn Call.brings_back(self, member: Str, second: Int) -> Bool {
   any vehicle in @vehicles {

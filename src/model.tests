@@ -251,7 +251,14 @@ pub fn World.after_arrival(
     return [Visit { person, came, went }]
   }
 
-  after_post(visits, person, at, left_at, @now)
+  after = after_post(visits, person, at, left_at, @now)
+  for ride in @calls.flat_map(any_call => any_call.rides()).filter(it => it.riders.has(person)) {
+    for i, visit in visits {
+      if visit.came <= ride.left < after[i].came { fail Refusal.out_of_order }
+    }
+  }
+
+  after
 }
 
 // It has no calls yet. At the slowest pace, it may be read before or after they lapse.

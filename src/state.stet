@@ -196,5 +196,27 @@ pub State is saved_state.Stored {
       )
     kept_has_call = tx.keeps_rule("an arrival belongs to a call", has_call)
     proved require kept_has_call
+
+    stays_put = arrivals.all_changes(before.arrivals, ((_, member), was, now) => {
+      not (was is some(earlier)
+        and now is some(later)
+        and skips_departure(before, member, earlier, later))
+    })
+
+    kept_stays_put = tx.keeps_rule("no arrival moves past its member's departure", stays_put)
+    proved require kept_stays_put
   }
+}
+
+// Whether one of the stays began at or before one of the member's departures, and now begins after
+// it.
+fn skips_departure(state: State, member: Str, was: Stays, now: Stays) -> Bool {
+  for i, stay in was.spans {
+    if now.spans.get(i) is some(moved)
+        and absences.departs_between(state, member, stay.from, moved.from) {
+      return true
+    }
+  }
+
+  false
 }

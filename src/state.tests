@@ -166,3 +166,24 @@ test "an arrival belongs to a call" {
 
   expect not is_allowed("dispatch", state => state.calls.remove("0"))
 }
+
+fn stays_from(seconds: [Int]) -> Stays {
+  Stays { spans: seconds.map(from => Span { from, until: from + 1 }) }
+}
+
+test "no arrival moves past its member's departure, on any call" {
+  var before = station()
+  before.calls.put(each("0", "1"), call_with_trips([Span { from: 200, until: 300 }]))
+  (was, now, is_kept) = each(
+    (stays_from([150]), stays_from([200]), true),
+    (stays_from([150]), stays_from([201]), false),
+    (stays_from([200]), stays_from([400]), false),
+    (stays_from([201]), stays_from([400]), true),
+    (stays_from([400]), stays_from([150]), true),
+    (stays_from([150]), stays_from([150, 400]), true),
+    (stays_from([150, 160]), stays_from([150, 400]), false),
+  )
+
+  before.arrivals.put(("0", "ann"), was)
+  expect is_allowed_on(before, "ann", state => state.arrivals.put(("0", "ann"), now)) == is_kept
+}
