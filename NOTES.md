@@ -36,6 +36,8 @@ SPEC.md leaves these open. Each has the answer that the program gives today.
     the one that's waiting.
 15. A first post with only `left_at` changes nothing about the seconds before that time.
 16. A refused post changes no record and no answer.
+17. No stay's `at` moves from at or before one of its member's departures, on any call, to after it. That gets
+    409 `out_of_order`, and the arrival has to be deleted if it really was wrong.
 
 ## Other rules
 - A complete crew fills every seat that's still needed at once, and there must be at least one. Each

@@ -4,6 +4,7 @@ import json { Json }
 import time { Timestamp }
 import server/http { Request, Response, SignedIn }
 import server/verbs { Verbs }
+import ./absences
 import ./access
 import ./calls { Call }
 import ./history
@@ -104,6 +105,13 @@ fn record(edit state: State, id: Str, call: Call, member: Str, sent: Arrival, no
   }
 
   if stay.until is some(left) and left <= stay.from { fail left_too_soon() }
+
+  if recorded is some(was) and absences.departs_between(state, member, was.from, stay.from) {
+    fail error.conflict(
+      "an arrival can't be moved to after that member's departure, but it can be deleted if it really was wrong",
+      code: "out_of_order",
+    )
+  }
 
   stays.push(stay)
   if not are_in_order(stays) {

@@ -1622,7 +1622,7 @@ test "saying that you're back from the trip doesn't erase your first arrival" wi
       expect station.refuses(409, "out_of_order", () => post_arrival(station.bo, call, time))
     }
 
-    expect post_arrival(station.bo, call, "14:40:00").text_at("message").contains("delete")
+    expect post_arrival(station.bo, call, "14:40:00").text_at("message").contains("can be deleted")
     expect station.seconds_to_ready(call) == 180 and station.outcome(300) == "met"
 
     if each(true, false) {
