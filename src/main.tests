@@ -1651,6 +1651,40 @@ test "an arrival can't be moved past a departure on another call, but can be del
   })
 }
 
+// Bo and Ann take the tanker out and back.
+fn Station.post_trip(self, call: Str, at: Str, returned_at: Str) -> Reply {
+  crew: List<Text> = ["bo", "ann"]
+  body = event_at(at).put("vehicle", "tanker").put("crew", crew).put("returned_at", returned_at)
+  @dispatch.post("{call}/departures", body.finish())
+}
+
+test "a vehicle's second trip doesn't erase its first" with scenarios {
+  with_server(() => {
+    station = Station.open_with_tanker()
+    (call, back) = (station.page("14:00:00", ["tanker"]), on_wednesday("15:40:00"))
+    expect station.post_trip(call, "14:04:00", on_wednesday("14:40:00")).status() == 200
+    for time in ["15:00:00", "14:40:00"] {
+      for returned_at in [back, "2072-01-01T00:00:00Z"] {
+        expect station.refuses(
+          409,
+          "out_of_order",
+          () => station.post_trip(call, time, returned_at),
+        )
+      }
+    }
+
+    expect station.seconds_to_ready(call) == 240
+    if each(true, false) {
+      expect station.post_trip(call, "14:39:59", back).status() == 200
+      expect station.seconds_to_ready(call) == 2_399
+    } else {
+      expect station.dispatch.delete("{call}/departures/tanker").status() == 200
+      expect station.post_trip(call, "15:00:00", back).status() == 200
+      expect station.seconds_to_ready(call) == 3_600
+    }
+  })
+}
+
 fn timestamp_json(second: Int?) -> Text {
   json.encode(time.Timestamp.of(Moment.from_seconds(second else return "null")))
 }
