@@ -179,6 +179,13 @@ pub State is saved_state.Stored {
     kept_no_clash = tx.keeps_rule("nobody is on two vehicles at once", no_clash)
     proved require kept_no_clash
 
+    trips_stay = calls.all_changes(before.calls, (_, was, now) => {
+      not (was is some(earlier) and now is some(later) and loses_trip(earlier, later))
+    })
+
+    kept_trips_stay = tx.keeps_rule("a vehicle's later trip doesn't replace its first", trips_stay)
+    proved require kept_trips_stay
+
     own_arrival = arrivals.all_changes(before.arrivals, ((_, member), _, _) => {
       before.members.get(member)?.account_id == tx.user_id or before.has_duty(tx.user_id, :dispatch)
     })
@@ -206,6 +213,20 @@ pub State is saved_state.Stored {
     kept_stays_put = tx.keeps_rule("no arrival moves past its member's departure", stays_put)
     proved require kept_stays_put
   }
+}
+
+// Whether a vehicle had left and come back, and now only leaves once that trip was over.
+fn loses_trip(was: Call, now: Call) -> Bool {
+  for i, vehicle in was.vehicles {
+    if vehicle.trip is some(first)
+        and first.returned is some(back)
+        and now.vehicles.get(i)?.trip is some(trip)
+        and first.departed < back <= trip.departed {
+      return true
+    }
+  }
+
+  false
 }
 
 // Whether one of the stays began at or before one of the member's departures, and now begins after

@@ -143,6 +143,19 @@ test "nobody is on two vehicles at once" {
   })
 }
 
+test "a vehicle's later trip doesn't replace its first" {
+  (returned, departed, is_kept) = each<(Int?, Int, Bool)>(
+    (300, 299, true),
+    (300, 300, false),
+    (300, 400, false),
+    (none, 400, true),
+  )
+  var before = station()
+  before.calls.put("1", call_with_trips([Span { from: 200, until: returned }]))
+  next = call_with_trips([Span { from: departed, until: each(none, some(500)) }])
+  expect is_allowed_on(before, "dispatch", state => state.calls.put("1", next)) == is_kept
+}
+
 test "a clash names the last call that the member was out on, or else the call itself" {
   var state = station()
   state.calls.put("a", call_with_trips([Span { from: 400, until: 100_000 }]))
