@@ -38,6 +38,8 @@ SPEC.md leaves these open. Each has the answer that the program gives today.
 16. A refused post changes no record and no answer.
 17. No stay's `at` moves from at or before one of its member's departures, on any call, to after it. That gets
     409 `out_of_order`, and the arrival has to be deleted if it really was wrong.
+18. A departure at or after that vehicle's recorded return for the call never replaces its trip. It gets 409
+    `out_of_order`, whatever `returned_at` it gives.
 
 ## Other rules
 - A complete crew fills every seat that's still needed at once, and there must be at least one. Each

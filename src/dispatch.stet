@@ -90,8 +90,16 @@ fn depart(caller: SignedIn<Text>, request: Request, id: Str, sent: Departure) ->
     }
 
     recorded = call.vehicles[position].trip
+    departed = times.prompt_second(sent.at, recorded?.departed, call.paged, tx.now)
+    if recorded?.returned is some(back) and back <= departed {
+      fail error.conflict(
+        "that vehicle had already returned, and a call keeps one trip for each vehicle",
+        code: "out_of_order",
+      )
+    }
+
     call.vehicles[position].trip = Trip {
-      departed: times.prompt_second(sent.at, recorded?.departed, call.paged, tx.now),
+      departed,
       crew: sent.crew.map(name => "{name}"),
       returned: times.optional_second("returned_at", sent.returned_at, tx.now)
         else recorded?.returned,
