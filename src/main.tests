@@ -1685,6 +1685,51 @@ test "a vehicle's second trip doesn't erase its first" with scenarios {
   })
 }
 
+const untimed_return = `{"vehicle":"engine"}`
+
+test "a return needs its time from an hour after the close, or a day after the departure"
+    with scenarios {
+  with_server(() => {
+    station = Station.open_with_tanker()
+    call = station.page("13:30:00")
+    expect station.depart(call, "13:34:00", ["bo", "ann"]).status() == 200
+    (closed, now, is_in_time) = each<(Str?, Str, Bool)>(
+      ("14:10:00", "2027-02-24T15:10:00Z", true),
+      ("14:10:00", "2027-02-24T15:10:01Z", false),
+      (none, "2027-02-25T13:34:00Z", true),
+      (none, "2027-02-25T13:34:01Z", false),
+    )
+
+    if closed is some(time) { expect station.close(call, time).status() == 200 }
+    set_clock(now)
+    path = "{call}/returns"
+    expect if is_in_time {
+      station.dispatch.post(path, untimed_return).text_at("vehicles.0.returned_at") == now
+    } else {
+      station.refuses(400, "bad_time", () => station.dispatch.post(path, untimed_return))
+    }
+  })
+}
+
+test "a return that's posted days late needs its time, but a correction doesn't" with scenarios {
+  with_server(() => {
+    station = Station.open_with_tanker()
+    call = station.page("13:30:00")
+    expect station.depart(call, "13:34:00", ["bo", "ann"]).status() == 200
+
+    // A close that's just as late doesn't make the return a prompt one.
+    expect station.dispatch.post("{call}/close", each(event_at("14:10:00").finish(), "\{}"))
+        .status()
+      == 200
+    path = "{call}/returns"
+    expect station.refuses(400, "bad_time", () => station.dispatch.post(path, untimed_return))
+
+    expect station.come_back(call, "14:10:00").status() == 200
+    expect station.dispatch.post(path, untimed_return).text_at("vehicles.0.returned_at")
+      == on_wednesday("14:10:00")
+  })
+}
+
 fn timestamp_json(second: Int?) -> Text {
   json.encode(time.Timestamp.of(Moment.from_seconds(second else return "null")))
 }
