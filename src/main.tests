@@ -1783,6 +1783,70 @@ test "whatever arrivals are posted, each reply and the list of stays are the mod
   })
 }
 
+// A few seconds either side of `now`, or of one of the limits before it.
+fn near_a_limit(edit rng: random.Rng, now: Int, ages: [Int]) -> Int {
+  now - ages[rng.below(ages.size)] - 3 + rng.below(7)
+}
+
+fn maybe_near_a_limit(edit rng: random.Rng, now: Int, ages: [Int]) -> Int? {
+  if rng.below(3) > 0 { near_a_limit(edit rng, now, ages) } else { none }
+}
+
+// Posts the event, and returns the record that the model has after it.
+fn Station.post_event(self, call: Str, record: model.Record, edit rng: random.Rng) -> model.Record {
+  now = Clock.now().seconds() + 1
+  wait(Moment.from_seconds(now) + 200ms - Clock.now())
+  event = model.Event.all[rng.below(3)]
+  at = maybe_near_a_limit(
+    edit rng,
+    now,
+    if event == :departures { [3_600, 86_400] } else { [0, 3_600] },
+  )
+  returned_at = if event == :departures and rng.below(4) == 0 { some(now - 3_600) } else { none }
+
+  var body = json.object()
+  if event != :close { body = body.put("vehicle", "engine") }
+  if event == :departures { body = body.put("crew", List.filled(1, "bo")) }
+  if at is some(it) { body = body.put("at", Moment.from_seconds(it)) }
+  if returned_at is some(it) { body = body.put("returned_at", Moment.from_seconds(it)) }
+  reply = @dispatch.post("{call}/{event.name}", body.finish())
+
+  after = record.after(event, at, returned_at, now) catch refusal {
+    expect is_refused(reply, if refusal == :bad_time { 400 } else { 409 }, refusal.name)
+    return record
+  }
+
+  expect reply.status() == 200
+  after
+}
+
+test "whatever dispatch posts, and however late, each reply and the call's times are the model's" (
+  seed: u64,
+) with scenarios {
+  set_time_limit(2m)
+  with_server(() => {
+    station = Station.open()
+    var rng = random.new(seed)
+    for _ in 0..5 {
+      paged = near_a_limit(edit rng, Clock.now().seconds(), [3_600, 86_400, 90_000])
+      page = json.object()
+        .put("at", Moment.from_seconds(paged))
+        .put("vehicles", List.filled(1, "engine"))
+      call = "/calls/{station.dispatch.post("/calls", page.finish()).text_at("id")}"
+      var record = model.Record { paged }
+      for _ in 0..8 {
+        record = station.post_event(call, record, edit rng)
+        shown = station.ann.get(call)
+        expect shown.json_at("vehicles.0.departed_at") == timestamp_json(record.left)
+        expect shown.json_at("vehicles.0.returned_at") == timestamp_json(record.back)
+        expect shown.json_at("closed_at") == timestamp_json(record.closed)
+      }
+
+      expect station.dispatch.delete(call).status() == 204
+    }
+  })
+}
+
 fn model_time(world: World, tick: Int) -> Moment { Moment.from_seconds(stations.real(world, tick)) }
 
 // Posts one of the model's calls through the routes, and returns its path.

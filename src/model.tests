@@ -187,7 +187,7 @@ pub fn World.ready_alone(self, call: Incident, truck: Truck) -> Int? {
   none
 }
 
-pub type Refusal = bad_time | out_of_order | too_many
+pub type Refusal = bad_time | not_departed | out_of_order | too_many
 
 fn begins_visit(visits: [Visit], at: Int?, left_at: Int?, now: Int) -> Bool {
   match (visits.last()?.went, at, left_at) {
@@ -256,6 +256,48 @@ pub fn World.after_arrival(
     for i, visit in visits {
       if visit.came <= ride.left < after[i].came { fail Refusal.out_of_order }
     }
+  }
+
+  after
+}
+
+// What dispatch has recorded of a call for one vehicle. These times are in seconds.
+pub data Record { paged: Int, left: Int? = none, back: Int? = none, closed: Int? = none }
+
+// Each is named after its route.
+pub type Event = departures | returns | close
+
+// Whether it's too late for the time of a post to stand for that of its event.
+fn Record.is_stale(self, event: Event, now: Int) -> Bool {
+  match event {
+    :departures => now - @paged > 3_600
+    :returns => now - (@closed else now) > 3_600 or now - (@left else now) > 86_400
+    :close => false
+  }
+}
+
+// Returns the record after that event has been posted at `now`. Only a departure has `returned_at`.
+pub fn Record.after(self, event: Event, at: Int?, returned_at: Int?, now: Int) -> Record {
+  if event == :returns and @left is none { fail Refusal.not_departed }
+  known = at else match event {
+    :departures => @left
+    :returns => @back
+    :close => @closed
+  }
+
+  if known is none and @is_stale(event, now) { fail Refusal.bad_time }
+  second = known else now
+  if event == :departures and @back is some(back) and second >= back { fail Refusal.out_of_order }
+  after = match event {
+    :departures => Record { ..self, left: second, back: returned_at else @back }
+    :returns => Record { ..self, back: second }
+    :close => Record { ..self, closed: second }
+  }
+
+  if (after.closed else @paged) < @paged { fail Refusal.out_of_order }
+  left = after.left else return after
+  if left < @paged or [after.back, after.closed].any(end => end is some(it) and it <= left) {
+    fail Refusal.out_of_order
   }
 
   after
