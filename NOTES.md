@@ -53,7 +53,8 @@ SPEC.md leaves these open. Each has the answer that the program gives today.
 - Standing down a vehicle with a recorded departure gets 409 `departed`, and the reverse gets 409
   `stood_down`, whatever time is given or left out.
 - A vehicle's new departure or stand-down that's posted more than an hour after the page, in whole seconds,
-  must give `at`, or gets 400 `bad_time`. Corrections needn't.
+  must give `at`, or gets 400 `bad_time`. So must a new return that's posted more than an hour after the call's
+  close, or more than 24 hours after the departure. Corrections needn't.
 - A vehicle that has left is judged as it left: only its real crew can fill its seats, with what they
   held at that second.
 - "That day" is the day of the second being judged, by the station's clock. A qualification that runs

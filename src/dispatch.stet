@@ -128,7 +128,7 @@ fn come_back(caller: SignedIn<Text>, request: Request, id: Str, sent: Return) ->
     position = position_of(call, sent.vehicle)
     edit trip = call.vehicles[position].trip
       else fail error.conflict("that vehicle hasn't departed", code: "not_departed")
-    trip.returned = times.event_second(sent.at, trip.returned, tx.now)
+    trip.returned = times.return_second(sent.at, trip, call.closed, tx.now)
     save(edit state, id, call)
   })
 }

@@ -3,6 +3,7 @@
 import error
 import time { Date, Timestamp }
 import zone { Zone }
+import ./calls { Trip }
 import ./spans { Span }
 
 // How far ahead of the server's clock a sender's may be.
@@ -25,8 +26,12 @@ pub fn event_second(at: Moment?, recorded: Int?, now: Moment) -> Int {
   if at is some(sent) { past_second("at", sent, now) } else { recorded else now.seconds() }
 }
 
-// Later than this after the page, the time of a post says little about when its event happened.
+// Later than this after the page, or for a return after the close, the time of a post says little
+// about when its event happened.
 const longest_delay = 1h
+
+// The same goes for a return that's posted later than this after its departure.
+const longest_untimed_trip = 24h
 
 // The same for a vehicle's departure or stand-down, which has to have an `at` if it's new and late.
 pub fn prompt_second(at: Moment?, recorded: Int?, paged: Int, now: Moment) -> Int {
@@ -38,6 +43,26 @@ pub fn prompt_second(at: Moment?, recorded: Int?, paged: Int, now: Moment) -> In
   }
 
   event_second(at, recorded, now)
+}
+
+// A return has to have an `at` if it's new and late, too.
+pub fn return_second(at: Moment?, trip: Trip, closed: Int?, now: Moment) -> Int {
+  // A return that's given no time never keeps its crew out for over a day, or long after the close.
+  claim if succeeds and at is none and trip.returned is none {
+    result - trip.departed <= 86_400 and if closed is some(close) { result - close <= 3_600 }
+  }
+
+  if at is none and trip.returned is none {
+    if closed is some(close) and now.seconds() > close + longest_delay.seconds() {
+      fail bad_time("at", "is needed more than an hour after the close")
+    }
+
+    if now.seconds() > trip.departed + longest_untimed_trip.seconds() {
+      fail bad_time("at", "is needed more than 24 hours after the departure")
+    }
+  }
+
+  event_second(at, trip.returned, now)
 }
 
 fn bad_time(field: Literal, reason: error.Sentence) -> error.Error {
@@ -82,4 +107,11 @@ test "a new event is taken to be now through the last second of the hour after i
   expect prompt_second(none, none, 999, now) fails error.Error { status: 400, .. }
   expect prompt_second(now, none, 999, now) == 4_600
   expect prompt_second(none, 1_200, 999, now) == 1_200
+}
+
+test "a new return is taken to be now through the last second of each of its limits" {
+  (now, trip) = (Moment.from_seconds(87_400) + 999ms, Trip { departed: 1_000, crew: [] })
+  expect return_second(none, trip, 83_800, now) == 87_400
+  expect return_second(none, trip, 83_799, now) fails error.Error { status: 400, .. }
+  expect return_second(none, trip, none, now + 1ms) fails error.Error { status: 400, .. }
 }
