@@ -1730,6 +1730,43 @@ test "a return that's posted days late needs its time, but a correction doesn't"
   })
 }
 
+test "a page with the wrong year takes no departure or arrival of today's" with scenarios {
+  with_server(() => {
+    station = Station.open_with_tanker()
+    page = `{"vehicles":["engine"],"at":"2026-02-24T14:00:00Z"}`
+    call = "/calls/{station.dispatch.post("/calls", page).text_at("id")}"
+    expect station.refuses(400, "bad_time", () => station.depart(call, "14:06:00", ["bo", "ann"]))
+    expect station.refuses(400, "bad_time", () => station.bo.post("{call}/arrivals", `{}`))
+    expect station.is_never_ready(call, (1_800, 0))
+  })
+}
+
+test "an arrival is up to 6 hours before the page, and it or a departure under 24 hours after"
+    with scenarios {
+  with_server(() => {
+    station = Station.open_with_tanker()
+    Station { dispatch, ann, bo, .. } = station
+    call = station.page("14:00:00")
+    expect station.refuses(400, "bad_time", () => post_arrival(ann, call, "07:59:59"))
+    arrive(ann, call, "08:00:00")
+    expect station.refuses(
+      400,
+      "bad_time",
+      () => ann.post("{call}/arrivals", `{"at":"2020-02-24T14:20:00Z"}`),
+    )
+
+    (too_late, in_time) = (`{"at":"2027-02-25T14:00:00Z"}`, `{"at":"2027-02-25T13:59:59Z"}`)
+    expect station.refuses(400, "bad_time", () => bo.post("{call}/arrivals", too_late))
+    expect bo.post("{call}/arrivals", in_time).status() == 200
+    expect bo.post("{call}/arrivals", `{"left_at":"2027-02-27T14:00:00Z"}`).status() == 200
+
+    departure = `{"vehicle":"engine","crew":["bo"],"at":"2027-02-25T14:00:00Z"}`
+    expect station.refuses(400, "bad_time", () => dispatch.post("{call}/departures", departure))
+    expect dispatch.post("{call}/departures", departure.replace("14:00:00", "13:59:59")).status()
+      == 200
+  })
+}
+
 fn timestamp_json(second: Int?) -> Text {
   json.encode(time.Timestamp.of(Moment.from_seconds(second else return "null")))
 }
