@@ -7,8 +7,14 @@ import ./stations { berlin, random_station, real, real_moment, real_now }
 // One post for the call at `position` in the world. Its times are ticks.
 data Post { world: World, position: Int, person: Text, at: Int?, left_at: Int? }
 
-fn maybe_tick(edit rng: Rng) -> Int? {
-  if rng.below(2) == 0 { rng.below(28) } else { none }
+// At the slowest pace, the last two are near 6 hours before the page and 24 hours after it.
+fn maybe_tick(edit rng: Rng, paged: Int) -> Int? {
+  match rng.below(10) {
+    0..=4 => none
+    5..=7 => rng.below(28)
+    8 => paged - 13 + rng.below(3)
+    else => paged + 47 + rng.below(3)
+  }
 }
 
 // Calls `check` with a random post for each call and person of five random stations. Half of those
@@ -24,7 +30,8 @@ fn for_each_post(seed: u64, check: fn(State, Post)) {
           state.arrivals.remove(("{position}", person))
         }
 
-        (at, left_at) = (maybe_tick(edit rng), maybe_tick(edit rng))
+        paged = world.calls[position].paged
+        (at, left_at) = (maybe_tick(edit rng, paged), maybe_tick(edit rng, paged))
         check(state, Post { world, position, person, at, left_at })
       }
     }

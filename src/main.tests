@@ -1837,7 +1837,7 @@ fn Station.post_event(self, call: Str, record: model.Record, edit rng: random.Rn
   at = maybe_near_a_limit(
     edit rng,
     now,
-    if event == :departures { [3_600, 86_400] } else { [0, 3_600] },
+    if event == :departures { [0, 3_600, 86_400] } else { [0, 3_600] },
   )
   returned_at = if event == :departures and rng.below(4) == 0 { some(now - 3_600) } else { none }
 

@@ -245,6 +245,12 @@ pub fn World.after_arrival(
   if visits.size == 5 and begins_visit(visits, at, left_at, @now) { fail Refusal.too_many }
   @check_past(at)
   @check_past(left_at)
+  is_taken_as_now = at is none and left_at is none and begins_visit(visits, at, left_at, @now)
+  if (if is_taken_as_now { some(@now) } else { at }) is some(came)
+      and ((came - call.paged) * @pace >= 86_400 or (call.paged - came) * @pace > 21_600) {
+    fail Refusal.bad_time
+  }
+
   if visits.is_empty() and at is none and left_at is some(went) {
     came = ticks(call.paged, went).first_where(tick => @is_there_from(call, person, tick, went))
       else fail Refusal.out_of_order
@@ -287,6 +293,7 @@ pub fn Record.after(self, event: Event, at: Int?, returned_at: Int?, now: Int) -
 
   if known is none and @is_stale(event, now) { fail Refusal.bad_time }
   second = known else now
+  if event == :departures and second - @paged >= 86_400 { fail Refusal.bad_time }
   if event == :departures and @back is some(back) and second >= back { fail Refusal.out_of_order }
   after = match event {
     :departures => Record { ..self, left: second, back: returned_at else @back }

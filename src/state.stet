@@ -186,6 +186,23 @@ pub State is saved_state.Stored {
     kept_trips_stay = tx.keeps_rule("a vehicle's later trip doesn't replace its first", trips_stay)
     proved require kept_trips_stay
 
+    // A time from before these two limits may be beyond them, and stays until it's replaced.
+    leaves_in_time = calls.all_changes(before.calls, (_, was, now) => {
+      not (now is some(call) and adds_late_departure(was, call))
+    })
+
+    kept_leaves_in_time = tx.keeps_rule("a new departure is near its page", leaves_in_time)
+    proved require kept_leaves_in_time
+
+    comes_in_time = arrivals.all_changes(before.arrivals, ((id, member), was, now) => {
+      not (calls.get(id) is some(call)
+        and now is some(stays)
+        and adds_stray_arrival(call, member, was, stays))
+    })
+
+    kept_comes_in_time = tx.keeps_rule("a new arrival is near its page", comes_in_time)
+    proved require kept_comes_in_time
+
     own_arrival = arrivals.all_changes(before.arrivals, ((_, member), _, _) => {
       before.members.get(member)?.account_id == tx.user_id or before.has_duty(tx.user_id, :dispatch)
     })
@@ -224,6 +241,27 @@ fn loses_trip(was: Call, now: Call) -> Bool {
         and first.departed < back <= trip.departed {
       return true
     }
+  }
+
+  false
+}
+
+fn adds_late_departure(was: Call?, now: Call) -> Bool {
+  for i, vehicle in now.vehicles {
+    trip = vehicle.trip else continue
+    is_new = was?.vehicles.get(i)?.trip?.departed != trip.departed
+    if is_new and trip.departed - now.paged >= 24 * 3_600 { return true }
+  }
+
+  false
+}
+
+// A stay that begins with its member's departure has no new time.
+fn adds_stray_arrival(call: Call, member: Str, was: Stays?, now: Stays) -> Bool {
+  for i, stay in now.spans {
+    is_new = was?.spans.get(i)?.from != stay.from
+      and not call.trips().any(trip => trip.departed == stay.from and trip.crew.has(member))
+    if is_new and not (-6 * 3_600 <= stay.from - call.paged < 24 * 3_600) { return true }
   }
 
   false

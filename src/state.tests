@@ -156,6 +156,30 @@ test "a vehicle's later trip doesn't replace its first" {
   expect is_allowed_on(before, "dispatch", state => state.calls.put("1", next)) == is_kept
 }
 
+test "a new departure is under a day after its page, and a stored one that isn't can still be closed" {
+  (delay, is_near) = each((0, true), (86_399, true), (86_400, false), (365 * 86_400, false))
+  call = call_with_trips([Span { from: 100 + delay }])
+  expect is_allowed("dispatch", state => state.calls.put(each("0", "1"), call)) == is_near
+
+  var before = station()
+  before.calls.put("1", call)
+  expect is_allowed_on(before, "dispatch", state => state.calls.put("1", Call {
+    ..call,
+    closed: 200 + delay,
+  }))
+}
+
+test "a new arrival is near its page, and a stored one that isn't can still be ended" {
+  (delay, is_near) = each((-21_601, false), (-21_600, true), (86_399, true), (86_400, false))
+  key: (Text, Text) = ("0", "ann")
+  from = 100 + delay
+  expect is_allowed("ann", state => state.arrivals.put(key, stays_from([from]))) == is_near
+
+  var before = station()
+  before.arrivals.put(key, Stays { spans: [Span { from }] })
+  expect is_allowed_on(before, "ann", state => state.arrivals.put(key, stays_from([from])))
+}
+
 test "a clash names the last call that the member was out on, or else the call itself" {
   var state = station()
   state.calls.put("a", call_with_trips([Span { from: 400, until: 100_000 }]))
