@@ -40,6 +40,8 @@ SPEC.md leaves these open. Each has the answer that the program gives today.
     409 `out_of_order`, and the arrival has to be deleted if it really was wrong.
 18. A departure at or after that vehicle's recorded return for the call never replaces its trip. It gets 409
     `out_of_order`, whatever `returned_at` it gives.
+19. No `at` that's sent or taken as now puts a departure or an arrival 24 hours or more after the page, or an
+    arrival more than 6 hours before it. That gets 400 `bad_time`. A `left_at` has no such limit.
 
 ## Other rules
 - A complete crew fills every seat that's still needed at once, and there must be at least one. Each
@@ -131,3 +133,4 @@ SPEC.md leaves these open. Each has the answer that the program gives today.
   has up to 5 stays for a call, and each is one of its arrivals. One member, qualification, vehicle,
   arrival or stay too many gets 409 `too_many`.
 - A stored call from before the limit of 60 different skills stays, and can still be closed and corrected.
+- So does one with a time that would now be refused. A post that sends no `at` corrects it, and keeps that time.

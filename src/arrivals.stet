@@ -95,13 +95,16 @@ fn record(edit state: State, id: Str, call: Call, member: Str, sent: Arrival, no
     fail error.conflict("that call has too many arrivals", code: "too_many")
   }
 
-  var stay = Span {
-    from: times.event_second(sent.at, recorded?.from, now),
-    until: times.optional_second("left_at", sent.left_at, now) else recorded?.until,
+  from = if recorded is none and sent.at is none and sent.left_at is some(left_at) {
+    history.there_since(state, id, call, member, times.past_second("left_at", left_at, now))
+      else fail left_too_soon()
+  } else {
+    times.arrival_second(sent.at, recorded?.from, call.paged, now)
   }
 
-  if sent.at is none and recorded is none and stay.until is some(left) {
-    stay.from = history.there_since(state, id, call, member, left) else fail left_too_soon()
+  stay = Span {
+    from,
+    until: times.optional_second("left_at", sent.left_at, now) else recorded?.until,
   }
 
   if stay.until is some(left) and left <= stay.from { fail left_too_soon() }

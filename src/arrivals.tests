@@ -95,3 +95,23 @@ test "a first post with only left_at changes no seating before that time" (seed:
     expect seatings(after, post.world, left) == seatings(state, post.world, left)
   })
 }
+
+test "a stored arrival or departure that's too far from its page can still be given a left_at" {
+  trip = calls.Trip { departed: 365 * 86_400, crew: ["bo"] }
+  engine = calls.CallVehicle { name: "engine", seats: [state.Seat { name: "driver" }], trip }
+  call = Call { description: "", paged: 86_400, vehicles: [engine] }
+  var stored = State {}
+  stored.calls.insert("1", call)
+  stored.arrivals.insert(("1", "ann"), Stays { spans: [Span { from: 0 }] })
+
+  now = Moment.from_seconds(366 * 86_400)
+  (member, from) = each(("ann", 0), ("bo", trip.departed))
+  expect record(
+    edit stored,
+    "1",
+    call,
+    member,
+    Arrival { member: none, at: none, left_at: now },
+    now,
+  ) == Span { from, until: now.seconds() }
+}

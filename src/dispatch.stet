@@ -90,7 +90,7 @@ fn depart(caller: SignedIn<Text>, request: Request, id: Str, sent: Departure) ->
     }
 
     recorded = call.vehicles[position].trip
-    departed = times.prompt_second(sent.at, recorded?.departed, call.paged, tx.now)
+    departed = times.departure_second(sent.at, recorded?.departed, call.paged, tx.now)
     if recorded?.returned is some(back) and back <= departed {
       fail error.conflict(
         "that vehicle had already returned, and a call keeps one trip for each vehicle",

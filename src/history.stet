@@ -259,6 +259,11 @@ pub fn there_since(state: State, id: Str, call: Call, member: Str, until: Int) -
     }
   }
 
+  claim if result is some(from) {
+    (any trip in call.trips() { trip.departed == from and trip.crew.has(member) })
+      or 0 <= from - call.paged < 1_800
+  }
+
   departures = call.trips().filter(trip => trip.crew.has(member) and trip.departed < until)
   returned = returns.stays_for(state, id, call, until - 1)
     .filter(stay => stay.member == member and stay.present.has(until - 1))

@@ -184,6 +184,10 @@ fn Station.page(self, time: Str, vehicles: [Text] = ["engine"]) -> Text {
   "/calls/{@dispatch.post("/calls", event_at(time).put("vehicles", vehicles).finish()).text_at("id")}"
 }
 
+fn Station.page_now(self) -> Text {
+  "/calls/{@dispatch.post("/calls", `{"vehicles":["engine"]}`).text_at("id")}"
+}
+
 fn Station.close(self, call: Str, time: Str) -> Reply {
   @dispatch.post("{call}/close", event_at(time).finish())
 }
@@ -434,7 +438,7 @@ test "a member posts their own arrival, and only dispatch posts someone else's" 
 test "an arrival that's posted twice keeps its first time" with scenarios {
   with_server(() => {
     station = Station.open()
-    path = "{station.page("14:00:00")}/arrivals"
+    path = "{station.page_now()}/arrivals"
     arrived = station.ann.post(path, `{}`).text_at("at")
     wait(10m)
     expect station.ann.post(path, `{}`).text_at("at") == arrived
@@ -537,8 +541,17 @@ test "a call that nobody closed isn't made ready by a qualification from weeks l
   })
 }
 
-fn Station.status_if_bo_comes(self, call: Str, at: Str) -> Text {
-  expect @bo.post("{call}/arrivals", json.object().put("at", at).finish()).status() == 200
+// Bo has an arrival for the call, but is out on another. Returns that one's path.
+fn Station.keep_bo_out(self, call: Str) -> Text {
+  other = @page("13:00:00", ["van"])
+  expect @depart(other, "13:05:00", ["bo"], "van").status() == 200
+  arrive(@bo, call, "14:00:00")
+  other
+}
+
+fn Station.status_if_bo_is_back(self, call: Str, other: Str, at: Str) -> Text {
+  back = json.object().put("vehicle", "van").put("at", at)
+  expect @dispatch.post("{other}/returns", back.finish()).status() == 200
   @readiness(call).text_at("status")
 }
 
@@ -547,18 +560,14 @@ test "a call is judged for a day after its page, or after its latest departure" 
     station = Station.open()
     station.qualify("bo", "driver")
     call = station.page("14:00:00", ["engine", "van"])
+    other = station.keep_bo_out(call)
     for member in [station.ann, station.chief] { arrive(member, call, "14:02:00") }
-    expect station.status_if_bo_comes(call, "2027-02-25T13:59:59Z") == "ready"
-    expect station.status_if_bo_comes(call, "2027-02-25T14:00:00Z") == "never_ready"
+    expect station.status_if_bo_is_back(call, other, "2027-02-25T13:59:59Z") == "ready"
+    expect station.status_if_bo_is_back(call, other, "2027-02-25T14:00:00Z") == "never_ready"
 
     expect station.depart(call, "20:00:00", ["chief"], "van").status() == 200
-    expect station.status_if_bo_comes(call, "2027-02-25T19:59:59Z") == "ready"
-    expect station.status_if_bo_comes(call, "2027-02-25T20:00:00Z") == "never_ready"
-
-    // However late the last vehicle leaves, the call is judged until then.
-    late = `{"vehicle":"engine","crew":["bo","ann"],"at":"2027-02-28T12:00:00Z"}`
-    expect station.dispatch.post("{call}/departures", late).status() == 200
-    expect station.readiness(call).text_at("ready_at") == "2027-02-25T20:00:00Z"
+    expect station.status_if_bo_is_back(call, other, "2027-02-25T19:59:59Z") == "ready"
+    expect station.status_if_bo_is_back(call, other, "2027-02-25T20:00:00Z") == "never_ready"
   })
 }
 
@@ -1240,7 +1249,7 @@ test "someone who has gone home is back as soon as they post again" with scenari
 
 test "a return that the member and dispatch post at once is one stay" with scenarios {
   with_server(() => {
-    station = Station.open()
+    station = Station.open_on_wednesday()
     call = station.page("14:00:00")
     expect stay(station.bo, call, "14:01:00", "14:03:00").status() == 200
     statuses = simulate(only: [], () => tasks.map_index(2, i => {
@@ -1431,9 +1440,10 @@ test "a return extends no wait, and a departure doesn't extend the time for a re
     expect station.depart(first, "13:34:00", ["ann", "chief"]).status() == 200
     expect station.come_back(first, "14:29:00").status() == 200
     call = station.page("14:00:00", ["tanker"])
-    expect station.status_if_bo_comes(call, "2027-02-25T14:00:00Z") == "never_ready"
+    other = station.keep_bo_out(call)
+    expect station.status_if_bo_is_back(call, other, "2027-02-25T14:00:00Z") == "never_ready"
     expect station.held_up(call) == (1_740, 60)
-    expect station.status_if_bo_comes(call, "2027-02-25T13:59:59Z") == "ready"
+    expect station.status_if_bo_is_back(call, other, "2027-02-25T13:59:59Z") == "ready"
 
     // This one counts as waiting until 14:35, but it was paged over 30 minutes before the return.
     earlier = station.page("13:45:00", ["tanker", "van"])
@@ -1787,7 +1797,7 @@ test "whatever arrivals are posted, each reply and the list of stays are the mod
   set_time_limit(2m)
   with_server(() => {
     station = Station.open()
-    path = "{station.page("14:00:00")}/arrivals"
+    path = "{station.page_now()}/arrivals"
     var rng = random.new(seed), visits = List<Visit>()
     zero = Clock.now().seconds()
     for now in 1..60 {
@@ -2090,7 +2100,7 @@ test "a limit refuses one more member, arrival or qualification, but not a corre
     with scenarios {
   set_time_limit(5m)
   with_server(() => {
-    station = Station.open()
+    station = Station.open_on_wednesday()
     call = station.page("14:00:00")
 
     // A crew that came back for the call takes none of its arrivals.

@@ -2,6 +2,8 @@
 import random
 import ./calls { CallVehicle, Trip }
 import ./model { Incident, World }
+import ./spans { Span }
+import ./state { Stays }
 import ./stations { berlin, random_station, real, real_now }
 
 // Calls `check` with each call of ten random stations, and the readiness that's shown for it.
@@ -199,4 +201,17 @@ test "the random stations have calls that a return makes ready, so those tests a
   }
 
   expect sooner >= 10 and completed >= 10
+}
+
+// Neither that departure nor Bo's arrival could be posted today.
+test "a stored call is judged until its last vehicle leaves, however late that is" {
+  seats: state.Seats = [state.Seat { name: "a" }, state.Seat { name: "b" }]
+  trip = Trip { departed: 4 * 86_400, crew: ["bo", "ann"] }
+  call = Call { description: "", paged: 0, vehicles: [CallVehicle { name: "engine", seats, trip }] }
+  var stored = State {}
+  stored.calls.insert("1", call)
+  stored.arrivals.insert(("1", "ann"), Stays { spans: [Span { from: -86_400 }] })
+  stored.arrivals.insert(("1", "bo"), Stays { spans: [Span { from: 2 * 86_400 }] })
+  shown = view(stored, "1", call, Moment.from_seconds(5 * 86_400), berlin())
+  expect shown.seconds_to_ready == 2 * 86_400
 }

@@ -18,6 +18,7 @@ pub spec fn has_present(stays: [Stay], member: Str, second: Int) -> Bool {
 // Returns the stays that began by the second `last`. They're in order of name, so that a seating
 // doesn't depend on the other calls' ids.
 pub fn stays_for(state: State, id: Str, call: Call, last: Int) -> List<Stay> {
+  claim every stay in result { 0 <= stay.present.from - call.paged < 1_800 }
   claim every member: Text {
     every second: Int {
       if second <= last {

@@ -45,6 +45,34 @@ pub fn prompt_second(at: Moment?, recorded: Int?, paged: Int, now: Moment) -> In
   event_second(at, recorded, now)
 }
 
+// A time that's further than these from its page most likely has the wrong date. One that's already
+// recorded is kept.
+const most_before_page = 6h
+const too_long_after_page = 24h
+
+pub fn departure_second(at: Moment?, recorded: Int?, paged: Int, now: Moment) -> Int {
+  second = prompt_second(at, recorded, paged, now)
+  if at is not none { check_soon_after(paged, second) }
+  second
+}
+
+pub fn arrival_second(at: Moment?, recorded: Int?, paged: Int, now: Moment) -> Int {
+  if at is none and recorded is some(kept) { return kept }
+  second = event_second(at, none, now)
+  check_soon_after(paged, second)
+  if second < paged - most_before_page.seconds() {
+    fail bad_time("at", "can't be more than 6 hours before the page")
+  }
+
+  second
+}
+
+fn check_soon_after(paged: Int, second: Int) {
+  if second >= paged + too_long_after_page.seconds() {
+    fail bad_time("at", "has to be less than 24 hours after the page")
+  }
+}
+
 // A return has to have an `at` if it's new and late, too.
 pub fn return_second(at: Moment?, trip: Trip, closed: Int?, now: Moment) -> Int {
   // A return that's given no time never keeps its crew out for over a day, or long after the close.
@@ -114,4 +142,10 @@ test "a new return is taken to be now through the last second of each of its lim
   expect return_second(none, trip, 83_800, now) == 87_400
   expect return_second(none, trip, 83_799, now) fails error.Error { status: 400, .. }
   expect return_second(none, trip, none, now + 1ms) fails error.Error { status: 400, .. }
+}
+
+test "a recorded departure is kept however late it is, unless its time is sent again" {
+  now = Moment.from_seconds(86_400)
+  expect departure_second(none, 86_400, 0, now) == 86_400
+  expect departure_second(now, 86_400, 0, now) fails error.Error { status: 400, .. }
 }
