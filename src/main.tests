@@ -666,6 +666,15 @@ test "a report covers whole days by the station's clock" with scenarios {
   })
 }
 
+test "each report says in a sentence that its days are the wrong way round" with scenarios {
+  with_server(() => {
+    report = each("hours?", "training?", "turnout?target=300&")
+    refusal = log_in("chief").get("/reports/{report}from=2027-02-25&through=2027-02-24")
+    expect is_refused(refusal, 400, "bad_request")
+    expect refusal.text_at("message") == "the through date can't be before the from date"
+  })
+}
+
 test "the chief sees which one qualification would have saved the most minutes" with scenarios {
   with_server(() => {
     station = Station.open()
