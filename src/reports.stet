@@ -1,5 +1,6 @@
 // The chief's reports. They're worked out from the records on each request, so a correction shows
 // at once.
+import error
 import json { Json }
 import settings
 import time { Date }
@@ -30,8 +31,13 @@ const before_any_call = Date { year: 1969, month: 12, day: 31 }
 
 // The calls that were paged on these days, by the station's clock.
 pub data Period is http.Query { from: Date? = none, through: Date? = none }
-  where not (from is some(first) and through is some(last) and last < first),
-    "through can't be before from"
+
+// This isn't a `where`, since the library would put "it" before the message.
+fn Period.check(self) {
+  if @from is some(first) and @through is some(last) and last < first {
+    fail error.bad_request("the through date can't be before the from date")
+  }
+}
 
 // Calls `visit` with each call of the period whose wait is over, and its ready time if it has one.
 // Returns how many are still waiting.
@@ -61,6 +67,7 @@ inline fn visit_calls(
 pub data HoursReport is Json { calls: Int, still_waiting: Int, hours: List<HourView> }
 
 fn show_hours(caller: SignedIn<Text>, request: Request, period: Period) -> HoursReport {
+  period.check()
   (now, local) = (Clock.now(), settings.Given<Zone>.get())
   database.read(request, state => {
     access.permit(state, caller.id, :chief)
@@ -104,6 +111,7 @@ pub type Minutes = Decimal(1)
 type Total { seconds: Int = 0, helped: Int = 0, completed: Int = 0 }
 
 fn show_training(caller: SignedIn<Text>, request: Request, period: Period) -> TrainingReport {
+  period.check()
   (now, local) = (Clock.now(), settings.Given<Zone>.get())
   database.read(request, state => {
     access.permit(state, caller.id, :chief)
@@ -223,6 +231,7 @@ fn show_turnout(
   period: Period,
   goal: Goal,
 ) -> TurnoutReport {
+  period.check()
   (now, local) = (Clock.now(), settings.Given<Zone>.get())
   database.read(request, state => {
     access.permit(state, caller.id, :chief)
