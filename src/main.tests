@@ -1578,6 +1578,21 @@ test "someone who is there by a return or a departure can post just that they we
   })
 }
 
+test "a leaving that the member and dispatch post at once is one stay" with scenarios {
+  with_server(() => {
+    station = Station.open_with_tanker()
+    (_, waiting) = station.bring_bo_back()
+    body = json.object().put("member", "bo").put("left_at", on_wednesday("14:12:00")).finish()
+    since = simulate(only: [], () => tasks.map_index(2, i => {
+      client = if i == 0 { station.bo } else { station.dispatch }
+      client.post("{waiting}/arrivals", body).text_at("at")
+    }))
+
+    expect since.all(at => at == on_wednesday("14:10:00"))
+    expect station.arrivals(waiting) == ["bo", "cy"]
+  })
+}
+
 test "going home doesn't change who is shown in a seat before then" with scenarios {
   with_server(() => {
     station = Station.open_with_tanker()

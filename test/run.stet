@@ -185,6 +185,17 @@ fn try_returning_crews(api: web.Client) {
   path: Url = "/reports/turnout?target=49&from={time.date(paged)}"
   turnout = timed_get(api, "turnout with 110 people back", path)
   if turnout.at("total").at("best").at("member").text() != "p59" { panic("wrong rescue") }
+
+  // An hour later, as many go home as the call can have arrivals.
+  for member in members[..100] {
+    leaving = json.object().put("member", member).put("left_at", paged + 1h)
+    _ = send(api, "POST", "/calls/{id}/arrivals", leaving)
+  }
+
+  if timed_get(api, "readiness once they've gone home", "/calls/{id}/readiness").root().json()
+      != readiness.root().json() {
+    panic("going home changed the past")
+  }
 }
 
 fn main() {
