@@ -30,13 +30,18 @@ pub fn add_routes(edit router: http.Router<Text>) {
 const before_any_call = Date { year: 1969, month: 12, day: 31 }
 
 // The calls that were paged on these days, by the station's clock.
-pub data Period is http.Query { from: Date? = none, through: Date? = none }
+pub data Period { from: Date? = none, through: Date? = none }
+  where not (from is some(first) and through is some(last) and last < first)
 
-// This isn't a `where`, since the library would put "it" before the message.
-fn Period.check(self) {
+// A Period isn't read from the query itself, since the library would put "it" before its message.
+data Dates is http.Query { from: Date?, through: Date? }
+
+fn Dates.period(self) -> Period {
   if @from is some(first) and @through is some(last) and last < first {
     fail error.bad_request("the through date can't be before the from date")
   }
+
+  Period { from: @from, through: @through }
 }
 
 // Calls `visit` with each call of the period whose wait is over, and its ready time if it has one.
@@ -66,8 +71,8 @@ inline fn visit_calls(
 
 pub data HoursReport is Json { calls: Int, still_waiting: Int, hours: List<HourView> }
 
-fn show_hours(caller: SignedIn<Text>, request: Request, period: Period) -> HoursReport {
-  period.check()
+fn show_hours(caller: SignedIn<Text>, request: Request, dates: Dates) -> HoursReport {
+  period = dates.period()
   (now, local) = (Clock.now(), settings.Given<Zone>.get())
   database.read(request, state => {
     access.permit(state, caller.id, :chief)
@@ -110,8 +115,8 @@ pub type Minutes = Decimal(1)
 
 type Total { seconds: Int = 0, helped: Int = 0, completed: Int = 0 }
 
-fn show_training(caller: SignedIn<Text>, request: Request, period: Period) -> TrainingReport {
-  period.check()
+fn show_training(caller: SignedIn<Text>, request: Request, dates: Dates) -> TrainingReport {
+  period = dates.period()
   (now, local) = (Clock.now(), settings.Given<Zone>.get())
   database.read(request, state => {
     access.permit(state, caller.id, :chief)
@@ -228,10 +233,10 @@ pub data TurnoutReport is Json {
 fn show_turnout(
   caller: SignedIn<Text>,
   request: Request,
-  period: Period,
+  dates: Dates,
   goal: Goal,
 ) -> TurnoutReport {
-  period.check()
+  period = dates.period()
   (now, local) = (Clock.now(), settings.Given<Zone>.get())
   database.read(request, state => {
     access.permit(state, caller.id, :chief)
