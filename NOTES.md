@@ -133,4 +133,5 @@ SPEC.md leaves these open. Each has the answer that the program gives today.
   has up to 5 stays for a call, and each is one of its arrivals. One member, qualification, vehicle,
   arrival or stay too many gets 409 `too_many`.
 - A stored call from before the limit of 60 different skills stays, and can still be closed and corrected.
-- So does one with a time that would now be refused. A post that sends no `at` corrects it, and keeps that time.
+- A stored arrival or departure whose time would now be refused stays, and counts as it did. Its call can be closed,
+  and a post that sends no `at` corrects it and keeps that time.

@@ -41,12 +41,29 @@ In this example the chief does every job. Two people come quickly, and the drive
 ## Routes
 Bodies are JSON, and `?` marks a field that may be left out. Members, vehicles, seats and skills have
 names of 1 to 32 lower-case letters, digits, `_` or `-`. Times are RFC 3339, and come back in UTC.
-Posting an arrival, departure, stand-down, return or close again corrects it. An `at` that's left out
-means now, or the time that's already recorded. A new departure or stand-down needs one once an hour has
-passed since the page. A member who has gone home can post that they're back, which begins
-another stay. They can have up to five for a call, and NOTES.md says which posts begin one.
-A crew whose return is recorded counts as arriving then for each other call that was paged in the last 30
-minutes, with nothing more to post.
+An `at` that's left out means now, or the time that's already recorded. A new departure or stand-down needs
+one once an hour has passed since the page. A new return needs one once an hour has passed since the close,
+or 24 hours since the departure. A departure or an arrival has to be less than 24 hours after the page, and
+an arrival at most 6 hours before it.
+
+A member who has gone home can post that they're back, which begins another stay. They can have up to five
+for a call, and NOTES.md says which posts begin one. A crew whose return is recorded counts as arriving then
+for each other call that was paged in the last 30 minutes, with nothing more to post. Each of them counts
+until they post a `left_at`, on that call or the one that they came back from. Someone who is there by a
+return or their departure needn't send an `at` with it.
+
+**A call keeps one trip for each vehicle.** A correction can't always be told from a second arrival or trip,
+so these posts replace what's recorded:
+- An arrival that doesn't begin a stay replaces the times that it sends in the member's latest stay. The
+  exception is an `at` that would move from at or before one of their departures, on any call, to after it,
+  which gets 409 `out_of_order`. So someone who didn't ride, and comes again without having posted a
+  `left_at`, replaces their first arrival.
+- A departure replaces that vehicle's crew and the times that it sends. The exception is an `at` that's at
+  or after its recorded return, which gets 409 `out_of_order`. So a second trip replaces a first that has
+  no return.
+- A return, a stand-down or a close with an `at` replaces the recorded one, even if it's a second trip's return.
+
+If a correction is refused and the record really was wrong, delete the arrival or departure and post it again.
 
 | Route | Who | Body, or what it shows |
 |-|-|-|
@@ -112,6 +129,10 @@ the rules that these are measured by.
 - Each vehicle's `ready_alone_at` is the earliest second at which its own seats could have been filled, or
   null if there's none.
 
+**Proved of a member's first post for a call, if it has only `left_at`:** it's accepted only if they counted as
+there in the second before. It changes nothing about who was at the station, out or qualified before that
+time, for any call.
+
 **Proved of each call's savings and holdups:**
 - They start from just what the records say: everyone who came, or came back in time, is listed once, with
   when they were present, out and qualified. A wait with no crew ends once each vehicle has left or been stood down, or
@@ -143,6 +164,10 @@ skill that the member holds today. That it keeps all the other rows is only test
   someone else's arrival.
 - A call asks for a vehicle, its events are in order, and it puts nobody on two vehicles at once. The
   check for that refuses no other call. A stand-down falls between the page and the close.
+- No stay's `at` moves from at or before one of its member's departures to after it. No vehicle's trip is
+  replaced by one that leaves at or after its recorded return.
+- A departure's new time is less than 24 hours after the page. So is an arrival's, which is also at most 6
+  hours before it, unless it's the time of that member's departure on the call.
 - A new call needs at most 60 different skills. Counting them is only tested.
 - A name always means the same person, and an arrival belongs to a call.
 
@@ -150,11 +175,14 @@ skill that the member holds today. That it keeps all the other rows is only test
 - Adding each call's savings and holdups into the reports, showing its holdups, and the medians.
 - Whether a second was short of people or of skills, and which skills were missing.
 - Whether a post begins a stay or corrects one. That stays don't overlap is checked on every change.
+- Just which arrivals, departures, returns and closes are refused, and with what error, including a late return
+  with no `at`. That a refused post changes nothing. Which second a stay with only `left_at` begins at.
 - That the routes store the times, crews and dates that were sent, and show the call that was asked for.
 
 **Only tested,** on random stations:
 - No stand-down after a call's deadline changes whether it was met, missed or excused.
 - A return changes neither the holdups before it, nor which of the valid seatings is shown for an earlier crew.
+- A first post with only `left_at` doesn't change which of the valid seatings is shown before that time.
 - A call's readiness, with its seating, doesn't depend on the order in which the calls were stored.
 
 **Only tested,** by examples:
@@ -168,4 +196,4 @@ skill that the member holds today. That it keeps all the other rows is only test
 
 Simulated crashes and disk faults test that what was acknowledged is kept. test/run.stet runs the
 built server with 3,000 calls, and with a call that has the most seats, arrivals and skills allowed, and
-again with 110 people who only came back from another.
+again with 110 people who only came back from another, 100 of whom then go home.
