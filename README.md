@@ -3,7 +3,7 @@
 An HTTP service for one fire station. It finds the first second at which each call had a complete,
 qualified crew, shows which skills held calls up at each hour of the week, and says which one more
 qualification would have saved the most minutes. It also measures calls against a turnout target.
-NOTES.md has its rules and open questions.
+NOTES.md has its rules.
 
 ## Running it
 
