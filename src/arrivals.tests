@@ -43,8 +43,8 @@ fn Post.send(self, edit state: State) {
   call = state.calls.get(id) else panic("each call is stored")
   sent = Arrival {
     member: none,
-    at: real_moment(@world, @at),
-    left_at: real_moment(@world, @left_at),
+    at: @at.map(tick => real_moment(@world, tick)),
+    left_at: @left_at.map(tick => real_moment(@world, tick)),
   }
 
   _ = record(edit state, id, call, @person, sent, real_now(@world))

@@ -9,7 +9,7 @@ import server/scenarios {
   Reply, TestClient, anonymous, as_user, kill, move_clock, power_loss, start, wait,
 }
 import ./model { Incident, Visit, World }
-import ./stations
+import ./stations { real_moment }
 
 fn with_server(scenario: fn()) {
   scenarios.run(
@@ -168,10 +168,10 @@ fn on_wednesday(time: Str) -> Text { "2027-02-24T{time}Z" }
 
 fn event_at(time: Str) -> json.Writer { json.object().put("at", on_wednesday(time)) }
 
+fn moment(text: Str) -> Moment { time.parse(text) else panic("that's a time") }
+
 // This moves the server's clock and not the test's, so a test can only call it once.
-fn set_clock(to: Str) {
-  move_clock((time.parse(to) else panic("that's a time")) - Clock.now())
-}
+fn set_clock(to: Str) { move_clock(moment(to) - Clock.now()) }
 
 // Opens the station late on that Wednesday, when none of the day's calls has lapsed.
 fn Station.open_on_wednesday() -> Station {
@@ -179,14 +179,20 @@ fn Station.open_on_wednesday() -> Station {
   Station.open()
 }
 
-// Returns the new call's path.
-fn Station.page(self, time: Str, vehicles: [Text] = ["engine"]) -> Text {
-  "/calls/{@dispatch.post("/calls", event_at(time).put("vehicles", vehicles).finish()).text_at("id")}"
+// Posts a call with this body, and returns its path, as each way of paging does.
+fn Station.page_with(self, body: Str) -> Text {
+  "/calls/{@dispatch.post("/calls", body).text_at("id")}"
 }
 
-fn Station.page_now(self) -> Text {
-  "/calls/{@dispatch.post("/calls", `{"vehicles":["engine"]}`).text_at("id")}"
+fn Station.page_at(self, paged: Moment, vehicles: [Text] = ["engine"]) -> Text {
+  @page_with(json.object().put("at", paged).put("vehicles", vehicles).finish())
 }
+
+fn Station.page(self, time: Str, vehicles: [Text] = ["engine"]) -> Text {
+  @page_at(moment(on_wednesday(time)), vehicles)
+}
+
+fn Station.page_now(self) -> Text { @page_with(`{"vehicles":["engine"]}`) }
 
 fn Station.close(self, call: Str, time: Str) -> Reply {
   @dispatch.post("{call}/close", event_at(time).finish())
@@ -223,7 +229,7 @@ test "a call is shown as it was posted, and one with no time is paged now" with 
   with_server(() => {
     station = Station.open()
     sent = `{"vehicles":["van"],"at":"2027-02-24T15:00:00.9+01:00","description":"Barn fire"}`
-    shown = station.ann.get("/calls/{station.dispatch.post("/calls", sent).text_at("id")}")
+    shown = station.ann.get(station.page_with(sent))
     expect shown.text_at("paged_at") == on_wednesday("14:00:00")
     expect shown.text_at("description") == "Barn fire" and shown.json_at("closed_at") == "null"
 
@@ -1100,10 +1106,8 @@ test "a call is left out of the turnout report until it stops waiting" with scen
 // Posts a call for the engine that's paged at this time of a Berlin winter, and closed 20 minutes
 // later. Each arrival is in seconds after the page. Returns its path.
 fn Station.post_closed_call(self, local_time: Str, arrivals: [(Str, Int)]) -> Text {
-  paged = time.parse("{local_time}+01:00") else panic("that's a time")
-  vehicles: List<Text> = ["engine"]
-  page = json.object().put("at", paged).put("vehicles", vehicles)
-  call = "/calls/{@dispatch.post("/calls", page.finish()).text_at("id")}"
+  paged = moment("{local_time}+01:00")
+  call = @page_at(paged)
   for (member, seconds) in arrivals {
     body = json.object().put("member", member).put("at", paged + 1s * seconds)
     expect @dispatch.post("{call}/arrivals", body.finish()).status() == 200
@@ -1220,13 +1224,13 @@ test "a member has up to five stays, which are in order and are deleted together
     expect station.readiness(call).text_at("ready_at") == on_wednesday("14:02:00")
 
     too_early = bo.post("{call}/arrivals", event_at("14:02:30").finish())
-    expect too_early.status() == 409 and too_early.text_at("error") == "out_of_order"
+    expect is_refused(too_early, 409, "out_of_order")
 
     for hour in 15..18 {
       expect stay(bo, call, "{hour}:00:00", "{hour}:10:00").status() == 200
     }
 
-    expect is_too_many(stay(bo, call, "18:00:00", "18:10:00"))
+    expect is_refused(stay(bo, call, "18:00:00", "18:10:00"), 409, "too_many")
     expect stay(bo, call, "17:05:00", "17:20:00").status() == 200
 
     expect bo.delete("{call}/arrivals/bo").status() == 204
@@ -1470,7 +1474,7 @@ test "a return isn't one of a member's five stays" with scenarios {
       expect stay(station.bo, call, "14:{minute}:00", "14:{minute}:30").status() == 200
     }
 
-    expect is_too_many(stay(station.bo, call, "14:25:00", "14:25:30"))
+    expect is_refused(stay(station.bo, call, "14:25:00", "14:25:30"), 409, "too_many")
   })
 }
 
@@ -1767,8 +1771,7 @@ test "a return that's posted days late needs its time, but a correction doesn't"
 test "a page with the wrong year takes no departure or arrival of today's" with scenarios {
   with_server(() => {
     station = Station.open_with_tanker()
-    page = `{"vehicles":["engine"],"at":"2026-02-24T14:00:00Z"}`
-    call = "/calls/{station.dispatch.post("/calls", page).text_at("id")}"
+    call = station.page_at(moment("2026-02-24T14:00:00Z"))
     expect station.refuses(400, "bad_time", () => station.depart(call, "14:06:00", ["bo", "ann"]))
     expect station.refuses(400, "bad_time", () => station.bo.post("{call}/arrivals", `{}`))
     expect station.is_never_ready(call, (1_800, 0))
@@ -1841,7 +1844,7 @@ test "whatever arrivals are posted, each reply and the list of stays are the mod
         left_at,
         now,
       ) catch refusal {
-        expect reply.status() == 409 and reply.text_at("error") == refusal.name
+        expect is_refused(reply, 409, refusal.name)
         continue
       }
 
@@ -1900,10 +1903,7 @@ test "whatever dispatch posts, and however late, each reply and the call's times
     var rng = random.new(seed)
     for _ in 0..5 {
       paged = near_a_limit(edit rng, Clock.now().seconds(), [3_600, 86_400, 90_000])
-      page = json.object()
-        .put("at", Moment.from_seconds(paged))
-        .put("vehicles", List.filled(1, "engine"))
-      call = "/calls/{station.dispatch.post("/calls", page.finish()).text_at("id")}"
+      call = station.page_at(Moment.from_seconds(paged))
       var record = model.Record { paged }
       for _ in 0..8 {
         record = station.post_event(call, record, edit rng)
@@ -1918,8 +1918,6 @@ test "whatever dispatch posts, and however late, each reply and the call's times
   })
 }
 
-fn model_time(world: World, tick: Int) -> Moment { Moment.from_seconds(stations.real(world, tick)) }
-
 // Posts one of the model's calls through the routes, and returns its path.
 fn Station.post_incident(self, world: World, incident: Incident) -> Text {
   trucks = List.filled_by(incident.trucks.size, t => "truck{t}")
@@ -1931,24 +1929,23 @@ fn Station.post_incident(self, world: World, incident: Incident) -> Text {
     expect @chief.put("/vehicles/truck{t}", "\{\"seats\":[{seats.join(",")}]}").status() == 200
   }
 
-  page = json.object().put("at", model_time(world, incident.paged)).put("vehicles", trucks)
-  call = "/calls/{@dispatch.post("/calls", page.finish()).text_at("id")}"
+  call = @page_at(real_moment(world, incident.paged), trucks)
   if incident.closed is some(closed) {
     expect @dispatch.post(
       "{call}/close",
-      json.object().put("at", model_time(world, closed)).finish(),
+      json.object().put("at", real_moment(world, closed)).finish(),
     ).status() == 200
   }
 
   for visit in incident.visits {
-    var body = json.object().put("member", visit.person).put("at", model_time(world, visit.came))
-    if visit.went is some(went) { body = body.put("left_at", model_time(world, went)) }
+    var body = json.object().put("member", visit.person).put("at", real_moment(world, visit.came))
+    if visit.went is some(went) { body = body.put("left_at", real_moment(world, went)) }
     expect @dispatch.post("{call}/arrivals", body.finish()).status() == 200
   }
 
   for t, truck in incident.trucks {
     if truck.stood_down is some(at) {
-      body = json.object().put("vehicle", trucks[t]).put("at", model_time(world, at))
+      body = json.object().put("vehicle", trucks[t]).put("at", real_moment(world, at))
       expect @dispatch.post("{call}/stand-downs", body.finish()).status() == 200
     }
 
@@ -1956,8 +1953,8 @@ fn Station.post_incident(self, world: World, incident: Incident) -> Text {
     var body = json.object()
       .put("vehicle", trucks[t])
       .put("crew", ride.riders)
-      .put("at", model_time(world, ride.left))
-    if ride.back is some(back) { body = body.put("returned_at", model_time(world, back)) }
+      .put("at", real_moment(world, ride.left))
+    if ride.back is some(back) { body = body.put("returned_at", real_moment(world, back)) }
     expect @dispatch.post("{call}/departures", body.finish()).status() == 200
   }
 
@@ -2115,11 +2112,6 @@ test "no sequence of requests breaks a rule or gets a 500" (seed: request_search
   request_search.run(with_server, seed, set_up_people)
 }
 
-// Every limit is refused in the same way, and not as a fault of the server's.
-fn is_too_many(reply: Reply) -> Bool {
-  reply.status() == 409 and reply.text_at("error") == "too_many"
-}
-
 test "a limit refuses one more member, arrival or qualification, but not a correction"
     with scenarios {
   set_time_limit(5m)
@@ -2134,13 +2126,13 @@ test "a limit refuses one more member, arrival or qualification, but not a corre
         "/members",
         json.object().put("name", "m{i}").put("password", "a long password").finish(),
       )
-      expect if i < 2_000 { added.status() == 201 } else { is_too_many(added) }
+      expect if i < 2_000 { added.status() == 201 } else { is_refused(added, 409, "too_many") }
     }
 
     for i in 100..=200 {
       arrival =
         station.dispatch.post("{call}/arrivals", json.object().put("member", "m{i}").finish())
-      expect if i < 200 { arrival.status() == 200 } else { is_too_many(arrival) }
+      expect if i < 200 { arrival.status() == 200 } else { is_refused(arrival, 409, "too_many") }
     }
 
     expect station.dispatch.post("{call}/arrivals", `{"member":"m100"}`).status() == 200
@@ -2148,14 +2140,26 @@ test "a limit refuses one more member, arrival or qualification, but not a corre
     // A second stay takes one of the call's arrivals too.
     whole_stay = event_at("14:01:00").put("left_at", on_wednesday("14:02:00")).put("member", "m100")
     expect station.dispatch.post("{call}/arrivals", whole_stay.finish()).status() == 200
-    expect is_too_many(station.dispatch.post("{call}/arrivals", `{"member":"m100"}`))
+    expect is_refused(
+      station.dispatch.post("{call}/arrivals", `{"member":"m100"}`),
+      409,
+      "too_many",
+    )
     expect station.dispatch.delete("{call}/arrivals/m101").status() == 204
     expect station.dispatch.post("{call}/arrivals", `{"member":"m100"}`).status() == 200
-    expect is_too_many(station.dispatch.post("{call}/arrivals", `{"member":"m101"}`))
+    expect is_refused(
+      station.dispatch.post("{call}/arrivals", `{"member":"m101"}`),
+      409,
+      "too_many",
+    )
 
     for _ in 0..500 { station.qualify("ann", "driver") }
     one_more = `{"skill":"pump","valid_from":"2027-01-01"}`
-    expect is_too_many(station.training.post("/members/ann/qualifications", one_more))
+    expect is_refused(
+      station.training.post("/members/ann/qualifications", one_more),
+      409,
+      "too_many",
+    )
   })
 }
 
@@ -2164,7 +2168,7 @@ test "a station has up to 200 vehicles, and can still change one of them" with s
   with_server(() => {
     chief = log_in("chief")
     for i in 0..200 { expect chief.put("/vehicles/v{i}", engine).status() == 200 }
-    expect is_too_many(chief.put("/vehicles/one-more", engine))
+    expect is_refused(chief.put("/vehicles/one-more", engine), 409, "too_many")
     expect chief.put("/vehicles/v0", `{"seats":[{"name":"crew"}]}`).status() == 200
     expect chief.get("/vehicles").int_at("vehicles.size") == 200
   })
@@ -2188,7 +2192,7 @@ test "a call's vehicles need up to 60 different skills" with scenarios {
     }
 
     expect dispatch.post("/calls", `{"vehicles":["odd"]}`).status() == 201
-    expect is_too_many(dispatch.post("/calls", `{"vehicles":["odd","engine"]}`))
+    expect is_refused(dispatch.post("/calls", `{"vehicles":["odd","engine"]}`), 409, "too_many")
     expect dispatch.get("/calls").int_at("calls.size") == 1
 
     // A skill counts once, however many seats need it.

@@ -4,7 +4,7 @@ import ./calls { CallVehicle, Trip }
 import ./model { Incident, World }
 import ./spans { Span }
 import ./state { Stays }
-import ./stations { berlin, random_station, real, real_now }
+import ./stations { berlin, random_station, real, real_moment, real_now }
 
 // Calls `check` with each call of ten random stations, and the readiness that's shown for it.
 fn for_each_call(seed: u64, check: fn(World, Incident, Readiness)) {
@@ -17,9 +17,7 @@ fn for_each_call(seed: u64, check: fn(World, Incident, Readiness)) {
   }
 }
 
-fn shown_time(world: World, tick: Int?) -> Timestamp? {
-  Timestamp.of(Moment.from_seconds(real(world, try tick)))
-}
+fn shown_time(world: World, tick: Int?) -> Timestamp? { Timestamp.of(real_moment(world, try tick)) }
 
 fn ready_tick(world: World, incident: Incident) -> Int? {
   wait = try world.wait(incident)

@@ -21,11 +21,8 @@ pub fn real(world: World, tick: Int) -> Int {
 
 pub fn real_day(day: Int) -> Date { sunday.plus_days(day) else panic("that's a date") }
 
-pub fn real_moment(world: World, tick: Int?) -> Moment? {
-  Moment.from_seconds(real(world, try tick))
-}
-
-pub fn real_now(world: World) -> Moment { Moment.from_seconds(real(world, world.now)) }
+pub fn real_moment(world: World, tick: Int) -> Moment { Moment.from_seconds(real(world, tick)) }
+pub fn real_now(world: World) -> Moment { real_moment(world, world.now) }
 pub fn name(text: Str) -> Name { Name.of(text) else panic("that's a name") }
 
 fn stored_vehicle(world: World, position: Int, truck: Truck) -> CallVehicle {
