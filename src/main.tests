@@ -194,9 +194,14 @@ fn Station.page(self, time: Str, vehicles: [Text] = ["engine"]) -> Text {
 
 fn Station.page_now(self) -> Text { @page_with(`{"vehicles":["engine"]}`) }
 
-fn Station.close(self, call: Str, time: Str) -> Reply {
+// A `post_` helper returns the reply for the test to check. Its `must_` twin fails the test unless
+// the post is accepted.
+
+fn Station.post_close(self, call: Str, time: Str) -> Reply {
   @dispatch.post("{call}/close", event_at(time).finish())
 }
+
+fn Station.must_close(self, call: Str, time: Str) { expect @post_close(call, time).status() == 200 }
 
 test "dispatch posts, closes and deletes calls, which are listed newest first" with scenarios {
   with_server(() => {
@@ -215,8 +220,8 @@ test "dispatch posts, closes and deletes calls, which are listed newest first" w
       ann.get("/calls?cursor={first_page.text_at("next")}").text_at("calls.0.id")
     )
 
-    expect station.close(later, "14:59:59").status() == 409
-    expect station.close(later, "15:30:00").status() == 200
+    expect station.post_close(later, "14:59:59").status() == 409
+    station.must_close(later, "15:30:00")
     expect dispatch.post("{later}/close", `{}`).text_at("closed_at") == on_wednesday("15:30:00")
 
     expect ann.delete(later).status() == 403
@@ -239,15 +244,29 @@ test "a call is shown as it was posted, and one with no time is paged now" with 
   })
 }
 
-fn Station.depart(self, call: Str, time: Str, crew: [Text], vehicle: Str = "engine") -> Reply {
+fn Station.post_departure(
+  self,
+  call: Str,
+  time: Str,
+  crew: [Text],
+  vehicle: Str = "engine",
+) -> Reply {
   @dispatch.post(
     "{call}/departures",
     event_at(time).put("vehicle", vehicle).put("crew", crew).finish(),
   )
 }
 
-fn Station.come_back(self, call: Str, time: Str, vehicle: Str = "engine") -> Reply {
+fn Station.must_depart(self, call: Str, time: Str, crew: [Text], vehicle: Str = "engine") {
+  expect @post_departure(call, time, crew, vehicle).status() == 200
+}
+
+fn Station.post_return(self, call: Str, time: Str, vehicle: Str = "engine") -> Reply {
   @dispatch.post("{call}/returns", event_at(time).put("vehicle", vehicle).finish())
+}
+
+fn Station.must_return(self, call: Str, time: Str, vehicle: Str = "engine") {
+  expect @post_return(call, time, vehicle).status() == 200
 }
 
 test "a departure and its return are posted, corrected and withdrawn" with scenarios {
@@ -256,17 +275,17 @@ test "a departure and its return are posted, corrected and withdrawn" with scena
     call = station.page("14:00:00")
     expect station.ann.post("{call}/departures", `{"vehicle":"engine","crew":["ann"]}`).status()
       == 403
-    expect station.depart(call, "14:05:00", ["ann"], "van").status() == 400
-    expect station.depart(call, "14:05:00", ["nobody"]).status() == 400
-    expect station.depart(call, "14:05:00", ["ann", "ann"]).status() == 400
-    expect station.depart(call, "13:59:59", ["ann"]).status() == 409
-    expect station.come_back(call, "14:30:00").status() == 409
+    expect station.post_departure(call, "14:05:00", ["ann"], "van").status() == 400
+    expect station.post_departure(call, "14:05:00", ["nobody"]).status() == 400
+    expect station.post_departure(call, "14:05:00", ["ann", "ann"]).status() == 400
+    expect station.post_departure(call, "13:59:59", ["ann"]).status() == 409
+    expect station.post_return(call, "14:30:00").status() == 409
 
-    expect station.depart(call, "14:05:00", ["ann"]).status() == 200
-    expect station.come_back(call, "14:05:00").status() == 409
-    expect station.close(call, "14:05:00").status() == 409
-    expect station.come_back(call, "14:30:00").status() == 200
-    corrected = station.depart(call, "14:06:00", ["ann", "bo"])
+    station.must_depart(call, "14:05:00", ["ann"])
+    expect station.post_return(call, "14:05:00").status() == 409
+    expect station.post_close(call, "14:05:00").status() == 409
+    station.must_return(call, "14:30:00")
+    corrected = station.post_departure(call, "14:06:00", ["ann", "bo"])
     expect corrected.text_at("vehicles.0.returned_at") == on_wednesday("14:30:00")
     expect corrected.int_at("vehicles.0.crew.size") == 2
 
@@ -292,7 +311,7 @@ test "a departure that's posted days late needs its time, but a correction doesn
     )
     expect station.ann.get(call).json_at("vehicles.0.departed_at") == "null"
 
-    expect station.depart(call, "14:04:00", ["bo", "ann"]).status() == 200
+    station.must_depart(call, "14:04:00", ["bo", "ann"])
     corrected = station.dispatch.post("{call}/departures", untimed_departure)
     expect corrected.text_at("vehicles.0.departed_at") == on_wednesday("14:04:00")
   })
@@ -315,15 +334,15 @@ test "someone who is out can't depart until their vehicle returns or its call is
   with_server(() => {
     station = Station.open()
     (first, second) = (station.page("14:00:00"), station.page("14:10:00", ["van"]))
-    expect station.depart(first, "14:05:00", ["ann", "bo"]).status() == 200
-    refusal = station.depart(second, "14:30:00", ["bo"], "van")
+    station.must_depart(first, "14:05:00", ["ann", "bo"])
+    refusal = station.post_departure(second, "14:30:00", ["bo"], "van")
     expect refusal.status() == 409 and refusal.text_at("member") == "bo"
     expect first.ends_with(refusal.text_at("call_id"))
 
-    expect station.close(first, "14:30:00").status() == 200
-    expect station.depart(second, "14:30:00", ["bo"], "van").status() == 200
-    expect station.close(first, "14:30:01").status() == 409
-    expect station.come_back(first, "14:30:01").status() == 409
+    station.must_close(first, "14:30:00")
+    station.must_depart(second, "14:30:00", ["bo"], "van")
+    expect station.post_close(first, "14:30:01").status() == 409
+    expect station.post_return(first, "14:30:01").status() == 409
   })
 }
 
@@ -333,14 +352,18 @@ test "of two departures that take the same person at once, one is refused" with 
     paths = [station.page("14:00:00"), station.page("14:01:00")]
     statuses = simulate(
       only: [],
-      () => tasks.map_index(2, i => station.depart(paths[i], "14:05:00", ["ann"]).status()),
+      () => tasks.map_index(2, i => station.post_departure(paths[i], "14:05:00", ["ann"]).status()),
     )
     expect statuses.sorted() == [200, 409]
   })
 }
 
-fn Station.stand_down(self, call: Str, time: Str, vehicle: Str = "engine") -> Reply {
+fn Station.post_stand_down(self, call: Str, time: Str, vehicle: Str = "engine") -> Reply {
   @dispatch.post("{call}/stand-downs", event_at(time).put("vehicle", vehicle).finish())
+}
+
+fn Station.must_stand_down(self, call: Str, time: Str, vehicle: Str = "engine") {
+  expect @post_stand_down(call, time, vehicle).status() == 200
 }
 
 // Pages the engine at 14:00, and a ladder whose one seat needs `ladder`. Returns the call's path.
@@ -356,19 +379,23 @@ test "dispatch stands down a vehicle that hasn't left, between the page and the 
     station = Station.open()
     Station { dispatch, ann, .. } = station
     call = station.page_with_ladder()
-    expect station.depart(call, "14:04:00", ["bo", "ann"]).status() == 200
-    expect is_refused(station.stand_down(call, "14:03:00"), 409, "departed")
-    expect is_refused(station.stand_down(call, "13:59:59", "ladder"), 409, "out_of_order")
-    expect station.stand_down(call, "14:20:00", "ladder").status() == 200
-    expect is_refused(station.depart(call, "14:10:00", ["chief"], "ladder"), 409, "stood_down")
-    expect is_refused(station.close(call, "14:19:59"), 409, "out_of_order")
-    expect station.close(call, "14:20:00").status() == 200
-    expect is_refused(station.stand_down(call, "14:20:01", "ladder"), 409, "out_of_order")
+    station.must_depart(call, "14:04:00", ["bo", "ann"])
+    expect is_refused(station.post_stand_down(call, "14:03:00"), 409, "departed")
+    expect is_refused(station.post_stand_down(call, "13:59:59", "ladder"), 409, "out_of_order")
+    station.must_stand_down(call, "14:20:00", "ladder")
+    expect is_refused(
+      station.post_departure(call, "14:10:00", ["chief"], "ladder"),
+      409,
+      "stood_down",
+    )
+    expect is_refused(station.post_close(call, "14:19:59"), 409, "out_of_order")
+    station.must_close(call, "14:20:00")
+    expect is_refused(station.post_stand_down(call, "14:20:01", "ladder"), 409, "out_of_order")
 
     expect ann.post("{call}/stand-downs", `{"vehicle":"ladder"}`).status() == 403
     expect ann.delete("{call}/stand-downs/ladder").status() == 403
     expect dispatch.delete("{call}/stand-downs/engine").status() == 404
-    expect station.stand_down(call, "14:10:00", "van").status() == 400
+    expect station.post_stand_down(call, "14:10:00", "van").status() == 400
     power_loss()
     start([])
 
@@ -376,7 +403,7 @@ test "dispatch stands down a vehicle that hasn't left, between the page and the 
     expect ann.get(call).text_at("vehicles.1.stood_down_at") == on_wednesday("14:20:00")
     expect dispatch.delete("{call}/stand-downs/ladder").json_at("vehicles.1.stood_down_at")
       == "null"
-    expect station.depart(call, "14:10:00", ["chief"], "ladder").status() == 200
+    station.must_depart(call, "14:10:00", ["chief"], "ladder")
   })
 }
 
@@ -390,7 +417,7 @@ test "a stand-down that's posted days late needs its time, but a correction does
     expect station.ann.get(call).json_at("vehicles.1.stood_down_at") == "null"
 
     for time in ["14:06:00", "14:00:00"] {
-      expect station.stand_down(call, time, "ladder").status() == 200
+      station.must_stand_down(call, time, "ladder")
       expect station.dispatch.post(path, untimed).text_at("vehicles.1.stood_down_at")
         == on_wednesday(time)
     }
@@ -402,8 +429,8 @@ test "of a departure and a stand-down for one vehicle at once, one is refused" w
     station = Station.open()
     call = station.page("14:00:00")
     statuses = simulate(only: [], () => tasks.map_index(2, i => match i {
-      0 => station.depart(call, "14:05:00", ["ann"]).status()
-      else => station.stand_down(call, "14:05:00").status()
+      0 => station.post_departure(call, "14:05:00", ["ann"]).status()
+      else => station.post_stand_down(call, "14:05:00").status()
     }))
 
     expect statuses.sorted() == [200, 409]
@@ -417,7 +444,7 @@ fn post_arrival(member: TestClient, call: Str, time: Str) -> Reply {
   member.post("{call}/arrivals", event_at(time).finish())
 }
 
-fn arrive(member: TestClient, call: Str, time: Str) {
+fn must_arrive(member: TestClient, call: Str, time: Str) {
   expect post_arrival(member, call, time).status() == 200
 }
 
@@ -426,7 +453,7 @@ test "a member posts their own arrival, and only dispatch posts someone else's" 
     station = Station.open()
     Station { dispatch, ann, .. } = station
     call = station.page("14:00:00")
-    arrive(ann, call, "14:04:00")
+    must_arrive(ann, call, "14:04:00")
     for_bo = event_at("14:03:00").put("member", "bo").finish()
     expect ann.post("{call}/arrivals", for_bo).status() == 403
     expect dispatch.post("{call}/arrivals", for_bo).status() == 200
@@ -472,11 +499,11 @@ test "a call is ready when the driver arrives, whatever happens to the vehicle l
     station = Station.open_on_wednesday()
     station.qualify("bo", "driver")
     call = station.page("14:00:00")
-    arrive(station.ann, call, "14:02:00")
-    arrive(station.chief, call, "14:03:00")
+    must_arrive(station.ann, call, "14:02:00")
+    must_arrive(station.chief, call, "14:03:00")
     expect station.readiness(call).text_at("status") == "waiting"
 
-    arrive(station.bo, call, "14:07:31")
+    must_arrive(station.bo, call, "14:07:31")
     ready = station.readiness(call)
     expect ready.text_at("ready_at") == on_wednesday("14:07:31")
       and ready.int_at("seconds_to_ready") == 451
@@ -495,13 +522,13 @@ test "a driver who is out on another call counts once they're back" with scenari
     station = Station.open_on_wednesday()
     station.qualify("bo", "driver")
     (first, second) = (station.page("13:00:00", ["van"]), station.page("14:00:00"))
-    expect station.depart(first, "13:05:00", ["bo"], "van").status() == 200
-    for member in [station.ann, station.bo] { arrive(member, second, "14:01:00") }
+    station.must_depart(first, "13:05:00", ["bo"], "van")
+    for member in [station.ann, station.bo] { must_arrive(member, second, "14:01:00") }
     expect station.readiness(second).text_at("status") == "waiting"
 
-    expect station.come_back(first, "14:20:00", "van").status() == 200
+    station.must_return(first, "14:20:00", "van")
     expect station.readiness(second).text_at("ready_at") == on_wednesday("14:20:00")
-    expect station.close(second, "14:20:00").status() == 200
+    station.must_close(second, "14:20:00")
     expect station.readiness(second).text_at("status") == "never_ready"
 
     // Bo posted no arrival for the first call, but was plainly there.
@@ -514,16 +541,16 @@ test "a qualification begins and ends at the station's midnight" with scenarios 
     station = Station.open_on_wednesday()
     station.qualify("bo", "driver", through: "2027-02-24")
     call = station.page("22:55:00")
-    arrive(station.bo, call, "22:56:00")
-    arrive(station.ann, call, "22:59:59")
+    must_arrive(station.bo, call, "22:56:00")
+    must_arrive(station.ann, call, "22:59:59")
     expect station.readiness(call).text_at("status") == "ready"
-    arrive(station.ann, call, "23:00:00")
+    must_arrive(station.ann, call, "23:00:00")
     expect station.readiness(call).text_at("status") == "waiting"
 
     station.qualify("ann", "driver", from: "2027-02-25")
-    arrive(station.ann, call, "22:57:00")
+    must_arrive(station.ann, call, "22:57:00")
     expect station.bo.delete("{call}/arrivals/bo").status() == 204
-    arrive(station.chief, call, "22:58:00")
+    must_arrive(station.chief, call, "22:58:00")
     expect station.readiness(call).text_at("ready_at") == on_wednesday("23:00:00")
   })
 }
@@ -533,7 +560,7 @@ test "a call that nobody closed isn't made ready by a qualification from weeks l
   with_server(() => {
     station = Station.open()
     call = station.page("14:00:00")
-    for member in [station.ann, station.bo] { arrive(member, call, "14:02:00") }
+    for member in [station.ann, station.bo] { must_arrive(member, call, "14:02:00") }
 
     wait(21 * 24h)
     station.qualify("ann", "driver", from: "2027-03-20")
@@ -550,8 +577,8 @@ test "a call that nobody closed isn't made ready by a qualification from weeks l
 // Bo has an arrival for the call, but is out on another. Returns that one's path.
 fn Station.keep_bo_out(self, call: Str) -> Text {
   other = @page("13:00:00", ["van"])
-  expect @depart(other, "13:05:00", ["bo"], "van").status() == 200
-  arrive(@bo, call, "14:00:00")
+  @must_depart(other, "13:05:00", ["bo"], "van")
+  must_arrive(@bo, call, "14:00:00")
   other
 }
 
@@ -567,11 +594,11 @@ test "a call is judged for a day after its page, or after its latest departure" 
     station.qualify("bo", "driver")
     call = station.page("14:00:00", ["engine", "van"])
     other = station.keep_bo_out(call)
-    for member in [station.ann, station.chief] { arrive(member, call, "14:02:00") }
+    for member in [station.ann, station.chief] { must_arrive(member, call, "14:02:00") }
     expect station.status_if_bo_is_back(call, other, "2027-02-25T13:59:59Z") == "ready"
     expect station.status_if_bo_is_back(call, other, "2027-02-25T14:00:00Z") == "never_ready"
 
-    expect station.depart(call, "20:00:00", ["chief"], "van").status() == 200
+    station.must_depart(call, "20:00:00", ["chief"], "van")
     expect station.status_if_bo_is_back(call, other, "2027-02-25T19:59:59Z") == "ready"
     expect station.status_if_bo_is_back(call, other, "2027-02-25T20:00:00Z") == "never_ready"
   })
@@ -582,9 +609,9 @@ test "two vehicles can't share a person, though each could have left alone" with
     station = Station.open()
     station.qualify("bo", "driver")
     call = station.page("14:00:00", ["engine", "van"])
-    arrive(station.bo, call, "14:01:00")
-    arrive(station.ann, call, "14:02:00")
-    arrive(station.chief, call, "14:09:00")
+    must_arrive(station.bo, call, "14:01:00")
+    must_arrive(station.ann, call, "14:02:00")
+    must_arrive(station.chief, call, "14:09:00")
     ready = station.readiness(call)
     expect ready.text_at("ready_at") == on_wednesday("14:09:00")
     expect ready.json_at("seating.0") == `{"vehicle":"engine","seat":"driver","member":"bo"}`
@@ -600,17 +627,17 @@ test "a vehicle isn't ready alone with people who have left on another" with sce
     station = Station.open()
     station.qualify("bo", "driver")
     call = station.page("14:00:00", ["engine", "van"])
-    arrive(station.bo, call, "14:01:00")
-    expect station.depart(call, "14:02:00", ["bo"], "van").status() == 200
-    for member in [station.ann, station.chief] { arrive(member, call, "14:03:00") }
+    must_arrive(station.bo, call, "14:01:00")
+    station.must_depart(call, "14:02:00", ["bo"], "van")
+    for member in [station.ann, station.chief] { must_arrive(member, call, "14:03:00") }
     expect station.readiness(call).json_at("vehicles")
       == `[{"name":"engine","ready_alone_at":null},{"name":"van","ready_alone_at":"2027-02-24T14:01:00Z"}]`
 
-    expect station.come_back(call, "14:20:00", "van").status() == 200
+    station.must_return(call, "14:20:00", "van")
     expect station.readiness(call).text_at("vehicles.0.ready_alone_at") == on_wednesday("14:20:00")
 
     // An engine that has left without its driver isn't made ready by his return.
-    expect station.depart(call, "14:10:00", ["ann", "chief"]).status() == 200
+    station.must_depart(call, "14:10:00", ["ann", "chief"])
     expect station.readiness(call).json_at("vehicles.0.ready_alone_at") == "null"
   })
 }
@@ -620,8 +647,8 @@ test "closing a call doesn't bring a spare rider back to crew its other vehicle"
     station = Station.open()
     station.qualify("bo", "driver")
     call = station.page("14:00:00", ["engine", "van"])
-    expect station.depart(call, "14:05:00", ["ann", "bo", "chief"]).status() == 200
-    expect station.close(call, "15:00:00").status() == 200
+    station.must_depart(call, "14:05:00", ["ann", "bo", "chief"])
+    station.must_close(call, "15:00:00")
     expect station.readiness(call).text_at("status") == "never_ready"
   })
 }
@@ -632,11 +659,11 @@ test "closing a call doesn't bring a spare rider back to crew its other vehicle"
 fn Station.wait_for_drivers(self) {
   @qualify("bo", "driver")
   paths = [@page("14:00:00"), @page("14:20:00"), @page("14:40:00"), @page("18:00:00")]
-  for i, time in ["14:02:00", "14:22:00", "14:42:00"] { arrive(@ann, paths[i], time) }
-  for i, time in ["14:01:00", "14:21:00", "14:41:00"] { arrive(@chief, paths[i], time) }
-  arrive(@bo, paths[0], "14:07:00")
-  arrive(@bo, paths[1], "14:25:00")
-  expect @depart(paths[2], "14:50:00", ["chief"]).status() == 200
+  for i, time in ["14:02:00", "14:22:00", "14:42:00"] { must_arrive(@ann, paths[i], time) }
+  for i, time in ["14:01:00", "14:21:00", "14:41:00"] { must_arrive(@chief, paths[i], time) }
+  must_arrive(@bo, paths[0], "14:07:00")
+  must_arrive(@bo, paths[1], "14:25:00")
+  @must_depart(paths[2], "14:50:00", ["chief"])
 }
 
 test "the chief reads readiness by the station's hour of the week" with scenarios {
@@ -661,7 +688,7 @@ test "a report covers whole days by the station's clock" with scenarios {
   with_server(() => {
     station = Station.open()
     for time in ["22:59:59", "23:00:00", "23:00:01"] {
-      expect station.close(station.page(time), "23:30:00").status() == 200
+      station.must_close(station.page(time), "23:30:00")
     }
 
     expect station.chief.get("/reports/hours?through=2027-02-24").int_at("calls") == 1
@@ -713,13 +740,13 @@ test "of two qualifications that save as long, the one that completes a crew is 
 
     // Ann or the chief could have driven 99 seconds before Bo came.
     slow = station.page("14:00:00")
-    for member in [station.ann, station.chief] { arrive(member, slow, "14:01:00") }
-    arrive(station.bo, slow, "14:02:39")
+    for member in [station.ann, station.chief] { must_arrive(member, slow, "14:01:00") }
+    must_arrive(station.bo, slow, "14:02:39")
 
     // The next day, Dee or Tom could have driven for the last 99 seconds of a call with no crew.
     missed = station.page("23:00:00")
-    for member in [station.training, station.dispatch] { arrive(member, missed, "23:01:00") }
-    expect station.close(missed, "23:02:39").status() == 200
+    for member in [station.training, station.dispatch] { must_arrive(member, missed, "23:01:00") }
+    station.must_close(missed, "23:02:39")
 
     report = station.chief.get("/reports/training")
     expect List.filled_by(4, i => report.text_at("qualifications.{i}.member"))
@@ -751,8 +778,8 @@ fn Station.savings(self, query: Str = "") -> List<Text> {
 fn Station.page_without_driver(self, vehicles: [Text] = ["engine"]) -> Text {
   @qualify("bo", "driver")
   call = @page("14:00:00", vehicles)
-  arrive(@ann, call, "14:02:00")
-  arrive(add_member(@chief, "cy"), call, "14:03:00")
+  must_arrive(@ann, call, "14:02:00")
+  must_arrive(add_member(@chief, "cy"), call, "14:03:00")
   call
 }
 
@@ -764,7 +791,7 @@ test "a call with no crew counts for 30 minutes, however late it's closed" with 
     expect station.savings() == ["ann driver 1620", "cy driver 1620"]
     expect station.held_up(call) == (180, 1_620)
 
-    expect station.close(call, "14:20:00").status() == 200
+    station.must_close(call, "14:20:00")
     expect station.savings() == ["ann driver 1020", "cy driver 1020"]
     expect station.held_up(call) == (180, 1_020)
   })
@@ -796,7 +823,7 @@ test "a call that nobody closes has failed once it lapses, and counts in both re
     expect station.readiness(call).body == shown.body
     expect station.chief.get("/reports/hours").body == hours.body
     expect station.chief.get("/reports/training").body == training.body
-    expect station.depart(call, "14:09:00", ["ann", "bo"]).status() == 200
+    station.must_depart(call, "14:09:00", ["ann", "bo"])
     expect station.readiness(call).text_at("ready_at") == on_wednesday("14:09:00")
   })
 }
@@ -821,7 +848,7 @@ test "a call that gets a crew after 30 minutes counts its whole wait" with scena
   with_server(() => {
     station = Station.open()
     call = station.page_without_driver()
-    arrive(station.bo, call, "14:45:00")
+    must_arrive(station.bo, call, "14:45:00")
     expect station.readiness(call).text_at("ready_at") == on_wednesday("14:45:00")
     expect station.held_up(call) == (180, 2_520)
     expect station.savings() == ["ann driver 2520", "cy driver 2520"]
@@ -832,18 +859,18 @@ test "a qualification that only completes a crew after 30 minutes isn't counted"
   with_server(() => {
     station = Station.open()
     call = station.page("14:00:00")
-    arrive(station.ann, call, "14:02:00")
-    arrive(station.chief, call, "14:30:00")
+    must_arrive(station.ann, call, "14:02:00")
+    must_arrive(station.chief, call, "14:30:00")
     expect station.readiness(call).text_at("status") == "never_ready"
     expect station.held_up(call) == (1_800, 0)
     expect station.chief.get("/reports/training").json_at("best") == "null"
 
-    expect station.close(call, "17:00:00").status() == 200
+    station.must_close(call, "17:00:00")
     expect station.readiness(call).text_at("status") == "never_ready"
     expect station.held_up(call) == (1_800, 0)
     expect station.chief.get("/reports/training").json_at("best") == "null"
 
-    arrive(station.chief, call, "14:29:59")
+    must_arrive(station.chief, call, "14:29:59")
     expect station.savings() == ["ann driver 1", "chief driver 1"]
   })
 }
@@ -852,9 +879,9 @@ test "the 30 minutes begin again when a vehicle leaves" with scenarios {
   with_server(() => {
     station = Station.open()
     call = station.page_without_driver(["engine", "van"])
-    arrive(station.dispatch, call, "14:04:00")
-    expect station.depart(call, "14:10:00", ["dee"], "van").status() == 200
-    expect station.close(call, "17:00:00").status() == 200
+    must_arrive(station.dispatch, call, "14:04:00")
+    station.must_depart(call, "14:10:00", ["dee"], "van")
+    station.must_close(call, "17:00:00")
     expect station.readiness(call).text_at("status") == "never_ready"
     expect station.held_up(call) == (240, 2_160)
     expect station.savings() == ["ann driver 2160", "cy driver 2160", "dee driver 2160"]
@@ -864,7 +891,7 @@ test "the 30 minutes begin again when a vehicle leaves" with scenarios {
 test "the training report leaves out someone who has learned the skill since" with scenarios {
   with_server(() => {
     station = Station.open()
-    arrive(station.bo, station.page_without_driver(), "14:09:00")
+    must_arrive(station.bo, station.page_without_driver(), "14:09:00")
     station.qualify("ann", "driver", from: "2027-02-26", through: "2027-02-28")
     expect station.savings() == ["ann driver 360", "cy driver 360"]
 
@@ -880,7 +907,7 @@ test "a skill is suggested until the station's midnight at which it begins, and 
     with scenarios {
   with_server(() => {
     station = Station.open()
-    arrive(station.bo, station.page_without_driver(), "14:09:00")
+    must_arrive(station.bo, station.page_without_driver(), "14:09:00")
     station.qualify("ann", "driver", from: "2027-02-26", through: "2027-02-28")
     station.qualify("cy", "driver", from: "2027-03-01", through: "9999-12-31")
     station.qualify("cy", "pump", from: "0001-01-01", through: "9999-12-31")
@@ -896,11 +923,11 @@ test "a skill is suggested until the station's midnight at which it begins, and 
 fn Station.stand_ladder_down(self) -> Text {
   @qualify("bo", "driver")
   call = @page_with_ladder()
-  arrive(@bo, call, "14:01:00")
-  arrive(@ann, call, "14:02:00")
-  arrive(add_member(@chief, "cy"), call, "14:03:00")
-  expect @depart(call, "14:04:00", ["bo", "ann"]).status() == 200
-  expect @stand_down(call, "14:06:00", "ladder").status() == 200
+  must_arrive(@bo, call, "14:01:00")
+  must_arrive(@ann, call, "14:02:00")
+  must_arrive(add_member(@chief, "cy"), call, "14:03:00")
+  @must_depart(call, "14:04:00", ["bo", "ann"])
+  @must_stand_down(call, "14:06:00", "ladder")
   call
 }
 
@@ -935,13 +962,13 @@ test "a vehicle's seats are needed before the second of its stand-down, and not 
     expect before.int_at("seating.size") == 3
     expect before.text_at("vehicles.1.ready_alone_at") == on_wednesday("14:03:00")
 
-    expect station.stand_down(call, "14:03:00", "ladder").status() == 200
+    station.must_stand_down(call, "14:03:00", "ladder")
     after = station.readiness(call)
     expect after.text_at("ready_at") == on_wednesday("14:03:00")
     expect after.int_at("seating.size") == 2
     expect after.json_at("vehicles.1.ready_alone_at") == "null"
 
-    expect station.stand_down(call, "14:00:00", "ladder").status() == 200
+    station.must_stand_down(call, "14:00:00", "ladder")
     expect station.readiness(call).text_at("ready_at") == on_wednesday("14:02:00")
   })
 }
@@ -950,10 +977,10 @@ test "a vehicle's seats are needed before the second of its stand-down, and not 
 // Returns the call's path.
 fn Station.leave_without_driver(self) -> Text {
   call = @page_with_ladder()
-  arrive(@ann, call, "14:02:00")
-  arrive(add_member(@chief, "cy"), call, "14:03:00")
-  expect @depart(call, "14:04:00", ["ann", "cy"]).status() == 200
-  expect @stand_down(call, "14:06:00", "ladder").status() == 200
+  must_arrive(@ann, call, "14:02:00")
+  must_arrive(add_member(@chief, "cy"), call, "14:03:00")
+  @must_depart(call, "14:04:00", ["ann", "cy"])
+  @must_stand_down(call, "14:06:00", "ladder")
   call
 }
 
@@ -969,7 +996,7 @@ test "a call stops waiting once each vehicle has left or been stood down" with s
     // A crew counts in the second of the last stand-down, unless that's also the close's.
     station.qualify("ann", "driver")
     expect station.readiness(call).text_at("ready_at") == on_wednesday("14:06:00")
-    expect station.close(call, "14:06:00").status() == 200
+    station.must_close(call, "14:06:00")
     expect station.readiness(call).text_at("status") == "never_ready"
     expect station.held_up(call) == (360, 0)
   })
@@ -980,8 +1007,8 @@ test "a call whose vehicles are all stood down before it has a crew isn't a fail
   with_server(() => {
     station = Station.open()
     call = station.page_without_driver()
-    arrive(station.bo, call, "14:05:00")
-    expect station.stand_down(call, "14:05:00").status() == 200
+    must_arrive(station.bo, call, "14:05:00")
+    station.must_stand_down(call, "14:05:00")
     shown = station.readiness(call)
     expect shown.text_at("status") == "stood_down" and station.held_up(call) == (180, 120)
     expect shown.json_at("ready_at") == "null" and shown.json_at("seating") == "null"
@@ -1061,20 +1088,20 @@ test "a call that's stood down by its deadline is excused, and isn't in the perc
   with_server(() => {
     station = Station.open()
     call = station.page_without_driver()
-    arrive(station.bo, call, "14:05:00")
-    expect station.stand_down(call, "14:05:00").status() == 200
+    must_arrive(station.bo, call, "14:05:00")
+    station.must_stand_down(call, "14:05:00")
     expect station.outcome(300) == "excused" and station.outcome(299) == "missed"
     expect station.turnout("target=300").json_at("total.percent_met") == "null"
     expect station.turnout("target=299").json_at("total.percent_met") == "0.0"
     expect station.best(300) == "null" and station.best(299) == rescue("ann", "driver", 1)
 
     expect station.bo.delete("{call}/arrivals/bo").status() == 204
-    expect station.stand_down(call, "16:00:00").status() == 200
+    station.must_stand_down(call, "16:00:00")
     expect station.outcome(300) == "missed"
 
     // A close excuses nothing.
     expect station.dispatch.delete("{call}/stand-downs/engine").status() == 200
-    expect station.close(call, "14:01:00").status() == 200
+    station.must_close(call, "14:01:00")
     expect station.outcome(300) == "missed"
   })
 }
@@ -1105,7 +1132,7 @@ test "a call is left out of the turnout report until it stops waiting" with scen
 
 // Posts a call for the engine that's paged at this time of a Berlin winter, and closed 20 minutes
 // later. Each arrival is in seconds after the page. Returns its path.
-fn Station.post_closed_call(self, local_time: Str, arrivals: [(Str, Int)]) -> Text {
+fn Station.add_closed_call(self, local_time: Str, arrivals: [(Str, Int)]) -> Text {
   paged = moment("{local_time}+01:00")
   call = @page_at(paged)
   for (member, seconds) in arrivals {
@@ -1119,18 +1146,18 @@ fn Station.post_closed_call(self, local_time: Str, arrivals: [(Str, Int)]) -> Te
 }
 
 // Seven calls from a Friday to a Wednesday, five of them at the edge of a part of the week.
-fn Station.post_week(self) {
+fn Station.add_week(self) {
   @qualify("bo", "driver")
   _ = add_member(@chief, "cy")
-  _ = @post_closed_call("2027-01-01T17:59:59", [("ann", 60), ("cy", 120), ("bo", 600)])
-  _ = @post_closed_call("2027-01-01T18:00:00", [("bo", 60), ("ann", 300)])
-  false_alarm = @post_closed_call("2027-01-02T00:00:00", [])
+  _ = @add_closed_call("2027-01-01T17:59:59", [("ann", 60), ("cy", 120), ("bo", 600)])
+  _ = @add_closed_call("2027-01-01T18:00:00", [("bo", 60), ("ann", 300)])
+  false_alarm = @add_closed_call("2027-01-02T00:00:00", [])
   stand_down = `{"vehicle":"engine","at":"2027-01-02T00:00:30+01:00"}`
   expect @dispatch.post("{false_alarm}/stand-downs", stand_down).status() == 200
-  _ = @post_closed_call("2027-01-04T05:59:59", [("bo", 60), ("cy", 121)])
-  _ = @post_closed_call("2027-01-04T06:00:00", [("bo", 60), ("ann", 200)])
-  _ = @post_closed_call("2027-01-05T12:00:00", [("cy", 60), ("ann", 240)])
-  _ = @post_closed_call("2027-01-06T12:00:00", [("bo", 100), ("cy", 180)])
+  _ = @add_closed_call("2027-01-04T05:59:59", [("bo", 60), ("cy", 121)])
+  _ = @add_closed_call("2027-01-04T06:00:00", [("bo", 60), ("ann", 200)])
+  _ = @add_closed_call("2027-01-05T12:00:00", [("cy", 60), ("ann", 240)])
+  _ = @add_closed_call("2027-01-06T12:00:00", [("bo", 100), ("cy", 180)])
 }
 
 const group_figures: List<Text> = [
@@ -1145,7 +1172,7 @@ fn figures(report: Reply, group: Str) -> Text {
 test "the chief reads turnout by weekday days, weekday nights and weekends" with scenarios {
   with_server(() => {
     station = Station.open()
-    station.post_week()
+    station.add_week()
     report = station.turnout("target=300")
     expect figures(report, "total") == "7 4 2 1 66.7 200 1191 1440"
     expect figures(report, "weekday_days") == "4 2 2 0 50.0 200 740 1440"
@@ -1163,7 +1190,7 @@ test "each group names who could have rescued the most calls, and can still be t
     with scenarios {
   with_server(() => {
     station = Station.open()
-    station.post_week()
+    station.add_week()
     with_misses: List<Str> = ["total", "weekday_days"]
     for group in with_misses {
       expect station.best(300, group) == rescue("ann", "driver", 2)
@@ -1181,8 +1208,12 @@ test "each group names who could have rescued the most calls, and can still be t
   })
 }
 
-fn stay(member: TestClient, call: Str, from: Str, until: Str) -> Reply {
+fn post_stay(member: TestClient, call: Str, from: Str, until: Str) -> Reply {
   member.post("{call}/arrivals", event_at(from).put("left_at", on_wednesday(until)).finish())
+}
+
+fn must_stay(member: TestClient, call: Str, from: Str, until: Str) {
+  expect post_stay(member, call, from, until).status() == 200
 }
 
 // The member in each row of the call's arrivals.
@@ -1196,8 +1227,8 @@ test "someone who goes home and comes back counts again, and not in between" wit
     station = Station.open()
     station.qualify("bo", "driver")
     call = station.page("14:00:00")
-    expect stay(station.bo, call, "14:01:00", "14:03:00").status() == 200
-    arrive(station.ann, call, "14:05:00")
+    must_stay(station.bo, call, "14:01:00", "14:03:00")
+    must_arrive(station.ann, call, "14:05:00")
 
     back = station.bo.post("{call}/arrivals", event_at("14:08:00").finish())
     expect back.status() == 200
@@ -1214,11 +1245,9 @@ test "a member has up to five stays, which are in order and are deleted together
     Station { ann, bo, .. } = station
     station.qualify("bo", "driver")
     call = station.page("14:00:00")
-    expect stay(bo, call, "14:01:00", "14:03:00").status() == 200
-    arrive(ann, call, "14:02:00")
-    for _ in 0..2 {
-      expect stay(bo, call, "14:08:00", "14:20:00").status() == 200
-    }
+    must_stay(bo, call, "14:01:00", "14:03:00")
+    must_arrive(ann, call, "14:02:00")
+    for _ in 0..2 { must_stay(bo, call, "14:08:00", "14:20:00") }
 
     expect station.arrivals(call) == ["bo", "ann", "bo"]
     expect station.readiness(call).text_at("ready_at") == on_wednesday("14:02:00")
@@ -1226,12 +1255,10 @@ test "a member has up to five stays, which are in order and are deleted together
     too_early = bo.post("{call}/arrivals", event_at("14:02:30").finish())
     expect is_refused(too_early, 409, "out_of_order")
 
-    for hour in 15..18 {
-      expect stay(bo, call, "{hour}:00:00", "{hour}:10:00").status() == 200
-    }
+    for hour in 15..18 { must_stay(bo, call, "{hour}:00:00", "{hour}:10:00") }
 
-    expect is_refused(stay(bo, call, "18:00:00", "18:10:00"), 409, "too_many")
-    expect stay(bo, call, "17:05:00", "17:20:00").status() == 200
+    expect is_refused(post_stay(bo, call, "18:00:00", "18:10:00"), 409, "too_many")
+    must_stay(bo, call, "17:05:00", "17:20:00")
 
     expect bo.delete("{call}/arrivals/bo").status() == 204
     expect station.arrivals(call) == ["ann"]
@@ -1243,8 +1270,8 @@ test "someone who has gone home is back as soon as they post again" with scenari
     station = Station.open()
     station.qualify("bo", "driver")
     call = station.page("14:00:00")
-    expect stay(station.bo, call, "14:01:00", "14:03:00").status() == 200
-    arrive(station.ann, call, "14:05:00")
+    must_stay(station.bo, call, "14:01:00", "14:03:00")
+    must_arrive(station.ann, call, "14:05:00")
     set_clock(on_wednesday("14:10:00"))
     expect station.readiness(call).text_at("status") == "waiting"
 
@@ -1264,7 +1291,7 @@ test "a return that the member and dispatch post at once is one stay" with scena
   with_server(() => {
     station = Station.open_on_wednesday()
     call = station.page("14:00:00")
-    expect stay(station.bo, call, "14:01:00", "14:03:00").status() == 200
+    must_stay(station.bo, call, "14:01:00", "14:03:00")
     statuses = simulate(only: [], () => tasks.map_index(2, i => {
       client = if i == 0 { station.bo } else { station.dispatch }
       client.post("{call}/arrivals", `{"member":"bo"}`).status()
@@ -1286,16 +1313,16 @@ fn Station.open_with_tanker() -> Station {
 // the call's path.
 fn Station.send_engine(self, back: Str?) -> Text {
   call = @page("13:30:00")
-  expect @depart(call, "13:34:00", ["bo", "ann"]).status() == 200
-  if back is some(time) { expect @come_back(call, time).status() == 200 }
-  expect @close(call, "15:00:00").status() == 200
+  @must_depart(call, "13:34:00", ["bo", "ann"])
+  if back is some(time) { @must_return(call, time) }
+  @must_close(call, "15:00:00")
   call
 }
 
 // Pages the tanker at 14:00, and closes that call at 15:00. Returns its path.
 fn Station.page_tanker(self) -> Text {
   call = @page("14:00:00", ["tanker"])
-  expect @close(call, "15:00:00").status() == 200
+  @must_close(call, "15:00:00")
   call
 }
 
@@ -1338,8 +1365,8 @@ test "a wait for a driver ends when one comes back, and so do its savings" with 
     station = Station.open_with_tanker()
     _ = station.send_engine(back: "14:10:00")
     call = station.page_tanker()
-    arrive(add_member(station.chief, "cy"), call, "14:02:00")
-    arrive(station.dispatch, call, "14:04:00")
+    must_arrive(add_member(station.chief, "cy"), call, "14:02:00")
+    must_arrive(station.dispatch, call, "14:04:00")
 
     expect station.is_ready_at(call, "14:10:00") and station.held_up(call) == (240, 360)
     expect station.readiness(call).json_at("held_up.missing_skills")
@@ -1354,13 +1381,13 @@ test "a return counts from the second of the page, until 30 minutes after it" wi
     station = Station.open_with_tanker()
     (first, call) = (station.send_engine(back: "14:10:00"), station.page_tanker())
     for (time, seconds) in [("14:00:00", 0), ("14:29:59", 1_799)] {
-      expect station.come_back(first, time).status() == 200
+      station.must_return(first, time)
       expect station.is_ready_at(call, time)
       expect station.readiness(call).int_at("seconds_to_ready") == seconds
     }
 
     for time in ["13:59:59", "14:30:00"] {
-      expect station.come_back(first, time).status() == 200
+      station.must_return(first, time)
       expect station.is_never_ready(call, (1_800, 0))
     }
   })
@@ -1370,10 +1397,10 @@ test "a close isn't a return, and a return that's deleted no longer counts" with
   with_server(() => {
     station = Station.open_with_tanker()
     (first, call) = (station.send_engine(back: none), station.page_tanker())
-    expect station.close(first, "14:10:00").status() == 200
+    station.must_close(first, "14:10:00")
     expect station.is_never_ready(call, (1_800, 0))
 
-    expect station.come_back(first, "14:10:00").status() == 200
+    station.must_return(first, "14:10:00")
     expect station.is_ready_at(call, "14:10:00")
 
     (path, status) = each(("{first}/departures/engine", 200), (copy first, 204))
@@ -1387,7 +1414,7 @@ test "correcting a crew changes who came back" with scenarios {
     station = Station.open_with_tanker()
     _ = add_member(station.chief, "cy")
     (first, call) = (station.send_engine(back: "14:10:00"), station.page_tanker())
-    expect station.depart(first, "13:34:00", ["ann", "cy"]).status() == 200
+    station.must_depart(first, "13:34:00", ["ann", "cy"])
 
     expect station.is_never_ready(call, (600, 1_200))
     expect station.readiness(call).json_at("held_up.missing_skills")
@@ -1408,12 +1435,12 @@ test "a later arrival doesn't undo a return, and is the only one that's listed" 
     station = Station.open_with_tanker()
     _ = station.send_engine(back: "14:10:00")
     call = station.page_tanker()
-    arrive(station.bo, call, "14:13:00")
+    must_arrive(station.bo, call, "14:13:00")
     expect station.is_ready_at(call, "14:10:00")
     expect station.ann.get("{call}/arrivals").json_at("arrivals")
       == `[{"member":"bo","at":"2027-02-24T14:13:00Z","left_at":null}]`
 
-    expect station.close(call, "14:10:00").status() == 200
+    station.must_close(call, "14:10:00")
     expect station.is_never_ready(call, (600, 0))
   })
 }
@@ -1422,10 +1449,10 @@ test "someone who came back counts until they're next posted as going home" with
   with_server(() => {
     station = Station.open_with_tanker()
     first = station.page("13:30:00", ["van"])
-    expect station.depart(first, "13:34:00", ["bo"], "van").status() == 200
-    expect station.come_back(first, "14:10:00", "van").status() == 200
+    station.must_depart(first, "13:34:00", ["bo"], "van")
+    station.must_return(first, "14:10:00", "van")
     call = station.page_tanker()
-    arrive(station.ann, call, "14:20:00")
+    must_arrive(station.ann, call, "14:20:00")
 
     (from, until, is_ready) = each(
       ("14:01:00", "14:03:00", true),
@@ -1436,7 +1463,7 @@ test "someone who came back counts until they're next posted as going home" with
       ("14:13:00", "14:20:01", true),
       ("14:25:00", "14:26:00", true),
     )
-    expect stay(station.bo, call, from, until).status() == 200
+    must_stay(station.bo, call, from, until)
     expect if is_ready {
       station.is_ready_at(call, "14:20:00")
     } else {
@@ -1450,8 +1477,8 @@ test "a return extends no wait, and a departure doesn't extend the time for a re
   with_server(() => {
     station = Station.open_with_tanker()
     first = station.page("13:30:00")
-    expect station.depart(first, "13:34:00", ["ann", "chief"]).status() == 200
-    expect station.come_back(first, "14:29:00").status() == 200
+    station.must_depart(first, "13:34:00", ["ann", "chief"])
+    station.must_return(first, "14:29:00")
     call = station.page("14:00:00", ["tanker"])
     other = station.keep_bo_out(call)
     expect station.status_if_bo_is_back(call, other, "2027-02-25T14:00:00Z") == "never_ready"
@@ -1460,7 +1487,7 @@ test "a return extends no wait, and a departure doesn't extend the time for a re
 
     // This one counts as waiting until 14:35, but it was paged over 30 minutes before the return.
     earlier = station.page("13:45:00", ["tanker", "van"])
-    expect station.depart(earlier, "14:05:00", ["tom"], "van").status() == 200
+    station.must_depart(earlier, "14:05:00", ["tom"], "van")
     expect station.is_never_ready(earlier, (3_000, 0))
   })
 }
@@ -1471,10 +1498,10 @@ test "a return isn't one of a member's five stays" with scenarios {
     _ = station.send_engine(back: "14:10:00")
     call = station.page_tanker()
     for minute in 20..25 {
-      expect stay(station.bo, call, "14:{minute}:00", "14:{minute}:30").status() == 200
+      must_stay(station.bo, call, "14:{minute}:00", "14:{minute}:30")
     }
 
-    expect is_refused(stay(station.bo, call, "14:25:00", "14:25:30"), 409, "too_many")
+    expect is_refused(post_stay(station.bo, call, "14:25:00", "14:25:30"), 409, "too_many")
   })
 }
 
@@ -1486,12 +1513,12 @@ test "crews that come back in the same second are seated alike, whichever call i
     riders: List<Text> = each(["ann", "bo"], ["bo", "ann"])
     paths = riders.map(_ => station.page("13:30:00", ["van"]))
     for i, path in paths {
-      expect station.depart(path, "13:34:00", riders[i..i + 1], "van").status() == 200
+      station.must_depart(path, "13:34:00", riders[i..i + 1], "van")
     }
 
     statuses = simulate(
       only: [],
-      () => tasks.map_index(2, i => station.come_back(paths[i], "14:10:00", "van").status()),
+      () => tasks.map_index(2, i => station.post_return(paths[i], "14:10:00", "van").status()),
     )
     expect statuses == [200, 200] and station.is_ready_at(call, "14:10:00")
     expect station.readiness(call).text_at("seating.0.member") == "ann"
@@ -1502,10 +1529,10 @@ test "crews that come back in the same second are seated alike, whichever call i
 // was paged at 14:00. Returns the paths of the call that Bo rode and of the one that's waiting.
 fn Station.bring_bo_back(self) -> (Text, Text) {
   (ridden, waiting) = (@page("13:30:00"), @page_tanker())
-  expect @depart(ridden, "13:34:00", ["bo"]).status() == 200
-  expect @come_back(ridden, "14:10:00").status() == 200
-  expect @close(ridden, "15:00:00").status() == 200
-  arrive(add_member(@chief, "cy"), waiting, "14:20:00")
+  @must_depart(ridden, "13:34:00", ["bo"])
+  @must_return(ridden, "14:10:00")
+  @must_close(ridden, "15:00:00")
+  must_arrive(add_member(@chief, "cy"), waiting, "14:20:00")
   (ridden, waiting)
 }
 
@@ -1515,12 +1542,12 @@ test "going home from the call that they rode ends the stay that someone's retur
     station = Station.open_with_tanker()
     (ridden, waiting) = station.bring_bo_back()
     for time in ["14:12:00", "14:10:00", "14:20:00"] {
-      expect stay(station.bo, ridden, "13:32:00", time).status() == 200
+      must_stay(station.bo, ridden, "13:32:00", time)
       expect station.is_never_ready(waiting, (1_800, 0))
     }
 
     for time in ["14:09:59", "14:20:01"] {
-      expect stay(station.bo, ridden, "13:32:00", time).status() == 200
+      must_stay(station.bo, ridden, "13:32:00", time)
       expect station.is_ready_at(waiting, "14:20:00")
     }
   })
@@ -1532,17 +1559,18 @@ test "each return begins its own stay, which going home from some other call doe
     station = Station.open_with_tanker()
     (ridden, waiting) = station.bring_bo_back()
     other = station.page("14:11:00", ["van"])
-    expect stay(station.bo, other, "14:11:00", "14:12:00").status() == 200
+    must_stay(station.bo, other, "14:11:00", "14:12:00")
     expect station.is_ready_at(waiting, "14:20:00")
 
-    expect stay(station.bo, ridden, "13:32:00", "14:12:00").status() == 200
-    expect station.depart(other, "14:15:00", ["bo"], "van").status() == 200
-    expect station.come_back(other, "14:25:00", "van").status() == 200
+    must_stay(station.bo, ridden, "13:32:00", "14:12:00")
+    station.must_depart(other, "14:15:00", ["bo"], "van")
+    station.must_return(other, "14:25:00", "van")
     expect station.is_ready_at(waiting, "14:25:00")
   })
 }
 
-fn go_home(member: TestClient, call: Str, time: Str) -> Reply {
+// This sends only `left_at`.
+fn post_leaving(member: TestClient, call: Str, time: Str) -> Reply {
   member.post("{call}/arrivals", json.object().put("left_at", on_wednesday(time)).finish())
 }
 
@@ -1572,10 +1600,14 @@ test "someone who is there by a return or a departure can post just that they we
     station = Station.open_with_tanker()
     (ridden, waiting) = station.bring_bo_back()
     (call, since) = each((copy waiting, "14:10:00"), (copy ridden, "13:34:00"))
-    expect station.refuses(409, "out_of_order", () => go_home(station.dispatch, call, "14:12:00"))
-    expect station.refuses(409, "out_of_order", () => go_home(station.bo, call, since))
+    expect station.refuses(
+      409,
+      "out_of_order",
+      () => post_leaving(station.dispatch, call, "14:12:00"),
+    )
+    expect station.refuses(409, "out_of_order", () => post_leaving(station.bo, call, since))
 
-    gone = go_home(station.bo, call, "14:12:00")
+    gone = post_leaving(station.bo, call, "14:12:00")
     expect gone.status() == 200 and gone.text_at("at") == on_wednesday(since)
     expect station.ann.get("{call}/arrivals").json_at("arrivals.0") == gone.body
     expect station.is_never_ready(waiting, (1_800, 0))
@@ -1604,7 +1636,7 @@ test "going home doesn't change who is shown in a seat before then" with scenari
     call = station.page("14:00:00", ["van"])
     before = station.readiness(call)
     expect before.text_at("seating.0.member") == "ann"
-    expect go_home(station.bo, call, "14:12:00").status() == 200
+    expect post_leaving(station.bo, call, "14:12:00").status() == 200
     expect station.readiness(call).body == before.body
   })
 }
@@ -1615,14 +1647,14 @@ test "a return in the second of someone's arrival doesn't change a seating from 
     station = Station.open()
     (first, second) = (station.page("13:00:00", ["van"]), station.page("13:30:00", ["van"]))
     call = station.page("14:00:00", ["van"])
-    expect station.depart(first, "13:05:00", ["ann", "bo"], "van").status() == 200
-    expect station.come_back(first, "14:02:00", "van").status() == 200
-    expect station.depart(second, "14:06:00", ["bo"], "van").status() == 200
-    expect station.close(second, "14:10:00").status() == 200
-    arrive(station.bo, call, "14:10:00")
+    station.must_depart(first, "13:05:00", ["ann", "bo"], "van")
+    station.must_return(first, "14:02:00", "van")
+    station.must_depart(second, "14:06:00", ["bo"], "van")
+    station.must_close(second, "14:10:00")
+    must_arrive(station.bo, call, "14:10:00")
 
     before = station.readiness(call)
-    expect station.come_back(second, "14:10:00", "van").status() == 200
+    station.must_return(second, "14:10:00", "van")
     expect station.readiness(call).body == before.body
   })
 }
@@ -1631,11 +1663,15 @@ test "nobody else can post just that they went home, even if their clock is fast
   with_server(() => {
     station = Station.open_with_tanker()
     (ridden, waiting) = station.bring_bo_back()
-    expect go_home(station.bo, ridden, "14:12:00").status() == 200
+    expect post_leaving(station.bo, ridden, "14:12:00").status() == 200
     set_clock(on_wednesday("14:40:00"))
-    expect station.refuses(409, "out_of_order", () => go_home(station.ann, waiting, "14:40:50"))
-    expect station.refuses(409, "out_of_order", () => go_home(station.bo, waiting, "14:12:01"))
-    expect go_home(station.bo, waiting, "14:12:00").text_at("at") == on_wednesday("14:10:00")
+    expect station.refuses(
+      409,
+      "out_of_order",
+      () => post_leaving(station.ann, waiting, "14:40:50"),
+    )
+    expect station.refuses(409, "out_of_order", () => post_leaving(station.bo, waiting, "14:12:01"))
+    expect post_leaving(station.bo, waiting, "14:12:00").text_at("at") == on_wednesday("14:10:00")
   })
 }
 
@@ -1643,10 +1679,10 @@ test "nobody else can post just that they went home, even if their clock is fast
 // 14:40. Returns the call's path.
 fn Station.turn_out_engine(self) -> Text {
   call = @page("14:00:00")
-  arrive(@ann, call, "14:02:00")
-  arrive(@bo, call, "14:03:00")
-  expect @depart(call, "14:06:00", ["bo", "ann"]).status() == 200
-  expect @come_back(call, "14:40:00").status() == 200
+  must_arrive(@ann, call, "14:02:00")
+  must_arrive(@bo, call, "14:03:00")
+  @must_depart(call, "14:06:00", ["bo", "ann"])
+  @must_return(call, "14:40:00")
   call
 }
 
@@ -1664,12 +1700,12 @@ test "saying that you're back from the trip doesn't erase your first arrival" wi
     expect station.seconds_to_ready(call) == 180 and station.outcome(300) == "met"
 
     if each(true, false) {
-      arrive(station.bo, call, "14:06:00")
+      must_arrive(station.bo, call, "14:06:00")
       expect station.seconds_to_ready(call) == 360
       expect station.refuses(409, "out_of_order", () => post_arrival(station.bo, call, "14:06:01"))
     } else {
-      expect go_home(station.bo, call, "14:41:00").status() == 200
-      arrive(station.bo, call, "14:50:00")
+      expect post_leaving(station.bo, call, "14:41:00").status() == 200
+      must_arrive(station.bo, call, "14:50:00")
       expect station.arrivals(call) == ["ann", "bo", "bo"] and station.seconds_to_ready(call) == 180
     }
   })
@@ -1681,11 +1717,11 @@ test "an arrival can't be moved past a departure on another call, but can be del
     station = Station.open_with_tanker()
     _ = station.turn_out_engine()
     other = station.page("14:01:00", ["tanker"])
-    arrive(station.bo, other, "14:03:00")
+    must_arrive(station.bo, other, "14:03:00")
     expect station.refuses(409, "out_of_order", () => post_arrival(station.bo, other, "14:40:00"))
 
     expect station.bo.delete("{other}/arrivals/bo").status() == 204
-    arrive(station.bo, other, "14:40:00")
+    must_arrive(station.bo, other, "14:40:00")
   })
 }
 
@@ -1730,7 +1766,7 @@ test "a return needs its time from an hour after the close, or a day after the d
   with_server(() => {
     station = Station.open_with_tanker()
     call = station.page("13:30:00")
-    expect station.depart(call, "13:34:00", ["bo", "ann"]).status() == 200
+    station.must_depart(call, "13:34:00", ["bo", "ann"])
     (closed, now, is_in_time) = each<(Str?, Str, Bool)>(
       ("14:10:00", "2027-02-24T15:10:00Z", true),
       ("14:10:00", "2027-02-24T15:10:01Z", false),
@@ -1738,7 +1774,7 @@ test "a return needs its time from an hour after the close, or a day after the d
       (none, "2027-02-25T13:34:01Z", false),
     )
 
-    if closed is some(time) { expect station.close(call, time).status() == 200 }
+    if closed is some(time) { station.must_close(call, time) }
     set_clock(now)
     path = "{call}/returns"
     expect if is_in_time {
@@ -1753,7 +1789,7 @@ test "a return that's posted days late needs its time, but a correction doesn't"
   with_server(() => {
     station = Station.open_with_tanker()
     call = station.page("13:30:00")
-    expect station.depart(call, "13:34:00", ["bo", "ann"]).status() == 200
+    station.must_depart(call, "13:34:00", ["bo", "ann"])
 
     // A close that's just as late doesn't make the return a prompt one.
     expect station.dispatch.post("{call}/close", each(event_at("14:10:00").finish(), "\{}"))
@@ -1762,7 +1798,7 @@ test "a return that's posted days late needs its time, but a correction doesn't"
     path = "{call}/returns"
     expect station.refuses(400, "bad_time", () => station.dispatch.post(path, untimed_return))
 
-    expect station.come_back(call, "14:10:00").status() == 200
+    station.must_return(call, "14:10:00")
     expect station.dispatch.post(path, untimed_return).text_at("vehicles.0.returned_at")
       == on_wednesday("14:10:00")
   })
@@ -1772,7 +1808,9 @@ test "a page with the wrong year takes no departure or arrival of today's" with 
   with_server(() => {
     station = Station.open_with_tanker()
     call = station.page_at(moment("2026-02-24T14:00:00Z"))
-    expect station.refuses(400, "bad_time", () => station.depart(call, "14:06:00", ["bo", "ann"]))
+    expect station.refuses(400, "bad_time", () => station.post_departure(call, "14:06:00", [
+      "bo", "ann",
+    ]))
     expect station.refuses(400, "bad_time", () => station.bo.post("{call}/arrivals", `{}`))
     expect station.is_never_ready(call, (1_800, 0))
   })
@@ -1785,7 +1823,7 @@ test "an arrival is up to 6 hours before the page, and it or a departure under 2
     Station { dispatch, ann, bo, .. } = station
     call = station.page("14:00:00")
     expect station.refuses(400, "bad_time", () => post_arrival(ann, call, "07:59:59"))
-    arrive(ann, call, "08:00:00")
+    must_arrive(ann, call, "08:00:00")
     expect station.refuses(
       400,
       "bad_time",
@@ -1867,7 +1905,12 @@ fn maybe_near_a_limit(edit rng: random.Rng, now: Int, ages: [Int]) -> Int? {
 }
 
 // Posts the event, and returns the record that the model has after it.
-fn Station.post_event(self, call: Str, record: model.Record, edit rng: random.Rng) -> model.Record {
+fn Station.compare_event(
+  self,
+  call: Str,
+  record: model.Record,
+  edit rng: random.Rng,
+) -> model.Record {
   now = Clock.now().seconds() + 1
   wait(Moment.from_seconds(now) + 200ms - Clock.now())
   event = model.Event.all[rng.below(3)]
@@ -1906,7 +1949,7 @@ test "whatever dispatch posts, and however late, each reply and the call's times
       call = station.page_at(Moment.from_seconds(paged))
       var record = model.Record { paged }
       for _ in 0..8 {
-        record = station.post_event(call, record, edit rng)
+        record = station.compare_event(call, record, edit rng)
         shown = station.ann.get(call)
         expect shown.json_at("vehicles.0.departed_at") == timestamp_json(record.left)
         expect shown.json_at("vehicles.0.returned_at") == timestamp_json(record.back)
@@ -1919,7 +1962,7 @@ test "whatever dispatch posts, and however late, each reply and the call's times
 }
 
 // Posts one of the model's calls through the routes, and returns its path.
-fn Station.post_incident(self, world: World, incident: Incident) -> Text {
+fn Station.add_incident(self, world: World, incident: Incident) -> Text {
   trucks = List.filled_by(incident.trucks.size, t => "truck{t}")
   for t, truck in incident.trucks {
     seats = List.filled_by(
@@ -1975,7 +2018,7 @@ test "a station that's posted through the routes has the model's ready times, af
       station.qualify(license.person, license.skill, "{from}", "{through}")
     }
 
-    paths = world.calls.map(incident => station.post_incident(world, incident))
+    paths = world.calls.map(incident => station.add_incident(world, incident))
     power_loss()
     start([])
 
@@ -1999,8 +2042,8 @@ test "a correction or a withdrawal changes just its own record, and outlasts a p
     Station { dispatch, training, ann, bo, .. } = station
     (call, other, mistake) =
       (station.page("14:00:00"), station.page("15:00:00"), station.page("16:00:00"))
-    for path in [call, other, mistake] { arrive(ann, path, "14:01:00") }
-    for path in [call, other] { arrive(bo, path, "14:02:00") }
+    for path in [call, other, mistake] { must_arrive(ann, path, "14:01:00") }
+    for path in [call, other] { must_arrive(bo, path, "14:02:00") }
     station.qualify("ann", "pump")
     station.qualify("bo", "driver")
     expect station.readiness(call).text_at("status") == "ready"
@@ -2008,11 +2051,11 @@ test "a correction or a withdrawal changes just its own record, and outlasts a p
     held = "/members/bo/qualifications"
     expect training.delete("{held}/{ann.get(held).text_at("qualifications.0.id")}").status() == 204
     expect ann.post("{call}/arrivals", `{"left_at":"2027-02-24T14:30:00Z"}`).status() == 200
-    arrive(ann, call, "14:01:30")
+    must_arrive(ann, call, "14:01:30")
     expect bo.delete("{other}/arrivals/bo").status() == 204
     expect dispatch.delete(mistake).status() == 204
-    expect station.depart(call, "14:05:00", ["bo"]).status() == 200
-    expect station.come_back(call, "14:40:00").status() == 200
+    station.must_depart(call, "14:05:00", ["bo"])
+    station.must_return(call, "14:40:00")
     expect dispatch.post("{call}/departures", `{"vehicle":"engine","crew":["chief"]}`).status()
       == 200
     expect dispatch.post("{call}/returns", `{"vehicle":"engine"}`).status() == 200
@@ -2041,9 +2084,9 @@ test "whatever fails, what was acknowledged is kept, and a retry doesn't post a 
     pager = station.dispatch.with_header("idempotency-key", "second-call")
     replies = simulate(() => tasks.map_index(4, i => match i {
       0 => station.ann.post("{call}/arrivals", event_at("14:02:00").finish())
-      1 => station.depart(call, "14:05:00", ["bo"])
+      1 => station.post_departure(call, "14:05:00", ["bo"])
       2 => pager.post("/calls", `{"vehicles":["van"]}`)
-      else => station.stand_down(call, "14:06:00", "van")
+      else => station.post_stand_down(call, "14:06:00", "van")
     }))
 
     if replies[0].end is :status(200) {
@@ -2084,11 +2127,11 @@ fn set_up_people(name: Str) -> Customer {
   expect officer.put("/vehicles/{name}-spare", engine).status() == 200
   station.qualify(name, "driver")
   call = station.page("14:00:00", ["{name}-engine", "{name}-spare"])
-  arrive(member, call, "14:02:00")
-  expect station.depart(call, "14:05:00", [name], "{name}-engine").status() == 200
-  expect station.come_back(call, "14:30:00", "{name}-engine").status() == 200
-  expect station.stand_down(call, "14:06:00", "{name}-spare").status() == 200
-  expect station.close(call, "14:40:00").status() == 200
+  must_arrive(member, call, "14:02:00")
+  station.must_depart(call, "14:05:00", [name], "{name}-engine")
+  station.must_return(call, "14:30:00", "{name}-engine")
+  station.must_stand_down(call, "14:06:00", "{name}-spare")
+  station.must_close(call, "14:40:00")
 
   Customer {
     people: [officer, member],
