@@ -140,7 +140,9 @@ test "a training officer records and withdraws dated qualifications" with scenar
   })
 }
 
-// A station with an engine and a van, where Ann and Bo are members with no qualifications yet.
+// A station where Ann and Bo are members with no qualifications yet. Dee is dispatch, and Tom is
+// the training officer. Its engine and its tanker each need a driver and one other, and its van
+// needs anyone.
 data Station {
   chief: TestClient,
   dispatch: TestClient,
@@ -152,6 +154,7 @@ data Station {
 fn Station.open() -> Station {
   chief = log_in("chief")
   expect chief.put("/vehicles/engine", engine).status() == 200
+  expect chief.put("/vehicles/tanker", engine).status() == 200
   expect chief.put("/vehicles/van", `{"seats":[{"name":"crew"}]}`).status() == 200
   Station {
     chief,
@@ -162,16 +165,28 @@ fn Station.open() -> Station {
   }
 }
 
+// Bo is its only driver.
+fn Station.open_with_driver() -> Station {
+  station = Station.open()
+  station.qualify("bo", "driver")
+  station
+}
+
 // A time, in UTC, on a Wednesday shortly before the tests' clock starts. The station's
 // clocks are an hour ahead.
 fn on_wednesday(time: Str) -> Text { "2027-02-24T{time}Z" }
+
+// The hours report's row for a page from 14:00 to 14:59 on that day, which is 15:00 at the station.
+// The rows begin at midnight on Monday morning, two days earlier.
+const page_hour = "hours.{2 * 24 + 15}"
 
 fn event_at(time: Str) -> json.Writer { json.object().put("at", on_wednesday(time)) }
 
 fn moment(text: Str) -> Moment { time.parse(text) else panic("that's a time") }
 
-// This moves the server's clock and not the test's, so a test can only call it once.
-fn set_clock(to: Str) { move_clock(moment(to) - Clock.now()) }
+// This moves the server's clock and not the test's, so a test can only call it once. The move
+// is rounded down to a whole millisecond, so without the extra one it could end just short of `to`.
+fn set_clock(to: Str) { move_clock(moment(to) + 1ms - Clock.now()) }
 
 // Opens the station late on that Wednesday, when none of the day's calls has lapsed.
 fn Station.open_on_wednesday() -> Station {
@@ -590,8 +605,7 @@ fn Station.status_if_bo_is_back(self, call: Str, other: Str, at: Str) -> Text {
 
 test "a call is judged for a day after its page, or after its latest departure" with scenarios {
   with_server(() => {
-    station = Station.open()
-    station.qualify("bo", "driver")
+    station = Station.open_with_driver()
     call = station.page("14:00:00", ["engine", "van"])
     other = station.keep_bo_out(call)
     for member in [station.ann, station.chief] { must_arrive(member, call, "14:02:00") }
@@ -606,8 +620,7 @@ test "a call is judged for a day after its page, or after its latest departure" 
 
 test "two vehicles can't share a person, though each could have left alone" with scenarios {
   with_server(() => {
-    station = Station.open()
-    station.qualify("bo", "driver")
+    station = Station.open_with_driver()
     call = station.page("14:00:00", ["engine", "van"])
     must_arrive(station.bo, call, "14:01:00")
     must_arrive(station.ann, call, "14:02:00")
@@ -624,8 +637,7 @@ test "two vehicles can't share a person, though each could have left alone" with
 
 test "a vehicle isn't ready alone with people who have left on another" with scenarios {
   with_server(() => {
-    station = Station.open()
-    station.qualify("bo", "driver")
+    station = Station.open_with_driver()
     call = station.page("14:00:00", ["engine", "van"])
     must_arrive(station.bo, call, "14:01:00")
     station.must_depart(call, "14:02:00", ["bo"], "van")
@@ -644,8 +656,7 @@ test "a vehicle isn't ready alone with people who have left on another" with sce
 
 test "closing a call doesn't bring a spare rider back to crew its other vehicle" with scenarios {
   with_server(() => {
-    station = Station.open()
-    station.qualify("bo", "driver")
+    station = Station.open_with_driver()
     call = station.page("14:00:00", ["engine", "van"])
     station.must_depart(call, "14:05:00", ["ann", "bo", "chief"])
     station.must_close(call, "15:00:00")
@@ -675,12 +686,13 @@ test "the chief reads readiness by the station's hour of the week" with scenario
     report = station.chief.get("/reports/hours")
     expect report.int_at("calls") == 3 and report.int_at("still_waiting") == 1
     expect report.int_at("hours.size") == 168
-    hour = "hours.{2 * 24 + 15}"
-    expect report.text_at("{hour}.day") == "wednesday" and report.int_at("{hour}.hour") == 15
-    expect report.int_at("{hour}.calls") == 3 and report.int_at("{hour}.never_ready") == 1
-    expect report.int_at("{hour}.median_seconds_to_ready") == 360
-    expect report.int_at("{hour}.longest_seconds_to_ready") == 420
-    expect report.json_at("{hour}.held_up.missing_skills") == `[{"skill":"driver","seconds":960}]`
+    expect report.text_at("{page_hour}.day") == "wednesday"
+      and report.int_at("{page_hour}.hour") == 15
+    expect report.int_at("{page_hour}.calls") == 3 and report.int_at("{page_hour}.never_ready") == 1
+    expect report.int_at("{page_hour}.median_seconds_to_ready") == 360
+    expect report.int_at("{page_hour}.longest_seconds_to_ready") == 420
+    expect report.json_at("{page_hour}.held_up.missing_skills")
+      == `[{"skill":"driver","seconds":960}]`
   })
 }
 
@@ -727,7 +739,7 @@ test "the chief sees which one qualification would have saved the most minutes" 
 
     // The promised minutes are just what a backdated qualification takes off the waits.
     station.qualify("chief", "driver")
-    expect station.chief.get("/reports/hours").int_at("hours.63.longest_seconds_to_ready") == 120
+    expect station.chief.get("/reports/hours").int_at("{page_hour}.longest_seconds_to_ready") == 120
     expect station.chief.get("/reports/training").json_at("best") == "null"
   })
 }
@@ -735,8 +747,7 @@ test "the chief sees which one qualification would have saved the most minutes" 
 test "of two qualifications that save as long, the one that completes a crew is best"
     with scenarios {
   with_server(() => {
-    station = Station.open()
-    station.qualify("bo", "driver")
+    station = Station.open_with_driver()
 
     // Ann or the chief could have driven 99 seconds before Bo came.
     slow = station.page("14:00:00")
@@ -812,7 +823,7 @@ test "a call that nobody closes has failed once it lapses, and counts in both re
       expect report.int_at("calls") == 1 and report.int_at("still_waiting") == 0
     }
 
-    expect hours.int_at("hours.63.never_ready") == 1
+    expect hours.int_at("{page_hour}.never_ready") == 1
     expect station.savings() == ["ann driver 1620", "cy driver 1620"]
     for i in 0..2 {
       expect training.int_at("qualifications.{i}.calls_completed") == 1
@@ -1014,8 +1025,8 @@ test "a call whose vehicles are all stood down before it has a crew isn't a fail
     expect shown.json_at("ready_at") == "null" and shown.json_at("seating") == "null"
 
     hours = station.chief.get("/reports/hours")
-    expect hours.int_at("hours.63.calls") == 1 and hours.int_at("hours.63.stood_down") == 1
-    expect hours.int_at("hours.63.never_ready") == 0
+    expect hours.int_at("{page_hour}.calls") == 1 and hours.int_at("{page_hour}.stood_down") == 1
+    expect hours.int_at("{page_hour}.never_ready") == 0
     expect station.savings() == ["ann driver 120", "cy driver 120"]
     training = station.chief.get("/reports/training")
     for i in 0..2 {
@@ -1037,7 +1048,7 @@ test "a stand-down extends neither the 30 minutes nor the 24 hours" with scenari
       expect station.dispatch.post("{call}/stand-downs", body).status() == 200
       expect station.readiness(call).text_at("status") == status
       expect station.held_up(call) == (180, 1_620)
-      expect station.chief.get("/reports/hours").int_at("hours.63.{status}") == 1
+      expect station.chief.get("/reports/hours").int_at("{page_hour}.{status}") == 1
     }
   })
 }
@@ -1224,8 +1235,7 @@ fn Station.arrivals(self, call: Str) -> List<Text> {
 
 test "someone who goes home and comes back counts again, and not in between" with scenarios {
   with_server(() => {
-    station = Station.open()
-    station.qualify("bo", "driver")
+    station = Station.open_with_driver()
     call = station.page("14:00:00")
     must_stay(station.bo, call, "14:01:00", "14:03:00")
     must_arrive(station.ann, call, "14:05:00")
@@ -1267,8 +1277,7 @@ test "a member has up to five stays, which are in order and are deleted together
 
 test "someone who has gone home is back as soon as they post again" with scenarios {
   with_server(() => {
-    station = Station.open()
-    station.qualify("bo", "driver")
+    station = Station.open_with_driver()
     call = station.page("14:00:00")
     must_stay(station.bo, call, "14:01:00", "14:03:00")
     must_arrive(station.ann, call, "14:05:00")
@@ -1301,14 +1310,6 @@ test "a return that the member and dispatch post at once is one stay" with scena
   })
 }
 
-// Bo is the only driver, and a tanker has the engine's seats.
-fn Station.open_with_tanker() -> Station {
-  station = Station.open()
-  expect station.chief.put("/vehicles/tanker", engine).status() == 200
-  station.qualify("bo", "driver")
-  station
-}
-
 // Pages the engine at 13:30, which leaves with Bo and Ann at 13:34. It's closed at 15:00. Returns
 // the call's path.
 fn Station.send_engine(self, back: Str?) -> Text {
@@ -1336,7 +1337,7 @@ fn Station.is_never_ready(self, call: Str, held_up: (Int, Int)) -> Bool {
 
 test "a crew that comes back counts for a waiting call, whichever was posted first" with scenarios {
   with_server(() => {
-    station = Station.open_with_tanker()
+    station = Station.open_with_driver()
     is_return_first = each(true, false)
     if is_return_first { _ = station.send_engine(back: "14:10:00") }
     call = station.page_tanker()
@@ -1356,13 +1357,13 @@ test "a crew that comes back counts for a waiting call, whichever was posted fir
     expect figures(station.turnout("target=600"), "total") == "2 2 0 0 100.0 420 840 0"
     expect figures(station.turnout("target=599"), "total") == "2 1 1 0 50.0 420 840 0"
     expect station.best(599) == "null"
-    expect station.chief.get("/reports/hours").int_at("hours.63.median_seconds_to_ready") == 600
+    expect station.chief.get("/reports/hours").int_at("{page_hour}.median_seconds_to_ready") == 600
   })
 }
 
 test "a wait for a driver ends when one comes back, and so do its savings" with scenarios {
   with_server(() => {
-    station = Station.open_with_tanker()
+    station = Station.open_with_driver()
     _ = station.send_engine(back: "14:10:00")
     call = station.page_tanker()
     must_arrive(add_member(station.chief, "cy"), call, "14:02:00")
@@ -1378,7 +1379,7 @@ test "a wait for a driver ends when one comes back, and so do its savings" with 
 
 test "a return counts from the second of the page, until 30 minutes after it" with scenarios {
   with_server(() => {
-    station = Station.open_with_tanker()
+    station = Station.open_with_driver()
     (first, call) = (station.send_engine(back: "14:10:00"), station.page_tanker())
     for (time, seconds) in [("14:00:00", 0), ("14:29:59", 1_799)] {
       station.must_return(first, time)
@@ -1395,7 +1396,7 @@ test "a return counts from the second of the page, until 30 minutes after it" wi
 
 test "a close isn't a return, and a return that's deleted no longer counts" with scenarios {
   with_server(() => {
-    station = Station.open_with_tanker()
+    station = Station.open_with_driver()
     (first, call) = (station.send_engine(back: none), station.page_tanker())
     station.must_close(first, "14:10:00")
     expect station.is_never_ready(call, (1_800, 0))
@@ -1411,7 +1412,7 @@ test "a close isn't a return, and a return that's deleted no longer counts" with
 
 test "correcting a crew changes who came back" with scenarios {
   with_server(() => {
-    station = Station.open_with_tanker()
+    station = Station.open_with_driver()
     _ = add_member(station.chief, "cy")
     (first, call) = (station.send_engine(back: "14:10:00"), station.page_tanker())
     station.must_depart(first, "13:34:00", ["ann", "cy"])
@@ -1432,7 +1433,7 @@ test "correcting a crew changes who came back" with scenarios {
 
 test "a later arrival doesn't undo a return, and is the only one that's listed" with scenarios {
   with_server(() => {
-    station = Station.open_with_tanker()
+    station = Station.open_with_driver()
     _ = station.send_engine(back: "14:10:00")
     call = station.page_tanker()
     must_arrive(station.bo, call, "14:13:00")
@@ -1447,7 +1448,7 @@ test "a later arrival doesn't undo a return, and is the only one that's listed" 
 
 test "someone who came back counts until they're next posted as going home" with scenarios {
   with_server(() => {
-    station = Station.open_with_tanker()
+    station = Station.open_with_driver()
     first = station.page("13:30:00", ["van"])
     station.must_depart(first, "13:34:00", ["bo"], "van")
     station.must_return(first, "14:10:00", "van")
@@ -1475,7 +1476,7 @@ test "someone who came back counts until they're next posted as going home" with
 test "a return extends no wait, and a departure doesn't extend the time for a return"
     with scenarios {
   with_server(() => {
-    station = Station.open_with_tanker()
+    station = Station.open_with_driver()
     first = station.page("13:30:00")
     station.must_depart(first, "13:34:00", ["ann", "chief"])
     station.must_return(first, "14:29:00")
@@ -1494,7 +1495,7 @@ test "a return extends no wait, and a departure doesn't extend the time for a re
 
 test "a return isn't one of a member's five stays" with scenarios {
   with_server(() => {
-    station = Station.open_with_tanker()
+    station = Station.open_with_driver()
     _ = station.send_engine(back: "14:10:00")
     call = station.page_tanker()
     for minute in 20..25 {
@@ -1539,7 +1540,7 @@ fn Station.bring_bo_back(self) -> (Text, Text) {
 test "going home from the call that they rode ends the stay that someone's return began"
     with scenarios {
   with_server(() => {
-    station = Station.open_with_tanker()
+    station = Station.open_with_driver()
     (ridden, waiting) = station.bring_bo_back()
     for time in ["14:12:00", "14:10:00", "14:20:00"] {
       must_stay(station.bo, ridden, "13:32:00", time)
@@ -1556,7 +1557,7 @@ test "going home from the call that they rode ends the stay that someone's retur
 test "each return begins its own stay, which going home from some other call doesn't end"
     with scenarios {
   with_server(() => {
-    station = Station.open_with_tanker()
+    station = Station.open_with_driver()
     (ridden, waiting) = station.bring_bo_back()
     other = station.page("14:11:00", ["van"])
     must_stay(station.bo, other, "14:11:00", "14:12:00")
@@ -1597,7 +1598,7 @@ fn Station.refuses(self, status: Int, code: Str, post: fn() -> Reply) -> Bool {
 test "someone who is there by a return or a departure can post just that they went home"
     with scenarios {
   with_server(() => {
-    station = Station.open_with_tanker()
+    station = Station.open_with_driver()
     (ridden, waiting) = station.bring_bo_back()
     (call, since) = each((copy waiting, "14:10:00"), (copy ridden, "13:34:00"))
     expect station.refuses(
@@ -1616,7 +1617,7 @@ test "someone who is there by a return or a departure can post just that they we
 
 test "a leaving that the member and dispatch post at once is one stay" with scenarios {
   with_server(() => {
-    station = Station.open_with_tanker()
+    station = Station.open_with_driver()
     (_, waiting) = station.bring_bo_back()
     body = json.object().put("member", "bo").put("left_at", on_wednesday("14:12:00")).finish()
     since = simulate(only: [], () => tasks.map_index(2, i => {
@@ -1631,7 +1632,7 @@ test "a leaving that the member and dispatch post at once is one stay" with scen
 
 test "going home doesn't change who is shown in a seat before then" with scenarios {
   with_server(() => {
-    station = Station.open_with_tanker()
+    station = Station.open_with_driver()
     _ = station.send_engine(back: "14:10:00")
     call = station.page("14:00:00", ["van"])
     before = station.readiness(call)
@@ -1661,7 +1662,7 @@ test "a return in the second of someone's arrival doesn't change a seating from 
 
 test "nobody else can post just that they went home, even if their clock is fast" with scenarios {
   with_server(() => {
-    station = Station.open_with_tanker()
+    station = Station.open_with_driver()
     (ridden, waiting) = station.bring_bo_back()
     expect post_leaving(station.bo, ridden, "14:12:00").status() == 200
     set_clock(on_wednesday("14:40:00"))
@@ -1690,7 +1691,7 @@ fn Station.seconds_to_ready(self, call: Str) -> Int { @readiness(call).int_at("s
 
 test "saying that you're back from the trip doesn't erase your first arrival" with scenarios {
   with_server(() => {
-    station = Station.open_with_tanker()
+    station = Station.open_with_driver()
     call = station.turn_out_engine()
     for time in ["14:40:00", "14:06:01"] {
       expect station.refuses(409, "out_of_order", () => post_arrival(station.bo, call, time))
@@ -1714,7 +1715,7 @@ test "saying that you're back from the trip doesn't erase your first arrival" wi
 test "an arrival can't be moved past a departure on another call, but can be deleted"
     with scenarios {
   with_server(() => {
-    station = Station.open_with_tanker()
+    station = Station.open_with_driver()
     _ = station.turn_out_engine()
     other = station.page("14:01:00", ["tanker"])
     must_arrive(station.bo, other, "14:03:00")
@@ -1734,7 +1735,7 @@ fn Station.post_trip(self, call: Str, at: Str, returned_at: Str) -> Reply {
 
 test "a vehicle's second trip doesn't erase its first" with scenarios {
   with_server(() => {
-    station = Station.open_with_tanker()
+    station = Station.open_with_driver()
     (call, back) = (station.page("14:00:00", ["tanker"]), on_wednesday("15:40:00"))
     expect station.post_trip(call, "14:04:00", on_wednesday("14:40:00")).status() == 200
     for time in ["15:00:00", "14:40:00"] {
@@ -1764,7 +1765,7 @@ const untimed_return = `{"vehicle":"engine"}`
 test "a return needs its time from an hour after the close, or a day after the departure"
     with scenarios {
   with_server(() => {
-    station = Station.open_with_tanker()
+    station = Station.open_with_driver()
     call = station.page("13:30:00")
     station.must_depart(call, "13:34:00", ["bo", "ann"])
     (closed, now, is_in_time) = each<(Str?, Str, Bool)>(
@@ -1787,7 +1788,7 @@ test "a return needs its time from an hour after the close, or a day after the d
 
 test "a return that's posted days late needs its time, but a correction doesn't" with scenarios {
   with_server(() => {
-    station = Station.open_with_tanker()
+    station = Station.open_with_driver()
     call = station.page("13:30:00")
     station.must_depart(call, "13:34:00", ["bo", "ann"])
 
@@ -1806,7 +1807,7 @@ test "a return that's posted days late needs its time, but a correction doesn't"
 
 test "a page with the wrong year takes no departure or arrival of today's" with scenarios {
   with_server(() => {
-    station = Station.open_with_tanker()
+    station = Station.open_with_driver()
     call = station.page_at(moment("2026-02-24T14:00:00Z"))
     expect station.refuses(400, "bad_time", () => station.post_departure(call, "14:06:00", [
       "bo", "ann",
@@ -1819,7 +1820,7 @@ test "a page with the wrong year takes no departure or arrival of today's" with 
 test "an arrival is up to 6 hours before the page, and it or a departure under 24 hours after"
     with scenarios {
   with_server(() => {
-    station = Station.open_with_tanker()
+    station = Station.open_with_driver()
     Station { dispatch, ann, bo, .. } = station
     call = station.page("14:00:00")
     expect station.refuses(400, "bad_time", () => post_arrival(ann, call, "07:59:59"))
