@@ -5,29 +5,13 @@ import tasks
 import time
 import server/access_test { Customer }
 import server/request_search
-import server/scenarios {
-  Reply, TestClient, anonymous, as_user, kill, move_clock, power_loss, start, wait,
-}
+import server/scenarios { Reply, anonymous, kill, power_loss, start, wait }
 import ./model { Incident, Visit, World }
 import ./stations { real_moment }
-
-fn with_server(scenario: fn()) {
-  scenarios.run(
-    main,
-    settings: ["CHIEF_NAME=chief", "CHIEF_PASSWORD=chief password", "TIME_ZONE=Europe/Berlin"],
-    scenario,
-  )
-}
-
-fn log_in(name: Str) -> TestClient {
-  as_user(name)
-    .with_login(anonymous().post("/login", "name={name}&password={name}+password", :form))
-}
-
-fn add_member(chief: TestClient, name: Str, duties: [Text] = []) -> TestClient {
-  body = json.object().put("name", name).put("password", "{name} password").put("duties", duties)
-  expect chief.post("/members", body.finish()).status() == 201
-  log_in(name)
+import ./scenes/helpers {
+  Station, add_member, engine, event_at, figures, is_refused, log_in, moment, must_arrive,
+  must_stay, on_wednesday, page_hour, post_arrival, post_leaving, post_stay, rescue, set_clock,
+  with_server,
 }
 
 test "the first chief is added once, and only members see the roster" with scenarios {
@@ -102,8 +86,6 @@ test "a member changes their password, and a chief replaces a forgotten one" wit
   })
 }
 
-const engine = `{"seats":[{"name":"driver","skills":["driver"]},{"name":"crew"}]}`
-
 test "a chief says which seats each vehicle needs" with scenarios {
   with_server(() => {
     chief = log_in("chief")
@@ -139,84 +121,6 @@ test "a training officer records and withdraws dated qualifications" with scenar
     expect ann.get(path).int_at("qualifications.size") == 0
   })
 }
-
-// A station where Ann and Bo are members with no qualifications yet. Dee is dispatch, and Tom is
-// the training officer. Its engine and its tanker each need a driver and one other, and its van
-// needs anyone.
-data Station {
-  chief: TestClient,
-  dispatch: TestClient,
-  training: TestClient,
-  ann: TestClient,
-  bo: TestClient,
-}
-
-fn Station.open() -> Station {
-  chief = log_in("chief")
-  expect chief.put("/vehicles/engine", engine).status() == 200
-  expect chief.put("/vehicles/tanker", engine).status() == 200
-  expect chief.put("/vehicles/van", `{"seats":[{"name":"crew"}]}`).status() == 200
-  Station {
-    chief,
-    dispatch: add_member(chief, "dee", ["dispatch"]),
-    training: add_member(chief, "tom", ["training"]),
-    ann: add_member(chief, "ann"),
-    bo: add_member(chief, "bo"),
-  }
-}
-
-// Bo is its only driver.
-fn Station.open_with_driver() -> Station {
-  station = Station.open()
-  station.qualify("bo", "driver")
-  station
-}
-
-// A time, in UTC, on a Wednesday shortly before the tests' clock starts. The station's
-// clocks are an hour ahead.
-fn on_wednesday(time: Str) -> Text { "2027-02-24T{time}Z" }
-
-// The hours report's row for a page from 14:00 to 14:59 on that day, which is 15:00 at the station.
-// The rows begin at midnight on Monday morning, two days earlier.
-const page_hour = "hours.{2 * 24 + 15}"
-
-fn event_at(time: Str) -> json.Writer { json.object().put("at", on_wednesday(time)) }
-
-fn moment(text: Str) -> Moment { time.parse(text) else panic("that's a time") }
-
-// This moves the server's clock and not the test's, so a test can only call it once. The move
-// is rounded down to a whole millisecond, so without the extra one it could end just short of `to`.
-fn set_clock(to: Str) { move_clock(moment(to) + 1ms - Clock.now()) }
-
-// Opens the station late on that Wednesday, when none of the day's calls has lapsed.
-fn Station.open_on_wednesday() -> Station {
-  set_clock(on_wednesday("23:30:00"))
-  Station.open()
-}
-
-// Posts a call with this body, and returns its path, as each way of paging does.
-fn Station.page_with(self, body: Str) -> Text {
-  "/calls/{@dispatch.post("/calls", body).text_at("id")}"
-}
-
-fn Station.page_at(self, paged: Moment, vehicles: [Text] = ["engine"]) -> Text {
-  @page_with(json.object().put("at", paged).put("vehicles", vehicles).finish())
-}
-
-fn Station.page(self, time: Str, vehicles: [Text] = ["engine"]) -> Text {
-  @page_at(moment(on_wednesday(time)), vehicles)
-}
-
-fn Station.page_now(self) -> Text { @page_with(`{"vehicles":["engine"]}`) }
-
-// A `post_` helper returns the reply for the test to check. Its `must_` twin fails the test unless
-// the post is accepted.
-
-fn Station.post_close(self, call: Str, time: Str) -> Reply {
-  @dispatch.post("{call}/close", event_at(time).finish())
-}
-
-fn Station.must_close(self, call: Str, time: Str) { expect @post_close(call, time).status() == 200 }
 
 test "dispatch posts, closes and deletes calls, which are listed newest first" with scenarios {
   with_server(() => {
@@ -259,31 +163,6 @@ test "a call is shown as it was posted, and one with no time is paged now" with 
   })
 }
 
-fn Station.post_departure(
-  self,
-  call: Str,
-  time: Str,
-  crew: [Text],
-  vehicle: Str = "engine",
-) -> Reply {
-  @dispatch.post(
-    "{call}/departures",
-    event_at(time).put("vehicle", vehicle).put("crew", crew).finish(),
-  )
-}
-
-fn Station.must_depart(self, call: Str, time: Str, crew: [Text], vehicle: Str = "engine") {
-  expect @post_departure(call, time, crew, vehicle).status() == 200
-}
-
-fn Station.post_return(self, call: Str, time: Str, vehicle: Str = "engine") -> Reply {
-  @dispatch.post("{call}/returns", event_at(time).put("vehicle", vehicle).finish())
-}
-
-fn Station.must_return(self, call: Str, time: Str, vehicle: Str = "engine") {
-  expect @post_return(call, time, vehicle).status() == 200
-}
-
 test "a departure and its return are posted, corrected and withdrawn" with scenarios {
   with_server(() => {
     station = Station.open()
@@ -307,10 +186,6 @@ test "a departure and its return are posted, corrected and withdrawn" with scena
     expect station.dispatch.delete("{call}/departures/engine").json_at("vehicles.0.crew") == "null"
     expect station.dispatch.delete("{call}/departures/engine").status() == 404
   })
-}
-
-fn is_refused(reply: Reply, status: Int, code: Str) -> Bool {
-  reply.status() == status and reply.text_at("error") == code
 }
 
 const untimed_departure = `{"vehicle":"engine","crew":["bo","ann"]}`
@@ -371,21 +246,6 @@ test "of two departures that take the same person at once, one is refused" with 
     )
     expect statuses.sorted() == [200, 409]
   })
-}
-
-fn Station.post_stand_down(self, call: Str, time: Str, vehicle: Str = "engine") -> Reply {
-  @dispatch.post("{call}/stand-downs", event_at(time).put("vehicle", vehicle).finish())
-}
-
-fn Station.must_stand_down(self, call: Str, time: Str, vehicle: Str = "engine") {
-  expect @post_stand_down(call, time, vehicle).status() == 200
-}
-
-// Pages the engine at 14:00, and a ladder whose one seat needs `ladder`. Returns the call's path.
-fn Station.page_with_ladder(self) -> Text {
-  ladder = `{"seats":[{"name":"operator","skills":["ladder"]}]}`
-  expect @chief.put("/vehicles/ladder", ladder).status() == 200
-  @page("14:00:00", ["engine", "ladder"])
 }
 
 test "dispatch stands down a vehicle that hasn't left, between the page and the close"
@@ -455,14 +315,6 @@ test "of a departure and a stand-down for one vehicle at once, one is refused" w
   })
 }
 
-fn post_arrival(member: TestClient, call: Str, time: Str) -> Reply {
-  member.post("{call}/arrivals", event_at(time).finish())
-}
-
-fn must_arrive(member: TestClient, call: Str, time: Str) {
-  expect post_arrival(member, call, time).status() == 200
-}
-
 test "a member posts their own arrival, and only dispatch posts someone else's" with scenarios {
   with_server(() => {
     station = Station.open()
@@ -494,19 +346,6 @@ test "an arrival that's posted twice keeps its first time" with scenarios {
     expect station.ann.post(path, `{"left_at":"2027-03-01T09:09:00Z"}`).text_at("at") == arrived
   })
 }
-
-fn Station.qualify(
-  self,
-  name: Str,
-  skill: Str,
-  from: Str = "2027-01-01",
-  through: Str = "2027-12-31",
-) {
-  body = json.object().put("skill", skill).put("valid_from", from).put("valid_through", through)
-  expect @training.post("/members/{name}/qualifications", body.finish()).status() == 201
-}
-
-fn Station.readiness(self, call: Str) -> Reply { @ann.get("{call}/readiness") }
 
 test "a call is ready when the driver arrives, whatever happens to the vehicle later"
     with scenarios {
@@ -587,20 +426,6 @@ test "a call that nobody closed isn't made ready by a qualification from weeks l
     expect station.readiness(call).text_at("status") == "never_ready"
     expect station.chief.get("/reports/training").int_at("best.seconds_saved") == 1_800 - 120
   })
-}
-
-// Bo has an arrival for the call, but is out on another. Returns that one's path.
-fn Station.keep_bo_out(self, call: Str) -> Text {
-  other = @page("13:00:00", ["van"])
-  @must_depart(other, "13:05:00", ["bo"], "van")
-  must_arrive(@bo, call, "14:00:00")
-  other
-}
-
-fn Station.status_if_bo_is_back(self, call: Str, other: Str, at: Str) -> Text {
-  back = json.object().put("vehicle", "van").put("at", at)
-  expect @dispatch.post("{other}/returns", back.finish()).status() == 200
-  @readiness(call).text_at("status")
 }
 
 test "a call is judged for a day after its page, or after its latest departure" with scenarios {
@@ -769,31 +594,6 @@ test "of two qualifications that save as long, the one that completes a crew is 
   })
 }
 
-fn Station.held_up(self, call: Str) -> (Int, Int) {
-  shown = @readiness(call)
-  (shown.int_at("held_up.short_of_people_seconds"), shown.int_at("held_up.short_of_skills_seconds"))
-}
-
-// The training report's rows, in order, each as "member skill seconds".
-fn Station.savings(self, query: Str = "") -> List<Text> {
-  report = @chief.get("/reports/training{query}")
-  List.filled_by(report.int_at("qualifications.size"), i => {
-    row = "qualifications.{i}"
-    (member, skill) = (report.text_at("{row}.member"), report.text_at("{row}.skill"))
-    "{member} {skill} {report.int_at("{row}.seconds_saved")}"
-  })
-}
-
-// Pages a call at 14:00, to which Ann comes at 14:02 and Cy at 14:03. Bo, the only driver, hasn't
-// come. Returns its path.
-fn Station.page_without_driver(self, vehicles: [Text] = ["engine"]) -> Text {
-  @qualify("bo", "driver")
-  call = @page("14:00:00", vehicles)
-  must_arrive(@ann, call, "14:02:00")
-  must_arrive(add_member(@chief, "cy"), call, "14:03:00")
-  call
-}
-
 test "a call with no crew counts for 30 minutes, however late it's closed" with scenarios {
   with_server(() => {
     station = Station.open()
@@ -929,19 +729,6 @@ test "a skill is suggested until the station's midnight at which it begins, and 
   })
 }
 
-// Bo, the only driver, comes at 14:01, Ann at 14:02 and Cy at 14:03. The engine leaves with Bo and
-// Ann at 14:04, and the ladder is stood down at 14:06. Returns the call's path.
-fn Station.stand_ladder_down(self) -> Text {
-  @qualify("bo", "driver")
-  call = @page_with_ladder()
-  must_arrive(@bo, call, "14:01:00")
-  must_arrive(@ann, call, "14:02:00")
-  must_arrive(add_member(@chief, "cy"), call, "14:03:00")
-  @must_depart(call, "14:04:00", ["bo", "ann"])
-  @must_stand_down(call, "14:06:00", "ladder")
-  call
-}
-
 test "a call is ready once the vehicle that it couldn't crew is stood down" with scenarios {
   with_server(() => {
     station = Station.open()
@@ -982,17 +769,6 @@ test "a vehicle's seats are needed before the second of its stand-down, and not 
     station.must_stand_down(call, "14:00:00", "ladder")
     expect station.readiness(call).text_at("ready_at") == on_wednesday("14:02:00")
   })
-}
-
-// Ann and Cy, who can't drive, leave on the engine at 14:04, and the ladder is stood down at 14:06.
-// Returns the call's path.
-fn Station.leave_without_driver(self) -> Text {
-  call = @page_with_ladder()
-  must_arrive(@ann, call, "14:02:00")
-  must_arrive(add_member(@chief, "cy"), call, "14:03:00")
-  @must_depart(call, "14:04:00", ["ann", "cy"])
-  @must_stand_down(call, "14:06:00", "ladder")
-  call
 }
 
 test "a call stops waiting once each vehicle has left or been stood down" with scenarios {
@@ -1053,16 +829,6 @@ test "a stand-down extends neither the 30 minutes nor the 24 hours" with scenari
   })
 }
 
-fn Station.turnout(self, query: Str) -> Reply { @chief.get("/reports/turnout?{query}") }
-
-// How the station's only call did against this target.
-fn Station.outcome(self, target: Int) -> Text {
-  report = @turnout("target={target}")
-  expect report.int_at("target") == target and report.int_at("total.calls") == 1
-  outcomes: List<Text> = ["met", "missed", "excused"]
-  outcomes.filter(outcome => report.int_at("total.{outcome}") != 0).join(" and ")
-}
-
 test "the turnout report is for the chief, and needs a target of 1 to 1,200 whole seconds"
     with scenarios {
   with_server(() => {
@@ -1075,14 +841,6 @@ test "the turnout report is for the chief, and needs a target of 1 to 1,200 whol
     expect station.turnout("target=300&from=2027-02-25&through=2027-02-24").status() == 400
     for query in ["target=1", "target=1200"] { expect station.turnout(query).status() == 200 }
   })
-}
-
-fn rescue(member: Str, skill: Str, calls: Int) -> Text {
-  json.object().put("member", member).put("skill", skill).put("calls_rescued", calls).finish()
-}
-
-fn Station.best(self, target: Int, group: Str = "total") -> Text {
-  @turnout("target={target}").json_at("{group}.best")
 }
 
 test "a call that's ready at its deadline has met it" with scenarios {
@@ -1171,15 +929,6 @@ fn Station.add_week(self) {
   _ = @add_closed_call("2027-01-06T12:00:00", [("bo", 100), ("cy", 180)])
 }
 
-const group_figures: List<Text> = [
-  "calls", "met", "missed", "excused", "percent_met", "median_seconds_to_ready",
-  "held_up.short_of_people_seconds", "held_up.short_of_skills_seconds",
-]
-
-fn figures(report: Reply, group: Str) -> Text {
-  group_figures.map(field => report.json_at("{group}.{field}")).join(" ")
-}
-
 test "the chief reads turnout by weekday days, weekday nights and weekends" with scenarios {
   with_server(() => {
     station = Station.open()
@@ -1217,20 +966,6 @@ test "each group names who could have rescued the most calls, and can still be t
 
     for group in with_misses { expect station.best(300, group) == rescue("cy", "driver", 2) }
   })
-}
-
-fn post_stay(member: TestClient, call: Str, from: Str, until: Str) -> Reply {
-  member.post("{call}/arrivals", event_at(from).put("left_at", on_wednesday(until)).finish())
-}
-
-fn must_stay(member: TestClient, call: Str, from: Str, until: Str) {
-  expect post_stay(member, call, from, until).status() == 200
-}
-
-// The member in each row of the call's arrivals.
-fn Station.arrivals(self, call: Str) -> List<Text> {
-  shown = @ann.get("{call}/arrivals")
-  List.filled_by(shown.int_at("arrivals.size"), i => shown.text_at("arrivals.{i}.member"))
 }
 
 test "someone who goes home and comes back counts again, and not in between" with scenarios {
@@ -1308,31 +1043,6 @@ test "a return that the member and dispatch post at once is one stay" with scena
 
     expect statuses == [200, 200] and station.arrivals(call) == ["bo", "bo"]
   })
-}
-
-// Pages the engine at 13:30, which leaves with Bo and Ann at 13:34. It's closed at 15:00. Returns
-// the call's path.
-fn Station.send_engine(self, back: Str?) -> Text {
-  call = @page("13:30:00")
-  @must_depart(call, "13:34:00", ["bo", "ann"])
-  if back is some(time) { @must_return(call, time) }
-  @must_close(call, "15:00:00")
-  call
-}
-
-// Pages the tanker at 14:00, and closes that call at 15:00. Returns its path.
-fn Station.page_tanker(self) -> Text {
-  call = @page("14:00:00", ["tanker"])
-  @must_close(call, "15:00:00")
-  call
-}
-
-fn Station.is_ready_at(self, call: Str, time: Str) -> Bool {
-  @readiness(call).json_at("ready_at") == json.quote(on_wednesday(time))
-}
-
-fn Station.is_never_ready(self, call: Str, held_up: (Int, Int)) -> Bool {
-  @readiness(call).text_at("status") == "never_ready" and @held_up(call) == held_up
 }
 
 test "a crew that comes back counts for a waiting call, whichever was posted first" with scenarios {
@@ -1570,31 +1280,6 @@ test "each return begins its own stay, which going home from some other call doe
   })
 }
 
-// This sends only `left_at`.
-fn post_leaving(member: TestClient, call: Str, time: Str) -> Reply {
-  member.post("{call}/arrivals", json.object().put("left_at", on_wednesday(time)).finish())
-}
-
-// Every call's records and readiness, and the reports.
-fn Station.answers(self) -> List<Text> {
-  listed = @chief.get("/calls")
-  var paths: List<Text> = [
-    "/calls", "/reports/hours", "/reports/training", "/reports/turnout?target=300",
-  ]
-  for i in 0..listed.int_at("calls.size") {
-    call = "/calls/{listed.text_at("calls.{i}.id")}"
-    paths.append(["{call}/arrivals", "{call}/readiness"])
-  }
-
-  paths.map(path => @chief.get(path).body)
-}
-
-// Whether the post gets that refusal, and changes no record and no answer.
-fn Station.refuses(self, status: Int, code: Str, post: fn() -> Reply) -> Bool {
-  before = @answers()
-  is_refused(post(), status, code) and @answers() == before
-}
-
 test "someone who is there by a return or a departure can post just that they went home"
     with scenarios {
   with_server(() => {
@@ -1686,8 +1371,6 @@ fn Station.turn_out_engine(self) -> Text {
   @must_return(call, "14:40:00")
   call
 }
-
-fn Station.seconds_to_ready(self, call: Str) -> Int { @readiness(call).int_at("seconds_to_ready") }
 
 test "saying that you're back from the trip doesn't erase your first arrival" with scenarios {
   with_server(() => {
