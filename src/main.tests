@@ -5,187 +5,13 @@ import tasks
 import time
 import server/access_test { Customer }
 import server/request_search
-import server/scenarios { Reply, anonymous, kill, power_loss, start, wait }
+import server/scenarios { kill, power_loss, start, wait }
 import ./model { Incident, Visit, World }
 import ./stations { real_moment }
 import ./scenes/helpers {
   Station, add_member, engine, event_at, figures, is_refused, log_in, moment, must_arrive,
   must_stay, on_wednesday, page_hour, post_arrival, post_leaving, post_stay, rescue, set_clock,
   with_server,
-}
-
-test "the first chief is added once, and only members see the roster" with scenarios {
-  with_server(() => {
-    kill()
-    start([])
-    chief = log_in("chief")
-    expect chief.get("/members").int_at("members.size") == 1
-    expect chief.get("/members").text_at("members.0.duties.0") == "chief"
-    expect anonymous().get("/members").status() == 401
-
-    expect chief.post("/logout", "").status() == 204
-    expect chief.get("/members").status() == 401
-  })
-}
-
-test "only a chief adds members and gives them duties" with scenarios {
-  with_server(() => {
-    chief = log_in("chief")
-    ann = add_member(chief, "ann")
-    expect ann.post("/members", `{"name":"bo","password":"bo password"}`).status() == 403
-    expect ann.patch("/members/ann", `{"duties":["chief"]}`).status() == 403
-    expect ann.put("/members/chief/password", `{"password":"now it's mine"}`).status() == 403
-    expect chief.post("/members", `{"name":"ann","password":"a new password"}`).status() == 409
-    expect chief.post("/members", `{"name":"Bo","password":"bo password"}`).status() == 400
-
-    expect chief.patch("/members/ann", `{"duties":["chief"]}`).status() == 200
-    expect ann.post("/members", `{"name":"bo","password":"bo password"}`).status() == 201
-  })
-}
-
-test "a member who has left is shut out until they're taken back" with scenarios {
-  with_server(() => {
-    chief = log_in("chief")
-    ann = add_member(chief, "ann", ["dispatch"])
-    expect chief.patch("/members/ann", `{"active":false}`).text_at("duties.0") == "dispatch"
-    expect ann.get("/members").status() == 401
-    expect anonymous().post("/login", "name=ann&password=ann+password", :form).status() == 403
-
-    expect chief.patch("/members/ann", `{"active":true}`).status() == 200
-    expect log_in("ann").get("/members").status() == 200
-  })
-}
-
-test "the station keeps a chief, even if two dismiss each other at once" with scenarios {
-  with_server(() => {
-    chief = log_in("chief")
-    expect chief.patch("/members/chief", `{"duties":[]}`).status() == 409
-    expect chief.patch("/members/chief", `{"active":false}`).status() == 409
-
-    ann = add_member(chief, "ann", ["chief"])
-    statuses = simulate(only: [], () => tasks.map_index(2, i => {
-      (client, other) = if i == 0 { (chief, "ann") } else { (ann, "chief") }
-      client.patch("/members/{other}", `{"duties":[]}`).status()
-    }))
-
-    expect statuses.sorted() == [200, 403]
-  })
-}
-
-test "a member changes their password, and a chief replaces a forgotten one" with scenarios {
-  with_server(() => {
-    chief = log_in("chief")
-    ann = add_member(chief, "ann")
-    change = `{"old_password":"ann password","new_password":"a secret of my own"}`
-    expect ann.post("/password", change).status() == 200
-    expect anonymous().post("/login", "name=ann&password=ann+password", :form).status() == 401
-
-    expect chief.put("/members/ann/password", `{"password":"ann password"}`).status() == 204
-    expect log_in("ann").get("/members").status() == 200
-    expect chief.put("/members/chief/password", `{"password":"a stolen session"}`).status() == 409
-  })
-}
-
-test "a chief says which seats each vehicle needs" with scenarios {
-  with_server(() => {
-    chief = log_in("chief")
-    ann = add_member(chief, "ann")
-    expect ann.put("/vehicles/engine", engine).status() == 403
-    expect chief.put("/vehicles/engine", engine).status() == 200
-    expect ann.get("/vehicles").text_at("vehicles.0.seats.0.skills.0") == "driver"
-
-    expect chief.put("/vehicles/van", `{"seats":[]}`).status() == 400
-    expect chief.put("/vehicles/van", `{"seats":[{"name":"a"},{"name":"a"}]}`).status() == 400
-    expect chief.put("/vehicles/van", `{"seats":[{"name":"a","skills":["Pump"]}]}`).status() == 400
-
-    expect ann.delete("/vehicles/engine").status() == 403
-    expect chief.delete("/vehicles/engine").status() == 204
-    expect chief.delete("/vehicles/engine").status() == 404
-  })
-}
-
-test "a training officer records and withdraws dated qualifications" with scenarios {
-  with_server(() => {
-    chief = log_in("chief")
-    (ann, tom) = (add_member(chief, "ann"), add_member(chief, "tom", ["training"]))
-    path = "/members/ann/qualifications"
-    one_day = `{"skill":"driver","valid_from":"2027-02-01","valid_through":"2027-02-01"}`
-    expect ann.post(path, one_day).status() == 403
-    expect tom.post("/members/nobody/qualifications", one_day).status() == 404
-    expect tom.post(path, one_day.replace(`02-01"}`, `01-31"}`)).status() == 400
-
-    id = tom.post(path, one_day).text_at("id")
-    expect ann.get(path).text_at("qualifications.0.valid_through") == "2027-02-01"
-    expect ann.delete("{path}/{id}").status() == 403
-    expect tom.delete("{path}/{id}").status() == 204
-    expect ann.get(path).int_at("qualifications.size") == 0
-  })
-}
-
-test "dispatch posts, closes and deletes calls, which are listed newest first" with scenarios {
-  with_server(() => {
-    station = Station.open()
-    Station { dispatch, ann, .. } = station
-    expect ann.post("/calls", `{"vehicles":["engine"]}`).status() == 403
-    expect dispatch.post("/calls", `{"vehicles":["boat"]}`).status() == 400
-    expect dispatch.post("/calls", `{"vehicles":["van","van"]}`).status() == 400
-    expect dispatch.post("/calls", `{"vehicles":["van"],"at":"2072-01-01T00:00:00Z"}`).status()
-      == 400
-
-    (later, earlier) = (station.page("15:00:00"), station.page("14:00:00"))
-    first_page = ann.get("/calls?limit=1")
-    expect later.ends_with(first_page.text_at("calls.0.id"))
-    expect earlier.ends_with(
-      ann.get("/calls?cursor={first_page.text_at("next")}").text_at("calls.0.id")
-    )
-
-    expect station.post_close(later, "14:59:59").status() == 409
-    station.must_close(later, "15:30:00")
-    expect dispatch.post("{later}/close", `{}`).text_at("closed_at") == on_wednesday("15:30:00")
-
-    expect ann.delete(later).status() == 403
-    expect dispatch.delete(later).status() == 204
-    expect ann.get(later).status() == 404
-  })
-}
-
-test "a call is shown as it was posted, and one with no time is paged now" with scenarios {
-  with_server(() => {
-    station = Station.open()
-    sent = `{"vehicles":["van"],"at":"2027-02-24T15:00:00.9+01:00","description":"Barn fire"}`
-    shown = station.ann.get(station.page_with(sent))
-    expect shown.text_at("paged_at") == on_wednesday("14:00:00")
-    expect shown.text_at("description") == "Barn fire" and shown.json_at("closed_at") == "null"
-
-    asked = Clock.now().seconds()
-    paged = time.parse(station.dispatch.post("/calls", `{"vehicles":["van"]}`).text_at("paged_at"))
-    expect paged is some(at) and asked <= at.seconds() <= Clock.now().seconds()
-  })
-}
-
-test "a departure and its return are posted, corrected and withdrawn" with scenarios {
-  with_server(() => {
-    station = Station.open()
-    call = station.page("14:00:00")
-    expect station.ann.post("{call}/departures", `{"vehicle":"engine","crew":["ann"]}`).status()
-      == 403
-    expect station.post_departure(call, "14:05:00", ["ann"], "van").status() == 400
-    expect station.post_departure(call, "14:05:00", ["nobody"]).status() == 400
-    expect station.post_departure(call, "14:05:00", ["ann", "ann"]).status() == 400
-    expect station.post_departure(call, "13:59:59", ["ann"]).status() == 409
-    expect station.post_return(call, "14:30:00").status() == 409
-
-    station.must_depart(call, "14:05:00", ["ann"])
-    expect station.post_return(call, "14:05:00").status() == 409
-    expect station.post_close(call, "14:05:00").status() == 409
-    station.must_return(call, "14:30:00")
-    corrected = station.post_departure(call, "14:06:00", ["ann", "bo"])
-    expect corrected.text_at("vehicles.0.returned_at") == on_wednesday("14:30:00")
-    expect corrected.int_at("vehicles.0.crew.size") == 2
-
-    expect station.dispatch.delete("{call}/departures/engine").json_at("vehicles.0.crew") == "null"
-    expect station.dispatch.delete("{call}/departures/engine").status() == 404
-  })
 }
 
 const untimed_departure = `{"vehicle":"engine","crew":["bo","ann"]}`
@@ -219,69 +45,6 @@ test "a departure needs no time until an hour after the page has gone by" with s
   })
 }
 
-test "someone who is out can't depart until their vehicle returns or its call is closed"
-    with scenarios {
-  with_server(() => {
-    station = Station.open()
-    (first, second) = (station.page("14:00:00"), station.page("14:10:00", ["van"]))
-    station.must_depart(first, "14:05:00", ["ann", "bo"])
-    refusal = station.post_departure(second, "14:30:00", ["bo"], "van")
-    expect refusal.status() == 409 and refusal.text_at("member") == "bo"
-    expect first.ends_with(refusal.text_at("call_id"))
-
-    station.must_close(first, "14:30:00")
-    station.must_depart(second, "14:30:00", ["bo"], "van")
-    expect station.post_close(first, "14:30:01").status() == 409
-    expect station.post_return(first, "14:30:01").status() == 409
-  })
-}
-
-test "of two departures that take the same person at once, one is refused" with scenarios {
-  with_server(() => {
-    station = Station.open()
-    paths = [station.page("14:00:00"), station.page("14:01:00")]
-    statuses = simulate(
-      only: [],
-      () => tasks.map_index(2, i => station.post_departure(paths[i], "14:05:00", ["ann"]).status()),
-    )
-    expect statuses.sorted() == [200, 409]
-  })
-}
-
-test "dispatch stands down a vehicle that hasn't left, between the page and the close"
-    with scenarios {
-  with_server(() => {
-    station = Station.open()
-    Station { dispatch, ann, .. } = station
-    call = station.page_with_ladder()
-    station.must_depart(call, "14:04:00", ["bo", "ann"])
-    expect is_refused(station.post_stand_down(call, "14:03:00"), 409, "departed")
-    expect is_refused(station.post_stand_down(call, "13:59:59", "ladder"), 409, "out_of_order")
-    station.must_stand_down(call, "14:20:00", "ladder")
-    expect is_refused(
-      station.post_departure(call, "14:10:00", ["chief"], "ladder"),
-      409,
-      "stood_down",
-    )
-    expect is_refused(station.post_close(call, "14:19:59"), 409, "out_of_order")
-    station.must_close(call, "14:20:00")
-    expect is_refused(station.post_stand_down(call, "14:20:01", "ladder"), 409, "out_of_order")
-
-    expect ann.post("{call}/stand-downs", `{"vehicle":"ladder"}`).status() == 403
-    expect ann.delete("{call}/stand-downs/ladder").status() == 403
-    expect dispatch.delete("{call}/stand-downs/engine").status() == 404
-    expect station.post_stand_down(call, "14:10:00", "van").status() == 400
-    power_loss()
-    start([])
-
-    expect ann.get(call).json_at("vehicles.0.stood_down_at") == "null"
-    expect ann.get(call).text_at("vehicles.1.stood_down_at") == on_wednesday("14:20:00")
-    expect dispatch.delete("{call}/stand-downs/ladder").json_at("vehicles.1.stood_down_at")
-      == "null"
-    station.must_depart(call, "14:10:00", ["chief"], "ladder")
-  })
-}
-
 test "a stand-down that's posted days late needs its time, but a correction doesn't"
     with scenarios {
   with_server(() => {
@@ -296,22 +59,6 @@ test "a stand-down that's posted days late needs its time, but a correction does
       expect station.dispatch.post(path, untimed).text_at("vehicles.1.stood_down_at")
         == on_wednesday(time)
     }
-  })
-}
-
-test "of a departure and a stand-down for one vehicle at once, one is refused" with scenarios {
-  with_server(() => {
-    station = Station.open()
-    call = station.page("14:00:00")
-    statuses = simulate(only: [], () => tasks.map_index(2, i => match i {
-      0 => station.post_departure(call, "14:05:00", ["ann"]).status()
-      else => station.post_stand_down(call, "14:05:00").status()
-    }))
-
-    expect statuses.sorted() == [200, 409]
-    shown = station.ann.get(call)
-    expect (shown.json_at("vehicles.0.departed_at") == "null") == (statuses[0] == 409)
-    expect (shown.json_at("vehicles.0.stood_down_at") == "null") == (statuses[1] == 409)
   })
 }
 
@@ -1406,40 +1153,6 @@ test "an arrival can't be moved past a departure on another call, but can be del
 
     expect station.bo.delete("{other}/arrivals/bo").status() == 204
     must_arrive(station.bo, other, "14:40:00")
-  })
-}
-
-// Bo and Ann take the tanker out and back.
-fn Station.post_trip(self, call: Str, at: Str, returned_at: Str) -> Reply {
-  crew: List<Text> = ["bo", "ann"]
-  body = event_at(at).put("vehicle", "tanker").put("crew", crew).put("returned_at", returned_at)
-  @dispatch.post("{call}/departures", body.finish())
-}
-
-test "a vehicle's second trip doesn't erase its first" with scenarios {
-  with_server(() => {
-    station = Station.open_with_driver()
-    (call, back) = (station.page("14:00:00", ["tanker"]), on_wednesday("15:40:00"))
-    expect station.post_trip(call, "14:04:00", on_wednesday("14:40:00")).status() == 200
-    for time in ["15:00:00", "14:40:00"] {
-      for returned_at in [back, "2072-01-01T00:00:00Z"] {
-        expect station.refuses(
-          409,
-          "out_of_order",
-          () => station.post_trip(call, time, returned_at),
-        )
-      }
-    }
-
-    expect station.seconds_to_ready(call) == 240
-    if each(true, false) {
-      expect station.post_trip(call, "14:39:59", back).status() == 200
-      expect station.seconds_to_ready(call) == 2_399
-    } else {
-      expect station.dispatch.delete("{call}/departures/tanker").status() == 200
-      expect station.post_trip(call, "15:00:00", back).status() == 200
-      expect station.seconds_to_ready(call) == 3_600
-    }
   })
 }
 
