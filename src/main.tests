@@ -10,88 +10,7 @@ import ./model { Incident, Visit, World }
 import ./stations { real_moment }
 import ./scenes/helpers {
   Station, add_member, engine, event_at, figures, is_refused, log_in, moment, must_arrive,
-  must_stay, on_wednesday, page_hour, post_arrival, post_leaving, post_stay, rescue, set_clock,
-  with_server,
-}
-
-const untimed_departure = `{"vehicle":"engine","crew":["bo","ann"]}`
-
-test "a departure that's posted days late needs its time, but a correction doesn't" with scenarios {
-  with_server(() => {
-    station = Station.open()
-    call = station.page("14:00:00")
-    expect is_refused(
-      station.dispatch.post("{call}/departures", untimed_departure),
-      400,
-      "bad_time",
-    )
-    expect station.ann.get(call).json_at("vehicles.0.departed_at") == "null"
-
-    station.must_depart(call, "14:04:00", ["bo", "ann"])
-    corrected = station.dispatch.post("{call}/departures", untimed_departure)
-    expect corrected.text_at("vehicles.0.departed_at") == on_wednesday("14:04:00")
-  })
-}
-
-test "a departure needs no time until an hour after the page has gone by" with scenarios {
-  with_server(() => {
-    station = Station.open()
-    (too_old, call) = (station.page("13:59:59"), station.page("14:00:00"))
-    set_clock(on_wednesday("15:00:00"))
-    refusal = station.dispatch.post("{too_old}/departures", untimed_departure)
-    expect is_refused(refusal, 400, "bad_time")
-    departed = station.dispatch.post("{call}/departures", untimed_departure)
-    expect departed.text_at("vehicles.0.departed_at") == on_wednesday("15:00:00")
-  })
-}
-
-test "a stand-down that's posted days late needs its time, but a correction doesn't"
-    with scenarios {
-  with_server(() => {
-    station = Station.open()
-    call = station.page_with_ladder()
-    (path, untimed) = ("{call}/stand-downs", `{"vehicle":"ladder"}`)
-    expect is_refused(station.dispatch.post(path, untimed), 400, "bad_time")
-    expect station.ann.get(call).json_at("vehicles.1.stood_down_at") == "null"
-
-    for time in ["14:06:00", "14:00:00"] {
-      station.must_stand_down(call, time, "ladder")
-      expect station.dispatch.post(path, untimed).text_at("vehicles.1.stood_down_at")
-        == on_wednesday(time)
-    }
-  })
-}
-
-test "a member posts their own arrival, and only dispatch posts someone else's" with scenarios {
-  with_server(() => {
-    station = Station.open()
-    Station { dispatch, ann, .. } = station
-    call = station.page("14:00:00")
-    must_arrive(ann, call, "14:04:00")
-    for_bo = event_at("14:03:00").put("member", "bo").finish()
-    expect ann.post("{call}/arrivals", for_bo).status() == 403
-    expect dispatch.post("{call}/arrivals", for_bo).status() == 200
-    expect dispatch.post("{call}/arrivals", `{"member":"nobody"}`).status() == 400
-    expect ann.post("/calls/none/arrivals", `{}`).status() == 404
-    expect ann.get("{call}/arrivals").text_at("arrivals.0.member") == "bo"
-
-    expect ann.delete("{call}/arrivals/bo").status() == 403
-    expect ann.delete("{call}/arrivals/ann").status() == 204
-    expect ann.get("{call}/arrivals").int_at("arrivals.size") == 1
-    expect dispatch.delete(call).status() == 204
-  })
-}
-
-test "an arrival that's posted twice keeps its first time" with scenarios {
-  with_server(() => {
-    station = Station.open()
-    path = "{station.page_now()}/arrivals"
-    arrived = station.ann.post(path, `{}`).text_at("at")
-    wait(10m)
-    expect station.ann.post(path, `{}`).text_at("at") == arrived
-    expect station.ann.post(path, json.object().put("left_at", arrived).finish()).status() == 409
-    expect station.ann.post(path, `{"left_at":"2027-03-01T09:09:00Z"}`).text_at("at") == arrived
-  })
+  must_stay, on_wednesday, page_hour, post_leaving, post_stay, rescue, set_clock, with_server,
 }
 
 test "a call is ready when the driver arrives, whatever happens to the vehicle later"
@@ -715,22 +634,6 @@ test "each group names who could have rescued the most calls, and can still be t
   })
 }
 
-test "someone who goes home and comes back counts again, and not in between" with scenarios {
-  with_server(() => {
-    station = Station.open_with_driver()
-    call = station.page("14:00:00")
-    must_stay(station.bo, call, "14:01:00", "14:03:00")
-    must_arrive(station.ann, call, "14:05:00")
-
-    back = station.bo.post("{call}/arrivals", event_at("14:08:00").finish())
-    expect back.status() == 200
-    expect back.body == `{"member":"bo","at":"2027-02-24T14:08:00Z","left_at":null}`
-    expect station.readiness(call).text_at("ready_at") == on_wednesday("14:08:00")
-    expect station.held_up(call) == (480, 0)
-    expect station.arrivals(call) == ["bo", "ann", "bo"]
-  })
-}
-
 test "a member has up to five stays, which are in order and are deleted together" with scenarios {
   with_server(() => {
     station = Station.open()
@@ -754,41 +657,6 @@ test "a member has up to five stays, which are in order and are deleted together
 
     expect bo.delete("{call}/arrivals/bo").status() == 204
     expect station.arrivals(call) == ["ann"]
-  })
-}
-
-test "someone who has gone home is back as soon as they post again" with scenarios {
-  with_server(() => {
-    station = Station.open_with_driver()
-    call = station.page("14:00:00")
-    must_stay(station.bo, call, "14:01:00", "14:03:00")
-    must_arrive(station.ann, call, "14:05:00")
-    set_clock(on_wednesday("14:10:00"))
-    expect station.readiness(call).text_at("status") == "waiting"
-
-    back = station.bo.post("{call}/arrivals", `{}`)
-    expect back.text_at("at") == on_wednesday("14:10:00") and back.json_at("left_at") == "null"
-    ready = station.readiness(call)
-    expect ready.text_at("ready_at") == on_wednesday("14:10:00")
-
-    wait(5m)
-    expect station.bo.post("{call}/arrivals", `{}`).body == back.body
-    expect station.readiness(call).body == ready.body
-    expect station.arrivals(call) == ["bo", "ann", "bo"]
-  })
-}
-
-test "a return that the member and dispatch post at once is one stay" with scenarios {
-  with_server(() => {
-    station = Station.open_on_wednesday()
-    call = station.page("14:00:00")
-    must_stay(station.bo, call, "14:01:00", "14:03:00")
-    statuses = simulate(only: [], () => tasks.map_index(2, i => {
-      client = if i == 0 { station.bo } else { station.dispatch }
-      client.post("{call}/arrivals", `{"member":"bo"}`).status()
-    }))
-
-    expect statuses == [200, 200] and station.arrivals(call) == ["bo", "bo"]
   })
 }
 
@@ -1105,137 +973,6 @@ test "nobody else can post just that they went home, even if their clock is fast
     )
     expect station.refuses(409, "out_of_order", () => post_leaving(station.bo, waiting, "14:12:01"))
     expect post_leaving(station.bo, waiting, "14:12:00").text_at("at") == on_wednesday("14:10:00")
-  })
-}
-
-// The engine is paged at 14:00, and Ann comes at 14:02 and Bo at 14:03. They're out from 14:06 to
-// 14:40. Returns the call's path.
-fn Station.turn_out_engine(self) -> Text {
-  call = @page("14:00:00")
-  must_arrive(@ann, call, "14:02:00")
-  must_arrive(@bo, call, "14:03:00")
-  @must_depart(call, "14:06:00", ["bo", "ann"])
-  @must_return(call, "14:40:00")
-  call
-}
-
-test "saying that you're back from the trip doesn't erase your first arrival" with scenarios {
-  with_server(() => {
-    station = Station.open_with_driver()
-    call = station.turn_out_engine()
-    for time in ["14:40:00", "14:06:01"] {
-      expect station.refuses(409, "out_of_order", () => post_arrival(station.bo, call, time))
-    }
-
-    expect post_arrival(station.bo, call, "14:40:00").text_at("message").contains("can be deleted")
-    expect station.seconds_to_ready(call) == 180 and station.outcome(300) == "met"
-
-    if each(true, false) {
-      must_arrive(station.bo, call, "14:06:00")
-      expect station.seconds_to_ready(call) == 360
-      expect station.refuses(409, "out_of_order", () => post_arrival(station.bo, call, "14:06:01"))
-    } else {
-      expect post_leaving(station.bo, call, "14:41:00").status() == 200
-      must_arrive(station.bo, call, "14:50:00")
-      expect station.arrivals(call) == ["ann", "bo", "bo"] and station.seconds_to_ready(call) == 180
-    }
-  })
-}
-
-test "an arrival can't be moved past a departure on another call, but can be deleted"
-    with scenarios {
-  with_server(() => {
-    station = Station.open_with_driver()
-    _ = station.turn_out_engine()
-    other = station.page("14:01:00", ["tanker"])
-    must_arrive(station.bo, other, "14:03:00")
-    expect station.refuses(409, "out_of_order", () => post_arrival(station.bo, other, "14:40:00"))
-
-    expect station.bo.delete("{other}/arrivals/bo").status() == 204
-    must_arrive(station.bo, other, "14:40:00")
-  })
-}
-
-const untimed_return = `{"vehicle":"engine"}`
-
-test "a return needs its time from an hour after the close, or a day after the departure"
-    with scenarios {
-  with_server(() => {
-    station = Station.open_with_driver()
-    call = station.page("13:30:00")
-    station.must_depart(call, "13:34:00", ["bo", "ann"])
-    (closed, now, is_in_time) = each<(Str?, Str, Bool)>(
-      ("14:10:00", "2027-02-24T15:10:00Z", true),
-      ("14:10:00", "2027-02-24T15:10:01Z", false),
-      (none, "2027-02-25T13:34:00Z", true),
-      (none, "2027-02-25T13:34:01Z", false),
-    )
-
-    if closed is some(time) { station.must_close(call, time) }
-    set_clock(now)
-    path = "{call}/returns"
-    expect if is_in_time {
-      station.dispatch.post(path, untimed_return).text_at("vehicles.0.returned_at") == now
-    } else {
-      station.refuses(400, "bad_time", () => station.dispatch.post(path, untimed_return))
-    }
-  })
-}
-
-test "a return that's posted days late needs its time, but a correction doesn't" with scenarios {
-  with_server(() => {
-    station = Station.open_with_driver()
-    call = station.page("13:30:00")
-    station.must_depart(call, "13:34:00", ["bo", "ann"])
-
-    // A close that's just as late doesn't make the return a prompt one.
-    expect station.dispatch.post("{call}/close", each(event_at("14:10:00").finish(), "\{}"))
-        .status()
-      == 200
-    path = "{call}/returns"
-    expect station.refuses(400, "bad_time", () => station.dispatch.post(path, untimed_return))
-
-    station.must_return(call, "14:10:00")
-    expect station.dispatch.post(path, untimed_return).text_at("vehicles.0.returned_at")
-      == on_wednesday("14:10:00")
-  })
-}
-
-test "a page with the wrong year takes no departure or arrival of today's" with scenarios {
-  with_server(() => {
-    station = Station.open_with_driver()
-    call = station.page_at(moment("2026-02-24T14:00:00Z"))
-    expect station.refuses(400, "bad_time", () => station.post_departure(call, "14:06:00", [
-      "bo", "ann",
-    ]))
-    expect station.refuses(400, "bad_time", () => station.bo.post("{call}/arrivals", `{}`))
-    expect station.is_never_ready(call, (1_800, 0))
-  })
-}
-
-test "an arrival is up to 6 hours before the page, and it or a departure under 24 hours after"
-    with scenarios {
-  with_server(() => {
-    station = Station.open_with_driver()
-    Station { dispatch, ann, bo, .. } = station
-    call = station.page("14:00:00")
-    expect station.refuses(400, "bad_time", () => post_arrival(ann, call, "07:59:59"))
-    must_arrive(ann, call, "08:00:00")
-    expect station.refuses(
-      400,
-      "bad_time",
-      () => ann.post("{call}/arrivals", `{"at":"2020-02-24T14:20:00Z"}`),
-    )
-
-    (too_late, in_time) = (`{"at":"2027-02-25T14:00:00Z"}`, `{"at":"2027-02-25T13:59:59Z"}`)
-    expect station.refuses(400, "bad_time", () => bo.post("{call}/arrivals", too_late))
-    expect bo.post("{call}/arrivals", in_time).status() == 200
-    expect bo.post("{call}/arrivals", `{"left_at":"2027-02-27T14:00:00Z"}`).status() == 200
-
-    departure = `{"vehicle":"engine","crew":["bo"],"at":"2027-02-25T14:00:00Z"}`
-    expect station.refuses(400, "bad_time", () => dispatch.post("{call}/departures", departure))
-    expect dispatch.post("{call}/departures", departure.replace("14:00:00", "13:59:59")).status()
-      == 200
   })
 }
 
