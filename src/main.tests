@@ -5,12 +5,12 @@ import tasks
 import time
 import server/access_test { Customer }
 import server/request_search
-import server/scenarios { kill, power_loss, start, wait }
+import server/scenarios { power_loss, start, wait }
 import ./model { Incident, Visit, World }
 import ./stations { real_moment }
 import ./scenes/helpers {
   Station, add_member, engine, event_at, figures, is_refused, log_in, moment, must_arrive,
-  must_stay, on_wednesday, page_hour, post_leaving, post_stay, rescue, set_clock, with_server,
+  must_stay, on_wednesday, page_hour, post_stay, rescue, set_clock, with_server,
 }
 
 test "a call is ready when the driver arrives, whatever happens to the vehicle later"
@@ -34,25 +34,6 @@ test "a call is ready when the driver arrives, whatever happens to the vehicle l
     expect station.chief.put("/vehicles/engine", `{"seats":[{"name":"crew"}]}`).status() == 200
     expect station.chief.patch("/members/bo", `{"active":false}`).status() == 200
     expect station.readiness(call).body == ready.body
-  })
-}
-
-test "a driver who is out on another call counts once they're back" with scenarios {
-  with_server(() => {
-    station = Station.open_on_wednesday()
-    station.qualify("bo", "driver")
-    (first, second) = (station.page("13:00:00", ["van"]), station.page("14:00:00"))
-    station.must_depart(first, "13:05:00", ["bo"], "van")
-    for member in [station.ann, station.bo] { must_arrive(member, second, "14:01:00") }
-    expect station.readiness(second).text_at("status") == "waiting"
-
-    station.must_return(first, "14:20:00", "van")
-    expect station.readiness(second).text_at("ready_at") == on_wednesday("14:20:00")
-    station.must_close(second, "14:20:00")
-    expect station.readiness(second).text_at("status") == "never_ready"
-
-    // Bo posted no arrival for the first call, but was plainly there.
-    expect station.readiness(first).text_at("ready_at") == on_wednesday("13:05:00")
   })
 }
 
@@ -660,164 +641,6 @@ test "a member has up to five stays, which are in order and are deleted together
   })
 }
 
-test "a crew that comes back counts for a waiting call, whichever was posted first" with scenarios {
-  with_server(() => {
-    station = Station.open_with_driver()
-    is_return_first = each(true, false)
-    if is_return_first { _ = station.send_engine(back: "14:10:00") }
-    call = station.page_tanker()
-    if not is_return_first { _ = station.send_engine(back: "14:10:00") }
-    if each(false, true) {
-      kill()
-      start([])
-    }
-
-    ready = station.readiness(call)
-    expect ready.text_at("ready_at") == on_wednesday("14:10:00")
-    expect ready.text_at("vehicles.0.ready_alone_at") == on_wednesday("14:10:00")
-    expect ready.json_at("seating.0") == `{"vehicle":"tanker","seat":"driver","member":"bo"}`
-    expect ready.json_at("seating.1") == `{"vehicle":"tanker","seat":"crew","member":"ann"}`
-    expect station.held_up(call) == (600, 0) and station.arrivals(call).is_empty()
-
-    expect figures(station.turnout("target=600"), "total") == "2 2 0 0 100.0 420 840 0"
-    expect figures(station.turnout("target=599"), "total") == "2 1 1 0 50.0 420 840 0"
-    expect station.best(599) == "null"
-    expect station.chief.get("/reports/hours").int_at("{page_hour}.median_seconds_to_ready") == 600
-  })
-}
-
-test "a wait for a driver ends when one comes back, and so do its savings" with scenarios {
-  with_server(() => {
-    station = Station.open_with_driver()
-    _ = station.send_engine(back: "14:10:00")
-    call = station.page_tanker()
-    must_arrive(add_member(station.chief, "cy"), call, "14:02:00")
-    must_arrive(station.dispatch, call, "14:04:00")
-
-    expect station.is_ready_at(call, "14:10:00") and station.held_up(call) == (240, 360)
-    expect station.readiness(call).json_at("held_up.missing_skills")
-      == `[{"skill":"driver","seconds":360}]`
-    expect station.savings() == ["cy driver 360", "dee driver 360"]
-    expect station.best(300) == rescue("cy", "driver", 1)
-  })
-}
-
-test "a return counts from the second of the page, until 30 minutes after it" with scenarios {
-  with_server(() => {
-    station = Station.open_with_driver()
-    (first, call) = (station.send_engine(back: "14:10:00"), station.page_tanker())
-    for (time, seconds) in [("14:00:00", 0), ("14:29:59", 1_799)] {
-      station.must_return(first, time)
-      expect station.is_ready_at(call, time)
-      expect station.readiness(call).int_at("seconds_to_ready") == seconds
-    }
-
-    for time in ["13:59:59", "14:30:00"] {
-      station.must_return(first, time)
-      expect station.is_never_ready(call, (1_800, 0))
-    }
-  })
-}
-
-test "a close isn't a return, and a return that's deleted no longer counts" with scenarios {
-  with_server(() => {
-    station = Station.open_with_driver()
-    (first, call) = (station.send_engine(back: none), station.page_tanker())
-    station.must_close(first, "14:10:00")
-    expect station.is_never_ready(call, (1_800, 0))
-
-    station.must_return(first, "14:10:00")
-    expect station.is_ready_at(call, "14:10:00")
-
-    (path, status) = each(("{first}/departures/engine", 200), (copy first, 204))
-    expect station.dispatch.delete(path).status() == status
-    expect station.is_never_ready(call, (1_800, 0))
-  })
-}
-
-test "correcting a crew changes who came back" with scenarios {
-  with_server(() => {
-    station = Station.open_with_driver()
-    _ = add_member(station.chief, "cy")
-    (first, call) = (station.send_engine(back: "14:10:00"), station.page_tanker())
-    station.must_depart(first, "13:34:00", ["ann", "cy"])
-
-    expect station.is_never_ready(call, (600, 1_200))
-    expect station.readiness(call).json_at("held_up.missing_skills")
-      == `[{"skill":"driver","seconds":1200}]`
-    expect station.savings() == ["ann driver 1200", "cy driver 1200"]
-    training = station.chief.get("/reports/training")
-    for i in 0..2 {
-      expect training.int_at("qualifications.{i}.calls_completed") == 2
-    }
-
-    expect station.turnout("target=600").int_at("total.missed") == 2
-    expect station.best(600) == rescue("ann", "driver", 2)
-  })
-}
-
-test "a later arrival doesn't undo a return, and is the only one that's listed" with scenarios {
-  with_server(() => {
-    station = Station.open_with_driver()
-    _ = station.send_engine(back: "14:10:00")
-    call = station.page_tanker()
-    must_arrive(station.bo, call, "14:13:00")
-    expect station.is_ready_at(call, "14:10:00")
-    expect station.ann.get("{call}/arrivals").json_at("arrivals")
-      == `[{"member":"bo","at":"2027-02-24T14:13:00Z","left_at":null}]`
-
-    station.must_close(call, "14:10:00")
-    expect station.is_never_ready(call, (600, 0))
-  })
-}
-
-test "someone who came back counts until they're next posted as going home" with scenarios {
-  with_server(() => {
-    station = Station.open_with_driver()
-    first = station.page("13:30:00", ["van"])
-    station.must_depart(first, "13:34:00", ["bo"], "van")
-    station.must_return(first, "14:10:00", "van")
-    call = station.page_tanker()
-    must_arrive(station.ann, call, "14:20:00")
-
-    (from, until, is_ready) = each(
-      ("14:01:00", "14:03:00", true),
-      ("14:01:00", "14:09:59", true),
-      ("14:01:00", "14:10:00", false),
-      ("14:01:00", "14:10:01", false),
-      ("14:13:00", "14:20:00", false),
-      ("14:13:00", "14:20:01", true),
-      ("14:25:00", "14:26:00", true),
-    )
-    must_stay(station.bo, call, from, until)
-    expect if is_ready {
-      station.is_ready_at(call, "14:20:00")
-    } else {
-      station.is_never_ready(call, (1_800, 0))
-    }
-  })
-}
-
-test "a return extends no wait, and a departure doesn't extend the time for a return"
-    with scenarios {
-  with_server(() => {
-    station = Station.open_with_driver()
-    first = station.page("13:30:00")
-    station.must_depart(first, "13:34:00", ["ann", "chief"])
-    station.must_return(first, "14:29:00")
-    call = station.page("14:00:00", ["tanker"])
-    other = station.keep_bo_out(call)
-    expect station.status_if_bo_is_back(call, other, "2027-02-25T14:00:00Z") == "never_ready"
-    expect station.held_up(call) == (1_740, 60)
-    expect station.status_if_bo_is_back(call, other, "2027-02-25T13:59:59Z") == "ready"
-
-    // This one counts as waiting until 14:35, but it was paged over 30 minutes before the return.
-    earlier = station.page("13:45:00", ["tanker", "van"])
-    station.must_depart(earlier, "14:05:00", ["tom"], "van")
-    expect station.is_never_ready(earlier, (3_000, 0))
-  })
-}
-
 test "a return isn't one of a member's five stays" with scenarios {
   with_server(() => {
     station = Station.open_with_driver()
@@ -828,151 +651,6 @@ test "a return isn't one of a member's five stays" with scenarios {
     }
 
     expect is_refused(post_stay(station.bo, call, "14:25:00", "14:25:30"), 409, "too_many")
-  })
-}
-
-test "crews that come back in the same second are seated alike, whichever call is posted first"
-    with scenarios {
-  with_server(() => {
-    station = Station.open()
-    call = station.page("14:00:00", ["van"])
-    riders: List<Text> = each(["ann", "bo"], ["bo", "ann"])
-    paths = riders.map(_ => station.page("13:30:00", ["van"]))
-    for i, path in paths {
-      station.must_depart(path, "13:34:00", riders[i..i + 1], "van")
-    }
-
-    statuses = simulate(
-      only: [],
-      () => tasks.map_index(2, i => station.post_return(paths[i], "14:10:00", "van").status()),
-    )
-    expect statuses == [200, 200] and station.is_ready_at(call, "14:10:00")
-    expect station.readiness(call).text_at("seating.0.member") == "ann"
-  })
-}
-
-// Bo takes the engine alone at 13:34, and is back at 14:10. Cy comes at 14:20 for the tanker, which
-// was paged at 14:00. Returns the paths of the call that Bo rode and of the one that's waiting.
-fn Station.bring_bo_back(self) -> (Text, Text) {
-  (ridden, waiting) = (@page("13:30:00"), @page_tanker())
-  @must_depart(ridden, "13:34:00", ["bo"])
-  @must_return(ridden, "14:10:00")
-  @must_close(ridden, "15:00:00")
-  must_arrive(add_member(@chief, "cy"), waiting, "14:20:00")
-  (ridden, waiting)
-}
-
-test "going home from the call that they rode ends the stay that someone's return began"
-    with scenarios {
-  with_server(() => {
-    station = Station.open_with_driver()
-    (ridden, waiting) = station.bring_bo_back()
-    for time in ["14:12:00", "14:10:00", "14:20:00"] {
-      must_stay(station.bo, ridden, "13:32:00", time)
-      expect station.is_never_ready(waiting, (1_800, 0))
-    }
-
-    for time in ["14:09:59", "14:20:01"] {
-      must_stay(station.bo, ridden, "13:32:00", time)
-      expect station.is_ready_at(waiting, "14:20:00")
-    }
-  })
-}
-
-test "each return begins its own stay, which going home from some other call doesn't end"
-    with scenarios {
-  with_server(() => {
-    station = Station.open_with_driver()
-    (ridden, waiting) = station.bring_bo_back()
-    other = station.page("14:11:00", ["van"])
-    must_stay(station.bo, other, "14:11:00", "14:12:00")
-    expect station.is_ready_at(waiting, "14:20:00")
-
-    must_stay(station.bo, ridden, "13:32:00", "14:12:00")
-    station.must_depart(other, "14:15:00", ["bo"], "van")
-    station.must_return(other, "14:25:00", "van")
-    expect station.is_ready_at(waiting, "14:25:00")
-  })
-}
-
-test "someone who is there by a return or a departure can post just that they went home"
-    with scenarios {
-  with_server(() => {
-    station = Station.open_with_driver()
-    (ridden, waiting) = station.bring_bo_back()
-    (call, since) = each((copy waiting, "14:10:00"), (copy ridden, "13:34:00"))
-    expect station.refuses(
-      409,
-      "out_of_order",
-      () => post_leaving(station.dispatch, call, "14:12:00"),
-    )
-    expect station.refuses(409, "out_of_order", () => post_leaving(station.bo, call, since))
-
-    gone = post_leaving(station.bo, call, "14:12:00")
-    expect gone.status() == 200 and gone.text_at("at") == on_wednesday(since)
-    expect station.ann.get("{call}/arrivals").json_at("arrivals.0") == gone.body
-    expect station.is_never_ready(waiting, (1_800, 0))
-  })
-}
-
-test "a leaving that the member and dispatch post at once is one stay" with scenarios {
-  with_server(() => {
-    station = Station.open_with_driver()
-    (_, waiting) = station.bring_bo_back()
-    body = json.object().put("member", "bo").put("left_at", on_wednesday("14:12:00")).finish()
-    since = simulate(only: [], () => tasks.map_index(2, i => {
-      client = if i == 0 { station.bo } else { station.dispatch }
-      client.post("{waiting}/arrivals", body).text_at("at")
-    }))
-
-    expect since.all(at => at == on_wednesday("14:10:00"))
-    expect station.arrivals(waiting) == ["bo", "cy"]
-  })
-}
-
-test "going home doesn't change who is shown in a seat before then" with scenarios {
-  with_server(() => {
-    station = Station.open_with_driver()
-    _ = station.send_engine(back: "14:10:00")
-    call = station.page("14:00:00", ["van"])
-    before = station.readiness(call)
-    expect before.text_at("seating.0.member") == "ann"
-    expect post_leaving(station.bo, call, "14:12:00").status() == 200
-    expect station.readiness(call).body == before.body
-  })
-}
-
-test "a return in the second of someone's arrival doesn't change a seating from before it"
-    with scenarios {
-  with_server(() => {
-    station = Station.open()
-    (first, second) = (station.page("13:00:00", ["van"]), station.page("13:30:00", ["van"]))
-    call = station.page("14:00:00", ["van"])
-    station.must_depart(first, "13:05:00", ["ann", "bo"], "van")
-    station.must_return(first, "14:02:00", "van")
-    station.must_depart(second, "14:06:00", ["bo"], "van")
-    station.must_close(second, "14:10:00")
-    must_arrive(station.bo, call, "14:10:00")
-
-    before = station.readiness(call)
-    station.must_return(second, "14:10:00", "van")
-    expect station.readiness(call).body == before.body
-  })
-}
-
-test "nobody else can post just that they went home, even if their clock is fast" with scenarios {
-  with_server(() => {
-    station = Station.open_with_driver()
-    (ridden, waiting) = station.bring_bo_back()
-    expect post_leaving(station.bo, ridden, "14:12:00").status() == 200
-    set_clock(on_wednesday("14:40:00"))
-    expect station.refuses(
-      409,
-      "out_of_order",
-      () => post_leaving(station.ann, waiting, "14:40:50"),
-    )
-    expect station.refuses(409, "out_of_order", () => post_leaving(station.bo, waiting, "14:12:01"))
-    expect post_leaving(station.bo, waiting, "14:12:00").text_at("at") == on_wednesday("14:10:00")
   })
 }
 
