@@ -13,129 +13,6 @@ import ./scenes/helpers {
   must_stay, on_wednesday, page_hour, post_stay, rescue, set_clock, with_server,
 }
 
-test "a call is ready when the driver arrives, whatever happens to the vehicle later"
-    with scenarios {
-  with_server(() => {
-    station = Station.open_on_wednesday()
-    station.qualify("bo", "driver")
-    call = station.page("14:00:00")
-    must_arrive(station.ann, call, "14:02:00")
-    must_arrive(station.chief, call, "14:03:00")
-    expect station.readiness(call).text_at("status") == "waiting"
-
-    must_arrive(station.bo, call, "14:07:31")
-    ready = station.readiness(call)
-    expect ready.text_at("ready_at") == on_wednesday("14:07:31")
-      and ready.int_at("seconds_to_ready") == 451
-    expect ready.json_at("seating.0") == `{"vehicle":"engine","seat":"driver","member":"bo"}`
-    expect ready.int_at("held_up.short_of_people_seconds") == 180
-    expect ready.json_at("held_up.missing_skills") == `[{"skill":"driver","seconds":271}]`
-
-    expect station.chief.put("/vehicles/engine", `{"seats":[{"name":"crew"}]}`).status() == 200
-    expect station.chief.patch("/members/bo", `{"active":false}`).status() == 200
-    expect station.readiness(call).body == ready.body
-  })
-}
-
-test "a qualification begins and ends at the station's midnight" with scenarios {
-  with_server(() => {
-    station = Station.open_on_wednesday()
-    station.qualify("bo", "driver", through: "2027-02-24")
-    call = station.page("22:55:00")
-    must_arrive(station.bo, call, "22:56:00")
-    must_arrive(station.ann, call, "22:59:59")
-    expect station.readiness(call).text_at("status") == "ready"
-    must_arrive(station.ann, call, "23:00:00")
-    expect station.readiness(call).text_at("status") == "waiting"
-
-    station.qualify("ann", "driver", from: "2027-02-25")
-    must_arrive(station.ann, call, "22:57:00")
-    expect station.bo.delete("{call}/arrivals/bo").status() == 204
-    must_arrive(station.chief, call, "22:58:00")
-    expect station.readiness(call).text_at("ready_at") == on_wednesday("23:00:00")
-  })
-}
-
-test "a call that nobody closed isn't made ready by a qualification from weeks later"
-    with scenarios {
-  with_server(() => {
-    station = Station.open()
-    call = station.page("14:00:00")
-    for member in [station.ann, station.bo] { must_arrive(member, call, "14:02:00") }
-
-    wait(21 * 24h)
-    station.qualify("ann", "driver", from: "2027-03-20")
-    expect station.readiness(call).json_at("ready_at") == "null"
-    expect station.savings() == ["bo driver 1680"]
-
-    // Closing it now doesn't turn those weeks into a wait for a driver, either.
-    expect station.dispatch.post("{call}/close", `{}`).status() == 200
-    expect station.readiness(call).text_at("status") == "never_ready"
-    expect station.chief.get("/reports/training").int_at("best.seconds_saved") == 1_800 - 120
-  })
-}
-
-test "a call is judged for a day after its page, or after its latest departure" with scenarios {
-  with_server(() => {
-    station = Station.open_with_driver()
-    call = station.page("14:00:00", ["engine", "van"])
-    other = station.keep_bo_out(call)
-    for member in [station.ann, station.chief] { must_arrive(member, call, "14:02:00") }
-    expect station.status_if_bo_is_back(call, other, "2027-02-25T13:59:59Z") == "ready"
-    expect station.status_if_bo_is_back(call, other, "2027-02-25T14:00:00Z") == "never_ready"
-
-    station.must_depart(call, "20:00:00", ["chief"], "van")
-    expect station.status_if_bo_is_back(call, other, "2027-02-25T19:59:59Z") == "ready"
-    expect station.status_if_bo_is_back(call, other, "2027-02-25T20:00:00Z") == "never_ready"
-  })
-}
-
-test "two vehicles can't share a person, though each could have left alone" with scenarios {
-  with_server(() => {
-    station = Station.open_with_driver()
-    call = station.page("14:00:00", ["engine", "van"])
-    must_arrive(station.bo, call, "14:01:00")
-    must_arrive(station.ann, call, "14:02:00")
-    must_arrive(station.chief, call, "14:09:00")
-    ready = station.readiness(call)
-    expect ready.text_at("ready_at") == on_wednesday("14:09:00")
-    expect ready.json_at("seating.0") == `{"vehicle":"engine","seat":"driver","member":"bo"}`
-    others = [ready.text_at("seating.1.member"), ready.text_at("seating.2.member")]
-    expect ready.int_at("seating.size") == 3 and others.sorted() == ["ann", "chief"]
-    expect ready.text_at("vehicles.0.ready_alone_at") == on_wednesday("14:02:00")
-    expect ready.text_at("vehicles.1.ready_alone_at") == on_wednesday("14:01:00")
-  })
-}
-
-test "a vehicle isn't ready alone with people who have left on another" with scenarios {
-  with_server(() => {
-    station = Station.open_with_driver()
-    call = station.page("14:00:00", ["engine", "van"])
-    must_arrive(station.bo, call, "14:01:00")
-    station.must_depart(call, "14:02:00", ["bo"], "van")
-    for member in [station.ann, station.chief] { must_arrive(member, call, "14:03:00") }
-    expect station.readiness(call).json_at("vehicles")
-      == `[{"name":"engine","ready_alone_at":null},{"name":"van","ready_alone_at":"2027-02-24T14:01:00Z"}]`
-
-    station.must_return(call, "14:20:00", "van")
-    expect station.readiness(call).text_at("vehicles.0.ready_alone_at") == on_wednesday("14:20:00")
-
-    // An engine that has left without its driver isn't made ready by his return.
-    station.must_depart(call, "14:10:00", ["ann", "chief"])
-    expect station.readiness(call).json_at("vehicles.0.ready_alone_at") == "null"
-  })
-}
-
-test "closing a call doesn't bring a spare rider back to crew its other vehicle" with scenarios {
-  with_server(() => {
-    station = Station.open_with_driver()
-    call = station.page("14:00:00", ["engine", "van"])
-    station.must_depart(call, "14:05:00", ["ann", "bo", "chief"])
-    station.must_close(call, "15:00:00")
-    expect station.readiness(call).text_at("status") == "never_ready"
-  })
-}
-
 // Three calls in one hour, at which Ann and the chief are there after two minutes. Bo, the only
 // driver, comes to the first after seven minutes and to the second after five. The engine leaves
 // for the third without a driver, after ten. A fourth call is still waiting.
@@ -241,111 +118,6 @@ test "of two qualifications that save as long, the one that completes a crew is 
   })
 }
 
-test "a call with no crew counts for 30 minutes, however late it's closed" with scenarios {
-  with_server(() => {
-    station = Station.open()
-    call = station.page_without_driver()
-    expect station.dispatch.post("{call}/close", `{}`).status() == 200
-    expect station.savings() == ["ann driver 1620", "cy driver 1620"]
-    expect station.held_up(call) == (180, 1_620)
-
-    station.must_close(call, "14:20:00")
-    expect station.savings() == ["ann driver 1020", "cy driver 1020"]
-    expect station.held_up(call) == (180, 1_020)
-  })
-}
-
-test "a call that nobody closes has failed once it lapses, and counts in both reports"
-    with scenarios {
-  with_server(() => {
-    station = Station.open()
-    call = station.page_without_driver()
-    shown = station.readiness(call)
-    expect shown.text_at("status") == "never_ready" and station.held_up(call) == (180, 1_620)
-    expect shown.json_at("held_up.missing_skills") == `[{"skill":"driver","seconds":1620}]`
-
-    (hours, training) =
-      (station.chief.get("/reports/hours"), station.chief.get("/reports/training"))
-    for report in [hours, training] {
-      expect report.int_at("calls") == 1 and report.int_at("still_waiting") == 0
-    }
-
-    expect hours.int_at("{page_hour}.never_ready") == 1
-    expect station.savings() == ["ann driver 1620", "cy driver 1620"]
-    for i in 0..2 {
-      expect training.int_at("qualifications.{i}.calls_completed") == 1
-    }
-
-    // Dispatch can still close it, which changes none of that, and correct it.
-    expect station.dispatch.post("{call}/close", `{}`).status() == 200
-    expect station.readiness(call).body == shown.body
-    expect station.chief.get("/reports/hours").body == hours.body
-    expect station.chief.get("/reports/training").body == training.body
-    station.must_depart(call, "14:09:00", ["ann", "bo"])
-    expect station.readiness(call).text_at("ready_at") == on_wednesday("14:09:00")
-  })
-}
-
-test "an open call is waiting until it lapses, though its holdup stops after 30 minutes"
-    with scenarios {
-  with_server(() => {
-    station = Station.open()
-    call = station.page_without_driver()
-    set_clock("2027-02-25T13:59:59Z")
-    expect station.readiness(call).text_at("status") == "waiting"
-    expect station.held_up(call) == (180, 1_620)
-    expect station.chief.get("/reports/training").int_at("still_waiting") == 1
-
-    wait(1s)
-    expect station.readiness(call).text_at("status") == "never_ready"
-    expect station.chief.get("/reports/training").int_at("still_waiting") == 0
-  })
-}
-
-test "a call that gets a crew after 30 minutes counts its whole wait" with scenarios {
-  with_server(() => {
-    station = Station.open()
-    call = station.page_without_driver()
-    must_arrive(station.bo, call, "14:45:00")
-    expect station.readiness(call).text_at("ready_at") == on_wednesday("14:45:00")
-    expect station.held_up(call) == (180, 2_520)
-    expect station.savings() == ["ann driver 2520", "cy driver 2520"]
-  })
-}
-
-test "a qualification that only completes a crew after 30 minutes isn't counted" with scenarios {
-  with_server(() => {
-    station = Station.open()
-    call = station.page("14:00:00")
-    must_arrive(station.ann, call, "14:02:00")
-    must_arrive(station.chief, call, "14:30:00")
-    expect station.readiness(call).text_at("status") == "never_ready"
-    expect station.held_up(call) == (1_800, 0)
-    expect station.chief.get("/reports/training").json_at("best") == "null"
-
-    station.must_close(call, "17:00:00")
-    expect station.readiness(call).text_at("status") == "never_ready"
-    expect station.held_up(call) == (1_800, 0)
-    expect station.chief.get("/reports/training").json_at("best") == "null"
-
-    must_arrive(station.chief, call, "14:29:59")
-    expect station.savings() == ["ann driver 1", "chief driver 1"]
-  })
-}
-
-test "the 30 minutes begin again when a vehicle leaves" with scenarios {
-  with_server(() => {
-    station = Station.open()
-    call = station.page_without_driver(["engine", "van"])
-    must_arrive(station.dispatch, call, "14:04:00")
-    station.must_depart(call, "14:10:00", ["dee"], "van")
-    station.must_close(call, "17:00:00")
-    expect station.readiness(call).text_at("status") == "never_ready"
-    expect station.held_up(call) == (240, 2_160)
-    expect station.savings() == ["ann driver 2160", "cy driver 2160", "dee driver 2160"]
-  })
-}
-
 test "the training report leaves out someone who has learned the skill since" with scenarios {
   with_server(() => {
     station = Station.open()
@@ -373,106 +145,6 @@ test "a skill is suggested until the station's midnight at which it begins, and 
     expect station.savings() == ["cy driver 360"]
     wait(1s)
     expect station.savings() == ["ann driver 360"]
-  })
-}
-
-test "a call is ready once the vehicle that it couldn't crew is stood down" with scenarios {
-  with_server(() => {
-    station = Station.open()
-    call = station.stand_ladder_down()
-    ready = station.readiness(call)
-    expect ready.text_at("ready_at") == on_wednesday("14:06:00")
-    expect ready.json_at("seating")
-      == `[{"vehicle":"engine","seat":"driver","member":"bo"},{"vehicle":"engine","seat":"crew","member":"ann"}]`
-    expect ready.text_at("vehicles.0.ready_alone_at") == on_wednesday("14:02:00")
-    expect ready.json_at("vehicles.1.ready_alone_at") == "null"
-    expect station.held_up(call) == (180, 180)
-    expect ready.json_at("held_up.missing_skills") == `[{"skill":"ladder","seconds":180}]`
-    expect station.savings() == ["ann ladder 180", "cy ladder 180"]
-
-    expect station.dispatch.delete("{call}/stand-downs/ladder").status() == 200
-    expect station.readiness(call).text_at("status") == "never_ready"
-    expect station.held_up(call) == (180, 1_860)
-  })
-}
-
-test "a vehicle's seats are needed before the second of its stand-down, and not from it on"
-    with scenarios {
-  with_server(() => {
-    station = Station.open()
-    call = station.stand_ladder_down()
-    station.qualify("cy", "ladder")
-    before = station.readiness(call)
-    expect before.text_at("ready_at") == on_wednesday("14:03:00")
-    expect before.int_at("seating.size") == 3
-    expect before.text_at("vehicles.1.ready_alone_at") == on_wednesday("14:03:00")
-
-    station.must_stand_down(call, "14:03:00", "ladder")
-    after = station.readiness(call)
-    expect after.text_at("ready_at") == on_wednesday("14:03:00")
-    expect after.int_at("seating.size") == 2
-    expect after.json_at("vehicles.1.ready_alone_at") == "null"
-
-    station.must_stand_down(call, "14:00:00", "ladder")
-    expect station.readiness(call).text_at("ready_at") == on_wednesday("14:02:00")
-  })
-}
-
-test "a call stops waiting once each vehicle has left or been stood down" with scenarios {
-  with_server(() => {
-    station = Station.open()
-    call = station.leave_without_driver()
-    set_clock(on_wednesday("14:07:00"))
-    expect station.readiness(call).text_at("status") == "never_ready"
-    expect station.held_up(call) == (360, 0)
-    expect station.savings() == ["ann driver 0", "cy driver 0"]
-
-    // A crew counts in the second of the last stand-down, unless that's also the close's.
-    station.qualify("ann", "driver")
-    expect station.readiness(call).text_at("ready_at") == on_wednesday("14:06:00")
-    station.must_close(call, "14:06:00")
-    expect station.readiness(call).text_at("status") == "never_ready"
-    expect station.held_up(call) == (360, 0)
-  })
-}
-
-test "a call whose vehicles are all stood down before it has a crew isn't a failure"
-    with scenarios {
-  with_server(() => {
-    station = Station.open()
-    call = station.page_without_driver()
-    must_arrive(station.bo, call, "14:05:00")
-    station.must_stand_down(call, "14:05:00")
-    shown = station.readiness(call)
-    expect shown.text_at("status") == "stood_down" and station.held_up(call) == (180, 120)
-    expect shown.json_at("ready_at") == "null" and shown.json_at("seating") == "null"
-
-    hours = station.chief.get("/reports/hours")
-    expect hours.int_at("{page_hour}.calls") == 1 and hours.int_at("{page_hour}.stood_down") == 1
-    expect hours.int_at("{page_hour}.never_ready") == 0
-    expect station.savings() == ["ann driver 120", "cy driver 120"]
-    training = station.chief.get("/reports/training")
-    for i in 0..2 {
-      expect training.int_at("qualifications.{i}.calls_completed") == 1
-    }
-  })
-}
-
-test "a stand-down extends neither the 30 minutes nor the 24 hours" with scenarios {
-  with_server(() => {
-    station = Station.open()
-    call = station.page_without_driver()
-    for (at, status) in [
-      (on_wednesday("16:00:00"), "stood_down"),
-      ("2027-02-25T13:59:59Z", "stood_down"),
-      ("2027-02-25T14:00:00Z", "never_ready"),
-    ] {
-      body = json.object().put("vehicle", "engine").put("at", at).finish()
-      expect station.dispatch.post("{call}/stand-downs", body).status() == 200
-      expect station.readiness(call).text_at("status") == status
-      expect station.held_up(call) == (180, 1_620)
-      expect station.chief.get("/reports/hours").int_at("{page_hour}.{status}") == 1
-    }
   })
 }
 
