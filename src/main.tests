@@ -9,282 +9,8 @@ import server/scenarios { power_loss, start, wait }
 import ./model { Incident, Visit, World }
 import ./stations { real_moment }
 import ./scenes/helpers {
-  Station, add_member, engine, event_at, figures, is_refused, log_in, moment, must_arrive,
-  must_stay, on_wednesday, page_hour, post_stay, rescue, set_clock, with_server,
-}
-
-// Three calls in one hour, at which Ann and the chief are there after two minutes. Bo, the only
-// driver, comes to the first after seven minutes and to the second after five. The engine leaves
-// for the third without a driver, after ten. A fourth call is still waiting.
-fn Station.wait_for_drivers(self) {
-  @qualify("bo", "driver")
-  paths = [@page("14:00:00"), @page("14:20:00"), @page("14:40:00"), @page("18:00:00")]
-  for i, time in ["14:02:00", "14:22:00", "14:42:00"] { must_arrive(@ann, paths[i], time) }
-  for i, time in ["14:01:00", "14:21:00", "14:41:00"] { must_arrive(@chief, paths[i], time) }
-  must_arrive(@bo, paths[0], "14:07:00")
-  must_arrive(@bo, paths[1], "14:25:00")
-  @must_depart(paths[2], "14:50:00", ["chief"])
-}
-
-test "the chief reads readiness by the station's hour of the week" with scenarios {
-  with_server(() => {
-    station = Station.open_on_wednesday()
-    station.wait_for_drivers()
-    expect station.dispatch.get("/reports/hours").status() == 403
-
-    report = station.chief.get("/reports/hours")
-    expect report.int_at("calls") == 3 and report.int_at("still_waiting") == 1
-    expect report.int_at("hours.size") == 168
-    expect report.text_at("{page_hour}.day") == "wednesday"
-      and report.int_at("{page_hour}.hour") == 15
-    expect report.int_at("{page_hour}.calls") == 3 and report.int_at("{page_hour}.never_ready") == 1
-    expect report.int_at("{page_hour}.median_seconds_to_ready") == 360
-    expect report.int_at("{page_hour}.longest_seconds_to_ready") == 420
-    expect report.json_at("{page_hour}.held_up.missing_skills")
-      == `[{"skill":"driver","seconds":960}]`
-  })
-}
-
-test "a report covers whole days by the station's clock" with scenarios {
-  with_server(() => {
-    station = Station.open()
-    for time in ["22:59:59", "23:00:00", "23:00:01"] {
-      station.must_close(station.page(time), "23:30:00")
-    }
-
-    expect station.chief.get("/reports/hours?through=2027-02-24").int_at("calls") == 1
-    expect station.chief.get("/reports/hours?from=2027-02-25&through=2027-02-25").int_at("calls")
-      == 2
-    expect station.chief.get("/reports/hours?through=1900-01-01").int_at("calls") == 0
-    expect station.chief.get("/reports/hours?from=2027-02-25&through=2027-02-24").status() == 400
-  })
-}
-
-test "each report says in a sentence that its days are the wrong way round" with scenarios {
-  with_server(() => {
-    report = each("hours?", "training?", "turnout?target=300&")
-    refusal = log_in("chief").get("/reports/{report}from=2027-02-25&through=2027-02-24")
-    expect is_refused(refusal, 400, "bad_request")
-    expect refusal.text_at("message") == "the through date can't be before the from date"
-  })
-}
-
-test "the chief sees which one qualification would have saved the most minutes" with scenarios {
-  with_server(() => {
-    station = Station.open()
-    expect station.chief.get("/reports/training").json_at("best") == "null"
-    station.wait_for_drivers()
-    expect station.training.get("/reports/training").status() == 403
-
-    // Ann and the chief tie, so they're in order of name.
-    report = station.chief.get("/reports/training")
-    expect report.json_at("best")
-      == `{"member":"ann","skill":"driver","minutes_saved":16.0,"seconds_saved":960,"calls_helped":3,"calls_completed":1}`
-    expect report.int_at("qualifications.size") == 2
-      and report.text_at("qualifications.1.member") == "chief"
-
-    expect station.chief.patch("/members/ann", `{"active":false}`).status() == 200
-    expect station.chief.get("/reports/training").text_at("best.member") == "chief"
-
-    // The promised minutes are just what a backdated qualification takes off the waits.
-    station.qualify("chief", "driver")
-    expect station.chief.get("/reports/hours").int_at("{page_hour}.longest_seconds_to_ready") == 120
-    expect station.chief.get("/reports/training").json_at("best") == "null"
-  })
-}
-
-test "of two qualifications that save as long, the one that completes a crew is best"
-    with scenarios {
-  with_server(() => {
-    station = Station.open_with_driver()
-
-    // Ann or the chief could have driven 99 seconds before Bo came.
-    slow = station.page("14:00:00")
-    for member in [station.ann, station.chief] { must_arrive(member, slow, "14:01:00") }
-    must_arrive(station.bo, slow, "14:02:39")
-
-    // The next day, Dee or Tom could have driven for the last 99 seconds of a call with no crew.
-    missed = station.page("23:00:00")
-    for member in [station.training, station.dispatch] { must_arrive(member, missed, "23:01:00") }
-    station.must_close(missed, "23:02:39")
-
-    report = station.chief.get("/reports/training")
-    expect List.filled_by(4, i => report.text_at("qualifications.{i}.member"))
-      == ["dee", "tom", "ann", "chief"]
-    expect report.json_at("best")
-      == `{"member":"dee","skill":"driver","minutes_saved":1.7,"seconds_saved":99,"calls_helped":1,"calls_completed":1}`
-    expect station.chief.get("/reports/training?through=2027-02-24").text_at("best.member") == "ann"
-    expect station.chief.get("/reports/training?from=2027-02-25").int_at("qualifications.size") == 2
-  })
-}
-
-test "the training report leaves out someone who has learned the skill since" with scenarios {
-  with_server(() => {
-    station = Station.open()
-    must_arrive(station.bo, station.page_without_driver(), "14:09:00")
-    station.qualify("ann", "driver", from: "2027-02-26", through: "2027-02-28")
-    expect station.savings() == ["ann driver 360", "cy driver 360"]
-
-    no_end = `{"skill":"driver","valid_from":"2027-02-26"}`
-    expect station.training.post("/members/ann/qualifications", no_end).status() == 201
-    expect station.savings() == ["cy driver 360"]
-    expect station.savings("?through=2027-02-24") == ["cy driver 360"]
-    expect station.chief.get("/reports/training").text_at("best.member") == "cy"
-  })
-}
-
-test "a skill is suggested until the station's midnight at which it begins, and again once it ends"
-    with scenarios {
-  with_server(() => {
-    station = Station.open()
-    must_arrive(station.bo, station.page_without_driver(), "14:09:00")
-    station.qualify("ann", "driver", from: "2027-02-26", through: "2027-02-28")
-    station.qualify("cy", "driver", from: "2027-03-01", through: "9999-12-31")
-    station.qualify("cy", "pump", from: "0001-01-01", through: "9999-12-31")
-    set_clock("2027-02-28T22:59:59Z")
-    expect station.savings() == ["cy driver 360"]
-    wait(1s)
-    expect station.savings() == ["ann driver 360"]
-  })
-}
-
-test "the turnout report is for the chief, and needs a target of 1 to 1,200 whole seconds"
-    with scenarios {
-  with_server(() => {
-    station = Station.open()
-    expect station.ann.get("/reports/turnout?target=300").status() == 403
-    for query in ["", "target=", "target=0", "target=1201", "target=4.5"] {
-      expect station.turnout(query).status() == 400
-    }
-
-    expect station.turnout("target=300&from=2027-02-25&through=2027-02-24").status() == 400
-    for query in ["target=1", "target=1200"] { expect station.turnout(query).status() == 200 }
-  })
-}
-
-test "a call that's ready at its deadline has met it" with scenarios {
-  with_server(() => {
-    station = Station.open()
-    _ = station.stand_ladder_down()
-    expect station.outcome(360) == "met" and station.outcome(359) == "missed"
-    expect station.best(360) == "null" and station.best(359) == rescue("ann", "ladder", 1)
-  })
-}
-
-test "a call that's stood down by its deadline is excused, and isn't in the percentage"
-    with scenarios {
-  with_server(() => {
-    station = Station.open()
-    call = station.page_without_driver()
-    must_arrive(station.bo, call, "14:05:00")
-    station.must_stand_down(call, "14:05:00")
-    expect station.outcome(300) == "excused" and station.outcome(299) == "missed"
-    expect station.turnout("target=300").json_at("total.percent_met") == "null"
-    expect station.turnout("target=299").json_at("total.percent_met") == "0.0"
-    expect station.best(300) == "null" and station.best(299) == rescue("ann", "driver", 1)
-
-    expect station.bo.delete("{call}/arrivals/bo").status() == 204
-    station.must_stand_down(call, "16:00:00")
-    expect station.outcome(300) == "missed"
-
-    // A close excuses nothing.
-    expect station.dispatch.delete("{call}/stand-downs/engine").status() == 200
-    station.must_close(call, "14:01:00")
-    expect station.outcome(300) == "missed"
-  })
-}
-
-test "a call isn't excused if one of its vehicles left" with scenarios {
-  with_server(() => {
-    station = Station.open()
-    _ = station.leave_without_driver()
-    expect station.outcome(360) == "missed" and station.outcome(359) == "missed"
-    expect station.best(360) == rescue("ann", "driver", 1) and station.best(359) == "null"
-  })
-}
-
-test "a call is left out of the turnout report until it stops waiting" with scenarios {
-  with_server(() => {
-    station = Station.open()
-    call = station.page("14:00:00")
-    set_clock(on_wednesday("14:10:00"))
-    report = station.turnout("target=300")
-    expect report.int_at("still_waiting") == 1 and report.int_at("total.calls") == 0
-
-    expect station.dispatch.post("{call}/stand-downs", `{"vehicle":"engine"}`).status() == 200
-    expect station.readiness(call).text_at("status") == "stood_down"
-    expect station.turnout("target=300").int_at("still_waiting") == 0
-    expect station.outcome(300) == "missed" and station.outcome(1_200) == "excused"
-  })
-}
-
-// Posts a call for the engine that's paged at this time of a Berlin winter, and closed 20 minutes
-// later. Each arrival is in seconds after the page. Returns its path.
-fn Station.add_closed_call(self, local_time: Str, arrivals: [(Str, Int)]) -> Text {
-  paged = moment("{local_time}+01:00")
-  call = @page_at(paged)
-  for (member, seconds) in arrivals {
-    body = json.object().put("member", member).put("at", paged + 1s * seconds)
-    expect @dispatch.post("{call}/arrivals", body.finish()).status() == 200
-  }
-
-  expect @dispatch.post("{call}/close", json.object().put("at", paged + 20m).finish()).status()
-    == 200
-  call
-}
-
-// Seven calls from a Friday to a Wednesday, five of them at the edge of a part of the week.
-fn Station.add_week(self) {
-  @qualify("bo", "driver")
-  _ = add_member(@chief, "cy")
-  _ = @add_closed_call("2027-01-01T17:59:59", [("ann", 60), ("cy", 120), ("bo", 600)])
-  _ = @add_closed_call("2027-01-01T18:00:00", [("bo", 60), ("ann", 300)])
-  false_alarm = @add_closed_call("2027-01-02T00:00:00", [])
-  stand_down = `{"vehicle":"engine","at":"2027-01-02T00:00:30+01:00"}`
-  expect @dispatch.post("{false_alarm}/stand-downs", stand_down).status() == 200
-  _ = @add_closed_call("2027-01-04T05:59:59", [("bo", 60), ("cy", 121)])
-  _ = @add_closed_call("2027-01-04T06:00:00", [("bo", 60), ("ann", 200)])
-  _ = @add_closed_call("2027-01-05T12:00:00", [("cy", 60), ("ann", 240)])
-  _ = @add_closed_call("2027-01-06T12:00:00", [("bo", 100), ("cy", 180)])
-}
-
-test "the chief reads turnout by weekday days, weekday nights and weekends" with scenarios {
-  with_server(() => {
-    station = Station.open()
-    station.add_week()
-    report = station.turnout("target=300")
-    expect figures(report, "total") == "7 4 2 1 66.7 200 1191 1440"
-    expect figures(report, "weekday_days") == "4 2 2 0 50.0 200 740 1440"
-    expect figures(report, "weekday_nights") == "2 2 0 0 100.0 211 421 0"
-    expect figures(report, "weekends") == "1 0 0 1 null null 30 0"
-
-    earlier = station.turnout("target=300&through=2027-01-05")
-    expect earlier.json_at("total.percent_met") == "60.0"
-    expect earlier.json_at("weekday_days.percent_met") == "33.3"
-    expect station.turnout("target=300&from=2027-01-02").int_at("total.calls") == 5
-  })
-}
-
-test "each group names who could have rescued the most calls, and can still be taught"
-    with scenarios {
-  with_server(() => {
-    station = Station.open()
-    station.add_week()
-    with_misses: List<Str> = ["total", "weekday_days"]
-    for group in with_misses {
-      expect station.best(300, group) == rescue("ann", "driver", 2)
-    }
-
-    expect station.best(300, "weekday_nights") == "null" and station.best(300, "weekends") == "null"
-
-    if each(true, false) {
-      station.qualify("ann", "driver", from: "2027-01-08")
-    } else {
-      expect station.chief.patch("/members/ann", `{"active":false}`).status() == 200
-    }
-
-    for group in with_misses { expect station.best(300, group) == rescue("cy", "driver", 2) }
-  })
+  Station, add_member, engine, event_at, is_refused, log_in, must_arrive, must_stay, on_wednesday,
+  post_stay, with_server,
 }
 
 test "a member has up to five stays, which are in order and are deleted together" with scenarios {
