@@ -16,6 +16,8 @@ pub data Truck { seats: List<List<Text>>, ride: Ride? = none, stood_down: Int? =
 pub data Ride { left: Int, back: Int?, riders: List<Text> }
 pub data Visit { person: Text, came: Int, went: Int? }
 
+// When a call had a crew.
+
 fn is_before(tick: Int, end: Int?) -> Bool { tick < (end else 1_000) }
 
 pub fn Truck.is_needed(self, tick: Int) -> Bool { is_before(tick, @stood_down) }
@@ -153,6 +155,11 @@ pub fn World.wait(self, call: Incident) -> Wait? {
   none
 }
 
+pub fn World.ready_tick(self, call: Incident) -> Int? {
+  wait = try @wait(call)
+  if wait.has_crew { wait.end } else { none }
+}
+
 // Returns "ready", "waiting", "stood_down" or "never_ready".
 pub fn World.status(self, call: Incident) -> Text {
   wait = @wait(call) else return "waiting"
@@ -186,6 +193,125 @@ pub fn World.ready_alone(self, call: Incident, truck: Truck) -> Int? {
 
   none
 }
+
+// What the reports should say.
+
+// The model's midnight begins a week.
+pub fn World.hour_of_week(self, tick: Int) -> Int {
+  ((tick - midnight) * @pace).floor_div(3_600).floor_mod(168)
+}
+
+// How long each of these calls took, if it had a crew.
+pub fn World.seconds_to_ready(self, calls: [Incident]) -> List<Int> {
+  calls.filter_map(call => ((try @ready_tick(call)) - call.paged) * @pace)
+}
+
+// Drops the shortest and the longest until one or two are left.
+pub fn middle_of(seconds: [Int]) -> Int? {
+  if seconds.size > 2 { return middle_of(seconds.sorted()[1..seconds.size - 1]) }
+  ((try seconds.first()) + (try seconds.last()) + 1) / 2
+}
+
+fn World.is_missing(self, call: Incident, tick: Int, skill: Str) -> Bool {
+  not @has_crew(call, tick, [skill])
+    or @has_crew(call, tick, skills.filter(other => other != skill))
+}
+
+// Those of `wanted` that can't be had along with `granted` and the earlier ones that can.
+fn World.refused(self, call: Incident, tick: Int, granted: [Text], wanted: [Text]) -> Set<Text> {
+  if wanted.is_empty() { return Set() }
+  more = granted + wanted[..1]
+  if @has_crew(call, tick, more) { return @refused(call, tick, more, wanted[1..]) }
+  Set.of(wanted[..1]).union(@refused(call, tick, granted, wanted[1..]))
+}
+
+fn World.blamed(self, call: Incident, tick: Int) -> List<Text> {
+  causes = skills.filter(skill => @is_missing(call, tick, skill))
+  if not causes.is_empty() { return causes }
+
+  var wanted = List<Text>()
+  for truck in call.trucks.filter(it => it.is_needed(tick)) {
+    for skill in truck.seats.flat_map(seat => seat) { wanted.push_unique(skill) }
+  }
+
+  @refused(call, tick, [], wanted).union(@refused(call, tick, [], wanted.reversed())).keys()
+}
+
+// How many seconds some calls waited, and for what.
+pub data Delay { for_people: Int = 0, for_skills: Int = 0, by_skill: Map<Text, Int> = Map() }
+
+pub fn World.delay(self, calls: [Incident]) -> Delay {
+  var delay = Delay {}
+  for call in calls {
+    wait = @wait(call) else continue
+    for tick in call.paged..wait.end {
+      if not @has_crew(call, tick, []) {
+        delay.for_people += @pace
+        continue
+      }
+
+      delay.for_skills += @pace
+      for skill in @blamed(call, tick) { delay.by_skill.get_or_insert(skill, 0) += @pace }
+    }
+  }
+
+  delay
+}
+
+fn World.taught(self, person: Str, skill: Str) -> World {
+  World { ..self, licenses: @licenses + [License { person, skill, first_day: 0, last_day: 2 }] }
+}
+
+// Returns the person and skill that would have rescued the most of these calls, and how many. The
+// names are listed in order, so the first of those that tie is kept.
+pub fn World.best_rescue(self, calls: [Incident], target: Int) -> (Text, Text, Int)? {
+  missed = calls.filter(call => @outcome(call, target) == "missed")
+  var best: (Text, Text, Int)? = none, most = 0
+  for person in people {
+    for skill in skills {
+      if @is_licensed(person, [skill], @now) { continue }
+      trained = @taught(person, skill)
+      rescued = missed.count(call => trained.outcome(call, target) == "met")
+      if rescued > most {
+        best = (person, skill, rescued)
+        most = rescued
+      }
+    }
+  }
+
+  best
+}
+
+// What teaching one person one skill would have done for all the calls.
+pub data Lesson { person: Text, skill: Text, seconds: Int, helped: Int, completed: Int }
+
+// Returns none if the skill helps no call, or is held today.
+fn World.lesson(self, person: Str, skill: Str) -> Lesson? {
+  if @is_licensed(person, [skill], @now) { return none }
+  trained = @taught(person, skill)
+  var seconds = 0, helped = 0, completed = 0
+  for call in @calls {
+    before = @wait(call) else continue
+    after = trained.wait(call) else panic("a qualification can't prolong a wait")
+    if not before.has_crew and after.end >= @quiet_for(call, 30m) { continue }
+    seconds += (before.end - after.end) * @pace
+    if after != before { helped += 1 }
+    if after.has_crew != before.has_crew { completed += 1 }
+  }
+
+  if helped == 0 { return none }
+  Lesson { person, skill, seconds, helped, completed }
+}
+
+// The names are listed in order, and sorting keeps the order of those that tie.
+pub fn World.ranked_lessons(self) -> List<Lesson> {
+  people
+    .flat_map(person => skills.filter_map(skill => @lesson(person, skill)))
+    .sorted_by(it => -it.completed)
+    .sorted_by(it => -it.seconds)
+}
+
+// What each post should do.
 
 pub type Refusal = bad_time | not_departed | out_of_order | too_many
 
@@ -309,6 +435,8 @@ pub fn Record.after(self, event: Event, at: Int?, returned_at: Int?, now: Int) -
 
   after
 }
+
+// Making up a station.
 
 // It has no calls yet. At the slowest pace, it may be read before or after they lapse.
 pub fn random_world(edit rng: Rng) -> World {

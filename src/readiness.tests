@@ -19,14 +19,9 @@ fn for_each_call(seed: u64, check: fn(World, Incident, Readiness)) {
 
 fn shown_time(world: World, tick: Int?) -> Timestamp? { Timestamp.of(real_moment(world, try tick)) }
 
-fn ready_tick(world: World, incident: Incident) -> Int? {
-  wait = try world.wait(incident)
-  if wait.has_crew { wait.end } else { none }
-}
-
 test "each status and ready time is the model's" (seed: u64) {
   for_each_call(seed, (world, incident, shown) => {
-    ready = ready_tick(world, incident)
+    ready = world.ready_tick(incident)
     expect shown.ready_at == shown_time(world, ready)
     expect shown.seconds_to_ready == ready.map(tick => (tick - incident.paged) * world.pace)
     expect (shown.status == :ready) == (ready is not none)
@@ -37,7 +32,7 @@ test "each status and ready time is the model's" (seed: u64) {
 
 test "each seat is shown with a different person, who may take it in the model" (seed: u64) {
   for_each_call(seed, (world, incident, shown) => {
-    ready = ready_tick(world, incident)
+    ready = world.ready_tick(incident)
     expect (shown.seating is none) == (ready is none)
     (tick, seating) = (ready else return, shown.seating else return)
 
@@ -73,7 +68,7 @@ test "the random stations have the rarer kinds of call, so those tests aren't id
   for seed in 0..30 {
     for_each_call(u64(10 * seed), (world, incident, shown) => {
       if (shown.seating?.size else 0) >= 3 { large_crews += 1 }
-      if ready_tick(world, incident) is some(tick)
+      if world.ready_tick(incident) is some(tick)
           and incident.trucks.any(truck => truck.stood_down == tick) {
         ready_by_stand_down += 1
       }

@@ -1,73 +1,15 @@
 // Compares all the way from the stored records to the reports with the model in model.tests.
 import random
 import ./holdups { HoldupView }
-import ./model { Incident, License, World }
+import ./model { Incident, Lesson, World }
 import ./state { Qualification }
 import ./stations { berlin, random_station, real_now }
 
-fn is_missing(world: World, incident: Incident, tick: Int, skill: Str) -> Bool {
-  not world.has_crew(incident, tick, [skill])
-    or world.has_crew(incident, tick, model.skills.filter(other => other != skill))
-}
-
-// Those of `wanted` that can't be had along with `granted` and the earlier ones that can.
-fn refused(world: World, call: Incident, tick: Int, granted: [Text], wanted: [Text]) -> Set<Text> {
-  if wanted.is_empty() { return Set() }
-  more = granted + wanted[..1]
-  if world.has_crew(call, tick, more) { return refused(world, call, tick, more, wanted[1..]) }
-  Set.of(wanted[..1]).union(refused(world, call, tick, granted, wanted[1..]))
-}
-
-fn blamed(world: World, incident: Incident, tick: Int) -> List<Text> {
-  causes = model.skills.filter(skill => is_missing(world, incident, tick, skill))
-  if not causes.is_empty() { return causes }
-
-  var wanted = List<Text>()
-  for truck in incident.trucks.filter(it => it.is_needed(tick)) {
-    for skill in truck.seats.flat_map(seat => seat) { wanted.push_unique(skill) }
-  }
-
-  refused(world, incident, tick, [], wanted)
-    .union(refused(world, incident, tick, [], wanted.reversed()))
-    .keys()
-}
-
-// Drops the shortest and the longest until one or two are left.
-fn middle_of(seconds: [Int]) -> Int? {
-  if seconds.size > 2 { return middle_of(seconds.sorted()[1..seconds.size - 1]) }
-  ((try seconds.first()) + (try seconds.last()) + 1) / 2
-}
-
-// The model's midnight begins a week.
-fn hour_of_week(world: World, tick: Int) -> Int {
-  ((tick - model.midnight) * world.pace).floor_div(3_600).floor_mod(168)
-}
-
-// How long each of these calls took, if it had a crew.
-fn seconds_to_ready(world: World, incidents: [Incident]) -> List<Int> {
-  incidents.filter_map(incident => {
-    wait = try world.wait(incident)
-    if wait.has_crew { (wait.end - incident.paged) * world.pace } else { none }
-  })
-}
-
 fn expect_holdups(world: World, incidents: [Incident], shown: HoldupView) {
-  var people = 0, skills = 0, missing = Map<Text, Int>()
-  for incident in incidents {
-    wait = world.wait(incident) else continue
-    for tick in incident.paged..wait.end {
-      if not world.has_crew(incident, tick, []) {
-        people += world.pace
-        continue
-      }
-
-      skills += world.pace
-      for skill in blamed(world, incident, tick) { missing.get_or_insert(skill, 0) += world.pace }
-    }
-  }
-
-  expect shown.short_of_people_seconds == people and shown.short_of_skills_seconds == skills
-  expect Map.of(shown.missing_skills, it => (it.skill, it.seconds)) == missing
+  delay = world.delay(incidents)
+  expect shown.short_of_people_seconds == delay.for_people
+  expect shown.short_of_skills_seconds == delay.for_skills
+  expect Map.of(shown.missing_skills, it => (it.skill, it.seconds)) == delay.by_skill
 }
 
 test "each hour's calls and holdups are the model's" (seed: u64) {
@@ -77,13 +19,13 @@ test "each hour's calls and holdups are the model's" (seed: u64) {
   expect report.calls + report.still_waiting == world.calls.size
 
   for position, hour in report.hours {
-    incidents = world.calls.filter(it => hour_of_week(world, it.paged) == position)
-    ready = seconds_to_ready(world, incidents)
+    incidents = world.calls.filter(it => world.hour_of_week(it.paged) == position)
+    ready = world.seconds_to_ready(incidents)
     expect hour.stood_down == incidents.count(it => world.status(it) == "stood_down")
     expect hour.never_ready == incidents.count(it => world.status(it) == "never_ready")
     expect hour.calls == ready.size + hour.stood_down + hour.never_ready
     expect hour.longest_seconds_to_ready == ready.max()
-    expect hour.median_seconds_to_ready == middle_of(ready)
+    expect hour.median_seconds_to_ready == model.middle_of(ready)
     expect_holdups(world, incidents, hour.held_up)
   }
 }
@@ -92,31 +34,6 @@ test "each hour's calls and holdups are the model's" (seed: u64) {
 fn random_target(world: World, edit rng: random.Rng) -> Target {
   ticks = 1 + rng.below(if world.pace == 1 { 12 } else { 4 })
   Target.of(ticks * min(world.pace, 300) - rng.below(2)) else 1
-}
-
-fn taught(world: World, person: Str, skill: Str) -> World {
-  World {
-    ..world,
-    licenses: world.licenses + [License { person, skill, first_day: 0, last_day: 2 }],
-  }
-}
-
-// The model lists names in order, so the first of those that tie is kept.
-fn model_best(world: World, incidents: [Incident], target: Int) -> Rescue? {
-  missed = incidents.filter(incident => world.outcome(incident, target) == "missed")
-  var best: Rescue? = none
-  for member in model.people {
-    for skill in model.skills {
-      if world.is_licensed(member, [skill], world.now) { continue }
-      trained = taught(world, member, skill)
-      calls_rescued = missed.count(incident => trained.outcome(incident, target) == "met")
-      if calls_rescued > (best?.calls_rescued else 0) {
-        best = Rescue { member, skill, calls_rescued }
-      }
-    }
-  }
-
-  best
 }
 
 fn expect_group(world: World, incidents: [Incident], target: Int, shown: GroupView) {
@@ -131,9 +48,10 @@ fn expect_group(world: World, incidents: [Incident], target: Int, shown: GroupVi
       none
     }
 
-  expect shown.median_seconds_to_ready == middle_of(seconds_to_ready(world, incidents))
+  expect shown.median_seconds_to_ready == model.middle_of(world.seconds_to_ready(incidents))
   expect_holdups(world, incidents, shown.held_up)
-  expect shown.best == model_best(world, incidents, target)
+  expect shown.best.map(it => (it.member, it.skill, it.calls_rescued))
+    == world.best_rescue(incidents, target)
 }
 
 // The model's calls are all paged late on a Sunday, or in the small hours of the Monday.
@@ -188,39 +106,20 @@ test "posting, moving or withdrawing a stand-down after its deadline changes no 
   }
 }
 
-// Returns none if the qualification helps no call, or is held today.
-fn model_candidate(world: World, person: Str, skill: Str) -> Candidate? {
-  if world.is_licensed(person, [skill], world.now) { return none }
-  trained = taught(world, person, skill)
-  var seconds = 0, helped = 0, completed = 0
-  for incident in world.calls {
-    before = world.wait(incident) else continue
-    after = trained.wait(incident) else panic("a qualification can't prolong a wait")
-    if not before.has_crew and after.end >= world.quiet_for(incident, 30m) { continue }
-    seconds += (before.end - after.end) * world.pace
-    if after != before { helped += 1 }
-    if after.has_crew != before.has_crew { completed += 1 }
-  }
-
-  if helped == 0 { return none }
+fn as_candidate(lesson: Lesson) -> Candidate {
   Candidate {
-    member: person,
-    skill,
-    minutes_saved: Minutes.units(10 * seconds).div(60, :half_up),
-    seconds_saved: seconds,
-    calls_helped: helped,
-    calls_completed: completed,
+    member: lesson.person,
+    skill: lesson.skill,
+    minutes_saved: Minutes.units(10 * lesson.seconds).div(60, :half_up),
+    seconds_saved: lesson.seconds,
+    calls_helped: lesson.helped,
+    calls_completed: lesson.completed,
   }
 }
 
 test "each qualification saves what it does in the model, and they're ranked by that" (seed: u64) {
   (world, state) = random_station(seed)
-
-  // The model lists names in order, and sorting keeps the order of those that tie.
-  expected = model.people
-    .flat_map(person => model.skills.filter_map(skill => model_candidate(world, person, skill)))
-    .sorted_by(it => -it.calls_completed)
-    .sorted_by(it => -it.seconds_saved)
+  expected = world.ranked_lessons().map(lesson => as_candidate(lesson))
   report = by_qualification(state, Period {}, real_now(world), berlin())
   expect report.qualifications == expected and report.best == expected.first()
   expect report.still_waiting == world.calls.count(incident => world.wait(incident) is none)
