@@ -137,3 +137,23 @@ test "an arrival can't be moved past a departure on another call, but can be del
     must_arrive(station.bo, other, "14:40:00")
   })
 }
+
+test "a member can move or delete their arrival after the close, even if dispatch posted it"
+    with scenarios {
+  with_server(() => {
+    station = Station.open_with_driver()
+    call = station.page("14:00:00")
+    for (member, time) in [("ann", "14:02:00"), ("bo", "14:20:00")] {
+      body = event_at(time).put("member", member).finish()
+      expect station.dispatch.post("{call}/arrivals", body).status() == 200
+    }
+
+    station.must_close(call, "15:00:00")
+    expect station.seconds_to_ready(call) == 1_200
+
+    must_arrive(station.bo, call, "14:01:00")
+    expect station.seconds_to_ready(call) == 120
+    expect station.bo.delete("{call}/arrivals/bo").status() == 204
+    expect station.is_never_ready(call, (1_800, 0))
+  })
+}

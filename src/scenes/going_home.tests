@@ -139,3 +139,38 @@ test "nobody else can post just that they went home, even if their clock is fast
     expect post_leaving(station.bo, waiting, "14:12:00").text_at("at") == on_wednesday("14:10:00")
   })
 }
+
+test "after two trips, going home from the second doesn't end the stay that the first return began"
+    with scenarios {
+  with_server(() => {
+    station = Station.open_with_driver()
+    (first, second) = (station.page("13:20:00"), station.page("13:25:00", ["van"]))
+    station.must_depart(first, "13:34:00", ["bo"])
+    station.must_return(first, "14:05:00")
+    station.must_depart(second, "14:07:00", ["bo"], "van")
+    station.must_return(second, "14:15:00", "van")
+    waiting = station.page("14:00:00", ["tanker"])
+    must_arrive(add_member(station.chief, "cy"), waiting, "14:20:00")
+
+    expect post_leaving(station.bo, second, "14:17:00").status() == 200
+    expect station.seconds_to_ready(waiting) == 1_200
+
+    expect post_leaving(station.bo, waiting, "14:17:00").text_at("at") == on_wednesday("14:05:00")
+    expect station.is_never_ready(waiting, (1_800, 0))
+  })
+}
+
+test "a stay that was posted with only left_at doesn't follow its return" with scenarios {
+  with_server(() => {
+    station = Station.open_with_driver()
+    (ridden, waiting) = station.bring_bo_back()
+    expect post_leaving(station.bo, waiting, "14:25:00").status() == 200
+    station.must_return(ridden, "13:50:00")
+    expect station.ann.get("{waiting}/arrivals").json_at("arrivals.0")
+      == `{"member":"bo","at":"2027-02-24T14:10:00Z","left_at":"2027-02-24T14:25:00Z"}`
+    expect station.seconds_to_ready(waiting) == 1_200
+
+    expect station.bo.delete("{waiting}/arrivals/bo").status() == 204
+    expect station.is_never_ready(waiting, (1_800, 0))
+  })
+}

@@ -6,14 +6,14 @@ import ./helpers {
   with_server,
 }
 
-// Its ten seats need 60 different skills between them.
-fn odd_vehicle() -> Text {
-  seats = List.filled_by(10, seat => {
-    skills = List.filled_by(6, i => "skill{6 * seat + i}")
-    json.object().put("name", "seat{seat}").put("skills", skills).finish()
+// No two of its seats need the same skill, and each needs `skills` of them.
+fn odd_vehicle(seats: Int, skills: Int) -> Text {
+  listed = List.filled_by(seats, seat => {
+    needed = List.filled_by(skills, i => "skill{skills * seat + i}")
+    json.object().put("name", "seat{seat}").put("skills", needed).finish()
   })
 
-  "\{\"seats\":[{seats.join(",")}]}"
+  "\{\"seats\":[{listed.join(",")}]}"
 }
 
 test "a limit refuses one more member, arrival or qualification, but not a correction"
@@ -82,7 +82,7 @@ test "a call's vehicles need up to 60 different skills" with scenarios {
   with_server(() => {
     Station { chief, dispatch, .. } = Station.open()
     for name in ["odd", "twin"] {
-      expect chief.put("/vehicles/{name}", odd_vehicle()).status() == 200
+      expect chief.put("/vehicles/{name}", odd_vehicle(seats: 10, skills: 6)).status() == 200
     }
 
     expect dispatch.post("/calls", `{"vehicles":["odd"]}`).status() == 201
@@ -130,5 +130,53 @@ test "a return isn't one of a member's five stays" with scenarios {
     }
 
     expect is_refused(post_stay(station.bo, call, "14:25:00", "14:25:30"), 409, "too_many")
+  })
+}
+
+test "a description has up to 1,000 bytes" with scenarios {
+  with_server(() => {
+    Station { dispatch, .. } = Station.open()
+    for (letter, count, status) in [
+      ("a", 1_000, 201),
+      ("a", 1_001, 400),
+      ("é", 500, 201),
+      ("é", 501, 400),
+    ] {
+      body = json.object()
+        .put("vehicles", List.filled(1, "van"))
+        .put("description", letter.repeat(count))
+      expect dispatch.post("/calls", body.finish()).status() == status
+    }
+  })
+}
+
+test "a vehicle has up to 10 seats, and a seat needs up to 6 skills" with scenarios {
+  with_server(() => {
+    chief = log_in("chief")
+    expect chief.put("/vehicles/bus", odd_vehicle(seats: 10, skills: 6)).status() == 200
+    expect chief.put("/vehicles/bus", odd_vehicle(seats: 11, skills: 6)).status() == 400
+    expect chief.put("/vehicles/bus", odd_vehicle(seats: 10, skills: 7)).status() == 400
+  })
+}
+
+test "a call has up to 6 vehicles, and a departure up to 20 people" with scenarios {
+  with_server(() => {
+    station = Station.open()
+    (vehicles, crew) = (List.filled_by(7, i => "v{i}"), List.filled_by(21, i => "m{i}"))
+    for name in vehicles {
+      expect station.chief.put("/vehicles/{name}", engine).status() == 200
+    }
+
+    for name in crew {
+      body = json.object().put("name", name).put("password", "a long password")
+      expect station.chief.post("/members", body.finish()).status() == 201
+    }
+
+    expect station.dispatch.post("/calls", json.object().put("vehicles", vehicles).finish())
+        .status()
+      == 400
+    call = station.page("14:00:00", vehicles[..6])
+    expect station.post_departure(call, "14:05:00", crew, "v0").status() == 400
+    station.must_depart(call, "14:05:00", crew[..20], "v0")
   })
 }

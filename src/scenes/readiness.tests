@@ -1,6 +1,8 @@
 // When a call is ready, with one vehicle or several, and once one is stood down.
 import server/scenarios
-import ./helpers { Station, must_arrive, on_wednesday, page_hour, set_clock, with_server }
+import ./helpers {
+  Station, add_member, must_arrive, on_wednesday, page_hour, set_clock, with_server,
+}
 
 test "a call is ready when the driver arrives, whatever happens to the vehicle later"
     with scenarios {
@@ -170,5 +172,22 @@ test "a call whose vehicles are all stood down before it has a crew isn't a fail
     for i in 0..2 {
       expect training.int_at("qualifications.{i}.calls_completed") == 1
     }
+  })
+}
+
+test "a vehicle that leaves short keeps its call short of people, however many come"
+    with scenarios {
+  with_server(() => {
+    station = Station.open_with_driver()
+    cy = add_member(station.chief, "cy")
+    station.qualify("cy", "driver")
+    call = station.page("14:00:00", ["engine", "tanker"])
+    station.must_depart(call, "14:03:00", ["bo"])
+    for member in [station.ann, cy, station.dispatch] { must_arrive(member, call, "14:04:00") }
+
+    expect station.is_never_ready(call, (1_980, 0))
+    shown = station.readiness(call)
+    expect shown.json_at("vehicles.0.ready_alone_at") == "null"
+    expect shown.text_at("vehicles.1.ready_alone_at") == on_wednesday("14:04:00")
   })
 }

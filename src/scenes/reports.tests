@@ -136,3 +136,14 @@ test "a skill is suggested until the station's midnight at which it begins, and 
     expect station.savings() == ["ann driver 360"]
   })
 }
+
+test "a query's unknown name is ignored, and a cursor that means nothing isn't refused"
+    with scenarios {
+  with_server(() => {
+    station = Station.open()
+    station.must_close(station.page("14:00:00"), "15:00:00")
+    expect station.chief.get("/reports/hours?to=2020-01-01").int_at("calls") == 1
+    expect station.chief.get("/reports/hours?through=2020-01-01").int_at("calls") == 0
+    expect station.chief.get("/calls?cursor=nonsense").status() == 200
+  })
+}

@@ -2,8 +2,10 @@
 import tasks
 import server/scenarios { kill, start }
 import ./helpers {
-  Station, add_member, figures, must_arrive, on_wednesday, page_hour, rescue, with_server,
+  Station, add_member, figures, moment, must_arrive, on_wednesday, page_hour, rescue, with_server,
 }
+
+fn Station.first_seated(self, call: Str) -> Text { @readiness(call).text_at("seating.0.member") }
 
 test "a driver who is out on another call counts once they're back" with scenarios {
   with_server(() => {
@@ -171,7 +173,7 @@ test "crews that come back in the same second are seated alike, whichever call i
       () => tasks.map_index(2, i => station.post_return(paths[i], "14:10:00", "van").status()),
     )
     expect statuses == [200, 200] and station.is_ready_at(call, "14:10:00")
-    expect station.readiness(call).text_at("seating.0.member") == "ann"
+    expect station.first_seated(call) == "ann"
   })
 }
 
@@ -190,5 +192,37 @@ test "a return in the second of someone's arrival doesn't change a seating from 
     before = station.readiness(call)
     station.must_return(second, "14:10:00", "van")
     expect station.readiness(call).body == before.body
+  })
+}
+
+test "someone who posted an arrival is seated before a rider, and a rider before someone who came back"
+    with scenarios {
+  with_server(() => {
+    station = Station.open_with_driver()
+    _ = station.send_engine(back: "14:10:00")
+    call = station.page("14:00:00", ["van"])
+    expect station.first_seated(call) == "ann" and station.seconds_to_ready(call) == 600
+
+    station.must_depart(call, "14:15:00", ["bo"], "van")
+    expect station.first_seated(call) == "bo" and station.seconds_to_ready(call) == 600
+
+    must_arrive(station.dispatch, call, "14:10:00")
+    expect station.first_seated(call) == "dee" and station.seconds_to_ready(call) == 600
+  })
+}
+
+test "a crew with no return is out for days, until its call is closed" with scenarios {
+  with_server(() => {
+    station = Station.open_with_driver()
+    forgotten = station.page("13:30:00")
+    station.must_depart(forgotten, "13:34:00", ["bo", "ann"])
+    call = station.page_at(moment("2027-02-26T14:00:00Z"), ["tanker"])
+    for member in [station.bo, station.ann] {
+      expect member.post("{call}/arrivals", `{"at":"2027-02-26T14:03:00Z"}`).status() == 200
+    }
+
+    expect station.is_never_ready(call, (1_800, 0))
+    station.must_close(forgotten, "14:10:00")
+    expect station.seconds_to_ready(call) == 180
   })
 }
