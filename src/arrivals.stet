@@ -38,13 +38,13 @@ fn view(member: Str, stay: Span) -> ArrivalView {
 fn list(_: SignedIn<Text>, request: Request, id: Str) -> Arrivals {
   database.read(request, state => {
     if not state.calls.has(id) { fail error.not_found() }
-    rows = all_stays(state, id).sorted_by(((_, stay)) => stay.from)
+    rows = posted_stays(state, id).sorted_by(((_, stay)) => stay.from)
     Arrivals { arrivals: rows.map(((member, stay)) => view(member, stay)) }
   })
 }
 
 // Each stay for this call, with its member.
-fn all_stays(state: State, id: Str) -> List<(Text, Span)> {
+fn posted_stays(state: State, id: Str) -> List<(Text, Span)> {
   rows = state.arrivals.all().under(id).to_list()
   rows.flat_map((((_, member), stays)) => stays.spans.map(stay => (copy member, stay)))
 }
@@ -52,16 +52,16 @@ fn all_stays(state: State, id: Str) -> List<(Text, Span)> {
 // `member` is the caller if it's left out. `left_at` is for someone who went home again. A post
 // that doesn't begin a stay corrects the latest one's times that are sent, and keeps the others. A
 // first post with only `left_at` ends the stay that a return or a departure began.
-data Arrival is Json { member: Name?, at: Moment?, left_at: Moment? }
+data SentArrival is Json { member: Name?, at: Moment?, left_at: Moment? }
 
 // Whether this is the member's first post, or says that they're back after their latest stay.
-fn Arrival.begins_stay(self, stays: [Span], now: Moment) -> Bool {
+fn SentArrival.begins_stay(self, stays: [Span], now: Moment) -> Bool {
   latest = stays.last() else return true
   left = latest.until else return false
   if @at is some(at) { at.seconds() >= left } else { @left_at is none and now.seconds() >= left }
 }
 
-fn arrive(caller: SignedIn<Text>, request: Request, id: Str, sent: Arrival) -> Response {
+fn arrive(caller: SignedIn<Text>, request: Request, id: Str, sent: SentArrival) -> Response {
   database.write(request, caller, (state, tx) => {
     member = if sent.member is some(name) { "{name}" } else { access.own_name(state, tx.user_id) }
     access.permit_arrival(state, tx.user_id, member)
@@ -72,7 +72,14 @@ fn arrive(caller: SignedIn<Text>, request: Request, id: Str, sent: Arrival) -> R
 }
 
 // Saves the stay that a post begins or corrects, and returns it.
-fn record(edit state: State, id: Str, call: Call, member: Str, sent: Arrival, now: Moment) -> Span {
+fn record(
+  edit state: State,
+  id: Str,
+  call: Call,
+  member: Str,
+  sent: SentArrival,
+  now: Moment,
+) -> Span {
   proved require state.calls.row(id) == call
 
   // A first post with only `left_at` needs its member to have been there until then, and changes
@@ -91,7 +98,7 @@ fn record(edit state: State, id: Str, call: Call, member: Str, sent: Arrival, no
     fail error.conflict("that member has too many stays for this call", code: "too_many")
   }
 
-  if recorded is none and all_stays(state, id).size >= max_per_call {
+  if recorded is none and posted_stays(state, id).size >= max_per_call {
     fail error.conflict("that call has too many arrivals", code: "too_many")
   }
 

@@ -41,7 +41,7 @@ fn for_each_post(seed: u64, check: fn(State, Post)) {
 fn Post.send(self, edit state: State) {
   id = "{@position}"
   call = state.calls.get(id) else panic("each call is stored")
-  sent = Arrival {
+  sent = SentArrival {
     member: none,
     at: @at.map(tick => real_moment(@world, tick)),
     left_at: @left_at.map(tick => real_moment(@world, tick)),
@@ -111,7 +111,7 @@ test "a stored arrival or departure that's too far from its page can still be gi
     "1",
     call,
     member,
-    Arrival { member: none, at: none, left_at: now },
+    SentArrival { member: none, at: none, left_at: now },
     now,
   ) == Span { from, until: now.seconds() }
 }

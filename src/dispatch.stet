@@ -60,12 +60,12 @@ fn delete(caller: SignedIn<Text>, request: Request, id: Str) -> Response {
   })
 }
 
-data Closing is Json { at: Moment? }
+data SentClose is Json { at: Moment? }
 
-fn close(caller: SignedIn<Text>, request: Request, id: Str, closing: Closing) -> Response {
+fn close(caller: SignedIn<Text>, request: Request, id: Str, sent: SentClose) -> Response {
   database.write(request, caller, (state, tx) => {
     var call = call_to_edit(state, tx, id)
-    call.closed = times.event_second(closing.at, call.closed, tx.now)
+    call.closed = times.event_second(sent.at, call.closed, tx.now)
     save(edit state, id, call)
   })
 }
@@ -74,10 +74,10 @@ type CrewNames = List<Name>
   where 1 <= it.size <= 20 and names.are_different(it), "must be 1 to 20 different members"
 
 // A trip that's posted after its crew has been out again needs its `returned_at`.
-data Departure is Json { vehicle: Name, crew: CrewNames, at: Moment?, returned_at: Moment? }
+data SentDeparture is Json { vehicle: Name, crew: CrewNames, at: Moment?, returned_at: Moment? }
 
 // The crew isn't tested against the seats, since a vehicle may really have left without a full one.
-fn depart(caller: SignedIn<Text>, request: Request, id: Str, sent: Departure) -> Response {
+fn depart(caller: SignedIn<Text>, request: Request, id: Str, sent: SentDeparture) -> Response {
   database.write(request, caller, (state, tx) => {
     var call = call_to_edit(state, tx, id)
     position = position_of(call, sent.vehicle)
@@ -120,9 +120,9 @@ fn delete_departure(caller: SignedIn<Text>, request: Request, id: Str, name: Nam
   })
 }
 
-data Return is Json { vehicle: Name, at: Moment? }
+data SentReturn is Json { vehicle: Name, at: Moment? }
 
-fn come_back(caller: SignedIn<Text>, request: Request, id: Str, sent: Return) -> Response {
+fn come_back(caller: SignedIn<Text>, request: Request, id: Str, sent: SentReturn) -> Response {
   database.write(request, caller, (state, tx) => {
     var call = call_to_edit(state, tx, id)
     position = position_of(call, sent.vehicle)
@@ -133,9 +133,9 @@ fn come_back(caller: SignedIn<Text>, request: Request, id: Str, sent: Return) ->
   })
 }
 
-data StandDown is Json { vehicle: Name, at: Moment? }
+data SentStandDown is Json { vehicle: Name, at: Moment? }
 
-fn stand_down(caller: SignedIn<Text>, request: Request, id: Str, sent: StandDown) -> Response {
+fn stand_down(caller: SignedIn<Text>, request: Request, id: Str, sent: SentStandDown) -> Response {
   database.write(request, caller, (state, tx) => {
     var call = call_to_edit(state, tx, id)
     position = position_of(call, sent.vehicle)

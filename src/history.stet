@@ -9,10 +9,10 @@ import ./returns
 import ./spans { Span }
 import ./state { State }
 import ./times
-import ./turnout { Departure, Person, Qualification, Seat, Turnout, may_sit }
+import ./turnout { Departure, Person, HeldSkill, CallSeat, Turnout, may_sit }
 
 // Whether `seats` has each seat of each of the call's vehicles, and no others.
-pub spec fn are_seats_of(call: Call, seats: [Seat]) -> Bool {
+pub spec fn are_seats_of(call: Call, seats: [CallSeat]) -> Bool {
   seats.size == call.vehicles.sum(vehicle => vehicle.seats.size)
     and (every vehicle in call.vehicles {
       every wanted in vehicle.seats {
@@ -26,7 +26,7 @@ pub spec fn are_seats_of(call: Call, seats: [Seat]) -> Bool {
     }
 }
 
-spec fn is_seat(seat: Seat, vehicle: CallVehicle, wanted: state.Seat) -> Bool {
+spec fn is_seat(seat: CallSeat, vehicle: CallVehicle, wanted: state.Seat) -> Bool {
   seat.vehicle == vehicle.name
     and seat.name == wanted.name
     and seat.skills.size == wanted.skills.size
@@ -80,7 +80,12 @@ pub spec fn is_true_to(records: Records, turnout: Turnout) -> Bool {
     }
 }
 
-pub spec fn has_same_takers(records: Records, people: [Person], seat: Seat, second: Int) -> Bool {
+pub spec fn has_same_takers(
+  records: Records,
+  people: [Person],
+  seat: CallSeat,
+  second: Int,
+) -> Bool {
   (every person in people {
     may_sit(person, seat, second) == records.may_take(person.name, seat, second)
   })
@@ -195,10 +200,10 @@ fn qualifications_of(
   skills: Set<Text>,
   period: Span,
   local: Zone,
-) -> List<Qualification> {
+) -> List<HeldSkill> {
   claim are_held_by(state, name, skills, period, local, result)
 
-  var found = List<Qualification>()
+  var found = List<HeldSkill>()
   for row in state.qualifications.all().under(name) {
     invariant every kept in found {
       every second: Int {
@@ -221,24 +226,24 @@ fn qualifications_of(
     prove state.qualifications.row((name, row.key().1)) == held
     if not skills.has(held.skill) { continue }
     valid = times.days(held.valid_from, held.valid_through, local)
-    if valid.overlaps(period) { found.push(Qualification { skill: held.skill, valid }) }
+    if valid.overlaps(period) { found.push(HeldSkill { skill: held.skill, valid }) }
   }
 
   found
 }
 
-pub fn seats_of(call: Call) -> List<Seat> {
+pub fn seats_of(call: Call) -> List<CallSeat> {
   claim are_seats_of(call, result)
 
   call.vehicles.flat_map(vehicle => seats_on(vehicle))
 }
 
-fn seats_on(vehicle: CallVehicle) -> List<Seat> {
+fn seats_on(vehicle: CallVehicle) -> List<CallSeat> {
   claim result.size == vehicle.seats.size
   claim every i, seat in result { is_seat(seat, vehicle, vehicle.seats[i]) }
 
   departure = vehicle.trip.map(trip => Departure { at: trip.departed, crew: trip.crew })
-  vehicle.seats.map(seat => Seat {
+  vehicle.seats.map(seat => CallSeat {
     vehicle: vehicle.name,
     name: seat.name,
     skills: seat.skills.map(skill => "{skill}"),
@@ -315,7 +320,7 @@ fn all_stays(state: State, id: Str, call: Call, last: Int) -> Map<Text, List<Spa
 fn in_seating_order(
   stays: Map<Text, List<Span>>,
   call: Call,
-  returned: [returns.Stay],
+  returned: [returns.StayAfterReturn],
 ) -> Map<Text, List<Span>> {
   claim every member: Text { result.get(member) == stays.get(member) }
 

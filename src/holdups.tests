@@ -1,6 +1,6 @@
 import random
 import ./samples { call, person, seat }
-import ./turnout { Person, Seat }
+import ./turnout { Person, CallSeat }
 
 fn holdup_of(people: [Person]) -> Holdup {
   turnout = call([seat("engine", ["driver"]), seat("engine", ["officer"])], people)
@@ -51,8 +51,8 @@ test "a seat that's stood down has no say in which skills are missing" {
     person("bo", 0, ["pump"]),
     person("cy", 0, ["mask", "medic"]),
   ]
-  ladder = Seat { ..seat("ladder", skills.reversed() + ["ladder"]), stood_down: 0 }
-  spare = Seat { ..seat("spare", [skills[each(0..4)]]), stood_down: 0 }
+  ladder = CallSeat { ..seat("ladder", skills.reversed() + ["ladder"]), stood_down: 0 }
+  spare = CallSeat { ..seat("spare", [skills[each(0..4)]]), stood_down: 0 }
   for unneeded in [ladder, spare] {
     expect find(call([copy unneeded, copy seats[0]], people), none)
       == find(call(seats, people), none)

@@ -187,7 +187,7 @@ fn view_seating(turnout: Turnout, crew: Crew) -> List<SeatView> {
 // Whether `shown` has the earliest time at which one vehicle's own seats could have been filled.
 spec fn is_time_alone(
   records: Records,
-  seats: [turnout.Seat],
+  seats: [turnout.CallSeat],
   name: Str,
   shown: VehicleReadiness,
 ) -> Bool {

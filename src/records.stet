@@ -5,7 +5,7 @@ import zone { Zone }
 import ./calls { Call }
 import ./state { State }
 import ./times
-import ./turnout { Seat, still_needed }
+import ./turnout { CallSeat, still_needed }
 
 pub spec fn is_at_station(state: State, id: Str, call: Call, member: Str, second: Int) -> Bool {
   is_responding(state, id, call, member, second) or is_back(state, id, call, member, second)
@@ -83,7 +83,7 @@ pub spec fn Records.is_judged(self, second: Int) -> Bool {
 }
 
 // A vehicle that has left is judged as it left.
-pub spec fn Records.may_take(self, member: Str, seat: Seat, second: Int) -> Bool {
+pub spec fn Records.may_take(self, member: Str, seat: CallSeat, second: Int) -> Bool {
   if seat.departure is some(left) and left.at <= second {
     left.crew.has(member)
       and every skill in seat.skills { has_skill(@state, @local, member, skill, left.at) }
@@ -96,7 +96,7 @@ pub spec fn Records.may_take(self, member: Str, seat: Seat, second: Int) -> Bool
 
 // Whether these members could have taken those of the seats that were still needed at that second,
 // one each. There has to be at least one.
-pub spec fn Records.is_crew(self, seats: [Seat], second: Int, members: [Text]) -> Bool {
+pub spec fn Records.is_crew(self, seats: [CallSeat], second: Int, members: [Text]) -> Bool {
   needed = still_needed(seats, second)
   members.size == needed.size
     and members.size > 0
@@ -106,13 +106,13 @@ pub spec fn Records.is_crew(self, seats: [Seat], second: Int, members: [Text]) -
     }
 }
 
-pub spec fn Records.has_crew(self, seats: [Seat], second: Int) -> Bool {
+pub spec fn Records.has_crew(self, seats: [CallSeat], second: Int) -> Bool {
   any members: List<Text> { @is_crew(seats, second, members) }
 }
 
 // Whether `ready` is the first second at which these seats could have been filled, or none if there
 // has been no such second.
-pub spec fn Records.is_ready_time(self, seats: [Seat], ready: Int?) -> Bool {
+pub spec fn Records.is_ready_time(self, seats: [CallSeat], ready: Int?) -> Bool {
   (if ready is some(first) { @is_judged(first) and @has_crew(seats, first) })
     and every second: Int {
       if @is_judged(second) and not (ready is some(first) and first <= second) {
@@ -156,7 +156,7 @@ pub spec fn adds_returns(fewer: Records, more: Records, first: Int) -> Bool {
     }
 }
 
-pub proof fn returns_only_help(fewer: Records, more: Records, first: Int, seats: [Seat]) {
+pub proof fn returns_only_help(fewer: Records, more: Records, first: Int, seats: [CallSeat]) {
   require adds_returns(fewer, more, first)
 
   // Counting a returning crew changes nothing about who could ride before the return.

@@ -9,15 +9,15 @@ import ./state { State }
 const longest_since_page = 30m
 
 // The time at the station that one member's return began.
-pub data Stay { member: Text, present: Span }
+pub data StayAfterReturn { member: Text, present: Span }
 
-pub spec fn has_present(stays: [Stay], member: Str, second: Int) -> Bool {
+pub spec fn has_present(stays: [StayAfterReturn], member: Str, second: Int) -> Bool {
   any stay in stays { stay.member == member and stay.present.has(second) }
 }
 
 // Returns the stays that began by the second `last`. They're in order of name, so that a seating
 // doesn't depend on the other calls' ids.
-pub fn stays_for(state: State, id: Str, call: Call, last: Int) -> List<Stay> {
+pub fn stays_for(state: State, id: Str, call: Call, last: Int) -> List<StayAfterReturn> {
   claim every stay in result { 0 <= stay.present.from - call.paged < 1_800 }
   claim every member: Text {
     every second: Int {
@@ -28,7 +28,7 @@ pub fn stays_for(state: State, id: Str, call: Call, last: Int) -> List<Stay> {
   }
 
   find(state, id, call, last)
-    .map(back => Stay {
+    .map(back => StayAfterReturn {
       member: back.member,
       present: Span { from: back.at, until: next_leaving(state, id, back) },
     })

@@ -1,18 +1,18 @@
 // Short ways to write a turnout in a test.
 import ./spans { Span }
-import ./turnout { Person, Qualification, Seat, Turnout }
+import ./turnout { Person, HeldSkill, CallSeat, Turnout }
 
 // A call that's paged at second 0, and closed at second 600.
-pub fn call(seats: [Seat], people: [Person]) -> Turnout {
+pub fn call(seats: [CallSeat], people: [Person]) -> Turnout {
   Turnout { paged: 0, last: 599, cutoff: 1_800, seats, people }
 }
 
-pub fn seat(vehicle: Str, skills: [Str]) -> Seat {
-  Seat { vehicle, name: "seat", skills: skills.map(skill => "{skill}") }
+pub fn seat(vehicle: Str, skills: [Str]) -> CallSeat {
+  CallSeat { vehicle, name: "seat", skills: skills.map(skill => "{skill}") }
 }
 
 // Someone who stays once they've arrived, and whose qualifications never run out.
 pub fn person(name: Str, arrives: Int, skills: [Str]) -> Person {
-  qualifications = skills.map(skill => Qualification { skill, valid: Span { from: 0 } })
+  qualifications = skills.map(skill => HeldSkill { skill, valid: Span { from: 0 } })
   Person { name, stays: [Span { from: arrives }], qualifications }
 }

@@ -5,7 +5,7 @@ part proofs/savings
 import ./seating
 import ./spans { Span }
 import ./turnout {
-  Person, Qualification, Seat, Turnout, may_sit, same_seats_needing_only, same_seats_while_steady,
+  Person, HeldSkill, CallSeat, Turnout, may_sit, same_seats_needing_only, same_seats_while_steady,
   still_needed,
 }
 
@@ -13,14 +13,14 @@ pub data Saving { member: Text, skill: Text, seconds: Int }
 
 // The rules for a crew, as they'd be if `member` had always had the skill `taught`.
 
-spec fn would_qualify(person: Person, taught: Str, seat: Seat, second: Int) -> Bool {
+spec fn would_qualify(person: Person, taught: Str, seat: CallSeat, second: Int) -> Bool {
   every skill in seat.skills {
     skill == taught
       or any held in person.qualifications { held.skill == skill and held.valid.has(second) }
   }
 }
 
-spec fn could_sit(person: Person, member: Str, taught: Str, seat: Seat, second: Int) -> Bool {
+spec fn could_sit(person: Person, member: Str, taught: Str, seat: CallSeat, second: Int) -> Bool {
   if person.name != member {
     may_sit(person, seat, second)
   } else if seat.departure is some(left) and left.at <= second {
@@ -166,13 +166,13 @@ fn has_crew_without(turnout: Turnout, skill: Str, second: Int) -> Bool {
 }
 
 fn trained(person: Person, skill: Str) -> Person {
-  claim every seat: Seat {
+  claim every seat: CallSeat {
     every second: Int {
       may_sit(result, seat, second) == could_sit(person, person.name, skill, seat, second)
     }
   }
 
-  extra = Qualification { skill, valid: Span { from: Int.min_value() } }
+  extra = HeldSkill { skill, valid: Span { from: Int.min_value() } }
   Person { ..person, qualifications: person.qualifications + [extra] }
 }
 
@@ -180,7 +180,7 @@ fn trained(person: Person, skill: Str) -> Person {
 // that person's part of `fits` is worked out again.
 fn completes_crew(
   turnout: Turnout,
-  seats: [Seat],
+  seats: [CallSeat],
   fits: [List<Bool>],
   position: Int,
   skill: Str,

@@ -6,10 +6,10 @@ import ./spans { Span }
 
 // All that decides whether a call had a crew, in the seconds from `paged` through `last`. If it
 // had none, the seconds from `cutoff` on don't count toward its holdups or its savings.
-pub data Turnout { paged: Int, last: Int, cutoff: Int, seats: List<Seat>, people: List<Person> }
+pub data Turnout { paged: Int, last: Int, cutoff: Int, seats: List<CallSeat>, people: List<Person> }
 
 // `departure` and `stood_down` are those of the seat's vehicle.
-pub data Seat {
+pub data CallSeat {
   vehicle: Text,
   name: Text,
   skills: List<Text>,
@@ -23,23 +23,23 @@ pub data Person {
   name: Text,
   stays: List<Span>,       // When they were at the station for this call.
   trips: List<Span> = [],  // When they were out on a vehicle, for this call or another.
-  qualifications: List<Qualification> = [],
+  qualifications: List<HeldSkill> = [],
 }
 
-pub data Qualification { skill: Text, valid: Span }
+pub data HeldSkill { skill: Text, valid: Span }
 
 // `people` has a position in the turnout's people for each seat that's still needed `at` then.
 pub data Crew { at: Int, people: List<Int> }
 
 // The rules, in the words of the spec. The code below is proved to follow them.
 
-pub spec fn is_qualified(person: Person, seat: Seat, second: Int) -> Bool {
+pub spec fn is_qualified(person: Person, seat: CallSeat, second: Int) -> Bool {
   every skill in seat.skills {
     any held in person.qualifications { held.skill == skill and held.valid.has(second) }
   }
 }
 
-pub spec fn may_sit(person: Person, seat: Seat, second: Int) -> Bool {
+pub spec fn may_sit(person: Person, seat: CallSeat, second: Int) -> Bool {
   if seat.departure is some(left) and left.at <= second {
     left.crew.has(person.name) and is_qualified(person, seat, left.at)
   } else {
@@ -50,7 +50,7 @@ pub spec fn may_sit(person: Person, seat: Seat, second: Int) -> Bool {
 }
 
 // A seat is needed before the second of its vehicle's stand-down, and not from it on.
-pub spec fn still_needed(seats: [Seat], second: Int) -> [Seat] {
+pub spec fn still_needed(seats: [CallSeat], second: Int) -> [CallSeat] {
   seats.filter(seat => not (seat.stood_down is some(at) and at <= second))
 }
 
@@ -81,7 +81,7 @@ pub spec fn Turnout.crewless_until(self, ready: Int?) -> Int { ready else @last 
 // A qualification counts for the call only if it would have given it a crew before this second.
 pub spec fn Turnout.helped_until(self, ready: Int?) -> Int { ready else min(@last + 1, @cutoff) }
 
-pub spec fn Seat.is_settled(self, second: Int) -> Bool {
+pub spec fn CallSeat.is_settled(self, second: Int) -> Bool {
   (@departure is some(left) and left.at <= second) or (@stood_down is some(at) and at <= second)
 }
 
@@ -163,13 +163,13 @@ pub fn Turnout.crew_at(self, second: Int) -> List<Int>? {
   seating.find(fits, @people.size)
 }
 
-pub fn Turnout.seats_at(self, second: Int) -> List<Seat> {
+pub fn Turnout.seats_at(self, second: Int) -> List<CallSeat> {
   claim result == still_needed(@seats, second)
 
   @seats.filter(seat => seat.is_needed(second))
 }
 
-fn Seat.is_needed(self, second: Int) -> Bool { second < (@stood_down else return true) }
+fn CallSeat.is_needed(self, second: Int) -> Bool { second < (@stood_down else return true) }
 
 pub spec fn Turnout.is_grid(self, fits: [List<Bool>], second: Int) -> Bool {
   needed = still_needed(@seats, second)
@@ -212,7 +212,7 @@ pub fn Turnout.skills_at(self, second: Int) -> List<Text> {
 pub fn Turnout.needing_only(self, is_needed: fn(Str) -> Bool) -> Turnout {
   Turnout {
     ..self,
-    seats: @seats.map(seat => Seat {
+    seats: @seats.map(seat => CallSeat {
       ..seat,
       skills: seat.skills.filter(skill => is_needed(skill)),
     }),
@@ -245,7 +245,7 @@ fn Person.next_change(self, after: Int, limit: Int) -> Int {
   next
 }
 
-pub fn Person.fits(self, seat: Seat, second: Int) -> Bool {
+pub fn Person.fits(self, seat: CallSeat, second: Int) -> Bool {
   claim result == may_sit(self, seat, second)
 
   // A vehicle that has left is judged as it left.

@@ -31,7 +31,7 @@ test "a crew that lasted for one second is found" {
 
 test "an engine that takes the only ladder driver leaves the ladder without a crew" {
   ann = Person { ..person("ann", 10, ["ladder"]), trips: [Span { from: 20 }] }
-  engine = Seat { ..seat("engine", []), departure: Departure { at: 20, crew: ["ann"] } }
+  engine = CallSeat { ..seat("engine", []), departure: Departure { at: 20, crew: ["ann"] } }
   seats = [engine, seat("ladder", ["ladder"])]
   expect ready_at(call(seats, [ann, person("bo", 30, [])])) is none
   expect ready_at(call(seats, [ann, person("bo", 15, [])])) == 15

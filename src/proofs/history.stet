@@ -2,7 +2,7 @@
 part of history
 
 // Every vehicle has a seat, so none can be overlooked by looking only at seats.
-proof fn seats_settle_with_vehicles(call: Call, seats: [Seat], second: Int) {
+proof fn seats_settle_with_vehicles(call: Call, seats: [CallSeat], second: Int) {
   require are_seats_of(call, seats)
   claim call.are_all_settled(second) == every seat in seats { seat.is_settled(second) }
 }
@@ -49,7 +49,7 @@ spec fn are_held_by(
   skills: Set<Text>,
   period: Span,
   local: Zone,
-  found: [Qualification],
+  found: [HeldSkill],
 ) -> Bool {
   opaque
   every skill in skills {

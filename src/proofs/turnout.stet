@@ -26,5 +26,5 @@ pub proof fn same_seats_while_steady(turnout: Turnout, after: Int, before: Int) 
 pub proof fn same_seats_needing_only(turnout: Turnout, second: Int, is_needed: fn(Str) -> Bool) {
   claim still_needed(turnout.needing_only(is_needed).seats, second)
     == still_needed(turnout.seats, second)
-      .map(seat => Seat { ..seat, skills: seat.skills.filter(skill => is_needed(skill)) })
+      .map(seat => CallSeat { ..seat, skills: seat.skills.filter(skill => is_needed(skill)) })
 }
