@@ -76,13 +76,11 @@ test "each arrival is stored or refused as it is in the model" (seed: u64) {
 // Who is shown in the seats at each tick before `until`, for each call.
 fn seatings(state: State, world: World, until: Int) -> List<List<Text>?> {
   state.calls.all().to_list().flat_map(((id, call)) => {
-    turnout = history.turnout_of(state, id, call, real_now(world), berlin())
+    muster = history.muster_of(state, id, call, real_now(world), berlin())
     List
       .filled_by(until, tick => real(world, tick))
-      .filter(second => turnout.paged <= second <= turnout.last)
-      .map(
-        second => turnout.crew_at(second).map(crew => crew.map(i => copy turnout.people[i].name))
-      )
+      .filter(second => muster.paged <= second <= muster.last)
+      .map(second => muster.crew_at(second).map(crew => crew.map(i => copy muster.people[i].name)))
   })
 }
 

@@ -4,12 +4,12 @@ part proofs/history
 import zone { Zone }
 import ./absences { Absence }
 import ./calls { Call, CallVehicle, Trip }
+import ./muster { CallSeat, Departure, HeldSkill, Muster, Person, may_sit }
 import ./records { Records, has_skill, is_at_station, is_back, is_out, is_responding }
 import ./returns
 import ./spans { Span }
 import ./state { State }
 import ./times
-import ./turnout { Departure, Person, HeldSkill, CallSeat, Turnout, may_sit }
 
 // Whether `seats` has each seat of each of the call's vehicles, and no others.
 pub spec fn are_seats_of(call: Call, seats: [CallSeat]) -> Bool {
@@ -36,16 +36,16 @@ spec fn is_seat(seat: CallSeat, vehicle: CallVehicle, wanted: state.Seat) -> Boo
     and seat.stood_down == vehicle.stood_down
 }
 
-// Whether, in each of the turnout's seconds, this person is present, out and qualified just as the
+// Whether, in each of the muster's seconds, this person is present, out and qualified just as the
 // records say.
-pub spec fn is_record_of(records: Records, turnout: Turnout, person: Person) -> Bool {
+pub spec fn is_record_of(records: Records, muster: Muster, person: Person) -> Bool {
   Records { state, id, call, local, .. } = records
-  every second in turnout.paged..=turnout.last {
+  every second in muster.paged..=muster.last {
     (any stay in person.stays { stay.has(second) })
         == is_at_station(state, id, call, person.name, second)
       and (any trip in person.trips { trip.has(second) }) == is_out(state, person.name, second)
       and every skill: Text {
-        if turnout.needs(skill) {
+        if muster.needs(skill) {
           has_skill(state, local, person.name, skill, second)
             == any held in person.qualifications { held.skill == skill and held.valid.has(second) }
         }
@@ -67,15 +67,15 @@ pub spec fn lists_all_who_came(records: Records, people: [Person], last: Int) ->
   }
 }
 
-// Whether the turnout judges the same seconds as the records do, and lets just the same people take
+// Whether the muster judges the same seconds as the records do, and lets just the same people take
 // each seat in them.
-pub spec fn is_true_to(records: Records, turnout: Turnout) -> Bool {
+pub spec fn is_true_to(records: Records, muster: Muster) -> Bool {
   (every second: Int {
-    (turnout.paged <= second <= turnout.last) == records.is_judged(second)
+    (muster.paged <= second <= muster.last) == records.is_judged(second)
   })
-    and every seat in turnout.seats {
-      every second in turnout.paged..=turnout.last {
-        has_same_takers(records, turnout.people, seat, second)
+    and every seat in muster.seats {
+      every second in muster.paged..=muster.last {
+        has_same_takers(records, muster.people, seat, second)
       }
     }
 }
@@ -97,7 +97,7 @@ pub spec fn has_same_takers(
 }
 
 // `local` is the station's time zone, which says when each day begins.
-pub fn turnout_of(state: State, id: Str, call: Call, now: Moment, local: Zone) -> Turnout {
+pub fn muster_of(state: State, id: Str, call: Call, now: Moment, local: Zone) -> Muster {
   spec records = Records { state, id, call, now, local }
   claim result.lists_everyone_once() and lists_all_who_came(records, result.people, result.last)
   claim every person in result.people { is_record_of(records, result, person) }
@@ -162,17 +162,17 @@ pub fn turnout_of(state: State, id: Str, call: Call, now: Moment, local: Zone) -
   }
 
   proof seats_settle_with_vehicles(call, seats, last)
-  turnout = Turnout { paged: call.paged, last, cutoff: call.cutoff(), seats, people }
+  muster = Muster { paged: call.paged, last, cutoff: call.cutoff(), seats, people }
   prove every skill: Text {
-    if turnout.needs(skill) { skills.has(skill) }
+    if muster.needs(skill) { skills.has(skill) }
   }
 
-  prove every person in turnout.people { is_record_of(records, turnout, person) }
-  prove if call.is_possible() { is_true_to(records, turnout) } by {
-    same_facts_give_same_takers(records, turnout)
+  prove every person in muster.people { is_record_of(records, muster, person) }
+  prove if call.is_possible() { is_true_to(records, muster) } by {
+    same_facts_give_same_takers(records, muster)
   }
 
-  turnout
+  muster
 }
 
 fn times_out(trips: [Absence], member: Str) -> List<Span> {

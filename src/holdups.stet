@@ -1,6 +1,6 @@
 // Says what a call was short of, for each second that it waited.
 import json { Json }
-import ./turnout { Turnout, same_seats_needing_only, still_needed }
+import ./muster { Muster, same_seats_needing_only, still_needed }
 
 // Each second of a wait is short of either people or skills. One that's short of skills counts
 // toward each skill that was missing, so `by_skill` needn't add up to `short_of_skills`.
@@ -34,31 +34,31 @@ pub fn Holdup.view(self) -> HoldupView {
   }
 }
 
-// `ready` is the turnout's ready time, if it has one.
-pub fn find(turnout: Turnout, ready: Int?) -> Holdup {
-  proved require turnout.is_ready_time(ready)
+// `ready` is the muster's ready time, if it has one.
+pub fn find(muster: Muster, ready: Int?) -> Holdup {
+  proved require muster.is_ready_time(ready)
 
   // Each second of the wait is counted once.
   claim result.short_of_people >= 0 and result.short_of_skills >= 0
   claim result.short_of_people + result.short_of_skills
-    == max(turnout.waited_until(ready) - turnout.paged, 0)
+    == max(muster.waited_until(ready) - muster.paged, 0)
 
   // No skill is blamed that no seat needs.
-  claim every skill, _ in result.by_skill { turnout.needs(skill) }
+  claim every skill, _ in result.by_skill { muster.needs(skill) }
 
   // The time that was short of skills is all put down to some skill.
   claim result.by_skill.values().sum() >= result.short_of_skills
 
-  end = turnout.wait_end(ready)
-  var holdup = Holdup {}, at = turnout.paged
+  end = muster.wait_end(ready)
+  var holdup = Holdup {}, at = muster.paged
   while at < end {
-    invariant holdup.short_of_people + holdup.short_of_skills == at - turnout.paged
+    invariant holdup.short_of_people + holdup.short_of_skills == at - muster.paged
     invariant holdup.by_skill.values().sum() >= holdup.short_of_skills
 
-    next = turnout.next_change(at, end)
-    if has_crew(turnout, at, _ => false) {
+    next = muster.next_change(at, end)
+    if has_crew(muster, at, _ => false) {
       holdup.short_of_skills += next - at
-      for done, skill in missing_skills(turnout, at) {
+      for done, skill in missing_skills(muster, at) {
         invariant holdup.by_skill.values().sum()
           >= holdup.short_of_skills - if done == 0 { next - at } else { 0 }
 
@@ -75,35 +75,35 @@ pub fn find(turnout: Turnout, ready: Int?) -> Holdup {
 }
 
 // The skills to blame for a second that had enough people, and no crew.
-fn missing_skills(turnout: Turnout, second: Int) -> List<Text> {
-  proved require turnout.has_no_crew(second) and has_crew(turnout, second, _ => false)
-  claim not result.is_empty() and every skill in result { turnout.needs(skill) }
+fn missing_skills(muster: Muster, second: Int) -> List<Text> {
+  proved require muster.has_no_crew(second) and has_crew(muster, second, _ => false)
+  claim not result.is_empty() and every skill in result { muster.needs(skill) }
 
-  skills = turnout.skills_at(second)
-  missing = skills.filter(skill => is_missing(turnout, second, skill))
+  skills = muster.skills_at(second)
+  missing = skills.filter(skill => is_missing(muster, second, skill))
   if not missing.is_empty() { return missing }
 
   // No one skill is the cause, so they conflict. Going both ways finds both sides of a conflict.
-  forward = unmet_in_turn(turnout, second, skills)
+  forward = unmet_in_turn(muster, second, skills)
   prove not forward.is_empty() and skills.has(forward[0])
-  backward = unmet_in_turn(turnout, second, skills.reversed())
+  backward = unmet_in_turn(muster, second, skills.reversed())
   skills.filter(skill => forward.has(skill) or backward.has(skill))
 }
 
 // Asks for one more of `skills` at a time, and returns those that would have left no crew. They
 // aren't asked for again.
-fn unmet_in_turn(turnout: Turnout, second: Int, skills: [Text]) -> List<Text> {
-  proved require has_crew(turnout, second, _ => false)
+fn unmet_in_turn(muster: Muster, second: Int, skills: [Text]) -> List<Text> {
+  proved require has_crew(muster, second, _ => false)
   claim every skill in result { skills.has(skill) }
-  claim if result.is_empty() { has_crew(turnout, second, skill => skills.has(skill)) }
+  claim if result.is_empty() { has_crew(muster, second, skill => skills.has(skill)) }
 
   var met = List<Text>(), unmet = List<Text>()
   for done, skill in skills {
     invariant every it in unmet { skills.has(it) }
     invariant if unmet.is_empty() { met == skills[..done] }
-    invariant has_crew(turnout, second, other => met.has(other))
+    invariant has_crew(muster, second, other => met.has(other))
 
-    if has_crew(turnout, second, other => other == skill or met.has(other)) {
+    if has_crew(muster, second, other => other == skill or met.has(other)) {
       met.push(skill)
     } else {
       unmet.push(skill)
@@ -115,22 +115,22 @@ fn unmet_in_turn(turnout: Turnout, second: Int, skills: [Text]) -> List<Text> {
 
 // A skill is missing if too few have it, even when no other skill is asked for. It's also missing
 // if there'd be a crew without it, as when the only driver is the only officer too.
-fn is_missing(turnout: Turnout, second: Int, skill: Str) -> Bool {
-  not has_crew(turnout, second, other => other == skill)
-    or has_crew(turnout, second, other => other != skill)
+fn is_missing(muster: Muster, second: Int, skill: Str) -> Bool {
+  not has_crew(muster, second, other => other == skill)
+    or has_crew(muster, second, other => other != skill)
 }
 
-fn has_crew(turnout: Turnout, second: Int, is_needed: fn(Str) -> Bool) -> Bool {
-  spec needs_all = every seat in still_needed(turnout.seats, second) {
+fn has_crew(muster: Muster, second: Int, is_needed: fn(Str) -> Bool) -> Bool {
+  spec needs_all = every seat in still_needed(muster.seats, second) {
     every skill in seat.skills { is_needed(skill) }
   }
 
-  claim if result and needs_all { not turnout.has_no_crew(second) }
+  claim if result and needs_all { not muster.has_no_crew(second) }
 
-  relaxed = turnout.needing_only(is_needed)
+  relaxed = muster.needing_only(is_needed)
   crew = relaxed.crew_at(second) else return false
-  prove if needs_all { turnout.is_crew(second, crew) } by {
-    same_seats_needing_only(turnout, second, is_needed)
+  prove if needs_all { muster.is_crew(second, crew) } by {
+    same_seats_needing_only(muster, second, is_needed)
   }
 
   true

@@ -1,10 +1,10 @@
 import random
+import ./muster { CallSeat, Person }
 import ./samples { call, person, seat }
-import ./turnout { Person, CallSeat }
 
 fn holdup_of(people: [Person]) -> Holdup {
-  turnout = call([seat("engine", ["driver"]), seat("engine", ["officer"])], people)
-  find(turnout, turnout.first_crew()?.at)
+  muster = call([seat("engine", ["driver"]), seat("engine", ["officer"])], people)
+  find(muster, muster.first_crew()?.at)
 }
 
 test "a wait is for people, then for two skills, and then for one" {
@@ -26,14 +26,14 @@ test "both skills are missing if one person has them, until the call is closed" 
 
 test "all four skills are missing if two people hold two each" {
   seats = ["driver", "officer", "pump", "medic"].map(skill => seat("engine", [skill, "mask"]))
-  turnout = call(seats, [
+  muster = call(seats, [
     person("ann", 0, ["driver", "officer", "mask"]),
     person("bo", 0, ["pump", "medic", "mask"]),
     person("cy", 0, ["mask"]),
     person("dee", 0, ["mask"]),
   ])
 
-  expect find(turnout, none).by_skill
+  expect find(muster, none).by_skill
     == Map.of_pairs([("driver", 600), ("officer", 600), ("pump", 600), ("medic", 600)])
 }
 
@@ -68,14 +68,14 @@ test "a wait for skills always names one, and each that it names is a cause" (se
   for _ in 0..20 {
     seats = List.filled_by(3, _ => seat("engine", skills.filter(_ => rng.below(2) == 0)))
     people = List.filled_by(4, i => person("p{i}", 0, skills.filter(_ => rng.below(2) == 0)))
-    turnout = call(seats, people)
-    ready = turnout.first_crew()?.at
-    named = find(turnout, ready).by_skill.keys()
+    muster = call(seats, people)
+    ready = muster.first_crew()?.at
+    named = find(muster, ready).by_skill.keys()
     expect named.is_empty() == (ready is not none)
     for skill in named {
       expect choices.any(choice => {
-        has_crew(turnout, 0, other => choice.has(other))
-          and not has_crew(turnout, 0, other => choice.has(other) or other == skill)
+        has_crew(muster, 0, other => choice.has(other))
+          and not has_crew(muster, 0, other => choice.has(other) or other == skill)
       })
     }
   }

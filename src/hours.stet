@@ -2,7 +2,7 @@
 import json { Json }
 import zone { LocalTime }
 import ./holdups { Holdup, HoldupView }
-import ./turnout { Turnout }
+import ./muster { Muster }
 
 pub type Weekday = monday | tuesday | wednesday | thursday | friday | saturday | sunday
 
@@ -18,19 +18,19 @@ pub type Week { hours: List<Hour> }
 
 pub fn Week.new() -> Week { Week { hours: List.filled(7 * 24, Hour {}) } }
 
-pub fn Week.add(edit self, paged: LocalTime, turnout: Turnout, ready: Int?, was_stood_down: Bool) {
-  proved require turnout.is_ready_time(ready)
+pub fn Week.add(edit self, paged: LocalTime, muster: Muster, ready: Int?, was_stood_down: Bool) {
+  proved require muster.is_ready_time(ready)
 
   edit hour = @hours[(paged.date.weekday() - 1) * 24 + paged.time.hour]
   if ready is some(second) {
-    hour.seconds_to_ready.push(second - turnout.paged)
+    hour.seconds_to_ready.push(second - muster.paged)
   } else if was_stood_down {
     hour.stood_down += 1
   } else {
     hour.never_ready += 1
   }
 
-  hour.holdup.add(holdups.find(turnout, ready))
+  hour.holdup.add(holdups.find(muster, ready))
 }
 
 // The two times are those of the calls that had a crew, so read them along with `never_ready`.

@@ -11,10 +11,10 @@ import server/verbs { Verbs }
 import ./calls { Call }
 import ./history
 import ./holdups { HoldupView }
+import ./muster { Crew, Muster, still_needed }
 import ./records { Records, is_responding }
 import ./state { database, State }
 import ./times { timestamp }
-import ./turnout { Crew, Turnout, still_needed }
 
 pub fn add_routes(edit router: http.Router<Text>) { router.read("GET /calls/:id/readiness", show) }
 
@@ -142,10 +142,10 @@ fn view(state: State, id: Str, call: Call, now: Moment, local: Zone) -> Readines
     }
   }
 
-  turnout = history.turnout_of(state, id, call, now, local)
-  crew = turnout.first_crew()
+  muster = history.muster_of(state, id, call, now, local)
+  crew = muster.first_crew()
   prove if call.is_possible() { records.is_ready_time(seats, crew?.at) } by {
-    ready_times_agree(records, turnout, crew?.at)
+    ready_times_agree(records, muster, crew?.at)
   }
 
   Readiness {
@@ -160,26 +160,26 @@ fn view(state: State, id: Str, call: Call, now: Moment, local: Zone) -> Readines
     },
     ready_at: crew.map(found => timestamp(found.at)),
     seconds_to_ready: crew.map(found => found.at - call.paged),
-    seating: crew.map(found => view_seating(turnout, found)),
-    vehicles: call.vehicles.map(vehicle => view_alone(turnout, vehicle.name)),
-    held_up: holdups.find(turnout, crew?.at).view(),
+    seating: crew.map(found => view_seating(muster, found)),
+    vehicles: call.vehicles.map(vehicle => view_alone(muster, vehicle.name)),
+    held_up: holdups.find(muster, crew?.at).view(),
   }
 }
 
-fn view_seating(turnout: Turnout, crew: Crew) -> List<SeatView> {
+fn view_seating(muster: Muster, crew: Crew) -> List<SeatView> {
   claim result.size == crew.people.size
-  claim if turnout.is_crew(crew.at, crew.people) {
+  claim if muster.is_crew(crew.at, crew.people) {
     every i, shown in result {
-      seat = still_needed(turnout.seats, crew.at)[i]
+      seat = still_needed(muster.seats, crew.at)[i]
       shown.vehicle == seat.vehicle
         and shown.seat == seat.name
-        and shown.member == turnout.people[crew.people[i]].name
+        and shown.member == muster.people[crew.people[i]].name
     }
   }
 
-  seats = turnout.seats_at(crew.at)
+  seats = muster.seats_at(crew.at)
   List.filled_by(crew.people.size, position => {
-    (seat, person) = (seats[position], turnout.people[crew.people[position]])
+    (seat, person) = (seats[position], muster.people[crew.people[position]])
     SeatView { vehicle: seat.vehicle, seat: seat.name, member: person.name }
   })
 }
@@ -187,7 +187,7 @@ fn view_seating(turnout: Turnout, crew: Crew) -> List<SeatView> {
 // Whether `shown` has the earliest time at which one vehicle's own seats could have been filled.
 spec fn is_time_alone(
   records: Records,
-  seats: [turnout.CallSeat],
+  seats: [muster.CallSeat],
   name: Str,
   shown: VehicleReadiness,
 ) -> Bool {
@@ -198,16 +198,16 @@ spec fn is_time_alone(
 }
 
 // When one vehicle could have left, if it had the first pick of those present.
-fn view_alone(turnout: Turnout, name: Str) -> VehicleReadiness {
-  proved require turnout.lists_everyone_once()
+fn view_alone(muster: Muster, name: Str) -> VehicleReadiness {
+  proved require muster.lists_everyone_once()
   claim every records: Records {
-    if history.is_true_to(records, turnout) { is_time_alone(records, turnout.seats, name, result) }
+    if history.is_true_to(records, muster) { is_time_alone(records, muster.seats, name, result) }
   }
 
-  alone = Turnout { ..turnout, seats: turnout.seats.filter(seat => seat.vehicle == name) }
+  alone = Muster { ..muster, seats: muster.seats.filter(seat => seat.vehicle == name) }
   ready = alone.first_crew()?.at
   prove every records: Records {
-    if history.is_true_to(records, turnout) { records.is_ready_time(alone.seats, ready) }
+    if history.is_true_to(records, muster) { records.is_ready_time(alone.seats, ready) }
   } by {
     ready_times_agree(records, alone, ready)
   }

@@ -3,9 +3,9 @@
 // claims.
 import zone { Zone }
 import ./calls { Call }
+import ./muster { CallSeat, still_needed }
 import ./state { State }
 import ./times
-import ./turnout { CallSeat, still_needed }
 
 pub spec fn is_at_station(state: State, id: Str, call: Call, member: Str, second: Int) -> Bool {
   is_responding(state, id, call, member, second) or is_back(state, id, call, member, second)

@@ -11,12 +11,12 @@ import ./access
 import ./calls { Call }
 import ./history
 import ./hours { HourView, Week }
+import ./muster { Muster }
 import ./records { has_skill }
 import ./savings
 import ./state { database, State }
 import ./targets { Group, Groups, GroupView, Rescue }
 import ./times
-import ./turnout { Turnout }
 
 pub fn add_routes(edit router: http.Router<Text>) {
   // These replay every call, so they get longer, and give way to a call that's being posted.
@@ -51,18 +51,18 @@ inline fn visit_calls(
   period: Period,
   now: Moment,
   local: Zone,
-  visit: fn(Call, Turnout, Int?),
+  visit: fn(Call, Muster, Int?),
 ) -> Int {
   days = times.days(period.from else before_any_call, period.through, local)
   var still_waiting = 0
   for row in state.calls.all_by(it => it.paged).from(days.from).before(days.until) {
     call = row.value()
-    turnout = history.turnout_of(state, row.key(), call, now, local)
-    ready = turnout.first_crew()?.at
+    muster = history.muster_of(state, row.key(), call, now, local)
+    ready = muster.first_crew()?.at
     if ready is none and call.may_get_crew(now) {
       still_waiting += 1
     } else {
-      visit(call, turnout, ready)
+      visit(call, muster, ready)
     }
   }
 
@@ -82,8 +82,8 @@ fn show_hours(caller: SignedIn<Text>, request: Request, dates: Dates) -> HoursRe
 
 pub fn by_hour(state: State, period: Period, now: Moment, local: Zone) -> HoursReport {
   var week = Week.new()
-  still_waiting = visit_calls(state, period, now, local, (call, turnout, ready) => {
-    week.add(local.to_local(Moment.from_seconds(call.paged)), turnout, ready, call.was_stood_down())
+  still_waiting = visit_calls(state, period, now, local, (call, muster, ready) => {
+    week.add(local.to_local(Moment.from_seconds(call.paged)), muster, ready, call.was_stood_down())
   })
 
   hours = week.view()
@@ -134,9 +134,9 @@ pub fn by_qualification(state: State, period: Period, now: Moment, local: Zone) 
   }
 
   var totals = Map<Text, Map<Text, Total>>(), calls = 0  // by member and then skill
-  still_waiting = visit_calls(state, period, now, local, (_, turnout, ready) => {
+  still_waiting = visit_calls(state, period, now, local, (_, muster, ready) => {
     calls += 1
-    for saving in savings.find(turnout, ready) {
+    for saving in savings.find(muster, ready) {
       edit total = totals.get_or_insert(saving.member, Map()).get_or_insert(saving.skill, Total {})
       total.seconds += saving.seconds
       total.helped += 1
@@ -258,9 +258,9 @@ fn by_target(
   claim result.total.excused == parts.sum(it => it.excused)
 
   var groups = Groups.new()
-  still_waiting = visit_calls(state, period, now, local, (call, turnout, ready) => {
+  still_waiting = visit_calls(state, period, now, local, (call, muster, ready) => {
     paged = local.to_local(Moment.from_seconds(call.paged))
-    groups.add(paged, targets.judge(call, turnout, ready, target))
+    groups.add(paged, targets.judge(call, muster, ready, target))
   })
 
   TurnoutReport {

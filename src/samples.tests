@@ -1,10 +1,10 @@
-// Short ways to write a turnout in a test.
+// Short ways to write a muster in a test.
+import ./muster { CallSeat, HeldSkill, Muster, Person }
 import ./spans { Span }
-import ./turnout { Person, HeldSkill, CallSeat, Turnout }
 
 // A call that's paged at second 0, and closed at second 600.
-pub fn call(seats: [CallSeat], people: [Person]) -> Turnout {
-  Turnout { paged: 0, last: 599, cutoff: 1_800, seats, people }
+pub fn call(seats: [CallSeat], people: [Person]) -> Muster {
+  Muster { paged: 0, last: 599, cutoff: 1_800, seats, people }
 }
 
 pub fn seat(vehicle: Str, skills: [Str]) -> CallSeat {

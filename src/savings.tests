@@ -1,10 +1,9 @@
+import ./muster { Person }
 import ./samples { call, person, seat }
-import ./turnout { Person }
 
 fn savings_of(people: [Person]) -> List<(Text, Text, Int)> {
-  turnout = call([seat("engine", ["driver"]), seat("engine", ["officer"])], people)
-  find(turnout, turnout.first_crew()?.at)
-    .map(saving => (saving.member, saving.skill, saving.seconds))
+  muster = call([seat("engine", ["driver"]), seat("engine", ["officer"])], people)
+  find(muster, muster.first_crew()?.at).map(saving => (saving.member, saving.skill, saving.seconds))
 }
 
 test "teaching the only officer to drive saves nothing, since they can't take both seats" {

@@ -5,8 +5,8 @@ import zone { LocalTime }
 import ./calls { Call }
 import ./holdups { Holdup, HoldupView }
 import ./hours
+import ./muster { Muster }
 import ./savings { would_have_crew }
-import ./turnout { Turnout }
 
 pub type Outcome = met | missed | excused
 
@@ -19,29 +19,29 @@ pub data Verdict {
   rescuers: Set<(Text, Text)> = Set(),
 }
 
-pub spec fn would_meet(turnout: Turnout, member: Str, skill: Str, deadline: Int) -> Bool {
-  any second in turnout.paged..=turnout.last {
-    second <= deadline and would_have_crew(turnout, member, skill, second)
+pub spec fn would_meet(muster: Muster, member: Str, skill: Str, deadline: Int) -> Bool {
+  any second in muster.paged..=muster.last {
+    second <= deadline and would_have_crew(muster, member, skill, second)
   }
 }
 
-// `ready` is the turnout's ready time, if it has one, and `target` is in seconds after the page.
-pub fn judge(call: Call, turnout: Turnout, ready: Int?, target: Int) -> Verdict {
-  proved require turnout.lists_everyone_once() and turnout.is_ready_time(ready)
-  spec had_crew = any second in turnout.paged..=turnout.last {
-    second <= turnout.paged + target and not turnout.has_no_crew(second)
+// `ready` is the muster's ready time, if it has one, and `target` is in seconds after the page.
+pub fn judge(call: Call, muster: Muster, ready: Int?, target: Int) -> Verdict {
+  proved require muster.lists_everyone_once() and muster.is_ready_time(ready)
+  spec had_crew = any second in muster.paged..=muster.last {
+    second <= muster.paged + target and not muster.has_no_crew(second)
   }
 
   claim (result.outcome == :met) == had_crew
   claim (result.outcome == :excused)
-    == (not had_crew and call.are_all_stood_down(turnout.paged + target))
+    == (not had_crew and call.are_all_stood_down(muster.paged + target))
 
   claim every pair: (Text, Text) {
     result.rescuers.has(pair)
-      == (result.outcome == :missed and would_meet(turnout, pair.0, pair.1, turnout.paged + target))
+      == (result.outcome == :missed and would_meet(muster, pair.0, pair.1, muster.paged + target))
   }
 
-  deadline = turnout.paged + target
+  deadline = muster.paged + target
   outcome: Outcome = if ready is some(second) and second <= deadline {
     :met
   } else if call.is_stood_down_by(deadline) {
@@ -52,27 +52,27 @@ pub fn judge(call: Call, turnout: Turnout, ready: Int?, target: Int) -> Verdict 
 
   Verdict {
     outcome,
-    seconds_to_ready: ready.map(second => second - turnout.paged),
-    holdup: holdups.find(turnout, ready),
-    rescuers: if outcome == :missed { find_rescuers(turnout, deadline) } else { Set() },
+    seconds_to_ready: ready.map(second => second - muster.paged),
+    holdup: holdups.find(muster, ready),
+    rescuers: if outcome == :missed { find_rescuers(muster, deadline) } else { Set() },
   }
 }
 
 // These are the savings of the call as it would be if it had ended at its deadline.
-fn find_rescuers(turnout: Turnout, deadline: Int) -> Set<(Text, Text)> {
-  proved require turnout.lists_everyone_once()
-  proved require every second in turnout.paged..=min(turnout.last, deadline) {
-    turnout.has_no_crew(second)
+fn find_rescuers(muster: Muster, deadline: Int) -> Set<(Text, Text)> {
+  proved require muster.lists_everyone_once()
+  proved require every second in muster.paged..=min(muster.last, deadline) {
+    muster.has_no_crew(second)
   }
 
   claim every pair: (Text, Text) {
-    result.has(pair) == would_meet(turnout, pair.0, pair.1, deadline)
+    result.has(pair) == would_meet(muster, pair.0, pair.1, deadline)
   }
 
-  ended = Turnout { ..turnout, last: min(turnout.last, deadline), cutoff: deadline + 1 }
+  ended = Muster { ..muster, last: min(muster.last, deadline), cutoff: deadline + 1 }
   prove every pair: (Text, Text) {
     every second: Int {
-      would_have_crew(turnout, pair.0, pair.1, second)
+      would_have_crew(muster, pair.0, pair.1, second)
         == would_have_crew(ended, pair.0, pair.1, second)
     }
   }

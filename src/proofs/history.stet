@@ -30,14 +30,14 @@ spec fn has_riders(trips: [Trip], stays: Map<Text, List<Span>>) -> Bool {
   }
 }
 
-proof fn same_facts_give_same_takers(records: Records, turnout: Turnout) {
-  require records.call.is_possible() and are_seats_of(records.call, turnout.seats)
-  require turnout.paged == records.call.paged
-    and lists_all_who_came(records, turnout.people, turnout.last)
-  require every person in turnout.people { is_record_of(records, turnout, person) }
-  claim every seat in turnout.seats {
-    every second in turnout.paged..=turnout.last {
-      has_same_takers(records, turnout.people, seat, second)
+proof fn same_facts_give_same_takers(records: Records, muster: Muster) {
+  require records.call.is_possible() and are_seats_of(records.call, muster.seats)
+  require muster.paged == records.call.paged
+    and lists_all_who_came(records, muster.people, muster.last)
+  require every person in muster.people { is_record_of(records, muster, person) }
+  claim every seat in muster.seats {
+    every second in muster.paged..=muster.last {
+      has_same_takers(records, muster.people, seat, second)
     }
   }
 }

@@ -1,6 +1,6 @@
 import ./samples { call, person, seat }
 
-fn ready_at(turnout: Turnout) -> Int? { turnout.first_crew()?.at }
+fn ready_at(muster: Muster) -> Int? { muster.first_crew()?.at }
 
 test "six quick volunteers wait for a driver" {
   var people = List.filled_by(6, i => person("p{i}", 60 + i, []))

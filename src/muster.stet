@@ -1,12 +1,13 @@
-// Finds when one call first had a complete crew. Times are whole seconds since 1970.
-part proofs/turnout
+// A muster is one call's seats, and the people who could have filled them. This finds when it first
+// had a complete crew. Times are whole seconds since 1970.
+part proofs/muster
 
 import ./seating
 import ./spans { Span }
 
 // All that decides whether a call had a crew, in the seconds from `paged` through `last`. If it
 // had none, the seconds from `cutoff` on don't count toward its holdups or its savings.
-pub data Turnout { paged: Int, last: Int, cutoff: Int, seats: List<CallSeat>, people: List<Person> }
+pub data Muster { paged: Int, last: Int, cutoff: Int, seats: List<CallSeat>, people: List<Person> }
 
 // `departure` and `stood_down` are those of the seat's vehicle.
 pub data CallSeat {
@@ -28,7 +29,7 @@ pub data Person {
 
 pub data HeldSkill { skill: Text, valid: Span }
 
-// `people` has a position in the turnout's people for each seat that's still needed `at` then.
+// `people` has a position in the muster's people for each seat that's still needed `at` then.
 pub data Crew { at: Int, people: List<Int> }
 
 // The rules, in the words of the spec. The code below is proved to follow them.
@@ -54,7 +55,7 @@ pub spec fn still_needed(seats: [CallSeat], second: Int) -> [CallSeat] {
   seats.filter(seat => not (seat.stood_down is some(at) and at <= second))
 }
 
-pub spec fn Turnout.is_crew(self, second: Int, crew: [Int]) -> Bool {
+pub spec fn Muster.is_crew(self, second: Int, crew: [Int]) -> Bool {
   needed = still_needed(@seats, second)
   crew.size == needed.size
     and crew.size > 0
@@ -66,20 +67,20 @@ pub spec fn Turnout.is_crew(self, second: Int, crew: [Int]) -> Bool {
     }
 }
 
-pub spec fn Turnout.has_no_crew(self, second: Int) -> Bool {
+pub spec fn Muster.has_no_crew(self, second: Int) -> Bool {
   every crew: List<Int> { not @is_crew(second, crew) }
 }
 
 // Whether `ready` is the earliest second that had a crew, or none if no second had one.
-pub spec fn Turnout.is_ready_time(self, ready: Int?) -> Bool {
+pub spec fn Muster.is_ready_time(self, ready: Int?) -> Bool {
   (if ready is some(first) { @paged <= first <= @last and not @has_no_crew(first) })
     and every second in @paged..@crewless_until(ready) { @has_no_crew(second) }
 }
 
-pub spec fn Turnout.crewless_until(self, ready: Int?) -> Int { ready else @last + 1 }
+pub spec fn Muster.crewless_until(self, ready: Int?) -> Int { ready else @last + 1 }
 
 // A qualification counts for the call only if it would have given it a crew before this second.
-pub spec fn Turnout.helped_until(self, ready: Int?) -> Int { ready else min(@last + 1, @cutoff) }
+pub spec fn Muster.helped_until(self, ready: Int?) -> Int { ready else min(@last + 1, @cutoff) }
 
 pub spec fn CallSeat.is_settled(self, second: Int) -> Bool {
   (@departure is some(left) and left.at <= second) or (@stood_down is some(at) and at <= second)
@@ -87,28 +88,28 @@ pub spec fn CallSeat.is_settled(self, second: Int) -> Bool {
 
 // When the call stopped waiting: at `ready`, or else when its last vehicle left or was stood down,
 // or its time ran out.
-pub spec fn Turnout.waited_until(self, ready: Int?) -> Int {
+pub spec fn Muster.waited_until(self, ready: Int?) -> Int {
   if ready is some(first) { return first }
   is_still_here = any seat in @seats { not seat.is_settled(@last) }
   min(if is_still_here { @last + 1 } else { @last }, @cutoff)
 }
 
-pub spec fn Turnout.lists_everyone_once(self) -> Bool {
+pub spec fn Muster.lists_everyone_once(self) -> Bool {
   every a in 0..@people.size {
     every b in 0..a { @people[a].name != @people[b].name }
   }
 }
 
-pub spec fn Turnout.needs(self, skill: Str) -> Bool {
+pub spec fn Muster.needs(self, skill: Str) -> Bool {
   any seat in @seats { seat.skills.has(skill) }
 }
 
-pub spec fn Turnout.needs_at(self, skill: Str, second: Int) -> Bool {
+pub spec fn Muster.needs_at(self, skill: Str, second: Int) -> Bool {
   any seat in still_needed(@seats, second) { seat.skills.has(skill) }
 }
 
 // Returns a crew at the earliest second that had one.
-pub fn Turnout.first_crew(self) -> Crew? {
+pub fn Muster.first_crew(self) -> Crew? {
   claim @is_ready_time(result?.at)
   claim if result is some(crew) {
     @paged <= crew.at <= @last and @is_crew(crew.at, crew.people)
@@ -154,7 +155,7 @@ pub fn Turnout.first_crew(self) -> Crew? {
   none
 }
 
-pub fn Turnout.crew_at(self, second: Int) -> List<Int>? {
+pub fn Muster.crew_at(self, second: Int) -> List<Int>? {
   claim if result is some(crew) { @is_crew(second, crew) }
   claim if result is none { @has_no_crew(second) }
 
@@ -163,7 +164,7 @@ pub fn Turnout.crew_at(self, second: Int) -> List<Int>? {
   seating.find(fits, @people.size)
 }
 
-pub fn Turnout.seats_at(self, second: Int) -> List<CallSeat> {
+pub fn Muster.seats_at(self, second: Int) -> List<CallSeat> {
   claim result == still_needed(@seats, second)
 
   @seats.filter(seat => seat.is_needed(second))
@@ -171,7 +172,7 @@ pub fn Turnout.seats_at(self, second: Int) -> List<CallSeat> {
 
 fn CallSeat.is_needed(self, second: Int) -> Bool { second < (@stood_down else return true) }
 
-pub spec fn Turnout.is_grid(self, fits: [List<Bool>], second: Int) -> Bool {
+pub spec fn Muster.is_grid(self, fits: [List<Bool>], second: Int) -> Bool {
   needed = still_needed(@seats, second)
   fits.size == needed.size and every seat, row in fits {
     row.size == @people.size
@@ -180,7 +181,7 @@ pub spec fn Turnout.is_grid(self, fits: [List<Bool>], second: Int) -> Bool {
 }
 
 // Says for each seat that's still needed, and each person, whether they could take it.
-pub fn Turnout.fits_at(self, second: Int) -> List<List<Bool>> {
+pub fn Muster.fits_at(self, second: Int) -> List<List<Bool>> {
   claim @is_grid(result, second)
 
   // This is the reports' inner loop, so it doesn't copy the seats as `seats_at` would.
@@ -191,7 +192,7 @@ pub fn Turnout.fits_at(self, second: Int) -> List<List<Bool>> {
   })
 }
 
-pub fn Turnout.wait_end(self, ready: Int?) -> Int {
+pub fn Muster.wait_end(self, ready: Int?) -> Int {
   claim result == @waited_until(ready)
 
   are_all_settled = @seats.all(seat => {
@@ -202,15 +203,15 @@ pub fn Turnout.wait_end(self, ready: Int?) -> Int {
 }
 
 // Each skill of the seats that are still needed, once, in the seats' order.
-pub fn Turnout.skills_at(self, second: Int) -> List<Text> {
+pub fn Muster.skills_at(self, second: Int) -> List<Text> {
   claim every skill: Text { result.has(skill) == @needs_at(skill, second) }
 
   Set.of(@seats.flat_map(seat => if seat.is_needed(second) { seat.skills } else { [] })).keys()
 }
 
-// This turnout as it would be if its seats didn't need the other skills.
-pub fn Turnout.needing_only(self, is_needed: fn(Str) -> Bool) -> Turnout {
-  Turnout {
+// This muster as it would be if its seats didn't need the other skills.
+pub fn Muster.needing_only(self, is_needed: fn(Str) -> Bool) -> Muster {
+  Muster {
     ..self,
     seats: @seats.map(seat => CallSeat {
       ..seat,
@@ -220,7 +221,7 @@ pub fn Turnout.needing_only(self, is_needed: fn(Str) -> Bool) -> Turnout {
 }
 
 // Returns the first second after `after` at which anything changes, or `limit` if that's sooner.
-pub fn Turnout.next_change(self, after: Int, limit: Int) -> Int {
+pub fn Muster.next_change(self, after: Int, limit: Int) -> Int {
   proved require after < limit
   claim after < result <= limit and @is_steady(after, result)
 
