@@ -7,9 +7,9 @@ import server/verbs { Verbs }
 import ./absences
 import ./access
 import ./calls { Call }
-import ./history
 import ./names { Name }
-import ./records { has_same_past, is_at_station }
+import ./records { has_same_past, is_at_station, is_responding }
+import ./returns
 import ./spans { Span }
 import ./state { are_in_order, database, max_stays, State, Stays }
 import ./times { timestamp }
@@ -103,7 +103,7 @@ fn record(
   }
 
   from = if recorded is none and sent.at is none and sent.left_at is some(left_at) {
-    history.there_since(state, id, call, member, times.past_second("left_at", left_at, now))
+    there_since(state, id, call, member, times.past_second("left_at", left_at, now))
       else fail left_too_soon()
   } else {
     times.arrival_second(sent.at, recorded?.from, call.paged, now)
@@ -130,6 +130,29 @@ fn record(
 
   state.arrivals.put((id, member), Stays { spans: stays })
   stay
+}
+
+// For a member who has posted no arrival, returns the earliest departure or return by which they
+// counted as there up to the second `until`.
+fn there_since(state: State, id: Str, call: Call, member: Str, until: Int) -> Int? {
+  proved require state.arrivals.row((id, member)) is none
+  claim (result is not none) == is_at_station(state, id, call, member, until - 1)
+  claim if result is some(from) {
+    from < until and every second: Int {
+      (if from <= second < until { is_at_station(state, id, call, member, second) })
+        and if is_responding(state, id, call, member, second) { from <= second }
+    }
+  }
+
+  claim if result is some(from) {
+    (any trip in call.trips() { trip.departed == from and trip.crew.has(member) })
+      or 0 <= from - call.paged < 1_800
+  }
+
+  departures = call.trips().filter(trip => trip.crew.has(member) and trip.departed < until)
+  returned = returns.stays_for(state, id, call, until - 1)
+    .filter(stay => stay.member == member and stay.present.has(until - 1))
+  (departures.map(trip => trip.departed) + returned.map(stay => stay.present.from)).min()
 }
 
 fn left_too_soon() -> error.Error {

@@ -3,10 +3,10 @@ part proofs/history
 
 import zone { Zone }
 import ./absences { Absence }
-import ./calls { Call, CallVehicle, Trip }
+import ./calls { Call, CallVehicle }
 import ./muster { CallSeat, Departure, HeldSkill, Muster, Person, may_sit }
+import ./presence
 import ./records { Records, has_skill, is_at_station, is_back, is_out, is_responding }
-import ./returns
 import ./spans { Span }
 import ./state { State }
 import ./times
@@ -125,7 +125,7 @@ pub fn muster_of(state: State, id: Str, call: Call, now: Moment, local: Zone) ->
   period = Span { from: call.paged, until: last + 1 }
   seats = seats_of(call)
   skills = Set.of(seats.flat_map(seat => seat.skills))
-  stays = all_stays(state, id, call, last)
+  stays = presence.find(state, id, call, last)
   trips = absences.find(state, name => stays.has(name), period)
 
   // This says what the trips mean, apart from which call each was on.
@@ -250,134 +250,4 @@ fn seats_on(vehicle: CallVehicle) -> List<CallSeat> {
     departure,
     stood_down: vehicle.stood_down,
   })
-}
-
-// For a member who has posted no arrival, returns the earliest departure or return by which they
-// counted as there up to the second `until`.
-pub fn there_since(state: State, id: Str, call: Call, member: Str, until: Int) -> Int? {
-  proved require state.arrivals.row((id, member)) is none
-  claim (result is not none) == is_at_station(state, id, call, member, until - 1)
-  claim if result is some(from) {
-    from < until and every second: Int {
-      (if from <= second < until { is_at_station(state, id, call, member, second) })
-        and if is_responding(state, id, call, member, second) { from <= second }
-    }
-  }
-
-  claim if result is some(from) {
-    (any trip in call.trips() { trip.departed == from and trip.crew.has(member) })
-      or 0 <= from - call.paged < 1_800
-  }
-
-  departures = call.trips().filter(trip => trip.crew.has(member) and trip.departed < until)
-  returned = returns.stays_for(state, id, call, until - 1)
-    .filter(stay => stay.member == member and stay.present.has(until - 1))
-  (departures.map(trip => trip.departed) + returned.map(stay => stay.present.from)).min()
-}
-
-spec fn has_stay(stays: Map<Text, List<Span>>, member: Str, second: Int) -> Bool {
-  stays.get(member) is some(own) and any stay in own { stay.has(second) }
-}
-
-// Returns when each person was at the station, by name, so that nobody is there twice.
-fn all_stays(state: State, id: Str, call: Call, last: Int) -> Map<Text, List<Span>> {
-  claim every member: Text {
-    every second: Int {
-      if second <= last {
-        is_at_station(state, id, call, member, second) == has_stay(result, member, second)
-      }
-    }
-  }
-
-  claim every member: Text {
-    every second: Int {
-      if is_responding(state, id, call, member, second) or call.has_rider(member) {
-        result.has(member)
-      }
-    }
-  }
-
-  var stays = responders(state, id, call)
-  returned = returns.stays_for(state, id, call, last)
-  for done, stay in returned {
-    invariant every member: Text {
-      every second: Int {
-        has_stay(stays, member, second)
-          == (is_responding(state, id, call, member, second)
-            or returns.has_present(returned[..done], member, second))
-      }
-    }
-
-    stays.get_or_insert(stay.member, []).push(stay.present)
-  }
-
-  in_seating_order(stays, call, returned)
-}
-
-// The order of the people decides which of the valid seatings is shown. It goes by how each first
-// came to count, so that neither a return nor going home changes a seating from before it. Those
-// who first came by posting an arrival are first, then the other riders, and then the rest.
-fn in_seating_order(
-  stays: Map<Text, List<Span>>,
-  call: Call,
-  returned: [returns.StayAfterReturn],
-) -> Map<Text, List<Span>> {
-  claim every member: Text { result.get(member) == stays.get(member) }
-
-  trips = call.trips().sorted_by(trip => trip.departed)
-  riders = trips.flat_map(trip => trip.crew)
-  var ranked = List<(Int, Text, List<Span>)>()
-  for name, own in stays {
-    came_by_posting = not trips.any(trip => trip.departed <= own[0].from and trip.crew.has(name))
-      and not returned.any(stay => stay.present.from <= own[0].from and stay.member == name)
-    rank = if came_by_posting { -1 } else { riders.find(name) else riders.size }
-    ranked.push((rank, name, own))
-  }
-
-  ranked.sort_by(((rank, name, _)) => (rank, name[..]))
-  Map.of(ranked, ((_, name, own)) => (copy name, copy own))
-}
-
-// The stays that the call's own records give. Someone who rode a vehicle and posted no arrival is
-// only known to have been there once it left.
-fn responders(state: State, id: Str, call: Call) -> Map<Text, List<Span>> {
-  claim every member: Text {
-    every second: Int {
-      is_responding(state, id, call, member, second) == has_stay(result, member, second)
-    }
-  }
-
-  claim every vehicle in call.vehicles {
-    if vehicle.trip is some(trip) {
-      every member in trip.crew { result.has(member) }
-    }
-  }
-
-  var stays = Map<Text, List<Span>>()
-  for row in state.arrivals.all().under(id) {
-    invariant every member: Text {
-      stays.get(member)
-        == if _rest.rows_left().has((id, member)) {
-          none
-        } else {
-          state.arrivals.row((id, member))?.spans
-        }
-    }
-
-    stays[row.key().1] = row.value().spans
-  }
-
-  trips = call.trips().sorted_by(trip => trip.departed)
-  for done, trip in trips {
-    invariant are_stays(state, id, trips[..done], stays) and has_riders(trips[..done], stays)
-
-    for position, name in trip.crew {
-      invariant are_stays(state, id, trips[..done + 1], stays) and has_riders(trips[..done], stays)
-      invariant every i in 0..position { stays.has(trip.crew[i]) }
-
-      if not stays.has(name) { stays[name] = [Span { from: trip.departed }] }
-    }
-  }
-
-  stays
 }

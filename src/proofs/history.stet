@@ -7,29 +7,6 @@ proof fn seats_settle_with_vehicles(call: Call, seats: [CallSeat], second: Int) 
   claim call.are_all_settled(second) == every seat in seats { seat.is_settled(second) }
 }
 
-// Each posted arrival is kept. Anyone else is there from the first of these trips that they were
-// on.
-spec fn are_stays(state: State, id: Str, trips: [Trip], stays: Map<Text, List<Span>>) -> Bool {
-  every member: Text {
-    if state.arrivals.row((id, member)) is some(posted) {
-      stays.get(member) == posted.spans
-    } else if stays.get(member) is some(own) {
-      own is [stay]
-        and stay.until is none
-        and (any trip in trips { trip.crew.has(member) and trip.departed == stay.from })
-        and every trip in trips {
-          if trip.crew.has(member) { stay.from <= trip.departed }
-        }
-    }
-  }
-}
-
-spec fn has_riders(trips: [Trip], stays: Map<Text, List<Span>>) -> Bool {
-  every trip in trips {
-    every member in trip.crew { stays.has(member) }
-  }
-}
-
 proof fn same_facts_give_same_takers(records: Records, muster: Muster) {
   require records.call.is_possible() and are_seats_of(records.call, muster.seats)
   require muster.paged == records.call.paged
