@@ -1,15 +1,16 @@
-// Gathers, from the stored records, all that decides whether a call had a crew.
+// Gathers a call's muster from the stored records: its seats, and when each person was at the
+// station (presence.stet), out on a vehicle (absences.stet) and qualified (held_skills.stet).
 part proofs/history
 
 import zone { Zone }
 import ./absences { Absence }
 import ./calls { Call, CallVehicle }
-import ./muster { CallSeat, Departure, HeldSkill, Muster, Person, may_sit }
+import ./held_skills { are_held_by }
+import ./muster { CallSeat, Departure, Muster, Person, may_sit }
 import ./presence
 import ./records { Records, has_skill, is_at_station, is_back, is_out, is_responding }
 import ./spans { Span }
 import ./state { State }
-import ./times
 
 // Whether `seats` has each seat of each of the call's vehicles, and no others.
 pub spec fn are_seats_of(call: Call, seats: [CallSeat]) -> Bool {
@@ -142,7 +143,7 @@ pub fn muster_of(state: State, id: Str, call: Call, now: Moment, local: Zone) ->
     name,
     stays: present,
     trips: times_out(trips, name),
-    qualifications: qualifications_of(state, name, skills, period, local),
+    qualifications: held_skills.find(state, name, skills, period, local),
   })
 
   prove every name, _ in stays {
@@ -182,54 +183,6 @@ fn times_out(trips: [Absence], member: Str) -> List<Span> {
   }
 
   trips.filter_map(trip => if trip.member == member { trip.out } else { none })
-}
-
-pub fn holds(state: State, name: Str, skill: Str, second: Int, local: Zone) -> Bool {
-  claim result == has_skill(state, local, name, skill, second)
-
-  period = Span { from: second, until: second + 1 }
-  qualifications_of(state, name, Set.of(["{skill}"]), period, local)
-    .any(held => held.skill == skill and held.valid.has(second))
-}
-
-// Leaves out those that aren't for one of `skills`, and those that weren't valid at any time in
-// `period`.
-fn qualifications_of(
-  state: State,
-  name: Str,
-  skills: Set<Text>,
-  period: Span,
-  local: Zone,
-) -> List<HeldSkill> {
-  claim are_held_by(state, name, skills, period, local, result)
-
-  var found = List<HeldSkill>()
-  for row in state.qualifications.all().under(name) {
-    invariant every kept in found {
-      every second: Int {
-        if kept.valid.has(second) { has_skill(state, local, name, kept.skill, second) }
-      }
-    }
-
-    invariant every key: Text {
-      if state.qualifications.row((name, key)) is some(held)
-          and not _rest.rows_left().has((name, key))
-          and skills.has(held.skill) {
-        valid = times.days(held.valid_from, held.valid_through, local)
-        if valid.overlaps(period) {
-          any kept in found { kept.skill == held.skill and kept.valid == valid }
-        }
-      }
-    }
-
-    held = row.value()
-    prove state.qualifications.row((name, row.key().1)) == held
-    if not skills.has(held.skill) { continue }
-    valid = times.days(held.valid_from, held.valid_through, local)
-    if valid.overlaps(period) { found.push(HeldSkill { skill: held.skill, valid }) }
-  }
-
-  found
 }
 
 pub fn seats_of(call: Call) -> List<CallSeat> {

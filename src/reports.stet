@@ -9,11 +9,13 @@ import server/http { Request, SignedIn }
 import server/verbs { Verbs }
 import ./access
 import ./calls { Call }
+import ./held_skills
 import ./history
 import ./hours { HourView, Week }
 import ./muster { Muster }
 import ./records { has_skill }
 import ./savings
+import ./spans { Span }
 import ./state { database, State }
 import ./targets { Group, Groups, GroupView, Rescue }
 import ./times
@@ -155,7 +157,15 @@ fn can_learn(state: State, member: Str, skill: Str, now: Moment, local: Zone) ->
   claim result == may_suggest(state, member, skill, now, local)
 
   state.members.get(member)?.is_active == true
-    and not history.holds(state, member, skill, now.seconds(), local)
+    and not holds(state, member, skill, now.seconds(), local)
+}
+
+fn holds(state: State, name: Str, skill: Str, second: Int, local: Zone) -> Bool {
+  claim result == has_skill(state, local, name, skill, second)
+
+  period = Span { from: second, until: second + 1 }
+  held_skills.find(state, name, Set.of(["{skill}"]), period, local)
+    .any(held => held.skill == skill and held.valid.has(second))
 }
 
 spec fn may_suggest(state: State, member: Str, skill: Str, now: Moment, local: Zone) -> Bool {

@@ -18,23 +18,3 @@ proof fn same_facts_give_same_takers(records: Records, muster: Muster) {
     }
   }
 }
-
-// Whether `found` gives this member each of these skills just when the records do, within `period`.
-spec fn are_held_by(
-  state: State,
-  name: Str,
-  skills: Set<Text>,
-  period: Span,
-  local: Zone,
-  found: [HeldSkill],
-) -> Bool {
-  opaque
-  every skill in skills {
-    every second: Int {
-      if period.has(second) {
-        has_skill(state, local, name, skill, second)
-          == any held in found { held.skill == skill and held.valid.has(second) }
-      }
-    }
-  }
-}
