@@ -126,32 +126,35 @@ pub fn muster_of(state: State, id: Str, call: Call, now: Moment, local: Zone) ->
   period = Span { from: call.paged, until: last + 1 }
   seats = seats_of(call)
   skills = Set.of(seats.flat_map(seat => seat.skills))
-  stays = presence.find(state, id, call, last)
-  trips = absences.find(state, name => stays.has(name), period)
+  attendees = presence.find(state, id, call, last)
+  trips = absences.find(state, name => attendees.any(it => it.name == name), period)
 
   // This says what the trips mean, apart from which call each was on.
-  prove every name, _ in stays {
+  prove every attendee in attendees {
     every second: Int {
       if period.has(second) {
-        is_out(state, name, second)
-          == any trip in trips { trip.member == name and trip.out.has(second) }
+        is_out(state, attendee.name, second)
+          == any trip in trips { trip.member == attendee.name and trip.out.has(second) }
       }
     }
   }
 
-  people = stays.map((name, present) => Person {
-    name,
-    stays: present,
-    trips: times_out(trips, name),
-    qualifications: held_skills.find(state, name, skills, period, local),
+  people = attendees.map(attendee => Person {
+    name: attendee.name,
+    stays: attendee.stays,
+    trips: times_out(trips, attendee.name),
+    qualifications: held_skills.find(state, attendee.name, skills, period, local),
   })
 
-  prove every name, _ in stays {
-    any person in people { person.name == name }
+  prove every attendee in attendees {
+    any person in people { person.name == attendee.name }
   }
 
   // One fact at a time, which keeps the proof quick.
-  prove every person in people { stays.get(person.name) == person.stays }
+  prove every i, person in people {
+    person.name == attendees[i].name and person.stays == attendees[i].stays
+  }
+
   prove every person in people {
     every second in call.paged..=last {
       (any trip in person.trips { trip.has(second) }) == is_out(state, person.name, second)
