@@ -8,6 +8,7 @@ import ./absences
 import ./access
 import ./calls { Call }
 import ./names { Name }
+import ./post_times
 import ./records { has_same_past, is_at_station, is_responding }
 import ./returns
 import ./spans { Span }
@@ -103,15 +104,15 @@ fn record(
   }
 
   from = if recorded is none and sent.at is none and sent.left_at is some(left_at) {
-    there_since(state, id, call, member, times.past_second("left_at", left_at, now))
+    there_since(state, id, call, member, post_times.past_second("left_at", left_at, now))
       else fail left_too_soon()
   } else {
-    times.arrival_second(sent.at, recorded?.from, call.paged, now)
+    post_times.of_arrival(sent.at, recorded?.from, call.paged, now)
   }
 
   stay = Span {
     from,
-    until: times.optional_second("left_at", sent.left_at, now) else recorded?.until,
+    until: post_times.optional_second("left_at", sent.left_at, now) else recorded?.until,
   }
 
   if stay.until is some(left) and left <= stay.from { fail left_too_soon() }

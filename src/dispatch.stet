@@ -10,8 +10,8 @@ import ./call_views
 import ./calls { Call, CallVehicle, max_skills, Trip }
 import ./clashes { Clash }
 import ./names { Name }
+import ./post_times
 import ./state { database, State }
-import ./times
 
 pub fn add_routes(edit router: http.Router<Text>) {
   router.write("POST /calls", add)
@@ -39,7 +39,7 @@ fn add(caller: SignedIn<Text>, request: Request, new: NewCall) -> Response {
       CallVehicle { name, seats: vehicle.seats }
     })
 
-    paged = times.event_second(new.at, none, tx.now)
+    paged = post_times.of_page(new.at, tx.now)
     (id, call) = (tx.new_id(), Call { description: new.description, paged, vehicles })
     if call.skill_count() > max_skills {
       fail error.conflict("those vehicles need too many different skills", code: "too_many")
@@ -65,7 +65,7 @@ data SentClose is Json { at: Moment? }
 fn close(caller: SignedIn<Text>, request: Request, id: Str, sent: SentClose) -> Response {
   database.write(request, caller, (state, tx) => {
     var call = call_to_edit(state, tx, id)
-    call.closed = times.event_second(sent.at, call.closed, tx.now)
+    call.closed = post_times.of_close(sent.at, call.closed, tx.now)
     save(edit state, id, call)
   })
 }
@@ -90,7 +90,7 @@ fn depart(caller: SignedIn<Text>, request: Request, id: Str, sent: SentDeparture
     }
 
     recorded = call.vehicles[position].trip
-    departed = times.departure_second(sent.at, recorded?.departed, call.paged, tx.now)
+    departed = post_times.of_departure(sent.at, recorded?.departed, call.paged, tx.now)
     if recorded?.returned is some(back) and back <= departed {
       fail error.conflict(
         "that vehicle had already returned, and a call keeps one trip for each vehicle",
@@ -101,7 +101,7 @@ fn depart(caller: SignedIn<Text>, request: Request, id: Str, sent: SentDeparture
     call.vehicles[position].trip = Trip {
       departed,
       crew: sent.crew.map(name => "{name}"),
-      returned: times.optional_second("returned_at", sent.returned_at, tx.now)
+      returned: post_times.optional_second("returned_at", sent.returned_at, tx.now)
         else recorded?.returned,
     }
 
@@ -128,7 +128,7 @@ fn come_back(caller: SignedIn<Text>, request: Request, id: Str, sent: SentReturn
     position = position_of(call, sent.vehicle)
     edit trip = call.vehicles[position].trip
       else fail error.conflict("that vehicle hasn't departed", code: "not_departed")
-    trip.returned = times.return_second(sent.at, trip, call.closed, tx.now)
+    trip.returned = post_times.of_return(sent.at, trip, call.closed, tx.now)
     save(edit state, id, call)
   })
 }
@@ -144,7 +144,8 @@ fn stand_down(caller: SignedIn<Text>, request: Request, id: Str, sent: SentStand
     }
 
     recorded = call.vehicles[position].stood_down
-    call.vehicles[position].stood_down = times.prompt_second(sent.at, recorded, call.paged, tx.now)
+    call.vehicles[position].stood_down =
+      post_times.of_stand_down(sent.at, recorded, call.paged, tx.now)
     save(edit state, id, call)
   })
 }
