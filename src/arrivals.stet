@@ -50,16 +50,36 @@ fn posted_stays(state: State, id: Str) -> List<(Text, Span)> {
   rows.flat_map((((_, member), stays)) => stays.spans.map(stay => (copy member, stay)))
 }
 
-// `member` is the caller if it's left out. `left_at` is for someone who went home again. A post
-// that doesn't begin a stay corrects the latest one's times that are sent, and keeps the others. A
-// first post with only `left_at` ends the stay that a return or a departure began.
+// `member` is the caller if it's left out. `left_at` is for someone who went home again.
 data SentArrival is Json { member: Name?, at: Moment?, left_at: Moment? }
 
-// Whether this is the member's first post, or says that they're back after their latest stay.
-fn SentArrival.begins_stay(self, stays: [Span], now: Moment) -> Bool {
-  latest = stays.last() else return true
+// What a post does. An unposted stay is one that a return or a departure began.
+type Effect = begins_stay | ends_unposted_stay(left_at: Moment) | corrects(latest: Span)
+
+// `stays` are those that the member has posted for this call.
+fn SentArrival.effect(self, stays: [Span], now: Moment) -> Effect {
+  if stays.last() is some(latest) {
+    return if @is_back_after(latest, now) { :begins_stay } else { :corrects(latest) }
+  }
+
+  if @at is none and @left_at is some(left_at) {
+    :ends_unposted_stay(left_at)
+  } else {
+    :begins_stay
+  }
+}
+
+fn SentArrival.is_back_after(self, latest: Span, now: Moment) -> Bool {
   left = latest.until else return false
   if @at is some(at) { at.seconds() >= left } else { @left_at is none and now.seconds() >= left }
+}
+
+// The stay that this post gives. If it corrects `recorded`, the times that it leaves out are kept.
+fn SentArrival.stay(self, recorded: Span?, paged: Int, now: Moment) -> Span {
+  from = post_times.of_arrival(@at, recorded?.from, paged, now)
+  until = post_times.optional_second("left_at", @left_at, now) else recorded?.until
+  if until is some(left) and left <= from { fail left_too_soon() }
+  Span { from, until }
 }
 
 fn arrive(caller: SignedIn<Text>, request: Request, id: Str, sent: SentArrival) -> Response {
@@ -94,43 +114,55 @@ fn record(
   }
 
   var stays = state.stays_of(id, member)
-  recorded = if sent.begins_stay(stays, now) { none } else { stays.pop() }
+  effect = sent.effect(stays, now)
+  if effect is :corrects(_) { _ = stays.pop() } else { check_room(state, id, stays) }
+
+  stay = match effect {
+    :begins_stay => sent.stay(none, call.paged, now)
+    :ends_unposted_stay(left_at) => {
+      until = post_times.past_second("left_at", left_at, now)
+      from = there_since(state, id, call, member, until) else fail left_too_soon()
+      Span { from, until }
+    }
+    :corrects(latest) => {
+      corrected = sent.stay(latest, call.paged, now)
+      check_move(state, member, latest, corrected)
+      corrected
+    }
+  }
+
+  stays.push(stay)
+  save(edit state, id, member, stays)
+  stay
+}
+
+// Fails unless the member, who has these stays, and the call both have room for one more.
+fn check_room(state: State, id: Str, stays: [Span]) {
   if stays.size >= max_stays {
     fail error.conflict("that member has too many stays for this call", code: "too_many")
   }
 
-  if recorded is none and posted_stays(state, id).size >= max_per_call {
+  if posted_stays(state, id).size >= max_per_call {
     fail error.conflict("that call has too many arrivals", code: "too_many")
   }
+}
 
-  from = if recorded is none and sent.at is none and sent.left_at is some(left_at) {
-    there_since(state, id, call, member, post_times.past_second("left_at", left_at, now))
-      else fail left_too_soon()
-  } else {
-    post_times.of_arrival(sent.at, recorded?.from, call.paged, now)
-  }
-
-  stay = Span {
-    from,
-    until: post_times.optional_second("left_at", sent.left_at, now) else recorded?.until,
-  }
-
-  if stay.until is some(left) and left <= stay.from { fail left_too_soon() }
-
-  if recorded is some(was) and absences.departs_between(state, member, was.from, stay.from) {
+// Someone who posts that they're back from a trip would otherwise erase their first arrival.
+fn check_move(state: State, member: Str, was: Span, corrected: Span) {
+  if absences.departs_between(state, member, was.from, corrected.from) {
     fail error.conflict(
       "an arrival can't be moved to after that member's departure, but it can be deleted if it really was wrong",
       code: "out_of_order",
     )
   }
+}
 
-  stays.push(stay)
+fn save(edit state: State, id: Str, member: Str, take stays: List<Span>) {
   if not are_in_order(stays) {
     fail error.conflict("a stay can't begin before the previous one ended", code: "out_of_order")
   }
 
   state.arrivals.put((id, member), Stays { spans: stays })
-  stay
 }
 
 // For a member who has posted no arrival, returns the earliest departure or return by which they
