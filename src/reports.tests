@@ -2,7 +2,9 @@
 import random
 import ./holdups { HoldupView }
 import ./model { Incident, Lesson, World }
-import ./state { Qualification }
+import ./reports/training { Candidate, Minutes }
+import ./reports/turnout { GroupView, Percent }
+import ./state { Qualification, State }
 import ./stations { berlin, random_station, real_now }
 
 fn expect_holdups(world: World, incidents: [Incident], shown: HoldupView) {
@@ -43,7 +45,7 @@ fn expect_group(world: World, incidents: [Incident], target: Int, shown: GroupVi
   expect shown.excused == outcomes.count(it => it == "excused")
   expect shown.percent_met
     == if met + missed > 0 {
-      some(targets.Percent.units(1_000 * met).div(met + missed, :half_up))
+      some(Percent.units(1_000 * met).div(met + missed, :half_up))
     } else {
       none
     }
@@ -186,35 +188,12 @@ test "days later, every call is in both reports, and closing the open ones chang
     expect closed.calls.update(id, call => { call.closed = call.closed else now.seconds() })
   }
 
-  hours = by_hour(state, Period {}, now, berlin())
-  training = by_qualification(state, Period {}, now, berlin())
-  expect hours.calls == world.calls.size and hours.still_waiting == 0
-  expect training.calls == world.calls.size and training.still_waiting == 0
-  expect hours == by_hour(closed, Period {}, now, berlin())
-  expect training == by_qualification(closed, Period {}, now, berlin())
-}
-
-fn saving(member: Str, skill: Str, seconds: Int, helped: Int = 1, completed: Int = 0) -> Candidate {
-  candidate(member, skill, Total { seconds, helped, completed })
-}
-
-test "minutes are rounded to the nearest tenth, and a half goes up" {
-  (seconds, minutes) =
-    each((0, "0.0"), (2, "0.0"), (3, "0.1"), (8, "0.1"), (9, "0.2"), (56, "0.9"), (57, "1.0"))
-  expect json.encode(saving("ann", "driver", seconds).minutes_saved) == minutes
-}
-
-test "the rank goes by exact seconds, then calls completed, then member and then skill" {
-  in_order: List<Candidate> = [
-    saving("dee", "pump", 601),
-    saving("cy", "pump", 600, helped: 2, completed: 2),
-    saving("ann", "pump", 600, helped: 2, completed: 1),
-    saving("bo", "driver", 600, helped: 1, completed: 1),
-    saving("bo", "pump", 600, helped: 9, completed: 1),
-    saving("ann", "driver", 0, helped: 5, completed: 5),
-  ]
-
-  expect rank(in_order.reversed()) == in_order and rank(in_order) == in_order
+  hourly = by_hour(state, Period {}, now, berlin())
+  ranked = by_qualification(state, Period {}, now, berlin())
+  expect hourly.calls == world.calls.size and hourly.still_waiting == 0
+  expect ranked.calls == world.calls.size and ranked.still_waiting == 0
+  expect hourly == by_hour(closed, Period {}, now, berlin())
+  expect ranked == by_qualification(closed, Period {}, now, berlin())
 }
 
 test "the random stations often have a saving, so those tests aren't idle" {

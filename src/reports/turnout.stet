@@ -1,12 +1,55 @@
-// Measures calls against a turnout target, and sums them up by the part of the week in which they
-// were paged.
+// The turnout report, which measures calls against a target, and sums them up by the part of the
+// week in which they were paged.
 import json { Json }
-import zone { LocalTime }
-import ./calls { Call }
-import ./holdups { Holdup, HoldupView }
+import zone { LocalTime, Zone }
+import ../calls { Call }
+import ../holdups { Holdup, HoldupView }
+import ../muster { Muster }
+import ../savings { would_have_crew }
+import ../state { State }
 import ./hours
-import ./muster { Muster }
-import ./savings { would_have_crew }
+import ./learners { can_learn, may_suggest }
+import ./periods { Period, visit_calls }
+
+pub type Target = Int where 1 <= it <= 1_200  // in seconds after the page
+
+pub data TurnoutReport is Json {
+  target: Int,
+  still_waiting: Int,
+  total: GroupView,
+  weekday_days: GroupView,
+  weekday_nights: GroupView,
+  weekends: GroupView,
+}
+
+pub fn by_target(
+  state: State,
+  period: Period,
+  target: Target,
+  now: Moment,
+  local: Zone,
+) -> TurnoutReport {
+  spec parts = [result.weekday_days, result.weekday_nights, result.weekends]
+  claim result.total.calls == parts.sum(it => it.calls)
+    and result.total.met == parts.sum(it => it.met)
+  claim result.total.missed == parts.sum(it => it.missed)
+  claim result.total.excused == parts.sum(it => it.excused)
+
+  var groups = Groups.new()
+  still_waiting = visit_calls(state, period, now, local, (call, muster, ready) => {
+    paged = local.to_local(Moment.from_seconds(call.paged))
+    groups.add(paged, judge(call, muster, ready, target))
+  })
+
+  TurnoutReport {
+    target,
+    still_waiting,
+    total: view_group(state, groups.total, now, local),
+    weekday_days: view_group(state, groups.weekday_days, now, local),
+    weekday_nights: view_group(state, groups.weekday_nights, now, local),
+    weekends: view_group(state, groups.weekends, now, local),
+  }
+}
 
 pub type Outcome = met | missed | excused
 
@@ -151,6 +194,36 @@ pub data GroupView {
 pub data Rescue { member: Text, skill: Text, calls_rescued: Int }
 
 pub GroupView is Json { writes_null = true }
+
+fn view_group(state: State, group: Group, now: Moment, local: Zone) -> GroupView {
+  claim if result.best is some(best) {
+    group.rescued.get((best.member, best.skill)) == best.calls_rescued
+      and may_suggest(state, best.member, best.skill, now, local)
+  }
+
+  // No other that could be suggested rescued more, or as many with a name that comes sooner.
+  claim every pair, calls in group.rescued {
+    if may_suggest(state, pair.0, pair.1, now, local) {
+      result.best is some(best) and not beats(pair.0, pair.1, calls, best)
+    }
+  }
+
+  rescues = group.rescued.filter_map((pair, calls_rescued) => {
+    (member, skill) = pair
+    if can_learn(state, member, skill, now, local) {
+      Rescue { member, skill, calls_rescued }
+    } else {
+      none
+    }
+  })
+
+  group.view(rescues.min_by(it => (-it.calls_rescued, it.member[..], it.skill[..])))
+}
+
+spec fn beats(member: Str, skill: Str, calls: Int, other: Rescue) -> Bool {
+  if calls != other.calls_rescued { return calls > other.calls_rescued }
+  if member != other.member { member < other.member } else { skill < other.skill }
+}
 
 pub fn Group.view(self, take best: Rescue?) -> GroupView {
   GroupView {

@@ -1,6 +1,6 @@
 import time
 import tzdata
-import ./samples
+import ../samples
 
 test "a call counts in its own hour of the week, and in no other" {
   utc = tzdata.load("UTC") else panic("that's a zone")

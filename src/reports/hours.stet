@@ -1,8 +1,22 @@
-// Sums up calls by the hour of the week in which they were paged.
+// The hours report, which sums up calls by the hour of the week in which they were paged.
 import json { Json }
-import zone { LocalTime }
-import ./holdups { Holdup, HoldupView }
-import ./muster { Muster }
+import zone { LocalTime, Zone }
+import ../holdups { Holdup, HoldupView }
+import ../muster { Muster }
+import ../state { State }
+import ./periods { Period, visit_calls }
+
+pub data HoursReport is Json { calls: Int, still_waiting: Int, hours: List<HourView> }
+
+pub fn by_hour(state: State, period: Period, now: Moment, local: Zone) -> HoursReport {
+  var week = Week.new()
+  still_waiting = visit_calls(state, period, now, local, (call, muster, ready) => {
+    week.add(local.to_local(Moment.from_seconds(call.paged)), muster, ready, call.was_stood_down())
+  })
+
+  hours = week.view()
+  HoursReport { calls: hours.sum(hour => hour.calls), still_waiting, hours }
+}
 
 pub type Weekday = monday | tuesday | wednesday | thursday | friday | saturday | sunday
 
