@@ -11,7 +11,7 @@ import ./reports/hours { HoursReport, by_hour }
 import ./reports/periods { Period }
 import ./reports/training { TrainingReport, by_qualification }
 import ./reports/turnout { Target, TurnoutReport, by_target }
-import ./state { database }
+import ./state { database, State }
 
 pub fn add_routes(edit router: http.Router<Text>) {
   // These replay every call, so they get longer, and give way to a call that's being posted.
@@ -34,21 +34,11 @@ fn Dates.period(self) -> Period {
 }
 
 fn show_hours(caller: SignedIn<Text>, request: Request, dates: Dates) -> HoursReport {
-  period = dates.period()
-  (now, local) = (Clock.now(), settings.Given<Zone>.get())
-  database.read(request, state => {
-    access.permit(state, caller.id, :chief)
-    by_hour(state, period, now, local)
-  })
+  show(caller, request, dates, by_hour)
 }
 
 fn show_training(caller: SignedIn<Text>, request: Request, dates: Dates) -> TrainingReport {
-  period = dates.period()
-  (now, local) = (Clock.now(), settings.Given<Zone>.get())
-  database.read(request, state => {
-    access.permit(state, caller.id, :chief)
-    by_qualification(state, period, now, local)
-  })
+  show(caller, request, dates, by_qualification)
 }
 
 data Goal is http.Query { target: Target }
@@ -59,10 +49,25 @@ fn show_turnout(
   dates: Dates,
   goal: Goal,
 ) -> TurnoutReport {
+  show(
+    caller,
+    request,
+    dates,
+    (state, period, now, local) => by_target(state, period, goal.target, now, local),
+  )
+}
+
+// `make` is given the time now, and the station's time zone.
+fn show<Report: Copy + Owned>(
+  caller: SignedIn<Text>,
+  request: Request,
+  dates: Dates,
+  make: fn(State, Period, Moment, Zone) -> Report,
+) -> Report {
   period = dates.period()
   (now, local) = (Clock.now(), settings.Given<Zone>.get())
   database.read(request, state => {
     access.permit(state, caller.id, :chief)
-    by_target(state, period, goal.target, now, local)
+    make(state, period, now, local)
   })
 }

@@ -4,7 +4,7 @@ import ./holdups { HoldupView }
 import ./model { Incident, Lesson, World }
 import ./reports/training { Candidate, Minutes }
 import ./reports/turnout { GroupView, Percent }
-import ./state { Qualification, State }
+import ./state { Qualification }
 import ./stations { berlin, random_station, real_now }
 
 fn expect_holdups(world: World, incidents: [Incident], shown: HoldupView) {

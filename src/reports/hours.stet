@@ -28,11 +28,11 @@ type Hour {
 }
 
 // The first hour begins at midnight on Monday morning.
-pub type Week { hours: List<Hour> }
+type Week { hours: List<Hour> }
 
-pub fn Week.new() -> Week { Week { hours: List.filled(7 * 24, Hour {}) } }
+fn Week.new() -> Week { Week { hours: List.filled(7 * 24, Hour {}) } }
 
-pub fn Week.add(edit self, paged: LocalTime, muster: Muster, ready: Int?, was_stood_down: Bool) {
+fn Week.add(edit self, paged: LocalTime, muster: Muster, ready: Int?, was_stood_down: Bool) {
   proved require muster.is_ready_time(ready)
 
   edit hour = @hours[(paged.date.weekday() - 1) * 24 + paged.time.hour]
@@ -61,7 +61,7 @@ pub data HourView {
 
 pub HourView is Json { writes_null = true }
 
-pub fn Week.view(self) -> List<HourView> {
+fn Week.view(self) -> List<HourView> {
   List.filled_by(@hours.size, position => {
     hour = @hours[position]
     HourView {

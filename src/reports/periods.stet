@@ -11,6 +11,7 @@ import ../times
 pub data Period { from: Date? = none, through: Date? = none }
   where not (from is some(first) and through is some(last) and last < first)
 
+// No call is paged before 1970 by UTC, but west of Greenwich that year began on the day before.
 const before_any_call = Date { year: 1969, month: 12, day: 31 }
 
 // Calls `visit` with each call of the period whose wait is over, and its ready time if it has one.

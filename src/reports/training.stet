@@ -82,12 +82,16 @@ fn candidate(member: Str, skill: Str, total: Total) -> Candidate {
   Candidate {
     member,
     skill,
-    minutes_saved: Minutes.units((total.seconds + 3) / 6),
+    minutes_saved: rounded_minutes(total.seconds),
     seconds_saved: total.seconds,
     calls_helped: total.helped,
     calls_completed: total.completed,
   }
 }
+
+// A tenth of a minute is 6 seconds. Adding half of that first rounds to the nearest, with a half
+// going up.
+fn rounded_minutes(seconds: Int) -> Minutes { Minutes.units((seconds + 3) / 6) }
 
 // Whether the minutes are the seconds to the nearest tenth of a minute, with a half rounded up.
 pub spec fn is_rounded(it: Candidate) -> Bool {

@@ -51,25 +51,25 @@ pub fn by_target(
   }
 }
 
-pub type Outcome = met | missed | excused
+type Outcome = met | missed | excused
 
 // What one call adds to a group. `rescuers` has each member and skill that would have turned it
 // from missed into met.
-pub data Verdict {
+data Verdict {
   outcome: Outcome,
   seconds_to_ready: Int?,
   holdup: Holdup,
   rescuers: Set<(Text, Text)> = Set(),
 }
 
-pub spec fn would_meet(muster: Muster, member: Str, skill: Str, deadline: Int) -> Bool {
+spec fn would_meet(muster: Muster, member: Str, skill: Str, deadline: Int) -> Bool {
   any second in muster.paged..=muster.last {
     second <= deadline and would_have_crew(muster, member, skill, second)
   }
 }
 
 // `ready` is the muster's ready time, if it has one, and `target` is in seconds after the page.
-pub fn judge(call: Call, muster: Muster, ready: Int?, target: Int) -> Verdict {
+fn judge(call: Call, muster: Muster, ready: Int?, target: Int) -> Verdict {
   proved require muster.lists_everyone_once() and muster.is_ready_time(ready)
   spec had_crew = any second in muster.paged..=muster.last {
     second <= muster.paged + target and not muster.has_no_crew(second)
@@ -123,11 +123,11 @@ fn find_rescuers(muster: Muster, deadline: Int) -> Set<(Text, Text)> {
   Set.of(savings.find(ended, none).map(saving => (saving.member, saving.skill)))
 }
 
-pub type Group {
-  pub readonly met: Int = 0,
-  pub readonly missed: Int = 0,
-  pub readonly excused: Int = 0,
-  pub readonly rescued: Map<(Text, Text), Int> = Map(),  // How many calls, by member and skill.
+type Group {
+  met: Int = 0,
+  missed: Int = 0,
+  excused: Int = 0,
+  rescued: Map<(Text, Text), Int> = Map(),  // How many calls, by member and skill.
   seconds_to_ready: List<Int> = [],
   holdup: Holdup = Holdup {},
 }
@@ -150,21 +150,21 @@ fn Group.add(edit self, verdict: Verdict) {
   for pair in verdict.rescuers { @rescued.get_or_insert(pair, 0) += 1 }
 }
 
-pub type Groups {
-  pub readonly total: Group = Group {},
-  pub readonly weekday_days: Group = Group {},
-  pub readonly weekday_nights: Group = Group {},
-  pub readonly weekends: Group = Group {},
+type Groups {
+  total: Group = Group {},
+  weekday_days: Group = Group {},
+  weekday_nights: Group = Group {},
+  weekends: Group = Group {},
 }
   claim @total.met == @weekday_days.met + @weekday_nights.met + @weekends.met
   claim @total.missed == @weekday_days.missed + @weekday_nights.missed + @weekends.missed
   claim @total.excused == @weekday_days.excused + @weekday_nights.excused + @weekends.excused
 
-pub fn Groups.new() -> Groups { Groups {} }
+fn Groups.new() -> Groups { Groups {} }
 
 const saturday = 6
 
-pub fn Groups.add(edit self, paged: LocalTime, verdict: Verdict) {
+fn Groups.add(edit self, paged: LocalTime, verdict: Verdict) {
   claim @total.met + @total.missed + @total.excused
     == old @total.met + old @total.missed + old @total.excused + 1
 
@@ -225,7 +225,7 @@ spec fn beats(member: Str, skill: Str, calls: Int, other: Rescue) -> Bool {
   if member != other.member { member < other.member } else { skill < other.skill }
 }
 
-pub fn Group.view(self, take best: Rescue?) -> GroupView {
+fn Group.view(self, take best: Rescue?) -> GroupView {
   GroupView {
     calls: @met + @missed + @excused,
     met: @met,
