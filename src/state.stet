@@ -1,4 +1,6 @@
 // The stored data, and the rules that every change to it has to pass.
+part rules
+
 import json { Json }
 import time { Date }
 import server/saved_state { Tx }
@@ -117,165 +119,80 @@ pub State is saved_state.Stored {
   keeps_members = true
 
   // This runs after every change, whichever route made it. If a rule is broken, nothing is saved.
+  // rules.stet has the condition for each.
   fn rules(before: State, after: State, edit tx: Tx) {
-    // A new table won't compile until it's listed here. Give it a rule, or write `name: _`.
-    State { members, vehicles, qualifications, calls, arrivals } = after
+    // A new table won't compile until it's listed here. Give it its rules below.
+    State { members: _, vehicles: _, qualifications: _, calls: _, arrivals: _ } = after
 
-    names_stay = members.all_changes(before.members, (_, was, now) => {
-      was is none or was?.account_id == now?.account_id
-    })
+    // Who may change each table.
+    kept_roster =
+      tx.keeps_rule("only a chief changes the roster", may_change_roster(before, after, tx.user_id))
+    proved require kept_roster
 
-    kept_names_stay = tx.keeps_rule("a name always means the same person", names_stay)
-    proved require kept_names_stay
-
-    // A chief who comes from the settings adds their own row.
-    by_chief = members.all_changes(before.members, (_, was, now) => {
-      before.has_duty(tx.user_id, :chief) or (was is none and now?.account_id == tx.user_id)
-    })
-
-    kept_by_chief = tx.keeps_rule("only a chief changes the roster", by_chief)
-    proved require kept_by_chief
-
-    fleet_by_chief =
-      vehicles.all_changes(before.vehicles, (_, _, _) => before.has_duty(tx.user_id, :chief))
-    kept_fleet_by_chief = tx.keeps_rule("only a chief changes the vehicles", fleet_by_chief)
-    proved require kept_fleet_by_chief
-
-    by_training = qualifications.all_changes(
-      before.qualifications,
-      (_, _, _) => before.has_duty(tx.user_id, :training),
+    kept_fleet = tx.keeps_rule(
+      "only a chief changes the vehicles",
+      may_change_vehicles(before, after, tx.user_id),
     )
-    kept_by_training = tx.keeps_rule("only a training officer changes qualifications", by_training)
-    proved require kept_by_training
+    proved require kept_fleet
 
-    by_dispatch =
-      calls.all_changes(before.calls, (_, _, _) => before.has_duty(tx.user_id, :dispatch))
-    kept_by_dispatch = tx.keeps_rule("only dispatch changes calls", by_dispatch)
-    proved require kept_by_dispatch
-
-    in_order = calls.all_changes(
-      before.calls,
-      (_, _, now) => not (now is some(call) and not call.is_in_order()),
+    kept_training = tx.keeps_rule(
+      "only a training officer changes qualifications",
+      may_change_qualifications(before, after, tx.user_id),
     )
-    kept_in_order = tx.keeps_rule("a call's events are in order", in_order)
-    proved require kept_in_order
+    proved require kept_training
 
-    has_vehicle = calls.all_new_values(before.calls, call => call.vehicles.size, count => count > 0)
-    kept_has_vehicle = tx.keeps_rule("a call asks for a vehicle", has_vehicle)
-    proved require kept_has_vehicle
+    kept_dispatch =
+      tx.keeps_rule("only dispatch changes calls", may_change_calls(before, after, tx.user_id))
+    proved require kept_dispatch
 
-    // A call from before this limit may be over it, and can still be corrected.
-    few_skills = calls.all_changes(before.calls, (_, was, now) => {
-      not (was is none and now is some(call) and call.skill_count() > max_skills)
-    })
-
-    kept_few_skills = tx.keeps_rule("a new call doesn't need too many skills", few_skills)
-    proved require kept_few_skills
-
-    no_clash = calls.all_changes(
-      before.calls,
-      (id, _, now) => not (now is some(call) and clashes.find(after, id, call) is not none),
+    kept_own_arrival = tx.keeps_rule(
+      "only dispatch changes someone else's arrival",
+      may_change_arrivals(before, after, tx.user_id),
     )
-    kept_no_clash = tx.keeps_rule("nobody is on two vehicles at once", no_clash)
-    proved require kept_no_clash
-
-    trips_stay = calls.all_changes(before.calls, (_, was, now) => {
-      not (was is some(earlier) and now is some(later) and loses_trip(earlier, later))
-    })
-
-    kept_trips_stay = tx.keeps_rule("a vehicle's later trip doesn't replace its first", trips_stay)
-    proved require kept_trips_stay
-
-    // A time from before these two limits may be beyond them, and stays until it's replaced.
-    leaves_in_time = calls.all_changes(before.calls, (_, was, now) => {
-      not (now is some(call) and adds_late_departure(was, call))
-    })
-
-    kept_leaves_in_time = tx.keeps_rule("a new departure is near its page", leaves_in_time)
-    proved require kept_leaves_in_time
-
-    comes_in_time = arrivals.all_changes(before.arrivals, ((id, member), was, now) => {
-      not (calls.get(id) is some(call)
-        and now is some(stays)
-        and adds_stray_arrival(call, member, was, stays))
-    })
-
-    kept_comes_in_time = tx.keeps_rule("a new arrival is near its page", comes_in_time)
-    proved require kept_comes_in_time
-
-    own_arrival = arrivals.all_changes(before.arrivals, ((_, member), _, _) => {
-      before.members.get(member)?.account_id == tx.user_id or before.has_duty(tx.user_id, :dispatch)
-    })
-
-    kept_own_arrival = tx.keeps_rule("only dispatch changes someone else's arrival", own_arrival)
     proved require kept_own_arrival
 
-    has_call = arrivals.all_changes(
-      before.arrivals,
-      ((id, _), _, now) => now is none or calls.has(id),
+    // What the roster may hold.
+    kept_names = tx.keeps_rule("a name always means the same person", names_stay(before, after))
+    proved require kept_names
+
+    // What a call may hold.
+    kept_order = tx.keeps_rule("a call's events are in order", events_are_in_order(before, after))
+    proved require kept_order
+
+    kept_vehicle = tx.keeps_rule("a call asks for a vehicle", calls_have_vehicles(before, after))
+    proved require kept_vehicle
+
+    kept_skills = tx.keeps_rule(
+      "a new call doesn't need too many skills",
+      new_calls_need_few_skills(before, after),
     )
-      and calls.all_changes(
-        before.calls,
-        (id, _, now) => now is not none or arrivals.count_under(id) == 0,
-      )
-    kept_has_call = tx.keeps_rule("an arrival belongs to a call", has_call)
-    proved require kept_has_call
+    proved require kept_skills
 
-    stays_put = arrivals.all_changes(before.arrivals, ((_, member), was, now) => {
-      not (was is some(earlier)
-        and now is some(later)
-        and skips_departure(before, member, earlier, later))
-    })
+    kept_apart = tx.keeps_rule("nobody is on two vehicles at once", crews_are_apart(before, after))
+    proved require kept_apart
 
-    kept_stays_put = tx.keeps_rule("no arrival moves past its member's departure", stays_put)
-    proved require kept_stays_put
+    kept_trips = tx.keeps_rule(
+      "a vehicle's later trip doesn't replace its first",
+      first_trips_stay(before, after),
+    )
+    proved require kept_trips
+
+    kept_departures =
+      tx.keeps_rule("a new departure is near its page", new_departures_are_near(before, after))
+    proved require kept_departures
+
+    // What an arrival may hold.
+    kept_call = tx.keeps_rule("an arrival belongs to a call", arrivals_have_calls(before, after))
+    proved require kept_call
+
+    kept_arrivals =
+      tx.keeps_rule("a new arrival is near its page", new_arrivals_are_near(before, after))
+    proved require kept_arrivals
+
+    kept_stays = tx.keeps_rule(
+      "no arrival moves past its member's departure",
+      arrivals_stay_before_departures(before, after),
+    )
+    proved require kept_stays
   }
-}
-
-// Whether a vehicle had left and come back, and now only leaves once that trip was over.
-fn loses_trip(was: Call, now: Call) -> Bool {
-  for i, vehicle in was.vehicles {
-    if vehicle.trip is some(first)
-        and first.returned is some(back)
-        and now.vehicles.get(i)?.trip is some(trip)
-        and first.departed < back <= trip.departed {
-      return true
-    }
-  }
-
-  false
-}
-
-fn adds_late_departure(was: Call?, now: Call) -> Bool {
-  for i, vehicle in now.vehicles {
-    trip = vehicle.trip else continue
-    is_new = was?.vehicles.get(i)?.trip?.departed != trip.departed
-    if is_new and trip.departed - now.paged >= 24 * 3_600 { return true }
-  }
-
-  false
-}
-
-// A stay that begins with its member's departure has no new time.
-fn adds_stray_arrival(call: Call, member: Str, was: Stays?, now: Stays) -> Bool {
-  for i, stay in now.spans {
-    is_new = was?.spans.get(i)?.from != stay.from
-      and not call.trips().any(trip => trip.departed == stay.from and trip.crew.has(member))
-    if is_new and not (-6 * 3_600 <= stay.from - call.paged < 24 * 3_600) { return true }
-  }
-
-  false
-}
-
-// Whether one of the stays began at or before one of the member's departures, and now begins after
-// it.
-fn skips_departure(state: State, member: Str, was: Stays, now: Stays) -> Bool {
-  for i, stay in was.spans {
-    if now.spans.get(i) is some(moved)
-        and absences.departs_between(state, member, stay.from, moved.from) {
-      return true
-    }
-  }
-
-  false
 }
