@@ -1,5 +1,5 @@
 # Notes
-There are no open questions about SPEC.md.
+There are no open questions about SPEC.md. README.md has the routes, the rules for corrections and the limits.
 
 ## What must always hold
 1. Nobody fills two seats of a crew, and no call is ready with nobody seated.
@@ -64,14 +64,13 @@ There are no open questions about SPEC.md.
   between the page and the close, both included. Any post that would break that gets 409 `out_of_order`.
 - Standing down a vehicle with a recorded departure gets 409 `departed`, and the reverse gets 409
   `stood_down`, whatever time is given or left out.
-- A crew is out from the second that it departs up to the second that it returns, or with no return until the
-  call is closed. Anything that would put someone on two vehicles at once gets 409 `still_out`, with their name
-  and the other call.
+- A crew is out from the second that it departs up to the second that it returns. Anything that would put someone
+  on two vehicles at once gets 409 `still_out`, with their name and the other call.
 - A close or a return can be moved, but not withdrawn by itself, so a closed call can't be reopened.
 
 ### Stays
-- An arrival is one stay for one call. One from before the page counts from the page. Only posted stays count
-  toward the limits on arrivals and stays.
+- An arrival from before the page counts from the page. A stay that wasn't posted doesn't count toward the limits
+  on arrivals and stays.
 - If a member's latest stay has a `left_at`, a post whose `at` is at or after it begins a new stay. Once
   that `left_at` has come, a post with neither time begins one now. Any other post corrects their latest
   stay, and gets 409 `out_of_order` if that would begin before their previous one ended.
@@ -79,8 +78,7 @@ There are no open questions about SPEC.md.
   brought them sooner.
 - A member's first post for a call may give only `left_at`, if in the second before it they counted as there by a
   return or by their departure. Anyone else gets 409 `out_of_order`. It records a stay from the earliest of those
-  that still counted, even if their vehicle's return isn't posted yet or the call is closed. That's then a posted
-  stay like any other, and doesn't follow the return or departure that it began from.
+  that still counted, even if their vehicle's return isn't posted yet or the call is closed.
 
 ### Holdups and reports
 - A second of waiting is short of people if there'd be no crew even with no skills needed, and
@@ -110,9 +108,5 @@ There are no open questions about SPEC.md.
 - A chief has only the duties that they're given, and only another chief can relieve them.
 - An inactive member can't sign in. Their records stay, and their name is never reused.
 - Fractions of a second are dropped from every time.
-- Limits: 2,000 members, 500 qualifications each, 200 vehicles, 10 seats a vehicle and 6 skills a seat;
-  1 to 6 vehicles, 100 arrivals and 1,000 bytes of description a call; 20 people on a vehicle. A member
-  has up to 5 stays for a call, and each is one of its arrivals. One member, qualification, vehicle,
-  arrival or stay too many gets 409 `too_many`.
 - The limits on a call's skills and on times apply to what's posted. A stored call that's beyond them still counts,
   and can be closed and corrected. A correction that sends no `at` keeps the stored time.
